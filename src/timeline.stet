@@ -1,0 +1,124 @@
+// One part's bars, with the time of every beat. It converts between written beats and time.
+//
+// Each beat's time is rounded to a microsecond once, as the part is loaded, and both conversions
+// look it up in the same table. So no rounding can move a beat on its way there and back.
+
+pub type Count = Int where it >= 1
+
+// A time signature. A bar of 7/8 has seven beats, whose unit is an eighth of a whole note.
+pub data Meter { beats: Count, unit: Count }
+
+// A beat as the players name it. Both numbers count from 1.
+pub data Position { bar: Int, beat: Int }
+
+pub data Bar {
+  meter: Meter,
+  is_rest: Bool,
+  first_beat: Size,  // how many beats the part has before this bar
+}
+
+pub type Timeline {
+  pub readonly bars: List<Bar>,
+  // When each beat begins, and then when the last one ends.
+  times: List<Duration>,
+}
+  claim @times.size >= 1 and @times[0] >= 0s
+  // Every beat takes some time.
+  claim every j in 0..@times.size {
+    every i in 0..j { @times[i] < @times[j] }
+  }
+  // The bars share out the beats in order, and leave none over.
+  claim every i in 0..@bars.size { @bars[i].first_beat == beats_before(@bars, i) }
+  claim @times.size == beats_before(@bars, @bars.size) + 1
+  claim every j in 0..@bars.size {
+    every i in 0..j {
+      @bars[i].first_beat + @bars[i].meter.beats <= @bars[j].first_beat
+    }
+  }
+  claim every bar in @bars { bar.first_beat + bar.meter.beats < @times.size }
+
+spec fn beats_before(bars: [Bar], index: Int) -> Int {
+  if 0 < index <= bars.size { bars[index - 1].first_beat + bars[index - 1].meter.beats } else { 0 }
+}
+
+// A beat would end no later than it begins, so its time couldn't tell it from the next.
+pub data BeatTooShort {}
+
+pub fn Timeline.new(start: Duration) -> Timeline {
+  require start >= 0s
+
+  Timeline { bars: [], times: [start] }
+}
+
+// Adds a bar where the part ends so far. Each of its beats lasts until its time in `beat_ends`.
+pub fn Timeline.add_bar(edit self, meter: Meter, is_rest: Bool, beat_ends: [Duration]) {
+  require beat_ends.size == meter.beats
+
+  if beat_ends[0] <= @end() or not is_rising(beat_ends) { fail BeatTooShort {} }
+  @bars.push(Bar { meter, is_rest, first_beat: @times.size - 1 })
+  @times.extend(beat_ends)
+}
+
+fn is_rising(times: [Duration]) -> Bool {
+  claim result == every j in 0..times.size {
+    every i in 0..j { times[i] < times[j] }
+  }
+
+  for next in 1..times.size {
+    invariant every j in 0..min(next, times.size) {
+      every i in 0..j { times[i] < times[j] }
+    }
+
+    if times[next] <= times[next - 1] { return false }
+  }
+
+  true
+}
+
+pub fn Timeline.start(self) -> Duration { @times[0] }
+
+pub fn Timeline.end(self) -> Duration { @times[@times.size - 1] }
+
+// When `bars[index]` begins.
+pub fn Timeline.downbeat(self, index: Int) -> Duration {
+  require 0 <= index < @bars.size
+
+  @times[@bars[index].first_beat]
+}
+
+pub fn Timeline.is_written(self, position: Position) -> Bool {
+  1 <= position.bar <= @bars.size and 1 <= position.beat <= @bars[position.bar - 1].meter.beats
+}
+
+// When this beat begins, if the part has it.
+pub fn Timeline.time_of(self, position: Position) -> Duration? {
+  if not @is_written(position) { return none }
+  @times[@bars[position.bar - 1].first_beat + position.beat - 1]
+}
+
+// When this beat ends, if the part has it.
+pub fn Timeline.end_of(self, position: Position) -> Duration? {
+  if not @is_written(position) { return none }
+  @times[@bars[position.bar - 1].first_beat + position.beat]
+}
+
+// The beat that's being counted at this time, or none before the part starts or once it has ended.
+pub fn Timeline.position_at(self, time: Duration) -> Position? {
+  claim (result is not none) == (@start() <= time < @end())
+
+  // Nobody is told a beat that hasn't begun, or one that's over.
+  claim if result is some(position) {
+    @time_of(position) is some(begins) and @end_of(position) is some(ends) and begins <= time < ends
+  }
+
+  if time < @start() or time >= @end() { return none }
+  beat = @times.partition_point(begins => begins <= time) - 1
+  bar = @bars.partition_point(it => it.first_beat <= beat)
+  Position { bar, beat: beat - @bars[bar - 1].first_beat + 1 }
+}
+
+// Every written beat has a time, and that time converts back to the same bar and beat.
+pub proof fn beat_survives_round_trip(timeline: Timeline, position: Position) {
+  require timeline.is_written(position)
+  claim timeline.time_of(position) is some(time) and timeline.position_at(time) == position
+}
