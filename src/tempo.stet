@@ -1,0 +1,110 @@
+// Works out from a part's tempo marks how many seconds it takes to reach any place in its music.
+//
+// A place is a distance from the start of the part in whole notes, so that a tempo carries over a
+// change of meter. Seconds count from the part's first beat.
+import ./timeline { Count }
+
+pub type Rate = F64 where it > 0.0 and it.is_finite()
+
+// A fraction of a whole note. A dotted quarter is 3/8.
+pub data NoteValue { count: Count, unit: Count }
+
+pub const quarter_note = NoteValue { count: 1, unit: 4 }
+
+// A metronome mark.
+pub data Tempo { note: NoteValue = quarter_note, per_minute: Rate }
+
+// In whole notes a second.
+pub fn Tempo.speed(self) -> F64 { @per_minute / 60.0 * F64(@note.count) / F64(@note.unit) }
+
+pub table Trend | word: Str {
+  faster        | "accel."
+  slower        | "rit."
+}
+
+// A gradual change, in which the tempo moves by the same amount every second.
+pub data Ramp { trend: Trend, target: Tempo, seconds: F64 }
+
+// The music from one tempo mark to the next.
+pub data Stretch { place: F64, second: F64, tempo: Tempo, ramp: Ramp? = none }
+
+// If the speed changes evenly in time, then its average is halfway between the first and the last.
+fn seconds_to_play(whole_notes: F64, first_speed: F64, last_speed: F64) -> F64 {
+  whole_notes / ((first_speed + last_speed) / 2.0)
+}
+
+fn Stretch.acceleration(self) -> F64 {
+  ramp = @ramp else return 0.0
+  (ramp.target.speed() - @tempo.speed()) / ramp.seconds
+}
+
+// Each place is measured from the start of its stretch, so errors don't add up from beat to beat.
+fn Stretch.seconds_at(self, place: F64) -> F64 {
+  distance = place - @place
+  first_speed = @tempo.speed()
+  last_speed = (first_speed * first_speed + 2.0 * @acceleration() * distance).sqrt()
+  @second + seconds_to_play(distance, first_speed, last_speed)
+}
+
+// What a metronome would read at this second, in the note value that the stretch begins with.
+pub fn Stretch.per_minute_at(self, second: F64) -> F64 {
+  @tempo.per_minute * (1.0 + @acceleration() * (second - @second) / @tempo.speed())
+}
+
+pub table TempoProblem | message: Str {
+  no_opening_tempo     | "the part needs a tempo at bar 1 first, as in `tempo 1 60`"
+  out_of_order         | "this overlaps the tempo mark before it, or comes earlier"
+  not_faster           | "an accel has to end faster than it begins"
+  not_slower           | "a rit has to end slower than it begins"
+}
+
+pub type TempoMap {
+  // In order. The first is at place 0, and the last is steady and has no end.
+  pub readonly stretches: List<Stretch> = [],
+  // The last stretch only carries on from a ramp, so a mark at its place may replace it.
+  is_after_ramp: Bool = false,
+}
+
+pub fn TempoMap.new() -> TempoMap { TempoMap {} }
+
+// Takes up a new tempo at once. Marks have to be added in order.
+pub fn TempoMap.set(edit self, place: F64, tempo: Tempo) {
+  var second = 0.0
+  if @stretches.last() is some(last) {
+    is_replacing = place == last.place and @is_after_ramp
+    if place <= last.place and not is_replacing { fail TempoProblem.out_of_order }
+    second = last.seconds_at(place)
+  } else if place > 0.0 {
+    fail TempoProblem.no_opening_tempo
+  }
+
+  @begin(Stretch { place, second, tempo })
+  @is_after_ramp = false
+}
+
+// Moves from the tempo that's in force at `from`, reaches `target` at `to`, and stays there.
+pub fn TempoMap.ramp(edit self, from: F64, to: F64, trend: Trend, target: Tempo) {
+  last = @stretches.last() else fail TempoProblem.no_opening_tempo
+  if from < last.place { fail TempoProblem.out_of_order }
+  match trend {
+    :faster => if target.speed() <= last.tempo.speed() { fail TempoProblem.not_faster }
+    :slower => if target.speed() >= last.tempo.speed() { fail TempoProblem.not_slower }
+  }
+
+  second = last.seconds_at(from)
+  seconds = seconds_to_play(to - from, last.tempo.speed(), target.speed())
+  @begin(Stretch { place: from, second, tempo: last.tempo, ramp: Ramp { trend, target, seconds } })
+  @begin(Stretch { place: to, second: second + seconds, tempo: target })
+  @is_after_ramp = true
+}
+
+fn TempoMap.begin(edit self, stretch: Stretch) {
+  if @stretches.last()?.place == stretch.place { _ = @stretches.pop() }
+  @stretches.push(stretch)
+}
+
+pub fn TempoMap.seconds_at(self, place: F64) -> F64 {
+  require not @stretches.is_empty(), place >= 0.0
+
+  @stretches[@stretches.partition_point(stretch => stretch.place <= place) - 1].seconds_at(place)
+}
