@@ -1,0 +1,116 @@
+// A part as it's written, in bars and beats, until it's complete and can be laid out in time.
+import ./notation { BarOrBeat, Passage, to_duration }
+import ./score { Cue, Part, TempoMark }
+import ./tempo { Tempo, TempoMap, TempoProblem, Trend }
+import ./timeline { Count, Meter, Timeline }
+
+pub type PartProblem =
+  | bars_not_next(after: Int)
+  | no_such_bar(Int)
+  | no_such_beat(bar: Int, beat: Int)
+  | backwards
+  | too_fast
+  | too_long
+
+pub fn PartProblem.message(self) -> Text {
+  match self {
+    :bars_not_next(0) => "the bars have to begin with bar 1"
+    :bars_not_next(after) => "these bars have to follow straight on bar {after}"
+    :no_such_bar(bar) => "no `bars` line above has bar {bar}"
+    :no_such_beat(bar, beat) => "bar {bar} has no beat {beat}"
+    :backwards => "this ends before it begins"
+    :too_fast => "the part has a beat that's shorter than a microsecond"
+    :too_long => "the part is too long to count in microseconds"
+  }
+}
+
+// Bars that follow each other in one meter. It begins `place` whole notes into the part.
+data Section { first_bar: Count, last_bar: Count, meter: Meter, is_rest: Bool, place: F64 }
+
+// Where the music is once this many beats of the bar have been played.
+fn Section.place_in(self, bar: Int, beats_played: Int) -> F64 {
+  @place + (F64(bar - @first_bar) * F64(@meter.beats) + F64(beats_played)) / F64(@meter.unit)
+}
+
+fn Section.end(self) -> F64 { @place_in(@last_bar, @meter.beats) }
+
+type Anchor = place(F64) | time(Duration)
+
+pub type Draft {
+  name: Text,
+  pub start: Duration? = none,
+  sections: List<Section> = [],
+  tempos: TempoMap = TempoMap.new(),
+  cues: List<(Anchor, Text)> = [],
+}
+
+pub fn Draft.new(name: Str) -> Draft { Draft { name } }
+
+pub fn Draft.add_bars(edit self, first_bar: Count, last_bar: Count, meter: Meter, is_rest: Bool) {
+  bars_so_far = @sections.last()?.last_bar else 0
+  if first_bar - 1 != bars_so_far { fail PartProblem.bars_not_next(bars_so_far) }
+  if last_bar < first_bar { fail PartProblem.backwards }
+  place = @sections.last().map(section => section.end()) else 0.0
+  @sections.push(Section { first_bar, last_bar, meter, is_rest, place })
+}
+
+// Where this bar or beat begins, and where it ends.
+fn Draft.extent(self, written: BarOrBeat) -> (F64, F64) {
+  bar = written.bar
+  section = @sections.get(@sections.partition_point(it => it.last_bar < bar))
+    else fail PartProblem.no_such_bar(bar)
+  beats = section.meter.beats
+  beat = written.beat else return (section.place_in(bar, 0), section.place_in(bar, beats))
+  if beat > beats { fail PartProblem.no_such_beat(bar, beat) }
+  (section.place_in(bar, beat - 1), section.place_in(bar, beat))
+}
+
+pub fn Draft.add_tempo(edit self, at: BarOrBeat, tempo: Tempo) { @tempos.set(@extent(at).0, tempo) }
+
+pub fn Draft.add_ramp(edit self, passage: Passage, trend: Trend, target: Tempo) {
+  from = @extent(passage.first).0
+  to = @extent(passage.last).1
+  if to <= from { fail PartProblem.backwards }
+  @tempos.ramp(from, to, trend, target)
+}
+
+pub fn Draft.add_cue(edit self, at: BarOrBeat, text: Str) {
+  @cues.push((:place(@extent(at).0), text))
+}
+
+pub fn Draft.add_timed_cue(edit self, time: Duration, text: Str) { @cues.push((:time(time), text)) }
+
+fn Draft.time_at(self, place: F64) -> Duration {
+  start = (@start else 0s).float_seconds()
+  to_duration(start + @tempos.seconds_at(place)) else fail PartProblem.too_long
+}
+
+fn Draft.timeline(self) -> Timeline {
+  var timeline = Timeline.new(@start else 0s)
+  for section in @sections {
+    if @tempos.stretches.is_empty() { fail TempoProblem.no_opening_tempo }
+
+    // A section that can't fit is refused before memory is filled with its beats.
+    length = @time_at(section.end()) - @time_at(section.place)
+    bar_count = section.last_bar - section.first_bar + 1
+    if length / bar_count / section.meter.beats < 1us { fail PartProblem.too_fast }
+
+    for bar in section.first_bar..=section.last_bar {
+      ends = List.filled_by(section.meter.beats, beat => @time_at(section.place_in(bar, beat + 1)))
+      timeline.add_bar(section.meter, section.is_rest, ends) catch _ { fail PartProblem.too_fast }
+    }
+  }
+
+  timeline
+}
+
+pub fn Draft.lay_out(self) -> Part {
+  timeline = @timeline()
+  marks = @tempos.stretches.map(stretch => TempoMark { time: @time_at(stretch.place), stretch })
+  cues = @cues.map(((anchor, text)) => match anchor {
+    :place(place) => Cue { time: @time_at(place), text }
+    :time(time) => Cue { time, text }
+  })
+
+  Part { name: @name, timeline, marks, cues: cues.sorted_by(cue => cue.time) }
+}
