@@ -1,0 +1,94 @@
+import ./helpers { score_of }
+import ./score { Cue }
+
+test "every kind of line is read" {
+  score = score_of("""
+    # A comment
+    title Zwei Brücken
+
+    part Alto flute
+      starts 0:02
+      bars 1-4   4/4
+      bars 5     6/8  rest
+      tempo 1    60
+      accel 2-4  to 120
+      tempo 5    3/8=60
+      rit 5.4-5.6 to 3/8=20
+      cue 2.2    trill on  F#
+    part Lights
+      cue 0:03   fade up
+    """)
+  [flute, lights] = score.parts else panic("expected two parts")
+  expect score.title == "Zwei Brücken" and flute.name == "Alto flute"
+  expect flute.timeline.bars.map(bar => bar.is_rest) == [false, false, false, false, true]
+  expect flute.timeline.downbeat(4) == 14s and flute.timeline.end() == 16.5s
+
+  // The cue is one beat into the accel, which takes the t seconds for which t + t²/16 = 1.
+  expect flute.cues == [Cue { time: 6.944272s, text: "trill on  F#" }]
+  expect lights.timeline.bars.is_empty() and lights.cues == [Cue { time: 3s, text: "fade up" }]
+}
+
+test "a file from Windows is read, and so are tabs" {
+  score = score_of("\u{feff}part\tA\r\n\tbars\t1\t4/4\r\ntempo 1 60 \r\n")
+  expect score.parts[0].name == "A" and score.parts[0].timeline.end() == 4s
+}
+
+fn mistake_in(contents: Str) -> Text {
+  _ = score_of(contents) catch e { return "{e.line}: {e.message}" }
+  "none"
+}
+
+test "a mistake is reported with its line" {
+  (line, message) = each(
+    ("coda", "a line begins with one of: title, part, starts, bars, tempo, accel, rit, cue"),
+    ("part", "expected something like `part Flute`"),
+    ("part A", "another part already has this name"),
+    ("starts 0:02", "the part already has a `starts` line"),
+    ("bars 5 4/4 tacet", "expected something like `bars 1-16 4/4` or `bars 17 3/4 rest`"),
+    ("bars 5.2 4/4", "expected something like `bars 1-16 4/4` or `bars 17 3/4 rest`"),
+    ("bars 6-9 4/4", "these bars have to follow straight on bar 4"),
+    ("bars 5-3 4/4", "this ends before it begins"),
+    ("tempo 5 60", "no `bars` line above has bar 5"),
+    ("tempo 1 70", "this overlaps the tempo mark before it, or comes earlier"),
+    ("accel 2-3 120", "expected something like `accel 5-12 to 120`"),
+    ("accel 3-2 to 120", "this ends before it begins"),
+    ("rit 2-3 to 120", "a rit has to end slower than it begins"),
+    ("cue 2.5 late", "bar 2 has no beat 5"),
+    ("cue 2", "expected something like `cue 9.3 mute on` or `cue 1:30 lights`"),
+  )
+
+  expect mistake_in("part A\nstarts 0:01\nbars 1-4 4/4\ntempo 1 60\n{line}") == "5: {message}"
+}
+
+expect mistake_in("\nbars 1 4/4") == "2: this needs a `part` line above it"
+expect mistake_in("part A\nbars 2 4/4") == "2: the bars have to begin with bar 1"
+
+expect mistake_in("part A\nbars 1 4/4\ncue 1 go")
+  == "1: the part needs a tempo at bar 1 first, as in `tempo 1 60`"
+
+const passages: List<Text> = ["1", "2", "2.2", "3-4", "1.2-4.3", "4.4", "5", "5-6", "0:01"]
+
+const values: List<Text> = [
+  "60",
+  "0.000001",
+  "99999999999",
+  "3/8",
+  "1/9223372036854775807",
+  "9223372036854775807/1",
+  "to 30",
+  "to 200",
+  "to 0.00000000001",
+  "to 9223372036854775807/1=99999",
+  "2/3 rest",
+  "",
+]
+
+test "any mix of lines is either read in order, or refused" (lines: List<(Keyword, u8, u8)>) {
+  var contents = "part A\nbars 1-4 4/4\ntempo 1 60\n"
+  for (keyword, passage, value) in lines {
+    line = "{keyword.name} {passages[passage % passages.size]} {values[value % values.size]}\n"
+    score = score_of(contents + line) catch _ { continue }
+    contents += line
+    expect score.parts.all(part => part.marks.map(mark => mark.time).is_sorted())
+  }
+}
