@@ -86,6 +86,30 @@ pub fn Timeline.downbeat(self, index: Int) -> Duration {
   @times[@bars[index].first_beat]
 }
 
+// When `bars[index]` ends.
+pub fn Timeline.bar_end(self, index: Int) -> Duration {
+  require 0 <= index < @bars.size
+
+  @times[@bars[index].first_beat + @bars[index].meter.beats]
+}
+
+// The index of the first bar that begins at this time or later, or `bars.size` if none does.
+pub fn Timeline.first_bar_from(self, time: Duration) -> Size {
+  claim result <= @bars.size
+  claim every index in 0..@bars.size { (@downbeat(index) >= time) == (index >= result) }
+
+  @bars.partition_point(bar => @times[bar.first_beat] < time)
+}
+
+// Whether the player is in one of their bars at this time, and it isn't a rest.
+pub fn Timeline.is_playing(self, time: Duration) -> Bool {
+  claim result == any index in 0..@bars.size {
+    @downbeat(index) <= time < @bar_end(index) and not @bars[index].is_rest
+  }
+
+  @position_at(time) is some(position) and not @bars[position.bar - 1].is_rest
+}
+
 pub fn Timeline.is_written(self, position: Position) -> Bool {
   1 <= position.bar <= @bars.size and 1 <= position.beat <= @bars[position.bar - 1].meter.beats
 }

@@ -1,0 +1,129 @@
+// Finds the restart points, where the players' downbeats nearly coincide.
+//
+// A point's time is the earliest of those downbeats. Its *window* runs from there for the length of
+// the tolerance, with both ends included.
+import ./score { Part }
+import ./timeline { Timeline }
+
+pub type Tolerance = Duration where it >= 0s, "can't be negative"
+
+spec fn is_in_window(moment: Duration, time: Duration, tolerance: Duration) -> Bool {
+  0 <= moment.micros() - time.micros() <= tolerance.micros()
+}
+
+spec fn has_downbeat_in_window(timeline: Timeline, time: Duration, tolerance: Duration) -> Bool {
+  any bar in 0..timeline.bars.size { is_in_window(timeline.downbeat(bar), time, tolerance) }
+}
+
+spec fn plays_downbeat_at(timeline: Timeline, time: Duration) -> Bool {
+  any bar in 0..timeline.bars.size {
+    timeline.downbeat(bar) == time and not timeline.bars[bar].is_rest
+  }
+}
+
+// The player's next bar begins in the window, and isn't a rest.
+spec fn joins_in(timeline: Timeline, time: Duration, tolerance: Duration) -> Bool {
+  bar = timeline.first_bar_from(time)
+  bar < timeline.bars.size
+    and not timeline.bars[bar].is_rest
+    and is_in_window(timeline.downbeat(bar), time, tolerance)
+}
+
+// What a restart point is. It takes two to meet, so the bars of a solo don't count.
+pub spec fn is_restart_point(parts: [Part], time: Duration, tolerance: Duration) -> Bool {
+  is_anyones_downbeat(parts, time) and players_meet(parts, time, tolerance)
+}
+
+spec fn is_anyones_downbeat(parts: [Part], time: Duration) -> Bool {
+  any part in parts { plays_downbeat_at(part.timeline, time) }
+}
+
+spec fn players_meet(parts: [Part], time: Duration, tolerance: Duration) -> Bool {
+  parts.count(part => joins_in(part.timeline, time, tolerance)) >= 2 and every part in parts {
+    if part.timeline.is_playing(time) { has_downbeat_in_window(part.timeline, time, tolerance) }
+  }
+}
+
+// The index of the player's first bar that begins in the window.
+fn bar_in_window(timeline: Timeline, time: Duration, tolerance: Tolerance) -> Size? {
+  bar = timeline.first_bar_from(time)
+  if bar < timeline.bars.size and timeline.downbeat(bar) - tolerance <= time { bar } else { none }
+}
+
+fn is_meeting(parts: [Part], time: Duration, tolerance: Tolerance) -> Bool {
+  claim result == players_meet(parts, time, tolerance)
+
+  var joining = 0
+  for index, part in parts {
+    invariant joining == parts[..index].count(seen => joins_in(seen.timeline, time, tolerance))
+
+    if bar_in_window(part.timeline, time, tolerance) is some(bar) {
+      if not part.timeline.bars[bar].is_rest { joining += 1 }
+    } else if part.timeline.is_playing(time) {
+      return false
+    }
+  }
+
+  joining >= 2
+}
+
+fn played_downbeats(timeline: Timeline) -> List<Duration> {
+  claim every time: Duration { result.has(time) == plays_downbeat_at(timeline, time) }
+
+  var times = List<Duration>()
+  for index, bar in timeline.bars {
+    if not bar.is_rest { times.push(timeline.downbeat(index)) }
+  }
+
+  times
+}
+
+// Each time at which anyone plays a downbeat, once and in order.
+fn candidates(parts: [Part]) -> List<Duration> {
+  claim every time: Duration { result.has(time) == is_anyones_downbeat(parts, time) }
+
+  var times = List<Duration>()
+  for index, part in parts {
+    invariant every time: Duration { times.has(time) == is_anyones_downbeat(parts[..index], time) }
+
+    times.append(played_downbeats(part.timeline))
+  }
+
+  times.sort()
+  times.dedup()
+  times
+}
+
+// The times of all the restart points, in order.
+pub fn find(parts: [Part], tolerance: Tolerance) -> List<Duration> {
+  claim every time: Duration { result.has(time) == is_restart_point(parts, time, tolerance) }
+
+  candidates(parts).filter(time => is_meeting(parts, time, tolerance))
+}
+
+// How long after a restart point the last player's downbeat comes.
+pub fn spread(parts: [Part], time: Duration, tolerance: Tolerance) -> Duration {
+  var latest = time
+  for part in parts {
+    bar = bar_in_window(part.timeline, time, tolerance) else continue
+    if not part.timeline.bars[bar].is_rest or part.timeline.is_playing(time) {
+      latest = max(latest, part.timeline.downbeat(bar))
+    }
+  }
+
+  latest - time
+}
+
+// Nobody has to come in halfway through a bar: whoever plays at any moment of a restart point's
+// window, even by entering late, has a downbeat in it.
+pub proof fn nobody_restarts_mid_bar(
+  parts: [Part],
+  tolerance: Tolerance,
+  time: Duration,
+  moment: Duration,
+) {
+  require is_restart_point(parts, time, tolerance), is_in_window(moment, time, tolerance)
+  claim every part in parts {
+    if part.timeline.is_playing(moment) { has_downbeat_in_window(part.timeline, time, tolerance) }
+  }
+}

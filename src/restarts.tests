@@ -1,0 +1,90 @@
+import ./helpers { score_of }
+import ./timeline { Meter }
+
+// A part whose beats last a second each.
+fn player(name: Str, starts: Str, bars: Str) -> Text {
+  "part {name}\nstarts {starts}\nbars {bars.replace(", ", "\nbars ")}\ntempo 1 60\n"
+}
+
+fn points(contents: Str, tolerance: Tolerance) -> List<Duration> {
+  find(score_of(contents).parts, tolerance)
+}
+
+test "three against four meet every twelve beats" {
+  duo = player("A", "0:00", "1-9 3/4") + player("B", "0:00", "1-7 4/4")
+  expect points(duo, 0s) == [0s, 12s, 24s]
+}
+
+test "a gap of exactly the tolerance is close enough" {
+  duo = player("A", "0:00", "1 4/4") + player("B", "0:00.05", "1 4/4")
+  expect points(duo, 50ms) == [0s] and points(duo, 50ms - 1us) == []
+  expect spread(score_of(duo).parts, 0s, 1s) == 50ms
+}
+
+test "everyone has to be close to everyone, and not just to a neighbor" {
+  trio =
+    player("A", "0:00", "1 4/4") + player("B", "0:00.04", "1 4/4") + player("C", "0:00.08", "1 4/4")
+
+  // C isn't in yet, so A and B can begin. B and C can't, since A is under way.
+  expect points(trio, 50ms) == [0s]
+  expect points(trio.replace("1 4/4", "1-2 4/4"), 50ms) == [0s]
+  expect points(trio.replace("1 4/4", "1-2 4/4"), 80ms) == [0s, 4s]
+}
+
+test "a player in mid-bar rules a point out, unless they're resting or have finished" {
+  duo = player("A", "0:00", "1-4 2/4") + player("B", "0:00", "1-4 2/4")
+  expect points(duo + player("C", "0:01", "1 9/4"), 0s) == [0s]
+  expect points(duo + player("C", "0:01", "1 2/4 rest, 2 3/4"), 0s) == [0s, 2s, 6s]
+}
+
+test "a solo has no meetings" {
+  expect points(player("A", "0:00", "1-4 4/4") + player("B", "0:00", "1-4 4/4 rest"), 1s) == []
+  expect points("", 1s) == []
+}
+
+test "a part with no bars is never in the way" {
+  duo = player("A", "0:00", "1 4/4") + player("B", "0:00", "1 4/4")
+  expect points(duo + "part Tape\ncue 0:01 drone", 0s) == [0s]
+}
+
+// The model counts in whole ticks, so that ties are common, and tries every one of them.
+type Ticks = Int where 0 <= it <= 3
+data ModelBar { begins: Int, ends: Int, is_rest: Bool }
+
+fn model_points(players: [List<ModelBar>], tolerance: Int) -> List<Duration> {
+  var found = List<Duration>()
+  for tick in 0..(players.filter_map(bars => bars.last()?.ends).max() else 0) {
+    var entries = List<Int>(), is_anyone_left_out = false
+    for bars in players {
+      is_active = bars.any(bar => not bar.is_rest and bar.begins <= tick < bar.ends)
+      next = bars.first_where(bar => tick <= bar.begins <= tick + tolerance)
+      if is_active and next is none { is_anyone_left_out = true }
+      if next is some(bar) and not bar.is_rest { entries.push(bar.begins) }
+    }
+
+    if entries.size >= 2 and entries.has(tick) and not is_anyone_left_out { found.push(tick * 1us) }
+  }
+
+  found
+}
+
+test "the points are those that a search of every moment finds" (
+  written: [(Ticks, List<(Ticks, Bool)>); 3],
+  tolerance: Ticks,
+) {
+  var parts = List<Part>(), players = List<List<ModelBar>>()
+  for (start, lengths) in written {
+    var timeline = Timeline.new(start * 1us), bars = List<ModelBar>(), begins: Int = start
+    for (extra, is_rest) in lengths {
+      ends = begins + 1 + extra
+      timeline.add_bar(Meter { beats: 1, unit: 4 }, is_rest, [ends * 1us])
+      bars.push(ModelBar { begins, ends, is_rest })
+      begins = ends
+    }
+
+    parts.push(Part { name: "", timeline, marks: [], cues: [] })
+    players.push(bars)
+  }
+
+  expect find(parts, tolerance * 1us) == model_points(players, tolerance)
+}
