@@ -6,3 +6,7 @@ pub fn score_of(contents: Str) -> Score {
   score_file.read_into(edit score, contents)
   score
 }
+
+const example_file: [u8] = embed "../examples/crossing.score"
+
+pub fn example() -> Score { score_of(example_file.utf8_lossy()) }
