@@ -1,15 +1,35 @@
 // The viewer's state, and what each command does to it. It knows nothing of keys or of drawing.
+import ./axis { Zoom }
 import ./playback { Playback }
-import ./score { Score }
+import ./score { Part, Score }
+
+pub table Direction | sign: Int {
+  back              | -1
+  forward           | 1
+}
 
 pub type App {
   // The state is copied for every event, so whatever grows with the piece is frozen.
   pub readonly score: Frozen<Score>,
   pub readonly playback: Playback,
+  pub readonly selected: Size = 0,
+  pub zoom: Zoom = :two_seconds,
+  // Where the view was panned to while the piece played on. It follows the playhead if this is
+  // none.
+  pub readonly looking_at: Duration? = none,
 }
+  claim @selected < @score.parts.size
 
 pub fn App.new(take score: Score) -> App {
+  require not score.parts.is_empty()
+
   App { playback: Playback.new(score.end()), score: Frozen.of(score) }
+}
+
+pub fn App.selected_part(self) -> read Part { @score.parts[@selected] }
+
+pub fn App.select(edit self, direction: Direction) {
+  @selected = (@selected + direction.sign).floor_mod(@score.parts.size)
 }
 
 pub fn App.play_or_stop(edit self, now: MonotonicTime) {
@@ -17,7 +37,25 @@ pub fn App.play_or_stop(edit self, now: MonotonicTime) {
     @stop_at(@playback.time(now))
   } else {
     @playback = @playback.playing(now)
+    @follow()
   }
 }
 
-pub fn App.stop_at(edit self, time: Duration) { @playback = @playback.stopped_at(time) }
+pub fn App.stop_at(edit self, time: Duration) {
+  @playback = @playback.stopped_at(time)
+  @follow()
+}
+
+// The time that the view is built around.
+pub fn App.focus(self, now: MonotonicTime) -> Duration { @looking_at else @playback.time(now) }
+
+pub fn App.follow(edit self) { @looking_at = none }
+
+// Moves the view by some columns. The playhead comes along only while it's stopped.
+pub fn App.pan(edit self, columns: Int, now: MonotonicTime) {
+  // Looking ahead during a run-through can't put the score out of step with the tape.
+  claim if (old @playback).is_playing(now) { identical(@playback, old @playback) }
+
+  target = (@focus(now) + @zoom.per_column * columns).clamp(0s, @playback.end)
+  if @playback.is_playing(now) { @looking_at = target } else { @stop_at(target) }
+}

@@ -2,9 +2,14 @@
 import extra/term_ui as ui
 import extra/tui { Style }
 import ./app { App }
+import ./chart
 import ./notation { time_text }
 
 const frame_interval = 33ms
+
+// How many columns an arrow and a page key pan by.
+const short_pan = 5
+const long_pan = 50
 
 // Runs the viewer on the screen until it's quit or interrupted.
 pub fn run(edit app: App) -> ui.Ending {
@@ -20,9 +25,19 @@ fn show(edit app: App, now: MonotonicTime) {
   if app.playback.is_playing(now) { _ = ui.every("frame", frame_interval) }
 
   show_heading(app, now)
-  ui.spacer()
+  ui.canvas((edit frame) => chart.draw(edit frame, app, now))
+  show_hint(app)
   handle_keys(edit app, now)
-  ui.key_help()
+}
+
+fn show_hint(app: App) {
+  if app.looking_at is not none {
+    ui.label("The view has left the playhead. Press f to follow it again.", style: Style {
+      bold: true,
+    })
+  } else {
+    ui.label("space play  ←→ pan  +- zoom  ↑↓ player  q quit", style: Style { dim: true })
+  }
 }
 
 fn show_heading(app: App, now: MonotonicTime) {
@@ -41,8 +56,17 @@ fn show_heading(app: App, now: MonotonicTime) {
 }
 
 fn handle_keys(edit app: App, now: MonotonicTime) {
-  if ui.is_pressed(:char(' '), help: "play") { app.play_or_stop(now) }
+  if ui.is_pressed(:char(' ')) { app.play_or_stop(now) }
+  if ui.is_pressed(:left) { app.pan(-short_pan, now) }
+  if ui.is_pressed(:right) { app.pan(short_pan, now) }
+  if ui.is_pressed(:page_up) { app.pan(-long_pan, now) }
+  if ui.is_pressed(:page_down) { app.pan(long_pan, now) }
+  if ui.is_pressed(:char('f')) { app.follow() }
+  if ui.is_pressed(:char('+')) or ui.is_pressed(:char('=')) { app.zoom = app.zoom.closer() }
+  if ui.is_pressed(:char('-')) { app.zoom = app.zoom.wider() }
+  if ui.is_pressed(:up) { app.select(:back) }
+  if ui.is_pressed(:down) { app.select(:forward) }
   if ui.is_pressed(:home) { app.stop_at(0s) }
   if ui.is_pressed(:end) { app.stop_at(app.playback.end) }
-  if ui.is_pressed(:char('q'), help: "quit") { ui.quit() }
+  if ui.is_pressed(:char('q')) { ui.quit() }
 }

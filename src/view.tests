@@ -1,8 +1,13 @@
 import colors
 import screen_io { ScreenIo }
 import tasks
-import ./helpers { example }
+import ./helpers { example, score_of }
 import ./score { Score }
+
+const up = "\x1b[A"
+const down = "\x1b[B"
+const right = "\x1b[C"
+const left = "\x1b[D"
 
 // The view with no terminal, and with a clock that only moves when a test says so.
 type Viewer { app: App, session: ui.Session, now: MonotonicTime }
@@ -37,6 +42,48 @@ test "End and Home go to the ends of the piece" {
   var viewer = Viewer(example())
   expect viewer.press("\x1b[F").contains("stopped 2:00.")
   expect viewer.press("\x1b[H").contains("stopped 0:00.000")
+}
+
+test "the score scrolls as it plays" {
+  var viewer = Viewer(example())
+  expect viewer.press(" ").contains("▲pizz.")
+  screen = viewer.wait(14s)
+  expect screen.contains("▲arco, sul pont.") and not screen.contains("▲pizz.")
+}
+
+test "panning moves a stopped playhead, further when zoomed out, and stays in the piece" {
+  var viewer = Viewer(example())
+  expect viewer.press(right).contains("stopped 0:01.000")
+  expect viewer.press("--{right}").contains("stopped 0:06.000")
+  expect viewer.press("+++{left}").contains("stopped 0:05.500")
+  expect viewer.press("-".repeat(20) + left).contains("stopped 0:00.000")
+}
+
+test "panning while it plays holds the view still, but not the clock" {
+  var viewer = Viewer(example())
+  _ = viewer.press(" {right}")
+  screen = viewer.wait(30s)
+  expect screen.contains("playing 0:30.000") and screen.contains("▲pizz.")
+  expect viewer.press("f").contains("▲sine sweep")
+}
+
+fn orchestra() -> Score {
+  parts = List.filled_by(40, n => "part P{n}.\nbars 1-9 4/4\ntempo 1 {60 + n}\ncue 1 go{n}.\n")
+  score_of(parts.join(""))
+}
+
+test "lanes that don't fit are folded, and scroll to the selected one" {
+  var viewer = Viewer(orchestra())
+  first = viewer.press(down)
+  expect first.contains("▲go1.") and first.contains("P2.") and not first.contains("▲go2.")
+  last = viewer.press(up + up)
+  expect last.contains("▲go39.") and not last.contains("P2.")
+}
+
+test "any size of screen can be drawn" {
+  var viewer = Viewer(example(), each(0, 1, 7, 8, 30, 200), each(0, 1, 4, 9, 60))
+  _ = viewer.press(" ")
+  expect not viewer.session.has_quit()
 }
 
 test "the screen is the same however few frames led up to it" (gaps: [u16; 4]) {

@@ -1,0 +1,45 @@
+import ./axis { Zoom }
+import ./helpers { score_of }
+
+const flute = """
+  part Flute
+  bars 1-2 3/4
+  bars 3 2/4 rest
+  bars 4-200 4/4
+  tempo 1 60
+  accel 4-199 to 240
+  cue 1.2 breathe
+  cue 2 a long remark about this bar
+  cue 4 ff
+  cue 4 flutter
+  """
+
+fn rows(focus: Duration, zoom: Zoom) -> List<Text> {
+  var frame = Frame.new((48, height))
+  draw(edit frame, 0, score_of(flute).parts[0], Axis.around(focus, zoom, 48), :usual)
+  frame.text().lines().map(line => "{line.trim_end()}")
+}
+
+test "a lane has tempo marks, numbers, beats, rests and cues, each cut short by the next" {
+  expect rows(5s, :two_seconds) == [
+    "♩=60                       ♩=60 accel. to ♩=240",
+    "  2              3 2/4     4 4/4              5",
+    "──┃────•────•────┃    ·    ┃───•────•────•────┃─",
+    "  ▲a long remark about th… ▲ff, flutter",
+  ]
+}
+
+test "beats that are too close to tell apart are left out, and the part ends in a double bar" {
+  expect rows(322s, :two_seconds)[1..3] == ["    199   200", "────┃─────┃────║"]
+}
+
+test "from far away, only round numbers are shown" {
+  numbers = rows(60s, :one_minute)[1].words().map(word => "{word}")
+  expect numbers == ["10", "20", "40", "60", "80", "100"]  // Three digits need more room.
+}
+
+test "a folded lane has its numbers among its beats" {
+  var frame = Frame.new((20, 1))
+  draw_folded(edit frame, 0, score_of(flute).parts[0], Axis.around(3.6s, :two_seconds, 20), :usual)
+  expect frame.text().trim() == "──┃2───•────•────┃"
+}
