@@ -9,7 +9,11 @@ const ruler_height = 2
 const max_name_width = 14
 const part_colors: List<Color> = [:cyan, :magenta, :yellow, :blue]
 
-pub fn part_color(index: Size) -> Color { part_colors[index % part_colors.size] }
+fn part_color(index: Size) -> Color { part_colors[index % part_colors.size] }
+
+pub fn name_style(app: App, index: Size) -> Style {
+  Style { color: part_color(index), bold: true, reverse: index == app.selected }
+}
 
 pub fn name_width(app: App) -> Size {
   min(app.score.parts.map(part => tui.display_width(part.name)).max() else 0, max_name_width)
@@ -62,8 +66,7 @@ pub fn draw(edit frame: Frame, app: App, now: MonotonicTime) {
     }
 
     row = if slot.is_folded { slot.top } else { slot.top + lane.beat_row }
-    style = Style { color, bold: true, reverse: slot.part == app.selected }
-    frame.put(0, row, tui.truncate(part.name, max_name_width), style)
+    frame.put(0, row, tui.truncate(part.name, max_name_width), name_style(app, slot.part))
   }
 
   frame.put_frame(margin, 0, sheet)

@@ -4,6 +4,7 @@ import extra/tui { Style }
 import ./app { App }
 import ./chart
 import ./notation { time_text }
+import ./roll_call
 
 const frame_interval = 33ms
 
@@ -25,7 +26,12 @@ fn show(edit app: App, now: MonotonicTime) {
   if app.playback.is_playing(now) { _ = ui.every("frame", frame_interval) }
 
   show_heading(app, now)
-  ui.canvas((edit frame) => chart.draw(edit frame, app, now))
+  ui.with_size((_, rows) => {
+    ui.canvas((edit frame) => chart.draw(edit frame, app, now))
+    ui.separator()
+    roll_call.show(app, app.playback.time(now), max_rows: rows / 2)
+  })
+
   show_hint(app)
   handle_keys(edit app, now)
 }

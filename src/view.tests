@@ -51,6 +51,17 @@ test "the score scrolls as it plays" {
   expect screen.contains("▲arco, sul pont.") and not screen.contains("▲pizz.")
 }
 
+// The screen with single spaces between its words.
+fn squeezed(screen: Str) -> Text { screen.words().list().join(" ") }
+
+test "the table follows the playhead" {
+  var viewer = Viewer(example())
+  _ = viewer.press(" ")
+  screen = squeezed(viewer.wait(5s))
+  expect screen.contains("Flute 2 2 of 4 ♩=60 3 in 3.000s")
+  expect screen.contains("Tape 3 2 of 3 +50% ♩=90 4 in 1.000s in 26.5s: sine")
+}
+
 test "panning moves a stopped playhead, further when zoomed out, and stays in the piece" {
   var viewer = Viewer(example())
   expect viewer.press(right).contains("stopped 0:01.000")

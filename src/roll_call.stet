@@ -1,0 +1,104 @@
+// The table that tells every player where they are at the playhead, and what's coming.
+import extra/term_ui as ui
+import extra/tui { Style }
+import ./app { App }
+import ./chart
+import ./notation { tempo_text }
+import ./score { Part }
+import ./timeline { Position, Timeline }
+
+data Whereabouts { bar: Text, beat: Text = "", tempo: Text = "", next_bar: Text, next_cue: Text }
+
+fn whereabouts(part: Part, time: Duration) -> Whereabouts {
+  timeline = part.timeline
+  (next_bar, next_cue) = (next_bar_text(timeline, time), next_cue_text(part, time))
+  position = timeline.position_at(time)
+    else return Whereabouts { bar: absence_text(timeline, time), next_bar, next_cue }
+
+  beat = beat_text(timeline, position, time)
+  rest = if timeline.bars[position.bar - 1].is_rest { " rest" } else { "" }
+  Whereabouts {
+    bar: "{position.bar}{rest}",
+    beat,
+    tempo: pace_text(part, time),
+    next_bar,
+    next_cue,
+  }
+}
+
+fn absence_text(timeline: Timeline, time: Duration) -> Text {
+  if timeline.bars.is_empty() {
+    ""
+  } else if time < timeline.start() {
+    "waiting"
+  } else {
+    "finished"
+  }
+}
+
+// Which beat it is, and how much of it has gone by, unless it's just beginning.
+fn beat_text(timeline: Timeline, position: Position, time: Duration) -> Text {
+  begins = timeline.time_of(position) else panic("the beat is written")
+  ends = timeline.end_of(position) else panic("the beat is written")
+  count = "{position.beat} of {timeline.bars[position.bar - 1].meter.beats}"
+  if time == begins { return count }
+  percent = i128((time - begins).micros()) * 100 / (ends - begins).micros()
+  "{count} +{percent}%"
+}
+
+fn pace_text(part: Part, time: Duration) -> Text {
+  mark = part.marks[part.mark_at(time) else panic("a part opens with a tempo")]
+  stretch = mark.stretch
+  per_minute = stretch.per_minute_at(stretch.second + (time - mark.time).float_seconds())
+  reading = tempo_text(stretch.tempo.note, per_minute)
+  if stretch.ramp is some(ramp) { "{reading} {ramp.trend.word}" } else { reading }
+}
+
+fn wait_text(wait: Duration, digits: u8) -> Text {
+  if wait == 0s { "now" } else { "in {wait.float_seconds().to_fixed(digits)}s" }
+}
+
+fn next_bar_text(timeline: Timeline, time: Duration) -> Text {
+  index = timeline.first_bar_from(time)
+  if index == timeline.bars.size { return "" }
+  "{index + 1} {wait_text(timeline.downbeat(index) - time, 3)}"
+}
+
+fn next_cue_text(part: Part, time: Duration) -> Text {
+  cue = part.cues.get(part.first_cue_from(time)) else return ""
+  "{wait_text(cue.time - time, 1)}: {cue.text}"
+}
+
+const headings = Whereabouts {
+  bar: "bar",
+  beat: "beat",
+  tempo: "tempo",
+  next_bar: "downbeat",
+  next_cue: "cue",
+}
+
+// Takes at most `max_rows` rows, and scrolls with the selected player if that's too few.
+pub fn show(app: App, time: Duration, max_rows: Int) {
+  name_width = chart.name_width(app) + 1
+  ui.row(gap: 1, () => {
+    ui.label("", width: :fixed(name_width))
+    show_cells(headings, Style { dim: true })
+  })
+
+  (first, end) = chart.parts_in_view(app, max_rows - 1)
+  for index in first..end {
+    part = app.score.parts[index]
+    ui.row(gap: 1, () => {
+      ui.label(part.name, style: chart.name_style(app, index), width: :fixed(name_width))
+      show_cells(whereabouts(part, time), Style {})
+    })
+  }
+}
+
+fn show_cells(cells: Whereabouts, style: Style) {
+  ui.label(cells.bar, style, width: :fixed(9))
+  ui.label(cells.beat, style, width: :fixed(13))
+  ui.label(cells.tempo, style, width: :fixed(15))
+  ui.label(cells.next_bar, style, width: :fixed(14))
+  ui.label(cells.next_cue, style, width: :fill)
+}

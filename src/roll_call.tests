@@ -1,0 +1,24 @@
+import ./helpers { score_of }
+
+const viola = """
+  part Viola
+  starts 0:10
+  bars 1 4/4 rest
+  bars 2-4 4/4
+  tempo 1 60
+  accel 2-4 to 120
+  cue 2 arco
+  """
+
+fn viola_at(time: Duration) -> Text {
+  cells = whereabouts(score_of(viola).parts[0], time)
+  [cells.bar, cells.beat, cells.tempo, cells.next_bar, cells.next_cue].join("|")
+}
+
+expect viola_at(7.5s) == "waiting|||1 in 2.500s|in 6.5s: arco"
+expect viola_at(12.25s) == "1 rest|3 of 4 +25%|♩=60|2 in 1.750s|in 1.8s: arco"
+expect viola_at(14s) == "2|1 of 4|♩=60 accel.|2 now|now: arco"
+expect viola_at(22s) == "finished||||"
+
+// Four seconds into the accel, its average has been 75, which makes five beats.
+expect viola_at(18s) == "3|2 of 4|♩=90 accel.|4 in 1.856s|"
