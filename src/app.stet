@@ -2,17 +2,24 @@
 import ./axis { Zoom }
 import ./playback { Playback }
 import ./score { Part, Score }
+import ./timeline { Position }
 
 pub table Direction | sign: Int {
   back              | -1
   forward           | 1
 }
 
+// What has the keys.
+pub type Mode = score | go_to(Prompt)
+
+pub data Prompt { typed: Text = "", complaint: Text = "" }
+
 pub type App {
   // The state is copied for every event, so whatever grows with the piece is frozen.
   pub readonly score: Frozen<Score>,
   pub readonly playback: Playback,
   pub readonly selected: Size = 0,
+  pub mode: Mode = :score,
   pub zoom: Zoom = :two_seconds,
   // Where the view was panned to while the piece played on. It follows the playhead if this is
   // none.
@@ -58,4 +65,31 @@ pub fn App.pan(edit self, columns: Int, now: MonotonicTime) {
 
   target = (@focus(now) + @zoom.per_column * columns).clamp(0s, @playback.end)
   if @playback.is_playing(now) { @looking_at = target } else { @stop_at(target) }
+}
+
+// Stops on one of the selected player's beats. Returns false if they have no such beat.
+pub fn App.jump_to(edit self, position: Position) -> Bool {
+  claim result == @selected_part().timeline.is_written(position)
+  claim if result {
+    every now: MonotonicTime {
+      @selected_part().timeline.time_of(position) == @playback.time(now)
+    }
+  } else {
+    identical(self, old self)
+  }
+
+  @stop_at(@selected_part().timeline.time_of(position) else return false)
+  true
+}
+
+// Stops on the selected player's nearest downbeat that way, if there is one.
+pub fn App.step_bar(edit self, direction: Direction, now: MonotonicTime) {
+  timeline = @selected_part().timeline
+  time = @playback.time(now)
+  index = match direction {
+    :back => timeline.first_bar_from(time) - 1
+    :forward => timeline.first_bar_from(time + 1us)
+  }
+
+  if 0 <= index < timeline.bars.size { @stop_at(timeline.downbeat(index)) }
 }

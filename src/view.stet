@@ -1,8 +1,9 @@
 // What the screen shows, and what each key does.
 import extra/term_ui as ui
 import extra/tui { Style }
-import ./app { App }
+import ./app { App, Prompt }
 import ./chart
+import ./go_to
 import ./notation { time_text }
 import ./roll_call
 
@@ -32,8 +33,15 @@ fn show(edit app: App, now: MonotonicTime) {
     roll_call.show(app, app.playback.time(now), max_rows: rows / 2)
   })
 
-  show_hint(app)
-  handle_keys(edit app, now)
+  if ui.is_pressed(:up) { app.select(:back) }
+  if ui.is_pressed(:down) { app.select(:forward) }
+  match app.mode {
+    :score => {
+      show_hint(app)
+      handle_keys(edit app, now)
+    }
+    :go_to(prompt) => go_to.show(edit app, prompt)
+  }
 }
 
 fn show_hint(app: App) {
@@ -42,7 +50,7 @@ fn show_hint(app: App) {
       bold: true,
     })
   } else {
-    ui.label("space play  ←→ pan  +- zoom  ↑↓ player  q quit", style: Style { dim: true })
+    ui.label("space play  ←→ pan  +- zoom  ↑↓ player  g go to  q quit", style: Style { dim: true })
   }
 }
 
@@ -70,8 +78,9 @@ fn handle_keys(edit app: App, now: MonotonicTime) {
   if ui.is_pressed(:char('f')) { app.follow() }
   if ui.is_pressed(:char('+')) or ui.is_pressed(:char('=')) { app.zoom = app.zoom.closer() }
   if ui.is_pressed(:char('-')) { app.zoom = app.zoom.wider() }
-  if ui.is_pressed(:up) { app.select(:back) }
-  if ui.is_pressed(:down) { app.select(:forward) }
+  if ui.is_pressed(:char('g')) { app.mode = :go_to(Prompt {}) }
+  if ui.is_pressed(:char(',')) { app.step_bar(:back, now) }
+  if ui.is_pressed(:char('.')) { app.step_bar(:forward, now) }
   if ui.is_pressed(:home) { app.stop_at(0s) }
   if ui.is_pressed(:end) { app.stop_at(app.playback.end) }
   if ui.is_pressed(:char('q')) { ui.quit() }

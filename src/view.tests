@@ -78,6 +78,46 @@ test "panning while it plays holds the view still, but not the clock" {
   expect viewer.press("f").contains("▲sine sweep")
 }
 
+test "jumping to one player's bar tells everyone else where they'll be" {
+  var viewer = Viewer(example())
+
+  // The cello is 24 beats into its rit, which takes the t seconds for which 2t - t²/64 = 24.
+  screen = squeezed(viewer.press(each("{down}g15\r", "g{down} 15.1 \r")))
+  expect screen.contains("stopped 0:29.403") and not screen.contains("Go to")
+  expect screen.contains("Cello 15 1 of 4 ♩=94.9 rit. 15 now")
+  expect screen.contains("Flute 9 1 of 4 +21% ♩=85.1 accel.")
+  expect screen.contains("Tape 15 3 of 3 +10% ♩=90 16 in 0.596s")
+}
+
+test "a jump to a beat or a time stops the playback there" {
+  var viewer = Viewer(example())
+  _ = viewer.press(" g2.3\r")
+  expect viewer.wait(1s).contains("stopped 0:06.000")
+  expect viewer.press("g1:30.5\r").contains("stopped 1:30.500")
+}
+
+test "a jump to nowhere says why, and moves nothing" {
+  (typed, complaint) = each(
+    ("51", "Flute has 50 bars."),
+    ("21.8", "That bar has 7 beats."),
+    ("9:00", "The piece ends at 2:00."),
+    ("q", "Type a bar"),
+    ("0", "Type a bar"),
+  )
+
+  var viewer = Viewer(example())
+  screen = viewer.press("{right}g{typed}\r")
+  expect screen.contains(complaint) and screen.contains("stopped 0:01.000")
+  expect not viewer.press("\x1b").contains("Go to") and not viewer.session.has_quit()
+}
+
+test "comma and period step through the selected player's bars" {
+  var viewer = Viewer(example())
+  expect viewer.press(",..").contains("stopped 0:08.000")
+  expect viewer.press("{down},").contains("stopped 0:06.000")
+  expect viewer.press("{right},").contains("stopped 0:06.000")
+}
+
 fn orchestra() -> Score {
   parts = List.filled_by(40, n => "part P{n}.\nbars 1-9 4/4\ntempo 1 {60 + n}\ncue 1 go{n}.\n")
   score_of(parts.join(""))
