@@ -1,6 +1,7 @@
 // The viewer's state, and what each command does to it. It knows nothing of keys or of drawing.
 import ./axis { Zoom }
 import ./playback { Playback }
+import ./restarts { Tolerance }
 import ./score { Part, Score }
 import ./timeline { Position }
 
@@ -8,6 +9,24 @@ pub table Direction | sign: Int {
   back              | -1
   forward           | 1
 }
+
+pub const usual_tolerance = 50ms
+
+const tolerance_steps: List<Tolerance> = [
+  0ms,
+  5ms,
+  10ms,
+  20ms,
+  30ms,
+  50ms,
+  75ms,
+  100ms,
+  150ms,
+  200ms,
+  300ms,
+  500ms,
+  1s,
+]
 
 // What has the keys.
 pub type Mode = score | go_to(Prompt)
@@ -17,6 +36,8 @@ pub data Prompt { typed: Text = "", complaint: Text = "" }
 pub type App {
   // The state is copied for every event, so whatever grows with the piece is frozen.
   pub readonly score: Frozen<Score>,
+  pub readonly restart_points: Frozen<List<Duration>>,
+  pub readonly tolerance: Tolerance,
   pub readonly playback: Playback,
   pub readonly selected: Size = 0,
   pub mode: Mode = :score,
@@ -26,11 +47,18 @@ pub type App {
   pub readonly looking_at: Duration? = none,
 }
   claim @selected < @score.parts.size
+  // The playhead can reach every beat.
+  claim every part in @score.parts { part.timeline.end() <= @playback.end }
+  // The points on offer are always those of the tolerance that's chosen now.
+  claim every time: Duration {
+    @restart_points.has(time) == restarts.is_restart_point(@score.parts, time, @tolerance)
+  }
 
-pub fn App.new(take score: Score) -> App {
+pub fn App.new(take score: Score, tolerance: Tolerance = usual_tolerance) -> App {
   require not score.parts.is_empty()
 
-  App { playback: Playback.new(score.end()), score: Frozen.of(score) }
+  restart_points = Frozen.of(restarts.find(score.parts, tolerance))
+  App { playback: Playback.new(score.end()), score: Frozen.of(score), restart_points, tolerance }
 }
 
 pub fn App.selected_part(self) -> read Part { @score.parts[@selected] }
@@ -92,4 +120,34 @@ pub fn App.step_bar(edit self, direction: Direction, now: MonotonicTime) {
   }
 
   if 0 <= index < timeline.bars.size { @stop_at(timeline.downbeat(index)) }
+}
+
+// The index of the first restart point at this time or later, or their count if there's none.
+pub fn App.first_restart_from(self, time: Duration) -> Size {
+  @restart_points.partition_point(point => point < time)
+}
+
+// Stops on the nearest restart point that way, if there is one.
+pub fn App.step_restart(edit self, direction: Direction, now: MonotonicTime) {
+  claim identical(self, old self)
+    or restarts.is_restart_point(@score.parts, @playback.time(now), @tolerance)
+
+  time = @playback.time(now)
+  index = match direction {
+    :back => @first_restart_from(time) - 1
+    :forward => @first_restart_from(time + 1us)
+  }
+
+  if @restart_points.get(index) is some(point) { @stop_at(point) }
+}
+
+// Goes on to the next looser tolerance, or back to the next tighter one, if there is one.
+pub fn App.step_tolerance(edit self, direction: Direction) {
+  next = match direction {
+    :back => tolerance_steps.last_where(step => step < @tolerance)
+    :forward => tolerance_steps.first_where(step => step > @tolerance)
+  }
+
+  @tolerance = next else return
+  @restart_points = Frozen.of(restarts.find(@score.parts, @tolerance))
 }

@@ -1,13 +1,21 @@
-// Draws the score: a ruler of seconds, a lane for each part, and the playhead across them.
+// Draws the score: a ruler of seconds and a lane for each part, crossed by the restart points and
+// the playhead.
 import extra/tui { Color, Frame, Style }
 import ./app { App }
 import ./axis { Axis }
 import ./lane
 import ./notation { Precision, time_text }
+import ./restarts
 
-const ruler_height = 2
+const time_row = 0
+const ruler_row = 1
+const restart_row = 2
+const first_lane_row = 3
+
+const restart_title = "restart"
 const max_name_width = 14
 const part_colors: List<Color> = [:cyan, :magenta, :yellow, :blue]
+pub const restart_style = Style { color: :green }
 
 fn part_color(index: Size) -> Color { part_colors[index % part_colors.size] }
 
@@ -16,7 +24,8 @@ pub fn name_style(app: App, index: Size) -> Style {
 }
 
 pub fn name_width(app: App) -> Size {
-  min(app.score.parts.map(part => tui.display_width(part.name)).max() else 0, max_name_width)
+  widest = app.score.parts.map(part => tui.display_width(part.name)).max() else 0
+  widest.clamp(restart_title.size, max_name_width)
 }
 
 // The first and the end of the run of parts to show, if there's room for only so many.
@@ -35,7 +44,7 @@ fn arrange_lanes(app: App, rows: Int) -> List<Slot> {
   gap = if rows >= count * (lane.height + 1) { 1 } else { 0 }
   (first, end) = parts_in_view(app, max(rows - lane.height, 0) + 1)
 
-  var slots = List<Slot>(), top = ruler_height
+  var slots = List<Slot>(), top = first_lane_row
   for part in first..end {
     is_folded = is_crowded and (part != app.selected or rows < lane.height)
     slots.push(Slot { part, top, is_folded })
@@ -46,7 +55,7 @@ fn arrange_lanes(app: App, rows: Int) -> List<Slot> {
 }
 
 pub fn draw(edit frame: Frame, app: App, now: MonotonicTime) {
-  margin = name_width(app) + 2
+  margin = name_width(app) + 1
   var sheet = Frame.new((max(frame.columns - margin, 0), frame.rows))
   axis = Axis.around(app.focus(now), app.zoom, sheet.columns)
   draw_ruler(edit sheet, axis)
@@ -54,9 +63,12 @@ pub fn draw(edit frame: Frame, app: App, now: MonotonicTime) {
   playhead = axis.column_of(app.playback.time(now))
   playhead_style = Style { color: :red, bold: true }
   draw_upright(edit sheet, playhead, "│", playhead_style)
-  sheet.put(playhead, 1, "▼", playhead_style)
+  sheet.put(playhead, ruler_row, "▼", playhead_style)
 
-  for slot in arrange_lanes(app, frame.rows - ruler_height) {
+  frame.put(0, restart_row, restart_title, restart_style)
+  draw_restart_points(edit sheet, app, axis)
+
+  for slot in arrange_lanes(app, frame.rows - first_lane_row) {
     part = app.score.parts[slot.part]
     color = part_color(slot.part)
     if slot.is_folded {
@@ -74,7 +86,7 @@ pub fn draw(edit frame: Frame, app: App, now: MonotonicTime) {
 
 // A line behind all the lanes.
 fn draw_upright(edit sheet: Frame, column: Int, symbol: Str, style: Style) {
-  for row in ruler_height..sheet.rows { sheet.put(column, row, symbol, style) }
+  for row in restart_row..sheet.rows { sheet.put(column, row, symbol, style) }
 }
 
 fn draw_ruler(edit sheet: Frame, axis: Axis) {
@@ -84,7 +96,33 @@ fn draw_ruler(edit sheet: Frame, axis: Axis) {
     time = axis.time_at(column)
     if time < 0s { continue }
     is_numbered = time == time.round_down(spacing)
-    if is_numbered { sheet.put(column, 0, time_text(time, precision), Style {}) }
-    sheet.put(column, 1, if is_numbered { "┴" } else { "─" }, Style { dim: true })
+    if is_numbered {
+      sheet.put(column, time_row, time_text(time, precision), Style {})
+    }
+
+    sheet.put(column, ruler_row, if is_numbered { "┴" } else { "─" }, Style { dim: true })
   }
+}
+
+// Each mark says how far apart its downbeats are, or how many points share its column, if there's
+// room before the next.
+fn draw_restart_points(edit sheet: Frame, app: App, axis: Axis) {
+  var limit: Int = sheet.columns
+  for column in reverse 0..sheet.columns {
+    first = app.first_restart_from(axis.time_at(column))
+    count = app.first_restart_from(axis.time_at(column + 1)) - first
+    if count == 0 { continue }
+
+    // From further away a line can't pick out a bar, and is only clutter.
+    if axis.per_column < 1s { draw_upright(edit sheet, column, "┊", restart_style) }
+    label = if count > 1 { "x{count}" } else { spread_text(app, app.restart_points[first]) }
+    text = if column + label.size + 2 < limit { "◆ {label}" } else { "◆" }
+    sheet.put(column, restart_row, text, restart_style)
+    limit = column
+  }
+}
+
+fn spread_text(app: App, point: Duration) -> Text {
+  spread = restarts.spread(app.score.parts, point, app.tolerance)
+  if spread == 0s { "exact" } else { "{spread.round_up(1ms)}" }
 }

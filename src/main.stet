@@ -7,19 +7,21 @@ import screen_io { ScreenIo }
 import system
 import terminal
 import extra/term_ui as ui
-import ./app { App }
+import ./app { App, usual_tolerance }
+import ./restarts { Tolerance }
 import ./score { Score }
 import ./score_file
 import ./view
 
 // Shows a scrolling score whose parts each follow their own changing tempo.
 data Options {
-  files: Files,  // score files, each with one part or several
+  files: Files,                            // score files, each with one part or several
+  tolerance: Tolerance = usual_tolerance,  // how far apart downbeats may be at a restart point
 }
 
 type Files = List<cli.File> where it.size > 0
 
-Options is cli.Cli { files as "FILE" }
+Options is cli.Cli { files as "FILE", tolerance as "-t --tolerance" }
 
 // How long the program has to finish after a signal such as SIGTERM.
 const time_to_stop = 5s
@@ -55,7 +57,7 @@ fn main() -> u8 {
     return io.report(1, "tempos: {system.unquoted_line(e.message)}")
   }
 
-  var app = App.new(score)
+  var app = App.new(score, options.tolerance)
   ending = run_on_screen(edit app) catch e {
     return io.report(1, "tempos: can't use the terminal: {e}")
   }

@@ -63,3 +63,16 @@ test "there has to be a file, with a part in it" {
   Env.arguments = []
   expect main() == 2
 }
+
+test "the tolerance can be chosen, and applies across the files" {
+  run_as_written()
+  (tolerance, count) = each(("79ms", 0), ("80ms", 14))
+  Env.arguments = ["oboe", "harp", "--tolerance", tolerance]
+  Stdin.after(1s, "q")
+  expect main() == 0 and Stdout.out.contains("{count} restart points within {tolerance}")
+}
+
+test "a negative tolerance is refused" {
+  Env.arguments = ["oboe", "--tolerance=-5ms"]
+  expect main() == 2
+}

@@ -79,7 +79,7 @@ const headings = Whereabouts {
 
 // Takes at most `max_rows` rows, and scrolls with the selected player if that's too few.
 pub fn show(app: App, time: Duration, max_rows: Int) {
-  name_width = chart.name_width(app) + 1
+  name_width = chart.name_width(app)
   ui.row(gap: 1, () => {
     ui.label("", width: :fixed(name_width))
     show_cells(headings, Style { dim: true })

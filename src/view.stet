@@ -50,7 +50,9 @@ fn show_hint(app: App) {
       bold: true,
     })
   } else {
-    ui.label("space play  ←→ pan  +- zoom  ↑↓ player  g go to  q quit", style: Style { dim: true })
+    ui.label("space play  ←→ pan  +- zoom  ↑↓ player  g go to  n p restart  q quit", style: Style {
+      dim: true,
+    })
   }
 }
 
@@ -62,8 +64,10 @@ fn show_heading(app: App, now: MonotonicTime) {
   }
 
   time = time_text(app.playback.time(now), :milliseconds)
+  points = app.restart_points.size.with_noun("restart point", "restart points")
   ui.row(gap: 1, () => {
     ui.column(width: :fill, () => ui.label(app.score.title, style: Style { bold: true }))
+    ui.label("{points} within {app.tolerance} ", style: chart.restart_style)
     ui.label("{state} {time}", style: Style { color, bold: true })
     ui.label("of {time_text(app.playback.end, :tenths)}", style: Style { dim: true })
   })
@@ -81,6 +85,10 @@ fn handle_keys(edit app: App, now: MonotonicTime) {
   if ui.is_pressed(:char('g')) { app.mode = :go_to(Prompt {}) }
   if ui.is_pressed(:char(',')) { app.step_bar(:back, now) }
   if ui.is_pressed(:char('.')) { app.step_bar(:forward, now) }
+  if ui.is_pressed(:char('p')) { app.step_restart(:back, now) }
+  if ui.is_pressed(:char('n')) { app.step_restart(:forward, now) }
+  if ui.is_pressed(:char('[')) { app.step_tolerance(:back) }
+  if ui.is_pressed(:char(']')) { app.step_tolerance(:forward) }
   if ui.is_pressed(:home) { app.stop_at(0s) }
   if ui.is_pressed(:end) { app.stop_at(app.playback.end) }
   if ui.is_pressed(:char('q')) { ui.quit() }

@@ -118,6 +118,30 @@ test "comma and period step through the selected player's bars" {
   expect viewer.press("{right},").contains("stopped 0:06.000")
 }
 
+// B falls 20 ms further behind in each bar.
+fn drifting_duo() -> Score {
+  score_of("part A\nbars 1-9 4/4\ntempo 1 60\npart B\nbars 1-9 201/200\ntempo 1 60")
+}
+
+test "restart points are marked above their downbeats" {
+  var viewer = Viewer(drifting_duo())
+  screen = viewer.press("")
+  expect squeezed(screen).contains("restart ◆ exact ◆ 20ms ◆ 40ms ♩")
+
+  rows = screen.lines().map(line => line.char_list())
+  for column, symbol in rows[3] {
+    if symbol == '◆' { expect rows[6][column] == '┃' and rows[11][column] == '┃' }
+  }
+}
+
+test "n and p step through the restart points of the chosen tolerance" {
+  var viewer = Viewer(drifting_duo())
+  expect squeezed(viewer.press("nnnn")).contains("3 restart points within 50ms stopped 0:08.000")
+  expect squeezed(viewer.press("]n")).contains("4 restart points within 75ms stopped 0:12.000")
+  expect squeezed(viewer.press("[[p")).contains("2 restart points within 30ms stopped 0:04.000")
+  expect viewer.press("[[[[[[").contains("1 restart point within 0")
+}
+
 fn orchestra() -> Score {
   parts = List.filled_by(40, n => "part P{n}.\nbars 1-9 4/4\ntempo 1 {60 + n}\ncue 1 go{n}.\n")
   score_of(parts.join(""))
