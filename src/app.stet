@@ -29,7 +29,7 @@ const tolerance_steps: List<Tolerance> = [
 ]
 
 // What has the keys.
-pub type Mode = score | go_to(Prompt)
+pub type Mode = score | go_to(Prompt) | help
 
 pub data Prompt { typed: Text = "", complaint: Text = "" }
 

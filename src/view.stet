@@ -4,6 +4,7 @@ import extra/tui { Style }
 import ./app { App, Prompt }
 import ./chart
 import ./go_to
+import ./help
 import ./notation { time_text }
 import ./roll_call
 
@@ -41,6 +42,7 @@ fn show(edit app: App, now: MonotonicTime) {
       handle_keys(edit app, now)
     }
     :go_to(prompt) => go_to.show(edit app, prompt)
+    :help => if help.show() { app.mode = :score }
   }
 }
 
@@ -50,9 +52,10 @@ fn show_hint(app: App) {
       bold: true,
     })
   } else {
-    ui.label("space play  ←→ pan  +- zoom  ↑↓ player  g go to  n p restart  q quit", style: Style {
-      dim: true,
-    })
+    ui.label(
+      "space play  ←→ pan  +- zoom  ↑↓ player  g go to  n p restart  ? help  q quit",
+      style: Style { dim: true },
+    )
   }
 }
 
@@ -91,5 +94,6 @@ fn handle_keys(edit app: App, now: MonotonicTime) {
   if ui.is_pressed(:char(']')) { app.step_tolerance(:forward) }
   if ui.is_pressed(:home) { app.stop_at(0s) }
   if ui.is_pressed(:end) { app.stop_at(app.playback.end) }
+  if ui.is_pressed(:char('?')) { app.mode = :help }
   if ui.is_pressed(:char('q')) { ui.quit() }
 }

@@ -161,6 +161,56 @@ test "any size of screen can be drawn" {
   expect not viewer.session.has_quit()
 }
 
+test "the piece plays on behind the help" {
+  var viewer = Viewer(example())
+  expect viewer.press(" ?").contains("tighter or looser tolerance")
+  expect viewer.wait(3s).contains("playing 0:03.000")
+  expect not viewer.press(each("\x1b", "?", "q")).contains("tolerance")
+  expect not viewer.session.has_quit()
+}
+
+const odd_scores: List<Text> = [
+  "part Nothing",
+  "part Lights\ncue 0:00 up\ncue 19000000000:00 down",
+  "part Blur\nbars 1-500 1/4\ntempo 1 9000000\npart Haze\nbars 1-500 2/4\ntempo 1 9000000",
+  "part Glacier\nbars 1-2 4/4\ntempo 1 0.0000000005\nrit 2 to 0.0000000004",
+  "part 尺八と琴と三味線と太鼓\nbars 1-9 4/4 rest\ntempo 1 60\ncue 1 \x1b[2J息",
+]
+
+const typeable: List<Text> = [
+  " ",
+  up,
+  down,
+  left,
+  right,
+  "\x1b[5~",
+  "\x1b[6~",
+  "\x1b[H",
+  "\x1b[F",
+  "+++",
+  "---",
+  "f",
+  "g",
+  "2\r",
+  "1.2\r",
+  ",",
+  ".",
+  "n",
+  "p",
+  "[",
+  "]",
+  "?",
+  "\x1b",
+]
+
+test "no keys can upset the viewer, even on an odd score" (score: u8, steps: [(u8, u8); 12]) {
+  var viewer = Viewer(score_of(odd_scores[score % odd_scores.size]), 60, 14)
+  for (key, wait) in steps {
+    _ = viewer.press(typeable[key % typeable.size])
+    expect not viewer.wait(10ms * wait).contains("\x1b")
+  }
+}
+
 test "the screen is the same however few frames led up to it" (gaps: [u16; 4]) {
   var smooth = Viewer(example()), stalled = Viewer(example())
   _ = (smooth.press(" "), stalled.press(" "))
