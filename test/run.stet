@@ -1,50 +1,119 @@
 // Types into the built program, PROGRAM, on a terminal of its own, and checks what it draws.
-//
-// Keep this to starting, a key or two and quitting. Test whole screens with a ui.Session.
 import exec
 import io
-import net
 import settings
 import tasks
 import extra/tui
 
 const duo = """
   part Oboe
-  bars 1-40 4/4
+  bars 1-400 4/4
   tempo 1 60
   part Harp
-  bars 1-60 3/4
+  bars 1-600 3/4
   tempo 1 60
   """
 
-// Plays the program's output on `screen`, which is a terminal emulator, until that shows `text`.
-fn wait_for(terminal: net.Conn, edit screen: tui.Pane, text: Str) {
-  while not screen.frame(0).text().contains(text) {
-    output = tasks.limit_waits(10s, () => terminal.next()) catch _ { none }
-    _ = screen.push(output else panic("it didn't show {text}, but {screen.frame(0).text()}"))
-  }
-}
+// Twelve million beats, and a month of music.
+const marathon = """
+  part Oboe
+  bars 1-1000000 4/4
+  tempo 1 60
+  accel 1-999999 to 120
+  part Harp
+  bars 1-1000000 4/4
+  tempo 1 120
+  rit 1-999999 to 60
+  part Tape
+  bars 1-1000000 4/4
+  tempo 1 90
+  """
 
-fn main() {
+// `screen` is a terminal emulator, on which the program's output is played.
+type Viewer { child: exec.Child, screen: tui.Pane }
+
+fn Viewer.open(score: Str) -> Viewer {
   program = settings.program("PROGRAM") else panic("PROGRAM isn't set")
   options = exec.Start {
     input: :terminal,
     output: :terminal,
     rows: 24,
-    columns: 80,
+    columns: 100,
     input_permit: exec.any_input(),
   }
 
-  io.save("duo.score", duo)
-  :started(child) = exec.start("{program} duo.score", options) else panic("it didn't start")
-  terminal = Exec.stream(child, :input) else panic("it has no terminal")
-  var screen = tui.Pane.new(80, 24, 0)
-  wait_for(terminal, edit screen, "stopped 0:00.000")
-  terminal.add(" ".bytes)
-  wait_for(terminal, edit screen, "playing 0:0")
+  io.save("piece.score", score)
+  :started(child) = exec.start("{program} piece.score", options) else panic("it didn't start")
+  var viewer = Viewer { child, screen: tui.Pane.new(100, 24, 0) }
+  viewer.press("", until: "q quit")
+  viewer
+}
+
+// The screen with single spaces between its words.
+fn Viewer.text(self) -> Text { @screen.frame(0).text().words().list().join(" ") }
+
+fn Viewer.press(edit self, keys: Str, until: Str) {
+  terminal = Exec.stream(@child, :input) else panic("it has no terminal")
+  terminal.add(keys.bytes)
+  while not @text().contains(until) {
+    output = tasks.limit_waits(60s, () => terminal.next()) catch _ { none }
+    _ = @screen.push(output else panic("it didn't show {until}, but {@text()}"))
+  }
+}
+
+fn Viewer.quit(edit self) {
+  terminal = Exec.stream(@child, :input) else panic("it has no terminal")
   terminal.add("q".bytes)
 
   // Read to the end, since it can't end while the terminal's buffer is full.
-  while tasks.limit_waits(10s, () => terminal.next()) is not none {}
-  if not exec.wait_for_end(child) is :exited(0) { panic("it didn't end cleanly") }
+  while tasks.limit_waits(60s, () => terminal.next()) is not none {}
+  if not exec.wait_for_end(@child) is :exited(0) { panic("it didn't end cleanly") }
+}
+
+fn rehearse() {
+  var viewer = Viewer.open(duo)
+  viewer.press("g3\r", until: "Harp 3 3 of 3 ♩=60 4 in 1.000s")
+  viewer.press("n", until: "stopped 0:12.000")
+  viewer.quit()
+}
+
+// The program draws nothing at all while it's frozen, and still has to count that time.
+fn freeze_while_playing() {
+  var viewer = Viewer.open(duo)
+  asked_to_play = Clock.monotonic()
+  viewer.press(" ", until: "playing")
+  seen_playing = Clock.monotonic()
+
+  if Exec.signal(viewer.child, :stop, false) is not :done { panic("it didn't freeze") }
+  _ = tasks.sleep(1.5s)
+  if Exec.signal(viewer.child, :cont, false) is not :done { panic("it didn't thaw") }
+
+  at_least = (Clock.monotonic() - seen_playing).round_down(1ms)
+  viewer.press(" g", until: "Go to")
+  at_most = Clock.monotonic() - asked_to_play
+
+  text = viewer.text()
+  seconds =
+    text.cut_text("stopped 0:").1?.words().first()?.to_float() else panic("no time in {text}")
+  if not (at_least.float_seconds() <= seconds <= at_most.float_seconds()) {
+    panic("it played {seconds}s, and not between {at_least} and {at_most}")
+  }
+
+  viewer.press("1\r", until: "stopped 0:00.000")
+  viewer.quit()
+}
+
+// The accel and the rit both average 90, so after a month they meet the tape exactly.
+fn reach_the_end_of_a_marathon() {
+  var viewer = Viewer.open(marathon)
+  viewer.press("g1000000\r", until: "stopped 44444:24.000")
+  viewer.press("", until: "Harp 1000000 1 of 4 ♩=60 1000000 now")
+  viewer.press("", until: "◆ exact")
+  viewer.quit()
+}
+
+fn main() {
+  rehearse()
+  freeze_while_playing()
+  reach_the_end_of_a_marathon()
 }
