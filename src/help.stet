@@ -22,17 +22,16 @@ const symbols: List<(Text, Text)> = [
   ("◆ 24ms", "a restart point: downbeats 24 ms apart"),
 ]
 
-// Returns true when the user closes it.
+// Returns true when the user closes it. It isn't a `ui.dialog`, because that would swallow the
+// terminal's replies, which pace the score behind it.
 pub fn show() -> Bool {
-  var is_closing = false
-  ui.dialog("help", "Keys and symbols (Esc closes this)", width: :fixed(60), () => {
+  ui.overlay(:center, () => ui.panel("Keys and symbols (Esc closes this)", padding: (1, 0), () => {
     show_entries(keys)
     ui.separator()
     show_entries(symbols)
-    is_closing = ui.is_pressed(:escape) or ui.is_pressed(:char('?')) or ui.is_pressed(:char('q'))
-  })
+  }))
 
-  is_closing
+  ui.is_pressed(:escape) or ui.is_pressed(:char('?')) or ui.is_pressed(:char('q'))
 }
 
 fn show_entries(entries: [(Text, Text)]) {

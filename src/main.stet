@@ -27,9 +27,9 @@ Options is cli.Cli { files as "FILE", tolerance as "-t --tolerance" }
 const time_to_stop = 5s
 
 // Takes over the terminal, runs the view until it ends, and then puts the terminal back.
-fn run_on_screen(edit app: App) -> ui.Ending {
+fn run_on_screen(take app: App) -> ui.Ending {
   (ending, received) =
-    terminal.full_screen(time_to_stop, screen => with ScreenIo = screen.io() { view.run(edit app) })
+    terminal.full_screen(time_to_stop, screen => with ScreenIo = screen.io() { view.run(app) })
 
   // If a signal stopped the program, it exits by that signal once main has returned.
   if received is some(signal) { Signals.exit_with_signal(signal) }
@@ -57,10 +57,8 @@ fn main() -> u8 {
     return io.report(1, "tempos: {system.unquoted_line(e.message)}")
   }
 
-  var app = App.new(score, options.tolerance)
-  ending = run_on_screen(edit app) catch e {
-    return io.report(1, "tempos: can't use the terminal: {e}")
-  }
+  app = App.new(score, options.tolerance)
+  ending = run_on_screen(app) catch e { return io.report(1, "tempos: can't use the terminal: {e}") }
 
   match ending {
     :quit => 0

@@ -245,7 +245,7 @@ type SlowTerminal { delay: Duration }
 
 SlowTerminal is ScreenIo {
   fn draw(self, text: Str) -> ScreenIo.draw {
-    Wire.record(Clock.monotonic(), text)
+    if text != pacing.status_request { Wire.record(Clock.monotonic(), text) }
     _ = tasks.sleep(@delay)
     :done
   }
@@ -271,8 +271,8 @@ SlowTerminal is ScreenIo {
 
 test "a slow terminal gets fewer frames, and each is up to date" with Wire = Traffic {} {
   run_as_written()  // If a key were lost, nothing would play.
-  var app = App.new(example())
-  with ScreenIo = SlowTerminal { delay: each(700ms, 9s) } { expect run(edit app) is :quit }
+  app = App.new(example())
+  with ScreenIo = SlowTerminal { delay: each(700ms, 9s) } { expect run(app) is :quit }
 
   frames = Wire.frames_with("playing")
   expect frames.size >= 5

@@ -57,7 +57,8 @@ fn Viewer.press(edit self, keys: Str, until: Str) {
   terminal.add(keys.bytes)
   while not @text().contains(until) {
     output = tasks.limit_waits(60s, () => terminal.next()) catch _ { none }
-    _ = @screen.push(output else panic("it didn't show {until}, but {@text()}"))
+    replies = @screen.push(output else panic("it didn't show {until}, but {@text()}"))
+    terminal.add(replies.bytes)
   }
 }
 
