@@ -12,3 +12,16 @@
 4. Slow drawing never makes the score fall behind the clock.
 5. Jumping to my bar lands exactly on it, and tells everyone else the bar and beat that they're in at that moment.
 6. Every beat stands at the second that its written tempos give it, however long the piece is.
+
+## Other rules
+- A beat is the lower number of the meter, so 6/8 has six, whatever note the tempo counts. That number needn't be a power of two.
+- A tempo carries over a change of meter with note lengths unchanged, and after an accel or a rit it stays where that left it.
+- An accel that doesn't get faster is refused, and so is a rit that doesn't get slower.
+- Times are kept to the microsecond. A part is refused if a beat is too short for that, or if it runs past about 36,000 years. Nothing else limits a score's size but memory: twelve million beats take about 220 MB.
+- Two parts can't have the same name. If several files have a title, the last is shown.
+- The first mistake in a file is reported with its line, and the exit code is 1. A mistake in a part as a whole is reported at its `part` line.
+- The piece ends with its last bar or its last cue. Playback stops there, and space then plays from the top.
+- Every jump stops the playback, so that everyone can read their place. Steps to a bar or a restart point count from the playhead, even if the view has been panned away.
+- The clock runs on while the help or the prompt is open, and while the program is suspended.
+- Beats that are less than two columns long aren't drawn. If the lanes don't all fit, all but the selected one fold to a single row, and then they scroll.
+- On a terminal that doesn't answer status requests, the score doesn't scroll during the first two seconds after it's opened, though the clock runs.
