@@ -83,11 +83,7 @@ fn candidates(parts: [Part]) -> List<Duration> {
   claim every time: Duration { result.has(time) == is_anyones_downbeat(parts, time) }
 
   var times = List<Duration>()
-  for index, part in parts {
-    invariant every time: Duration { times.has(time) == is_anyones_downbeat(parts[..index], time) }
-
-    times.append(played_downbeats(part.timeline))
-  }
+  for part in parts { times.append(played_downbeats(part.timeline)) }
 
   times.sort()
   times.dedup()

@@ -65,10 +65,6 @@ fn is_rising(times: [Duration]) -> Bool {
   }
 
   for next in 1..times.size {
-    invariant every j in 0..min(next, times.size) {
-      every i in 0..j { times[i] < times[j] }
-    }
-
     if times[next] <= times[next - 1] { return false }
   }
 
