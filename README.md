@@ -44,7 +44,7 @@ space play  ←→ pan  +- zoom  ↑↓ player  g go to  n p restart  ? help  q 
 | [ ] | tighter or looser tolerance, which starts at 50 ms |
 | ? q | help, quit |
 
-A **restart point** (◆) is a downbeat at which every active player has a downbeat too, or has one no more than the tolerance later. At least two players have to play those bars. A player isn't active before their first bar, after their last, or in a bar of rest. The mark says how far apart the downbeats are.
+A **restart point** (◆) is a downbeat that someone plays, at which every active player has a downbeat too, or has one no more than the tolerance later. At least two players have to play those bars. A player isn't active before their first bar, after their last, or in a bar of rest. The mark says how far apart the downbeats are.
 
 ## Score files
 
@@ -80,7 +80,7 @@ part Electronics
 Proved, for every score that loads:
 - Every written beat has a time, which converts back to the same bar and beat. At any other moment of a part, the beat that's found for it has begun and isn't over.
 - The restart points on offer are exactly those described above, for the tolerance that's chosen now. Nobody who plays between a point and the end of its tolerance lacks a downbeat there, and `n` and `p` stop nowhere else.
-- Between two readings of the clock, playback moves on by exactly the time that has passed, until the piece ends. Panning while it plays doesn't disturb it.
+- Playback carries on from exactly where it stopped. Between two readings of the clock, it moves on by exactly the time that has passed, until the piece ends. Panning while it plays doesn't disturb it.
 - A jump to a written beat stops exactly on it, and a jump to any other moves nothing.
 
 Checked as each score is loaded: every beat ends later than it begins.
@@ -88,4 +88,4 @@ Checked as each score is loaded: every beat ends later than it begins.
 Only tested:
 - Reading files and typed positions, and the arithmetic that turns tempos into seconds, which is compared with a model that counts along.
 - Everything that's drawn, and that `n` and `p` take the points in order.
-- That each frame reads the clock afresh, and that frames don't pile up on the way to a slow terminal. The second needs a terminal that answers status requests, as nearly all do.
+- That each frame reads the clock afresh, and that no more than four frames pile up on the way to a slow terminal. The second needs a terminal that answers status requests, as nearly all do.

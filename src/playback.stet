@@ -29,6 +29,8 @@ pub fn Playback.is_playing(self, now: MonotonicTime) -> Bool {
 
 // Plays on from here, or from the top if the piece is over.
 pub fn Playback.playing(self, now: MonotonicTime) -> Playback {
+  claim result.time(now) == if @time(now) < @end { @time(now) } else { 0s }
+
   time = @time(now)
   Playback { end: @end, from: if time == @end { 0s } else { time }, since: now }
 }
