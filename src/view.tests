@@ -3,11 +3,13 @@ import screen_io { ScreenIo }
 import tasks
 import ./helpers { example, score_of }
 import ./score { Score }
+import ./timeline { Position }
 
 const up = "\x1b[A"
 const down = "\x1b[B"
 const right = "\x1b[C"
 const left = "\x1b[D"
+const end_key = "\x1b[F"
 
 // The view with no terminal, and with a clock that only moves when a test says so.
 type Viewer { app: App, session: ui.Session, now: MonotonicTime }
@@ -40,7 +42,7 @@ test "space plays and stops" {
 
 test "End and Home go to the ends of the piece" {
   var viewer = Viewer(example())
-  expect viewer.press("\x1b[F").contains("stopped 2:00.")
+  expect viewer.press(end_key).contains("stopped 2:00.")
   expect viewer.press("\x1b[H").contains("stopped 0:00.000")
 }
 
@@ -109,6 +111,88 @@ test "a jump to nowhere says why, and moves nothing" {
   screen = viewer.press("{right}g{typed}\r")
   expect screen.contains(complaint) and screen.contains("stopped 0:01.000")
   expect not viewer.press("\x1b").contains("Go to") and not viewer.session.has_quit()
+}
+
+// A player's row of the table, with single spaces between its words.
+fn row_of(screen: Str, name: Str) -> Text {
+  row = screen.lines().last_where(line => line.starts_with("{name} "))
+    else panic("no row for {name}")
+  squeezed(row)
+}
+
+// The time in the heading.
+fn stopped_time(screen: Str) -> Text {
+  screen.cut_text("stopped ").1?.words().first() else panic("it hasn't stopped")
+}
+
+// A's second bar begins at 3.428571 s, and its last ends at 27.428571 s.
+const part_a = "part A\nbars 1-8 4/4\ntempo 1 70\n"
+const part_b = "part B\nbars 1-8 4/4\ntempo 1 60\n"
+
+test "a bar's time, typed back in, lands on that bar" {
+  var viewer = Viewer(score_of(part_a))
+  expect stopped_time(viewer.press("g2\r")) == "0:03.428"
+  screen = viewer.press("{end_key}g{each("0:03.428", "0:3.4280000")}\r")
+  expect stopped_time(screen) == "0:03.428"
+  expect row_of(screen, "A") == "A 2 1 of 4 ♩=70 2 now"
+}
+
+test "a time stays as typed if no beat begins in its millisecond, or if it's finer than that" {
+  (typed, shown, row) = each(
+    ("0:03.427", "0:03.427", "A 1 4 of 4 +99% "),
+    ("0:03.4283", "0:03.428", "A 1 4 of 4 +99% "),
+    ("0:03.4280001", "0:03.428", "A 1 4 of 4 +99% "),
+    ("0:03.429", "0:03.429", "A 2 1 of 4 +0% "),
+  )
+
+  var viewer = Viewer(score_of(part_a))
+  screen = viewer.press("g{typed}\r")
+  expect stopped_time(screen) == shown and row_of(screen, "A").starts_with(row)
+}
+
+test "the end of the piece isn't a beat, and the millisecond after it is refused" {
+  var viewer = Viewer(score_of(part_a))
+  expect row_of(viewer.press("g0:27.428\r"), "A").starts_with("A 8 4 of 4 +99% ")
+  expect viewer.press("g0:27.429\r").contains("The piece ends at 0:27.428.")
+}
+
+test "a typed time lands on the beat of a player who isn't selected" {
+  var viewer = Viewer(score_of(part_a + part_b))
+  screen = viewer.press("{down}g0:03.428\r")
+  expect row_of(screen, "A") == "A 2 1 of 4 ♩=70 2 now"
+  expect row_of(screen, "B").starts_with("B 1 4 of 4 +42% ")
+}
+
+test "a typed time lands on the last beat in its millisecond, but a typed bar on its own" {
+  var viewer = Viewer(score_of(part_b + "part C\nstarts 0:00.0004\nbars 1-8 4/4\ntempo 1 60"))
+  by_time = viewer.press("g0:04\r")
+  expect stopped_time(by_time) == "0:04.000"
+  expect row_of(by_time, "B").starts_with("B 2 1 of 4 +0% ")
+  expect row_of(by_time, "C").starts_with("C 2 1 of 4 ♩")
+
+  by_bar = viewer.press("g2\r")
+  expect row_of(by_bar, "B").starts_with("B 2 1 of 4 ♩")
+  expect row_of(by_bar, "C").starts_with("C 1 4 of 4 +99% ")
+}
+
+test "a time is read exactly, even with more digits than a float holds" {
+  var viewer = Viewer(score_of(part_a + "starts 19000000000:00"))
+  expect stopped_time(viewer.press("g19000000000:00.002\r")) == "19000000000:00.002"
+  time = stopped_time(viewer.press("g2\r"))
+  expect row_of(viewer.press("{end_key}g{time}\r"), "A") == "A 2 1 of 4 ♩=70 2 now"
+}
+
+test "every beat of Crossing comes back from the time that's shown for it" {
+  var viewer = Viewer(example())
+  part = example().parts[each(0..3)]
+  for index, bar in part.timeline.bars {
+    for beat in 1..=bar.meter.beats {
+      position = Position { bar: index + 1, beat }
+      begins = part.timeline.time_of(position) else panic("the beat is written")
+      _ = viewer.press("g{time_text(begins, :milliseconds)}\r")
+      expect part.timeline.position_at(viewer.app.playback.time(viewer.now)) == position
+    }
+  }
 }
 
 test "comma and period step through the selected player's bars" {
@@ -186,7 +270,7 @@ const typeable: List<Text> = [
   "\x1b[5~",
   "\x1b[6~",
   "\x1b[H",
-  "\x1b[F",
+  end_key,
   "+++",
   "---",
   "f",
