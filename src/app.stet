@@ -110,6 +110,29 @@ pub fn App.jump_to(edit self, position: Position) -> Bool {
   true
 }
 
+// Stops in the millisecond that begins at `start`, every moment of which the heading shows alike.
+pub fn App.jump_to_millisecond(edit self, start: Duration) {
+  require 0s <= start <= @playback.end, start == start.round_down(1ms)
+
+  claim every now: MonotonicTime { @playback.time(now).round_down(1ms) == start }
+
+  // Whoever has a beat that begins in this millisecond is told that beat, unless it ends there too.
+  claim every now: MonotonicTime {
+    every part in @score.parts {
+      every position: Position {
+        if part.timeline.time_of(position) is some(begins)
+            and part.timeline.end_of(position) is some(ends)
+            and begins.round_down(1ms) == start
+            and ends.round_down(1ms) != start {
+          part.timeline.position_at(@playback.time(now)) == position
+        }
+      }
+    }
+  }
+
+  @stop_at(start)
+}
+
 // Stops on the selected player's nearest downbeat that way, if there is one.
 pub fn App.step_bar(edit self, direction: Direction, now: MonotonicTime) {
   timeline = @selected_part().timeline

@@ -13,7 +13,7 @@ fn go(edit app: App, destination: Str) {
       fail Complaint { message: "The piece ends at {notation.time_text(end, :milliseconds)}." }
     }
 
-    app.stop_at(time)
+    if time == time.round_down(1ms) { app.jump_to_millisecond(time) } else { app.stop_at(time) }
     return
   }
 

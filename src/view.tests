@@ -195,6 +195,36 @@ test "every beat of Crossing comes back from the time that's shown for it" {
   }
 }
 
+// The players start within two milliseconds, at a few tempos, so their beats often share one.
+type Lateness = Int where 0 <= it < 2000
+data Player { micros_late: Lateness, pace: u8, opens_with_rest: Bool }
+type StartMinute = Int where 0 <= it <= 19_000_000_000
+
+fn ensemble(players: [Player], minute: StartMinute) -> Score {
+  var file = ""
+  for index, player in players {
+    file.add("part P{index}\nstarts {minute}:00.{player.micros_late.zero_pad(6)}\n")
+    file.add("bars 1 3/4 {if player.opens_with_rest { "rest" } else { "" }}\nbars 2-3 3/4\n")
+    file.add("tempo 1 {[60, 70, 140, 45_000][player.pace % 4]}\n")
+  }
+
+  score_of(file)
+}
+
+test "any beat comes back from the time in the heading, whoever is selected" (
+  players: [Player; 3],
+  minute: StartMinute,
+  beats_in: u8,
+  selected: u8,
+) {
+  var viewer = Viewer(ensemble(players, each(0, minute)))
+  (bar, beat) = (beats_in / 3 % 3 + 1, beats_in % 3 + 1)
+  time = stopped_time(viewer.press("g{bar}.{beat}\r"))
+  screen = viewer.press("{end_key}{down.repeat(selected % 3)}g{time}\r")
+  expect stopped_time(screen) == time
+  expect row_of(screen, "P0").replace(" rest", "").starts_with("P0 {bar} {beat} of 3 ")
+}
+
 test "comma and period step through the selected player's bars" {
   var viewer = Viewer(example())
   expect viewer.press(",..").contains("stopped 0:08.000")
