@@ -44,6 +44,10 @@ space play  ←→ pan  +- zoom  ↑↓ player  g go to  n p restart  ? help  q 
 | [ ] | tighter or looser tolerance, which starts at 50 ms |
 | ? q | help, quit |
 
+A **typed time** that's a whole number of milliseconds stands for every moment that the heading shows that way. If anyone's beat begins at one of them, even a beat of rest, the playhead stops exactly on it, or on the last if there are several. Otherwise, and for a finer time such as `0:03.4283`, it stops at the time typed. So you can note the time of a beat, and type it in later to come back.
+
+The limit is that two beats of one player that begin in the same millisecond can't be told apart by their time: it leads to the later one. Likewise, if a player's last beat is over within the millisecond that it begins in, someone else's beat can carry the playhead past it. Go to such a beat by its bar and beat.
+
 A **restart point** (◆) is a downbeat that someone plays, at which every active player has a downbeat too, or has one no more than the tolerance later. At least two players have to play those bars. A player isn't active before their first bar, after their last, or in a bar of rest. The mark says how far apart the downbeats are.
 
 ## Score files
@@ -82,10 +86,12 @@ Proved, for every score that loads:
 - The restart points on offer are exactly those described above, for the tolerance that's chosen now. Nobody who plays between a point and the end of its tolerance lacks a downbeat there, and `n` and `p` stop nowhere else.
 - Playback carries on from exactly where it stopped. Between two readings of the clock, it moves on by exactly the time that has passed, until the piece ends. Panning while it plays doesn't disturb it.
 - A jump to a written beat stops exactly on it, and a jump to any other moves nothing.
+- A jump to a whole millisecond stops within it, either at its start or exactly on someone's beat. Every player whose beat begins in that millisecond, and lasts to its end, is then in that beat, whoever is selected.
 
 Checked as each score is loaded: every beat ends later than it begins.
 
 Only tested:
 - Reading files and typed positions, and the arithmetic that turns tempos into seconds, which is compared with a model that counts along.
+- That the time in the heading, typed back in, is read as that same millisecond.
 - Everything that's drawn, and that `n` and `p` take the points in order.
 - That each frame reads the clock afresh, and that no more than four frames pile up on the way to a slow terminal. The second needs a terminal that answers status requests, as nearly all do.

@@ -111,10 +111,16 @@ pub fn App.jump_to(edit self, position: Position) -> Bool {
 }
 
 // Stops in the millisecond that begins at `start`, every moment of which the heading shows alike.
+// It stops on the last of anyone's beats to begin there, so that all of those have begun, or at
+// `start` if there's none.
 pub fn App.jump_to_millisecond(edit self, start: Duration) {
   require 0s <= start <= @playback.end, start == start.round_down(1ms)
 
   claim every now: MonotonicTime { @playback.time(now).round_down(1ms) == start }
+
+  claim every now: MonotonicTime {
+    @playback.time(now) == start or @score.has_beat_at(@playback.time(now))
+  }
 
   // Whoever has a beat that begins in this millisecond is told that beat, unless it ends there too.
   claim every now: MonotonicTime {
@@ -130,7 +136,7 @@ pub fn App.jump_to_millisecond(edit self, start: Duration) {
     }
   }
 
-  @stop_at(start)
+  @stop_at(@score.last_beat_between(start, start + 999us) else start)
 }
 
 // Stops on the selected player's nearest downbeat that way, if there is one.

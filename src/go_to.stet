@@ -7,13 +7,13 @@ import ./notation
 data Complaint { message: Text }
 
 fn go(edit app: App, destination: Str) {
-  if notation.parse_time(destination) is some(time) {
+  if notation.parse_typed_time(destination) is some(typed) {
     end = app.playback.end
-    if time > end {
+    if typed.time > end {
       fail Complaint { message: "The piece ends at {notation.time_text(end, :milliseconds)}." }
     }
 
-    if time == time.round_down(1ms) { app.jump_to_millisecond(time) } else { app.stop_at(time) }
+    if typed.is_whole_ms { app.jump_to_millisecond(typed.time) } else { app.stop_at(typed.time) }
     return
   }
 

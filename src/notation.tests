@@ -43,3 +43,19 @@ test "a time that's shown can be typed back in" (ms: u32) {
   time = Duration.from_ms(ms)
   expect parse_time(time_text(time, :milliseconds)) == time
 }
+
+test "the prompt reads any time that's shown as exactly its millisecond" (any_time: Duration) {
+  time = any_time.abs()
+  expect parse_typed_time(time_text(time, :milliseconds))
+    == TypedTime { time: time.round_down(1ms), is_whole_ms: true }
+}
+
+test parse_typed_time {
+  "1:30"            => TypedTime { time: 90s, is_whole_ms: true }
+  "0:03.42800"      => TypedTime { time: 3428ms, is_whole_ms: true }
+  "0:03.4283"       => TypedTime { time: 3428300us, is_whole_ms: false }
+  "0:03.4279999"    => TypedTime { time: 3428ms, is_whole_ms: false }
+  "1:60"            => none
+  "99999999999:00"  => none
+  "999999999999:00" => none
+}

@@ -23,6 +23,20 @@ pub fn Score.end(self) -> Duration {
   end
 }
 
+pub spec fn Score.has_beat_at(self, time: Duration) -> Bool {
+  any part in @parts { part.timeline.has_beat_at(time) }
+}
+
+// When the last of anyone's beats begins, out of those from `first` to `last` inclusive.
+pub fn Score.last_beat_between(self, first: Duration, last: Duration) -> Duration? {
+  claim if result is some(latest) { first <= latest <= last and @has_beat_at(latest) }
+  claim every time: Duration {
+    if first <= time <= last and @has_beat_at(time) { result is some(latest) and time <= latest }
+  }
+
+  @parts.filter_map(part => part.timeline.last_beat_by(last)).filter(time => time >= first).max()
+}
+
 // The index of the tempo mark that's in force at this time.
 pub fn Part.mark_at(self, time: Duration) -> Size? {
   Size.of(@marks.partition_point(mark => mark.time <= time) - 1)

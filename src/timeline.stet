@@ -137,6 +137,21 @@ pub fn Timeline.position_at(self, time: Duration) -> Position? {
   Position { bar, beat: beat - @bars[bar - 1].first_beat + 1 }
 }
 
+// Whether a beat begins at exactly this time. Beats of rest count, but the part's end doesn't.
+pub spec fn Timeline.has_beat_at(self, time: Duration) -> Bool {
+  @position_at(time) is some(position) and @time_of(position) == time
+}
+
+// When the last beat begins, out of those that have begun by this time.
+pub fn Timeline.last_beat_by(self, time: Duration) -> Duration? {
+  claim if result is some(latest) { latest <= time and @has_beat_at(latest) }
+  claim every begins: Duration {
+    if begins <= time and @has_beat_at(begins) { result is some(latest) and begins <= latest }
+  }
+
+  @time_of(try @position_at(min(time, @end() - 1us)))
+}
+
 // Every written beat has a time, and that time converts back to the same bar and beat.
 pub proof fn beat_survives_round_trip(timeline: Timeline, position: Position) {
   require timeline.is_written(position)
