@@ -225,6 +225,19 @@ test "any beat comes back from the time in the heading, whoever is selected" (
   expect row_of(screen, "P0").replace(" rest", "").starts_with("P0 {bar} {beat} of 3 ")
 }
 
+test "the table gives every cue of the next moment, in the order they're written" {
+  cues = "cue 2 mute on\ncue 0:04 stand\ncue 2.1 pp\ncue 3 sit"
+  var viewer = Viewer(score_of(part_b + cues), 120)
+  expect row_of(viewer.press(""), "B").ends_with(" in 4.0s: mute on, stand, pp")
+  expect row_of(viewer.press("g2\r"), "B").ends_with(" now: mute on, stand, pp")
+  expect row_of(viewer.press("g2.2\r"), "B").ends_with(" in 3.0s: sit")
+}
+
+test "cues that don't fit in the table are cut short" {
+  var viewer = Viewer(score_of(part_b + "cue 2 x\n".repeat(each(5, 500))))
+  expect row_of(viewer.press(""), "B").ends_with(" in 4.0s: x, x, x…")
+}
+
 test "comma and period step through the selected player's bars" {
   var viewer = Viewer(example())
   expect viewer.press(",..").contains("stopped 0:08.000")
