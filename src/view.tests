@@ -233,6 +233,32 @@ test "the table gives every cue of the next moment, in the order they're written
   expect row_of(viewer.press("g2.2\r"), "B").ends_with(" in 3.0s: sit")
 }
 
+// With so few moments, cues often share one. B has a beat every second.
+type CueSecond = Int where 0 <= it < 4
+data WrittenCue { second: CueSecond, is_timed: Bool }
+
+test "the table has just the cues of the next moment, wherever the playhead is" (
+  cues: [WrittenCue; 8],
+) {
+  var file: Text = part_b
+  for index, cue in cues {
+    anchor = if cue.is_timed { "0:0{cue.second}" } else { "1.{cue.second + 1}" }
+    file.add("cue {anchor} c{index}\n")
+  }
+
+  var viewer = Viewer(score_of(file), 120)
+  for half_seconds in 0..8 {
+    next = cues.map(cue => cue.second).filter(second => second * 2 >= half_seconds).min()
+    var expected = List<Text>()
+    for index, cue in cues {
+      if next == cue.second { expected.push("c{index}") }
+    }
+
+    row = row_of(viewer.press("g{time_text(500ms * half_seconds, :tenths)}\r"), "B")
+    expect (row.cut_text(": ").1 else "") == expected.join(", ")
+  }
+}
+
 test "cues that don't fit in the table are cut short" {
   var viewer = Viewer(score_of(part_b + "cue 2 x\n".repeat(each(5, 500))))
   expect row_of(viewer.press(""), "B").ends_with(" in 4.0s: x, x, x…")
