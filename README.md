@@ -44,6 +44,8 @@ space play  ←→ pan  +- zoom  ↑↓ player  g go to  n p restart  ? help  q 
 | [ ] | tighter or looser tolerance, which starts at 50 ms |
 | ? q | help, quit |
 
+The table's **cue** column gives all of a player's cues at the next moment that has any, in the order that they're written, and is cut short if they don't fit.
+
 A **typed time** that's a whole number of milliseconds stands for every moment that the heading shows that way. If anyone's beat begins at one of them, even a beat of rest, the playhead stops exactly on it, or on the last if there are several. Otherwise, and for a finer time such as `0:03.4283`, it stops at the time typed. So you can note the time of a beat, and type it in later to come back.
 
 The limit is that two beats of one player that begin in the same millisecond can't be told apart by their time: it leads to the later one. Likewise, if a player's last beat is over within the millisecond that it begins in, someone else's beat can carry the playhead past it. Go to such a beat by its bar and beat.
@@ -93,5 +95,5 @@ Checked as each score is loaded: every beat ends later than it begins.
 Only tested:
 - Reading files and typed positions, and the arithmetic that turns tempos into seconds, which is compared with a model that counts along.
 - That the time in the heading, typed back in, is read as that same millisecond.
-- Everything that's drawn, and that `n` and `p` take the points in order.
+- Everything that's drawn, including which cues the table gives, and that `n` and `p` take the points in order.
 - That each frame reads the clock afresh, and that no more than four frames pile up on the way to a slow terminal. The second needs a terminal that answers status requests, as nearly all do.

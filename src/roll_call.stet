@@ -9,9 +9,9 @@ import ./timeline { Position, Timeline }
 
 data Whereabouts { bar: Text, beat: Text = "", tempo: Text = "", next_bar: Text, next_cue: Text }
 
-fn whereabouts(part: Part, time: Duration) -> Whereabouts {
+fn whereabouts(part: Part, time: Duration, columns: Size) -> Whereabouts {
   timeline = part.timeline
-  (next_bar, next_cue) = (next_bar_text(timeline, time), next_cue_text(part, time))
+  (next_bar, next_cue) = (next_bar_text(timeline, time), next_cue_text(part, time, columns))
   position = timeline.position_at(time)
     else return Whereabouts { bar: absence_text(timeline, time), next_bar, next_cue }
 
@@ -64,9 +64,12 @@ fn next_bar_text(timeline: Timeline, time: Duration) -> Text {
   "{index + 1} {wait_text(timeline.downbeat(index) - time, 3)}"
 }
 
-fn next_cue_text(part: Part, time: Duration) -> Text {
-  cue = part.cues.get(part.first_cue_from(time)) else return ""
-  "{wait_text(cue.time - time, 1)}: {cue.text}"
+// More cues than the screen has columns can't fit, so a frame spends no time joining the rest.
+fn next_cue_text(part: Part, time: Duration, columns: Size) -> Text {
+  cues = part.next_cues(time)
+  first = cues.first() else return ""
+  text = cues.first_items(columns).map(cue => cue.text).join(", ")
+  "{wait_text(first.time - time, 1)}: {text}"
 }
 
 const headings = Whereabouts {
@@ -78,7 +81,7 @@ const headings = Whereabouts {
 }
 
 // Takes at most `max_rows` rows, and scrolls with the selected player if that's too few.
-pub fn show(app: App, time: Duration, max_rows: Int) {
+pub fn show(app: App, time: Duration, columns: Size, max_rows: Int) {
   name_width = chart.name_width(app)
   ui.row(gap: 1, () => {
     ui.label("", width: :fixed(name_width))
@@ -90,7 +93,7 @@ pub fn show(app: App, time: Duration, max_rows: Int) {
     part = app.score.parts[index]
     ui.row(gap: 1, () => {
       ui.label(part.name, style: chart.name_style(app, index), width: :fixed(name_width))
-      show_cells(whereabouts(part, time), Style {})
+      show_cells(whereabouts(part, time, columns), Style {})
     })
   }
 }

@@ -11,7 +11,7 @@ const viola = """
   """
 
 fn viola_at(time: Duration) -> Text {
-  cells = whereabouts(score_of(viola).parts[0], time)
+  cells = whereabouts(score_of(viola).parts[0], time, columns: 80)
   [cells.bar, cells.beat, cells.tempo, cells.next_bar, cells.next_cue].join("|")
 }
 

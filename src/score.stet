@@ -6,7 +6,8 @@ pub data Cue { time: Duration, text: Text }
 
 pub data TempoMark { time: Duration, stretch: Stretch }
 
-// Its marks and cues are in order of time. A part with no bars has only cues.
+// Its marks and cues are in order of time, and cues that share a time are in their written order.
+// A part with no bars has only cues.
 pub data Part { name: Text, timeline: Timeline, marks: List<TempoMark>, cues: List<Cue> }
 
 pub data Score { title: Text = "", parts: List<Part> = [] }
@@ -45,4 +46,10 @@ pub fn Part.mark_at(self, time: Duration) -> Size? {
 // The index of the first cue at this time or later, or `cues.size` if there's none.
 pub fn Part.first_cue_from(self, time: Duration) -> Size {
   @cues.partition_point(cue => cue.time < time)
+}
+
+// All the cues of the first moment that has any, at this time or later.
+pub fn Part.next_cues(self, time: Duration) -> [Cue] {
+  coming = @cues[@first_cue_from(time)..]
+  coming[..coming.partition_point(cue => cue.time == coming[0].time)]
 }

@@ -32,10 +32,10 @@ pub fn run(take app: App) -> ui.Ending {
 // This runs several times for each key or timer, so it changes the state only inside a handler.
 fn show(edit app: App, now: MonotonicTime) {
   show_heading(app, now)
-  ui.with_size((_, rows) => {
+  ui.with_size((columns, rows) => {
     ui.canvas((edit frame) => chart.draw(edit frame, app, now))
     ui.separator()
-    roll_call.show(app, app.playback.time(now), max_rows: rows / 2)
+    roll_call.show(app, app.playback.time(now), columns, max_rows: rows / 2)
   })
 
   if ui.is_pressed(:up) { app.select(:back) }
