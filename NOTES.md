@@ -1,9 +1,7 @@
 # Notes
 
 ## Open questions
-- **What shape has an accelerando?** The spec doesn't say. Here the tempo changes by the same amount each second, so going from 60 to 120 takes as long as a steady 90. A click track that changes by the same amount each beat would take 4% longer over that passage.
-- **Is the electronic part a player?** Here it is if it's written in bars, so a restart point needs its downbeat too. Written as cues in seconds, with no bars, it never stands in the way of one.
-- **Within the tolerance of what?** The strictest reading is taken: the point is the earliest of the downbeats, and the rest follow within the tolerance, so no two are further apart than that.
+- **Should a cue earlier in a typed millisecond still be "now"?** If a beat begins at 3.428571 s, typing `0:03.428` stops on it, just past a cue written as `cue 0:03.428`. Here the table counts from the playhead, so that cue has gone by, and so has anyone's downbeat earlier in that millisecond. The lane still shows them.
 
 ## Rules that must always hold
 1. Any written beat, turned into a time and back, is the same bar and beat.
@@ -18,6 +16,9 @@
 
 ## Other rules
 - A beat is the lower number of the meter, so 6/8 has six, whatever note the tempo counts. That number needn't be a power of two.
+- An accel or a rit changes the tempo by the same amount each second, so going from 60 to 120 takes as long as a steady 90.
+- An electronic part that's written in bars is a player, so a restart point needs its downbeat too. Written as cues in seconds, with no bars, it never stands in the way of one.
+- The tolerance bounds the whole spread of a restart point's downbeats, so no two are further apart than that. A point takes at least two players.
 - A tempo carries over a change of meter with note lengths unchanged, and after an accel or a rit it stays where that left it.
 - An accel that doesn't get faster is refused, and so is a rit that doesn't get slower.
 - Times are kept to the microsecond. A part is refused if a beat is too short for that, or if it runs past about 36,000 years. Nothing else limits a score's size but memory: twelve million beats take about 220 MB.
@@ -26,7 +27,6 @@
 - The piece ends with its last bar or its last cue. Playback stops there, and space then plays from the top.
 - Every jump stops the playback, so that everyone can read their place. Steps to a bar or a restart point count from the playhead, even if the view has been panned away.
 - Whether a typed time is a whole number of milliseconds goes by its digits, so `0:03.4280` is and `0:03.4280001` isn't. One that isn't is taken to the nearest microsecond.
-- The table counts from the playhead, even when a typed time has put that on a beat later in its millisecond. A downbeat or a cue earlier in that millisecond has then gone by.
 - The clock runs on while the help or the prompt is open, and while the program is suspended.
 - Beats that are less than two columns long aren't drawn. If the lanes don't all fit, all but the selected one fold to a single row, and then they scroll.
 - On a terminal that doesn't answer status requests, the score doesn't scroll during the first two seconds after it's opened, though the clock runs.
