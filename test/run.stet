@@ -110,6 +110,12 @@ fn reach_the_end_of_a_marathon() {
   viewer.press("g1000000\r", until: "stopped 44444:24.000")
   viewer.press("", until: "Harp 1000000 1 of 4 ♩=60 1000000 now")
   viewer.press("", until: "◆ exact")
+
+  // This beat of the oboe's isn't on a whole millisecond.
+  viewer.press("g999000\r", until: "999000 now")
+  time = viewer.text().cut_text("stopped ").1?.words().first() else panic("it shows no time")
+  viewer.press("g1\r", until: "stopped 0:00.000")
+  viewer.press("g{time}\r", until: "Oboe 999000 1 of 4 ♩")
   viewer.quit()
 }
 
