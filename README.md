@@ -85,7 +85,8 @@ part Electronics
 
 Proved, for every score that loads:
 - Every written beat has a time, which converts back to the same bar and beat. At any other moment of a part, the beat that's found for it has begun and isn't over.
-- The restart points on offer are exactly those described above, for the tolerance that's chosen now. Nobody who plays between a point and the end of its tolerance lacks a downbeat there, and `n` and `p` stop nowhere else.
+- The restart points on offer are exactly those described above, for the tolerance that's chosen now. They're kept in order, each once. Nobody who plays between a point and the end of its tolerance lacks a downbeat there.
+- A step to the next or the previous restart point stops on the nearest one that way, and moves nothing if there's none.
 - Playback carries on from exactly where it stopped. Between two readings of the clock, it moves on by exactly the time that has passed, until the piece ends. Panning while it plays doesn't disturb it.
 - A jump to a written beat stops exactly on it, and a jump to any other moves nothing.
 - A jump to a whole millisecond stops within it, either at its start or exactly on someone's beat. Every player whose beat begins in that millisecond, and lasts to its end, is then in that beat, whoever is selected.
@@ -95,5 +96,5 @@ Checked as each score is loaded: every beat ends later than it begins.
 Only tested:
 - Reading files and typed positions, and the arithmetic that turns tempos into seconds, which is compared with a model that counts along.
 - That the time in the heading, typed back in, is read as that same millisecond.
-- Everything that's drawn, including which cues the table gives, and that `n` and `p` take the points in order.
+- Everything that's drawn, including which cues the table gives.
 - That each frame reads the clock afresh, and that no more than four frames pile up on the way to a slow terminal. The second needs a terminal that answers status requests, as nearly all do.

@@ -53,6 +53,33 @@ pub type App {
   claim every time: Duration {
     @restart_points.has(time) == restarts.is_restart_point(@score.parts, time, @tolerance)
   }
+  claim @restart_points.strictly_sorted((a, b) => a < b)
+
+// Whether `to` lies that way from `from`.
+spec fn Direction.leads(self, from: Duration, to: Duration) -> Bool {
+  match self {
+    :back => to < from
+    :forward => to > from
+  }
+}
+
+// Whether a step that way would go past `time`.
+spec fn Direction.passes(self, time: Duration, from: Duration, to: Duration) -> Bool {
+  @leads(from, time) and @leads(time, to)
+}
+
+// The playhead stays at this time whatever the clock does, the view is on it, and nothing else has
+// changed since `before`.
+spec fn App.has_stopped_at(self, time: Duration, before: App) -> Bool {
+  @has_only_moved(before) and every now: MonotonicTime {
+    @playback.time(now) == time and not @playback.is_playing(now)
+  }
+}
+
+spec fn App.has_only_moved(self, before: App) -> Bool {
+  @playback.end == before.playback.end
+    and identical(self, App { ..before, playback: @playback, looking_at: none })
+}
 
 pub fn App.new(take score: Score, tolerance: Tolerance = usual_tolerance) -> App {
   require not score.parts.is_empty()
@@ -153,6 +180,9 @@ pub fn App.step_bar(edit self, direction: Direction, now: MonotonicTime) {
 
 // The index of the first restart point at this time or later, or their count if there's none.
 pub fn App.first_restart_from(self, time: Duration) -> Size {
+  claim result <= @restart_points.size
+  claim every index, point in @restart_points { (point >= time) == (index >= result) }
+
   @restart_points.partition_point(point => point < time)
 }
 
@@ -160,6 +190,17 @@ pub fn App.first_restart_from(self, time: Duration) -> Size {
 pub fn App.step_restart(edit self, direction: Direction, now: MonotonicTime) {
   claim identical(self, old self)
     or restarts.is_restart_point(@score.parts, @playback.time(now), @tolerance)
+
+  // If there's a point that way, it stops that way, and doesn't go past any.
+  spec from = (old @playback).time(now)
+  claim if any point in old @restart_points { direction.leads(from, point) } {
+    to = @playback.time(now)
+    @has_stopped_at(to, old self)
+      and direction.leads(from, to)
+      and every point in @restart_points { not direction.passes(point, from, to) }
+  } else {
+    identical(self, old self)
+  }
 
   time = @playback.time(now)
   index = match direction {

@@ -81,6 +81,7 @@ fn played_downbeats(timeline: Timeline) -> List<Duration> {
 // Each time at which anyone plays a downbeat, once and in order.
 fn candidates(parts: [Part]) -> List<Duration> {
   claim every time: Duration { result.has(time) == is_anyones_downbeat(parts, time) }
+  claim result.strictly_sorted((a, b) => a < b)
 
   var times = List<Duration>()
   for part in parts { times.append(played_downbeats(part.timeline)) }
@@ -90,9 +91,10 @@ fn candidates(parts: [Part]) -> List<Duration> {
   times
 }
 
-// The times of all the restart points, in order.
+// The times of all the restart points, once each and in order.
 pub fn find(parts: [Part], tolerance: Tolerance) -> List<Duration> {
   claim every time: Duration { result.has(time) == is_restart_point(parts, time, tolerance) }
+  claim result.strictly_sorted((a, b) => a < b)
 
   candidates(parts).filter(time => is_meeting(parts, time, tolerance))
 }

@@ -295,6 +295,16 @@ test "n and p step through the restart points of the chosen tolerance" {
   expect viewer.press("[[[[[[").contains("1 restart point within 0")
 }
 
+test "the marks account for every restart point in view, even where several share a column" {
+  // These two meet every four seconds, 12 times in all.
+  var viewer =
+    Viewer(score_of("part A\nbars 1-12 4/4\ntempo 1 60\npart B\nbars 1-24 2/4\ntempo 1 60"))
+  (keys, marks) =
+    each(("--", "◆ ".repeat(11) + "◆ exact"), ("-----", "◆◆◆◆ x3"), ("-------", "◆ x12"))
+
+  expect squeezed(viewer.press(keys).lines()[3]) == "restart {marks}"
+}
+
 fn orchestra() -> Score {
   parts = List.filled_by(40, n => "part P{n}.\nbars 1-9 4/4\ntempo 1 {60 + n}\ncue 1 go{n}.\n")
   score_of(parts.join(""))
