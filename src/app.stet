@@ -91,10 +91,27 @@ pub fn App.new(take score: Score, tolerance: Tolerance = usual_tolerance) -> App
 pub fn App.selected_part(self) -> read Part { @score.parts[@selected] }
 
 pub fn App.select(edit self, direction: Direction) {
+  claim identical(@playback, old @playback)
+
   @selected = (@selected + direction.sign).floor_mod(@score.parts.size)
 }
 
 pub fn App.play_or_stop(edit self, now: MonotonicTime) {
+  // It stops where it is. Or else it plays on from there, or from the top if the piece is over, and
+  // at any later reading of the clock has moved on by all the time that has passed.
+  spec here = (old @playback).time(now)
+  spec from = if here < (old @playback).end { here } else { 0s }
+  claim if (old @playback).is_playing(now) {
+    @has_stopped_at(here, old self)
+  } else {
+    @has_only_moved(old self) and every later: MonotonicTime {
+      if later >= now {
+        @playback.time(later) == min(from + (later - now), @playback.end)
+          and @playback.is_playing(later) == (from + (later - now) < @playback.end)
+      }
+    }
+  }
+
   if @playback.is_playing(now) {
     @stop_at(@playback.time(now))
   } else {
@@ -104,6 +121,8 @@ pub fn App.play_or_stop(edit self, now: MonotonicTime) {
 }
 
 pub fn App.stop_at(edit self, time: Duration) {
+  claim @has_stopped_at(time.clamp(0s, @playback.end), old self)
+
   @playback = @playback.stopped_at(time)
   @follow()
 }
@@ -111,7 +130,11 @@ pub fn App.stop_at(edit self, time: Duration) {
 // The time that the view is built around.
 pub fn App.focus(self, now: MonotonicTime) -> Duration { @looking_at else @playback.time(now) }
 
-pub fn App.follow(edit self) { @looking_at = none }
+pub fn App.follow(edit self) {
+  claim identical(self, App { ..old self, looking_at: none })
+
+  @looking_at = none
+}
 
 // Moves the view by some columns. The playhead comes along only while it's stopped.
 pub fn App.pan(edit self, columns: Int, now: MonotonicTime) {
@@ -213,6 +236,8 @@ pub fn App.step_restart(edit self, direction: Direction, now: MonotonicTime) {
 
 // Goes on to the next looser tolerance, or back to the next tighter one, if there is one.
 pub fn App.step_tolerance(edit self, direction: Direction) {
+  claim identical(@playback, old @playback)
+
   next = match direction {
     :back => tolerance_steps.last_where(step => step < @tolerance)
     :forward => tolerance_steps.first_where(step => step > @tolerance)

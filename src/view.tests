@@ -40,6 +40,25 @@ test "space plays and stops" {
   expect viewer.wait(5s).contains("stopped 0:01.500")
 }
 
+test "space carries on from where it stopped, and from the top once the piece is over" {
+  var viewer = Viewer(example())
+  _ = viewer.press("g1:00\r ")
+  expect viewer.wait(2s).contains("playing 1:02.000")
+  expect viewer.wait(1h).contains("stopped 2:00.")
+  _ = viewer.press(" ")
+  expect viewer.wait(2s).contains("playing 0:02.000")
+}
+
+test "no key but space or a jump disturbs the clock" {
+  var viewer = Viewer(example())
+  _ = viewer.press(" ")
+  _ = viewer.wait(3s)
+  _ = viewer.press(
+    each(up, down, left, right, "\x1b[5~", "\x1b[6~", "f", "+", "-", "[", "]", "g99\r")
+  )
+  expect viewer.wait(2s).contains("playing 0:05.000")
+}
+
 test "End and Home go to the ends of the piece" {
   var viewer = Viewer(example())
   expect viewer.press(end_key).contains("stopped 2:00.")
