@@ -88,7 +88,7 @@ Proved, for every score that loads:
 - The restart points on offer are exactly those described above, for the tolerance that's chosen now. They're kept in order, each once. Nobody who plays between a point and the end of its tolerance lacks a downbeat there.
 - A step to the next or the previous restart point stops on the nearest one that way, and moves nothing if there's none.
 - The command behind the space bar stops exactly where the playhead is, and plays on from exactly there, or from the top once the piece is over. Between two readings of the clock, playback moves on by exactly the time that has passed, until the piece ends. Panning while it plays doesn't disturb it, and nor does choosing a player or a tolerance.
-- A jump to a written beat stops exactly on it, and a jump to any other moves nothing.
+- A jump to a written beat stops exactly on it, and a jump to any other moves nothing. A step to the next or the previous bar stops exactly on the selected player's nearest downbeat that way, and moves nothing if there's none.
 - A jump to a whole millisecond stops within it, either at its start or exactly on someone's beat. Every player whose beat begins in that millisecond, and lasts to its end, is then in that beat, whoever is selected.
 
 Checked as each score is loaded: every beat ends later than it begins.

@@ -149,9 +149,7 @@ pub fn App.pan(edit self, columns: Int, now: MonotonicTime) {
 pub fn App.jump_to(edit self, position: Position) -> Bool {
   claim result == @selected_part().timeline.is_written(position)
   claim if result {
-    every now: MonotonicTime {
-      @selected_part().timeline.time_of(position) == @playback.time(now)
-    }
+    @selected_part().timeline.time_of(position) is some(time) and @has_stopped_at(time, old self)
   } else {
     identical(self, old self)
   }
@@ -191,6 +189,21 @@ pub fn App.jump_to_millisecond(edit self, start: Duration) {
 
 // Stops on the selected player's nearest downbeat that way, if there is one.
 pub fn App.step_bar(edit self, direction: Direction, now: MonotonicTime) {
+  // If a bar begins that way, it stops exactly on the first beat of one, and doesn't go past any.
+  spec mine = (old self).selected_part().timeline
+  spec from = (old @playback).time(now)
+  claim if any bar in 0..mine.bars.size { direction.leads(from, mine.downbeat(bar)) } {
+    to = @playback.time(now)
+    @has_stopped_at(to, old self)
+      and direction.leads(from, to)
+      and mine.position_at(to) is some(position)
+      and position.beat == 1
+      and mine.time_of(position) == to
+      and every bar in 0..mine.bars.size { not direction.passes(mine.downbeat(bar), from, to) }
+  } else {
+    identical(self, old self)
+  }
+
   timeline = @selected_part().timeline
   time = @playback.time(now)
   index = match direction {

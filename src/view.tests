@@ -290,6 +290,14 @@ test "comma and period step through the selected player's bars" {
   expect viewer.press("{right},").contains("stopped 0:06.000")
 }
 
+test "a step past the first or the last bar moves nothing" {
+  var viewer = Viewer(score_of(part_b + "starts 0:10"))
+  expect stopped_time(viewer.press("{right},")) == "0:01.000"
+  expect stopped_time(viewer.press(".,")) == "0:10.000"
+  expect stopped_time(viewer.press("g8.2\r.")) == "0:39.000"
+  expect stopped_time(viewer.press("{end_key},")) == "0:38.000"
+}
+
 // B falls 20 ms further behind in each bar.
 fn drifting_duo() -> Score {
   score_of("part A\nbars 1-9 4/4\ntempo 1 60\npart B\nbars 1-9 201/200\ntempo 1 60")
