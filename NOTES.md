@@ -2,6 +2,7 @@
 
 ## Open questions
 - **Should a cue earlier in a typed millisecond still be "now"?** If a beat begins at 3.428571 s, typing `0:03.428` stops on it, just past a cue written as `cue 0:03.428`. Here the table counts from the playhead, so that cue has gone by, and so has anyone's downbeat earlier in that millisecond. The lane still shows them.
+- **Does a player meet the others if they come in after a bar of rest that's shorter than the tolerance?** Here only their first downbeat within the tolerance counts. If that's a rest, they aren't one of the two players that a point needs, though they never stand in its way.
 
 ## Rules that must always hold
 1. Any written beat, turned into a time and back, is the same bar and beat.
@@ -18,7 +19,7 @@
 - A beat is the lower number of the meter, so 6/8 has six, whatever note the tempo counts. That number needn't be a power of two.
 - An accel or a rit changes the tempo by the same amount each second, so going from 60 to 120 takes as long as a steady 90.
 - An electronic part that's written in bars is a player, so a restart point needs its downbeat too. Written as cues in seconds, with no bars, it never stands in the way of one.
-- The tolerance bounds the whole spread of a restart point's downbeats, so no two are further apart than that. A point takes at least two players.
+- The tolerance bounds the whole spread of a restart point's downbeats, so no two are further apart than that. A point takes at least two players. Its mark rounds the spread up to a millisecond.
 - A tempo carries over a change of meter with note lengths unchanged, and after an accel or a rit it stays where that left it.
 - An accel that doesn't get faster is refused, and so is a rit that doesn't get slower.
 - Times are kept to the microsecond. A part is refused if a beat is too short for that, or if it runs past about 36,000 years. Nothing else limits a score's size but memory: twelve million beats take about 220 MB.

@@ -99,8 +99,30 @@ pub fn find(parts: [Part], tolerance: Tolerance) -> List<Duration> {
   candidates(parts).filter(time => is_meeting(parts, time, tolerance))
 }
 
+// The player is playing as the window opens, or comes in during it.
+spec fn is_involved(timeline: Timeline, time: Duration, tolerance: Duration) -> Bool {
+  timeline.is_playing(time) or joins_in(timeline, time, tolerance)
+}
+
 // How long after a restart point the last player's downbeat comes.
 pub fn spread(parts: [Part], time: Duration, tolerance: Tolerance) -> Duration {
+  claim 0s <= result <= tolerance
+
+  // A mark never makes a point look tighter than it is.
+  claim if is_restart_point(parts, time, tolerance) {
+    every part in parts {
+      if is_involved(part.timeline, time, tolerance) {
+        has_downbeat_in_window(part.timeline, time, result)
+      }
+    }
+  }
+
+  // Nor looser: someone really has to wait that long.
+  claim result == 0s or any part in parts {
+    is_involved(part.timeline, time, tolerance)
+      and not has_downbeat_in_window(part.timeline, time, result - 1us)
+  }
+
   var latest = time
   for part in parts {
     bar = bar_in_window(part.timeline, time, tolerance) else continue

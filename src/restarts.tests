@@ -37,6 +37,16 @@ test "a player in mid-bar rules a point out, unless they're resting or have fini
   expect points(duo + player("C", "0:01", "1 2/4 rest, 2 3/4"), 0s) == [0s, 2s, 6s]
 }
 
+test "the spread counts a player who stops at the point, but not one who goes on resting" {
+  duo = player("A", "0:00", "1-2 4/4") + player("B", "0:00.01", "1-2 4/4")
+  (bars, expected) = each(("1 4/4, 2 4/4 rest", 30ms), ("1-2 4/4 rest", 10ms))
+  expect spread(score_of(duo + player("C", "0:00.03", bars)).parts, 4s, 50ms) == expected
+}
+
+test "only a player's first bar in the window counts, even if it's a short rest" {
+  expect points(player("A", "0:00", "1 4/4") + player("B", "0:00", "1 1/8 rest, 2 4/4"), 1s) == []
+}
+
 test "a solo has no meetings" {
   expect points(player("A", "0:00", "1-4 4/4") + player("B", "0:00", "1-4 4/4 rest"), 1s) == []
   expect points("", 1s) == []

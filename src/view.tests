@@ -314,6 +314,12 @@ test "restart points are marked above their downbeats" {
   }
 }
 
+test "a mark rounds its spread up, so that only an exact meeting says so" {
+  (late, label) = each(("000001", "1ms"), ("020000", "20ms"), ("020001", "21ms"))
+  var viewer = Viewer(score_of(part_b + "part C\nstarts 0:00.{late}\nbars 1 4/4\ntempo 1 60"))
+  expect squeezed(viewer.press("").lines()[3]) == "restart ◆ {label}"
+}
+
 test "n and p step through the restart points of the chosen tolerance" {
   var viewer = Viewer(drifting_duo())
   expect squeezed(viewer.press("nnnn")).contains("3 restart points within 50ms stopped 0:08.000")
