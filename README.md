@@ -91,11 +91,12 @@ Proved, for every score that loads:
 - The command behind the space bar stops exactly where the playhead is, and plays on from exactly there, or from the top once the piece is over. Between two readings of the clock, playback moves on by exactly the time that has passed, until the piece ends. Panning while it plays doesn't disturb it, and nor does choosing a player or a tolerance.
 - A jump to a written beat stops exactly on it, and a jump to any other moves nothing. A step to the next or the previous bar stops exactly on the selected player's nearest downbeat that way, and moves nothing if there's none.
 - A jump to a whole millisecond stops within it, either at its start or exactly on someone's beat. Every player whose beat begins in that millisecond, and lasts to its end, is then in that beat, whoever is selected.
+- A part keeps every cue that it's given, in order of time, and the playhead can reach them all. The cues that are picked for the table are all those of the next moment that has any, and no others, in the order that they were given.
 
 Checked as each score is loaded: every beat ends later than it begins.
 
 Only tested:
 - Reading files and typed positions, and the arithmetic that turns tempos into seconds, which is compared with a model that counts along.
 - That the time in the heading, typed back in, is read as that same millisecond.
-- Everything that's drawn, including which cues the table gives.
+- Everything that's drawn, including how the table joins its cues and cuts them short.
 - That each frame reads the clock afresh, and that no more than four frames pile up on the way to a slow terminal. The second needs a terminal that answers status requests, as nearly all do.

@@ -47,8 +47,11 @@ pub type App {
   pub readonly looking_at: Duration? = none,
 }
   claim @selected < @score.parts.size
-  // The playhead can reach every beat.
+  // The playhead can reach every beat and every cue.
   claim every part in @score.parts { part.timeline.end() <= @playback.end }
+  claim every part in @score.parts {
+    every cue in part.cues { cue.time <= @playback.end }
+  }
   // The points on offer are always those of the tolerance that's chosen now.
   claim every time: Duration {
     @restart_points.has(time) == restarts.is_restart_point(@score.parts, time, @tolerance)

@@ -112,5 +112,5 @@ pub fn Draft.lay_out(self) -> Part {
     :time(time) => Cue { time, text }
   })
 
-  Part { name: @name, timeline, marks, cues: cues.sorted_by(cue => cue.time) }
+  Part.new(@name, timeline, marks, cues)
 }

@@ -92,7 +92,7 @@ test "the points are those that a search of every moment finds" (
       begins = ends
     }
 
-    parts.push(Part { name: "", timeline, marks: [], cues: [] })
+    parts.push(Part.new("", timeline, marks: [], cues: []))
     players.push(bars)
   }
 

@@ -6,15 +6,38 @@ pub data Cue { time: Duration, text: Text }
 
 pub data TempoMark { time: Duration, stretch: Stretch }
 
-// Its marks and cues are in order of time, and cues that share a time are in their written order.
-// A part with no bars has only cues.
-pub data Part { name: Text, timeline: Timeline, marks: List<TempoMark>, cues: List<Cue> }
+// Its marks are in order of time. A part with no bars has only cues.
+pub type Part {
+  pub readonly name: Text,
+  pub readonly timeline: Timeline,
+  pub readonly marks: List<TempoMark>,
+  pub readonly cues: List<Cue>,
+}
+  claim @cues.sorted((a, b) => a.time < b.time)
+
+// The cues come in their written order.
+pub fn Part.new(
+  name: Str,
+  take timeline: Timeline,
+  take marks: List<TempoMark>,
+  cues: [Cue],
+) -> Part {
+  claim identical(result.timeline, timeline) and identical(result.marks, marks)
+
+  // No cue is lost, and those that share a moment keep their order.
+  claim keeps_ties(result.cues, cues, (a, b) => a.time < b.time)
+
+  Part { name, timeline, marks, cues: cues.sorted_by(cue => cue.time) }
+}
 
 pub data Score { title: Text = "", parts: List<Part> = [] }
 
 // When the last bar is over and the last cue has been given.
 pub fn Score.end(self) -> Duration {
   claim result >= 0s and every part in @parts { part.timeline.end() <= result }
+  claim every part in @parts {
+    every cue in part.cues { cue.time <= result }
+  }
 
   var end = 0s
   for part in @parts {
@@ -45,11 +68,21 @@ pub fn Part.mark_at(self, time: Duration) -> Size? {
 
 // The index of the first cue at this time or later, or `cues.size` if there's none.
 pub fn Part.first_cue_from(self, time: Duration) -> Size {
+  claim result <= @cues.size
+  claim every index, cue in @cues { (cue.time >= time) == (index >= result) }
+
   @cues.partition_point(cue => cue.time < time)
 }
 
 // All the cues of the first moment that has any, at this time or later.
 pub fn Part.next_cues(self, time: Duration) -> [Cue] {
+  claim result.is_empty() == every cue in @cues { cue.time < time }
+  claim if result.first() is some(first) {
+    first.time >= time
+      and result == @cues.filter(cue => cue.time == first.time)
+      and every cue in @cues { not (time <= cue.time < first.time) }
+  }
+
   coming = @cues[@first_cue_from(time)..]
   coming[..coming.partition_point(cue => cue.time == coming[0].time)]
 }
