@@ -96,7 +96,7 @@ Proved, for every score that loads:
 Checked as each score is loaded: every beat ends later than it begins.
 
 Only tested:
-- Reading files and typed positions, and the arithmetic that turns tempos into seconds, which is compared with a model that counts along.
+- Reading files and typed positions, and the arithmetic that turns tempos into seconds. Whole parts, with changing meters and tempos, are compared with a model that plays them through.
 - That the time in the heading, typed back in, is read as that same millisecond.
 - Everything that's drawn, including how the table joins its cues and cuts them short.
 - That each frame reads the clock afresh, and that no more than four frames pile up on the way to a slow terminal. The second needs a terminal that answers status requests, as nearly all do.

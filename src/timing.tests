@@ -1,0 +1,112 @@
+// Tests that every beat stands at the second that its written tempos give it, from the text of a
+// score file to the finished part. The model plays a part through, a beat at a time, and shares no
+// code with the program.
+import ./helpers { score_of }
+import ./timeline { Position }
+
+type Few = Int where 1 <= it <= 4
+type Several = Int where 1 <= it <= 12
+type Metronome = Int where 20 <= it <= 400
+
+data WrittenBars { count: Few, beats: Several, unit: Several, is_rest: Bool }
+
+// A tempo of `eighths`/8=`per_minute`, which is taken up at once or reached over all these beats.
+data WrittenPassage { beats: Several, is_gradual: Bool, eighths: Few, per_minute: Metronome }
+
+data ModelBeat { position: Position, whole_notes: F64 }
+
+fn write_bars(edit file: Text, lines: [WrittenBars]) -> List<ModelBeat> {
+  var beats = List<ModelBeat>(), first = 1
+  for line in lines {
+    last = first + line.count - 1
+    file.add(
+      "bars {first}-{last} {line.beats}/{line.unit} {if line.is_rest { "rest" } else { "" }}\n"
+    )
+    for bar in first..=last {
+      for beat in 1..=line.beats {
+        beats.push(ModelBeat {
+          position: Position { bar, beat },
+          whole_notes: 1.0 / F64(line.unit),
+        })
+      }
+    }
+
+    first = last + 1
+  }
+
+  beats
+}
+
+fn ModelBeat.text(self) -> Text { "{@position.bar}.{@position.beat}" }
+
+// Searches for the second by which this much has been played, where speeds are in whole notes a
+// second, and go evenly from `first` to `last` in `seconds`.
+fn second_reaching(whole_notes: F64, first: F64, last: F64, seconds: F64) -> F64 {
+  var early = 0.0, late = seconds
+  for _ in 0..60 {
+    middle = (early + late) / 2.0
+    played = middle * (first + (last - first) * middle / seconds / 2.0)
+    if played < whole_notes { early = middle } else { late = middle }
+  }
+
+  early
+}
+
+// Returns the second at which each beat begins, and then when the last one ends.
+fn write_tempos(edit file: Text, beats: [ModelBeat], passages: [WrittenPassage]) -> List<F64> {
+  var seconds: List<F64> = [0.0], eighths_a_minute = 0
+  for index, passage in passages {
+    done = seconds.size - 1
+    covered =
+      beats[done..].first_items(if index == passages.size - 1 { beats.size } else { passage.beats })
+    if covered.is_empty() { break }
+
+    target = passage.eighths * passage.per_minute
+    tempo = "{passage.eighths}/8={passage.per_minute}"
+    if passage.is_gradual and index > 0 and target != eighths_a_minute {
+      word = if target > eighths_a_minute { "accel" } else { "rit" }
+      file.add("{word} {covered[0].text()}-{covered[covered.size - 1].text()} to {tempo}\n")
+    } else {
+      // A tempo that's already in force needs no mark.
+      if target != eighths_a_minute { file.add("tempo {covered[0].text()} {tempo}\n") }
+      eighths_a_minute = target
+    }
+
+    (first, last) = (F64(eighths_a_minute) / 480.0, F64(target) / 480.0)
+    length = covered.sum(beat => beat.whole_notes) * 2.0 / (first + last)
+    var played = 0.0
+    for beat in covered {
+      played += beat.whole_notes
+      seconds.push(seconds[done] + second_reaching(played, first, last, length))
+    }
+
+    eighths_a_minute = target
+  }
+
+  seconds
+}
+
+fn is_nearest_microsecond(time: Duration, seconds: F64) -> Bool {
+  (F64(time.micros()) - seconds * 1_000_000.0).abs() <= 0.502
+}
+
+test "every beat and its cue stand where playing the part through puts them" (
+  bars: [WrittenBars; 4],
+  passages: [WrittenPassage; 8],
+  start_second: Several,
+) {
+  var file = "part A\nstarts 0:{start_second}\n"
+  beats = write_bars(edit file, bars)
+  seconds = write_tempos(edit file, beats, passages)
+  for beat in beats { file.add("cue {beat.text()} go\n") }
+
+  part = score_of(file).parts[0]
+  start = 1s * start_second
+  for index, beat in beats {
+    time = part.timeline.time_of(beat.position) else panic("the beat is written")
+    expect is_nearest_microsecond(time - start, seconds[index])
+    expect part.cues[index].time == time
+  }
+
+  expect is_nearest_microsecond(part.timeline.end() - start, seconds[beats.size])
+}
