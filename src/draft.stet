@@ -81,8 +81,9 @@ pub fn Draft.add_cue(edit self, at: BarOrBeat, text: Str) {
 pub fn Draft.add_timed_cue(edit self, time: Duration, text: Str) { @cues.push((:time(time), text)) }
 
 fn Draft.time_at(self, place: F64) -> Duration {
-  start = (@start else 0s).float_seconds()
-  to_duration(start + @tempos.seconds_at(place)) else fail PartProblem.too_long
+  elapsed = to_duration(@tempos.seconds_at(place)) else fail PartProblem.too_long
+  Duration.checked_from_micros((@start else 0s).micros() + elapsed.micros())
+    else fail PartProblem.too_long
 }
 
 fn Draft.timeline(self) -> Timeline {

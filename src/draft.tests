@@ -51,6 +51,14 @@ test "a part that can't be counted in microseconds is refused" {
   expect bars_at(Int.max_value(), four_four, 60.0).lay_out() fails PartProblem.too_long
 }
 
+test "a part that starts too late to finish is refused" {
+  var draft = bars_at(1, four_four, 60.0)
+  draft.start = 1us * (1 << 60) - 4s
+  expect draft.lay_out().timeline.end() == 1us * (1 << 60)
+  draft.start = 1us * (1 << 60) - 4s + 1us
+  expect draft.lay_out() fails PartProblem.too_long
+}
+
 test "a bar with more beats than microseconds is refused without laying it out" {
   meter = Meter { beats: Int.max_value(), unit: Int.max_value() }
   expect bars_at(1, meter, 60.0).lay_out() fails PartProblem.too_fast

@@ -65,32 +65,25 @@ pub fn tempo_text(note: NoteValue, per_minute: F64) -> Text {
   "{symbol}={per_minute.to_fixed(1).trim_suffix(".0")}"
 }
 
-// Reads `1:30` or `0:04.25`.
-fn parse_minutes_and_seconds(text: Str) -> (Int, F64)? {
+// Reads `1:30` or `0:04.25`. It has to undo `time_text` exactly, however late in the piece, so the
+// minutes never go through a float.
+pub fn parse_time(text: Str) -> Duration? {
   (before, after) = text.cut(':')
   minutes = try before.parse_digits(10)
   seconds = try parse_decimal(try after)
   if seconds >= 60.0 { return none }
-  (minutes, seconds)
-}
-
-// Reads a time in a score file.
-pub fn parse_time(text: Str) -> Duration? {
-  (minutes, seconds) = try parse_minutes_and_seconds(text)
-  to_duration(F64(minutes) * 60.0 + seconds)
+  micros = try minutes.checked_mul(1m.micros())?.checked_add((try to_duration(seconds)).micros())
+  Duration.checked_from_micros(micros)
 }
 
 // `is_whole_ms` goes by the digits, since `time` has been rounded to a microsecond.
 pub data TypedTime { time: Duration, is_whole_ms: Bool }
 
-// Reads a time at the prompt. It has to undo `time_text` exactly, however late in the piece, so the
-// minutes never go through a float.
+// Reads a time at the prompt.
 pub fn parse_typed_time(text: Str) -> TypedTime? {
-  (minutes, seconds) = try parse_minutes_and_seconds(text)
-  micros = try minutes.checked_mul(1m.micros())?.checked_add((try to_duration(seconds)).micros())
   decimals = text.cut('.').1 else ""
   TypedTime {
-    time: try Duration.checked_from_micros(micros),
+    time: try parse_time(text),
     is_whole_ms: decimals.size <= 3 or decimals.bytes[3..].all(digit => digit == '0'),
   }
 }

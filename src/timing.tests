@@ -110,3 +110,11 @@ test "every beat and its cue stand where playing the part through puts them" (
 
   expect is_nearest_microsecond(part.timeline.end() - start, seconds[beats.size])
 }
+
+test "a part that starts late keeps its beats and cues to the microsecond" {
+  bars = "bars 1-2 4/4\ntempo 1 70\n"
+  part = score_of("part A\nstarts 19000000000:00.002\n{bars}cue 19000000000:01.000001 go").parts[0]
+  start = 1m * 19_000_000_000 + 2ms
+  expect part.timeline.start() == start and part.timeline.downbeat(1) == start + 3.428571s
+  expect part.cues[0].time == start + 998.001ms
+}
