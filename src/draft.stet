@@ -1,5 +1,6 @@
 // A part as it's written, in bars and beats, until it's complete and can be laid out in time.
-import ./notation { BarOrBeat, Passage, to_duration }
+import ./mixed { Mixed }
+import ./notation { BarOrBeat, Passage }
 import ./score { Cue, Part, TempoMark }
 import ./tempo { Tempo, TempoMap, TempoProblem, Trend }
 import ./timeline { Count, Meter, Timeline }
@@ -25,16 +26,16 @@ pub fn PartProblem.message(self) -> Text {
 }
 
 // Bars that follow each other in one meter. It begins `place` whole notes into the part.
-data Section { first_bar: Count, last_bar: Count, meter: Meter, is_rest: Bool, place: F64 }
+data Section { first_bar: Count, last_bar: Count, meter: Meter, is_rest: Bool, place: Mixed }
 
 // Where the music is once this many beats of the bar have been played.
-fn Section.place_in(self, bar: Int, beats_played: Int) -> F64 {
-  @place + (F64(bar - @first_bar) * F64(@meter.beats) + F64(beats_played)) / F64(@meter.unit)
+fn Section.place_in(self, bar: Int, beats_played: Int) -> Mixed {
+  @place.plus(Mixed.ratio(i128(bar - @first_bar) * @meter.beats + beats_played, @meter.unit))
 }
 
-fn Section.end(self) -> F64 { @place_in(@last_bar, @meter.beats) }
+fn Section.end(self) -> Mixed { @place_in(@last_bar, @meter.beats) }
 
-type Anchor = place(F64) | time(Duration)
+type Anchor = place(Mixed) | time(Duration)
 
 pub type Draft {
   name: Text,
@@ -50,12 +51,12 @@ pub fn Draft.add_bars(edit self, first_bar: Count, last_bar: Count, meter: Meter
   bars_so_far = @sections.last()?.last_bar else 0
   if first_bar - 1 != bars_so_far { fail PartProblem.bars_not_next(bars_so_far) }
   if last_bar < first_bar { fail PartProblem.backwards }
-  place = @sections.last().map(section => section.end()) else 0.0
+  place = @sections.last().map(section => section.end()) else mixed.zero
   @sections.push(Section { first_bar, last_bar, meter, is_rest, place })
 }
 
 // Where this bar or beat begins, and where it ends.
-fn Draft.extent(self, written: BarOrBeat) -> (F64, F64) {
+fn Draft.extent(self, written: BarOrBeat) -> (Mixed, Mixed) {
   bar = written.bar
   section = @sections.get(@sections.partition_point(it => it.last_bar < bar))
     else fail PartProblem.no_such_bar(bar)
@@ -80,9 +81,8 @@ pub fn Draft.add_cue(edit self, at: BarOrBeat, text: Str) {
 
 pub fn Draft.add_timed_cue(edit self, time: Duration, text: Str) { @cues.push((:time(time), text)) }
 
-fn Draft.time_at(self, place: F64) -> Duration {
-  elapsed = to_duration(@tempos.seconds_at(place)) else fail PartProblem.too_long
-  Duration.checked_from_micros((@start else 0s).micros() + elapsed.micros())
+fn Draft.time_at(self, place: Mixed) -> Duration {
+  Duration.checked_from_micros((@start else 0s).micros() + @tempos.micros_at(place).rounded())
     else fail PartProblem.too_long
 }
 

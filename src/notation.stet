@@ -89,7 +89,7 @@ pub fn parse_typed_time(text: Str) -> TypedTime? {
 }
 
 // The nearest microsecond, or none if a Duration can't hold it.
-pub fn to_duration(seconds: F64) -> Duration? {
+fn to_duration(seconds: F64) -> Duration? {
   Duration.checked_from_micros(try (seconds * 1_000_000.0).round().to_int())
 }
 

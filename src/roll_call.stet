@@ -49,7 +49,7 @@ fn beat_text(timeline: Timeline, position: Position, time: Duration) -> Text {
 fn pace_text(part: Part, time: Duration) -> Text {
   mark = part.marks[part.mark_at(time) else panic("a part opens with a tempo")]
   stretch = mark.stretch
-  per_minute = stretch.per_minute_at(stretch.second + (time - mark.time).float_seconds())
+  per_minute = stretch.per_minute_after((time - mark.time).float_seconds())
   reading = tempo_text(stretch.tempo.note, per_minute)
   if stretch.ramp is some(ramp) { "{reading} {ramp.trend.word}" } else { reading }
 }

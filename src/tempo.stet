@@ -1,7 +1,8 @@
-// Works out from a part's tempo marks how many seconds it takes to reach any place in its music.
+// Works out from a part's tempo marks how long it takes to reach any place in its music.
 //
 // A place is a distance from the start of the part in whole notes, so that a tempo carries over a
-// change of meter. Seconds count from the part's first beat.
+// change of meter. Time counts from the part's first beat.
+import ./mixed { Mixed }
 import ./timeline { Count }
 
 pub type Rate = F64 where it > 0.0 and it.is_finite()
@@ -26,7 +27,7 @@ pub table Trend | word: Str {
 pub data Ramp { trend: Trend, target: Tempo, seconds: F64 }
 
 // The music from one tempo mark to the next.
-pub data Stretch { place: F64, second: F64, tempo: Tempo, ramp: Ramp? = none }
+pub data Stretch { place: Mixed, micros: Mixed, tempo: Tempo, ramp: Ramp? = none }
 
 // If the speed changes evenly in time, then its average is halfway between the first and the last.
 fn seconds_to_play(whole_notes: F64, first_speed: F64, last_speed: F64) -> F64 {
@@ -38,17 +39,25 @@ fn Stretch.acceleration(self) -> F64 {
   (ramp.target.speed() - @tempo.speed()) / ramp.seconds
 }
 
-// Each place is measured from the start of its stretch, so errors don't add up from beat to beat.
-fn Stretch.seconds_at(self, place: F64) -> F64 {
-  distance = place - @place
+// How long it takes to play this many whole notes, from the start of the stretch.
+fn Stretch.seconds_for(self, distance: F64) -> F64 {
   first_speed = @tempo.speed()
   last_speed = (first_speed * first_speed + 2.0 * @acceleration() * distance).sqrt()
-  @second + seconds_to_play(distance, first_speed, last_speed)
+  seconds_to_play(distance, first_speed, last_speed)
 }
 
-// What a metronome would read at this second, in the note value that the stretch begins with.
-pub fn Stretch.per_minute_at(self, second: F64) -> F64 {
-  @tempo.per_minute * (1.0 + @acceleration() * (second - @second) / @tempo.speed())
+fn Stretch.micros_after(self, seconds: F64) -> Mixed {
+  @micros.plus(Mixed.of(seconds * 1_000_000.0))
+}
+
+// Each place is measured from the start of its stretch, so errors don't add up from beat to beat.
+fn Stretch.micros_at(self, place: Mixed) -> Mixed {
+  @micros_after(@seconds_for(place.minus(@place)))
+}
+
+// What a metronome would read this far into the stretch, in the note value that it begins with.
+pub fn Stretch.per_minute_after(self, seconds: F64) -> F64 {
+  @tempo.per_minute * (1.0 + @acceleration() * seconds / @tempo.speed())
 }
 
 pub table TempoProblem | message: Str {
@@ -68,22 +77,22 @@ pub type TempoMap {
 pub fn TempoMap.new() -> TempoMap { TempoMap {} }
 
 // Takes up a new tempo at once. Marks have to be added in order.
-pub fn TempoMap.set(edit self, place: F64, tempo: Tempo) {
-  var second = 0.0
+pub fn TempoMap.set(edit self, place: Mixed, tempo: Tempo) {
+  var micros = mixed.zero
   if @stretches.last() is some(last) {
     is_replacing = place == last.place and @is_after_ramp
     if place <= last.place and not is_replacing { fail TempoProblem.out_of_order }
-    second = last.seconds_at(place)
-  } else if place > 0.0 {
+    micros = last.micros_at(place)
+  } else if place > mixed.zero {
     fail TempoProblem.no_opening_tempo
   }
 
-  @begin(Stretch { place, second, tempo })
+  @begin(Stretch { place, micros, tempo })
   @is_after_ramp = false
 }
 
 // Moves from the tempo that's in force at `from`, reaches `target` at `to`, and stays there.
-pub fn TempoMap.ramp(edit self, from: F64, to: F64, trend: Trend, target: Tempo) {
+pub fn TempoMap.ramp(edit self, from: Mixed, to: Mixed, trend: Trend, target: Tempo) {
   last = @stretches.last() else fail TempoProblem.no_opening_tempo
   if from < last.place { fail TempoProblem.out_of_order }
   match trend {
@@ -91,10 +100,11 @@ pub fn TempoMap.ramp(edit self, from: F64, to: F64, trend: Trend, target: Tempo)
     :slower => if target.speed() >= last.tempo.speed() { fail TempoProblem.not_slower }
   }
 
-  second = last.seconds_at(from)
-  seconds = seconds_to_play(to - from, last.tempo.speed(), target.speed())
-  @begin(Stretch { place: from, second, tempo: last.tempo, ramp: Ramp { trend, target, seconds } })
-  @begin(Stretch { place: to, second: second + seconds, tempo: target })
+  seconds = seconds_to_play(to.minus(from), last.tempo.speed(), target.speed())
+  ramp = Ramp { trend, target, seconds }
+  changing = Stretch { place: from, micros: last.micros_at(from), tempo: last.tempo, ramp }
+  @begin(changing)
+  @begin(Stretch { place: to, micros: changing.micros_after(seconds), tempo: target })
   @is_after_ramp = true
 }
 
@@ -103,8 +113,8 @@ fn TempoMap.begin(edit self, stretch: Stretch) {
   @stretches.push(stretch)
 }
 
-pub fn TempoMap.seconds_at(self, place: F64) -> F64 {
-  require not @stretches.is_empty(), place >= 0.0
+pub fn TempoMap.micros_at(self, place: Mixed) -> Mixed {
+  require not @stretches.is_empty()
 
-  @stretches[@stretches.partition_point(stretch => stretch.place <= place) - 1].seconds_at(place)
+  @stretches[@stretches.partition_point(stretch => stretch.place <= place) - 1].micros_at(place)
 }

@@ -1,8 +1,14 @@
 fn quarters(per_minute: F64) -> Tempo { Tempo { per_minute } }
 
+fn at(whole_notes: F64) -> Mixed { Mixed.of(whole_notes) }
+
+fn TempoMap.seconds_at(self, whole_notes: F64) -> F64 {
+  @micros_at(at(whole_notes)).minus(mixed.zero) / 1_000_000.0
+}
+
 fn starting_at(per_minute: F64) -> TempoMap {
   var map = TempoMap.new()
-  map.set(0.0, quarters(per_minute))
+  map.set(at(0.0), quarters(per_minute))
   map
 }
 
@@ -12,41 +18,41 @@ test "a whole note at 60 takes four seconds" { expect starting_at(60.0).seconds_
 
 test "a tempo can count dotted quarters" {
   var map = TempoMap.new()
-  map.set(0.0, Tempo { note: NoteValue { count: 3, unit: 8 }, per_minute: 60.0 })
+  map.set(at(0.0), Tempo { note: NoteValue { count: 3, unit: 8 }, per_minute: 60.0 })
   expect map.seconds_at(0.75) == 2.0
 }
 
 test "an accel from 60 to 120 takes as long as a steady 90, and then stays at 120" {
   var map = starting_at(60.0)
-  map.ramp(1.0, 4.0, :faster, quarters(120.0))
+  map.ramp(at(1.0), at(4.0), :faster, quarters(120.0))
   expect is_close(map.seconds_at(4.0), 4.0 + 8.0)
   expect is_close(map.seconds_at(5.0), 4.0 + 8.0 + 2.0)
-  expect is_close(map.stretches[1].per_minute_at(8.0), 90.0)
+  expect is_close(map.stretches[1].per_minute_after(4.0), 90.0)
 }
 
 test "a new tempo can follow straight on a ramp, but only one" {
   var map = starting_at(120.0)
-  map.ramp(0.0, 3.0, :slower, quarters(60.0))
-  map.set(3.0, quarters(240.0))
+  map.ramp(at(0.0), at(3.0), :slower, quarters(60.0))
+  map.set(at(3.0), quarters(240.0))
   expect is_close(map.seconds_at(4.0), 8.0 + 1.0)
-  expect map.set(3.0, quarters(90.0)) fails :out_of_order
+  expect map.set(at(3.0), quarters(90.0)) fails :out_of_order
 }
 
 test "marks that make no sense are refused" {
   var empty = TempoMap.new(), map = starting_at(60.0)
-  expect empty.set(1.0, quarters(60.0)) fails :no_opening_tempo
-  expect empty.ramp(0.0, 1.0, :faster, quarters(60.0)) fails :no_opening_tempo
-  expect map.ramp(0.0, 1.0, :faster, quarters(60.0)) fails :not_faster
-  expect map.ramp(0.0, 1.0, :slower, quarters(61.0)) fails :not_slower
+  expect empty.set(at(1.0), quarters(60.0)) fails :no_opening_tempo
+  expect empty.ramp(at(0.0), at(1.0), :faster, quarters(60.0)) fails :no_opening_tempo
+  expect map.ramp(at(0.0), at(1.0), :faster, quarters(60.0)) fails :not_faster
+  expect map.ramp(at(0.0), at(1.0), :slower, quarters(61.0)) fails :not_slower
 
-  map.ramp(0.0, 2.0, :faster, quarters(90.0))
-  expect map.set(1.0, quarters(60.0)) fails :out_of_order
-  expect map.ramp(1.0, 3.0, :faster, quarters(99.0)) fails :out_of_order
+  map.ramp(at(0.0), at(2.0), :faster, quarters(90.0))
+  expect map.set(at(1.0), quarters(60.0)) fails :out_of_order
+  expect map.ramp(at(1.0), at(3.0), :faster, quarters(99.0)) fails :out_of_order
 }
 
 test "a rit can come almost to a standstill" {
   var map = starting_at(F64(each(50..150)))
-  map.ramp(0.0, 7.0, :slower, quarters(0.000_000_1))
+  map.ramp(at(0.0), at(7.0), :slower, quarters(0.000_000_1))
   expect map.seconds_at(6.75) < map.seconds_at(7.0)
 }
 
@@ -65,7 +71,7 @@ test "a ramp agrees with counting along" (
   var map = starting_at(F64(first))
   if first != last {
     trend: Trend = if last > first { :faster } else { :slower }
-    map.ramp(0.0, F64(beats) / 4.0, trend, quarters(F64(last)))
+    map.ramp(at(0.0), at(F64(beats) / 4.0), trend, quarters(F64(last)))
   }
 
   slice_seconds = map.seconds_at(F64(beats) / 4.0) / 100.0

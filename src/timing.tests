@@ -118,3 +118,26 @@ test "a part that starts late keeps its beats and cues to the microsecond" {
   expect part.timeline.start() == start and part.timeline.downbeat(1) == start + 3.428571s
   expect part.cues[0].time == start + 998.001ms
 }
+
+fn lines(count: Size, line: fn(Int) -> Text) -> Text {
+  List.filled_by(count, index => "{line(index + 1)}\n").join("")
+}
+
+// Each of these beats takes weeks, so that a few thousand of them show what a million would.
+test "rounding doesn't add up from one tempo mark to the next" {
+  marks = lines(7000, bar => "tempo {bar} 0.00007")
+  part = score_of("part A\nbars 1-7000 1/4\n{marks}").parts[0]
+  expect (part.timeline.end() - 6_000_000_000s).abs() <= 2us
+}
+
+test "rounding doesn't add up from one change of meter to the next" {
+  bars = lines(6000, bar => "bars {bar} 1/3")
+  part = score_of("part A\n{bars}tempo 1 0.0001").parts[0]
+  expect (part.timeline.end() - 4_800_000_000s).abs() <= 2us
+}
+
+test "rounding doesn't add up when the tempo changes on beats that no float can hold" {
+  marks = lines(6000, bar => "tempo {bar} {if bar % 3 == 2 { "0.0001" } else { "60" }}")
+  part = score_of("part A\nbars 1-6000 1/3\n{marks}").parts[0]
+  expect part.timeline.end() == 1_600_005_333.333333s
+}
