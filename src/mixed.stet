@@ -45,8 +45,10 @@ pub fn Mixed.minus(self, other: Mixed) -> F64 {
   F64(@whole - other.whole) + (@fraction - other.fraction)
 }
 
+// A half goes up even if it came out a little short. Otherwise two players' beats that share half a
+// microsecond could be rounded apart, and miss an exact meeting.
 pub fn Mixed.rounded(self) -> Int {
-  if @fraction < 0.5 { @whole } else { @whole + 1 }
+  if @fraction < 0.499 { @whole } else { @whole + 1 }
 }
 
 test "a small step counts in full, however large the total" {

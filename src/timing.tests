@@ -141,3 +141,11 @@ test "rounding doesn't add up when the tempo changes on beats that no float can 
   part = score_of("part A\nbars 1-6000 1/3\n{marks}").parts[0]
   expect part.timeline.end() == 1_600_005_333.333333s
 }
+
+// Every other bar begins exactly halfway between two microseconds.
+test "the same music has the same times, however it's written" {
+  plain = score_of("part A\nbars 1-400 7/16\ntempo 1 128").parts[0].timeline
+  unit = each(1..=12)
+  other = score_of("part B\nbars 1-400 7/{4 * unit}\ntempo 1 1/{unit}=128").parts[0].timeline
+  for bar in 0..400 { expect other.downbeat(bar) == plain.downbeat(bar) }
+}
