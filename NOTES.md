@@ -21,7 +21,7 @@
 - An electronic part that's written in bars is a player, so a restart point needs its downbeat too. Written as cues in seconds, with no bars, it never stands in the way of one.
 - The tolerance bounds the whole spread of a restart point's downbeats, so no two are further apart than that. A point takes at least two players. Its mark rounds the spread up to a millisecond.
 - A tempo carries over a change of meter with note lengths unchanged, and after an accel or a rit it stays where that left it.
-- An accel that doesn't get faster is refused, and so is a rit that doesn't get slower.
+- An accel that doesn't get faster is refused, and so is a rit that doesn't get slower, whichever note values they count.
 - Times are kept to the microsecond. A part is refused if a beat is too short for that, or if it runs past about 36,000 years. Nothing else limits a score's size but memory: twelve million beats take about 220 MB.
 - Two parts can't have the same name. If several files have a title, the last is shown.
 - The first mistake in a file is reported with its line, and the exit code is 1. A mistake in a part as a whole is reported at its `part` line.

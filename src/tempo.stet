@@ -18,6 +18,9 @@ pub data Tempo { note: NoteValue = quarter_note, per_minute: Rate }
 // In whole notes a second.
 pub fn Tempo.speed(self) -> F64 { @per_minute / 60.0 * F64(@note.count) / F64(@note.unit) }
 
+// The same speed in two note values, such as 3/8=22 and 1/4=33, can differ in its last digits.
+fn Tempo.is_faster_than(self, other: Tempo) -> Bool { @speed() > other.speed() * (1.0 + 1e-14) }
+
 pub table Trend | word: Str {
   faster        | "accel."
   slower        | "rit."
@@ -96,8 +99,8 @@ pub fn TempoMap.ramp(edit self, from: Mixed, to: Mixed, trend: Trend, target: Te
   last = @stretches.last() else fail TempoProblem.no_opening_tempo
   if from < last.place { fail TempoProblem.out_of_order }
   match trend {
-    :faster => if target.speed() <= last.tempo.speed() { fail TempoProblem.not_faster }
-    :slower => if target.speed() >= last.tempo.speed() { fail TempoProblem.not_slower }
+    :faster => if not target.is_faster_than(last.tempo) { fail TempoProblem.not_faster }
+    :slower => if not last.tempo.is_faster_than(target) { fail TempoProblem.not_slower }
   }
 
   seconds = seconds_to_play(to.minus(from), last.tempo.speed(), target.speed())

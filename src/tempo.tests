@@ -50,6 +50,18 @@ test "marks that make no sense are refused" {
   expect map.ramp(at(1.0), at(3.0), :faster, quarters(99.0)) fails :out_of_order
 }
 
+test "a ramp to the same speed is refused, even in another note value" {
+  per_minute = F64(each(20..100))
+  dotted = Tempo { note: NoteValue { count: 3, unit: 8 }, per_minute }
+  var map = starting_at(per_minute * 1.5)
+  expect map.ramp(at(0.0), at(1.0), :faster, dotted) fails :not_faster
+  expect map.ramp(at(0.0), at(1.0), :slower, dotted) fails :not_slower
+  expect map.ramp(at(0.0), at(1.0), :faster, Tempo {
+    ..dotted,
+    per_minute: per_minute + 1e-9,
+  }) succeeds
+}
+
 test "a rit can come almost to a standstill" {
   var map = starting_at(F64(each(50..150)))
   map.ramp(at(0.0), at(7.0), :slower, quarters(0.000_000_1))
