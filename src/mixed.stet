@@ -17,6 +17,10 @@ const too_large = Mixed { whole: limit, fraction: 0.0 }
 
 // Anything that can't be counted, such as a NaN, is taken to be too large.
 pub fn Mixed.of(number: F64) -> Mixed {
+  claim if 0.0 <= number < 1e18 {
+    (result.minus(zero) - number).abs() <= 1e-15 * (number + 1.0)
+  }
+
   if not (0.0 <= number < F64(limit)) { return too_large }
   whole = number.floor()
   carried(whole.to_int() else panic("it's below the limit"), number - whole)
@@ -25,12 +29,24 @@ pub fn Mixed.of(number: F64) -> Mixed {
 pub fn Mixed.ratio(above: i128, below: Int) -> Mixed {
   require above >= 0, below >= 1
 
+  claim if below <= 1_000_000_000 and above < limit {
+    result.whole == above / below
+      and (result.fraction * F64(below) - F64(Int(above % below))).abs() <= 1e-15 * F64(below)
+  }
+
   whole = above / below
   if whole >= limit { return too_large }
   carried(Int(whole), F64(Int(above % below)) / F64(below))
 }
 
 pub fn Mixed.plus(self, other: Mixed) -> Mixed {
+  claim result >= self
+
+  // The error doesn't depend on how large the totals are.
+  claim if @whole + other.whole + 1 < limit {
+    (result.minus(self) - other.minus(zero)).abs() <= 3e-15 * (other.minus(zero) + 1.0)
+  }
+
   carried(@whole + other.whole, @fraction + other.fraction)
 }
 
@@ -42,12 +58,17 @@ fn carried(whole: Int, fraction: F64) -> Mixed {
 }
 
 pub fn Mixed.minus(self, other: Mixed) -> F64 {
+  spec wholes = F64(@whole - other.whole)
+  claim (result - wholes - @fraction + other.fraction).abs() <= 2e-15 * (wholes.abs() + 1.0)
+
   F64(@whole - other.whole) + (@fraction - other.fraction)
 }
 
 // A half goes up even if it came out a little short. Otherwise two players' beats that share half a
 // microsecond could be rounded apart, and miss an exact meeting.
 pub fn Mixed.rounded(self) -> Int {
+  claim @whole <= result <= @whole + 1 and (F64(result - @whole) - @fraction).abs() <= 0.502
+
   if @fraction < 0.499 { @whole } else { @whole + 1 }
 }
 

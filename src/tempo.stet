@@ -16,7 +16,16 @@ pub const quarter_note = NoteValue { count: 1, unit: 4 }
 pub data Tempo { note: NoteValue = quarter_note, per_minute: Rate }
 
 // In whole notes a second.
-pub fn Tempo.speed(self) -> F64 { @per_minute / 60.0 * F64(@note.count) / F64(@note.unit) }
+pub fn Tempo.speed(self) -> F64 {
+  // In a minute it plays as many of its notes as the mark says.
+  claim if 1e-9 <= @per_minute <= 1e9 {
+    is_about(result * 60.0 * F64(@note.unit), @per_minute * F64(@note.count))
+  }
+
+  @per_minute / 60.0 * F64(@note.count) / F64(@note.unit)
+}
+
+spec fn is_about(actual: F64, exact: F64) -> Bool { (actual - exact).abs() <= 1e-14 * exact }
 
 // The same speed in two note values, such as 3/8=22 and 1/4=33, can differ in its last digits.
 fn Tempo.is_faster_than(self, other: Tempo) -> Bool { @speed() > other.speed() * (1.0 + 1e-14) }
@@ -32,30 +41,99 @@ pub data Ramp { trend: Trend, target: Tempo, seconds: F64 }
 // The music from one tempo mark to the next.
 pub data Stretch { place: Mixed, micros: Mixed, tempo: Tempo, ramp: Ramp? = none }
 
+// From a whole note in 1,000 seconds to 1,000 in one. Errors are only bounded within this range.
+spec fn is_ordinary(speed: F64) -> Bool { 1e-3 <= speed <= 1e3 }
+
 // If the speed changes evenly in time, then its average is halfway between the first and the last.
 fn seconds_to_play(whole_notes: F64, first_speed: F64, last_speed: F64) -> F64 {
+  claim if 1e-9 <= whole_notes <= 1e12 and is_ordinary(first_speed) and is_ordinary(last_speed) {
+    is_about(result * (first_speed + last_speed) / 2.0, whole_notes)
+  }
+
   whole_notes / ((first_speed + last_speed) / 2.0)
 }
 
+// How many whole notes are played in so long, if the speed grows by `acceleration` each second.
+spec fn played_in(seconds: F64, speed: F64, acceleration: F64) -> F64 {
+  seconds * speed + acceleration * seconds * seconds / 2.0
+}
+
+fn seconds_to_reach(whole_notes: F64, speed: F64, acceleration: F64) -> F64 {
+  spec is_in_range =
+    1e-9 <= whole_notes <= 1e12 and is_ordinary(speed) and -1e15 <= acceleration <= 1e15
+
+  // Playing for that long gets just that far, at a steady tempo or in an accel.
+  claim if is_in_range and acceleration >= 0.0 {
+    is_about(played_in(result, speed, acceleration), whole_notes) and result > 0.0
+  }
+
+  // So it does in a rit, short of a standstill, after which it would pass each place a second time.
+  claim if is_in_range
+      and acceleration <= 0.0
+      and speed * speed + 2.0 * acceleration * whole_notes >= 1e-7 {
+    is_about(played_in(result, speed, acceleration), whole_notes)
+      and speed + acceleration * result > 0.0
+  }
+
+  last_speed = (speed * speed + 2.0 * acceleration * whole_notes).sqrt()
+  seconds_to_play(whole_notes, speed, last_speed)
+}
+
 fn Stretch.acceleration(self) -> F64 {
+  claim if @ramp is none { result == 0.0 }
+
+  // A ramp arrives at its target just as it ends.
+  claim if @ramp is some(ramp) and 1e-12 <= ramp.seconds <= 1e15 {
+    (first, last) = (@tempo.speed(), ramp.target.speed())
+    if is_ordinary(first) and is_ordinary(last) {
+      (first + result * ramp.seconds - last).abs() <= 1e-14 * (first + last)
+    }
+  }
+
   ramp = @ramp else return 0.0
   (ramp.target.speed() - @tempo.speed()) / ramp.seconds
 }
 
-// How long it takes to play this many whole notes, from the start of the stretch.
-fn Stretch.seconds_for(self, distance: F64) -> F64 {
-  first_speed = @tempo.speed()
-  last_speed = (first_speed * first_speed + 2.0 * @acceleration() * distance).sqrt()
-  seconds_to_play(distance, first_speed, last_speed)
+// `micros` is that long after the stretch begins, to 14 digits, however late in the piece that is.
+spec fn Stretch.is_seconds_in(self, micros: Mixed, seconds: F64) -> Bool {
+  if 0.0 <= seconds <= 1e11 and @micros.whole <= 1 << 60 {
+    (micros.minus(@micros) - seconds * 1e6).abs() <= 1e-14 * (seconds * 1e6 + 1.0)
+  } else {
+    true
+  }
 }
 
 fn Stretch.micros_after(self, seconds: F64) -> Mixed {
-  @micros.plus(Mixed.of(seconds * 1_000_000.0))
+  claim result >= @micros
+  claim @is_seconds_in(result, seconds)
+
+  elapsed = Mixed.of(seconds * 1e6)
+  sum = @micros.plus(elapsed)
+  proof if 0.0 <= seconds <= 1e11 and @micros.whole <= 1 << 60 {
+    prove elapsed.whole < 1 << 59
+    errors_add_up(seconds * 1e6, elapsed.minus(mixed.zero), sum.minus(@micros))
+  }
+
+  sum
+}
+
+proof fn errors_add_up(exact: F64, first: F64, second: F64) {
+  require 0.0 <= exact <= 1e18
+  require (first - exact).abs() <= 1e-15 * (exact + 1.0)
+  require (second - first).abs() <= 3e-15 * (first + 1.0)
+  claim (second - exact).abs() <= 1e-14 * (exact + 1.0)
 }
 
 // Each place is measured from the start of its stretch, so errors don't add up from beat to beat.
 fn Stretch.micros_at(self, place: Mixed) -> Mixed {
-  @micros_after(@seconds_for(place.minus(@place)))
+  claim result >= @micros
+  claim if place == @place { result == @micros }
+
+  spec seconds = seconds_to_reach(place.minus(@place), @tempo.speed(), @acceleration())
+  claim if place != @place { @is_seconds_in(result, seconds) }
+
+  if place == @place { return @micros }
+  @micros_after(seconds_to_reach(place.minus(@place), @tempo.speed(), @acceleration()))
 }
 
 // What a metronome would read this far into the stretch, in the note value that it begins with.
