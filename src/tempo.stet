@@ -149,31 +149,96 @@ pub table TempoProblem | message: Str {
 }
 
 pub type TempoMap {
-  // In order. The first is at place 0, and the last is steady and has no end.
   pub readonly stretches: List<Stretch> = [],
   // The last stretch only carries on from a ramp, so a mark at its place may replace it.
   is_after_ramp: Bool = false,
+}
+  claim if @stretches.first() is some(first) {
+    first.place == mixed.zero and first.micros == mixed.zero
+  }
+  claim every j in 0..@stretches.size {
+    every i in 0..j {
+      @stretches[i].place < @stretches[j].place and @stretches[i].micros <= @stretches[j].micros
+    }
+  }
+  claim every i in 1..@stretches.size { @stretches[i - 1].leads_to(@stretches[i]) }
+  // The last has no end, so it's steady.
+  claim if @stretches.last() is some(last) { last.ramp is none }
+
+// `next` begins just as this stretch reaches its place. A ramp takes all of the way there.
+spec fn Stretch.leads_to(self, next: Stretch) -> Bool {
+  ramp = @ramp else return next.micros == @micros_at(next.place)
+  identical(
+    ramp.seconds,
+    seconds_to_play(next.place.minus(@place), @tempo.speed(), ramp.target.speed()),
+  ) and next.micros == @micros_after(ramp.seconds)
+}
+
+// The stretches that begin before this place are just as they were, and `added` more follow them.
+spec fn TempoMap.extends(self, before: TempoMap, place: Mixed, added: Int) -> Bool {
+  kept = @stretches.size - added
+  0 <= kept <= before.stretches.size
+    and identical(@stretches[..kept], before.stretches[..kept])
+    and every index, stretch in before.stretches { (index < kept) == (stretch.place < place) }
 }
 
 pub fn TempoMap.new() -> TempoMap { TempoMap {} }
 
 // Takes up a new tempo at once. Marks have to be added in order.
 pub fn TempoMap.set(edit self, place: Mixed, tempo: Tempo) {
-  var micros = mixed.zero
-  if @stretches.last() is some(last) {
-    is_replacing = place == last.place and @is_after_ramp
-    if place <= last.place and not is_replacing { fail TempoProblem.out_of_order }
-    micros = last.micros_at(place)
-  } else if place > mixed.zero {
-    fail TempoProblem.no_opening_tempo
+  claim if succeeds {
+    @extends(old self, place, added: 1)
+      and @stretches.last() is some(last)
+      and last.place == place
+      and identical(last.tempo, tempo)
+  } else {
+    identical(self, old self)
   }
 
-  @begin(Stretch { place, micros, tempo })
+  claim succeeds
+    == if (old @stretches).last() is some(last) {
+      place > last.place or (place == last.place and old @is_after_ramp)
+    } else {
+      place == mixed.zero
+    }
+
+  last = @stretches.last() else {
+    if place > mixed.zero { fail TempoProblem.no_opening_tempo }
+    @stretches.push(Stretch { place, micros: mixed.zero, tempo })
+    return
+  }
+
+  is_replacing = place == last.place and @is_after_ramp
+  if place <= last.place and not is_replacing { fail TempoProblem.out_of_order }
+  @split_at(place)
+  @stretches[@stretches.size - 1].tempo = tempo
   @is_after_ramp = false
 }
 
 // Moves from the tempo that's in force at `from`, reaches `target` at `to`, and stays there.
 pub fn TempoMap.ramp(edit self, from: Mixed, to: Mixed, trend: Trend, target: Tempo) {
+  require from < to
+
+  claim if succeeds {
+    @extends(old self, from, added: 2)
+      and (old @stretches).last() is some(before)
+      and @stretches is [.., changing, after]
+      and changing.place == from
+      and identical(changing.tempo, before.tempo)
+      and changing.ramp is some(ramp)
+      and identical(ramp.target, target)
+      and after.place == to
+      and identical(after.tempo, target)
+  } else {
+    identical(self, old self)
+  }
+
+  claim succeeds
+    == ((old @stretches).last() is some(before) and before.place <= from and match trend {
+      :faster => target.is_faster_than(before.tempo)
+      :slower => before.tempo.is_faster_than(target)
+    })
+
   last = @stretches.last() else fail TempoProblem.no_opening_tempo
   if from < last.place { fail TempoProblem.out_of_order }
   match trend {
@@ -181,21 +246,42 @@ pub fn TempoMap.ramp(edit self, from: Mixed, to: Mixed, trend: Trend, target: Te
     :slower => if not last.tempo.is_faster_than(target) { fail TempoProblem.not_slower }
   }
 
-  seconds = seconds_to_play(to.minus(from), last.tempo.speed(), target.speed())
-  ramp = Ramp { trend, target, seconds }
-  changing = Stretch { place: from, micros: last.micros_at(from), tempo: last.tempo, ramp }
-  @begin(changing)
-  @begin(Stretch { place: to, micros: changing.micros_after(seconds), tempo: target })
+  @split_at(from)
+  edit changing = @stretches[@stretches.size - 1]
+  seconds = seconds_to_play(to.minus(changing.place), changing.tempo.speed(), target.speed())
+  changing.ramp = Ramp { trend, target, seconds }
+  after = Stretch { place: to, micros: changing.micros_after(seconds), tempo: target }
+  @stretches.push(after)
   @is_after_ramp = true
 }
 
-fn TempoMap.begin(edit self, stretch: Stretch) {
-  if @stretches.last()?.place == stretch.place { _ = @stretches.pop() }
-  @stretches.push(stretch)
+// Has the last stretch begin at this place, if it doesn't already, with no change of tempo.
+fn TempoMap.split_at(edit self, place: Mixed) {
+  proved require @stretches.last() is some(last) and last.place <= place
+
+  claim @extends(old self, place, added: 1)
+  claim @stretches[@stretches.size - 1].place == place
+  claim identical(
+    @stretches[@stretches.size - 1].tempo,
+    (old @stretches)[(old @stretches).size - 1].tempo,
+  )
+
+  last = @stretches[@stretches.size - 1]
+  if last.place < place {
+    @stretches.push(Stretch { place, micros: last.micros_at(place), tempo: last.tempo })
+  }
 }
 
 pub fn TempoMap.micros_at(self, place: Mixed) -> Mixed {
   require not @stretches.is_empty()
+
+  // It goes by the last mark at that place or before it.
+  claim every index, stretch in @stretches {
+    if stretch.place <= place
+        and (index == @stretches.size - 1 or place < @stretches[index + 1].place) {
+      result == stretch.micros_at(place)
+    }
+  }
 
   @stretches[@stretches.partition_point(stretch => stretch.place <= place) - 1].micros_at(place)
 }
