@@ -3,7 +3,7 @@ import ./mixed { Mixed }
 import ./notation { BarOrBeat, Passage }
 import ./score { Cue, Part, TempoMark }
 import ./tempo { Tempo, TempoMap, TempoProblem, Trend }
-import ./timeline { Count, Meter, Timeline }
+import ./timeline { Count, Meter, Position, Timeline }
 
 pub type PartProblem =
   | bars_not_next(after: Int)
@@ -44,6 +44,16 @@ pub type Draft {
   tempos: TempoMap = TempoMap.new(),
   cues: List<(Anchor, Text)> = [],
 }
+  // The sections number the bars from 1, and each begins where the one before it ends.
+  claim every index, section in @sections {
+    section.first_bar == bars_before(@sections, index) + 1
+      and section.first_bar <= section.last_bar
+      and section.place == if index == 0 { mixed.zero } else { @sections[index - 1].end() }
+  }
+
+spec fn bars_before(sections: [Section], index: Int) -> Int {
+  if 0 < index <= sections.size { sections[index - 1].last_bar } else { 0 }
+}
 
 pub fn Draft.new(name: Str) -> Draft { Draft { name } }
 
@@ -81,14 +91,58 @@ pub fn Draft.add_cue(edit self, at: BarOrBeat, text: Str) {
 
 pub fn Draft.add_timed_cue(edit self, time: Duration, text: Str) { @cues.push((:time(time), text)) }
 
+// `time` is when the part's tempos reach this place, counting from when it starts.
+spec fn Draft.reaches(self, place: Mixed, time: Duration) -> Bool {
+  opaque
+  not @tempos.stretches.is_empty()
+    and time.micros() == (@start else 0s).micros() + @tempos.micros_at(place).rounded()
+}
+
+// The timeline has this bar as it's written, and each beat ends when the tempos reach its end.
+spec fn Draft.has_laid_out(self, timeline: Timeline, section: Section, bar: Int) -> Bool {
+  1 <= bar <= timeline.bars.size
+    and timeline.bars[bar - 1].meter == section.meter
+    and timeline.bars[bar - 1].is_rest == section.is_rest
+    and every beat in 1..=section.meter.beats {
+      timeline.end_of(Position { bar, beat }) is some(time)
+        and @reaches(section.place_in(bar, beat), time)
+    }
+}
+
+spec fn Draft.has_laid_out_all(self, timeline: Timeline, count: Int) -> Bool {
+  timeline.start() == (@start else 0s) and every index, section in @sections {
+    if index < count {
+      every bar in section.first_bar..=section.last_bar { @has_laid_out(timeline, section, bar) }
+    }
+  }
+}
+
 fn Draft.time_at(self, place: Mixed) -> Duration {
+  claim if succeeds { @reaches(place, result) }
+
   Duration.checked_from_micros((@start else 0s).micros() + @tempos.micros_at(place).rounded())
     else fail PartProblem.too_long
 }
 
+fn Draft.beat_ends(self, section: Section, bar: Int) -> List<Duration> {
+  claim if succeeds {
+    result.size == section.meter.beats and every beat in 1..=section.meter.beats {
+      @reaches(section.place_in(bar, beat), result[beat - 1])
+    }
+  }
+
+  List.filled_by(section.meter.beats, beat => @time_at(section.place_in(bar, beat + 1)))
+}
+
 fn Draft.timeline(self) -> Timeline {
+  claim if succeeds { result.bars.size == bars_before(@sections, @sections.size) }
+  claim if succeeds { @has_laid_out_all(result, @sections.size) }
+
   var timeline = Timeline.new(@start else 0s)
-  for section in @sections {
+  for index, section in @sections {
+    invariant timeline.bars.size == bars_before(@sections, index)
+    invariant @has_laid_out_all(timeline, index)
+
     if @tempos.stretches.is_empty() { fail TempoProblem.no_opening_tempo }
 
     // A section that can't fit is refused before memory is filled with its beats.
@@ -96,8 +150,15 @@ fn Draft.timeline(self) -> Timeline {
     bar_count = section.last_bar - section.first_bar + 1
     if length / bar_count / section.meter.beats < 1us { fail PartProblem.too_fast }
 
-    for bar in section.first_bar..=section.last_bar {
-      ends = List.filled_by(section.meter.beats, beat => @time_at(section.place_in(bar, beat + 1)))
+    for done in 0..bar_count {
+      invariant timeline.bars.size == section.first_bar - 1 + done
+      invariant @has_laid_out_all(timeline, index)
+      invariant every earlier in section.first_bar..section.first_bar + done {
+        @has_laid_out(timeline, section, earlier)
+      }
+
+      bar = section.first_bar + done
+      ends = @beat_ends(section, bar)
       timeline.add_bar(section.meter, section.is_rest, ends) catch _ { fail PartProblem.too_fast }
     }
   }
@@ -106,6 +167,12 @@ fn Draft.timeline(self) -> Timeline {
 }
 
 pub fn Draft.lay_out(self) -> Part {
+  claim if succeeds {
+    result.timeline.bars.size == bars_before(@sections, @sections.size)
+  }
+
+  claim if succeeds { @has_laid_out_all(result.timeline, @sections.size) }
+
   timeline = @timeline()
   marks = @tempos.stretches.map(stretch => TempoMark { time: @time_at(stretch.place), stretch })
   cues = @cues.map(((anchor, text)) => match anchor {

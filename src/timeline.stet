@@ -54,6 +54,23 @@ pub fn Timeline.new(start: Duration) -> Timeline {
 pub fn Timeline.add_bar(edit self, meter: Meter, is_rest: Bool, beat_ends: [Duration]) {
   require beat_ends.size == meter.beats
 
+  claim @start() == (old self).start()
+  claim if succeeds {
+    @bars == old @bars + [@bars[@bars.size - 1]]
+      and @bars[@bars.size - 1].meter == meter
+      and @bars[@bars.size - 1].is_rest == is_rest
+  }
+
+  claim if succeeds {
+    every index, time in beat_ends {
+      @end_of(Position { bar: @bars.size, beat: index + 1 }) == time
+    }
+  }
+
+  claim every position: Position {
+    if (old self).is_written(position) { @end_of(position) == (old self).end_of(position) }
+  }
+
   if beat_ends[0] <= @end() or not is_rising(beat_ends) { fail BeatTooShort {} }
   @bars.push(Bar { meter, is_rest, first_beat: @times.size - 1 })
   @times.extend(beat_ends)
@@ -156,4 +173,20 @@ pub fn Timeline.last_beat_by(self, time: Duration) -> Duration? {
 pub proof fn beat_survives_round_trip(timeline: Timeline, position: Position) {
   require timeline.is_written(position)
   claim timeline.time_of(position) is some(time) and timeline.position_at(time) == position
+}
+
+// The first beat begins as the part starts, and each of the others as the one before it ends.
+pub proof fn beats_follow_on(timeline: Timeline, position: Position) {
+  require timeline.is_written(position)
+
+  spec bar = position.bar
+  spec beat = position.beat
+  claim timeline.time_of(position)
+    == if beat > 1 {
+      timeline.end_of(Position { bar, beat: beat - 1 })
+    } else if bar > 1 {
+      timeline.end_of(Position { bar: bar - 1, beat: timeline.bars[bar - 2].meter.beats })
+    } else {
+      timeline.start()
+    }
 }
