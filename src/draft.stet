@@ -35,6 +35,10 @@ fn Section.place_in(self, bar: Int, beats_played: Int) -> Mixed {
 
 fn Section.end(self) -> Mixed { @place_in(@last_bar, @meter.beats) }
 
+spec fn Section.has(self, written: BarOrBeat) -> Bool {
+  @first_bar <= written.bar <= @last_bar and (written.beat else 1) <= @meter.beats
+}
+
 type Anchor = place(Mixed) | time(Duration)
 
 pub type Draft {
@@ -50,6 +54,9 @@ pub type Draft {
       and section.first_bar <= section.last_bar
       and section.place == if index == 0 { mixed.zero } else { @sections[index - 1].end() }
   }
+  claim every j in 0..@sections.size {
+    every i in 0..j { @sections[i].last_bar < @sections[j].first_bar }
+  }
 
 spec fn bars_before(sections: [Section], index: Int) -> Int {
   if 0 < index <= sections.size { sections[index - 1].last_bar } else { 0 }
@@ -58,6 +65,15 @@ spec fn bars_before(sections: [Section], index: Int) -> Int {
 pub fn Draft.new(name: Str) -> Draft { Draft { name } }
 
 pub fn Draft.add_bars(edit self, first_bar: Count, last_bar: Count, meter: Meter, is_rest: Bool) {
+  claim succeeds
+    == (first_bar == bars_before(old @sections, (old @sections).size) + 1 and first_bar <= last_bar)
+  claim if succeeds {
+    @sections.last() is some(added)
+      and identical(added, Section { first_bar, last_bar, meter, is_rest, place: added.place })
+      and identical(self, Draft { ..old self, sections: @sections })
+      and identical(@sections, old @sections + [added])
+  }
+
   bars_so_far = @sections.last()?.last_bar else 0
   if first_bar - 1 != bars_so_far { fail PartProblem.bars_not_next(bars_so_far) }
   if last_bar < first_bar { fail PartProblem.backwards }
@@ -65,8 +81,24 @@ pub fn Draft.add_bars(edit self, first_bar: Count, last_bar: Count, meter: Meter
   @sections.push(Section { first_bar, last_bar, meter, is_rest, place })
 }
 
+spec fn Draft.begins(self, written: BarOrBeat, place: Mixed) -> Bool {
+  any section in @sections {
+    section.has(written) and place == section.place_in(written.bar, (written.beat else 1) - 1)
+  }
+}
+
+spec fn Draft.ends(self, written: BarOrBeat, place: Mixed) -> Bool {
+  any section in @sections {
+    section.has(written)
+      and place == section.place_in(written.bar, written.beat else section.meter.beats)
+  }
+}
+
 // Where this bar or beat begins, and where it ends.
 fn Draft.extent(self, written: BarOrBeat) -> (Mixed, Mixed) {
+  claim succeeds == any section in @sections { section.has(written) }
+  claim if succeeds { @begins(written, result.0) and @ends(written, result.1) }
+
   bar = written.bar
   section = @sections.get(@sections.partition_point(it => it.last_bar < bar))
     else fail PartProblem.no_such_bar(bar)
@@ -76,9 +108,26 @@ fn Draft.extent(self, written: BarOrBeat) -> (Mixed, Mixed) {
   (section.place_in(bar, beat - 1), section.place_in(bar, beat))
 }
 
-pub fn Draft.add_tempo(edit self, at: BarOrBeat, tempo: Tempo) { @tempos.set(@extent(at).0, tempo) }
+pub fn Draft.add_tempo(edit self, at: BarOrBeat, tempo: Tempo) {
+  claim if succeeds {
+    @tempos.stretches.last() is some(mark)
+      and (old self).begins(at, mark.place)
+      and identical(mark.tempo, tempo)
+  }
+
+  @tempos.set(@extent(at).0, tempo)
+}
 
 pub fn Draft.add_ramp(edit self, passage: Passage, trend: Trend, target: Tempo) {
+  // It runs from the start of the passage's first bar or beat to the end of its last.
+  claim if succeeds {
+    @tempos.stretches is [.., changing, after]
+      and (old self).begins(passage.first, changing.place)
+      and (old self).ends(passage.last, after.place)
+      and changing.ramp is some(ramp)
+      and identical(ramp.target, target)
+  }
+
   from = @extent(passage.first).0
   to = @extent(passage.last).1
   if to <= from { fail PartProblem.backwards }
@@ -86,6 +135,12 @@ pub fn Draft.add_ramp(edit self, passage: Passage, trend: Trend, target: Tempo) 
 }
 
 pub fn Draft.add_cue(edit self, at: BarOrBeat, text: Str) {
+  claim if succeeds {
+    @cues.last() is some((:place(place), _))
+      and (old self).begins(at, place)
+      and identical(@cues, old @cues + [(:place(place), text)])
+  }
+
   @cues.push((:place(@extent(at).0), text))
 }
 
@@ -172,6 +227,19 @@ pub fn Draft.lay_out(self) -> Part {
   }
 
   claim if succeeds { @has_laid_out_all(result.timeline, @sections.size) }
+
+  // Every cue that's written is in the part, at its time, and no other is.
+  claim if succeeds { result.cues.size == @cues.size }
+  claim if succeeds {
+    every (anchor, text) in @cues {
+      any cue in result.cues {
+        cue.text == text and match anchor {
+          :place(place) => @reaches(place, cue.time)
+          :time(time) => cue.time == time
+        }
+      }
+    }
+  }
 
   timeline = @timeline()
   marks = @tempos.stretches.map(stretch => TempoMark { time: @time_at(stretch.place), stretch })
