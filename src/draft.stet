@@ -30,7 +30,19 @@ data Section { first_bar: Count, last_bar: Count, meter: Meter, is_rest: Bool, p
 
 // Where the music is once this many beats of the bar have been played.
 fn Section.place_in(self, bar: Int, beats_played: Int) -> Mixed {
-  @place.plus(Mixed.ratio(i128(bar - @first_bar) * @meter.beats + beats_played, @meter.unit))
+  // A whole note has as many beats as the meter's lower number, and a bar as many as its upper.
+  spec beats = (bar - @first_bar) * @meter.beats + beats_played
+  spec whole_notes = F64(beats / @meter.unit) + F64(beats % @meter.unit) / F64(@meter.unit)
+  spec is_in_range = 0 <= beats <= 1 << 50 and @meter.unit <= 1 << 29 and @place.whole <= 1 << 50
+  claim if is_in_range { mixed.is_close(result.minus(@place), whole_notes) }
+
+  distance = Mixed.ratio(i128(bar - @first_bar) * @meter.beats + beats_played, @meter.unit)
+  place = @place.plus(distance)
+  proof if is_in_range {
+    mixed.errors_add_up(whole_notes, distance.minus(mixed.zero), place.minus(@place))
+  }
+
+  place
 }
 
 fn Section.end(self) -> Mixed { @place_in(@last_bar, @meter.beats) }

@@ -72,6 +72,19 @@ pub fn Mixed.rounded(self) -> Int {
   if @fraction < 0.499 { @whole } else { @whole + 1 }
 }
 
+// They agree to 14 digits, or to 14 places if they're small.
+pub spec fn is_close(actual: F64, exact: F64) -> Bool {
+  (actual - exact).abs() <= 1e-14 * (exact + 1.0)
+}
+
+// The error in making a number, and then in adding it to a total, is still small.
+pub proof fn errors_add_up(exact: F64, made: F64, added: F64) {
+  require 0.0 <= exact <= 1e18
+  require (made - exact).abs() <= 3e-15 * (exact + 1.0)
+  require (added - made).abs() <= 3e-15 * (made + 1.0)
+  claim is_close(added, exact)
+}
+
 test "a small step counts in full, however large the total" {
   total = Mixed.of(1e18)
   expect total.plus(Mixed.ratio(7, 4)).plus(Mixed.of(0.75)).minus(total) == 2.5

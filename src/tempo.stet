@@ -97,7 +97,7 @@ fn Stretch.acceleration(self) -> F64 {
 // `micros` is that long after the stretch begins, to 14 digits, however late in the piece that is.
 spec fn Stretch.is_seconds_in(self, micros: Mixed, seconds: F64) -> Bool {
   if 0.0 <= seconds <= 1e11 and @micros.whole <= 1 << 60 {
-    (micros.minus(@micros) - seconds * 1e6).abs() <= 1e-14 * (seconds * 1e6 + 1.0)
+    mixed.is_close(micros.minus(@micros), seconds * 1e6)
   } else {
     true
   }
@@ -111,17 +111,10 @@ fn Stretch.micros_after(self, seconds: F64) -> Mixed {
   sum = @micros.plus(elapsed)
   proof if 0.0 <= seconds <= 1e11 and @micros.whole <= 1 << 60 {
     prove elapsed.whole < 1 << 59
-    errors_add_up(seconds * 1e6, elapsed.minus(mixed.zero), sum.minus(@micros))
+    mixed.errors_add_up(seconds * 1e6, elapsed.minus(mixed.zero), sum.minus(@micros))
   }
 
   sum
-}
-
-proof fn errors_add_up(exact: F64, first: F64, second: F64) {
-  require 0.0 <= exact <= 1e18
-  require (first - exact).abs() <= 1e-15 * (exact + 1.0)
-  require (second - first).abs() <= 3e-15 * (first + 1.0)
-  claim (second - exact).abs() <= 1e-14 * (exact + 1.0)
 }
 
 // Each place is measured from the start of its stretch, so errors don't add up from beat to beat.
