@@ -187,7 +187,11 @@ spec fn Draft.has_laid_out_all(self, timeline: Timeline, count: Int) -> Bool {
 fn Draft.time_at(self, place: Mixed) -> Duration {
   claim if succeeds { @reaches(place, result) }
 
-  Duration.checked_from_micros((@start else 0s).micros() + @tempos.micros_at(place).rounded())
+  @time_after(@tempos.micros_at(place))
+}
+
+fn Draft.time_after(self, micros: Mixed) -> Duration {
+  Duration.checked_from_micros((@start else 0s).micros() + micros.rounded())
     else fail PartProblem.too_long
 }
 
@@ -204,6 +208,7 @@ fn Draft.beat_ends(self, section: Section, bar: Int) -> List<Duration> {
 fn Draft.timeline(self) -> Timeline {
   claim if succeeds { result.bars.size == bars_before(@sections, @sections.size) }
   claim if succeeds { @has_laid_out_all(result, @sections.size) }
+  claim if succeeds { @sections.is_empty() or not @tempos.stretches.is_empty() }
 
   var timeline = Timeline.new(@start else 0s)
   for index, section in @sections {
@@ -233,12 +238,29 @@ fn Draft.timeline(self) -> Timeline {
   timeline
 }
 
+// Each stretch has its mark, at the time that it begins.
+spec fn Draft.has_timed(self, marks: [TempoMark]) -> Bool {
+  marks.size == @tempos.stretches.size and every index, mark in marks {
+    identical(mark.stretch, @tempos.stretches[index])
+      and mark.time.micros() == (@start else 0s).micros() + mark.stretch.micros.rounded()
+  }
+}
+
+fn Draft.marks(self) -> List<TempoMark> {
+  claim if succeeds {
+    @has_timed(result) and result.sorted((a, b) => a.time < b.time)
+  }
+
+  @tempos.stretches.map(stretch => TempoMark { time: @time_after(stretch.micros), stretch })
+}
+
 pub fn Draft.lay_out(self) -> Part {
   claim if succeeds {
     result.timeline.bars.size == bars_before(@sections, @sections.size)
   }
 
   claim if succeeds { @has_laid_out_all(result.timeline, @sections.size) }
+  claim if succeeds { @has_timed(result.marks) }
 
   // Every cue that's written is in the part, at its time, and no other is.
   claim if succeeds { result.cues.size == @cues.size }
@@ -254,7 +276,7 @@ pub fn Draft.lay_out(self) -> Part {
   }
 
   timeline = @timeline()
-  marks = @tempos.stretches.map(stretch => TempoMark { time: @time_at(stretch.place), stretch })
+  marks = @marks()
   cues = @cues.map(((anchor, text)) => match anchor {
     :place(place) => Cue { time: @time_at(place), text }
     :time(time) => Cue { time, text }

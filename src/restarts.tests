@@ -1,4 +1,7 @@
 import ./helpers { score_of }
+import ./mixed
+import ./score { TempoMark }
+import ./tempo { Stretch, Tempo }
 import ./timeline { Meter }
 
 // A part whose beats last a second each.
@@ -92,7 +95,8 @@ test "the points are those that a search of every moment finds" (
       begins = ends
     }
 
-    parts.push(Part.new("", timeline, marks: [], cues: []))
+    stretch = Stretch { place: mixed.zero, micros: mixed.zero, tempo: Tempo { per_minute: 60.0 } }
+    parts.push(Part.new("", timeline, [TempoMark { time: start * 1us, stretch }], cues: []))
     players.push(bars)
   }
 

@@ -6,7 +6,7 @@ pub data Cue { time: Duration, text: Text }
 
 pub data TempoMark { time: Duration, stretch: Stretch }
 
-// Its marks are in order of time. A part with no bars has only cues.
+// A part with no bars has only cues.
 pub type Part {
   pub readonly name: Text,
   pub readonly timeline: Timeline,
@@ -14,6 +14,13 @@ pub type Part {
   pub readonly cues: List<Cue>,
 }
   claim @cues.sorted((a, b) => a.time < b.time)
+  claim marks_fit(@marks, @timeline)
+
+// They're in order of time, and if there are bars, the first mark is at the start of them.
+spec fn marks_fit(marks: [TempoMark], timeline: Timeline) -> Bool {
+  marks.sorted((a, b) => a.time < b.time)
+    and (timeline.bars.is_empty() or (marks.size > 0 and marks[0].time == timeline.start()))
+}
 
 // The cues come in their written order.
 pub fn Part.new(
@@ -22,6 +29,8 @@ pub fn Part.new(
   take marks: List<TempoMark>,
   cues: [Cue],
 ) -> Part {
+  proved require marks_fit(marks, timeline)
+
   claim identical(result.timeline, timeline) and identical(result.marks, marks)
 
   // No cue is lost, and those that share a moment keep their order.
@@ -63,6 +72,14 @@ pub fn Score.last_beat_between(self, first: Duration, last: Duration) -> Duratio
 
 // The index of the tempo mark that's in force at this time.
 pub fn Part.mark_at(self, time: Duration) -> Size? {
+  claim if result is some(index) { index < @marks.size }
+  claim every index, mark in @marks {
+    (mark.time <= time) == (result is some(last) and index <= last)
+  }
+
+  // Whoever is in a beat has a tempo.
+  claim if @timeline.position_at(time) is not none { result is not none }
+
   Size.of(@marks.partition_point(mark => mark.time <= time) - 1)
 }
 
