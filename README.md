@@ -90,6 +90,7 @@ Proved, for every score that loads:
 - A step to the next or the previous restart point stops on the nearest one that way, and moves nothing if there's none.
 - The command behind the space bar stops exactly where the playhead is, and plays on from exactly there, or from the top once the piece is over. Between two readings of the clock, playback moves on by exactly the time that has passed, until the piece ends. Panning while it plays doesn't disturb it, and nor does choosing a player or a tolerance.
 - A jump to a written beat stops exactly on it, and a jump to any other moves nothing. A step to the next or the previous bar stops exactly on the selected player's nearest downbeat that way, and moves nothing if there's none.
+- At any moment, the bar and beat that are written out for a player's row of the table are those of the beat that has begun and isn't over, with how much of it has gone by. Outside their bars, the row says "waiting" or "finished".
 - A jump to a whole millisecond stops within it, either at its start or exactly on someone's beat. Every player whose beat begins in that millisecond, and lasts to its end, is then in that beat, whoever is selected.
 - A part keeps every cue that it's given, in order of time, and the playhead can reach them all. The cues that are picked for the table are all those of the next moment that has any, and no others, in the order that they were given.
 

@@ -10,6 +10,28 @@ import ./timeline { Position, Timeline }
 data Whereabouts { bar: Text, beat: Text = "", tempo: Text = "", next_bar: Text, next_cue: Text }
 
 fn whereabouts(part: Part, time: Duration, columns: Size) -> Whereabouts {
+  // The player is told whichever of their beats has begun and isn't over.
+  claim every position: Position {
+    if part.timeline.time_of(position) is some(begins)
+        and part.timeline.end_of(position) is some(ends)
+        and begins <= time < ends {
+      written = part.timeline.bars[position.bar - 1]
+      count = "{position.beat} of {written.meter.beats}"
+      percent = (time.micros() - begins.micros()) * 100 / (ends.micros() - begins.micros())
+      result.bar == (if written.is_rest { "{position.bar} rest" } else { "{position.bar}" })
+        and result.beat == (if time == begins { count } else { "{count} +{percent}%" })
+    }
+  }
+
+  // Nobody is told a bar or a beat before they start, or once they've ended.
+  claim if part.timeline.bars.is_empty() {
+    result.bar == "" and result.beat == ""
+  } else if time < part.timeline.start() {
+    result.bar == "waiting" and result.beat == ""
+  } else if time >= part.timeline.end() {
+    result.bar == "finished" and result.beat == ""
+  }
+
   timeline = part.timeline
   (next_bar, next_cue) = (next_bar_text(timeline, time), next_cue_text(part, time, columns))
   position = timeline.position_at(time)

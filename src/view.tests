@@ -244,6 +244,50 @@ test "any beat comes back from the time in the heading, whoever is selected" (
   expect row_of(screen, "P0").replace(" rest", "").starts_with("P0 {bar} {beat} of 3 ")
 }
 
+// These players keep a steady beat, of so many tenths of a second, so the model only has to divide.
+type Small = Int where 1 <= it <= 7
+data Steady { starts: Small, tenths_a_beat: Small, beats: Small, bars: Small }
+
+fn Steady.row_at(self, tenths: Int) -> Text {
+  if tenths < @starts { return "waiting " }
+  played = (tenths - @starts) / @tenths_a_beat
+  if played >= @bars * @beats { return "finished " }
+  into_beat = (tenths - @starts) % @tenths_a_beat
+  gone = if into_beat == 0 { "" } else { " +{into_beat * 100 / @tenths_a_beat}%" }
+  note = ["♩", "♪"].get(@tenths_a_beat - 1) else "1/{4 * @tenths_a_beat}"
+  "{played / @beats + 1} {played % @beats + 1} of {@beats}{gone} {note}=600"
+}
+
+test "a jump to anyone's beat tells every player their bar and beat" (
+  players: [Steady; 3],
+  selected: u8,
+  beats_in: u8,
+) {
+  var file = ""
+  for index, player in players {
+    file.add("part P{index}\nstarts 0:00.{player.starts}\nbars 1-{player.bars} {player.beats}/4\n")
+    file.add("tempo 1 1/{4 * player.tenths_a_beat}=600\n")
+  }
+
+  mine = players[selected % 3]
+  played = Int(beats_in) % (mine.bars * mine.beats)
+  var viewer = Viewer(score_of(file))
+  destination = "{played / mine.beats + 1}.{played % mine.beats + 1}"
+  screen = viewer.press(" {down.repeat(selected % 3)}g{destination}\r")
+  for index, player in players {
+    expected = player.row_at(mine.starts + played * mine.tenths_a_beat)
+    expect "{row_of(screen, "P{index}")} ".starts_with("P{index} {expected}")
+  }
+}
+
+test "while the view is panned away, the table and the steps still go by the playhead" {
+  var viewer = Viewer(drifting_duo())
+  _ = viewer.press(" \x1b[6~\x1b[6~")
+  expect row_of(viewer.wait(5s), "A").starts_with("A 2 2 of 4 ♩")
+  (key, time) = each((".", "0:08.000"), (",", "0:04.000"), ("n", "0:08.000"), ("p", "0:04.000"))
+  expect stopped_time(viewer.press(key)) == time
+}
+
 test "the table gives every cue of the next moment, in the order they're written" {
   cues = "cue 2 mute on\ncue 0:04 stand\ncue 2.1 pp\ncue 3 sit"
   var viewer = Viewer(score_of(part_b + cues), 120)
