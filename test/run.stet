@@ -119,8 +119,21 @@ fn reach_the_end_of_a_marathon() {
   viewer.quit()
 }
 
+// The same music twice, but the harp's part gives the meter and the tempo again at every bar.
+fn stay_together_through_many_marks() {
+  var score = "part Oboe\nbars 1-700001 4/3\ntempo 1 70\npart Harp\n"
+  for bar in 1..=700_001 { score.add("bars {bar} 4/3\ntempo {bar} 70\n") }
+
+  var viewer = Viewer.open(score)
+  viewer.press("g700001\r", until: "stopped 53333:20.000")
+  viewer.press("", until: "Harp 700001 1 of 4 ♩=70 700001 now")
+  viewer.press("[[[[[", until: "700,001 restart points within 0s")
+  viewer.quit()
+}
+
 fn main() {
   rehearse()
   freeze_while_playing()
   reach_the_end_of_a_marathon()
+  stay_together_through_many_marks()
 }
