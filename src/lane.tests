@@ -38,6 +38,13 @@ test "from far away, only round numbers are shown" {
   expect numbers == ["10", "20", "40", "60", "80", "100"]  // Three digits need more room.
 }
 
+test "a folded lane with no bars has its cues" {
+  var frame = Frame.new((20, 1))
+  part = score_of("part Tape\ncue 0:01 drone").parts[0]
+  draw_folded(edit frame, 0, part, Axis.around(0s, :two_seconds, 20), :usual)
+  expect frame.text().trim_end() == "          ▲drone"
+}
+
 test "a folded lane has its numbers among its beats" {
   var frame = Frame.new((20, 1))
   draw_folded(edit frame, 0, score_of(flute).parts[0], Axis.around(3.6s, :two_seconds, 20), :usual)

@@ -22,3 +22,9 @@ expect viola_at(22s) == "finished||||"
 
 // Four seconds into the accel, its average has been 75, which makes five beats.
 expect viola_at(18s) == "3|2 of 4|♩=90 accel.|4 in 1.856s|"
+
+// This is an accel from ♩=60 to ♩=120 too.
+test "the tempo is read in the note value that a ramp begins with" {
+  part = score_of(viola.replace("to 120", "to 3/8=80")).parts[0]
+  expect whereabouts(part, 18s, columns: 80).tempo == "♩=90 accel."
+}

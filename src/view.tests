@@ -99,6 +99,19 @@ test "panning while it plays holds the view still, but not the clock" {
   expect viewer.press("f").contains("▲sine sweep")
 }
 
+test "the playhead is drawn at the clock's time, wherever the view has been panned" {
+  var viewer = Viewer(score_of(part_b))
+  _ = viewer.press(" {right}")
+  rows = viewer.wait(8s).lines().map(line => line.char_list())
+  column = rows[2].find('▼') else panic("there's no playhead")
+  expect rows[5][column] == '3' and rows[6][column] == '┃'
+}
+
+test "the page keys pan by ten seconds, each its own way" {
+  var viewer = Viewer(example())
+  expect stopped_time(viewer.press("\x1b[6~\x1b[6~\x1b[6~\x1b[5~")) == "0:20.000"
+}
+
 test "jumping to one player's bar tells everyone else where they'll be" {
   var viewer = Viewer(example())
 
@@ -327,6 +340,11 @@ test "cues that don't fit in the table are cut short" {
   expect row_of(viewer.press(""), "B").ends_with(" in 4.0s: x, x, x…")
 }
 
+test "the table leaves out no cue that it has room for" {
+  var viewer = Viewer(score_of(part_b + "cue 2 x\n".repeat(70)), 300)
+  expect row_of(viewer.press(""), "B").ends_with(" in 4.0s: {"x, ".repeat(69)}x")
+}
+
 test "comma and period step through the selected player's bars" {
   var viewer = Viewer(example())
   expect viewer.press(",..").contains("stopped 0:08.000")
@@ -356,6 +374,11 @@ test "restart points are marked above their downbeats" {
   for column, symbol in rows[3] {
     if symbol == '◆' { expect rows[6][column] == '┃' and rows[11][column] == '┃' }
   }
+}
+
+test "a mark's spread goes by the tolerance that's chosen now" {
+  var viewer = Viewer(drifting_duo())
+  expect squeezed(viewer.press("]g4\r").lines()[3]) == "restart ◆ 60ms"
 }
 
 test "a mark rounds its spread up, so that only an exact meeting says so" {
