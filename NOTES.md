@@ -3,6 +3,7 @@
 ## Open questions
 - **Should a cue earlier in a typed millisecond still be "now"?** If a beat begins at 3.428571 s, typing `0:03.428` stops on it, just past a cue written as `cue 0:03.428`. Here the table counts from the playhead, so that cue has gone by, and so has anyone's downbeat earlier in that millisecond. The lane still shows them.
 - **Does a player meet the others if they come in after a bar of rest that's shorter than the tolerance?** Here only their first downbeat within the tolerance counts. If that's a rest, they aren't one of the two players that a point needs, though they never stand in its way.
+- **Are 16 digits of a tempo enough for rule 6?** Tempos are floats, so once a part has played for some decades, a beat can be a microsecond or more from its exact time. How many marks it has, and how late it starts, make no difference.
 
 ## Rules that must always hold
 1. Any written beat, turned into a time and back, is the same bar and beat.
@@ -22,7 +23,7 @@
 - The tolerance bounds the whole spread of a restart point's downbeats, so no two are further apart than that. A point takes at least two players. Its mark rounds the spread up to a millisecond.
 - A tempo carries over a change of meter with note lengths unchanged, and after an accel or a rit it stays where that left it.
 - An accel that doesn't get faster is refused, and so is a rit that doesn't get slower, whichever note values they count.
-- Times are kept to the microsecond. A part is refused if a beat is too short for that, or if it runs past about 36,000 years. Nothing else limits a score's size but memory: twelve million beats take about 220 MB.
+- Times are kept to the microsecond, and a beat that falls halfway between two goes to the later. A part is refused if a beat is too short for that, or if it runs past about 36,000 years. Nothing else limits a score's size but memory: twelve million beats take about 220 MB.
 - Two parts can't have the same name. If several files have a title, the last is shown.
 - The first mistake in a file is reported with its line, and the exit code is 1. A mistake in a part as a whole is reported at its `part` line.
 - The piece ends with its last bar or its last cue. Playback stops there, and space then plays from the top.

@@ -94,10 +94,20 @@ Proved, for every score that loads:
 - A jump to a whole millisecond stops within it, either at its start or exactly on someone's beat. Every player whose beat begins in that millisecond, and lasts to its end, is then in that beat, whoever is selected.
 - A part keeps every cue that it's given, in order of time, and the playhead can reach them all. The cues that are picked for the table are all those of the next moment that has any, and no others, in the order that they were given.
 
+Proved of the way from tempos to seconds:
+- A tempo, an accel, a rit or a cue is placed at the bar and beat that it names. Each change of meter or tempo takes over just where the one before has got to.
+- Every bar has its written meter, and every beat ends at the time that's worked out from the tempo mark in force, counting from the part's start. The next beat begins there. Cues are timed in the same way.
+- The tempo marks are in order of time, and whoever is in a beat has one in force.
+- Each step of that working is right to about 14 digits: how far into the music a beat is, the speed that a metronome mark means, how long an accel or a rit lasts, and when a steady or evenly changing tempo gets to a place. Adding those up is as exact late in a piece as at its start, and the total is rounded to within 0.502 µs.
+
+Those bounds cover tempos from ♩=0.24 to ♩=240,000, in a stretch of up to 3,000 years, and a meter's lower number up to 500 million. They're proved a step at a time. No claim adds them up into one bound for a whole part.
+
 Checked as each score is loaded: every beat ends later than it begins.
 
 Only tested:
-- Reading files and typed positions, and the arithmetic that turns tempos into seconds. Whole parts, with changing meters and tempos, are compared with a model that plays them through.
+- That the steps from tempos to seconds together put each beat on its nearest microsecond. Generated parts, with changing meters and tempos, are compared with a model that plays them through, and a part with 700,000 tempo marks has to keep exactly in step with one that has a single mark.
+- Reading files and typed positions, that a part is given its cues in their written order, and that a score isn't refused without cause.
 - That the time in the heading, typed back in, is read as that same millisecond.
-- Everything that's drawn, including how the table joins its cues and cuts them short.
+- Which key calls which command, and that the heading, the playhead and the table are all given the playback's time.
+- Everything that's drawn. That includes the marks' labels, the table's tempo and downbeat columns, and how it joins its cues and cuts them short.
 - That each frame reads the clock afresh, and that no more than four frames pile up on the way to a slow terminal. The second needs a terminal that answers status requests, as nearly all do.
