@@ -48,6 +48,10 @@ pub fn Score.end(self) -> Duration {
     every cue in part.cues { cue.time <= result }
   }
 
+  claim result == 0s or any part in @parts {
+    part.timeline.end() == result or part.cues.last()?.time == result
+  }
+
   var end = 0s
   for part in @parts {
     end = max(end, max(part.timeline.end(), part.cues.last()?.time else 0s))
