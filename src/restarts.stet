@@ -57,9 +57,12 @@ fn is_meeting(parts: [Part], time: Duration, tolerance: Tolerance) -> Bool {
   for index, part in parts {
     invariant joining == parts[..index].count(seen => joins_in(seen.timeline, time, tolerance))
 
-    if bar_in_window(part.timeline, time, tolerance) is some(bar) {
-      if not part.timeline.bars[bar].is_rest { joining += 1 }
-    } else if part.timeline.is_playing(time) {
+    // Most of a long score's loading goes on this search, so it answers both questions.
+    timeline = part.timeline
+    bar = timeline.first_bar_from(time)
+    if bar < timeline.bars.size and timeline.downbeat(bar) - tolerance <= time {
+      if not timeline.bars[bar].is_rest { joining += 1 }
+    } else if bar > 0 and time < timeline.end() and not timeline.bars[bar - 1].is_rest {
       return false
     }
   }
