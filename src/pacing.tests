@@ -6,54 +6,72 @@ import ./helpers { example }
 import ./notation
 import ./view
 
-shared port Line = Backlog { send, receive, report }
+shared port Line = Backlog { send, receive, leave_to_shell, report }
 
 data Report { frames: Int = 0, worst_lag: Duration = 0s, unread_inputs: Int = 0 }
 
-type Backlog {
+// Space is pressed at once, and the viewer is quit after `length`. All times count from the start.
+data Rehearsal {
+  length: Duration,
   time_per_frame: Duration,
-  replies_left: Int,
+  keys: List<(Duration, Text)> = [],
+  replies: Int = Int.max_value(),
+  stall: (Duration, Duration) = (0s, 0s),  // The terminal draws nothing between these.
+  judged_from: Duration = 0s,  // The report leaves out frames that were sent before this.
+}
+
+type Backlog {
+  plan: Rehearsal,
   start: MonotonicTime,
-  busy_until: MonotonicTime,
-  input: List<(MonotonicTime, Text)>,
+  busy_until: Duration = 0s,
+  requests: Int = 0,
+  input: List<(Duration, Text)>,
   screen: tui.Pane = tui.Pane.new(80, 24, 0),
   seen: Report = Report {},
 }
 
-// Space is pressed at once, and q after `length`. Meanwhile the help and the prompt are opened.
-fn Backlog.new(time_per_frame: Duration, replies_left: Int, length: Duration) -> Backlog {
-  start = Clock.monotonic()
-  input: List<(MonotonicTime, Text)> = [
-    (start, " "),
-    (start + length / 3, "?"),
-    (start + length * 2 / 3, "?g"),
-    (start + length, "1\rq"),
-  ]
-  Backlog { time_per_frame, replies_left, start, busy_until: start, input }
+fn Backlog.new(plan: Rehearsal) -> Backlog {
+  var input: List<(Duration, Text)> = [(0s, " ")]
+  input.extend(plan.keys)
+  input.push((plan.length, "q"))
+  Backlog { plan, start: Clock.monotonic(), input }
 }
 
 fn Backlog.send(edit self, now: MonotonicTime, output: Str) {
-  @busy_until = max(@busy_until, now)
-  if output == status_request {
-    if @replies_left > 0 { @input.push((@busy_until, status_reply)) }
-    @replies_left -= 1
-    return
+  @busy_until = max(@busy_until, now - @start)
+  if @plan.stall.0 <= @busy_until < @plan.stall.1 { @busy_until = @plan.stall.1 }
+  if output != status_request { @draw(now - @start, output) }
+  if output.ends_with(status_request) {
+    @requests += 1
+    if @requests <= @plan.replies { @input.push((@busy_until, status_reply)) }
   }
+}
 
-  @busy_until += @time_per_frame
+fn Backlog.draw(edit self, sent: Duration, output: Str) {
+  @busy_until += @plan.time_per_frame
   _ = @screen.push(output)
+  if not (@plan.judged_from <= sent < @plan.length) { return }
+
   text = @screen.frame(0).text()
   clock = text.cut_text("playing ").1?.words().first() else return
   shown = notation.parse_time(clock) else panic("{clock} isn't a time")
   @seen.frames += 1
-  @seen.worst_lag = max(@seen.worst_lag, @busy_until - @start - shown)
+  @seen.worst_lag = max(@seen.worst_lag, @busy_until - shown)
 }
 
 fn Backlog.receive(edit self, now: MonotonicTime) -> Text? {
-  @input.remove(try @input.find_where(((due, _)) => due <= now)).1
+  @input.remove(try @input.find_where(((due, _)) => @start + due <= now)).1
 }
 
-fn Backlog.report(self) -> Report { Report { ..@seen, unread_inputs: @input.size } }
+// The replies that are still on their way go to the shell.
+fn Backlog.leave_to_shell(edit self) {
+  @seen.unread_inputs += @input.count(((_, text)) => text == status_reply)
+  @input.retain(((_, text)) => text != status_reply)
+}
+
+fn Backlog.report(self) -> Report {
+  Report { ..@seen, unread_inputs: @seen.unread_inputs + @input.size }
+}
 
 type BufferedTerminal {}
 
@@ -81,15 +99,25 @@ BufferedTerminal is ScreenIo {
   fn hold(self) {}
   fn release(self) {}
   fn write(self, _text: Str) {}
-  fn suspend(self) -> ScreenIo.suspend { :unavailable }
+
+  fn suspend(self) -> ScreenIo.suspend {
+    Line.leave_to_shell()
+    :resumed
+  }
 }
 
-fn play(length: Duration, time_per_frame: Duration, replies: Int) -> Report {
+fn rehearse(plan: Rehearsal) -> Report {
   run_as_written()  // If a key were lost, nothing would play.
-  with Line = Backlog.new(time_per_frame, replies, length) {
+  with Line = Backlog.new(plan) {
     with ScreenIo = BufferedTerminal {} { expect view.run(App.new(example())) is :quit }
     Line.report()
   }
+}
+
+// The help and the prompt are opened along the way.
+fn play(length: Duration, time_per_frame: Duration, replies: Int) -> Report {
+  keys: List<(Duration, Text)> = [(length / 3, "?"), (length * 2 / 3, "?g"), (length, "1\r")]
+  rehearse(Rehearsal { length, time_per_frame, keys, replies })
 }
 
 test "frames don't pile up on their way to a slow terminal, and no reply is left for the shell" {
@@ -106,3 +134,31 @@ test "a terminal that never replies gets every frame, once that's clear" {
 }
 
 test "the score still moves if replies get lost" { expect play(21s, 1ms, replies: 1).frames >= 10 }
+
+test "a key that's held down doesn't leave the score behind" {
+  keys = List.filled_by(90, repeat => (1s + 33ms * repeat, Text("\x1b[C")))
+  report = rehearse(Rehearsal { length: 8s, time_per_frame: 150ms, keys })
+  expect report.worst_lag <= 150ms * 4 and report.frames >= 7s / 150ms
+}
+
+test "frames don't pile up on a terminal that takes seconds over each" {
+  time_per_frame = each(1.5s, 3s, 5s)
+  report = rehearse(Rehearsal { length: 1m, time_per_frame })
+  expect report.worst_lag <= time_per_frame * 4 and report.frames >= 50s / time_per_frame
+}
+
+test "the score catches up after the terminal has stalled" {
+  report =
+    rehearse(Rehearsal { length: 40s, time_per_frame: 150ms, stall: (2s, 22s), judged_from: 22s })
+  expect report.worst_lag <= 150ms * 4 and report.frames >= 15s / 150ms
+}
+
+test "no reply is left for the shell after a stall" {
+  report = rehearse(Rehearsal { length: 12s, time_per_frame: 150ms, stall: (2s, 12s) })
+  expect report.unread_inputs == 0
+}
+
+test "no reply is left for the shell at Ctrl-Z, and the score moves on as soon as it's resumed" {
+  report = rehearse(Rehearsal { length: 5s, time_per_frame: 150ms, keys: [(2s, "\x1a")] })
+  expect report.unread_inputs == 0 and report.frames >= 4s / 150ms
+}
