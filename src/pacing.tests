@@ -8,7 +8,12 @@ import ./view
 
 shared port Line = Backlog { send, receive, leave_to_shell, report }
 
-data Report { frames: Int = 0, worst_lag: Duration = 0s, unread_inputs: Int = 0 }
+data Report {
+  frames: Int = 0,
+  worst_lag: Duration = 0s,
+  unread_inputs: Int = 0,
+  last_screen: Text = "",
+}
 
 // Space is pressed at once, and the viewer is quit after `length`. All times count from the start.
 data Rehearsal {
@@ -52,8 +57,8 @@ fn Backlog.draw(edit self, sent: Duration, output: Str) {
   _ = @screen.push(output)
   if not (@plan.judged_from <= sent < @plan.length) { return }
 
-  text = @screen.frame(0).text()
-  clock = text.cut_text("playing ").1?.words().first() else return
+  @seen.last_screen = @screen.frame(0).text()
+  clock = @seen.last_screen.cut_text("playing ").1?.words().first() else return
   shown = notation.parse_time(clock) else panic("{clock} isn't a time")
   @seen.frames += 1
   @seen.worst_lag = max(@seen.worst_lag, @busy_until - shown)
@@ -161,4 +166,40 @@ test "no reply is left for the shell after a stall" {
 test "no reply is left for the shell at Ctrl-Z, and the score moves on as soon as it's resumed" {
   report = rehearse(Rehearsal { length: 5s, time_per_frame: 150ms, keys: [(2s, "\x1a")] })
   expect report.unread_inputs == 0 and report.frames >= 4s / 150ms
+}
+
+// None of these moves the playhead, or leaves the help or the prompt open.
+const harmless_keys: List<Text> = ["\x1b[C", "\x1b[B", "f", "+", "-", "]", "??", "\x0c", "\x1a"]
+
+type FrameMs = Int where 100 <= it <= 5000
+type Presses = Int where 1 <= it <= 12
+data Burst { key: u8, presses: Presses, ms_apart: u8 }
+
+fn timed_keys(bursts: [Burst]) -> List<(Duration, Text)> {
+  var keys = List<(Duration, Text)>(), time = 0s
+  for burst in bursts {
+    for _ in 0..burst.presses {
+      time += 1ms * burst.ms_apart
+      keys.push((time, harmless_keys[burst.key % harmless_keys.size]))
+    }
+  }
+
+  keys
+}
+
+test "whatever the keys and the terminal's speed, the score keeps up, and ends on the right screen" (
+  ms_per_frame: FrameMs,
+  bursts: [Burst; 3],
+) {
+  time_per_frame = 1ms * ms_per_frame
+  var keys = timed_keys(bursts)
+  stop = keys[keys.size - 1].0 + time_per_frame * 8
+  keys.push((stop, "g9\r"))
+  report = rehearse(Rehearsal { length: stop + time_per_frame * 4, time_per_frame, keys })
+  expect report.worst_lag <= time_per_frame * 4
+  expect report.frames >= 4 and report.unread_inputs == 0
+
+  all_at_once = keys.map(((_, key)) => (0s, key))
+  fast = rehearse(Rehearsal { length: 1s, time_per_frame: 0s, keys: all_at_once })
+  expect report.last_screen == fast.last_screen
 }
