@@ -31,4 +31,5 @@
 - Whether a typed time is a whole number of milliseconds goes by its digits, so `0:03.4280` is and `0:03.4280001` isn't. One that isn't is taken to the nearest microsecond.
 - The clock runs on while the help or the prompt is open, and while the program is suspended.
 - Beats that are less than two columns long aren't drawn. If the lanes don't all fit, all but the selected one fold to a single row, and then they scroll.
-- On a terminal that doesn't answer status requests, the score doesn't scroll during the first two seconds after it's opened, though the clock runs.
+- On a terminal that doesn't answer status requests, the screen may stand still for the first two seconds after it's opened, though the keys work and the clock runs.
+- Keys act at once, even while a slow terminal is behind. Quitting and Ctrl-Z wait for it to catch up, unless it goes ten seconds without answering, and what's typed meanwhile is dropped.

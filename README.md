@@ -110,4 +110,4 @@ Only tested:
 - That the time in the heading, typed back in, is read as that same millisecond.
 - Which key calls which command, and that the heading, the playhead and the table are all given the playback's time.
 - Everything that's drawn. That includes the marks' labels, the table's tempo and downbeat columns, and how it joins its cues and cuts them short.
-- That each frame reads the clock afresh, and that no more than four frames pile up on the way to a slow terminal. The second needs a terminal that answers status requests, as nearly all do.
+- That each frame reads the clock afresh, and is seen no more than four frames late on a terminal that takes up to five seconds over each, whatever keys are pressed. The second needs a terminal that answers status requests, as nearly all do. One that stalls is still sent a frame every few seconds, and catches up once it has drawn those.

@@ -23,8 +23,9 @@ type Files = List<cli.File> where it.size > 0
 
 Options is cli.Cli { files as "FILE", tolerance as "-t --tolerance" }
 
-// How long the program has to finish after a signal such as SIGTERM.
-const time_to_stop = 5s
+// How long the program has to finish after a signal such as SIGTERM. Up to five seconds of it go on
+// waiting for the terminal's last replies.
+const time_to_stop = 10s
 
 // Takes over the terminal, runs the view until it ends, and then puts the terminal back.
 fn run_on_screen(take app: App) -> ui.Ending {

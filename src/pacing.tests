@@ -6,6 +6,8 @@ import ./helpers { example }
 import ./notation
 import ./view
 
+const ctrl_z = "\x1a"
+
 shared port Line = Backlog { send, receive, leave_to_shell, report }
 
 data Report {
@@ -21,6 +23,7 @@ data Rehearsal {
   time_per_frame: Duration,
   keys: List<(Duration, Text)> = [],
   replies: Int = Int.max_value(),
+  lost_replies: List<Int> = [],
   stall: (Duration, Duration) = (0s, 0s),  // The terminal draws nothing between these.
   judged_from: Duration = 0s,  // The report leaves out frames that were sent before this.
 }
@@ -48,7 +51,9 @@ fn Backlog.send(edit self, now: MonotonicTime, output: Str) {
   if output != status_request { @draw(now - @start, output) }
   if output.ends_with(status_request) {
     @requests += 1
-    if @requests <= @plan.replies { @input.push((@busy_until, status_reply)) }
+    if @requests <= @plan.replies and not @plan.lost_replies.has(@requests) {
+      @input.push((@busy_until, status_reply))
+    }
   }
 }
 
@@ -140,6 +145,28 @@ test "a terminal that never replies gets every frame, once that's clear" {
 
 test "the score still moves if replies get lost" { expect play(21s, 1ms, replies: 1).frames >= 10 }
 
+test "the score gets back to full speed after some replies are lost" {
+  lost_replies = List.filled_by(each(1..=3), index => 5 + index)
+  report = rehearse(Rehearsal { length: 16s, time_per_frame: 1ms, lost_replies, judged_from: 15s })
+  expect report.frames >= 25
+}
+
+test "a reply counts once, wherever it's split between two reads" {
+  now = Clock.monotonic()
+  var pacer = Pacer { redraw: tasks.Notify.new(), waiting_since: now, deadline: now, unanswered: 2 }
+  input = "\x1b{status_reply}n"
+  cut = each(0..input.size)
+  pacer.hear(input.bytes[..cut], now)
+  pacer.hear(input.bytes[cut..], now)
+  expect pacer.unanswered == 1
+}
+
+test "no key is lost while frames are skipped" {
+  keys = List.filled_by(40, repeat => (1s + 33ms * repeat, Text(".")))
+  report = rehearse(Rehearsal { length: 4s, time_per_frame: 150ms, keys })
+  expect report.last_screen.contains(" 41 now ")
+}
+
 test "a key that's held down doesn't leave the score behind" {
   keys = List.filled_by(90, repeat => (1s + 33ms * repeat, Text("\x1b[C")))
   report = rehearse(Rehearsal { length: 8s, time_per_frame: 150ms, keys })
@@ -153,8 +180,13 @@ test "frames don't pile up on a terminal that takes seconds over each" {
 }
 
 test "the score catches up after the terminal has stalled" {
-  report =
-    rehearse(Rehearsal { length: 40s, time_per_frame: 150ms, stall: (2s, 22s), judged_from: 22s })
+  report = rehearse(Rehearsal {
+    length: 40s,
+    time_per_frame: 150ms,
+    stall: (2s, 22s),
+    judged_from: 22.15s,
+  })
+
   expect report.worst_lag <= 150ms * 4 and report.frames >= 15s / 150ms
 }
 
@@ -164,23 +196,27 @@ test "no reply is left for the shell after a stall" {
 }
 
 test "no reply is left for the shell at Ctrl-Z, and the score moves on as soon as it's resumed" {
-  report = rehearse(Rehearsal { length: 5s, time_per_frame: 150ms, keys: [(2s, "\x1a")] })
+  report = rehearse(Rehearsal { length: 5s, time_per_frame: 150ms, keys: [(2s, ctrl_z)] })
   expect report.unread_inputs == 0 and report.frames >= 4s / 150ms
 }
 
 // None of these moves the playhead, or leaves the help or the prompt open.
-const harmless_keys: List<Text> = ["\x1b[C", "\x1b[B", "f", "+", "-", "]", "??", "\x0c", "\x1a"]
+const harmless_keys: List<Text> = ["\x1b[C", "\x1b[B", "f", "+", "-", "]", "??", "\x0c", ctrl_z]
 
 type FrameMs = Int where 100 <= it <= 5000
 type Presses = Int where 1 <= it <= 12
 data Burst { key: u8, presses: Presses, ms_apart: u8 }
 
-fn timed_keys(bursts: [Burst]) -> List<(Duration, Text)> {
+// After Ctrl-Z the user waits for the shell, since what they typed meanwhile would be meant for
+// that.
+fn timed_keys(bursts: [Burst], time_to_suspend: Duration) -> List<(Duration, Text)> {
   var keys = List<(Duration, Text)>(), time = 0s
   for burst in bursts {
     for _ in 0..burst.presses {
       time += 1ms * burst.ms_apart
-      keys.push((time, harmless_keys[burst.key % harmless_keys.size]))
+      key = harmless_keys[burst.key % harmless_keys.size]
+      keys.push((time, key))
+      if key == ctrl_z { time += time_to_suspend }
     }
   }
 
@@ -192,14 +228,14 @@ test "whatever the keys and the terminal's speed, the score keeps up, and ends o
   bursts: [Burst; 3],
 ) {
   time_per_frame = 1ms * ms_per_frame
-  var keys = timed_keys(bursts)
+  var keys = timed_keys(bursts, time_to_suspend: time_per_frame * 4)
   stop = keys[keys.size - 1].0 + time_per_frame * 8
   keys.push((stop, "g9\r"))
   report = rehearse(Rehearsal { length: stop + time_per_frame * 4, time_per_frame, keys })
   expect report.worst_lag <= time_per_frame * 4
   expect report.frames >= 4 and report.unread_inputs == 0
 
-  all_at_once = keys.map(((_, key)) => (0s, key))
+  all_at_once = keys.filter(((_, key)) => key != ctrl_z).map(((_, key)) => (0s, key))
   fast = rehearse(Rehearsal { length: 1s, time_per_frame: 0s, keys: all_at_once })
   expect report.last_screen == fast.last_screen
 }

@@ -6,27 +6,20 @@ import ./chart
 import ./go_to
 import ./help
 import ./notation { time_text }
-import ./pacing { Pacer }
+import ./pacing
 import ./roll_call
 
 // How many columns an arrow and a page key pan by.
 const short_pan = 5
 const long_pan = 50
 
-type State { app: App, pacer: Pacer }
-
 // Runs the viewer on the screen until it's quit or interrupted.
 pub fn run(take app: App) -> ui.Ending {
   options = ui.Options { uses_mouse: false, uses_alt: false }
-  var state = State { app, pacer: Pacer.new() }
-  ending = ui.run(edit state, options, (edit draft, edit provider) => with ui.View = edit provider {
-    now = Clock.monotonic()
-    show(edit draft.app, now)
-    draft.pacer.request_frames(draft.app.playback.is_playing(now))
+  pacing.run(edit app, options, (edit draft, edit provider, now) => with ui.View = edit provider {
+    show(edit draft, now)
+    draft.playback.is_playing(now)
   })
-
-  state.pacer.finish()
-  ending
 }
 
 // This runs several times for each key or timer, so it changes the state only inside a handler.
