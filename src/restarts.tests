@@ -46,8 +46,14 @@ test "the spread counts a player who stops at the point, but not one who goes on
   expect spread(score_of(duo + player("C", "0:00.03", bars)).parts, 4s, 50ms) == expected
 }
 
-test "only a player's first bar in the window counts, even if it's a short rest" {
-  expect points(player("A", "0:00", "1 4/4") + player("B", "0:00", "1 1/8 rest, 2 4/4"), 1s) == []
+test "a player who comes in after a short rest meets the others" {
+  duo = player("A", "0:00", "1 4/4") + player("B", "0:00", "1 1/8 rest, 2 4/4")
+  expect points(duo, 500ms) == [0s] and points(duo, 499ms) == []
+}
+
+test "the spread counts a player who comes in after a short rest" {
+  duo = player("A", "0:00", "1 4/4") + player("B", "0:00", "1 4/4")
+  expect spread(score_of(duo + player("C", "0:00", "1 1/8 rest, 2 4/4")).parts, 0s, 1s) == 500ms
 }
 
 test "a solo has no meetings" {
