@@ -21,12 +21,11 @@ spec fn plays_downbeat_at(timeline: Timeline, time: Duration) -> Bool {
   }
 }
 
-// The player's next bar begins in the window, and isn't a rest.
+// The player plays a bar that begins in the window.
 spec fn joins_in(timeline: Timeline, time: Duration, tolerance: Duration) -> Bool {
-  bar = timeline.first_bar_from(time)
-  bar < timeline.bars.size
-    and not timeline.bars[bar].is_rest
-    and is_in_window(timeline.downbeat(bar), time, tolerance)
+  any bar in 0..timeline.bars.size {
+    not timeline.bars[bar].is_rest and is_in_window(timeline.downbeat(bar), time, tolerance)
+  }
 }
 
 // What a restart point is. It takes two to meet, so the bars of a solo don't count.
@@ -102,9 +101,16 @@ pub fn find(parts: [Part], tolerance: Tolerance) -> List<Duration> {
   candidates(parts).filter(time => is_meeting(parts, time, tolerance))
 }
 
-// The player is playing as the window opens, or comes in during it.
-spec fn is_involved(timeline: Timeline, time: Duration, tolerance: Duration) -> Bool {
-  timeline.is_playing(time) or joins_in(timeline, time, tolerance)
+// After this wait, the player has come in if they're going to, and has left any bar that they were
+// playing.
+spec fn has_arrived(
+  timeline: Timeline,
+  time: Duration,
+  tolerance: Duration,
+  wait: Duration,
+) -> Bool {
+  (not joins_in(timeline, time, tolerance) or joins_in(timeline, time, wait))
+    and (not timeline.is_playing(time) or has_downbeat_in_window(timeline, time, wait))
 }
 
 // How long after a restart point the last player's downbeat comes.
@@ -113,17 +119,12 @@ pub fn spread(parts: [Part], time: Duration, tolerance: Tolerance) -> Duration {
 
   // A mark never makes a point look tighter than it is.
   claim if is_restart_point(parts, time, tolerance) {
-    every part in parts {
-      if is_involved(part.timeline, time, tolerance) {
-        has_downbeat_in_window(part.timeline, time, result)
-      }
-    }
+    every part in parts { has_arrived(part.timeline, time, tolerance, result) }
   }
 
   // Nor looser: someone really has to wait that long.
   claim result == 0s or any part in parts {
-    is_involved(part.timeline, time, tolerance)
-      and not has_downbeat_in_window(part.timeline, time, result - 1us)
+    not has_arrived(part.timeline, time, tolerance, result - 1us)
   }
 
   var latest = time

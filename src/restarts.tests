@@ -76,9 +76,9 @@ fn model_points(players: [List<ModelBar>], tolerance: Int) -> List<Duration> {
     var entries = List<Int>(), is_anyone_left_out = false
     for bars in players {
       is_active = bars.any(bar => not bar.is_rest and bar.begins <= tick < bar.ends)
-      next = bars.first_where(bar => tick <= bar.begins <= tick + tolerance)
-      if is_active and next is none { is_anyone_left_out = true }
-      if next is some(bar) and not bar.is_rest { entries.push(bar.begins) }
+      near = bars.filter(bar => tick <= bar.begins <= tick + tolerance)
+      if is_active and near.is_empty() { is_anyone_left_out = true }
+      if near.first_where(it => not it.is_rest) is some(bar) { entries.push(bar.begins) }
     }
 
     if entries.size >= 2 and entries.has(tick) and not is_anyone_left_out { found.push(tick * 1us) }
