@@ -2,7 +2,6 @@
 
 ## Open questions
 - **Should a cue earlier in a typed millisecond still be "now"?** If a beat begins at 3.428571 s, typing `0:03.428` stops on it, just past a cue written as `cue 0:03.428`. Here the table counts from the playhead, so that cue has gone by, and so has anyone's downbeat earlier in that millisecond. The lane still shows them.
-- **Does a player meet the others if they come in after a bar of rest that's shorter than the tolerance?** Here only their first downbeat within the tolerance counts. If that's a rest, they aren't one of the two players that a point needs, though they never stand in its way.
 - **Are 16 digits of a tempo enough for rule 6?** Tempos are floats, so once a part has played for some decades, a beat can be a microsecond or more from its exact time. How many marks it has, and how late it starts, make no difference.
 
 ## Rules that must always hold

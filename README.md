@@ -85,8 +85,8 @@ part Electronics
 
 Proved, for every score that loads:
 - Every written beat has a time, which converts back to the same bar and beat. At any other moment of a part, the beat that's found for it has begun and isn't over.
-- The restart points on offer are exactly those described above, for the tolerance that's chosen now, going by each player's first downbeat within it. They're kept in order, each once. Nobody who plays between a point and the end of its tolerance lacks a downbeat there.
-- The spread that's worked out for a mark is exactly how long the last of its players waits for a downbeat.
+- The restart points on offer are exactly those described above, for the tolerance that's chosen now. They're kept in order, each once. Nobody who plays between a point and the end of its tolerance lacks a downbeat there.
+- The spread that's worked out for a mark is exactly how long the last of its players waits for a downbeat: the first that they play, or the one at which they stop.
 - A step to the next or the previous restart point stops on the nearest one that way, and moves nothing if there's none.
 - The command behind the space bar stops exactly where the playhead is, and plays on from exactly there, or from the top once the piece is over. Between two readings of the clock, playback moves on by exactly the time that has passed, until the piece ends. Panning while it plays doesn't disturb it, and nor does choosing a player or a tolerance.
 - A jump to a written beat stops exactly on it, and a jump to any other moves nothing. A step to the next or the previous bar stops exactly on the selected player's nearest downbeat that way, and moves nothing if there's none.

@@ -43,10 +43,23 @@ spec fn players_meet(parts: [Part], time: Duration, tolerance: Duration) -> Bool
   }
 }
 
-// The index of the player's first bar that begins in the window.
-fn bar_in_window(timeline: Timeline, time: Duration, tolerance: Tolerance) -> Size? {
-  bar = timeline.first_bar_from(time)
-  if bar < timeline.bars.size and timeline.downbeat(bar) - tolerance <= time { bar } else { none }
+// The player's first played downbeat in the window.
+fn entry(timeline: Timeline, next_bar: Size, time: Duration, tolerance: Tolerance) -> Duration? {
+  proved require next_bar == timeline.first_bar_from(time)
+
+  claim (result is not none) == joins_in(timeline, time, tolerance)
+  claim if result is some(first) {
+    is_in_window(first, time, tolerance)
+      and plays_downbeat_at(timeline, first)
+      and not joins_in(timeline, time, first - time - 1us)
+  }
+
+  for bar in next_bar..timeline.bars.size {
+    if timeline.downbeat(bar) - tolerance > time { return none }
+    if not timeline.bars[bar].is_rest { return timeline.downbeat(bar) }
+  }
+
+  none
 }
 
 fn is_meeting(parts: [Part], time: Duration, tolerance: Tolerance) -> Bool {
@@ -60,7 +73,7 @@ fn is_meeting(parts: [Part], time: Duration, tolerance: Tolerance) -> Bool {
     timeline = part.timeline
     bar = timeline.first_bar_from(time)
     if bar < timeline.bars.size and timeline.downbeat(bar) - tolerance <= time {
-      if not timeline.bars[bar].is_rest { joining += 1 }
+      if entry(timeline, bar, time, tolerance) is not none { joining += 1 }
     } else if bar > 0 and time < timeline.end() and not timeline.bars[bar - 1].is_rest {
       return false
     }
@@ -129,9 +142,13 @@ pub fn spread(parts: [Part], time: Duration, tolerance: Tolerance) -> Duration {
 
   var latest = time
   for part in parts {
-    bar = bar_in_window(part.timeline, time, tolerance) else continue
-    if not part.timeline.bars[bar].is_rest or part.timeline.is_playing(time) {
-      latest = max(latest, part.timeline.downbeat(bar))
+    timeline = part.timeline
+    bar = timeline.first_bar_from(time)
+    if bar == timeline.bars.size or timeline.downbeat(bar) - tolerance > time { continue }
+    if entry(timeline, bar, time, tolerance) is some(downbeat) {
+      latest = max(latest, downbeat)
+    } else if timeline.is_playing(time) {
+      latest = max(latest, timeline.downbeat(bar))
     }
   }
 
