@@ -65,6 +65,11 @@ test "End and Home go to the ends of the piece" {
   expect viewer.press("\x1b[H").contains("stopped 0:00.000")
 }
 
+test "a part with no bars doesn't lengthen the piece by starting late" {
+  var viewer = Viewer(score_of(part_b + "part Tape\nstarts 5:00\ncue 0:01 drone"))
+  expect stopped_time(viewer.press(end_key)) == "0:32.000"
+}
+
 test "the score scrolls as it plays" {
   var viewer = Viewer(example())
   expect viewer.press(" ").contains("▲pizz.")
