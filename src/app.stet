@@ -48,7 +48,7 @@ pub type App {
 }
   claim @selected < @score.parts.size
   // The playhead can reach every beat and every cue.
-  claim every part in @score.parts { part.timeline.end() <= @playback.end }
+  claim every part in @score.parts { part.timeline.is_over_by(@playback.end) }
   claim every part in @score.parts {
     every cue in part.cues { cue.time <= @playback.end }
   }
@@ -86,6 +86,8 @@ spec fn App.has_only_moved(self, before: App) -> Bool {
 
 pub fn App.new(take score: Score, tolerance: Tolerance = usual_tolerance) -> App {
   require not score.parts.is_empty()
+
+  claim result.playback.end == (old score).end() and result.tolerance == tolerance
 
   restart_points = Frozen.of(restarts.find(score.parts, tolerance))
   App { playback: Playback.new(score.end()), score: Frozen.of(score), restart_points, tolerance }

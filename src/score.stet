@@ -43,13 +43,14 @@ pub data Score { title: Text = "", parts: List<Part> = [] }
 
 // When the last bar is over and the last cue has been given.
 pub fn Score.end(self) -> Duration {
-  claim result >= 0s and every part in @parts { part.timeline.end() <= result }
+  claim result >= 0s and every part in @parts { part.timeline.is_over_by(result) }
   claim every part in @parts {
     every cue in part.cues { cue.time <= result }
   }
 
+  // Someone is in a beat until the very end, or has a cue there.
   claim result == 0s or any part in @parts {
-    part.timeline.end() == result or part.cues.last()?.time == result
+    part.timeline.position_at(result - 1us) is not none or part.cues.last()?.time == result
   }
 
   var end = 0s
