@@ -55,7 +55,8 @@ pub fn Score.end(self) -> Duration {
 
   var end = 0s
   for part in @parts {
-    end = max(end, max(part.timeline.end(), part.cues.last()?.time else 0s))
+    if not part.timeline.bars.is_empty() { end = max(end, part.timeline.end()) }
+    if part.cues.last() is some(cue) { end = max(end, cue.time) }
   }
 
   end
