@@ -66,6 +66,11 @@ expect mistake_in("part A\nbars 2 4/4") == "2: the bars have to begin with bar 1
 expect mistake_in("part A\nbars 1 4/4\ncue 1 go")
   == "1: the part needs a tempo at bar 1 first, as in `tempo 1 60`"
 
+test "a mistake at a `part` line is reported before one further down" {
+  expect mistake_in("part A\npart A\ncoda") == "2: another part already has this name"
+  expect mistake_in("part A\nbars 1 4/4\npart B\ncoda").starts_with("1: the part needs a tempo")
+}
+
 const passages: List<Text> = ["1", "2", "2.2", "3-4", "1.2-4.3", "4.4", "5", "5-6", "0:01"]
 
 const values: List<Text> = [
