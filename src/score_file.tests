@@ -71,6 +71,20 @@ test "a mistake at a `part` line is reported before one further down" {
   expect mistake_in("part A\nbars 1 4/4\npart B\ncoda").starts_with("1: the part needs a tempo")
 }
 
+const sample_lines: List<Text> = ["part A", "part B", "bars 1 4/4", "tempo 1 999999999", "coda"]
+
+fn file_of(lines: [u8]) -> Text {
+  lines.map(line => "{sample_lines[line % sample_lines.size]}\n").join("")
+}
+
+test "no later part changes which mistake is reported" (earlier: [u8; 3], later: [u8; 3]) {
+  opening = "part A\n{file_of(earlier[..each(1..=3)])}"
+  mistake = mistake_in(opening)
+  if mistake != "none" {
+    expect mistake_in("{opening}part C\n{file_of(later)}") == mistake
+  }
+}
+
 const passages: List<Text> = ["1", "2", "2.2", "3-4", "1.2-4.3", "4.4", "5", "5-6", "0:01"]
 
 const values: List<Text> = [
