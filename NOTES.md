@@ -24,7 +24,7 @@
 - An accel that doesn't get faster is refused, and so is a rit that doesn't get slower, whichever note values they count.
 - Times are kept to the microsecond, and a beat that falls halfway between two goes to the later. A part is refused if a beat is too short for that, or if it runs past about 36,000 years. Nothing else limits a score's size but memory: twelve million beats take about 220 MB.
 - Two parts can't have the same name. If several files have a title, the last is shown.
-- The first mistake in a file is reported with its line, and the exit code is 1. A mistake in a part as a whole is reported at its `part` line.
+- The first mistake in a file is reported with its line, and the exit code is 1. A mistake in a part as a whole is found where the part ends, and reported at its `part` line.
 - The piece ends with its last bar or its last cue. Playback stops there, and space then plays from the top.
 - Every jump stops the playback, so that everyone can read their place. Steps to a bar or a restart point count from the playhead, even if the view has been panned away.
 - Whether a typed time is a whole number of milliseconds goes by its digits, so `0:03.4280` is and `0:03.4280001` isn't. One that isn't is taken to the nearest microsecond.

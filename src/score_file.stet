@@ -80,11 +80,10 @@ fn read_cue(edit draft: Draft, text: Str) -> Bool {
   true
 }
 
-// The parts of one file, each with the number of its `part` line.
-type Drafts = List<(Int, Draft)>
+// The part that's being read, with the number of its `part` line.
+data OpenPart { line: Int, draft: Draft }
 
-fn read_line(edit score: Score, edit drafts: Drafts, line: Int, text: Str) {
-  (word, rest) = cut_word(text)
+fn read_line(edit score: Score, edit open: OpenPart?, line: Int, word: Str, rest: Str) {
   if word.is_empty() or word.starts_with("#") { return }
   keyword = Keyword.from_name(word) else fail LineProblem.unknown_keyword
   if rest.is_empty() { fail LineProblem.malformed(keyword) }
@@ -95,23 +94,24 @@ fn read_line(edit score: Score, edit drafts: Drafts, line: Int, text: Str) {
       true
     }
     :part => {
-      drafts.push((line, Draft.new(rest)))
+      // A part that was loaded twice would meet itself at every bar.
+      if score.parts.any(other => other.name == rest) { fail LineProblem.name_taken }
+      open = OpenPart { line, draft: Draft.new(rest) }
       true
     }
-    :starts => read_start(edit current(edit drafts), rest)
-    :bars => read_bars(edit current(edit drafts), rest)
-    :tempo => read_tempo(edit current(edit drafts), rest)
-    :accel => read_ramp(edit current(edit drafts), :faster, rest)
-    :rit => read_ramp(edit current(edit drafts), :slower, rest)
-    :cue => read_cue(edit current(edit drafts), rest)
+    :starts => read_start(edit current(edit open), rest)
+    :bars => read_bars(edit current(edit open), rest)
+    :tempo => read_tempo(edit current(edit open), rest)
+    :accel => read_ramp(edit current(edit open), :faster, rest)
+    :rit => read_ramp(edit current(edit open), :slower, rest)
+    :cue => read_cue(edit current(edit open), rest)
   }
 
   if not is_understood { fail LineProblem.malformed(keyword) }
 }
 
-fn current(drafts: Drafts) -> edit Draft fails LineProblem {
-  if drafts.is_empty() { fail LineProblem.outside_part }
-  drafts[drafts.size - 1].1
+fn current(open: OpenPart?) -> edit Draft fails LineProblem {
+  (open else fail LineProblem.outside_part).draft
 }
 
 // Runs `step`, and blames this line for whatever goes wrong.
@@ -127,20 +127,19 @@ fn on_line(line: Int, step: fn() fails LineProblem | PartProblem | TempoProblem)
   }
 }
 
+fn close(edit score: Score, edit open: OpenPart?) {
+  part = open.take() else return
+  on_line(part.line, () => score.parts.push(part.draft.lay_out()))
+}
+
 // Adds a file's parts to the score. Several files can be read into one score.
 pub fn read_into(edit score: Score, contents: Str) {
-  var drafts: Drafts = []
+  var open: OpenPart? = none
   for index, text in contents.trim_prefix("\u{feff}").lines() {
-    on_line(index + 1, () => read_line(edit score, edit drafts, index + 1, text))
+    (word, rest) = cut_word(text)
+    if word == Keyword.part.name { close(edit score, edit open) }
+    on_line(index + 1, () => read_line(edit score, edit open, index + 1, word, rest))
   }
 
-  for (line, draft) in drafts {
-    on_line(line, () => {
-      part = draft.lay_out()
-
-      // A part that was loaded twice would meet itself at every bar.
-      if score.parts.any(other => other.name == part.name) { fail LineProblem.name_taken }
-      score.parts.push(part)
-    })
-  }
+  close(edit score, edit open)
 }
