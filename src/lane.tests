@@ -50,3 +50,10 @@ test "a folded lane has its numbers among its beats" {
   draw_folded(edit frame, 0, score_of(flute).parts[0], Axis.around(3.6s, :two_seconds, 20), :usual)
   expect frame.text().trim() == "──┃2───•────•────┃"
 }
+
+test "a folded lane leaves out a meter that would cover the next barline" {
+  var frame = Frame.new((24, 1))
+  part = score_of("part A\nbars 1-3 2/4\ntempo 1 110").parts[0]
+  draw_folded(edit frame, 0, part, Axis.around(0s, :two_seconds, 24), :usual)
+  expect frame.text().trim() == "┃1•──┃2─•──┃3─•─║"
+}
