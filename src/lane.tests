@@ -55,5 +55,23 @@ test "a folded lane leaves out a meter that would cover the next barline" {
   var frame = Frame.new((24, 1))
   part = score_of("part A\nbars 1-3 2/4\ntempo 1 110").parts[0]
   draw_folded(edit frame, 0, part, Axis.around(0s, :two_seconds, 24), :usual)
-  expect frame.text().trim() == "┃1•──┃2─•──┃3─•─║"
+  expect frame.text().trim() == "┃1•──┃2─•─┃3─•──║"
+}
+
+fn barlines(row: Str) -> List<Bool> { row.char_list().map(symbol => symbol is '┃' | '║') }
+
+// A bar is from 2 to 20 columns wide, which is room enough for its barline and one digit.
+type Beats = Int where 1 <= it <= 4
+type Metronome = Int where 60 <= it <= 150
+
+test "folding a lane hides none of its barlines" (meters: [Beats; 4], per_minute: Metronome) {
+  var file = "part A\n"
+  for index, beats in meters { file.add("bars {index + 1} {beats}/4\n") }
+  part = score_of("{file}tempo 1 {per_minute}").parts[0]
+
+  axis = Axis.around(4s, :two_seconds, 90)
+  var open = Frame.new((90, height)), folded = Frame.new((90, 1))
+  draw(edit open, 0, part, axis, :usual)
+  draw_folded(edit folded, 0, part, axis, :usual)
+  expect barlines(folded.text().lines()[0]) == barlines(open.text().lines()[beat_row])
 }
