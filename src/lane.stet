@@ -70,7 +70,7 @@ fn numbering_step(bar_length: Duration, room_needed: Duration) -> Int {
 }
 
 // The label for the bars that begin in this column, if one of them gets a number.
-fn bar_label(timeline: Timeline, axis: Axis, column: Int) -> Text? {
+fn bar_label(timeline: Timeline, axis: Axis, column: Int, indent: Int) -> Text? {
   first = timeline.first_bar_from(axis.time_at(column))
   end = timeline.first_bar_from(axis.time_at(column + 1))
   if first == end { return none }
@@ -79,7 +79,7 @@ fn bar_label(timeline: Timeline, axis: Axis, column: Int) -> Text? {
   meter = timeline.bars[first].meter
   if timeline.bars.get(first - 1)?.meter != meter {
     label = "{first + 1} {meter_text(meter)}"
-    if length > axis.per_column * label.size { return label }
+    if length > axis.per_column * (indent + label.size) { return label }
   }
 
   number = (first + 1).round_up(numbering_step(length, axis.per_column * ("{end}".size + 2)))
@@ -97,7 +97,7 @@ fn draw_bar_numbers(
   var first_free = 0
   for column in 0..frame.columns {
     if column < first_free { continue }
-    label = bar_label(timeline, axis, column) else continue
+    label = bar_label(timeline, axis, column, indent) else continue
 
     // Half of a number would be read as another bar's.
     if column + indent + label.size > frame.columns { return }
