@@ -8,7 +8,7 @@ A scrolling score, in the terminal, for players who each follow their own changi
 
 ```text
 Crossing               14 restart points within 50ms  stopped 0:29.403 of 2:00.2
-         0:26      0:28      0:30      0:32      0:34      0:36      0:38      0
+         0:26      0:28      0:30      0:32      0:34      0:36      0:38
         ─┴─────────┴──────▼──┴─────────┴─────────┴─────────┴─────────┴─────────┴
 restart                   │            ◆ exact
         ♩=60 accel. to ♩=120 ╌╌╌╌╌╌╌╌╌╌╌╌╌╌╌╌╌╌╌╌╌╌╌╌╌╌╌╌╌╌╌╌╌╌╌╌╌╌╌╌╌╌╌╌╌╌╌╌╌╌

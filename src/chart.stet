@@ -12,6 +12,7 @@ const ruler_row = 1
 const restart_row = 2
 const first_lane_row = 3
 
+const columns_per_tick = 10
 const restart_title = "restart"
 const max_name_width = 14
 const part_colors: List<Color> = [:cyan, :magenta, :yellow, :blue]
@@ -90,17 +91,22 @@ fn draw_upright(edit sheet: Frame, column: Int, symbol: Str, style: Style) {
 }
 
 fn draw_ruler(edit sheet: Frame, axis: Axis) {
-  spacing = axis.per_column * 10
+  spacing = axis.per_column * columns_per_tick
   precision: Precision = if spacing < 1s { :tenths } else { :seconds }
   for column in 0..sheet.columns {
     time = axis.time_at(column)
     if time < 0s { continue }
-    is_numbered = time == time.round_down(spacing)
-    if is_numbered {
-      sheet.put(column, time_row, time_text(time, precision), Style {})
+    is_tick = time == time.round_down(spacing)
+    if is_tick {
+      // Part of a time would be read as another, so a long one goes on every other tick.
+      label = time_text(time, precision)
+      has_room = label.size < columns_per_tick or time == time.round_down(spacing * 2)
+      if has_room and column + label.size <= sheet.columns {
+        sheet.put(column, time_row, label, Style {})
+      }
     }
 
-    sheet.put(column, ruler_row, if is_numbered { "┴" } else { "─" }, Style { dim: true })
+    sheet.put(column, ruler_row, if is_tick { "┴" } else { "─" }, Style { dim: true })
   }
 }
 
