@@ -1,8 +1,11 @@
 # Notes
 
 ## Open questions
+- **Should a player who finishes within the tolerance stand in the way of a restart point?** Here they do, since they're active and have no downbeat left. If two players meet at 4.00 s and 4.02 s, and a third's last bar ends at 4.01 s, there's no point, though there is if the third's part ends with a bar of rest. The alternative is to count a final barline as a downbeat of rest.
+- **What should give way when not everyone fits in the table?** Here it takes half the screen, which is ten players in 24 rows, and scrolls with the selected one, with no sign that others are hidden. Names are cut to 14 columns, so "Bass Clarinet 1" and "Bass Clarinet 2" look the same. It could take that room from the lanes and the cues.
+- **Should a score that's too large for memory be refused?** Here a slip such as `bars 1 1000000000000/4` is laid out until memory runs out. The alternative is a limit on beats, reported at its line.
 - **Should a cue earlier in a typed millisecond still be "now"?** If a beat begins at 3.428571 s, typing `0:03.428` stops on it, just past a cue written as `cue 0:03.428`. Here the table counts from the playhead, so that cue has gone by, and so has anyone's downbeat earlier in that millisecond. The lane still shows them.
-- **Are 16 digits of a tempo enough for rule 6?** Tempos are floats, so once a part has played for some decades, a beat can be a microsecond or more from its exact time. How many marks it has, and how late it starts, make no difference.
+- **Are 16 digits of a tempo enough for rule 6?** Tempos are floats, so once a part has played for some decades, a beat can be a microsecond or more from its exact time, and several after a thousand years. How many marks it has, and how late it starts, make no difference.
 
 ## Rules that must always hold
 1. Any written beat, turned into a time and back, is the same bar and beat.
@@ -21,6 +24,7 @@
 - An electronic part that's written in bars is a player, so a restart point needs its downbeat too. Written as cues in seconds, with no bars, it never stands in the way of one.
 - The tolerance bounds the whole spread of a restart point's downbeats, so no two are further apart than that. A point takes at least two players. Its mark rounds the spread up to a millisecond.
 - A tempo carries over a change of meter with note lengths unchanged, and after an accel or a rit it stays where that left it.
+- Tempos are shown to one decimal place, so 60.04 reads as 60, though it's played as written.
 - An accel that doesn't get faster is refused, and so is a rit that doesn't get slower, whichever note values they count.
 - Times are kept to the microsecond, and a beat that falls halfway between two goes to the later. A part is refused if a beat is too short for that, or if it runs past about 36,000 years. Nothing else limits a score's size but memory: twelve million beats take about 220 MB.
 - Two parts can't have the same name. If several files have a title, the last is shown.

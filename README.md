@@ -92,6 +92,7 @@ Proved, for every score that loads:
 - A jump to a written beat stops exactly on it, and a jump to any other moves nothing. A step to the next or the previous bar stops exactly on the selected player's nearest downbeat that way, and moves nothing if there's none.
 - At any moment, the bar and beat that are written out for a player's row of the table are those of the beat that has begun and isn't over, with how much of it has gone by. Outside their bars, the row says "waiting" or "finished".
 - A jump to a whole millisecond stops within it, either at its start or exactly on someone's beat. Every player whose beat begins in that millisecond, and lasts to its end, is then in that beat, whoever is selected.
+- The piece ends just as its last beat does, or on its last cue if that comes later.
 - A part keeps every cue that it's given, in order of time, and the playhead can reach them all. The cues that are picked for the table are all those of the next moment that has any, and no others, in the order that they were given.
 
 Proved of the way from tempos to seconds:
@@ -108,6 +109,7 @@ Only tested:
 - That the steps from tempos to seconds together put each beat on its nearest microsecond. Generated parts, with changing meters and tempos, are compared with a model that plays them through, and a part with 700,000 tempo marks has to keep exactly in step with one that has a single mark.
 - Reading files and typed positions, that a part is given its cues in their written order, and that a score isn't refused without cause.
 - That the time in the heading, typed back in, is read as that same millisecond.
+- How far a pan goes, and which player or tolerance a step chooses.
 - Which key calls which command, and that the heading, the playhead and the table are all given the playback's time.
 - Everything that's drawn. That includes the marks' labels, the table's tempo and downbeat columns, and how it joins its cues and cuts them short.
 - That each frame reads the clock afresh, and is seen no more than four frames late on a terminal that takes up to five seconds over each, whatever keys are pressed. The second needs a terminal that answers status requests, as nearly all do. One that stalls is still sent a frame every few seconds, and catches up once it has drawn those.
