@@ -99,8 +99,7 @@ BufferedTerminal is ScreenIo {
   }
 
   fn wait_for_resize(self) -> ScreenIo.wait_for_resize {
-    _ = tasks.sleep(1h)
-    :resized
+    if tasks.sleep(1h) is :woke { :resized } else { :canceled }
   }
 
   fn size(self) -> (Int, Int) { (80, 24) }
@@ -165,6 +164,12 @@ test "no key is lost while frames are skipped" {
   keys = List.filled_by(40, repeat => (1s + 33ms * repeat, Text(".")))
   report = rehearse(Rehearsal { length: 4s, time_per_frame: 150ms, keys })
   expect report.last_screen.contains(" 41 now ")
+}
+
+test "what changed in a frame that was skipped still reaches the screen" {
+  keys = List.filled_by(6, press => (1s + 10ms * press, Text(if press < 5 { "." } else { "]" })))
+  report = rehearse(Rehearsal { length: 3s, time_per_frame: 400ms, keys })
+  expect report.last_screen.contains("within 75ms  stopped 0:19.777")
 }
 
 test "a key that's held down doesn't leave the score behind" {

@@ -524,8 +524,7 @@ SlowTerminal is ScreenIo {
   }
 
   fn wait_for_resize(self) -> ScreenIo.wait_for_resize {
-    _ = tasks.sleep(1h)
-    :resized
+    if tasks.sleep(1h) is :woke { :resized } else { :canceled }
   }
 
   fn size(self) -> (Int, Int) { (80, 24) }
