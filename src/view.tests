@@ -423,6 +423,51 @@ test "lanes that don't fit are folded, and scroll to the selected one" {
   expect last.contains("▲go39.") and not last.contains("P2.")
 }
 
+const twelve_names: List<Text> = [
+  "Flute", "Oboe", "Bass Clarinet 1", "Bass Clarinet 2", "Horn", "Trumpet", "Trombone", "Piano",
+  "Violin 1", "Violin 2", "Viola", "Cello",
+]
+
+fn twelve_players() -> Score {
+  var file = ""
+  for index, name in twelve_names {
+    file.add("part {name}\nbars 1-40 4/4\ntempo 1 {60 + 6 * index}\ncue 3 solo\n")
+  }
+
+  score_of(file)
+}
+
+data Table { line_above: Text, headings: Text, rows: List<Text> }
+
+// The table runs from its headings to the line above the hint.
+fn table_on(screen: Str) -> Table {
+  lines = screen.lines().map(line => "{line.trim_end()}")
+  top = lines.find_last_where(line => squeezed(line).starts_with("bar beat"))
+    else panic("there's no table")
+  Table { line_above: lines[top - 1], headings: lines[top], rows: lines[top + 1..lines.size - 1] }
+}
+
+fn Table.counts(self) -> Text { squeezed(@line_above.replace("─", "")) }
+
+test "the line above the table counts the players that are hidden each way" {
+  var viewer = Viewer(twelve_players())
+  top = table_on(viewer.press(""))
+  expect top.rows.size == 10 and top.counts() == "↓ 2 more"
+  expect top.rows[0].starts_with("Flute") and top.rows[9].starts_with("Violin 2")
+
+  expect table_on(viewer.press(down.repeat(6))).counts() == "↑ 1 more ↓ 1 more"
+
+  bottom = table_on(viewer.press(down.repeat(5)))
+  expect bottom.rows.size == 10 and bottom.counts() == "↑ 2 more"
+  expect bottom.rows[0].starts_with("Bass Cla") and bottom.rows[9].starts_with("Cello")
+}
+
+test "the line above the table is bare if everyone fits" {
+  var viewer = Viewer(twelve_players(), 140, 45)
+  shown = table_on(viewer.press(""))
+  expect shown.rows.size == 12 and shown.line_above == "─".repeat(140)
+}
+
 test "any size of screen can be drawn" {
   var viewer = Viewer(example(), each(0, 1, 7, 8, 30, 200), each(0, 1, 4, 9, 60))
   _ = viewer.press(" ")
