@@ -468,6 +468,26 @@ test "the line above the table is bare if everyone fits" {
   expect shown.rows.size == 12 and shown.line_above == "─".repeat(140)
 }
 
+type Players = Int where 1 <= it <= 20
+
+// Four rows have room for the table's headings, and for none of its players.
+type Rows = Int where 4 <= it <= 45
+
+test "every player is either in the table or counted as hidden" (
+  players: Players,
+  rows: Rows,
+  steps: u8,
+) {
+  names = List.filled_by(players, n => "P{n}")
+  var viewer = Viewer(score_of(names.map(name => "part {name}\n").join("")), 80, rows)
+  shown = table_on(viewer.press(down.repeat(Int(steps) % players)))
+
+  above = shown.counts().cut_text("↑").1?.words().first()?.to_int() else 0
+  below = shown.counts().cut_text("↓").1?.words().first()?.to_int() else 0
+  expect shown.rows == names[above..players - below]
+  expect not shown.counts().contains(" 0 ")
+}
+
 test "any size of screen can be drawn" {
   var viewer = Viewer(example(), each(0, 1, 7, 8, 30, 200), each(0, 1, 4, 9, 60))
   _ = viewer.press(" ")
