@@ -17,6 +17,7 @@
 7. If I go to any beat of mine, and later type in the time that the heading showed, I'm told the same bar and beat, whoever is selected. README.md gives the limit, for beats shorter than a millisecond.
 8. After I type a time, the heading shows that time, to the millisecond.
 9. The table leaves out none of my cues that fall at the next moment, unless it has run out of room.
+10. Every player is either in the table or counted as hidden.
 
 ## Other rules
 - A beat is the lower number of the meter, so 6/8 has six, whatever note the tempo counts. That number needn't be a power of two.

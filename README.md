@@ -44,6 +44,8 @@ space play  ←→ pan  +- zoom  ↑↓ player  g go to  n p restart  ? help  q 
 | [ ] | tighter or looser tolerance, which starts at 50 ms |
 | ? q | help, quit |
 
+The **table** takes up to half the screen, and scrolls with the chosen player if that's too little. The line above it then says how many players are hidden each way, as `↑ 2 more` and `↓ 2 more`.
+
 The table's **cue** column gives all of a player's cues at the next moment that has any, in the order that they're written, and is cut short if they don't fit.
 
 A **typed time** that's a whole number of milliseconds stands for every moment that the heading shows that way. If anyone's beat begins at one of them, even a beat of rest, the playhead stops exactly on it, or on the last if there are several. Otherwise, and for a finer time such as `0:03.4283`, it stops at the time typed. So you can note the time of a beat, and type it in later to come back.

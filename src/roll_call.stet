@@ -102,15 +102,18 @@ const headings = Whereabouts {
   next_cue: "cue",
 }
 
-// Takes at most `max_rows` rows, and scrolls with the selected player if that's too few.
+// Takes a line and at most `max_rows` rows below it, and scrolls with the selected player if that's
+// too few.
 pub fn show(app: App, time: Duration, columns: Size, max_rows: Int) {
+  (first, end) = chart.parts_in_view(app, max_rows - 1)
+  show_line_above(hidden_above: first, hidden_below: app.score.parts.size - end)
+
   name_width = chart.name_width(app)
   ui.row(gap: 1, () => {
     ui.label("", width: :fixed(name_width))
     show_cells(headings, Style { dim: true })
   })
 
-  (first, end) = chart.parts_in_view(app, max_rows - 1)
   for index in first..end {
     part = app.score.parts[index]
     ui.row(gap: 1, () => {
@@ -118,6 +121,14 @@ pub fn show(app: App, time: Duration, columns: Size, max_rows: Int) {
       show_cells(whereabouts(part, time, columns), Style {})
     })
   }
+}
+
+fn show_line_above(hidden_above: Int, hidden_below: Int) {
+  ui.row(height: :fixed(1), gap: 1, () => {
+    if hidden_above > 0 { ui.label("↑ {hidden_above} more") }
+    if hidden_below > 0 { ui.label("↓ {hidden_below} more") }
+    ui.column(width: :fill, () => ui.separator())
+  })
 }
 
 fn show_cells(cells: Whereabouts, style: Style) {

@@ -27,7 +27,6 @@ fn show(edit app: App, now: MonotonicTime) {
   show_heading(app, now)
   ui.with_size((columns, rows) => {
     ui.canvas((edit frame) => chart.draw(edit frame, app, now))
-    ui.separator()
     roll_call.show(app, app.playback.time(now), columns, max_rows: rows / 2)
   })
 
