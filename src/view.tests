@@ -488,6 +488,30 @@ test "every player is either in the table or counted as hidden" (
   expect not shown.counts().contains(" 0 ")
 }
 
+// Each name is on the screen twice: beside its lane, and in the table.
+test "the two bass clarinets can be told apart" {
+  (columns, rows, first, second) = each(
+    (80, 24, "Bass Cla…net 1", "Bass Cla…net 2"),
+    (140, 45, "Bass Clarinet 1", "Bass Clarinet 2"),
+  )
+
+  var viewer = Viewer(twelve_players(), columns, rows)
+  screen = viewer.press("")
+  expect screen.count("\n{first} ") == 2 and screen.count("\n{second} ") == 2
+}
+
+test "a name is cut by columns, and between whole characters" {
+  (name, shown) = each(
+    ("尺八と琴と三味線と太鼓", "尺八と琴…太鼓"),
+    ("1尺八と琴と三味線と太鼓", "1尺八と琴…太鼓"),
+    ("Kontrabassflo\u{308}te 1", "Kontraba…o\u{308}te 1"),
+    ("Bass\tClarinet\t1", "Bass Cla…net 1"),
+  )
+
+  var viewer = Viewer(score_of("part {name}"))
+  expect viewer.press("").count("\n{shown}") == 2
+}
+
 test "any size of screen can be drawn" {
   var viewer = Viewer(example(), each(0, 1, 7, 8, 30, 200), each(0, 1, 4, 9, 60))
   _ = viewer.press(" ")
