@@ -512,6 +512,21 @@ test "a name is cut by columns, and between whole characters" {
   expect viewer.press("").count("\n{shown}") == 2
 }
 
+type NameLength = Int where 1 <= it <= 52
+type Columns = Int where 60 <= it <= 300
+
+test "a name is whole if it may be, and otherwise loses only its middle" (
+  length: NameLength,
+  columns: Columns,
+) {
+  room = max(columns / 6, 14)
+  name = "ABCDEFGHIJKLMNOPQRSTUVWXYZabcdefghijklmnopqrstuvwxyz"[..each(length, room, room + 1)]
+  shown: Text = if name.size <= room { name } else { "{name[..room - 6]}…{name.last_bytes(5)}" }
+
+  var viewer = Viewer(score_of("part {name}\nbars 1 4/4\ntempo 1 60"), columns)
+  expect viewer.press("").count("\n{shown} ") == 2
+}
+
 test "any size of screen can be drawn" {
   var viewer = Viewer(example(), each(0, 1, 7, 8, 30, 200), each(0, 1, 4, 9, 60))
   _ = viewer.press(" ")
