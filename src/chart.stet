@@ -1,5 +1,6 @@
 // Draws the score: a ruler of seconds and a lane for each part, crossed by the restart points and
 // the playhead.
+import unicode
 import extra/tui { Color, Frame, Style }
 import ./app { App }
 import ./axis { Axis }
@@ -14,7 +15,7 @@ const first_lane_row = 3
 
 const columns_per_tick = 10
 const restart_title = "restart"
-const max_name_width = 14
+const name_ending_width = 5
 const part_colors: List<Color> = [:cyan, :magenta, :yellow, :blue]
 pub const restart_style = Style { color: :green }
 
@@ -24,9 +25,36 @@ pub fn name_style(app: App, index: Size) -> Style {
   Style { color: part_color(index), bold: true, reverse: index == app.selected }
 }
 
-pub fn name_width(app: App) -> Size {
+fn max_name_width(screen_columns: Size) -> Size { max(screen_columns / 6, 14) }
+
+pub fn name_width(app: App, screen_columns: Size) -> Size {
   widest = app.score.parts.map(part => tui.display_width(part.name)).max() else 0
-  widest.clamp(restart_title.size, max_name_width)
+  widest.clamp(restart_title.size, max_name_width(screen_columns))
+}
+
+// A name that's too wide loses its middle, since its end often tells two players apart.
+pub fn fit_name(name: Str, width: Size) -> Text {
+  require width > name_ending_width
+
+  if tui.display_width(name) <= width { return name }
+
+  // A tab's width depends on what comes before it, so the two ends couldn't be measured apart.
+  if name.has('\t') { return fit_name(name.replace("\t", " "), width) }
+
+  ending = last_columns(name, name_ending_width)
+  tui.truncate(name, width - tui.display_width(ending)) + ending
+}
+
+// As much of the text's end as fits, in whole characters.
+fn last_columns(text: Str, columns: Size) -> Str {
+  var start: Size = text.size
+  while start > 0 {
+    earlier = unicode.grapheme_start(text, start - 1)
+    if tui.display_width(text[earlier..]) > columns { break }
+    start = earlier
+  }
+
+  text[start..]
 }
 
 // The first and the end of the run of parts to show, if there's room for only so many.
@@ -56,7 +84,8 @@ fn arrange_lanes(app: App, rows: Int) -> List<Slot> {
 }
 
 pub fn draw(edit frame: Frame, app: App, now: MonotonicTime) {
-  margin = name_width(app) + 1
+  name_columns = name_width(app, frame.columns)
+  margin = name_columns + 1
   var sheet = Frame.new((max(frame.columns - margin, 0), frame.rows))
   axis = Axis.around(app.focus(now), app.zoom, sheet.columns)
   draw_ruler(edit sheet, axis)
@@ -79,7 +108,7 @@ pub fn draw(edit frame: Frame, app: App, now: MonotonicTime) {
     }
 
     row = if slot.is_folded { slot.top } else { slot.top + lane.beat_row }
-    frame.put(0, row, tui.truncate(part.name, max_name_width), name_style(app, slot.part))
+    frame.put(0, row, fit_name(part.name, name_columns), name_style(app, slot.part))
   }
 
   frame.put_frame(margin, 0, sheet)

@@ -108,7 +108,7 @@ pub fn show(app: App, time: Duration, columns: Size, max_rows: Int) {
   (first, end) = chart.parts_in_view(app, max_rows - 1)
   show_line_above(hidden_above: first, hidden_below: app.score.parts.size - end)
 
-  name_width = chart.name_width(app)
+  name_width = chart.name_width(app, columns)
   ui.row(gap: 1, () => {
     ui.label("", width: :fixed(name_width))
     show_cells(headings, Style { dim: true })
@@ -116,8 +116,9 @@ pub fn show(app: App, time: Duration, columns: Size, max_rows: Int) {
 
   for index in first..end {
     part = app.score.parts[index]
+    name = chart.fit_name(part.name, name_width)
     ui.row(gap: 1, () => {
-      ui.label(part.name, style: chart.name_style(app, index), width: :fixed(name_width))
+      ui.label(name, style: chart.name_style(app, index), width: :fixed(name_width))
       show_cells(whereabouts(part, time, columns), Style {})
     })
   }
