@@ -527,6 +527,11 @@ test "a name is whole if it may be, and otherwise loses only its middle" (
   expect viewer.press("").count("\n{shown} ") == 2
 }
 
+test "a short cue is whole in a crowded table" {
+  var viewer = Viewer(twelve_players())
+  expect row_of(viewer.press(""), "Flute") == "Flute 1 1 of 4 ♩=60 1 now in 8.0s: solo"
+}
+
 test "any size of screen can be drawn" {
   var viewer = Viewer(example(), each(0, 1, 7, 8, 30, 200), each(0, 1, 4, 9, 60))
   _ = viewer.press(" ")
