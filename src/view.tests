@@ -532,6 +532,72 @@ test "a short cue is whole in a crowded table" {
   expect row_of(viewer.press(""), "Flute") == "Flute 1 1 of 4 ♩=60 1 now in 8.0s: solo"
 }
 
+// These parts differ in all that can make a cell wider.
+type BarCount = Int where 2 <= it <= 11
+data Varied { start: u8, bars: BarCount, meters: [u8; 2], tempo: u8, ends_with_rest: Bool }
+
+const varied_tempos: List<Text> = [
+  "tempo 1 9",
+  "tempo 1 60",
+  "tempo 1 3/8=100.5",
+  "tempo 1 60\ntempo 2 1/16=400",
+  "tempo 1 60\naccel 1 to 100",
+  "tempo 1 60\naccel 1 to 3/8=80",
+  "tempo 1 130\nrit 1 to 50",
+]
+
+fn Varied.lines(self) -> Text {
+  meters = @meters.map(meter => ["2/4", "9/8", "12/4"][meter % 3])
+  """
+    starts {["0:00", "0:10", "2:00"][@start % 3]}
+    bars 1-{@bars - 1} {meters[0]}
+    bars {@bars} {meters[1]} {if @ends_with_rest { "rest" } else { "" }}
+    {varied_tempos[@tempo % varied_tempos.size]}
+    """
+}
+
+// Times at which cells are widest: at the ends of the piece and of each bar, and within the ramps.
+fn telling_times(score: Score) -> List<Duration> {
+  var times: List<Duration> = [0s, score.end()]
+  for part in score.parts {
+    line = part.timeline
+    for bar in 0..line.bars.size {
+      times.extend([line.downbeat(bar) + 1ms, line.bar_end(bar) - 1ms])
+    }
+
+    for step in [1, 6] {
+      times.push(line.start() + (line.bar_end(0) - line.start()) * step / 7)
+    }
+  }
+
+  times
+}
+
+test "the columns before the cues stay put, and are just as wide as the score needs" (
+  parts: [Varied; 2],
+) {
+  score = score_of("part A\n{parts[0].lines()}\npart B\n{parts[1].lines()}")
+  var viewer = Viewer(score, 80, 8)
+  headings = table_on(viewer.press("")).headings
+  edges = ["bar", "beat", "tempo", "downbeat", "cue"].map(word => headings.cut_text(word).0.size)
+
+  var is_filled = [false; 4]
+  for time in telling_times(score) {
+    viewer.app.stop_at(time)
+    shown = table_on(viewer.press(""))
+    expect shown.headings == headings
+    for row in shown.rows + [headings] {
+      expect not row.contains("…")
+      symbols = row.pad_end(80).char_list()
+      for column in 0..4 {
+        if symbols[edges[column + 1] - 2] != ' ' { is_filled[column] = true }
+      }
+    }
+  }
+
+  expect is_filled == [true; 4]
+}
+
 test "any size of screen can be drawn" {
   var viewer = Viewer(example(), each(0, 1, 7, 8, 30, 200), each(0, 1, 4, 9, 60))
   _ = viewer.press(" ")
