@@ -48,7 +48,7 @@ The **table** takes up to half the screen, and scrolls with the chosen player if
 
 A **name**, in the lanes and the table, may take a sixth of the screen's width, or 14 columns if that's more. A longer one loses its middle, and keeps as much of its end as fits in five columns, as in `Bass Cla…net 2`. Names that differ only in the middle may still look alike.
 
-The table's **cue** column gives all of a player's cues at the next moment that has any, in the order that they're written, and is cut short if they don't fit.
+The table's **cue** column gives all of a player's cues at the next moment that has any, in the order that they're written, and is cut short if they don't fit. It has all the room that the other columns don't need for this score. Those stay put while it plays or jumps.
 
 A **typed time** that's a whole number of milliseconds stands for every moment that the heading shows that way. If anyone's beat begins at one of them, even a beat of rest, the playhead stops exactly on it, or on the last if there are several. Otherwise, and for a finer time such as `0:03.4283`, it stops at the time typed. So you can note the time of a beat, and type it in later to come back.
 

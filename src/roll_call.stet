@@ -5,6 +5,7 @@ import ./app { App }
 import ./chart
 import ./notation { tempo_text }
 import ./score { Part }
+import ./tempo { Stretch }
 import ./timeline { Position, Timeline }
 
 data Whereabouts { bar: Text, beat: Text = "", tempo: Text = "", next_bar: Text, next_cue: Text }
@@ -37,11 +38,9 @@ fn whereabouts(part: Part, time: Duration, columns: Size) -> Whereabouts {
   position = timeline.position_at(time)
     else return Whereabouts { bar: absence_text(timeline, time), next_bar, next_cue }
 
-  beat = beat_text(timeline, position, time)
-  rest = if timeline.bars[position.bar - 1].is_rest { " rest" } else { "" }
   Whereabouts {
-    bar: "{position.bar}{rest}",
-    beat,
+    bar: bar_text(timeline, position.bar),
+    beat: beat_text(timeline, position, time),
     tempo: pace_text(part, time),
     next_bar,
     next_cue,
@@ -58,6 +57,10 @@ fn absence_text(timeline: Timeline, time: Duration) -> Text {
   }
 }
 
+fn bar_text(timeline: Timeline, bar: Int) -> Text {
+  if timeline.bars[bar - 1].is_rest { "{bar} rest" } else { "{bar}" }
+}
+
 // Which beat it is, and how much of it has gone by, unless it's just beginning.
 fn beat_text(timeline: Timeline, position: Position, time: Duration) -> Text {
   begins = timeline.time_of(position) else panic("the beat is written")
@@ -70,8 +73,10 @@ fn beat_text(timeline: Timeline, position: Position, time: Duration) -> Text {
 
 fn pace_text(part: Part, time: Duration) -> Text {
   mark = part.marks[part.mark_at(time) else panic("a part opens with a tempo")]
-  stretch = mark.stretch
-  per_minute = stretch.per_minute_after((time - mark.time).float_seconds())
+  reading_text(mark.stretch, mark.stretch.per_minute_after((time - mark.time).float_seconds()))
+}
+
+fn reading_text(stretch: Stretch, per_minute: F64) -> Text {
   reading = tempo_text(stretch.tempo.note, per_minute)
   if stretch.ramp is some(ramp) { "{reading} {ramp.trend.word}" } else { reading }
 }
@@ -83,8 +88,10 @@ fn wait_text(wait: Duration, digits: u8) -> Text {
 fn next_bar_text(timeline: Timeline, time: Duration) -> Text {
   index = timeline.first_bar_from(time)
   if index == timeline.bars.size { return "" }
-  "{index + 1} {wait_text(timeline.downbeat(index) - time, 3)}"
+  downbeat_text(index + 1, timeline.downbeat(index) - time)
 }
+
+fn downbeat_text(bar: Int, wait: Duration) -> Text { "{bar} {wait_text(wait, 3)}" }
 
 // More cues than the screen has columns can't fit, so a frame spends no time joining the rest.
 fn next_cue_text(part: Part, time: Duration, columns: Size) -> Text {
@@ -102,16 +109,77 @@ const headings = Whereabouts {
   next_cue: "cue",
 }
 
+// How wide the columns before the cues have to be, at any moment of the piece.
+pub type Widths { bar: Size, beat: Size, tempo: Size, next_bar: Size }
+
+// This reads every bar, so it's too slow to do for each frame.
+pub fn Widths.new(parts: [Part]) -> Widths {
+  var widths = Widths {
+    bar: headings.bar.size,
+    beat: headings.beat.size,
+    tempo: headings.tempo.size,
+    next_bar: headings.next_bar.size,
+  }
+
+  for part in parts { widths.make_room_for(part) }
+
+  widths
+}
+
+fn Widths.make_room_for(edit self, part: Part) {
+  timeline = part.timeline
+  beats = timeline.bars.max_by(bar => bar.meter.beats)?.meter.beats else return
+  widen(edit @beat, "{beats} of {beats} +99%")
+
+  widen(edit @bar, bar_text(timeline, timeline.bars.size))
+  widen(edit @bar, absence_text(timeline, timeline.end()))
+  if timeline.bars.find_last_where(bar => bar.is_rest) is some(index) {
+    widen(edit @bar, bar_text(timeline, index + 1))
+  }
+
+  for mark in part.marks { widen(edit @tempo, widest_reading(mark.stretch)) }
+
+  // Only the longest wait counts among bars 1 to 9, among bars 10 to 99, and so on.
+  var first = 1
+  while first <= timeline.bars.size {
+    widen(
+      edit @next_bar,
+      downbeat_text(first, longest_wait(timeline, first, min(first * 10 - 1, timeline.bars.size))),
+    )
+    first *= 10
+  }
+}
+
+fn widen(edit width: Size, cell: Str) { width = max(width, tui.display_width(cell)) }
+
+// A ramp passes through tempos with a decimal place, so one to 100 is widest at 99.9.
+fn widest_reading(stretch: Stretch) -> Text {
+  ramp = stretch.ramp else return reading_text(stretch, stretch.tempo.per_minute)
+  tenths = (max(stretch.tempo.per_minute, stretch.per_minute_after(ramp.seconds)) * 10.0).round()
+  reading_text(stretch, (tenths / 10.0).ceil() - 0.1)
+}
+
+// The longest that a player waits for one of these bars, from the bar before or from 0:00.
+fn longest_wait(timeline: Timeline, first_bar: Int, last_bar: Int) -> Duration {
+  var longest = 0s
+  for index in first_bar - 1..last_bar {
+    since = if index == 0 { 0s } else { timeline.downbeat(index - 1) }
+    longest = max(longest, timeline.downbeat(index) - since)
+  }
+
+  longest
+}
+
 // Takes a line and at most `max_rows` rows below it, and scrolls with the selected player if that's
 // too few.
-pub fn show(app: App, time: Duration, columns: Size, max_rows: Int) {
+pub fn show(app: App, widths: Widths, time: Duration, columns: Size, max_rows: Int) {
   (first, end) = chart.parts_in_view(app, max_rows - 1)
   show_line_above(hidden_above: first, hidden_below: app.score.parts.size - end)
 
   name_width = chart.name_width(app, columns)
   ui.row(gap: 1, () => {
     ui.label("", width: :fixed(name_width))
-    show_cells(headings, Style { dim: true })
+    show_cells(headings, widths, Style { dim: true })
   })
 
   for index in first..end {
@@ -119,7 +187,7 @@ pub fn show(app: App, time: Duration, columns: Size, max_rows: Int) {
     name = chart.fit_name(part.name, name_width)
     ui.row(gap: 1, () => {
       ui.label(name, style: chart.name_style(app, index), width: :fixed(name_width))
-      show_cells(whereabouts(part, time, columns), Style {})
+      show_cells(whereabouts(part, time, columns), widths, Style {})
     })
   }
 }
@@ -132,10 +200,10 @@ fn show_line_above(hidden_above: Int, hidden_below: Int) {
   })
 }
 
-fn show_cells(cells: Whereabouts, style: Style) {
-  ui.label(cells.bar, style, width: :fixed(9))
-  ui.label(cells.beat, style, width: :fixed(13))
-  ui.label(cells.tempo, style, width: :fixed(15))
-  ui.label(cells.next_bar, style, width: :fixed(14))
+fn show_cells(cells: Whereabouts, widths: Widths, style: Style) {
+  ui.label(cells.bar, style, width: :fixed(widths.bar))
+  ui.label(cells.beat, style, width: :fixed(widths.beat))
+  ui.label(cells.tempo, style, width: :fixed(widths.tempo))
+  ui.label(cells.next_bar, style, width: :fixed(widths.next_bar))
   ui.label(cells.next_cue, style, width: :fill)
 }

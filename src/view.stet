@@ -7,7 +7,7 @@ import ./go_to
 import ./help
 import ./notation { time_text }
 import ./pacing
-import ./roll_call
+import ./roll_call { Widths }
 
 // How many columns an arrow and a page key pan by.
 const short_pan = 5
@@ -16,18 +16,19 @@ const long_pan = 50
 // Runs the viewer on the screen until it's quit or interrupted.
 pub fn run(take app: App) -> ui.Ending {
   options = ui.Options { uses_mouse: false, uses_alt: false }
+  widths = Widths(app.score.parts)
   pacing.run(edit app, options, (edit draft, edit provider, now) => with ui.View = edit provider {
-    show(edit draft, now)
+    show(edit draft, widths, now)
     draft.playback.is_playing(now)
   })
 }
 
 // This runs several times for each key or timer, so it changes the state only inside a handler.
-fn show(edit app: App, now: MonotonicTime) {
+fn show(edit app: App, widths: Widths, now: MonotonicTime) {
   show_heading(app, now)
   ui.with_size((columns, rows) => {
     ui.canvas((edit frame) => chart.draw(edit frame, app, now))
-    roll_call.show(app, app.playback.time(now), columns, max_rows: rows / 2)
+    roll_call.show(app, widths, app.playback.time(now), columns, max_rows: rows / 2)
   })
 
   if ui.is_pressed(:up) { app.select(:back) }

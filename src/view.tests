@@ -12,16 +12,24 @@ const left = "\x1b[D"
 const end_key = "\x1b[F"
 
 // The view with no terminal, and with a clock that only moves when a test says so.
-type Viewer { app: App, session: ui.Session, now: MonotonicTime }
+type Viewer { app: App, widths: Widths, session: ui.Session, now: MonotonicTime }
 
 fn Viewer.new(take score: Score, columns: Size = 80, rows: Size = 24) -> Viewer {
-  Viewer { app: App.new(score), session: ui.Session.new((columns, rows)), now: Clock.monotonic() }
+  Viewer {
+    widths: Widths(score.parts),
+    app: App.new(score),
+    session: ui.Session.new((columns, rows)),
+    now: Clock.monotonic(),
+  }
 }
 
 // Each of these returns the text on the screen afterwards.
 fn Viewer.press(edit self, keys: Str) -> Text {
   @session.send_keys(keys)
-  frame = @session.render((edit provider) => with ui.View = edit provider { show(edit @app, @now) })
+  frame = @session.render((edit provider) => with ui.View = edit provider {
+    show(edit @app, @widths, @now)
+  })
+
   frame.text()
 }
 
@@ -341,8 +349,8 @@ test "the table has just the cues of the next moment, wherever the playhead is" 
 }
 
 test "cues that don't fit in the table are cut short" {
-  var viewer = Viewer(score_of(part_b + "cue 2 x\n".repeat(each(5, 500))))
-  expect row_of(viewer.press(""), "B").ends_with(" in 4.0s: x, x, x…")
+  var viewer = Viewer(score_of(part_b + "cue 2 x\n".repeat(each(9, 500))))
+  expect row_of(viewer.press(""), "B").ends_with(" in 4.0s: {"x, ".repeat(7)}x,…")
 }
 
 test "the table leaves out no cue that it has room for" {
