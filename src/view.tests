@@ -348,6 +348,31 @@ test "the table has just the cues of the next moment, wherever the playhead is" 
   }
 }
 
+// A's bar 2, B's bar 1, the bell and the gong are all in one millisecond.
+fn gong_and_bell() -> Score {
+  b = "part B\nstarts 0:03.428\nbars 1-4 4/4\ntempo 1 60\n"
+  score_of(part_a + b + "part E\ncue 0:03.4289 gong\ncue 0:03.428 bell\ncue 0:20 drone")
+}
+
+test "cues and downbeats on either side of the playhead, in its millisecond, are now" {
+  (destination, place) =
+    each(("0:03.428", "2 1 of 4"), ("2", "2 1 of 4"), ("0:03.4283", "1 4 of 4 +99%"))
+  var viewer = Viewer(gong_and_bell())
+  screen = viewer.press("g{destination}\r")
+  expect row_of(screen, "E") == "E now: bell, gong"
+  expect row_of(screen, "A") == "A {place} ♩=70 2 now"
+  expect row_of(screen, "B") == "B 1 1 of 4 +0% ♩=60 1 now"
+}
+
+test "cues and downbeats of another millisecond aren't now" {
+  var viewer = Viewer(gong_and_bell())
+  after = viewer.press("g0:03.429\r")
+  expect row_of(after, "A").ends_with(" 3 in 3.428s")
+  expect row_of(after, "B").ends_with(" 2 in 3.999s")
+  expect row_of(after, "E") == "E in 16.6s: drone"
+  expect row_of(viewer.press("g0:03.427\r"), "E") == "E in 0.0s: bell"
+}
+
 test "cues that don't fit in the table are cut short" {
   var viewer = Viewer(score_of(part_b + "cue 2 x\n".repeat(each(9, 500))))
   expect row_of(viewer.press(""), "B").ends_with(" in 4.0s: {"x, ".repeat(7)}x,…")
