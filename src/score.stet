@@ -97,10 +97,15 @@ pub fn Part.first_cue_from(self, time: Duration) -> Size {
   @cues.partition_point(cue => cue.time < time)
 }
 
-// All the cues of the first moment that has any, at this time or later.
+// All the cues in this time's millisecond, or else all those of the next moment that has any.
 pub fn Part.next_cues(self, time: Duration) -> [Cue] {
-  claim result.is_empty() == every cue in @cues { cue.time < time }
-  claim if result.first() is some(first) {
+  spec due = @cues.filter(cue => cue.time.round_down(1ms) == time.round_down(1ms))
+  claim if not due.is_empty() { result == due }
+  claim if due.is_empty() {
+    result.is_empty() == every cue in @cues { cue.time < time }
+  }
+
+  claim if due.is_empty() and result.first() is some(first) {
     first.time >= time
       and result == @cues.filter(cue => cue.time == first.time)
       and every cue in @cues { not (time <= cue.time < first.time) }

@@ -373,6 +373,45 @@ test "cues and downbeats of another millisecond aren't now" {
   expect row_of(viewer.press("g0:03.427\r"), "E") == "E in 0.0s: bell"
 }
 
+// The edges and the middles of three milliseconds, in microseconds.
+const close_times = [0, 400, 999, 1000, 1400, 1999, 2000, 2999]
+
+fn close_time(choice: u8) -> Int { close_times[choice % close_times.size] }
+
+test "all that's in the heading's millisecond is now, and nothing else is" (
+  cues: [u8; 4],
+  start: u8,
+  pace: u8,
+) {
+  bar_length = [250, 600, 1500][pace % 3]
+  var file = "part B\nstarts 0:00.{close_time(start).zero_pad(6)}\nbars 1-20 1/4\n"
+  file.add("tempo 1 {60_000_000 / bar_length}\n")
+  for index, cue in cues {
+    file.add("cue 0:00.{close_time(cue).zero_pad(6)} c{index}\n")
+  }
+
+  downbeats = List.filled_by(20, index => close_time(start) + index * bar_length)
+
+  var viewer = Viewer(score_of(file), 120)
+  for playhead in close_times {
+    var due = List<Text>()
+    for time in close_times.filter(it => it / 1000 == playhead / 1000) {
+      for index, cue in cues {
+        if close_time(cue) == time { due.push("c{index}") }
+      }
+    }
+
+    row = row_of(viewer.press("g0:00.{playhead.zero_pad(6)}\r"), "B") + " "
+    expect (row.cut_text("now: ").1 else "").trim() == due.join(", ")
+    named = downbeats.find_last_where(time => time / 1000 == playhead / 1000)
+    if named is some(index) {
+      expect row.contains(" {index + 1} now ")
+    } else {
+      expect not row.contains(" now ")
+    }
+  }
+}
+
 test "cues that don't fit in the table are cut short" {
   var viewer = Viewer(score_of(part_b + "cue 2 x\n".repeat(each(9, 500))))
   expect row_of(viewer.press(""), "B").ends_with(" in 4.0s: {"x, ".repeat(7)}x,…")
