@@ -2,9 +2,7 @@
 
 ## Open questions
 - **Should a player who finishes within the tolerance stand in the way of a restart point?** Here they do, since they're active and have no downbeat left. If two players meet at 4.00 s and 4.02 s, and a third's last bar ends at 4.01 s, there's no point, though there is if the third's part ends with a bar of rest. The alternative is to count a final barline as a downbeat of rest.
-- **What should give way when not everyone fits in the table?** Here it takes half the screen, which is ten players in 24 rows, and scrolls with the selected one, with no sign that others are hidden. Names are cut to 14 columns, so "Bass Clarinet 1" and "Bass Clarinet 2" look the same. It could take that room from the lanes and the cues.
 - **Should a score that's too large for memory be refused?** Here a slip such as `bars 1 1000000000000/4` is laid out until memory runs out. The alternative is a limit on beats, reported at its line.
-- **Should a cue earlier in a typed millisecond still be "now"?** If a beat begins at 3.428571 s, typing `0:03.428` stops on it, just past a cue written as `cue 0:03.428`. Here the table counts from the playhead, so that cue has gone by, and so has anyone's downbeat earlier in that millisecond. The lane still shows them.
 - **Are 16 digits of a tempo enough for rule 6?** Tempos are floats, so once a part has played for some decades, a beat can be a microsecond or more from its exact time, and several after a thousand years. How many marks it has, and how late it starts, make no difference.
 
 ## Rules that must always hold
@@ -16,7 +14,7 @@
 6. Every beat stands at the second that its written tempos give it, however long the piece is.
 7. If I go to any beat of mine, and later type in the time that the heading showed, I'm told the same bar and beat, whoever is selected. README.md gives the limit, for beats shorter than a millisecond.
 8. After I type a time, the heading shows that time, to the millisecond.
-9. The table leaves out none of my cues that fall at the next moment, unless it has run out of room.
+9. The table leaves out no cue of mine in the millisecond that the heading shows, unless it has run out of room. If I have none there, the same goes for those at the next moment that has any.
 10. Every player is either in the table or counted as hidden.
 
 ## Other rules

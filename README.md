@@ -48,7 +48,9 @@ The **table** takes up to half the screen, and scrolls with the chosen player if
 
 A **name**, in the lanes and the table, may take a sixth of the screen's width, or 14 columns if that's more. A longer one loses its middle, and keeps as much of its end as fits in five columns, as in `Bass Cla…net 2`. Names that differ only in the middle may still look alike.
 
-The table's **cue** column gives all of a player's cues at the next moment that has any, in the order that they're written, and is cut short if they don't fit. It has all the room that the other columns don't need for this score. Those stay put while it plays or jumps.
+A cue or a downbeat is **now** if it's anywhere in the millisecond that the heading shows, on either side of the playhead. Of several downbeats of one player there, the last is named.
+
+The table's **cue** column gives all of a player's cues that are now, or else all those at the next moment that has any. They're in order of time, and then as written, and are cut short if they don't fit. The column has all the room that the others don't need for this score. Those stay put while it plays or jumps.
 
 A **typed time** that's a whole number of milliseconds stands for every moment that the heading shows that way. If anyone's beat begins at one of them, even a beat of rest, the playhead stops exactly on it, or on the last if there are several. Otherwise, and for a finer time such as `0:03.4283`, it stops at the time typed. So you can note the time of a beat, and type it in later to come back.
 
@@ -97,7 +99,8 @@ Proved, for every score that loads:
 - At any moment, the bar and beat that are written out for a player's row of the table are those of the beat that has begun and isn't over, with how much of it has gone by. Outside their bars, the row says "waiting" or "finished".
 - A jump to a whole millisecond stops within it, either at its start or exactly on someone's beat. Every player whose beat begins in that millisecond, and lasts to its end, is then in that beat, whoever is selected.
 - The piece ends just as its last beat does, or on its last cue if that comes later.
-- A part keeps every cue that it's given, in order of time, and the playhead can reach them all. The cues that are picked for the table are all those of the next moment that has any, and no others, in the order that they were given.
+- A part keeps every cue that it's given, in order of time, and the playhead can reach them all. The cues that are picked for the table are all those in the playhead's millisecond, or else all those of the next moment that has any, and no others. They're in order of time, and then as they were given.
+- The downbeat that's picked for the table is the player's last in the playhead's millisecond, or else their next, if they have one.
 
 Proved of the way from tempos to seconds:
 - A tempo, an accel, a rit or a cue is placed at the bar and beat that it names. Each change of meter or tempo takes over just where the one before has got to.
@@ -115,5 +118,5 @@ Only tested:
 - That the time in the heading, typed back in, is read as that same millisecond.
 - How far a pan goes, and which player or tolerance a step chooses.
 - Which key calls which command, and that the heading, the playhead and the table are all given the playback's time.
-- Everything that's drawn. That includes the marks' labels, the table's tempo and downbeat columns, and how it joins its cues and cuts them short.
+- Everything that's drawn. That includes the marks' labels, the table's tempo and downbeat columns, what it calls "now", and how it joins its cues and cuts them short. It also includes the count of hidden players, how names are shortened, and the columns' widths.
 - That each frame reads the clock afresh, and is seen no more than four frames late on a terminal that takes up to five seconds over each, whatever keys are pressed. The second needs a terminal that answers status requests, as nearly all do. One that stalls is still sent a frame every few seconds, and catches up once it has drawn those.

@@ -81,14 +81,18 @@ fn reading_text(stretch: Stretch, per_minute: F64) -> Text {
   if stretch.ramp is some(ramp) { "{reading} {ramp.trend.word}" } else { reading }
 }
 
+// There's no wait for anything in the millisecond that the heading shows, even if it has gone by.
+fn wait_for(moment: Duration, time: Duration) -> Duration {
+  if moment.round_down(1ms) == time.round_down(1ms) { 0s } else { moment - time }
+}
+
 fn wait_text(wait: Duration, digits: u8) -> Text {
   if wait == 0s { "now" } else { "in {wait.float_seconds().to_fixed(digits)}s" }
 }
 
 fn next_bar_text(timeline: Timeline, time: Duration) -> Text {
-  index = timeline.first_bar_from(time)
-  if index == timeline.bars.size { return "" }
-  downbeat_text(index + 1, timeline.downbeat(index) - time)
+  index = timeline.next_bar(time) else return ""
+  downbeat_text(index + 1, wait_for(timeline.downbeat(index), time))
 }
 
 fn downbeat_text(bar: Int, wait: Duration) -> Text { "{bar} {wait_text(wait, 3)}" }
@@ -98,7 +102,7 @@ fn next_cue_text(part: Part, time: Duration, columns: Size) -> Text {
   cues = part.next_cues(time)
   first = cues.first() else return ""
   text = cues.first_items(columns).map(cue => cue.text).join(", ")
-  "{wait_text(first.time - time, 1)}: {text}"
+  "{wait_text(wait_for(first.time, time), 1)}: {text}"
 }
 
 const headings = Whereabouts {

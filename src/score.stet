@@ -111,6 +111,16 @@ pub fn Part.next_cues(self, time: Duration) -> [Cue] {
       and every cue in @cues { not (time <= cue.time < first.time) }
   }
 
+  now = @cues_in_millisecond(time)
+  if not now.is_empty() { return now }
+
   coming = @cues[@first_cue_from(time)..]
   coming[..coming.partition_point(cue => cue.time == coming[0].time)]
+}
+
+fn Part.cues_in_millisecond(self, time: Duration) -> [Cue] {
+  claim result == @cues.filter(cue => cue.time.round_down(1ms) == time.round_down(1ms))
+
+  coming = @cues[@first_cue_from(time.round_down(1ms))..]
+  coming[..coming.partition_point(cue => cue.time.round_down(1ms) == time.round_down(1ms))]
 }

@@ -116,6 +116,25 @@ pub fn Timeline.first_bar_from(self, time: Duration) -> Size {
   @bars.partition_point(bar => @times[bar.first_beat] < time)
 }
 
+// The index of the last bar that begins in this time's millisecond, or else of the next to begin.
+pub fn Timeline.next_bar(self, time: Duration) -> Size? {
+  spec shown = time.round_down(1ms)
+  claim (result is none) == every index in 0..@bars.size { @downbeat(index) < shown }
+  claim if result is some(bar) {
+    bar < @bars.size
+      and if @downbeat(bar).round_down(1ms) == shown {
+        every later in bar + 1..@bars.size { @downbeat(later).round_down(1ms) > shown }
+      } else {
+        @downbeat(bar) > time and every earlier in 0..bar { @downbeat(earlier) < shown }
+      }
+  }
+
+  start = time.round_down(1ms)
+  next = @bars.partition_point(bar => @times[bar.first_beat].round_down(1ms) <= start)
+  if next > 0 and @downbeat(next - 1) >= start { return next - 1 }
+  if next < @bars.size { next } else { none }
+}
+
 // Whether the player is in one of their bars at this time, and it isn't a rest.
 pub fn Timeline.is_playing(self, time: Duration) -> Bool {
   claim result == any index in 0..@bars.size {
