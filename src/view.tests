@@ -464,6 +464,42 @@ test "a mark rounds its spread up, so that only an exact meeting says so" {
   expect squeezed(viewer.press("").lines()[3]) == "restart ◆ {label}"
 }
 
+// C finishes 30 ms after A's second downbeat, and 10 ms after B's.
+const two_bars = "part A\nbars 1-2 4/4\ntempo 1 60\n"
+const two_bars_late = "part B\nstarts 0:00.02\nbars 1-2 4/4\ntempo 1 60\n"
+const one_bar_late = "part C\nstarts 0:00.03\nbars 1 4/4\ntempo 1 60\n"
+
+test "a player who finishes within the tolerance doesn't spoil a restart point" {
+  var viewer = Viewer(score_of(two_bars + two_bars_late + one_bar_late))
+  screen = viewer.press(each("", "["))  // 50ms and 30ms
+  expect squeezed(screen.lines()[3]) == "restart ◆ 30ms ◆ 30ms"
+  expect stopped_time(viewer.press("nn")) == "0:04.000"
+  expect stopped_time(viewer.press("p")) == "0:00.000"
+}
+
+test "a player who finishes after the tolerance does spoil one" {
+  score = score_of(two_bars + two_bars_late + one_bar_late)
+  var viewer = Viewer(score)
+  viewer.app = App.new(score, 25ms)
+  screen = viewer.press("{end_key}p")
+  expect squeezed(screen).contains("1 restart point within 25ms stopped 0:00.000")
+  expect squeezed(screen.lines()[3]) == "restart ◆ 20ms"
+}
+
+test "a player who finishes isn't one of the two who must play" {
+  var viewer = Viewer(score_of(two_bars + one_bar_late))
+  screen = viewer.press("{end_key}p")
+  expect squeezed(screen).contains("1 restart point within 50ms stopped 0:00.000")
+}
+
+test "a final barline is no bar to go to, and the table doesn't name it" {
+  var viewer = Viewer(score_of(one_bar_late + two_bars + two_bars_late))
+  expect row_of(viewer.press("g0:04\r"), "C") == "C 1 4 of 4 +97% ♩=60"
+  expect stopped_time(viewer.press(".")) == "0:04.000"
+  expect row_of(viewer.press("g0:04.03\r"), "C") == "C finished"
+  expect viewer.press("g2\r").contains("C has 1 bar.")
+}
+
 test "n and p step through the restart points of the chosen tolerance" {
   var viewer = Viewer(drifting_duo())
   expect squeezed(viewer.press("nnnn")).contains("3 restart points within 50ms stopped 0:08.000")
