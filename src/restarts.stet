@@ -168,3 +168,35 @@ pub proof fn nobody_restarts_mid_bar(
     if part.timeline.is_playing(moment) { has_downbeat_in_window(part.timeline, time, tolerance) }
   }
 }
+
+// `longer` has the same bars as `timeline`, and then one of rest.
+spec fn adds_rest(timeline: Timeline, longer: Timeline) -> Bool {
+  count = timeline.bars.size
+  longer.bars.size == count + 1
+    and longer.bars[count].is_rest
+    and longer.downbeat(count) == timeline.end()
+    and every bar in 0..count {
+      longer.bars[bar].is_rest == timeline.bars[bar].is_rest
+        and longer.downbeat(bar) == timeline.downbeat(bar)
+        and longer.bar_end(bar) == timeline.bar_end(bar)
+    }
+}
+
+// A bar of rest at the end of a part is the same music, so it changes no point and no mark.
+pub proof fn closing_rest_changes_nothing(
+  parts: [Part],
+  padded: [Part],
+  time: Duration,
+  tolerance: Tolerance,
+) {
+  require padded.size == parts.size
+  require every index, part in parts {
+    identical(padded[index].timeline, part.timeline)
+      or adds_rest(part.timeline, padded[index].timeline)
+  }
+
+  claim is_restart_point(padded, time, tolerance) == is_restart_point(parts, time, tolerance)
+  claim if is_restart_point(parts, time, tolerance) {
+    spread(padded, time, tolerance) == spread(parts, time, tolerance)
+  }
+}

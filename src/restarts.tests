@@ -108,3 +108,28 @@ test "the points are those that a search of every moment finds" (
 
   expect find(parts, tolerance * 1us) == model_points(players, tolerance)
 }
+
+test "a bar of rest at the end of a part changes no point and no spread" (
+  written: [(Ticks, [(Ticks, Bool); 3]); 3],
+  tolerance: Ticks,
+) {
+  var files = List<Text>()
+  for index, (start, bars) in written {
+    var lines = List<Text>()
+    for bar, (extra, is_rest) in bars {
+      lines.push("{bar + 1} {extra + 1}/4 {if is_rest { "rest" } else { "" }}")
+    }
+
+    files.push(player("P{index}", "0:0{start}", lines.join(", ")))
+  }
+
+  plain = score_of(files.join("")).parts
+  files[each(0..3)].add("bars 4 {each(1, 9)}/4 rest\n")
+  padded = score_of(files.join("")).parts
+
+  window = tolerance * 1s
+  expect find(padded, window) == find(plain, window)
+  for point in find(plain, window) {
+    expect spread(padded, point, window) == spread(plain, point, window)
+  }
+}
