@@ -1,13 +1,12 @@
 # Notes
 
 ## Open questions
-- **Should a player who finishes within the tolerance stand in the way of a restart point?** Here they do, since they're active and have no downbeat left. If two players meet at 4.00 s and 4.02 s, and a third's last bar ends at 4.01 s, there's no point, though there is if the third's part ends with a bar of rest. The alternative is to count a final barline as a downbeat of rest.
 - **Should a score that's too large for memory be refused?** Here a slip such as `bars 1 1000000000000/4` is laid out until memory runs out. The alternative is a limit on beats, reported at its line.
 - **Are 16 digits of a tempo enough for rule 6?** Tempos are floats, so once a part has played for some decades, a beat can be a microsecond or more from its exact time, and several after a thousand years. How many marks it has, and how late it starts, make no difference.
 
 ## Rules that must always hold
 1. Any written beat, turned into a time and back, is the same bar and beat.
-2. A restart point is offered only when every active player has a downbeat within the chosen tolerance.
+2. A restart point is offered only when every active player has a downbeat within the chosen tolerance. A final barline counts as the downbeat of a bar of rest.
 3. No place where the players meet like that goes unmarked.
 4. Slow drawing never makes the score fall behind the clock.
 5. Jumping to my bar lands exactly on it, and tells everyone else the bar and beat that they're in at that moment.
@@ -16,6 +15,7 @@
 8. After I type a time, the heading shows that time, to the millisecond.
 9. The table leaves out no cue of mine in the millisecond that the heading shows, unless it has run out of room. If I have none there, the same goes for those at the next moment that has any.
 10. Every player is either in the table or counted as hidden.
+11. Adding a bar of rest to the end of a part changes no restart point and no mark.
 
 ## Other rules
 - A beat is the lower number of the meter, so 6/8 has six, whatever note the tempo counts. That number needn't be a power of two.

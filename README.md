@@ -56,7 +56,7 @@ A **typed time** that's a whole number of milliseconds stands for every moment t
 
 The limit is that two beats of one player that begin in the same millisecond can't be told apart by their time: it leads to the later one. Likewise, if a player's last beat is over within the millisecond that it begins in, someone else's beat can carry the playhead past it. Go to such a beat by its bar and beat.
 
-A **restart point** (◆) is a downbeat that someone plays, at which every active player has a downbeat too, or has one no more than the tolerance later. At least two players have to play those bars. A player isn't active before their first bar, after their last, or in a bar of rest. The mark says how far apart the downbeats are.
+A **restart point** (◆) is a downbeat that someone plays, at which every active player has a downbeat too, or has one no more than the tolerance later. At least two players have to play those bars. A player isn't active before their first bar, after their last, or in a bar of rest. The mark says how far apart the downbeats are. A final barline counts here as the downbeat of a bar of rest, so a player who is just finishing doesn't spoil a point, and does count in its mark.
 
 ## Score files
 
@@ -91,8 +91,9 @@ part Electronics
 
 Proved, for every score that loads:
 - Every written beat has a time, which converts back to the same bar and beat. At any other moment of a part, the beat that's found for it has begun and isn't over.
-- The restart points on offer are exactly those described above, for the tolerance that's chosen now. They're kept in order, each once. Nobody who plays between a point and the end of its tolerance lacks a downbeat there.
-- The spread that's worked out for a mark is exactly how long the last of its players waits for a downbeat: the first that they play, or the one at which they stop.
+- The restart points on offer are exactly those described above, for the tolerance that's chosen now. They're kept in order, each once. Nobody who plays between a point and the end of its tolerance lacks a downbeat or a final barline there.
+- The spread that's worked out for a mark is exactly how long the last of its players waits for a downbeat: the first that they play, or the barline at which they stop.
+- Adding a bar of rest to the end of a part changes no restart point, and no mark's spread. That it moves none of the part's other bars is only tested.
 - A step to the next or the previous restart point stops on the nearest one that way, and moves nothing if there's none.
 - The command behind the space bar stops exactly where the playhead is, and plays on from exactly there, or from the top once the piece is over. Between two readings of the clock, playback moves on by exactly the time that has passed, until the piece ends. Panning while it plays doesn't disturb it, and nor does choosing a player or a tolerance.
 - A jump to a written beat stops exactly on it, and a jump to any other moves nothing. A step to the next or the previous bar stops exactly on the selected player's nearest downbeat that way, and moves nothing if there's none.

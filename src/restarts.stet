@@ -11,8 +11,10 @@ spec fn is_in_window(moment: Duration, time: Duration, tolerance: Duration) -> B
   0 <= moment.micros() - time.micros() <= tolerance.micros()
 }
 
+// A final barline counts as the downbeat of a bar of rest.
 spec fn has_downbeat_in_window(timeline: Timeline, time: Duration, tolerance: Duration) -> Bool {
-  any bar in 0..timeline.bars.size { is_in_window(timeline.downbeat(bar), time, tolerance) }
+  is_in_window(timeline.end(), time, tolerance)
+    or any bar in 0..timeline.bars.size { is_in_window(timeline.downbeat(bar), time, tolerance) }
 }
 
 spec fn plays_downbeat_at(timeline: Timeline, time: Duration) -> Bool {
@@ -72,9 +74,9 @@ fn is_meeting(parts: [Part], time: Duration, tolerance: Tolerance) -> Bool {
     // Most of a long score's loading goes on this search, so it answers both questions.
     timeline = part.timeline
     bar = timeline.first_bar_from(time)
-    if bar < timeline.bars.size and timeline.downbeat(bar) - tolerance <= time {
+    if timeline.barline(bar) - tolerance <= time {
       if entry(timeline, bar, time, tolerance) is not none { joining += 1 }
-    } else if bar > 0 and time < timeline.end() and not timeline.bars[bar - 1].is_rest {
+    } else if bar > 0 and not timeline.bars[bar - 1].is_rest {
       return false
     }
   }
@@ -144,11 +146,11 @@ pub fn spread(parts: [Part], time: Duration, tolerance: Tolerance) -> Duration {
   for part in parts {
     timeline = part.timeline
     bar = timeline.first_bar_from(time)
-    if bar == timeline.bars.size or timeline.downbeat(bar) - tolerance > time { continue }
+    if timeline.barline(bar) - tolerance > time { continue }
     if entry(timeline, bar, time, tolerance) is some(downbeat) {
       latest = max(latest, downbeat)
     } else if timeline.is_playing(time) {
-      latest = max(latest, timeline.downbeat(bar))
+      latest = max(latest, timeline.barline(bar))
     }
   }
 
@@ -156,7 +158,7 @@ pub fn spread(parts: [Part], time: Duration, tolerance: Tolerance) -> Duration {
 }
 
 // Nobody has to come in halfway through a bar: whoever plays at any moment of a restart point's
-// window, even by entering late, has a downbeat in it.
+// window, even by entering late, has a downbeat or their final barline in it.
 pub proof fn nobody_restarts_mid_bar(
   parts: [Part],
   tolerance: Tolerance,
@@ -182,6 +184,46 @@ spec fn adds_rest(timeline: Timeline, longer: Timeline) -> Bool {
     }
 }
 
+// The two give the same answers to all that a restart point asks about this window.
+spec fn are_alike(a: Timeline, b: Timeline, time: Duration, wait: Duration) -> Bool {
+  plays_downbeat_at(a, time) == plays_downbeat_at(b, time)
+    and joins_in(a, time, wait) == joins_in(b, time, wait)
+    and a.is_playing(time) == b.is_playing(time)
+    and (not a.is_playing(time)
+      or has_downbeat_in_window(a, time, wait) == has_downbeat_in_window(b, time, wait))
+}
+
+proof fn rest_leaves_alike(timeline: Timeline, longer: Timeline, time: Duration, wait: Duration) {
+  require identical(longer, timeline) or adds_rest(timeline, longer)
+  claim are_alike(timeline, longer, time, wait)
+}
+
+proof fn alike_meet_alike(a: [Part], b: [Part], time: Duration, tolerance: Tolerance) {
+  require a.size == b.size
+  require every index in 0..a.size {
+    are_alike(a[index].timeline, b[index].timeline, time, tolerance)
+  }
+
+  claim is_restart_point(a, time, tolerance) == is_restart_point(b, time, tolerance)
+}
+
+proof fn alike_wait_no_longer(
+  a: [Part],
+  b: [Part],
+  time: Duration,
+  tolerance: Tolerance,
+  wait: Duration,
+) {
+  require a.size == b.size, wait >= 0s
+  require every index in 0..a.size {
+    are_alike(a[index].timeline, b[index].timeline, time, tolerance)
+      and are_alike(a[index].timeline, b[index].timeline, time, wait)
+  }
+
+  require every part in a { has_arrived(part.timeline, time, tolerance, wait) }
+  claim spread(b, time, tolerance) <= wait
+}
+
 // A bar of rest at the end of a part is the same music, so it changes no point and no mark.
 pub proof fn closing_rest_changes_nothing(
   parts: [Part],
@@ -198,5 +240,19 @@ pub proof fn closing_rest_changes_nothing(
   claim is_restart_point(padded, time, tolerance) == is_restart_point(parts, time, tolerance)
   claim if is_restart_point(parts, time, tolerance) {
     spread(padded, time, tolerance) == spread(parts, time, tolerance)
+  }
+
+  prove every wait: Duration {
+    every index in 0..parts.size {
+      are_alike(parts[index].timeline, padded[index].timeline, time, wait)
+    }
+  } by {
+    rest_leaves_alike(parts[index].timeline, padded[index].timeline, time, wait)
+  }
+
+  alike_meet_alike(parts, padded, time, tolerance)
+  if is_restart_point(parts, time, tolerance) {
+    alike_wait_no_longer(parts, padded, time, tolerance, spread(parts, time, tolerance))
+    alike_wait_no_longer(padded, parts, time, tolerance, spread(padded, time, tolerance))
   }
 }

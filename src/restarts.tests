@@ -77,7 +77,8 @@ fn model_points(players: [List<ModelBar>], tolerance: Int) -> List<Duration> {
     for bars in players {
       is_active = bars.any(bar => not bar.is_rest and bar.begins <= tick < bar.ends)
       near = bars.filter(bar => tick <= bar.begins <= tick + tolerance)
-      if is_active and near.is_empty() { is_anyone_left_out = true }
+      is_finishing = bars.last() is some(last) and last.ends <= tick + tolerance
+      if is_active and near.is_empty() and not is_finishing { is_anyone_left_out = true }
       if near.first_where(it => not it.is_rest) is some(bar) { entries.push(bar.begins) }
     }
 

@@ -101,6 +101,13 @@ pub fn Timeline.downbeat(self, index: Int) -> Duration {
   @times[@bars[index].first_beat]
 }
 
+// When `bars[index]` begins, or at `bars.size`, the time of the final barline.
+pub fn Timeline.barline(self, index: Int) -> Duration {
+  require 0 <= index <= @bars.size
+
+  if index < @bars.size { @downbeat(index) } else { @end() }
+}
+
 // When `bars[index]` ends.
 pub fn Timeline.bar_end(self, index: Int) -> Duration {
   require 0 <= index < @bars.size
