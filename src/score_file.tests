@@ -71,6 +71,21 @@ test "a mistake at a `part` line is reported before one further down" {
   expect mistake_in("part A\nbars 1 4/4\npart B\ncoda").starts_with("1: the part needs a tempo")
 }
 
+const too_many = "this takes the score past its limit of 20,000,000 beats"
+
+// The `coda` keeps these parts from being laid out, should their bars ever be let through.
+test "a line with too many beats is refused" {
+  bars = each(
+    "1-4000000000 4/4",
+    "1 1000000000000/4",
+    "1-9223372036854775807 9223372036854775807/4",
+    "1-40000000000000000000 4/4",
+    "1 10000000000000000000/4 rest",
+  )
+
+  expect mistake_in("part A\nbars {bars}\ntempo 1 60\ncoda") == "2: {too_many}"
+}
+
 const sample_lines: List<Text> = ["part A", "part B", "bars 1 4/4", "tempo 1 999999999", "coda"]
 
 fn file_of(lines: [u8]) -> Text {
