@@ -4,6 +4,9 @@ import ./notation
 import ./score { Score }
 import ./tempo { TempoProblem, Trend }
 
+// Every beat takes memory, even in a rest. This counts those of all the parts and files.
+const max_beats = 20_000_000
+
 pub data Mistake { line: Int, message: Text }
 
 table Keyword | example: Str {
@@ -134,6 +137,8 @@ fn close(edit score: Score, edit open: OpenPart?) {
 
 // Adds a file's parts to the score. Several files can be read into one score.
 pub fn read_into(edit score: Score, contents: Str) {
+  claim if (old score).beat_count() <= max_beats { score.beat_count() <= max_beats }
+
   var open: OpenPart? = none
   for index, text in contents.trim_prefix("\u{feff}").lines() {
     (word, rest) = cut_word(text)

@@ -33,8 +33,8 @@ test "a file from Windows is read, and so are tabs" {
   expect score.parts[0].name == "A" and score.parts[0].timeline.end() == 4s
 }
 
-fn mistake_in(contents: Str) -> Text {
-  _ = score_of(contents) catch e { return "{e.line}: {e.message}" }
+fn mistake_in(contents: Str, take score: Score = Score {}) -> Text {
+  read_into(edit score, contents) catch e { return "{e.line}: {e.message}" }
   "none"
 }
 
@@ -84,6 +84,33 @@ test "a line with too many beats is refused" {
   )
 
   expect mistake_in("part A\nbars {bars}\ntempo 1 60\ncoda") == "2: {too_many}"
+}
+
+type Few = Int where 1 <= it <= 9
+type Break = same_part | new_part | new_file
+data BarsLine { bars: Few, beats: Few, is_rest: Bool, then: Break }
+
+test "the beat that takes a score past the limit is refused, wherever the others are" (
+  lines: [BarsLine; 4],
+) {
+  var score = Score {}, file = "part P\n", next_bar = 1, total = 0
+  for index, line in lines {
+    rest = if line.is_rest { "rest" } else { "" }
+    file.add(
+      "bars {next_bar}-{next_bar + line.bars - 1} {line.beats}/8 {rest}\ntempo {next_bar} 60\n"
+    )
+    total += line.bars * line.beats
+    next_bar += line.bars
+    if line.then is :new_file { read_into(edit score, replace(edit file, "")) }
+    if line.then is not :same_part {
+      file.add("part P{index}\n")
+      next_bar = 1
+    }
+  }
+
+  // The first of these reaches the limit exactly.
+  file.add("bars {next_bar} {20_000_000 - total}/4\nbars {next_bar + 1} 1/4 rest")
+  expect mistake_in("{file}\ncoda", score) == "{file.lines().size}: {too_many}"
 }
 
 const sample_lines: List<Text> = ["part A", "part B", "bars 1 4/4", "tempo 1 999999999", "coda"]

@@ -92,6 +92,8 @@ pub fn Timeline.start(self) -> Duration { @times[0] }
 
 pub fn Timeline.end(self) -> Duration { @times[@times.size - 1] }
 
+pub fn Timeline.beat_count(self) -> Size { @times.size - 1 }
+
 pub spec fn Timeline.is_over_by(self, time: Duration) -> Bool { @bars.is_empty() or @end() <= time }
 
 // When `bars[index]` begins.
