@@ -1,7 +1,6 @@
 # Notes
 
 ## Open questions
-- **Should a score that's too large for memory be refused?** Here a slip such as `bars 1 1000000000000/4` is laid out until memory runs out. The alternative is a limit on beats, reported at its line.
 - **Are 16 digits of a tempo enough for rule 6?** Tempos are floats, so once a part has played for some decades, a beat can be a microsecond or more from its exact time, and several after a thousand years. How many marks it has, and how late it starts, make no difference.
 
 ## Rules that must always hold
@@ -16,6 +15,7 @@
 9. The table leaves out no cue of mine in the millisecond that the heading shows, unless it has run out of room. If I have none there, the same goes for those at the next moment that has any.
 10. Every player is either in the table or counted as hidden.
 11. Adding a bar of rest to the end of a part changes no restart point and no mark.
+12. No score of more than 20,000,000 beats is laid out. Refusing a line takes no more time or memory for a larger number on it.
 
 ## Other rules
 - A beat is the lower number of the meter, so 6/8 has six, whatever note the tempo counts. That number needn't be a power of two.
@@ -25,7 +25,7 @@
 - A tempo carries over a change of meter with note lengths unchanged, and after an accel or a rit it stays where that left it.
 - Tempos are shown to one decimal place, so 60.04 reads as 60, though it's played as written.
 - An accel that doesn't get faster is refused, and so is a rit that doesn't get slower, whichever note values they count.
-- Times are kept to the microsecond, and a beat that falls halfway between two goes to the later. A part is refused if a beat is too short for that, or if it runs past about 36,000 years. Nothing else limits a score's size but memory: twelve million beats take about 220 MB.
+- Times are kept to the microsecond, and a beat that falls halfway between two goes to the later. A part is refused if a beat is too short for that, or if it runs past about 36,000 years.
 - Two parts can't have the same name. If several files have a title, the last is shown.
 - The first mistake in a file is reported with its line, and the exit code is 1. A mistake in a part as a whole is found where the part ends, and reported at its `part` line.
 - The piece ends with its last bar or its last cue. Playback stops there, and space then plays from the top.

@@ -86,10 +86,12 @@ part Electronics
 - Bars are numbered from 1, with no gaps, and come before the lines that name them. Tempo marks go in order, and the first is at bar 1.
 - A plain tempo counts quarter notes, and `3/8=72` counts dotted quarters.
 - A time such as `1:10` counts from the start of the piece. `starts` is when bar 1 begins, and is 0:00 if it's left out.
+- A score may have 20,000,000 beats, counting rests, over all its parts and files. The line that takes it past that is reported as a mistake. That many take about 360 MB in 4/4, and up to 1 GB in bars of one beat.
 
 ## What's proved, and what's tested
 
 Proved, for every score that loads:
+- No file takes it past 20,000,000 beats.
 - Every written beat has a time, which converts back to the same bar and beat. At any other moment of a part, the beat that's found for it has begun and isn't over.
 - The restart points on offer are exactly those described above, for the tolerance that's chosen now. They're kept in order, each once. Nobody who plays between a point and the end of its tolerance lacks a downbeat or a final barline there.
 - The spread that's worked out for a mark is exactly how long the last of its players waits for a downbeat: the first that they play, or the barline at which they stop.
@@ -116,6 +118,7 @@ Checked as each score is loaded: every beat ends later than it begins.
 Only tested:
 - That the steps from tempos to seconds together put each beat on its nearest microsecond. Generated parts, with changing meters and tempos, are compared with a model that plays them through, and a part with 700,000 tempo marks has to keep exactly in step with one that has a single mark.
 - Reading files and typed positions, that a part is given its cues in their written order, and that a score isn't refused without cause.
+- That too many beats are refused at the right line, before they're laid out.
 - That the time in the heading, typed back in, is read as that same millisecond.
 - How far a pan goes, and which player or tolerance a step chooses.
 - Which key calls which command, and that the heading, the playhead and the table are all given the playback's time.

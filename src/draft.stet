@@ -57,6 +57,7 @@ pub type Draft {
   name: Text,
   pub start: Duration? = none,
   sections: List<Section> = [],
+  pub readonly beat_count: i128 = 0,
   tempos: TempoMap = TempoMap.new(),
   cues: List<(Anchor, Text)> = [],
 }
@@ -69,6 +70,11 @@ pub type Draft {
   claim every j in 0..@sections.size {
     every i in 0..j { @sections[i].last_bar < @sections[j].first_bar }
   }
+  claim @beat_count == beats_in(@sections)
+
+spec fn beats_in(sections: [Section]) -> Int {
+  sections.sum(section => (section.last_bar - section.first_bar + 1) * section.meter.beats)
+}
 
 spec fn bars_before(sections: [Section], index: Int) -> Int {
   if 0 < index <= sections.size { sections[index - 1].last_bar } else { 0 }
@@ -82,7 +88,7 @@ pub fn Draft.add_bars(edit self, first_bar: Count, last_bar: Count, meter: Meter
   claim if succeeds {
     @sections.last() is some(added)
       and identical(added, Section { first_bar, last_bar, meter, is_rest, place: added.place })
-      and identical(self, Draft { ..old self, sections: @sections })
+      and identical(self, Draft { ..old self, sections: @sections, beat_count: @beat_count })
       and identical(@sections, old @sections + [added])
   }
 
@@ -91,6 +97,7 @@ pub fn Draft.add_bars(edit self, first_bar: Count, last_bar: Count, meter: Meter
   if last_bar < first_bar { fail PartProblem.backwards }
   place = @sections.last().map(section => section.end()) else mixed.zero
   @sections.push(Section { first_bar, last_bar, meter, is_rest, place })
+  @beat_count += i128(last_bar - bars_so_far) * meter.beats
 }
 
 spec fn Draft.begins(self, written: BarOrBeat, place: Mixed) -> Bool {
@@ -207,12 +214,14 @@ fn Draft.beat_ends(self, section: Section, bar: Int) -> List<Duration> {
 
 fn Draft.timeline(self) -> Timeline {
   claim if succeeds { result.bars.size == bars_before(@sections, @sections.size) }
+  claim if succeeds { result.beat_count() == @beat_count }
   claim if succeeds { @has_laid_out_all(result, @sections.size) }
   claim if succeeds { @sections.is_empty() or not @tempos.stretches.is_empty() }
 
   var timeline = Timeline.new(@start else 0s)
   for index, section in @sections {
     invariant timeline.bars.size == bars_before(@sections, index)
+    invariant timeline.beat_count() == beats_in(@sections[..index])
     invariant @has_laid_out_all(timeline, index)
 
     if @tempos.stretches.is_empty() { fail TempoProblem.no_opening_tempo }
@@ -224,6 +233,7 @@ fn Draft.timeline(self) -> Timeline {
 
     for done in 0..bar_count {
       invariant timeline.bars.size == section.first_bar - 1 + done
+      invariant timeline.beat_count() == beats_in(@sections[..index]) + done * section.meter.beats
       invariant @has_laid_out_all(timeline, index)
       invariant every earlier in section.first_bar..section.first_bar + done {
         @has_laid_out(timeline, section, earlier)
@@ -259,6 +269,7 @@ pub fn Draft.lay_out(self) -> Part {
     result.timeline.bars.size == bars_before(@sections, @sections.size)
   }
 
+  claim if succeeds { result.timeline.beat_count() == @beat_count }
   claim if succeeds { @has_laid_out_all(result.timeline, @sections.size) }
   claim if succeeds { @has_timed(result.marks) }
 

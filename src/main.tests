@@ -51,6 +51,14 @@ test "a mistake is reported with its file and line, and the screen is left alone
   expect Log.lines == ["tempos: harp:2: the bars have to begin with bar 1"]
 }
 
+test "a score with too many beats is a mistake like any other" {
+  bars = each("1-4000000000 4/4", "1 1000000000000/4")
+  Fs.files["harp"] = copy "part A\nbars {bars}\ntempo 1 60".bytes
+  Env.arguments = ["harp"]
+  expect main() == 1 and Stdout.out.is_empty()
+  expect Log.lines == ["tempos: harp:2: this takes the score past its limit of 20,000,000 beats"]
+}
+
 test "a missing file is reported" {
   Env.arguments = ["oboe", "tuba"]
   expect main() == 1 and Log.lines == ["tempos: tuba: no such file or folder"]

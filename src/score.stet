@@ -41,7 +41,7 @@ pub fn Part.new(
 
 pub data Score { title: Text = "", parts: List<Part> = [] }
 
-pub fn Score.beat_count(self) -> Int { @parts.sum(part => part.timeline.beat_count()) }
+pub spec fn Score.beat_count(self) -> Int { @parts.sum(part => part.timeline.beat_count()) }
 
 // When the last bar is over and the last cue has been given.
 pub fn Score.end(self) -> Duration {

@@ -20,7 +20,13 @@ table Keyword | example: Str {
   cue         | "cue 9.3 mute on` or `cue 1:30 lights"
 }
 
-type LineProblem = unknown_keyword | malformed(Keyword) | outside_part | name_taken | second_start
+type LineProblem =
+  | unknown_keyword
+  | malformed(Keyword)
+  | outside_part
+  | name_taken
+  | second_start
+  | too_many_beats
 
 fn LineProblem.message(self) -> Text {
   match self {
@@ -29,6 +35,7 @@ fn LineProblem.message(self) -> Text {
     :outside_part => "this needs a `part` line above it"
     :name_taken => "another part already has this name"
     :second_start => "the part already has a `starts` line"
+    :too_many_beats => "this takes the score past its limit of {max_beats.with_commas()} beats"
   }
 }
 
@@ -36,6 +43,11 @@ fn LineProblem.message(self) -> Text {
 fn cut_word(text: Str) -> (Str, Str) {
   word = text.words().first() else ""
   (word, text.trim().trim_prefix(word).trim())
+}
+
+// Whether this is a number that's too large for an Int.
+fn is_huge(text: Str) -> Bool {
+  text.parse_size_clamped() is not none and text.parse_digits(10) is none
 }
 
 // Each of these returns false if it can't make sense of the words.
@@ -47,13 +59,18 @@ fn read_start(edit draft: Draft, text: Str) -> Bool {
   true
 }
 
-fn read_bars(edit draft: Draft, text: Str) -> Bool {
+fn read_bars(edit part: OpenPart, text: Str) -> Bool {
   words = text.words().list()
   if not (words is [_, _] | [_, _, "rest"]) { return false }
+  if is_huge(words[0].cut('-').1 else "") or is_huge(words[1].cut('/').0) {
+    fail LineProblem.too_many_beats
+  }
+
   passage = notation.parse_passage(words[0]) else return false
   meter = notation.parse_meter(words[1]) else return false
   if passage.first.beat is not none or passage.last.beat is not none { return false }
-  draft.add_bars(passage.first.bar, passage.last.bar, meter, is_rest: words.size == 3)
+  part.draft.add_bars(passage.first.bar, passage.last.bar, meter, is_rest: words.size == 3)
+  if part.earlier_beats + part.draft.beat_count > max_beats { fail LineProblem.too_many_beats }
   true
 }
 
@@ -83,10 +100,25 @@ fn read_cue(edit draft: Draft, text: Str) -> Bool {
   true
 }
 
-// The part that's being read, with the number of its `part` line.
-data OpenPart { line: Int, draft: Draft }
+// The part that's being read, with the number of its `part` line, and how many beats the parts
+// before it have.
+data OpenPart { line: Int, earlier_beats: Int, draft: Draft }
+
+// The score is within its limit, and will be once the open part has been laid out.
+spec fn fits(score: Score, open: OpenPart?) -> Bool {
+  score.beat_count() <= max_beats
+    and if open is some(part) {
+      part.earlier_beats == score.beat_count()
+        and part.earlier_beats + part.draft.beat_count <= max_beats
+    } else {
+      true
+    }
+}
 
 fn read_line(edit score: Score, edit open: OpenPart?, line: Int, word: Str, rest: Str) {
+  claim identical(score.parts, (old score).parts)
+  claim if succeeds and fits(old score, old open) { fits(score, open) }
+
   if word.is_empty() or word.starts_with("#") { return }
   keyword = Keyword.from_name(word) else fail LineProblem.unknown_keyword
   if rest.is_empty() { fail LineProblem.malformed(keyword) }
@@ -99,22 +131,23 @@ fn read_line(edit score: Score, edit open: OpenPart?, line: Int, word: Str, rest
     :part => {
       // A part that was loaded twice would meet itself at every bar.
       if score.parts.any(other => other.name == rest) { fail LineProblem.name_taken }
-      open = OpenPart { line, draft: Draft.new(rest) }
+      earlier_beats = score.parts.sum(other => other.timeline.beat_count())
+      open = OpenPart { line, earlier_beats, draft: Draft.new(rest) }
       true
     }
-    :starts => read_start(edit current(edit open), rest)
+    :starts => read_start(edit current(edit open).draft, rest)
     :bars => read_bars(edit current(edit open), rest)
-    :tempo => read_tempo(edit current(edit open), rest)
-    :accel => read_ramp(edit current(edit open), :faster, rest)
-    :rit => read_ramp(edit current(edit open), :slower, rest)
-    :cue => read_cue(edit current(edit open), rest)
+    :tempo => read_tempo(edit current(edit open).draft, rest)
+    :accel => read_ramp(edit current(edit open).draft, :faster, rest)
+    :rit => read_ramp(edit current(edit open).draft, :slower, rest)
+    :cue => read_cue(edit current(edit open).draft, rest)
   }
 
   if not is_understood { fail LineProblem.malformed(keyword) }
 }
 
-fn current(open: OpenPart?) -> edit Draft fails LineProblem {
-  (open else fail LineProblem.outside_part).draft
+fn current(open: OpenPart?) -> edit OpenPart fails LineProblem {
+  open else fail LineProblem.outside_part
 }
 
 // Runs `step`, and blames this line for whatever goes wrong.
@@ -131,6 +164,8 @@ fn on_line(line: Int, step: fn() fails LineProblem | PartProblem | TempoProblem)
 }
 
 fn close(edit score: Score, edit open: OpenPart?) {
+  claim if fits(old score, old open) { fits(score, open) }
+
   part = open.take() else return
   on_line(part.line, () => score.parts.push(part.draft.lay_out()))
 }
@@ -141,6 +176,8 @@ pub fn read_into(edit score: Score, contents: Str) {
 
   var open: OpenPart? = none
   for index, text in contents.trim_prefix("\u{feff}").lines() {
+    invariant if (old score).beat_count() <= max_beats { fits(score, open) }
+
     (word, rest) = cut_word(text)
     if word == Keyword.part.name { close(edit score, edit open) }
     on_line(index + 1, () => read_line(edit score, edit open, index + 1, word, rest))

@@ -55,6 +55,7 @@ pub fn Timeline.add_bar(edit self, meter: Meter, is_rest: Bool, beat_ends: [Dura
   require beat_ends.size == meter.beats
 
   claim @start() == (old self).start()
+  claim if succeeds { @beat_count() == (old self).beat_count() + meter.beats }
   claim if succeeds {
     @bars == old @bars + [@bars[@bars.size - 1]]
       and @bars[@bars.size - 1].meter == meter

@@ -32,19 +32,27 @@ const marathon = """
 // `screen` is a terminal emulator, on which the program's output is played.
 type Viewer { child: exec.Child, screen: tui.Pane }
 
-fn Viewer.open(score: Str) -> Viewer {
+// Starts the program on two files.
+fn Viewer.start(score: Str, second_file: Str) -> Viewer {
   program = settings.program("PROGRAM") else panic("PROGRAM isn't set")
   options = exec.Start {
     input: :terminal,
     output: :terminal,
+    error: :terminal,
     rows: 24,
     columns: 100,
     input_permit: exec.any_input(),
   }
 
   io.save("piece.score", score)
-  :started(child) = exec.start("{program} piece.score", options) else panic("it didn't start")
-  var viewer = Viewer { child, screen: tui.Pane.new(100, 24, 0) }
+  io.save("second.score", second_file)
+  :started(child) =
+    exec.start("{program} piece.score second.score", options) else panic("it didn't start")
+  Viewer { child, screen: tui.Pane.new(100, 24, 0) }
+}
+
+fn Viewer.open(score: Str) -> Viewer {
+  var viewer = Viewer.start(score, second_file: "")
   viewer.press("", until: "q quit")
   viewer
 }
@@ -65,10 +73,17 @@ fn Viewer.press(edit self, keys: Str, until: Str) {
 fn Viewer.quit(edit self) {
   terminal = Exec.stream(@child, :input) else panic("it has no terminal")
   terminal.add("q".bytes)
+  @wait_for_exit(0)
+}
+
+fn Viewer.wait_for_exit(edit self, expected: Int) {
+  terminal = Exec.stream(@child, :input) else panic("it has no terminal")
 
   // Read to the end, since it can't end while the terminal's buffer is full.
   while tasks.limit_waits(60s, () => terminal.next()) is not none {}
-  if not exec.wait_for_end(@child) is :exited(0) { panic("it didn't end cleanly") }
+  if not (exec.wait_for_end(@child) is :exited(code) and code == expected) {
+    panic("it didn't exit with {expected}")
+  }
 }
 
 fn rehearse() {
@@ -131,9 +146,21 @@ fn stay_together_through_many_marks() {
   viewer.quit()
 }
 
+fn load_the_most_beats_and_no_more() {
+  largest = "part A\nbars 1-5000000 4/4\ntempo 1 60"
+  var viewer = Viewer.open(largest)
+  viewer.press("g4999999.4\r", until: "A 4999999 4 of 4 ♩=60 5000000 in 1.000s")
+  viewer.quit()
+
+  var refused = Viewer.start(largest, second_file: "part B\nbars 1 1/4 rest\ntempo 1 60")
+  refused.press("", until: "second.score:2: this takes the score past its limit of 20,000,000")
+  refused.wait_for_exit(1)
+}
+
 fn main() {
   rehearse()
   freeze_while_playing()
   reach_the_end_of_a_marathon()
   stay_together_through_many_marks()
+  load_the_most_beats_and_no_more()
 }
