@@ -1,7 +1,7 @@
 # Notes
 
 ## Open questions
-- **Are 16 digits of a tempo enough for rule 6?** Tempos are floats, so once a part has played for some decades, a beat can be a microsecond or more from its exact time, and several after a thousand years. How many marks it has, and how late it starts, make no difference.
+None.
 
 ## Rules that must always hold
 1. Any written beat, turned into a time and back, is the same bar and beat.
@@ -9,7 +9,7 @@
 3. No place where the players meet like that goes unmarked.
 4. Slow drawing never makes the score fall behind the clock.
 5. Jumping to my bar lands exactly on it, and tells everyone else the bar and beat that they're in at that moment.
-6. Every beat stands at the second that its written tempos give it, however long the piece is.
+6. Every beat stands at the second that its written tempos give it. README.md gives the limit, for parts that play for decades.
 7. If I go to any beat of mine, and later type in the time that the heading showed, I'm told the same bar and beat, whoever is selected. README.md gives the limit, for beats shorter than a millisecond.
 8. After I type a time, the heading shows that time, to the millisecond.
 9. The table leaves out no cue of mine in the millisecond that the heading shows, unless it has run out of room. If I have none there, the same goes for those at the next moment that has any.
@@ -32,6 +32,8 @@
 - Every jump stops the playback, so that everyone can read their place. Steps to a bar or a restart point count from the playhead, even if the view has been panned away.
 - Whether a typed time is a whole number of milliseconds goes by its digits, so `0:03.4280` is and `0:03.4280001` isn't. One that isn't is taken to the nearest microsecond.
 - The clock runs on while the help or the prompt is open, and while the program is suspended.
+- The table's columns before the cues are as wide as their widest cell at any moment of the piece, for any player, even a hidden one. They never give up room that they need.
+- In a name that's too wide, a tab counts as one space.
 - Beats that are less than two columns long aren't drawn. If the lanes don't all fit, all but the selected one fold to a single row, and then they scroll.
 - On a terminal that doesn't answer status requests, the screen may stand still for the first two seconds after it's opened, though the keys work and the clock runs.
 - Keys act at once, even while a slow terminal is behind. Quitting and Ctrl-Z wait for it to catch up, unless it goes ten seconds without answering, and what's typed meanwhile is dropped.

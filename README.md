@@ -24,10 +24,10 @@ Cello   ──•──┃──•──•──•───┃──•──
 Tape    ─┃──•──•───┃──•──•───┃──•──•───┃──•──•───┃──•──•───┃──•──•───┃──•──•───┃
                           │         ▲sine sweep
 ────────────────────────────────────────────────────────────────────────────────
-        bar       beat          tempo           downbeat       cue
-Flute   9         1 of 4 +21%   ♩=85.1 accel.   10 in 2.596s   in 18.6s: fff
-Cello   15        1 of 4        ♩=94.9 rit.     15 now         in 26.6s: col le…
-Tape    15        3 of 3 +10%   ♩=90            16 in 0.596s   in 2.1s: sine sw…
+        bar      beat        tempo          downbeat     cue
+Flute   9        1 of 4 +21% ♩=85.1 accel.  10 in 2.596s in 18.6s: fff
+Cello   15       1 of 4      ♩=94.9 rit.    15 now       in 26.6s: col legno
+Tape    15       3 of 3 +10% ♩=90           16 in 0.596s in 2.1s: sine sweep
 space play  ←→ pan  +- zoom  ↑↓ player  g go to  n p restart  ? help  q quit
 ```
 
@@ -85,6 +85,7 @@ part Electronics
 - `12` is a bar, and `12.3` is its third beat. A range includes both its ends, so the accel above reaches 120 as bar 12 ends.
 - Bars are numbered from 1, with no gaps, and come before the lines that name them. Tempo marks go in order, and the first is at bar 1.
 - A plain tempo counts quarter notes, and `3/8=72` counts dotted quarters.
+- Tempos are kept to about 16 digits. So once a part has played for some decades, a beat can be a microsecond or more from its exact time, and several after a thousand years. How many marks it has, and how late it starts, make no difference.
 - A time such as `1:10` counts from the start of the piece. `starts` is when bar 1 begins, and is 0:00 if it's left out.
 - A score may have 20,000,000 beats, counting rests, over all its parts and files. The line that takes it past that is reported as a mistake. That many take about 360 MB in 4/4, and up to 1 GB in bars of one beat.
 
