@@ -87,7 +87,7 @@ part Electronics
 - A plain tempo counts quarter notes, and `3/8=72` counts dotted quarters.
 - Tempos are kept to about 16 digits. So once a part has played for some decades, a beat can be a microsecond or more from its exact time, and several after a thousand years. How many marks it has, and how late it starts, make no difference.
 - A time such as `1:10` counts from the start of the piece. `starts` is when bar 1 begins, and is 0:00 if it's left out.
-- A score may have 20,000,000 beats, counting rests, over all its parts and files. The line that takes it past that is reported as a mistake. That many take about 360 MB in 4/4, and up to 1 GB in bars of one beat.
+- A score may have 20,000,000 beats, counting rests, over all its parts and files. The line that takes it past that is reported as a mistake. That many take about 360 MB in 4/4, and about 1 GB in bars of one beat.
 
 ## What's proved, and what's tested
 

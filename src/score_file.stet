@@ -172,7 +172,8 @@ fn close(edit score: Score, edit open: OpenPart?) {
 
 // Adds a file's parts to the score. Several files can be read into one score.
 pub fn read_into(edit score: Score, contents: Str) {
-  claim if (old score).beat_count() <= max_beats { score.beat_count() <= max_beats }
+  // The number is written out, so that a slip in `max_beats` would break this.
+  claim if (old score).beat_count() <= 20_000_000 { score.beat_count() <= 20_000_000 }
 
   var open: OpenPart? = none
   for index, text in contents.trim_prefix("\u{feff}").lines() {
