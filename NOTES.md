@@ -16,6 +16,8 @@ None.
 10. Every player is either in the table or counted as hidden.
 11. Adding a bar of rest to the end of a part changes no restart point and no mark.
 12. No score of more than 20,000,000 beats is laid out. Refusing a line takes no more time or memory for a larger number on it.
+13. My count runs out exactly as the playhead reaches the written beat that it names, at any speed.
+14. However many times we go round or change speed, and however slow the drawing, the playhead is within a millisecond of where the clock and my keys put it.
 
 ## Other rules
 - A beat is the lower number of the meter, so 6/8 has six, whatever note the tempo counts. That number needn't be a power of two.
@@ -28,11 +30,17 @@ None.
 - Times are kept to the microsecond, and a beat that falls halfway between two goes to the later. A part is refused if a beat is too short for that, or if it runs past about 36,000 years.
 - Two parts can't have the same name. If several files have a title, the last is shown.
 - The first mistake in a file is reported with its line, and the exit code is 1. A mistake in a part as a whole is found where the part ends, and reported at its `part` line.
-- The piece ends with its last bar or its last cue. Playback stops there, and space then plays from the top.
+- The piece ends with its last bar or its last cue. Without a loop, playback stops there, and space then plays from the top.
 - Every jump stops the playback, so that everyone can read their place. Steps to a bar or a restart point count from the playhead, even if the view has been panned away.
 - Whether a typed time is a whole number of milliseconds goes by its digits, so `0:03.4280` is and `0:03.4280001` isn't. One that isn't is taken to the nearest microsecond.
 - The clock runs on while the help or the prompt is open, and while the program is suspended.
-- The table's columns before the cues are as wide as their widest cell at any moment of the piece, for any player, even a hidden one. They never give up room that they need.
+- The table's columns before the cues are as wide as their widest cell at any moment of the piece, for any player, even a hidden one. They never give up room that they need. That goes by the speed and the count that are chosen now, and a count that's under way keeps its room. For a count they allow for the highest bar, the longest meter and the shortest beat, even if those never come together.
+- While I'm counted in, my tempo is the one at which my entry begins, as played, with its `accel.` or `rit.`. My downbeat and cue columns still go by the playhead, so their waits leave out what's left of its wait.
+- A count's beats are as long as the entry beat is between its two rounded times. If that rounding alone could leave a sliver of one more beat at the start, it isn't counted: four seconds at ♩=90 always open with `count 6`.
+- `a` at 0:00, or `b` at the piece's end, sets a loop even if that's the whole piece. A mark that leaves the loop as it was still stops the playback.
+- If both ends of the loop are in one column, the ruler shows `[`.
+- A view that has been panned away stays there as the loop goes round, and at `<`, `>`, `c` and `x`.
+- If the speed, the count and the loop don't fit on the line above the table, they're cut short at the right.
 - In a name that's too wide, a tab counts as one space.
 - Beats that are less than two columns long aren't drawn. If the lanes don't all fit, all but the selected one fold to a single row, and then they scroll.
 - On a terminal that doesn't answer status requests, the screen may stand still for the first two seconds after it's opened, though the keys work and the clock runs.
