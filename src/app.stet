@@ -1,6 +1,6 @@
 // The viewer's state, and what each command does to it. It knows nothing of keys or of drawing.
 import ./axis { Zoom }
-import ./playback { Playback }
+import ./playback { Playback, Speed }
 import ./restarts { Tolerance }
 import ./score { Part, Score }
 import ./timeline { Position }
@@ -27,6 +27,8 @@ const tolerance_steps: List<Tolerance> = [
   500ms,
   1s,
 ]
+
+const speed_step = 5
 
 // What has the keys.
 pub type Mode = score | go_to(Prompt) | help
@@ -130,6 +132,12 @@ pub fn App.stop_at(edit self, time: Duration) {
 
   @playback = @playback.stopped_at(time)
   @follow()
+}
+
+// Goes on to the next higher speed, or back to the next lower one, if there is one.
+pub fn App.step_speed(edit self, direction: Direction, now: MonotonicTime) {
+  speed = Speed.of(@playback.speed + direction.sign * speed_step) else return
+  @playback = @playback.with_speed(speed, now)
 }
 
 // The time that the view is built around.

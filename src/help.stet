@@ -13,6 +13,7 @@ const keys: List<(Text, Text)> = [
   (", .", "that player's previous or next bar"),
   ("p n", "previous or next restart point"),
   ("[ ]", "tighter or looser tolerance"),
+  ("< >", "slower or faster, from 25% to 150%"),
   ("q", "quit"),
 ]
 

@@ -1,14 +1,23 @@
 // Where the performance has got to.
 //
-// Playback remembers only where and when it began, and works out the rest from the clock whenever
-// it's asked. Nothing is added up frame by frame, so a late or missing frame can't lose any time.
+// Playback remembers only where it was at the last key, and when. It works out the rest from the
+// clock whenever it's asked. Nothing is added up frame by frame, so a late or missing frame can't
+// lose any time.
+
+// As a percentage of the written tempos.
+pub type Speed = Int where 25 <= it <= 150
+
+pub const full_speed: Speed = 100
 
 pub type Playback {
   pub readonly end: Duration,
+  pub readonly speed: Speed = full_speed,
   from: Duration = 0s,
+  // Hundredths of a microsecond beyond that, so that no number of keys can add up to a drift.
+  hundredths: Int = 0,
   since: MonotonicTime? = none,  // none while it's stopped
 }
-  claim 0s <= @from <= @end
+  claim 0s <= @from <= @end and 0 <= @hundredths < 100
 
 pub fn Playback.new(end: Duration) -> Playback {
   require end >= 0s
@@ -16,11 +25,16 @@ pub fn Playback.new(end: Duration) -> Playback {
   Playback { end }
 }
 
+// How much of the score's time has gone by since the last key, in hundredths of a microsecond.
+fn Playback.progress(self, now: MonotonicTime) -> i128 {
+  since = @since else return 0
+  i128(max(now - since, 0s).micros()) * @speed + @hundredths
+}
+
 pub fn Playback.time(self, now: MonotonicTime) -> Duration {
   claim 0s <= result <= @end
 
-  since = @since else return @from
-  (@from + (now - since)).clamp(@from, @end)
+  min(@from + Int(@progress(now) / 100) * 1us, @end)
 }
 
 pub fn Playback.is_playing(self, now: MonotonicTime) -> Bool {
@@ -32,14 +46,29 @@ pub fn Playback.playing(self, now: MonotonicTime) -> Playback {
   claim result.time(now) == if @time(now) < @end { @time(now) } else { 0s }
 
   time = @time(now)
-  Playback { end: @end, from: if time == @end { 0s } else { time }, since: now }
+  Playback { ..self, from: if time == @end { 0s } else { time }, hundredths: 0, since: now }
 }
 
 // Stands at this time, or at the nearer end of the piece if it's outside.
 pub fn Playback.stopped_at(self, time: Duration) -> Playback {
   claim every now: MonotonicTime { result.time(now) == time.clamp(0s, @end) }
 
-  Playback { end: @end, from: time.clamp(0s, @end) }
+  Playback { ..self, from: time.clamp(0s, @end), hundredths: 0, since: none }
+}
+
+// The same playback, reckoned from now, so that a change to it leaves the past alone.
+fn Playback.caught_up(self, now: MonotonicTime) -> Playback {
+  since = @since else return self
+  Playback {
+    ..self,
+    from: @time(now),
+    hundredths: Int(@progress(now) % 100),
+    since: max(since, now),
+  }
+}
+
+pub fn Playback.with_speed(self, speed: Speed, now: MonotonicTime) -> Playback {
+  Playback { ..@caught_up(now), speed }
 }
 
 // However long it is between two frames, the score moves on by exactly that much, until it ends.

@@ -17,3 +17,14 @@ test "it stops at the end, and plays again from the top" {
   expect playback.time(start + 2m) == 1m and not playback.is_playing(start + 2m)
   expect playback.playing(start + 2m).time(start + 2m + 1s) == 1s
 }
+
+test "changes of speed lose no time, however many there are" {
+  var now = Clock.monotonic()
+  var playback = Playback.new(1m).playing(now)
+  for change in 0..20_000 {
+    playback = playback.with_speed(if change % 2 == 0 { 25 } else { 30 }, now)
+    now += 3us
+  }
+
+  expect playback.time(now) == 16.5ms
+}

@@ -4,6 +4,7 @@ import extra/tui { Style }
 import ./app { App }
 import ./chart
 import ./notation { tempo_text }
+import ./playback { Playback, full_speed }
 import ./score { Part }
 import ./tempo { Stretch }
 import ./timeline { Position, Timeline }
@@ -176,9 +177,10 @@ fn longest_wait(timeline: Timeline, first_bar: Int, last_bar: Int) -> Duration {
 
 // Takes a line and at most `max_rows` rows below it, and scrolls with the selected player if that's
 // too few.
-pub fn show(app: App, widths: Widths, time: Duration, columns: Size, max_rows: Int) {
+pub fn show(app: App, widths: Widths, now: MonotonicTime, columns: Size, max_rows: Int) {
+  time = app.playback.time(now)
   (first, end) = chart.parts_in_view(app, max_rows - 1)
-  show_line_above(hidden_above: first, hidden_below: app.score.parts.size - end)
+  show_line_above(app.playback, hidden_above: first, hidden_below: app.score.parts.size - end)
 
   name_width = chart.name_width(app, columns)
   ui.row(gap: 1, () => {
@@ -196,11 +198,24 @@ pub fn show(app: App, widths: Widths, time: Duration, columns: Size, max_rows: I
   }
 }
 
-fn show_line_above(hidden_above: Int, hidden_below: Int) {
+// Whichever settings aren't as they started.
+fn settings_text(playback: Playback) -> Text {
+  var settings = List<Text>()
+  if playback.speed != full_speed { settings.push("speed {playback.speed}%") }
+  settings.join("  ")
+}
+
+fn show_line_above(playback: Playback, hidden_above: Int, hidden_below: Int) {
+  settings = settings_text(playback)
   ui.row(height: :fixed(1), gap: 1, () => {
     if hidden_above > 0 { ui.label("↑ {hidden_above} more") }
     if hidden_below > 0 { ui.label("↓ {hidden_below} more") }
-    ui.column(width: :fill, () => ui.separator())
+
+    // Unlike a plain row, this takes only the room that the counts leave.
+    ui.with_size((_, _) => ui.row(() => {
+      ui.column(width: :fill, () => ui.separator())
+      if not settings.is_empty() { ui.label(" {settings}") }
+    }))
   })
 }
 

@@ -28,7 +28,7 @@ fn show(edit app: App, widths: Widths, now: MonotonicTime) {
   show_heading(app, now)
   ui.with_size((columns, rows) => {
     ui.canvas((edit frame) => chart.draw(edit frame, app, now))
-    roll_call.show(app, widths, app.playback.time(now), columns, max_rows: rows / 2)
+    roll_call.show(app, widths, now, columns, max_rows: rows / 2)
   })
 
   if ui.is_pressed(:up) { app.select(:back) }
@@ -89,6 +89,8 @@ fn handle_keys(edit app: App, now: MonotonicTime) {
   if ui.is_pressed(:char('n')) { app.step_restart(:forward, now) }
   if ui.is_pressed(:char('[')) { app.step_tolerance(:back) }
   if ui.is_pressed(:char(']')) { app.step_tolerance(:forward) }
+  if ui.is_pressed(:char('<')) { app.step_speed(:back, now) }
+  if ui.is_pressed(:char('>')) { app.step_speed(:forward, now) }
   if ui.is_pressed(:home) { app.stop_at(0s) }
   if ui.is_pressed(:end) { app.stop_at(app.playback.end) }
   if ui.is_pressed(:char('?')) { app.mode = :help }

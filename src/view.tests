@@ -750,6 +750,8 @@ const typeable: List<Text> = [
   "p",
   "[",
   "]",
+  "<<<<<<<",
+  ">>>",
   "?",
   "\x1b",
 ]
@@ -829,4 +831,64 @@ test "a slow terminal gets fewer frames, and each is up to date" with Wire = Tra
   for (sent, text) in frames {
     expect text.contains("playing {time_text(sent - frames[0].0, :milliseconds)}")
   }
+}
+
+// It ends at 0:32.
+fn quintet() -> Score {
+  score_of("""
+    part A
+      bars 1-8 4/4
+      tempo 1 60
+    part B
+      bars 1-16 3/4
+      tempo 1 90
+    part C
+      starts 0:00.03
+      bars 1-10 4/4
+      tempo 1 60
+      tempo 3 120
+    part D
+      bars 1-4 4/4 rest
+      bars 5-8 4/4
+      tempo 1 60
+    part E
+      starts 0:20
+      bars 1-3 4/4
+      tempo 1 60
+    """)
+}
+
+// What's written on the line above the table.
+fn settings_on(screen: Str) -> Text { table_on(screen).line_above.replace("─", "").trim() }
+
+test "a change of speed acts at once, and doesn't move the playhead" {
+  var viewer = Viewer(quintet())
+  expect table_on(viewer.press("<".repeat(10))).line_above == "─".repeat(70) + " speed 50%"
+  _ = viewer.press(" ")
+  slow = viewer.wait(3s)
+  expect slow.contains("playing 0:01.500")
+  expect row_of(slow, "A").starts_with("A 1 2 of 4 +50% ")
+  expect row_of(slow, "A").ends_with(" 2 in 2.500s")
+
+  fast = viewer.press(">".repeat(25))
+  expect settings_on(fast) == "speed 150%" and fast.contains("playing 0:01.500")
+  expect viewer.wait(2s).contains("playing 0:04.500")
+}
+
+test "the speed goes no lower than 25%, outlasts a jump, and isn't shown at 100%" {
+  var viewer = Viewer(quintet())
+  expect settings_on(viewer.press("<".repeat(20) + "g2\r")) == "speed 25%"
+  expect table_on(viewer.press(">".repeat(15))).line_above == "─".repeat(80)
+}
+
+test "the counts of hidden players get room before the settings" {
+  (columns, line) = each(
+    (30, "↑ 1 more ↓ 1 more ── speed 95%"),
+    (25, "↑ 1 more ↓ 1 more  speed…"),
+    (18, "↑ 1 more ↓ 1 more"),
+    (17, "↑ 1 more ↓ 1 mo…"),  // as it is with no settings
+  )
+
+  var viewer = Viewer(twelve_players(), columns)
+  expect viewer.press(down.repeat(6) + "<").lines().any(it => it.trim_end() == line)
 }
