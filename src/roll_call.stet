@@ -4,14 +4,14 @@ import extra/tui { Style }
 import ./app { App }
 import ./chart
 import ./notation { tempo_text }
-import ./playback { Playback, full_speed }
+import ./playback { Playback, Speed, full_speed }
 import ./score { Part }
-import ./tempo { Stretch }
+import ./tempo { NoteValue, Stretch, Trend }
 import ./timeline { Position, Timeline }
 
 data Whereabouts { bar: Text, beat: Text = "", tempo: Text = "", next_bar: Text, next_cue: Text }
 
-fn whereabouts(part: Part, time: Duration, columns: Size) -> Whereabouts {
+fn whereabouts(part: Part, time: Duration, speed: Speed, columns: Size) -> Whereabouts {
   // The player is told whichever of their beats has begun and isn't over.
   claim every position: Position {
     if part.timeline.time_of(position) is some(begins)
@@ -42,7 +42,7 @@ fn whereabouts(part: Part, time: Duration, columns: Size) -> Whereabouts {
   Whereabouts {
     bar: bar_text(timeline, position.bar),
     beat: beat_text(timeline, position, time),
-    tempo: pace_text(part, time),
+    tempo: pace_text(part, time, speed),
     next_bar,
     next_cue,
   }
@@ -72,14 +72,23 @@ fn beat_text(timeline: Timeline, position: Position, time: Duration) -> Text {
   "{count} +{percent}%"
 }
 
-fn pace_text(part: Part, time: Duration) -> Text {
-  mark = part.marks[part.mark_at(time) else panic("a part opens with a tempo")]
-  reading_text(mark.stretch, mark.stretch.per_minute_after((time - mark.time).float_seconds()))
+// A metronome's reading, as it's played at the chosen speed.
+data Reading { note: NoteValue, per_minute: F64, trend: Trend? }
+
+fn Reading.new(stretch: Stretch, written: F64, speed: Speed) -> Reading {
+  per_minute = written * (F64(speed) / F64(full_speed))
+  Reading { note: stretch.tempo.note, per_minute, trend: stretch.ramp?.trend }
 }
 
-fn reading_text(stretch: Stretch, per_minute: F64) -> Text {
-  reading = tempo_text(stretch.tempo.note, per_minute)
-  if stretch.ramp is some(ramp) { "{reading} {ramp.trend.word}" } else { reading }
+fn Reading.text(self) -> Text {
+  text = tempo_text(@note, @per_minute)
+  if @trend is some(trend) { "{text} {trend.word}" } else { text }
+}
+
+fn pace_text(part: Part, time: Duration, speed: Speed) -> Text {
+  mark = part.marks[part.mark_at(time) else panic("a part opens with a tempo")]
+  written = mark.stretch.per_minute_after((time - mark.time).float_seconds())
+  Reading(mark.stretch, written, speed).text()
 }
 
 // There's no wait for anything in the millisecond that the heading shows, even if it has gone by.
@@ -122,13 +131,35 @@ pub fn Widths.new(parts: [Part]) -> Widths {
   var widths = Widths {
     bar: headings.bar.size,
     beat: headings.beat.size,
-    tempo: headings.tempo.size,
+    tempo: tempo_width(parts, full_speed),
     next_bar: headings.next_bar.size,
   }
 
   for part in parts { widths.make_room_for(part) }
 
   widths
+}
+
+pub fn Widths.fit_speed(edit self, parts: [Part], speed: Speed) {
+  @tempo = tempo_width(parts, speed)
+}
+
+fn tempo_width(parts: [Part], speed: Speed) -> Size {
+  var width: Size = headings.tempo.size
+
+  // Writing a reading out is the slow part, and a long score repeats most of them.
+  var seen = Set<(NoteValue, u64, Trend?)>()
+  for part in parts {
+    for mark in part.marks {
+      reading = widest_reading(mark.stretch, speed)
+      key = (reading.note, reading.per_minute.bits(), reading.trend)
+      if seen.has(key) { continue }
+      seen.add(key)
+      widen(edit width, reading.text())
+    }
+  }
+
+  width
 }
 
 fn Widths.make_room_for(edit self, part: Part) {
@@ -141,8 +172,6 @@ fn Widths.make_room_for(edit self, part: Part) {
   if timeline.bars.find_last_where(bar => bar.is_rest) is some(index) {
     widen(edit @bar, bar_text(timeline, index + 1))
   }
-
-  for mark in part.marks { widen(edit @tempo, widest_reading(mark.stretch)) }
 
   // Only the longest wait counts among bars 1 to 9, among bars 10 to 99, and so on.
   var first = 1
@@ -158,10 +187,12 @@ fn Widths.make_room_for(edit self, part: Part) {
 fn widen(edit width: Size, cell: Str) { width = max(width, tui.display_width(cell)) }
 
 // A ramp passes through tempos with a decimal place, so one to 100 is widest at 99.9.
-fn widest_reading(stretch: Stretch) -> Text {
-  ramp = stretch.ramp else return reading_text(stretch, stretch.tempo.per_minute)
-  tenths = (max(stretch.tempo.per_minute, stretch.per_minute_after(ramp.seconds)) * 10.0).round()
-  reading_text(stretch, (tenths / 10.0).ceil() - 0.1)
+fn widest_reading(stretch: Stretch, speed: Speed) -> Reading {
+  opening = stretch.tempo.per_minute
+  ramp = stretch.ramp else return Reading(stretch, opening, speed)
+  fastest = Reading(stretch, max(opening, stretch.per_minute_after(ramp.seconds)), speed)
+  tenths = (fastest.per_minute * 10.0).round()
+  Reading { ..fastest, per_minute: (tenths / 10.0).ceil() - 0.1 }
 }
 
 // The longest that a player waits for one of these bars, from the bar before or from 0:00.
@@ -193,7 +224,7 @@ pub fn show(app: App, widths: Widths, now: MonotonicTime, columns: Size, max_row
     name = chart.fit_name(part.name, name_width)
     ui.row(gap: 1, () => {
       ui.label(name, style: chart.name_style(app, index), width: :fixed(name_width))
-      show_cells(whereabouts(part, time, columns), widths, Style {})
+      show_cells(whereabouts(part, time, app.playback.speed, columns), widths, Style {})
     })
   }
 }

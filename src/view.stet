@@ -13,18 +13,20 @@ import ./roll_call { Widths }
 const short_pan = 5
 const long_pan = 50
 
+type State { app: App, widths: Widths }
+
 // Runs the viewer on the screen until it's quit or interrupted.
 pub fn run(take app: App) -> ui.Ending {
   options = ui.Options { uses_mouse: false, uses_alt: false }
-  widths = Widths(app.score.parts)
-  pacing.run(edit app, options, (edit draft, edit provider, now) => with ui.View = edit provider {
-    show(edit draft, widths, now)
-    draft.playback.is_playing(now)
+  var state = State { widths: Widths(app.score.parts), app }
+  pacing.run(edit state, options, (edit draft, edit provider, now) => with ui.View = edit provider {
+    show(edit draft.app, edit draft.widths, now)
+    draft.app.playback.is_playing(now)
   })
 }
 
 // This runs several times for each key or timer, so it changes the state only inside a handler.
-fn show(edit app: App, widths: Widths, now: MonotonicTime) {
+fn show(edit app: App, edit widths: Widths, now: MonotonicTime) {
   show_heading(app, now)
   ui.with_size((columns, rows) => {
     ui.canvas((edit frame) => chart.draw(edit frame, app, now))
@@ -36,7 +38,9 @@ fn show(edit app: App, widths: Widths, now: MonotonicTime) {
   match app.mode {
     :score => {
       show_hint(app)
+      speed = app.playback.speed
       handle_keys(edit app, now)
+      if app.playback.speed != speed { widths.fit_speed(app.score.parts, app.playback.speed) }
     }
     :go_to(prompt) => go_to.show(edit app, prompt)
     :help => if help.show() { app.mode = :score }

@@ -27,7 +27,7 @@ fn Viewer.new(take score: Score, columns: Size = 80, rows: Size = 24) -> Viewer 
 fn Viewer.press(edit self, keys: Str) -> Text {
   @session.send_keys(keys)
   frame = @session.render((edit provider) => with ui.View = edit provider {
-    show(edit @app, @widths, @now)
+    show(edit @app, edit @widths, @now)
   })
 
   frame.text()
@@ -681,12 +681,16 @@ fn telling_times(score: Score) -> List<Duration> {
   times
 }
 
+// The keys that go to 150%, and then down to one of the 26 speeds.
+fn any_speed(slower: u8) -> Text { ">".repeat(10) + "<".repeat(slower % 26) }
+
 test "the columns before the cues stay put, and are just as wide as the score needs" (
   parts: [Varied; 2],
+  slower: u8,
 ) {
   score = score_of("part A\n{parts[0].lines()}\npart B\n{parts[1].lines()}")
   var viewer = Viewer(score, 80, 8)
-  headings = table_on(viewer.press("")).headings
+  headings = table_on(viewer.press(each("", any_speed(slower)))).headings
   edges = ["bar", "beat", "tempo", "downbeat", "cue"].map(word => headings.cut_text(word).0.size)
 
   var is_filled = [false; 4]
@@ -891,4 +895,21 @@ test "the counts of hidden players get room before the settings" {
 
   var viewer = Viewer(twelve_players(), columns)
   expect viewer.press(down.repeat(6) + "<").lines().any(it => it.trim_end() == line)
+}
+
+test "the table gives tempos as played, and all else stays as written" {
+  var viewer = Viewer(quintet())
+  before = viewer.press("")
+  screen = viewer.press("<".repeat(10))
+  expect row_of(screen, "A") == "A 1 1 of 4 ♩=30 1 now"
+  expect row_of(screen, "B") == "B 1 1 of 3 ♩=45 1 now"
+  expect screen.lines()[4].contains("♩=60") and screen.contains("8 restart points within 50ms")
+  expect screen.lines()[..16] == before.lines()[..16]
+}
+
+test "an accel and a rit are read as played too" {
+  var viewer = Viewer(example())
+  screen = squeezed(viewer.press("{down}g15\r" + ">".repeat(10)))
+  expect screen.contains("Flute 9 1 of 4 +21% ♩=127.7 accel. 10 in 2.596s")
+  expect screen.contains("Cello 15 1 of 4 ♩=142.3 rit. 15 now")
 }
