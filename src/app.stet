@@ -1,5 +1,6 @@
 // The viewer's state, and what each command does to it. It knows nothing of keys or of drawing.
 import ./axis { Zoom }
+import ./looping { Mark }
 import ./playback { Playback, Speed }
 import ./restarts { Tolerance }
 import ./score { Part, Score }
@@ -139,6 +140,14 @@ pub fn App.step_speed(edit self, direction: Direction, now: MonotonicTime) {
   speed = Speed.of(@playback.speed + direction.sign * speed_step) else return
   @playback = @playback.with_speed(speed, now)
 }
+
+// Stops, and puts one end of the loop at the playhead.
+pub fn App.mark_loop(edit self, mark: Mark, now: MonotonicTime) {
+  @playback = @playback.marked(mark, now)
+  @follow()
+}
+
+pub fn App.clear_loop(edit self, now: MonotonicTime) { @playback = @playback.without_loop(now) }
 
 // The time that the view is built around.
 pub fn App.focus(self, now: MonotonicTime) -> Duration { @looking_at else @playback.time(now) }

@@ -89,6 +89,10 @@ pub fn draw(edit frame: Frame, app: App, now: MonotonicTime) {
   var sheet = Frame.new((max(frame.columns - margin, 0), frame.rows))
   axis = Axis.around(app.focus(now), app.zoom, sheet.columns)
   draw_ruler(edit sheet, axis)
+  if app.playback.looped is some(looped) {
+    sheet.put(axis.column_of(looped.end), ruler_row, "]", Style { bold: true })
+    sheet.put(axis.column_of(looped.start), ruler_row, "[", Style { bold: true })
+  }
 
   playhead = axis.column_of(app.playback.time(now))
   playhead_style = Style { color: :red, bold: true }

@@ -14,6 +14,8 @@ const keys: List<(Text, Text)> = [
   ("p n", "previous or next restart point"),
   ("[ ]", "tighter or looser tolerance"),
   ("< >", "slower or faster, from 25% to 150%"),
+  ("a b", "start or end the loop at the playhead"),
+  ("x", "clear the loop"),
   ("q", "quit"),
 ]
 
@@ -21,6 +23,7 @@ const symbols: List<(Text, Text)> = [
   ("┃ • ·", "a downbeat, a beat, a beat of rest"),
   ("▲", "a cue"),
   ("◆ 24ms", "a restart point: downbeats 24 ms apart"),
+  ("[───]", "the loop, on the ruler"),
 ]
 
 // Returns true when the user closes it. It isn't a `ui.dialog`, because that would swallow the

@@ -3,6 +3,7 @@
 // Playback remembers only where it was at the last key, and when. It works out the rest from the
 // clock whenever it's asked. Nothing is added up frame by frame, so a late or missing frame can't
 // lose any time.
+import ./looping { Loop, Mark }
 
 // As a percentage of the written tempos.
 pub type Speed = Int where 25 <= it <= 150
@@ -12,12 +13,14 @@ pub const full_speed: Speed = 100
 pub type Playback {
   pub readonly end: Duration,
   pub readonly speed: Speed = full_speed,
+  pub readonly looped: Loop? = none,
   from: Duration = 0s,
   // Hundredths of a microsecond beyond that, so that no number of keys can add up to a drift.
   hundredths: Int = 0,
   since: MonotonicTime? = none,  // none while it's stopped
 }
   claim 0s <= @from <= @end and 0 <= @hundredths < 100
+  claim if @looped is some(looped) { looped.end <= @end }
 
 pub fn Playback.new(end: Duration) -> Playback {
   require end >= 0s
@@ -34,19 +37,34 @@ fn Playback.progress(self, now: MonotonicTime) -> i128 {
 pub fn Playback.time(self, now: MonotonicTime) -> Duration {
   claim 0s <= result <= @end
 
-  min(@from + Int(@progress(now) / 100) * 1us, @end)
+  reached = @from.micros() + Int(@progress(now) / 100)
+  if @since is not none and @looped is some(looped) and reached >= looped.end.micros() {
+    beyond = reached - looped.end.micros()
+    return looped.start + beyond % (looped.end - looped.start).micros() * 1us
+  }
+
+  min(reached * 1us, @end)
 }
 
 pub fn Playback.is_playing(self, now: MonotonicTime) -> Bool {
   @since is not none and @time(now) < @end
 }
 
-// Plays on from here, or from the top if the piece is over.
+// Plays on from here if that's within the loop, and otherwise from its start. With no loop, the
+// same goes for the piece.
 pub fn Playback.playing(self, now: MonotonicTime) -> Playback {
-  claim result.time(now) == if @time(now) < @end { @time(now) } else { 0s }
+  spec top = @looped?.start else 0s
+  claim result.time(now)
+    == if top <= @time(now) < (@looped?.end else @end) { @time(now) } else { top }
 
   time = @time(now)
-  Playback { ..self, from: if time == @end { 0s } else { time }, hundredths: 0, since: now }
+  (start, end) = (@looped?.start else 0s, @looped?.end else @end)
+  Playback {
+    ..self,
+    from: if start <= time < end { time } else { start },
+    hundredths: 0,
+    since: now,
+  }
 }
 
 // Stands at this time, or at the nearer end of the piece if it's outside.
@@ -69,6 +87,16 @@ fn Playback.caught_up(self, now: MonotonicTime) -> Playback {
 
 pub fn Playback.with_speed(self, speed: Speed, now: MonotonicTime) -> Playback {
   Playback { ..@caught_up(now), speed }
+}
+
+// Stops, and puts one end of the loop at the playhead.
+pub fn Playback.marked(self, mark: Mark, now: MonotonicTime) -> Playback {
+  time = @time(now)
+  Playback { ..@stopped_at(time), looped: looping.marked(@looped, mark, time, @end) }
+}
+
+pub fn Playback.without_loop(self, now: MonotonicTime) -> Playback {
+  Playback { ..@caught_up(now), looped: none }
 }
 
 // However long it is between two frames, the score moves on by exactly that much, until it ends.

@@ -3,7 +3,7 @@ import extra/term_ui as ui
 import extra/tui { Style }
 import ./app { App }
 import ./chart
-import ./notation { tempo_text }
+import ./notation { tempo_text, time_text }
 import ./playback { Playback, Speed, full_speed }
 import ./score { Part }
 import ./tempo { NoteValue, Stretch, Trend }
@@ -233,6 +233,11 @@ pub fn show(app: App, widths: Widths, now: MonotonicTime, columns: Size, max_row
 fn settings_text(playback: Playback) -> Text {
   var settings = List<Text>()
   if playback.speed != full_speed { settings.push("speed {playback.speed}%") }
+  if playback.looped is some(looped) {
+    (start, end) = (time_text(looped.start, :milliseconds), time_text(looped.end, :milliseconds))
+    settings.push("loop {start}-{end}")
+  }
+
   settings.join("  ")
 }
 

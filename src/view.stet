@@ -95,6 +95,9 @@ fn handle_keys(edit app: App, now: MonotonicTime) {
   if ui.is_pressed(:char(']')) { app.step_tolerance(:forward) }
   if ui.is_pressed(:char('<')) { app.step_speed(:back, now) }
   if ui.is_pressed(:char('>')) { app.step_speed(:forward, now) }
+  if ui.is_pressed(:char('a')) { app.mark_loop(:start, now) }
+  if ui.is_pressed(:char('b')) { app.mark_loop(:end, now) }
+  if ui.is_pressed(:char('x')) { app.clear_loop(now) }
   if ui.is_pressed(:home) { app.stop_at(0s) }
   if ui.is_pressed(:end) { app.stop_at(app.playback.end) }
   if ui.is_pressed(:char('?')) { app.mode = :help }

@@ -9,6 +9,7 @@ const up = "\x1b[A"
 const down = "\x1b[B"
 const right = "\x1b[C"
 const left = "\x1b[D"
+const home_key = "\x1b[H"
 const end_key = "\x1b[F"
 
 // The view with no terminal, and with a clock that only moves when a test says so.
@@ -756,6 +757,9 @@ const typeable: List<Text> = [
   "]",
   "<<<<<<<",
   ">>>",
+  "a",
+  "b",
+  "x",
   "?",
   "\x1b",
 ]
@@ -912,4 +916,55 @@ test "an accel and a rit are read as played too" {
   screen = squeezed(viewer.press("{down}g15\r" + ">".repeat(10)))
   expect screen.contains("Flute 9 1 of 4 +21% ♩=127.7 accel. 10 in 2.596s")
   expect screen.contains("Cello 15 1 of 4 ♩=142.3 rit. 15 now")
+}
+
+// This leaves the playhead at 0:12.
+const loop_8_to_12 = "g0:08\rag0:12\rb"
+
+test "a loop goes round until it's cleared, and playback then carries on" {
+  var viewer = Viewer(quintet())
+  expect settings_on(viewer.press("g0:08\ra")) == "loop 0:08.000-0:32.000"
+  expect settings_on(viewer.press("g0:12\rb")) == "loop 0:08.000-0:12.000"
+  _ = viewer.press(" ")
+  expect viewer.wait(3.999s).contains("playing 0:11.999")
+  expect viewer.wait(1ms).contains("playing 0:08.000")
+  expect viewer.wait(5.5s).contains("playing 0:09.500")
+  expect settings_on(viewer.press("x")) == ""
+  expect viewer.wait(4.5s).contains("playing 0:14.000")
+}
+
+test "space plays on from inside a loop, which goes round even at the piece's end" {
+  var viewer = Viewer(quintet())
+  _ = viewer.press("{loop_8_to_12}g0:10\r ")
+  expect viewer.wait(1s).contains("playing 0:11.000")
+  expect viewer.wait(2s).contains("playing 0:09.000")
+  expect settings_on(viewer.press("g0:28\ra ")) == "loop 0:28.000-0:32.000"
+  expect viewer.wait(5s).contains("playing 0:29.000")
+  expect settings_on(viewer.press("{home_key}b")) == "loop 0:28.000-0:32.000"
+  expect settings_on(viewer.press("{end_key}a")) == "loop 0:28.000-0:32.000"
+}
+
+test "a jump may leave the loop, and space then plays from its start" {
+  var viewer = Viewer(quintet())
+  time = each("0:07.999", "0:12.000", "0:20.000", "0:32.000")
+  _ = viewer.press("{loop_8_to_12}g{time}\r")
+  expect stopped_time(viewer.wait(1s)) == time
+  expect viewer.press(" ").contains("playing 0:08.000")
+}
+
+test "a mark stops the playback, and goes by the playhead even if the view is panned away" {
+  (key, shown) = each(("a", "loop 0:03.000-0:32.000"), ("b", "loop 0:00.000-0:03.000"))
+  var viewer = Viewer(quintet())
+  _ = viewer.press(" \x1b[6~")
+  _ = viewer.wait(3s)
+  expect settings_on(viewer.press(key)) == shown
+  expect stopped_time(viewer.wait(1s)) == "0:03.000"
+}
+
+test "the ruler shows the loop's ends, except under the playhead" {
+  var viewer = Viewer(quintet())
+  expect viewer.press("{loop_8_to_12}g0:10\r").contains("─[─────────▼─────────]─")
+  expect viewer.press("g0:08\r").lines()[2].contains("─▼─────────┴─────────]─")
+  expect viewer.press("-g0:12\r").lines()[2].contains("─[───┴───▼─")
+  expect not viewer.press("x").lines()[2].contains("[")
 }
