@@ -1,7 +1,7 @@
 // The viewer's state, and what each command does to it. It knows nothing of keys or of drawing.
 import ./axis { Zoom }
 import ./looping { Mark }
-import ./playback { Playback, Speed }
+import ./playback { CountIn, Playback, Speed }
 import ./restarts { Tolerance }
 import ./score { Part, Score }
 import ./timeline { Position }
@@ -139,6 +139,12 @@ pub fn App.stop_at(edit self, time: Duration) {
 pub fn App.step_speed(edit self, direction: Direction, now: MonotonicTime) {
   speed = Speed.of(@playback.speed + direction.sign * speed_step) else return
   @playback = @playback.with_speed(speed, now)
+}
+
+// Goes on to the next longer count, or turns it off after the longest.
+pub fn App.step_count_in(edit self, now: MonotonicTime) {
+  next = CountIn.all.get(Int(@playback.count_in) + 1) else CountIn.off
+  @playback = @playback.with_count_in(next, now)
 }
 
 // Stops, and puts one end of the loop at the playhead.

@@ -14,6 +14,7 @@ const keys: List<(Text, Text)> = [
   ("p n", "previous or next restart point"),
   ("[ ]", "tighter or looser tolerance"),
   ("< >", "slower or faster, from 25% to 150%"),
+  ("c", "count in for 2, 4 or 8 seconds, or not"),
   ("a b", "start or end the loop at the playhead"),
   ("x", "clear the loop"),
   ("q", "quit"),

@@ -10,22 +10,47 @@ pub type Speed = Int where 25 <= it <= 150
 
 pub const full_speed: Speed = 100
 
+// In the score's seconds.
+pub table CountIn | length: Duration {
+  off             | 0s
+  short           | 2s
+  medium          | 4s
+  long            | 8s
+}
+
+// One time through, from a press of space or a turn of the loop.
+pub data Pass {
+  from: Duration,
+  count_in: CountIn,
+  // It sets off the count's length before `from`, where the playhead waits for it. So the count and
+  // the playhead go by one time, and can't drift apart.
+  reached: Duration,
+}
+
+fn Pass.standing_at(time: Duration) -> Pass { Pass { from: time, count_in: :off, reached: time } }
+
+pub fn Pass.playhead(self) -> Duration { max(@from, @reached) }
+
+pub fn Pass.is_waiting(self) -> Bool { @reached < @from }
+
 pub type Playback {
   pub readonly end: Duration,
   pub readonly speed: Speed = full_speed,
+  pub readonly count_in: CountIn = :off,  // for the next pass
   pub readonly looped: Loop? = none,
-  from: Duration = 0s,
+  pass: Pass,  // as it was at the last key
   // Hundredths of a microsecond beyond that, so that no number of keys can add up to a drift.
   hundredths: Int = 0,
   since: MonotonicTime? = none,  // none while it's stopped
 }
-  claim 0s <= @from <= @end and 0 <= @hundredths < 100
+  claim 0s <= @pass.from <= @end and 0 <= @hundredths < 100
+  claim @pass.from - @pass.count_in.length <= @pass.reached <= @end
   claim if @looped is some(looped) { looped.end <= @end }
 
 pub fn Playback.new(end: Duration) -> Playback {
   require end >= 0s
 
-  Playback { end }
+  Playback { end, pass: Pass.standing_at(0s) }
 }
 
 // How much of the score's time has gone by since the last key, in hundredths of a microsecond.
@@ -34,20 +59,32 @@ fn Playback.progress(self, now: MonotonicTime) -> i128 {
   i128(max(now - since, 0s).micros()) * @speed + @hundredths
 }
 
+// A pass with the settings that are chosen now, as its count begins.
+fn Playback.new_pass(self, from: Duration) -> Pass {
+  Pass { from, count_in: @count_in, reached: from - @count_in.length }
+}
+
+pub fn Playback.pass_at(self, now: MonotonicTime) -> Pass {
+  if @since is none { return @pass }
+  reached = @pass.reached.micros() + Int(@progress(now) / 100)
+  if @looped is some(looped) and reached >= looped.end.micros() {
+    next = @new_pass(looped.start)
+    (first, last) = (next.reached.micros(), looped.end.micros())
+    return Pass { ..next, reached: (first + (reached - last) % (last - first)) * 1us }
+  }
+
+  Pass { ..@pass, reached: min(reached, @end.micros()) * 1us }
+}
+
 pub fn Playback.time(self, now: MonotonicTime) -> Duration {
   claim 0s <= result <= @end
 
-  reached = @from.micros() + Int(@progress(now) / 100)
-  if @since is not none and @looped is some(looped) and reached >= looped.end.micros() {
-    beyond = reached - looped.end.micros()
-    return looped.start + beyond % (looped.end - looped.start).micros() * 1us
-  }
-
-  min(reached * 1us, @end)
+  @pass_at(now).playhead()
 }
 
+// This includes the wait for a count.
 pub fn Playback.is_playing(self, now: MonotonicTime) -> Bool {
-  @since is not none and @time(now) < @end
+  @since is not none and @pass_at(now).reached < @end
 }
 
 // Plays on from here if that's within the loop, and otherwise from its start. With no loop, the
@@ -59,19 +96,15 @@ pub fn Playback.playing(self, now: MonotonicTime) -> Playback {
 
   time = @time(now)
   (start, end) = (@looped?.start else 0s, @looped?.end else @end)
-  Playback {
-    ..self,
-    from: if start <= time < end { time } else { start },
-    hundredths: 0,
-    since: now,
-  }
+  from = if start <= time < end { time } else { start }
+  Playback { ..self, pass: @new_pass(from), hundredths: 0, since: now }
 }
 
 // Stands at this time, or at the nearer end of the piece if it's outside.
 pub fn Playback.stopped_at(self, time: Duration) -> Playback {
   claim every now: MonotonicTime { result.time(now) == time.clamp(0s, @end) }
 
-  Playback { ..self, from: time.clamp(0s, @end), hundredths: 0, since: none }
+  Playback { ..self, pass: Pass.standing_at(time.clamp(0s, @end)), hundredths: 0, since: none }
 }
 
 // The same playback, reckoned from now, so that a change to it leaves the past alone.
@@ -79,7 +112,7 @@ fn Playback.caught_up(self, now: MonotonicTime) -> Playback {
   since = @since else return self
   Playback {
     ..self,
-    from: @time(now),
+    pass: @pass_at(now),
     hundredths: Int(@progress(now) % 100),
     since: max(since, now),
   }
@@ -87,6 +120,10 @@ fn Playback.caught_up(self, now: MonotonicTime) -> Playback {
 
 pub fn Playback.with_speed(self, speed: Speed, now: MonotonicTime) -> Playback {
   Playback { ..@caught_up(now), speed }
+}
+
+pub fn Playback.with_count_in(self, count_in: CountIn, now: MonotonicTime) -> Playback {
+  Playback { ..@caught_up(now), count_in }
 }
 
 // Stops, and puts one end of the loop at the playhead.

@@ -233,6 +233,7 @@ pub fn show(app: App, widths: Widths, now: MonotonicTime, columns: Size, max_row
 fn settings_text(playback: Playback) -> Text {
   var settings = List<Text>()
   if playback.speed != full_speed { settings.push("speed {playback.speed}%") }
+  if playback.count_in is not :off { settings.push("count {playback.count_in.length}") }
   if playback.looped is some(looped) {
     (start, end) = (time_text(looped.start, :milliseconds), time_text(looped.end, :milliseconds))
     settings.push("loop {start}-{end}")

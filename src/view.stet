@@ -61,7 +61,9 @@ fn show_hint(app: App) {
 }
 
 fn show_heading(app: App, now: MonotonicTime) {
-  (state, color): (Str, tui.Color) = if app.playback.is_playing(now) {
+  (state, color): (Str, tui.Color) = if app.playback.pass_at(now).is_waiting() {
+    ("counting", :yellow)
+  } else if app.playback.is_playing(now) {
     ("playing", :green)
   } else {
     ("stopped", :usual)
@@ -95,6 +97,7 @@ fn handle_keys(edit app: App, now: MonotonicTime) {
   if ui.is_pressed(:char(']')) { app.step_tolerance(:forward) }
   if ui.is_pressed(:char('<')) { app.step_speed(:back, now) }
   if ui.is_pressed(:char('>')) { app.step_speed(:forward, now) }
+  if ui.is_pressed(:char('c')) { app.step_count_in(now) }
   if ui.is_pressed(:char('a')) { app.mark_loop(:start, now) }
   if ui.is_pressed(:char('b')) { app.mark_loop(:end, now) }
   if ui.is_pressed(:char('x')) { app.clear_loop(now) }

@@ -760,6 +760,7 @@ const typeable: List<Text> = [
   "a",
   "b",
   "x",
+  "c",
   "?",
   "\x1b",
 ]
@@ -967,4 +968,56 @@ test "the ruler shows the loop's ends, except under the playhead" {
   expect viewer.press("g0:08\r").lines()[2].contains("─▼─────────┴─────────]─")
   expect viewer.press("-g0:12\r").lines()[2].contains("─[───┴───▼─")
   expect not viewer.press("x").lines()[2].contains("[")
+}
+
+test "c steps through the counts, and back to none" {
+  var viewer = Viewer(quintet())
+  for shown in ["count 2s", "count 4s", "count 8s", ""] {
+    expect settings_on(viewer.press("c")) == shown
+  }
+}
+
+test "the playhead waits even at 0:00, and a change of count applies from the next" {
+  var viewer = Viewer(quintet())
+  _ = viewer.press("c ")
+  expect viewer.wait(0.1s).contains("counting 0:00.000")
+  expect settings_on(viewer.press("c")) == "count 4s"
+  expect viewer.wait(2.4s).contains("playing 0:00.500")
+  _ = viewer.press("  ")
+  expect viewer.wait(4s - 1us).contains("counting 0:00.500")
+  expect viewer.wait(1us).contains("playing 0:00.500")
+}
+
+test "a slow loop waits for its count each time round, even if nothing is drawn for an hour" {
+  var viewer = Viewer(quintet())
+  screen = viewer.press("{loop_8_to_12}{"<".repeat(10)}c ")
+  expect table_on(screen).line_above.ends_with("─ speed 50%  count 2s  loop 0:08.000-0:12.000")
+  expect viewer.wait(3s).contains("counting 0:08.000")
+  expect viewer.wait(2s).contains("playing 0:08.500")
+  expect viewer.wait(7.5s).contains("counting 0:08.000")
+  expect viewer.wait(3592.5s).contains("playing 0:08.500")
+}
+
+test "panning during the wait moves only the view" {
+  var viewer = Viewer(quintet())
+  screen = viewer.press("c {right}")
+  expect screen.contains("counting 0:00.000") and screen.contains("Press f to follow")
+  expect viewer.wait(3s).contains("playing 0:01.000")
+}
+
+test "no setting starts the piece again once it has played to its end" {
+  var viewer = Viewer(quintet())
+  _ = viewer.press("c ")
+  _ = viewer.wait(1m)
+  _ = viewer.press(each("<", ">", "c", "a", "b", "x"))
+  expect stopped_time(viewer.wait(1s)) == "0:32.000"
+}
+
+test "the help lists the keys for rehearsing, and fits 80 by 24" {
+  var viewer = Viewer(quintet())
+  screen = squeezed(viewer.press("?"))
+  expect screen.contains(
+    each("Keys and symbols", "< > slower", "c count in", "a b start", "x clear", "on the ruler")
+  )
+  expect not screen.contains("…") and screen.contains("stopped") and screen.contains("─╯")
 }
