@@ -22,6 +22,8 @@ pub table CountIn | length: Duration {
 pub data Pass {
   from: Duration,
   count_in: CountIn,
+  // As it was when the pass began, so that clearing the loop doesn't change who's counted in.
+  loop_end: Duration? = none,
   // It sets off the count's length before `from`, where the playhead waits for it. So the count and
   // the playhead go by one time, and can't drift apart.
   reached: Duration,
@@ -61,7 +63,7 @@ fn Playback.progress(self, now: MonotonicTime) -> i128 {
 
 // A pass with the settings that are chosen now, as its count begins.
 fn Playback.new_pass(self, from: Duration) -> Pass {
-  Pass { from, count_in: @count_in, reached: from - @count_in.length }
+  Pass { from, count_in: @count_in, loop_end: @looped?.end, reached: from - @count_in.length }
 }
 
 pub fn Playback.pass_at(self, now: MonotonicTime) -> Pass {

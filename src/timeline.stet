@@ -200,6 +200,24 @@ pub fn Timeline.last_beat_by(self, time: Duration) -> Duration? {
   @time_of(try @position_at(min(time, @end() - 1us)))
 }
 
+// The first beat that's played, out of those that begin from `first` to `last` inclusive.
+pub fn Timeline.first_played_between(self, first: Duration, last: Duration) -> Position? {
+  // The bar that's under way may have another beat to come.
+  if @position_at(first - 1us) is some(before) and not @bars[before.bar - 1].is_rest {
+    next = Position { ..before, beat: before.beat + 1 }
+    if @time_of(next) is some(time) {
+      return if time <= last { next } else { none }
+    }
+  }
+
+  for index in @first_bar_from(first)..@bars.size {
+    if @downbeat(index) > last { return none }
+    if not @bars[index].is_rest { return Position { bar: index + 1, beat: 1 } }
+  }
+
+  none
+}
+
 // Every written beat has a time, and that time converts back to the same bar and beat.
 pub proof fn beat_survives_round_trip(timeline: Timeline, position: Position) {
   require timeline.is_written(position)
