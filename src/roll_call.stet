@@ -3,13 +3,38 @@ import extra/term_ui as ui
 import extra/tui { Style }
 import ./app { App }
 import ./chart
+import ./counting
 import ./notation { tempo_text, time_text }
-import ./playback { Playback, Speed, full_speed }
+import ./playback { Pass, Playback, Speed, full_speed }
 import ./score { Part }
 import ./tempo { NoteValue, Stretch, Trend }
 import ./timeline { Position, Timeline }
 
-data Whereabouts { bar: Text, beat: Text = "", tempo: Text = "", next_bar: Text, next_cue: Text }
+data Whereabouts {
+  bar: Text,
+  beat: Text = "",
+  is_beat_lit: Bool = false,
+  tempo: Text = "",
+  next_bar: Text,
+  next_cue: Text,
+}
+
+// A player who is being counted in is told their entry, in place of where they are.
+fn row_cells(part: Part, pass: Pass, speed: Speed, columns: Size) -> Whereabouts {
+  usual = whereabouts(part, pass.playhead(), speed, columns)
+  count = counting.countdown(part.timeline, pass) else return usual
+  Whereabouts {
+    ..usual,
+    bar: entry_text(count.entry.position),
+    beat: count_text(count.beats_left),
+    is_beat_lit: count.is_lit,
+    tempo: pace_text(part, count.entry.time, speed),
+  }
+}
+
+fn entry_text(position: Position) -> Text { "{position.bar}.{position.beat}" }
+
+fn count_text(beats_left: Int) -> Text { "count {beats_left}" }
 
 fn whereabouts(part: Part, time: Duration, speed: Speed, columns: Size) -> Whereabouts {
   // The player is told whichever of their beats has begun and isn't over.
@@ -124,7 +149,15 @@ const headings = Whereabouts {
 }
 
 // How wide the columns before the cues have to be, at any moment of the piece.
-pub type Widths { bar: Size, beat: Size, tempo: Size, next_bar: Size }
+pub type Widths {
+  bar: Size,
+  beat: Size,
+  tempo: Size,
+  next_bar: Size,
+  // What a count-in needs of the bar column and the beat column.
+  entry: Size = 0,
+  count: Size = 0,
+}
 
 // This reads every bar, so it's too slow to do for each frame.
 pub fn Widths.new(parts: [Part]) -> Widths {
@@ -142,6 +175,27 @@ pub fn Widths.new(parts: [Part]) -> Widths {
 
 pub fn Widths.fit_speed(edit self, parts: [Part], speed: Speed) {
   @tempo = tempo_width(parts, speed)
+}
+
+// Makes room for the count that's chosen, and for any that's under way.
+pub fn Widths.fit_count_in(edit self, parts: [Part], playback: Playback, now: MonotonicTime) {
+  (@entry, @count) = (0, 0)
+  length = max(playback.count_in.length, playback.pass_at(now).count_in.length)
+  if length == 0s { return }
+
+  for part in parts {
+    timeline = part.timeline
+    beat = most_beats(timeline) else continue
+    widen(edit @entry, entry_text(Position { bar: timeline.bars.size, beat }))
+
+    // The latest entry is counted through the wait, and for as long again.
+    longest = (length * 2).micros()
+    widen(edit @count, count_text(longest.ceil_div(timeline.shortest_beat().micros())))
+  }
+}
+
+fn most_beats(timeline: Timeline) -> Int? {
+  timeline.bars.max_by(bar => bar.meter.beats)?.meter.beats
 }
 
 fn tempo_width(parts: [Part], speed: Speed) -> Size {
@@ -164,7 +218,7 @@ fn tempo_width(parts: [Part], speed: Speed) -> Size {
 
 fn Widths.make_room_for(edit self, part: Part) {
   timeline = part.timeline
-  beats = timeline.bars.max_by(bar => bar.meter.beats)?.meter.beats else return
+  beats = most_beats(timeline) else return
   widen(edit @beat, "{beats} of {beats} +99%")
 
   widen(edit @bar, bar_text(timeline, timeline.bars.size))
@@ -209,7 +263,7 @@ fn longest_wait(timeline: Timeline, first_bar: Int, last_bar: Int) -> Duration {
 // Takes a line and at most `max_rows` rows below it, and scrolls with the selected player if that's
 // too few.
 pub fn show(app: App, widths: Widths, now: MonotonicTime, columns: Size, max_rows: Int) {
-  time = app.playback.time(now)
+  pass = app.playback.pass_at(now)
   (first, end) = chart.parts_in_view(app, max_rows - 1)
   show_line_above(app.playback, hidden_above: first, hidden_below: app.score.parts.size - end)
 
@@ -224,7 +278,7 @@ pub fn show(app: App, widths: Widths, now: MonotonicTime, columns: Size, max_row
     name = chart.fit_name(part.name, name_width)
     ui.row(gap: 1, () => {
       ui.label(name, style: chart.name_style(app, index), width: :fixed(name_width))
-      show_cells(whereabouts(part, time, app.playback.speed, columns), widths, Style {})
+      show_cells(row_cells(part, pass, app.playback.speed, columns), widths, Style {})
     })
   }
 }
@@ -257,8 +311,9 @@ fn show_line_above(playback: Playback, hidden_above: Int, hidden_below: Int) {
 }
 
 fn show_cells(cells: Whereabouts, widths: Widths, style: Style) {
-  ui.label(cells.bar, style, width: :fixed(widths.bar))
-  ui.label(cells.beat, style, width: :fixed(widths.beat))
+  beat_style = Style { ..style, reverse: cells.is_beat_lit }
+  ui.label(cells.bar, style, width: :fixed(max(widths.bar, widths.entry)))
+  ui.label(cells.beat, beat_style, width: :fixed(max(widths.beat, widths.count)))
   ui.label(cells.tempo, style, width: :fixed(widths.tempo))
   ui.label(cells.next_bar, style, width: :fixed(widths.next_bar))
   ui.label(cells.next_cue, style, width: :fill)

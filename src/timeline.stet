@@ -95,6 +95,14 @@ pub fn Timeline.end(self) -> Duration { @times[@times.size - 1] }
 
 pub fn Timeline.beat_count(self) -> Size { @times.size - 1 }
 
+pub fn Timeline.shortest_beat(self) -> Duration {
+  require not @bars.is_empty()
+
+  var shortest = @end() - @start()
+  for next in 1..@times.size { shortest = min(shortest, @times[next] - @times[next - 1]) }
+  shortest
+}
+
 pub spec fn Timeline.is_over_by(self, time: Duration) -> Bool { @bars.is_empty() or @end() <= time }
 
 // When `bars[index]` begins.

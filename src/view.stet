@@ -38,9 +38,12 @@ fn show(edit app: App, edit widths: Widths, now: MonotonicTime) {
   match app.mode {
     :score => {
       show_hint(app)
-      speed = app.playback.speed
+      (speed, count_in) = (app.playback.speed, app.playback.count_in)
       handle_keys(edit app, now)
       if app.playback.speed != speed { widths.fit_speed(app.score.parts, app.playback.speed) }
+      if app.playback.count_in != count_in {
+        widths.fit_count_in(app.score.parts, app.playback, now)
+      }
     }
     :go_to(prompt) => go_to.show(edit app, prompt)
     :help => if help.show() { app.mode = :score }

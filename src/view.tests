@@ -24,14 +24,16 @@ fn Viewer.new(take score: Score, columns: Size = 80, rows: Size = 24) -> Viewer 
   }
 }
 
+fn Viewer.render(edit self) -> tui.Frame {
+  @session.render((edit provider) => with ui.View = edit provider {
+    show(edit @app, edit @widths, @now)
+  })
+}
+
 // Each of these returns the text on the screen afterwards.
 fn Viewer.press(edit self, keys: Str) -> Text {
   @session.send_keys(keys)
-  frame = @session.render((edit provider) => with ui.View = edit provider {
-    show(edit @app, edit @widths, @now)
-  })
-
-  frame.text()
+  @render().text()
 }
 
 fn Viewer.wait(edit self, time: Duration) -> Text {
@@ -970,6 +972,18 @@ test "the ruler shows the loop's ends, except under the playhead" {
   expect not viewer.press("x").lines()[2].contains("[")
 }
 
+// The name, the bar and the beat of each row that has a count.
+fn Viewer.counted(edit self) -> Text {
+  rows = table_on(@press("")).rows.filter(row => row.contains(" count "))
+  rows.map(row => row.words().list()[..4].join(" ")).join(", ")
+}
+
+// The counts that are in reverse video.
+fn Viewer.lit(edit self) -> Text {
+  rows = ui.highlighted_text(@render())
+  rows.lines().filter_map(row => row.cut_text("count ").1.map(it => squeezed(it))).join(", ")
+}
+
 test "c steps through the counts, and back to none" {
   var viewer = Viewer(quintet())
   for shown in ["count 2s", "count 4s", "count 8s", ""] {
@@ -981,6 +995,7 @@ test "the playhead waits even at 0:00, and a change of count applies from the ne
   var viewer = Viewer(quintet())
   _ = viewer.press("c ")
   expect viewer.wait(0.1s).contains("counting 0:00.000")
+  expect viewer.counted() == "A 1.1 count 2, B 1.1 count 3, C 1.1 count 2"
   expect settings_on(viewer.press("c")) == "count 4s"
   expect viewer.wait(2.4s).contains("playing 0:00.500")
   _ = viewer.press("  ")
@@ -995,6 +1010,7 @@ test "a slow loop waits for its count each time round, even if nothing is drawn 
   expect viewer.wait(3s).contains("counting 0:08.000")
   expect viewer.wait(2s).contains("playing 0:08.500")
   expect viewer.wait(7.5s).contains("counting 0:08.000")
+  expect viewer.counted().starts_with("A 3.1 count 2,")
   expect viewer.wait(3592.5s).contains("playing 0:08.500")
 }
 
@@ -1020,4 +1036,99 @@ test "the help lists the keys for rehearsing, and fits 80 by 24" {
     each("Keys and symbols", "< > slower", "c count in", "a b start", "x clear", "on the ruler")
   )
   expect not screen.contains("…") and screen.contains("stopped") and screen.contains("─╯")
+}
+
+test "each player is counted in at their own tempo, up to their own entry" {
+  var viewer = Viewer(quintet())
+  _ = viewer.press("g0:08\rcc ")
+  screen = viewer.wait(0.1s)
+  expect screen.contains("counting 0:08.000")
+  expect viewer.counted() == "A 3.1 count 4, B 5.1 count 6, C 3.1 count 8"
+  expect viewer.lit() == "4, 6, 8"
+  expect row_of(screen, "C") == "C 3.1 count 8 ♩=120 3 in 0.030s"
+  expect row_of(screen, "D").starts_with("D 3 rest ")
+  expect row_of(screen, "E").starts_with("E waiting ")
+
+  _ = viewer.wait(3.3s)
+  expect viewer.counted() == "A 3.1 count 1, B 5.1 count 1, C 3.1 count 2"
+  lit_rows = viewer.render()
+    .runs()
+    .filter(row => row.any(run => run.style.reverse and run.text.contains("count")))
+  expect lit_rows is [row] and row[0].text.starts_with("B")
+
+  set_off = viewer.wait(0.61s)
+  expect set_off.contains("playing 0:08.010") and viewer.counted() == "C 3.1 count 1"
+  expect row_of(set_off, "A").starts_with("A 3 1 of 4 +1% ")
+  expect row_of(viewer.wait(0.02s), "C") == "C 3 1 of 4 ♩=120 3 now"
+}
+
+test "players who are resting or waiting are counted in too" {
+  var viewer = Viewer(quintet())
+  _ = (viewer.press("g0:16\rcc "), viewer.wait(0.1s))
+  expect viewer.counted().ends_with("D 5.1 count 4, E 1.1 count 8")
+  expect viewer.wait(7.4s).contains("playing 0:19.500") and viewer.counted() == "E 1.1 count 1"
+}
+
+test "a later entry isn't counted, and space during the wait stops at the starting place" {
+  var viewer = Viewer(quintet())
+  _ = viewer.press("g0:16\rc ")
+  expect row_of(viewer.wait(0.1s), "E").starts_with("E waiting ")
+  expect viewer.counted().ends_with("D 5.1 count 2")
+  screen = viewer.press(" ")
+  expect stopped_time(screen) == "0:16.000" and row_of(screen, "D") == "D 5 1 of 4 ♩=60 5 now"
+}
+
+test "Crossing is counted in from the cello's bar 15" {
+  var viewer = Viewer(example())
+  _ = (viewer.press("{down}g15\rcc "), viewer.wait(0.1s))
+  expect viewer.counted() == "Flute 9.2 count 7, Cello 15.1 count 7, Tape 16.1 count 7"
+  screen = viewer.wait(4.2s)
+  expect screen.contains("playing 0:29.703")
+  expect row_of(screen, "Cello").starts_with("Cello 15 1 of 4 +47% ")
+  expect viewer.counted() == "Flute 9.2 count 1, Tape 16.1 count 1"
+}
+
+test "any stop or jump ends every count" {
+  var viewer = Viewer(quintet())
+  _ = (viewer.press("g0:16\rcc "), viewer.wait(each(1s, 5s)))
+  expect viewer.counted() != ""
+  screen = viewer.press(each(" ", "a", "b", ",", ".", "n", "p", "g0:16\r", home_key, end_key))
+  expect screen.contains("stopped") and viewer.counted() == ""
+}
+
+test "a change of speed acts on a count at once" {
+  var viewer = Viewer(quintet())
+  _ = (viewer.press("g0:08\rcc "), viewer.wait(1s))
+  expect row_of(viewer.press("<".repeat(10)), "A") == "A 3.1 count 3 ♩=30 3 now"
+  expect row_of(viewer.wait(6s - 1us), "A") == "A 3.1 count 1 ♩=30 3 now"
+  expect row_of(viewer.wait(1us), "A") == "A 3 1 of 4 ♩=30 3 now"
+}
+
+test "clearing the loop doesn't count in a player whose entry was outside it" {
+  var viewer = Viewer(quintet())
+  _ = (viewer.press("g0:16\rag0:20\rbcc "), viewer.wait(1s))
+  before = viewer.counted()
+  expect before.ends_with("D 5.1 count 3")
+  expect viewer.press("x").contains("counting 0:16.000") and viewer.counted() == before
+  expect viewer.wait(8s).contains("playing 0:21.000")
+}
+
+test "a wide count is whole, and the columns stay put even if it's turned off under way" {
+  // Each beat lasts 100 µs.
+  var viewer =
+    Viewer(score_of("part A\nstarts 0:08\nbars 1-999 1/4\nbars 1000 1000/4\ntempo 1 600000"))
+  usual = table_on(viewer.press("")).headings
+  headings = table_on(viewer.press("ccc")).headings
+  expect table_on(viewer.press(" ")).headings == headings
+  expect viewer.counted() == "A 1.1 count 160000"
+  expect table_on(viewer.press("g1000.1000\r c")).headings == headings
+  expect viewer.counted() == "A 1000.1000 count 80000"
+  expect table_on(viewer.wait(1m)).headings == headings
+  expect table_on(viewer.press("{home_key}cccc")).headings == usual
+}
+
+test "the beat column widens for a count of very short beats" {
+  var viewer = Viewer(score_of("part A\nstarts 0:08\nbars 1 4/4\ntempo 1 375000"))
+  _ = viewer.press("ccc ")
+  expect viewer.counted() == "A 1.1 count 100000"
 }
