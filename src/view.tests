@@ -1132,3 +1132,131 @@ test "the beat column widens for a count of very short beats" {
   _ = viewer.press("ccc ")
   expect viewer.counted() == "A 1.1 count 100000"
 }
+
+// A slow model of a rehearsal, which plays it through a millisecond of the score at a time. All of
+// its times are in milliseconds.
+data PlayedBeat { label: Text, begins: Int, length: Int }
+
+type Rehearsal {
+  players: List<List<PlayedBeat>>,
+  end: Int,
+  playhead: Int = 0,
+  is_playing: Bool = false,
+  speed: Int = 100,
+  count: Int = 0,
+  wait: Int = 0,
+  entries: List<PlayedBeat> = [],
+  loop_start: Int? = none,
+  loop_end: Int? = none,
+}
+
+fn Rehearsal.start(edit self, from: Int) {
+  (@playhead, @is_playing, @wait) = (from, true, @count)
+  entries = @players.filter_map(
+    beats => beats.filter(beat => beat.begins >= from).first().map(beat => copy beat)
+  )
+  @entries =
+    entries.filter(beat => beat.begins - from <= @count and beat.begins < (@loop_end else @end))
+}
+
+fn Rehearsal.stop(edit self) { (@is_playing, @wait, @entries) = (false, 0, []) }
+
+fn Rehearsal.tick(edit self) {
+  if not @is_playing { return }
+  if @wait > 0 { @wait -= 1 } else { @playhead += 1 }
+  if @playhead < (@loop_end else @end) { return }
+  if @loop_start is none and @loop_end is none { @stop() } else { @start(@loop_start else 0) }
+}
+
+fn Rehearsal.press(edit self, key: Char) {
+  (start, end) = (@loop_start else 0, @loop_end else @end)
+  if key is 'a' | 'b' { @stop() }
+  match key {
+    ' ' if @is_playing => @stop()
+    ' ' => @start(if start <= @playhead < end { @playhead } else { start })
+    '<' => @speed = max(@speed - 5, 25)
+    '>' => @speed = min(@speed + 5, 150)
+    'c' => @count = if @count == 0 { 2000 } else { @count * 2 % 16_000 }
+    'a' if @playhead < @end => {
+      @loop_start = @playhead
+      if @playhead >= end { @loop_end = none }
+    }
+    'b' if @playhead > 0 => {
+      @loop_end = @playhead
+      if @playhead <= start { @loop_start = none }
+    }
+    'x' => (@loop_start, @loop_end) = (none, none)
+    else => {}
+  }
+}
+
+fn Rehearsal.heading(self) -> Text {
+  state = if @wait > 0 { "counting" } else if @is_playing { "playing" } else { "stopped" }
+  "{state} {time_text(@playhead * 1ms, :milliseconds)}"
+}
+
+// The same as `Viewer.counted` and `Viewer.lit` should give.
+fn Rehearsal.counts(self) -> (Text, Text) {
+  var counted = List<Text>(), lit = List<Text>()
+  for entry in @entries {
+    var beats = 0, until_beat = @wait + entry.begins - @playhead
+    while until_beat > 0 { (beats, until_beat) = (beats + 1, until_beat - entry.length) }
+    if beats == 0 { continue }
+    counted.push("{entry.label} count {beats}")
+    if -until_beat * 3 < entry.length { lit.push("{beats}") }
+  }
+
+  (counted.join(", "), lit.join(", "))
+}
+
+// Each bit of a player's number says whether they rest in one bar.
+fn rehearse(players: [(Steady, u8)]) -> (Score, Rehearsal) {
+  var file = "", model = Rehearsal { players: [], end: 0 }
+  for index, (player, rests) in players {
+    file.add("part P{index}\nstarts 0:00.{player.starts}\n")
+    var beats = List<PlayedBeat>(), begins = player.starts * 100
+    length = player.tenths_a_beat * 100
+    for bar in 1..=player.bars {
+      is_rest = (Int(rests) >> bar) % 2 == 1
+      file.add("bars {bar} {player.beats}/4 {if is_rest { "rest" } else { "" }}\n")
+      for beat in 1..=player.beats {
+        if not is_rest {
+          beats.push(PlayedBeat { label: "P{index} {bar}.{beat}", begins, length })
+        }
+
+        begins += length
+      }
+    }
+
+    file.add("tempo 1 1/{4 * player.tenths_a_beat}=600\n")
+    model.players.push(beats)
+    model.end = max(model.end, begins)
+  }
+
+  (score_of(file), model)
+}
+
+const rehearsal_keys: List<Text> = ["", " ", " ", "<<<<<", ">>>", "c", "c ", "a", "a ", "b ", "x"]
+
+// One step in four begins with a jump.
+data Step { jump: u8, keys: u8, fiftieths: u8 }
+
+test "any rehearsal goes as the model does" (players: [(Steady, u8); 3], steps: [Step; 24]) {
+  (score, fresh) = rehearse(players)
+  var viewer = Viewer(score, 80, 10), model = fresh
+  for step in steps {
+    if step.jump % 4 == 3 {
+      model.stop()
+      model.playhead = Int(step.jump / 4) * 300 % (model.end + 100)
+      _ = viewer.press("g{time_text(model.playhead * 1ms, :tenths)}\r")
+    }
+
+    keys = rehearsal_keys[step.keys % rehearsal_keys.size]
+    for key in keys.chars { model.press(key) }
+    expect viewer.press(keys).contains(model.heading())
+
+    for _ in 0..Int(step.fiftieths) * 20 * model.speed / 100 { model.tick() }
+    expect viewer.wait(20ms * step.fiftieths).contains(model.heading())
+    expect (viewer.counted(), viewer.lit()) == model.counts()
+  }
+}

@@ -119,6 +119,16 @@ fn freeze_while_playing() {
   viewer.quit()
 }
 
+// The loop is the oboe's 2.1, and the harp has a beat there too.
+fn rehearse_a_passage() {
+  var viewer = Viewer.open(duo)
+  viewer.press("g2\rag2.2\rbc>>>>>>>>>>", until: "speed 150% count 2s loop 0:04.000-0:05.000")
+  viewer.press(" ", until: "Harp 2.2 count 1 ♩=90")
+  viewer.press("", until: "playing 0:04.")
+  viewer.press("", until: "counting 0:04.000")
+  viewer.quit()
+}
+
 // The accel and the rit both average 90, so after a month they meet the tape exactly.
 fn reach_the_end_of_a_marathon() {
   var viewer = Viewer.open(marathon)
@@ -143,6 +153,7 @@ fn stay_together_through_many_marks() {
   viewer.press("g700001\r", until: "stopped 53333:20.000")
   viewer.press("", until: "Harp 700001 1 of 4 ♩=70 700001 now")
   viewer.press("[[[[[", until: "700,001 restart points within 0s")
+  viewer.press("<<<<<<<<<<", until: "Harp 700001 1 of 4 ♩=35 700001 now")
   viewer.quit()
 }
 
@@ -150,6 +161,7 @@ fn load_the_most_beats_and_no_more() {
   largest = "part A\nbars 1-5000000 4/4\ntempo 1 60"
   var viewer = Viewer.open(largest)
   viewer.press("g4999999.4\r", until: "A 4999999 4 of 4 ♩=60 5000000 in 1.000s")
+  viewer.press("a<ccc ", until: "A 4999999.4 count")
   viewer.quit()
 
   var refused = Viewer.start(largest, second_file: "part B\nbars 1 1/4 rest\ntempo 1 60")
@@ -160,6 +172,7 @@ fn load_the_most_beats_and_no_more() {
 fn main() {
   rehearse()
   freeze_while_playing()
+  rehearse_a_passage()
   reach_the_end_of_a_marathon()
   stay_together_through_many_marks()
   load_the_most_beats_and_no_more()
