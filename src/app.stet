@@ -1,7 +1,7 @@
 // The viewer's state, and what each command does to it. It knows nothing of keys or of drawing.
 import ./axis { Zoom }
 import ./looping { Mark }
-import ./playback { CountIn, Playback, Speed }
+import ./playback { CountIn, Pass, Playback, Speed }
 import ./restarts { Tolerance }
 import ./score { Part, Score }
 import ./timeline { Position }
@@ -74,16 +74,25 @@ spec fn Direction.passes(self, time: Duration, from: Duration, to: Duration) -> 
   @leads(from, time) and @leads(time, to)
 }
 
-// The playhead stays at this time whatever the clock does, the view is on it, and nothing else has
-// changed since `before`.
+// It stands at this time, the view is on it, and nothing else has changed since `before`.
 spec fn App.has_stopped_at(self, time: Duration, before: App) -> Bool {
-  @has_only_moved(before) and every now: MonotonicTime {
-    @playback.time(now) == time and not @playback.is_playing(now)
+  @stands_at(time) and @has_only_moved(before)
+}
+
+// The playhead stays at this time whatever the clock does, and there's no count.
+spec fn App.stands_at(self, time: Duration) -> Bool {
+  every now: MonotonicTime {
+    @playback.time(now) == time
+      and not @playback.is_playing(now)
+      and @playback.pass_at(now) == Pass { from: time, count_in: :off, reached: time }
   }
 }
 
 spec fn App.has_only_moved(self, before: App) -> Bool {
   @playback.end == before.playback.end
+    and @playback.speed == before.playback.speed
+    and @playback.count_in == before.playback.count_in
+    and @playback.looped == before.playback.looped
     and identical(self, App { ..before, playback: @playback, looking_at: none })
 }
 
@@ -105,17 +114,30 @@ pub fn App.select(edit self, direction: Direction) {
 }
 
 pub fn App.play_or_stop(edit self, now: MonotonicTime) {
-  // It stops where it is. Or else it plays on from there, or from the top if the piece is over, and
-  // at any later reading of the clock has moved on by all the time that has passed.
-  spec here = (old @playback).time(now)
-  spec from = if here < (old @playback).end { here } else { 0s }
-  claim if (old @playback).is_playing(now) {
+  // It stops where it is. Or else it plays on from there, or from the top of the loop or the piece
+  // if it's outside that. At any later reading of the clock, the count and then the playhead have
+  // moved on by all the time that has passed, at the chosen speed.
+  spec before = old @playback
+  spec here = before.time(now)
+  spec top = before.looped?.start else 0s
+  spec from = if top <= here < (before.looped?.end else before.end) { here } else { top }
+  spec opening = Pass {
+    from,
+    count_in: before.count_in,
+    loop_end: before.looped?.end,
+    reached: from - before.count_in.length,
+  }
+
+  claim if before.is_playing(now) {
     @has_stopped_at(here, old self)
   } else {
-    @has_only_moved(old self) and every later: MonotonicTime {
+    @has_only_moved(old self) and @playback.was_started_by(now) and every later: MonotonicTime {
       if later >= now {
-        @playback.time(later) == min(from + (later - now), @playback.end)
-          and @playback.is_playing(later) == (from + (later - now) < @playback.end)
+        @playback.has_run_to(
+          opening.reached.micros() * 100 + (later - now).micros() * before.speed,
+          opening,
+          later,
+        )
       }
     }
   }
@@ -124,6 +146,20 @@ pub fn App.play_or_stop(edit self, now: MonotonicTime) {
     @stop_at(@playback.time(now))
   } else {
     @playback = @playback.playing(now)
+    prove @playback.pass_at(now) == opening
+      and @playback.exact(now) == opening.reached.micros() * 100
+    prove every later: MonotonicTime {
+      if later >= now {
+        @playback.has_run_to(
+          opening.reached.micros() * 100 + (later - now).micros() * before.speed,
+          opening,
+          later,
+        )
+      }
+    } by {
+      playback.keeps_up_with_the_clock(@playback, now, later)
+    }
+
     @follow()
   }
 }
@@ -137,23 +173,40 @@ pub fn App.stop_at(edit self, time: Duration) {
 
 // Goes on to the next higher speed, or back to the next lower one, if there is one.
 pub fn App.step_speed(edit self, direction: Direction, now: MonotonicTime) {
+  claim @playback.carries_on(old @playback, now)
+  claim @playback.count_in == (old @playback).count_in
+    and @playback.looped == (old @playback).looped
+
   speed = Speed.of(@playback.speed + direction.sign * speed_step) else return
   @playback = @playback.with_speed(speed, now)
 }
 
 // Goes on to the next longer count, or turns it off after the longest.
 pub fn App.step_count_in(edit self, now: MonotonicTime) {
+  claim @playback.carries_on(old @playback, now)
+  claim @playback.speed == (old @playback).speed and @playback.looped == (old @playback).looped
+
   next = CountIn.all.get(Int(@playback.count_in) + 1) else CountIn.off
   @playback = @playback.with_count_in(next, now)
 }
 
 // Stops, and puts one end of the loop at the playhead.
 pub fn App.mark_loop(edit self, mark: Mark, now: MonotonicTime) {
+  spec here = (old @playback).time(now)
+  claim @playback.looped == looping.marked((old @playback).looped, mark, here, @playback.end)
+  claim @playback.speed == (old @playback).speed and @playback.count_in == (old @playback).count_in
+  claim @stands_at(here)
+
   @playback = @playback.marked(mark, now)
   @follow()
 }
 
-pub fn App.clear_loop(edit self, now: MonotonicTime) { @playback = @playback.without_loop(now) }
+pub fn App.clear_loop(edit self, now: MonotonicTime) {
+  claim @playback.carries_on(old @playback, now) and @playback.looped is none
+  claim @playback.speed == (old @playback).speed and @playback.count_in == (old @playback).count_in
+
+  @playback = @playback.without_loop(now)
+}
 
 // The time that the view is built around.
 pub fn App.focus(self, now: MonotonicTime) -> Duration { @looking_at else @playback.time(now) }

@@ -9,6 +9,12 @@ pub type Mark = start | end
 pub fn marked(before: Loop?, mark: Mark, time: Duration, piece_end: Duration) -> Loop? {
   require 0s <= time <= piece_end
 
+  // The mark is exactly where it was put, unless that would leave nothing to play.
+  claim match mark {
+    :start => if time < piece_end { result?.start == time } else { result == before }
+    :end => if time > 0s { result?.end == time } else { result == before }
+  }
+
   (start, end) = (before?.start else 0s, before?.end else piece_end)
   match mark {
     :start if time == piece_end => before

@@ -27,7 +27,7 @@ pub data Pass {
   // It sets off the count's length before `from`, where the playhead waits for it. So the count and
   // the playhead go by one time, and can't drift apart.
   reached: Duration,
-}
+} where from >= 0s and reached >= from - count_in.length
 
 fn Pass.standing_at(time: Duration) -> Pass { Pass { from: time, count_in: :off, reached: time } }
 
@@ -45,8 +45,7 @@ pub type Playback {
   hundredths: Int = 0,
   since: MonotonicTime? = none,  // none while it's stopped
 }
-  claim 0s <= @pass.from <= @end and 0 <= @hundredths < 100
-  claim @pass.from - @pass.count_in.length <= @pass.reached <= @end
+  claim @pass.from <= @end and @pass.reached <= @end and 0 <= @hundredths < 100
   claim if @looped is some(looped) { looped.end <= @end }
 
 pub fn Playback.new(end: Duration) -> Playback {
@@ -87,6 +86,54 @@ pub fn Playback.time(self, now: MonotonicTime) -> Duration {
 // This includes the wait for a count.
 pub fn Playback.is_playing(self, now: MonotonicTime) -> Bool {
   @since is not none and @pass_at(now).reached < @end
+}
+
+// What the pass has reached, in hundredths of a microsecond.
+pub spec fn Playback.exact(self, now: MonotonicTime) -> Int {
+  @pass_at(now).reached.micros() * 100 + Int(@progress(now) % 100)
+}
+
+// It has been played, with no stop or jump since, and no key has changed it after this time.
+pub spec fn Playback.was_started_by(self, time: MonotonicTime) -> Bool {
+  @since is some(since) and since <= time
+}
+
+// It's where the pass `earlier` would be, had that run on to `exact` hundredths of a microsecond.
+// Beyond the loop's end it has gone round, with a count each time. Beyond the piece's it has
+// stopped.
+pub spec fn Playback.has_run_to(self, exact: Int, earlier: Pass, now: MonotonicTime) -> Bool {
+  if @looped is some(looped) and exact >= looped.end.micros() * 100 {
+    first = (looped.start - @count_in.length).micros() * 100
+    last = looped.end.micros() * 100
+    turn = Pass {
+      from: looped.start,
+      count_in: @count_in,
+      loop_end: looped.end,
+      reached: looped.start,
+    }
+
+    @is_playing_at(first + (exact - last) % (last - first), turn, now)
+  } else if exact >= @end.micros() * 100 {
+    not @is_playing(now) and @time(now) == @end
+  } else {
+    @is_playing_at(exact, earlier, now)
+  }
+}
+
+spec fn Playback.is_playing_at(self, exact: Int, pass: Pass, now: MonotonicTime) -> Bool {
+  @is_playing(now)
+    and @exact(now) == exact
+    and @pass_at(now) == Pass { ..pass, reached: @pass_at(now).reached }
+    and @time(now).micros() == max(pass.from.micros(), exact.floor_div(100))
+}
+
+// Neither the playhead nor any count has jumped, by even a fraction of a microsecond.
+pub spec fn Playback.carries_on(self, before: Playback, now: MonotonicTime) -> Bool {
+  @end == before.end
+    and @pass_at(now) == before.pass_at(now)
+    and @exact(now) == before.exact(now)
+    and @is_playing(now) == before.is_playing(now)
+    and @was_started_by(now) == before.was_started_by(now)
 }
 
 // Plays on from here if that's within the loop, and otherwise from its start. With no loop, the
@@ -138,14 +185,56 @@ pub fn Playback.without_loop(self, now: MonotonicTime) -> Playback {
   Playback { ..@caught_up(now), looped: none }
 }
 
-// However long it is between two frames, the score moves on by exactly that much, until it ends.
+// However long it is between two frames, the score moves on by exactly that much at the chosen
+// speed.
 pub proof fn keeps_up_with_the_clock(
-  before: Playback,
-  pressed: MonotonicTime,
+  playback: Playback,
   frame: MonotonicTime,
   next_frame: MonotonicTime,
 ) {
-  require pressed <= frame <= next_frame
-  claim before.playing(pressed).time(next_frame)
-    == min(before.playing(pressed).time(frame) + (next_frame - frame), before.end)
+  require playback.was_started_by(frame), frame <= next_frame
+  claim playback.has_run_to(
+    playback.exact(frame) + (next_frame - frame).micros() * playback.speed,
+    playback.pass_at(frame),
+    next_frame,
+  )
+
+  runs_from_last_key(playback, frame)
+  runs_from_last_key(playback, next_frame)
+  gained = (next_frame - frame).micros() * playback.speed
+  prove playback.unlooped(next_frame) == playback.unlooped(frame) + gained
+  if playback.looped is some(looped) and playback.unlooped(frame) >= looped.end.micros() * 100 {
+    first = (looped.start - playback.count_in.length).micros() * 100
+    last = looped.end.micros() * 100
+    turns_add_up(playback.unlooped(frame) - last, gained, last - first)
+  }
+}
+
+// Where the pass would be, in hundredths of a microsecond, if it had met no end since the last key.
+spec fn Playback.unlooped(self, now: MonotonicTime) -> Int {
+  @pass.reached.micros() * 100 + Int(@progress(now))
+}
+
+proof fn runs_from_last_key(playback: Playback, now: MonotonicTime) {
+  require playback.was_started_by(now)
+  claim playback.has_run_to(playback.unlooped(now), playback.pass, now)
+
+  if playback.looped is some(looped) and playback.unlooped(now) >= looped.end.micros() * 100 {
+    progress = Int(playback.progress(now))
+    beyond = playback.pass.reached.micros() + progress / 100 - looped.end.micros()
+    turn = looped.end.micros() - (looped.start - playback.count_in.length).micros()
+    turns_keep_hundredths(beyond, progress % 100, turn)
+  }
+}
+
+proof fn turns_keep_hundredths(micros: Int, hundredths: Int, turn: Int) {
+  require micros >= 0, 0 <= hundredths < 100, turn > 0
+  claim (micros * 100 + hundredths) % (turn * 100) == micros % turn * 100 + hundredths
+}
+
+proof fn turns_add_up(beyond: Int, gained: Int, turn: Int) {
+  require beyond >= 0, gained >= 0, turn > 0
+
+  spec further = beyond % turn + gained
+  claim (beyond + gained) % turn == if further < turn { further } else { (further - turn) % turn }
 }

@@ -21,6 +21,13 @@ data Whereabouts {
 
 // A player who is being counted in is told their entry, in place of where they are.
 fn row_cells(part: Part, pass: Pass, speed: Speed, columns: Size) -> Whereabouts {
+  claim if counting.countdown(part.timeline, pass) is some(due) {
+    result.bar == "{due.entry.position.bar}.{due.entry.position.beat}"
+      and result.beat == "count {due.beats_left}"
+  } else {
+    result == whereabouts(part, pass.playhead(), speed, columns)
+  }
+
   usual = whereabouts(part, pass.playhead(), speed, columns)
   count = counting.countdown(part.timeline, pass) else return usual
   Whereabouts {

@@ -208,8 +208,24 @@ pub fn Timeline.last_beat_by(self, time: Duration) -> Duration? {
   @time_of(try @position_at(min(time, @end() - 1us)))
 }
 
+// When this beat begins, if the part has it and it isn't one of rest.
+pub spec fn Timeline.played_at(self, position: Position) -> Duration? {
+  if @is_written(position) and not @bars[position.bar - 1].is_rest {
+    @time_of(position)
+  } else {
+    none
+  }
+}
+
 // The first beat that's played, out of those that begin from `first` to `last` inclusive.
 pub fn Timeline.first_played_between(self, first: Duration, last: Duration) -> Position? {
+  claim if result is some(found) { @played_at(found) is some(time) and first <= time <= last }
+  claim every position: Position {
+    if @played_at(position) is some(time) and first <= time <= last {
+      result is some(found) and @played_at(found) is some(earliest) and earliest <= time
+    }
+  }
+
   // The bar that's under way may have another beat to come.
   if @position_at(first - 1us) is some(before) and not @bars[before.bar - 1].is_rest {
     next = Position { ..before, beat: before.beat + 1 }
