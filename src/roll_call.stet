@@ -208,15 +208,13 @@ fn most_beats(timeline: Timeline) -> Int? {
 fn tempo_width(parts: [Part], speed: Speed) -> Size {
   var width: Size = headings.tempo.size
 
-  // Writing a reading out is the slow part, and a long score repeats most of them.
-  var seen = Set<(NoteValue, u64, Trend?)>()
+  // Writing a reading out is the slow part, and a part may repeat its tempo at every bar.
+  var previous: Reading? = none
   for part in parts {
     for mark in part.marks {
       reading = widest_reading(mark.stretch, speed)
-      key = (reading.note, reading.per_minute.bits(), reading.trend)
-      if seen.has(key) { continue }
-      seen.add(key)
-      widen(edit width, reading.text())
+      if previous != reading { widen(edit width, reading.text()) }
+      previous = reading
     }
   }
 
