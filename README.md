@@ -42,6 +42,10 @@ space play  ←→ pan  +- zoom  ↑↓ player  g go to  n p restart  ? help  q 
 | , . | that player's previous or next bar |
 | p n | previous or next restart point |
 | [ ] | tighter or looser tolerance, which starts at 50 ms |
+| < > | slower or faster, by five points, from 25% to 150% |
+| c | count in for 2, 4 or 8 seconds, or not at all |
+| a b | start or end the loop at the playhead |
+| x | clear the loop |
 | ? q | help, quit |
 
 The **table** takes up to half the screen, and scrolls with the chosen player if that's too little. The line above it then says how many players are hidden each way, as `↑ 2 more` and `↓ 2 more`.
@@ -57,6 +61,31 @@ A **typed time** that's a whole number of milliseconds stands for every moment t
 The limit is that two beats of one player that begin in the same millisecond can't be told apart by their time: it leads to the later one. Likewise, if a player's last beat is over within the millisecond that it begins in, someone else's beat can carry the playhead past it. Go to such a beat by its bar and beat.
 
 A **restart point** (◆) is a downbeat that someone plays, at which every active player has a downbeat too, or has one no more than the tolerance later. At least two players have to play those bars. A player isn't active before their first bar, after their last, or in a bar of rest. The mark says how far apart the downbeats are. A final barline counts here as the downbeat of a bar of rest, so a player who is just finishing doesn't spoil a point, and does count in its mark.
+
+## Rehearsing a passage
+
+To work on the cello's bars 15 and 16 in Crossing:
+
+1. Choose Cello with ↓. Type `g15` and Enter, and press `a` to start the loop there.
+2. Type `g17` and Enter, and press `b` to end it.
+3. Press `<` five times for 75%, and `c` twice for a count of four seconds.
+4. Press space. Everyone is counted in, and the passage goes round, with the count each time, until you press space again. Press `>` as it gets easier, and `x` to play on past its end.
+
+```text
+──────────────────────────────────── speed 75%  count 4s  loop 0:29.403-0:34.745
+        bar      beat        tempo          downbeat     cue
+Flute   9.2      count 7     ♩=64.6 accel.  10 in 2.596s in 18.6s: fff
+Cello   15.1     count 7     ♩=71.2 rit.    15 now       in 26.6s: col legno
+Tape    16.1     count 7     ♩=67.5         16 in 0.596s in 2.1s: sine sweep
+```
+
+The line above the table shows whichever of the three you've changed.
+
+At a **speed** of 50%, a second of the score takes two on the clock. A change acts at once, even while it plays or counts. The table gives tempos as played, and the lanes as written. All times, waits and tolerances stay in the score's seconds, and so does the count's length.
+
+With a **count-in**, the playhead waits that long whenever playback starts, and the heading says `counting`. Your *entry* is your first played beat that begins at that place or after it. You're counted in if it's no more than the count's length later, and before the end of any loop. Until then your row gives the entry, its tempo and the beats that are left, and flashes for the first third of each. They're as long as your entry beat, and laid back from it, so a later entry is still being counted after the playhead has set off. Any stop or jump ends every count, and a change of length applies from the next.
+
+The **loop** is shown on the ruler as `[` and `]`. Both `a` and `b` stop the playback. An end that you haven't set is the piece's own, and a mark on or beyond the other end puts that one back to the piece's own. `a` at the piece's end and `b` at 0:00 leave the loop as it was. Jumps go anywhere and keep the loop. Space plays on from the playhead if that's in the loop, and otherwise from its start. After `x`, playback and any count carry on, with the same players counted.
 
 ## Score files
 
@@ -98,9 +127,12 @@ Proved, for every score that loads:
 - The spread that's worked out for a mark is exactly how long the last of its players waits for a downbeat: the first that they play, or the barline at which they stop.
 - Adding a bar of rest to the end of a part changes no restart point, and no mark's spread. That it moves none of the part's other bars is only tested.
 - A step to the next or the previous restart point stops on the nearest one that way, and moves nothing if there's none.
-- The command behind the space bar stops exactly where the playhead is, and plays on from exactly there, or from the top once the piece is over. Between two readings of the clock, playback moves on by exactly the time that has passed, until the piece ends. Panning while it plays doesn't disturb it, and nor does choosing a player or a tolerance.
+- The command behind the space bar stops exactly where the playhead is, and plays on from exactly there, or from the top of the loop or the piece if it's outside that. Between two readings of the clock, playback moves on by exactly the time that has passed, at the chosen speed. It first waits out the count, and then goes round the loop, with the count each time, or else stops where the piece ends. Panning while it plays or counts doesn't disturb it, and nor does choosing a player or a tolerance.
+- Changing the speed or the count's length, or clearing the loop, moves neither the playhead nor a count that's under way, by even a fraction of a microsecond. So no number of keys or turns of the loop adds up to a drift.
+- A mark stops the playback, and puts its end of the loop exactly at the playhead, unless that would leave nothing to play. A stop or a jump to a bar, a beat or a restart point ends the count, and keeps the speed, the count's length and the loop.
+- The players who are counted in are exactly those described above, each for their entry. A player's row names that beat, with a count of at least 1, until the wait is over and the playhead has reached it, and no longer. The count is 1 for just the last beat.
 - A jump to a written beat stops exactly on it, and a jump to any other moves nothing. A step to the next or the previous bar stops exactly on the selected player's nearest downbeat that way, and moves nothing if there's none.
-- At any moment, the bar and beat that are written out for a player's row of the table are those of the beat that has begun and isn't over, with how much of it has gone by. Outside their bars, the row says "waiting" or "finished".
+- Unless they're being counted in, the bar and beat that are written out for a player's row of the table are those of the beat that has begun and isn't over, with how much of it has gone by. Outside their bars, the row says "waiting" or "finished".
 - A jump to a whole millisecond stops within it, either at its start or exactly on someone's beat. Every player whose beat begins in that millisecond, and lasts to its end, is then in that beat, whoever is selected.
 - The piece ends just as its last beat does, or on its last cue if that comes later.
 - A part keeps every cue that it's given, in order of time, and the playhead can reach them all. The cues that are picked for the table are all those in the playhead's millisecond, or else all those of the next moment that has any, and no others. They're in order of time, and then as they were given.
@@ -121,7 +153,8 @@ Only tested:
 - Reading files and typed positions, that a part is given its cues in their written order, and that a score isn't refused without cause.
 - That too many beats are refused at the right line, before they're laid out.
 - That the time in the heading, typed back in, is read as that same millisecond.
-- How far a pan goes, and which player or tolerance a step chooses.
+- How far a pan goes, and which player, tolerance, speed or count a step chooses.
+- A count's numbers above 1, when it flashes, and what a mark does to the loop's other end. Generated rehearsals are compared with a model that plays them through a millisecond at a time.
 - Which key calls which command, and that the heading, the playhead and the table are all given the playback's time.
-- Everything that's drawn. That includes the marks' labels, the table's tempo and downbeat columns, what it calls "now", and how it joins its cues and cuts them short. It also includes the count of hidden players, how names are shortened, and the columns' widths.
+- Everything that's drawn. That includes the marks' labels, the table's tempo and downbeat columns, what it calls "now", and how it joins its cues and cuts them short. It also includes the line above the table, the loop's ends on the ruler, how names are shortened, and the columns' widths.
 - That each frame reads the clock afresh, and is seen no more than four frames late on a terminal that takes up to five seconds over each, whatever keys are pressed. The second needs a terminal that answers status requests, as nearly all do. One that stalls is still sent a frame every few seconds, and catches up once it has drawn those.
