@@ -676,8 +676,8 @@ fn telling_times(score: Score) -> List<Duration> {
       times.extend([line.downbeat(bar) + 1ms, line.bar_end(bar) - 1ms])
     }
 
-    for step in [1, 6] {
-      times.push(line.start() + (line.bar_end(0) - line.start()) * step / 7)
+    for (step, steps) in [(1, 7), (6, 7), (1, 101), (100, 101)] {
+      times.push(line.start() + (line.bar_end(0) - line.start()) * step / steps)
     }
   }
 
