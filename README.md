@@ -129,7 +129,7 @@ Proved, for every score that loads:
 - A step to the next or the previous restart point stops on the nearest one that way, and moves nothing if there's none.
 - The command behind the space bar stops exactly where the playhead is, and plays on from exactly there, or from the top of the loop or the piece if it's outside that. Between two readings of the clock, playback moves on by exactly the time that has passed, at the chosen speed. It first waits out the count, and then goes round the loop, with the count each time, or else stops where the piece ends. Panning while it plays or counts doesn't disturb it, and nor does choosing a player or a tolerance.
 - Changing the speed or the count's length, or clearing the loop, moves neither the playhead nor a count that's under way, by even a fraction of a microsecond. So no number of keys or turns of the loop adds up to a drift.
-- A mark stops the playback, and puts its end of the loop exactly at the playhead, unless that would leave nothing to play. A stop or a jump to a bar, a beat or a restart point ends the count, and keeps the speed, the count's length and the loop.
+- A mark stops the playback, and puts its end of the loop exactly at the playhead, unless that would leave nothing to play. Stopping with space, or jumping to a bar, a beat or a restart point, ends the count, and keeps the speed, the count's length and the loop.
 - The players who are counted in are exactly those described above, each for their entry. A player's row names that beat, with a count of at least 1, until the wait is over and the playhead has reached it, and no longer. The count is 1 for just the last beat.
 - A jump to a written beat stops exactly on it, and a jump to any other moves nothing. A step to the next or the previous bar stops exactly on the selected player's nearest downbeat that way, and moves nothing if there's none.
 - Unless they're being counted in, the bar and beat that are written out for a player's row of the table are those of the beat that has begun and isn't over, with how much of it has gone by. Outside their bars, the row says "waiting" or "finished".
