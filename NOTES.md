@@ -1,7 +1,7 @@
 # Notes
 
 ## Open questions
-None.
+- May a part use a bar number twice, as for a repeat or a second movement? Nothing says so, and rules 1 and 5 need a number to name one bar. So the line that repeats one is refused, as in `the part already has a bar 3`, with the lowest that it repeats.
 
 ## Rules that must always hold
 1. Any written beat, turned into a time and back, is the same bar and beat.
@@ -18,9 +18,11 @@ None.
 12. No score of more than 20,000,000 beats is laid out. Refusing a line takes no more time or memory for a larger number on it.
 13. My count runs out exactly as the playhead reaches the written beat that it names, at any speed.
 14. However many times we go round or change speed, and however slow the drawing, the playhead is within a millisecond of where the clock and my keys put it.
+15. Changing only the numbers of a part's bars, and the lines that name them, moves no beat, cue or restart point.
 
 ## Other rules
 - A beat is the lower number of the meter, so 6/8 has six, whatever note the tempo counts. That number needn't be a power of two.
+- Digits that are past the limit of a bar's number aren't read as a bar. A `bars` line is told the limit, unless it plainly has too many beats as well. Any other line, and the prompt, say what they expected.
 - An accel or a rit changes the tempo by the same amount each second, so going from 60 to 120 takes as long as a steady 90.
 - An electronic part that's written in bars is a player, so a restart point needs its downbeat too. Written as cues in seconds, with no bars, it never stands in the way of one.
 - The tolerance bounds the whole spread of a restart point's downbeats, so no two are further apart than that. A point takes at least two players. Its mark rounds the spread up to a millisecond.
@@ -34,7 +36,7 @@ None.
 - Every jump stops the playback, so that everyone can read their place. Steps to a bar or a restart point count from the playhead, even if the view has been panned away.
 - Whether a typed time is a whole number of milliseconds goes by its digits, so `0:03.4280` is and `0:03.4280001` isn't. One that isn't is taken to the nearest microsecond.
 - The clock runs on while the help or the prompt is open, and while the program is suspended.
-- The table's columns before the cues are as wide as their widest cell at any moment of the piece, for any player, even a hidden one. They never give up room that they need. That goes by the speed and the count that are chosen now, and a count that's under way keeps its room. For a count they allow for the highest bar, the longest meter and the shortest beat, even if those never come together.
+- The table's columns before the cues are as wide as their widest cell at any moment of the piece, for any player, even a hidden one. They never give up room that they need. That goes by the speed and the count that are chosen now, and a count that's under way keeps its room. For a count they allow for the highest bar number, the longest meter and the shortest beat, even if those never come together.
 - While I'm counted in, my tempo is the one at which my entry begins, as played, with its `accel.` or `rit.`. My downbeat and cue columns still go by the playhead, so their waits leave out what's left of its wait.
 - A count's beats are as long as the entry beat is between its two rounded times. If that rounding alone could leave a sliver of one more beat at the start, it isn't counted: four seconds at ♩=90 always open with `count 6`.
 - `a` at 0:00, or `b` at the piece's end, sets a loop even if that's the whole piece. A mark that leaves the loop as it was still stops the playback.
@@ -42,6 +44,7 @@ None.
 - A view that has been panned away stays there as the loop goes round, and at `<`, `>`, `c` and `x`.
 - If the speed, the count and the loop don't fit on the line above the table, they're cut short at the right.
 - In a name that's too wide, a tab counts as one space.
+- Where a lane has no room to number every bar, it numbers those whose printed numbers are round. A pickup's 0 gives way to the next bar if it's less than two columns long.
 - Beats that are less than two columns long aren't drawn. If the lanes don't all fit, all but the selected one fold to a single row, and then they scroll.
 - On a terminal that doesn't answer status requests, the screen may stand still for the first two seconds after it's opened, though the keys work and the clock runs.
 - Keys act at once, even while a slow terminal is behind. Quitting and Ctrl-Z wait for it to catch up, unless it goes ten seconds without answering, and what's typed meanwhile is dropped.
