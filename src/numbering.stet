@@ -1,0 +1,72 @@
+// The numbers that are printed on one part's bars.
+//
+// Timing goes by a bar's index, which counts from 0 in playing order. A number is only looked up
+// when someone names a bar or is shown one, so no choice of numbers can move a beat.
+import sorted { SortedMap }
+
+pub type BarNumber = Int where it >= 0
+
+// Bars whose numbers go up by one, from `first` to `last`. `start` is the index of the first.
+pub data Run { start: Int, first: BarNumber, last: BarNumber }
+
+// The index of the bar after it.
+pub fn Run.end(self) -> Int { @start + (@last - @first) + 1 }
+
+pub fn Run.number_of(self, index: Int) -> BarNumber { @first + (index - @start) }
+
+pub type Numbering {
+  // In playing order. A part that counts straight through has only one, however many lines it has.
+  pub readonly runs: List<Run>,
+  // Where each is in `runs`, by its last number.
+  by_last: SortedMap<Int, Size>,
+}
+
+pub data NumberTaken { number: BarNumber }
+
+pub fn Numbering.new() -> Numbering { Numbering { runs: [], by_last: SortedMap.new() } }
+
+pub fn Numbering.bar_count(self) -> Int { @runs.last()?.end() else 0 }
+
+// The run that has this number, or else the one with the next higher.
+fn Numbering.run_from(self, number: Int) -> Run? {
+  var higher = @by_last.iter().at_least(number)
+  @runs[(try higher.next()).value]
+}
+
+// Numbers the next bars to be played. A number can name only one bar, so it fails with the lowest
+// of them that the part already has, if any.
+pub fn Numbering.add(edit self, first: BarNumber, last: BarNumber) {
+  require first <= last
+
+  if @run_from(first) is some(other) and other.first <= last {
+    fail NumberTaken { number: max(first, other.first) }
+  }
+
+  if @runs.last()?.last == first - 1 {
+    _ = @by_last.remove(first - 1)
+    @runs[@runs.size - 1].last = last
+  } else {
+    @runs.push(Run { start: @bar_count(), first, last })
+  }
+
+  _ = @by_last.put(last, @runs.size - 1)
+}
+
+// The index of the bar with this number, if the part has one.
+pub fn Numbering.index_of(self, number: Int) -> Int? {
+  run = try @run_from(number)
+  if run.first <= number { run.start + (number - run.first) } else { none }
+}
+
+// Which of `runs` has the bar at this index.
+fn Numbering.run_at(self, index: Int) -> Size {
+  require 0 <= index < @bar_count()
+
+  @runs.partition_point(run => run.start <= index) - 1
+}
+
+pub fn Numbering.number_of(self, index: Int) -> BarNumber {
+  require 0 <= index < @bar_count()
+
+  @runs[@run_at(index)].number_of(index)
+}
