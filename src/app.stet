@@ -1,6 +1,7 @@
 // The viewer's state, and what each command does to it. It knows nothing of keys or of drawing.
 import ./axis { Zoom }
 import ./looping { Mark }
+import ./notation { BarOrBeat }
 import ./playback { CountIn, Pass, Playback, Speed }
 import ./restarts { Tolerance }
 import ./score { Part, Score }
@@ -227,14 +228,19 @@ pub fn App.pan(edit self, columns: Int, now: MonotonicTime) {
 }
 
 // Stops on one of the selected player's beats. Returns false if they have no such beat.
-pub fn App.jump_to(edit self, position: Position) -> Bool {
-  claim result == @selected_part().timeline.is_written(position)
+pub fn App.jump_to(edit self, written: BarOrBeat) -> Bool {
+  spec mine = (old self).selected_part()
+  claim result
+    == (written.first(mine.numbering) is some(position) and mine.timeline.is_written(position))
   claim if result {
-    @selected_part().timeline.time_of(position) is some(time) and @has_stopped_at(time, old self)
+    written.first(mine.numbering) is some(position)
+      and mine.timeline.time_of(position) is some(time)
+      and @has_stopped_at(time, old self)
   } else {
     identical(self, old self)
   }
 
+  position = written.first(@selected_part().numbering) else return false
   @stop_at(@selected_part().timeline.time_of(position) else return false)
   true
 }

@@ -1,31 +1,34 @@
 // A part as it's written, in bars and beats, until it's complete and can be laid out in time.
 import ./mixed { Mixed }
 import ./notation { BarOrBeat, Passage }
+import ./numbering { BarNumber, Numbering }
 import ./score { Cue, Part, TempoMark }
 import ./tempo { Tempo, TempoMap, TempoProblem, Trend }
 import ./timeline { Count, Meter, Position, Timeline }
 
 pub type PartProblem =
-  | bars_not_next(after: Int)
+  | number_taken(Int)
   | no_such_bar(Int)
   | no_such_beat(bar: Int, beat: Int)
   | backwards
+  | bad_tempo(TempoProblem, first_bar: Int)
   | too_fast
   | too_long
 
 pub fn PartProblem.message(self) -> Text {
   match self {
-    :bars_not_next(0) => "the bars have to begin with bar 1"
-    :bars_not_next(after) => "these bars have to follow straight on bar {after}"
+    :number_taken(bar) => "the part already has a bar {bar}"
     :no_such_bar(bar) => "no `bars` line above has bar {bar}"
     :no_such_beat(bar, beat) => "bar {bar} has no beat {beat}"
     :backwards => "this ends before it begins"
+    :bad_tempo(problem, first_bar) => problem.message(first_bar)
     :too_fast => "the part has a beat that's shorter than a microsecond"
     :too_long => "the part is too long to count in microseconds"
   }
 }
 
-// Bars that follow each other in one meter. It begins `place` whole notes into the part.
+// Bars that follow each other in one meter. It begins `place` whole notes into the part. Its bars
+// count from 1 in playing order, as a Position's do.
 data Section { first_bar: Count, last_bar: Count, meter: Meter, is_rest: Bool, place: Mixed }
 
 // Where the music is once this many beats of the bar have been played.
@@ -47,8 +50,8 @@ fn Section.place_in(self, bar: Int, beats_played: Int) -> Mixed {
 
 fn Section.end(self) -> Mixed { @place_in(@last_bar, @meter.beats) }
 
-spec fn Section.has(self, written: BarOrBeat) -> Bool {
-  @first_bar <= written.bar <= @last_bar and (written.beat else 1) <= @meter.beats
+spec fn Section.has(self, position: Position) -> Bool {
+  @first_bar <= position.bar <= @last_bar and position.beat <= @meter.beats
 }
 
 type Anchor = place(Mixed) | time(Duration)
@@ -57,11 +60,12 @@ pub type Draft {
   name: Text,
   pub start: Duration? = none,
   sections: List<Section> = [],
+  numbering: Numbering = Numbering.new(),
   pub readonly beat_count: i128 = 0,
   tempos: TempoMap = TempoMap.new(),
   cues: List<(Anchor, Text)> = [],
 }
-  // The sections number the bars from 1, and each begins where the one before it ends.
+  // The sections count the bars from 1, and each begins where the one before it ends.
   claim every index, section in @sections {
     section.first_bar == bars_before(@sections, index) + 1
       and section.first_bar <= section.last_bar
@@ -71,6 +75,7 @@ pub type Draft {
     every i in 0..j { @sections[i].last_bar < @sections[j].first_bar }
   }
   claim @beat_count == beats_in(@sections)
+  claim @numbering.bar_count() == bars_before(@sections, @sections.size)
 
 spec fn beats_in(sections: [Section]) -> Int {
   sections.sum(section => (section.last_bar - section.first_bar + 1) * section.meter.beats)
@@ -82,49 +87,63 @@ spec fn bars_before(sections: [Section], index: Int) -> Int {
 
 pub fn Draft.new(name: Str) -> Draft { Draft { name } }
 
-pub fn Draft.add_bars(edit self, first_bar: Count, last_bar: Count, meter: Meter, is_rest: Bool) {
+// Adds the bars with these numbers, straight after those that it has.
+pub fn Draft.add_bars(edit self, first: BarNumber, last: BarNumber, meter: Meter, is_rest: Bool) {
   claim succeeds
-    == (first_bar == bars_before(old @sections, (old @sections).size) + 1 and first_bar <= last_bar)
+    == (first <= last
+      and every number in first..=last { (old @numbering).index_of(number) is none })
   claim if succeeds {
     @sections.last() is some(added)
-      and identical(added, Section { first_bar, last_bar, meter, is_rest, place: added.place })
-      and identical(self, Draft { ..old self, sections: @sections, beat_count: @beat_count })
+      and identical(added, Section { ..added, meter, is_rest })
+      and added.last_bar - added.first_bar == last - first
+      and identical(self, Draft {
+        ..old self,
+        sections: @sections,
+        numbering: @numbering,
+        beat_count: @beat_count,
+      })
       and identical(@sections, old @sections + [added])
   }
 
-  bars_so_far = @sections.last()?.last_bar else 0
-  if first_bar - 1 != bars_so_far { fail PartProblem.bars_not_next(bars_so_far) }
-  if last_bar < first_bar { fail PartProblem.backwards }
+  if last < first { fail PartProblem.backwards }
+  bars_so_far = @numbering.bar_count()
+  @numbering.add(first, last) catch e { fail PartProblem.number_taken(e.number) }
+  last_bar = @numbering.bar_count()
   place = @sections.last().map(section => section.end()) else mixed.zero
-  @sections.push(Section { first_bar, last_bar, meter, is_rest, place })
+  @sections.push(Section { first_bar: bars_so_far + 1, last_bar, meter, is_rest, place })
   @beat_count += i128(last_bar - bars_so_far) * meter.beats
 }
 
 spec fn Draft.begins(self, written: BarOrBeat, place: Mixed) -> Bool {
-  any section in @sections {
-    section.has(written) and place == section.place_in(written.bar, (written.beat else 1) - 1)
+  written.first(@numbering) is some(position) and any section in @sections {
+    section.has(position) and place == section.place_in(position.bar, position.beat - 1)
   }
 }
 
 spec fn Draft.ends(self, written: BarOrBeat, place: Mixed) -> Bool {
-  any section in @sections {
-    section.has(written)
-      and place == section.place_in(written.bar, written.beat else section.meter.beats)
+  written.first(@numbering) is some(position) and any section in @sections {
+    section.has(position)
+      and place == section.place_in(position.bar, written.beat else section.meter.beats)
   }
 }
 
 // Where this bar or beat begins, and where it ends.
 fn Draft.extent(self, written: BarOrBeat) -> (Mixed, Mixed) {
-  claim succeeds == any section in @sections { section.has(written) }
+  claim succeeds
+    == (written.first(@numbering) is some(position)
+      and any section in @sections { section.has(position) })
   claim if succeeds { @begins(written, result.0) and @ends(written, result.1) }
 
-  bar = written.bar
-  section = @sections.get(@sections.partition_point(it => it.last_bar < bar))
-    else fail PartProblem.no_such_bar(bar)
+  bar = written.first(@numbering)?.bar else fail PartProblem.no_such_bar(written.bar)
+  section = @sections[@sections.partition_point(it => it.last_bar < bar)]
   beats = section.meter.beats
   beat = written.beat else return (section.place_in(bar, 0), section.place_in(bar, beats))
-  if beat > beats { fail PartProblem.no_such_beat(bar, beat) }
+  if beat > beats { fail PartProblem.no_such_beat(written.bar, beat) }
   (section.place_in(bar, beat - 1), section.place_in(bar, beat))
+}
+
+fn Draft.bad_tempo(self, problem: TempoProblem) -> PartProblem {
+  :bad_tempo(problem, first_bar: @numbering.number_of(0))
 }
 
 pub fn Draft.add_tempo(edit self, at: BarOrBeat, tempo: Tempo) {
@@ -134,7 +153,8 @@ pub fn Draft.add_tempo(edit self, at: BarOrBeat, tempo: Tempo) {
       and identical(mark.tempo, tempo)
   }
 
-  @tempos.set(@extent(at).0, tempo)
+  place = @extent(at).0
+  @tempos.set(place, tempo) catch e { fail @bad_tempo(e) }
 }
 
 pub fn Draft.add_ramp(edit self, passage: Passage, trend: Trend, target: Tempo) {
@@ -150,7 +170,7 @@ pub fn Draft.add_ramp(edit self, passage: Passage, trend: Trend, target: Tempo) 
   from = @extent(passage.first).0
   to = @extent(passage.last).1
   if to <= from { fail PartProblem.backwards }
-  @tempos.ramp(from, to, trend, target)
+  @tempos.ramp(from, to, trend, target) catch e { fail @bad_tempo(e) }
 }
 
 pub fn Draft.add_cue(edit self, at: BarOrBeat, text: Str) {
@@ -224,7 +244,7 @@ fn Draft.timeline(self) -> Timeline {
     invariant timeline.beat_count() == beats_in(@sections[..index])
     invariant @has_laid_out_all(timeline, index)
 
-    if @tempos.stretches.is_empty() { fail TempoProblem.no_opening_tempo }
+    if @tempos.stretches.is_empty() { fail @bad_tempo(:no_opening_tempo) }
 
     // A section that can't fit is refused before memory is filled with its beats.
     length = @time_at(section.end()) - @time_at(section.place)
@@ -293,5 +313,5 @@ pub fn Draft.lay_out(self) -> Part {
     :time(time) => Cue { time, text }
   })
 
-  Part.new(@name, timeline, marks, cues)
+  Part.new(@name, timeline, @numbering, marks, cues)
 }

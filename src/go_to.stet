@@ -19,15 +19,13 @@ fn go(edit app: App, destination: Str) {
 
   written = notation.parse_bar_or_beat(destination)
     else fail Complaint { message: "Type a bar (12), a bar and beat (12.3) or a time (1:30)." }
-  position = written.first()
-  if app.jump_to(position) { return }
+  if app.jump_to(written) { return }
 
   part = app.selected_part()
-  bar = part.timeline.bars.get(position.bar - 1) else fail Complaint {
-    message: "{part.name} has {part.timeline.bars.size.with_noun("bar", "bars")}.",
-  }
-
-  fail Complaint { message: "That bar has {bar.meter.beats.with_noun("beat", "beats")}." }
+  index = part.numbering.index_of(written.bar)
+    else fail Complaint { message: "{part.name} has no bar {written.bar}." }
+  beats = part.timeline.bars[index].meter.beats
+  fail Complaint { message: "That bar has {beats.with_noun("beat", "beats")}." }
 }
 
 // Draws the prompt and takes its keys. It closes itself after a jump, or at Esc.

@@ -46,9 +46,9 @@ test "it says so if there's no terminal" {
 }
 
 test "a mistake is reported with its file and line, and the screen is left alone" {
-  Fs.files["harp"] = copy "part Harp\nbars 2-9 3/4".bytes
+  Fs.files["harp"] = copy "part Harp\nbars 9-2 3/4".bytes
   expect main() == 1 and Stdout.out.is_empty()
-  expect Log.lines == ["tempos: harp:2: the bars have to begin with bar 1"]
+  expect Log.lines == ["tempos: harp:2: this ends before it begins"]
 }
 
 test "a score with too many beats is a mistake like any other" {

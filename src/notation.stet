@@ -1,5 +1,6 @@
 // Reads and writes the small things that a musician writes down: positions, meters, tempos and
 // times. Score files and the screen spell them the same way.
+import ./numbering { BarNumber, Numbering }
 import ./tempo { NoteValue, Rate, Tempo, quarter_note }
 import ./timeline { Count, Meter, Position }
 
@@ -23,14 +24,18 @@ pub fn parse_meter(text: Str) -> Meter? {
 
 pub fn meter_text(meter: Meter) -> Text { "{meter.beats}/{meter.unit}" }
 
-// A whole bar, as in `12`, or one beat of it, as in `12.3`.
-pub data BarOrBeat { bar: Count, beat: Count? = none }
+// A whole bar, as in `12`, or one beat of it, as in `12.3`. It has the bar's printed number.
+pub data BarOrBeat { bar: BarNumber, beat: Count? = none }
 
-pub fn BarOrBeat.first(self) -> Position { Position { bar: @bar, beat: @beat else 1 } }
+// The beat that it begins with, if the part has a bar with that number.
+pub fn BarOrBeat.first(self, numbering: Numbering) -> Position? {
+  index = try numbering.index_of(@bar)
+  Position { bar: index + 1, beat: @beat else 1 }
+}
 
 pub fn parse_bar_or_beat(text: Str) -> BarOrBeat? {
   (before, after) = text.cut('.')
-  bar = try parse_count(before)
+  bar = try before.parse_digits(10)
   beat = after else return BarOrBeat { bar }
   BarOrBeat { bar, beat: try parse_count(beat) }
 }

@@ -10,8 +10,10 @@ expect parse_passage("5") == Passage { first: BarOrBeat { bar: 5 }, last: BarOrB
 expect parse_passage("5.3-12")
   == Passage { first: BarOrBeat { bar: 5, beat: 3 }, last: BarOrBeat { bar: 12 } }
 
-test "bars and beats count from 1" {
-  expect parse_passage(each("0", "1.0", "1.", "1-", "-1", "1-2-3", "99999999999999999999")) is none
+test "bars count from 0, and beats from 1" {
+  expect parse_bar_or_beat("0.1") == BarOrBeat { bar: 0, beat: 1 }
+  expect parse_passage(each("0.0", "1.0", "1.", "1-", "-1", "1-2-3", "99999999999999999999"))
+    is none
 }
 
 expect parse_tempo("72.5") == Tempo { per_minute: 72.5 }

@@ -1,5 +1,6 @@
 import ./helpers { score_of }
 import ./mixed
+import ./numbering { Numbering }
 import ./score { TempoMark }
 import ./tempo { Stretch, Tempo }
 import ./timeline { Meter }
@@ -103,7 +104,10 @@ test "the points are those that a search of every moment finds" (
     }
 
     stretch = Stretch { place: mixed.zero, micros: mixed.zero, tempo: Tempo { per_minute: 60.0 } }
-    parts.push(Part.new("", timeline, [TempoMark { time: start * 1us, stretch }], cues: []))
+    var numbering = Numbering.new()
+    if not bars.is_empty() { numbering.add(1, bars.size) }
+    marks: List<TempoMark> = [TempoMark { time: start * 1us, stretch }]
+    parts.push(Part.new("", timeline, numbering, marks, cues: []))
     players.push(bars)
   }
 

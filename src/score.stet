@@ -1,4 +1,5 @@
 // A loaded piece, in which everything has its place on one axis of time.
+import ./numbering { Numbering }
 import ./tempo { Stretch }
 import ./timeline { Timeline }
 
@@ -10,11 +11,13 @@ pub data TempoMark { time: Duration, stretch: Stretch }
 pub type Part {
   pub readonly name: Text,
   pub readonly timeline: Timeline,
+  pub readonly numbering: Numbering,
   pub readonly marks: List<TempoMark>,
   pub readonly cues: List<Cue>,
 }
   claim @cues.sorted((a, b) => a.time < b.time)
   claim marks_fit(@marks, @timeline)
+  claim @numbering.bar_count() == @timeline.bars.size
 
 // They're in order of time, and if there are bars, the first mark is at the start of them.
 spec fn marks_fit(marks: [TempoMark], timeline: Timeline) -> Bool {
@@ -26,17 +29,18 @@ spec fn marks_fit(marks: [TempoMark], timeline: Timeline) -> Bool {
 pub fn Part.new(
   name: Str,
   take timeline: Timeline,
+  take numbering: Numbering,
   take marks: List<TempoMark>,
   cues: [Cue],
 ) -> Part {
-  proved require marks_fit(marks, timeline)
+  proved require marks_fit(marks, timeline), numbering.bar_count() == timeline.bars.size
 
   claim identical(result.timeline, timeline) and identical(result.marks, marks)
 
   // No cue is lost, and those that share a moment keep their order.
   claim keeps_ties(result.cues, cues, (a, b) => a.time < b.time)
 
-  Part { name, timeline, marks, cues: cues.sorted_by(cue => cue.time) }
+  Part { name, timeline, numbering, marks, cues: cues.sorted_by(cue => cue.time) }
 }
 
 pub data Score { title: Text = "", parts: List<Part> = [] }

@@ -2,7 +2,7 @@
 import ./draft { Draft, PartProblem }
 import ./notation
 import ./score { Score }
-import ./tempo { TempoProblem, Trend }
+import ./tempo { Trend }
 
 // Every beat takes memory, even in a rest. This counts those of all the parts and files.
 const max_beats = 20_000_000
@@ -26,6 +26,7 @@ type LineProblem =
   | outside_part
   | name_taken
   | second_start
+  | number_too_large
   | too_many_beats
 
 fn LineProblem.message(self) -> Text {
@@ -35,6 +36,7 @@ fn LineProblem.message(self) -> Text {
     :outside_part => "this needs a `part` line above it"
     :name_taken => "another part already has this name"
     :second_start => "the part already has a `starts` line"
+    :number_too_large => "a bar's number can't be above {Int.max_value().with_commas()}"
     :too_many_beats => "this takes the score past its limit of {max_beats.with_commas()} beats"
   }
 }
@@ -50,6 +52,17 @@ fn is_huge(text: Str) -> Bool {
   text.parse_size_clamped() is not none and text.parse_digits(10) is none
 }
 
+// Gives the reason, if either end of this range of bars is too large to read.
+fn refuse_huge_bars(range: Str) {
+  (first, last) = range.cut('-')
+  if not is_huge(first) and not is_huge(last else first) { return }
+  if first.parse_digits(10) is some(number) and number <= Int.max_value() - max_beats {
+    fail LineProblem.too_many_beats
+  }
+
+  fail LineProblem.number_too_large
+}
+
 // Each of these returns false if it can't make sense of the words.
 
 fn read_start(edit draft: Draft, text: Str) -> Bool {
@@ -62,15 +75,20 @@ fn read_start(edit draft: Draft, text: Str) -> Bool {
 fn read_bars(edit part: OpenPart, text: Str) -> Bool {
   words = text.words().list()
   if not (words is [_, _] | [_, _, "rest"]) { return false }
-  if is_huge(words[0].cut('-').1 else "") or is_huge(words[1].cut('/').0) {
-    fail LineProblem.too_many_beats
-  }
+  refuse_huge_bars(words[0])
+  if is_huge(words[1].cut('/').0) { fail LineProblem.too_many_beats }
 
   passage = notation.parse_passage(words[0]) else return false
   meter = notation.parse_meter(words[1]) else return false
   if passage.first.beat is not none or passage.last.beat is not none { return false }
-  part.draft.add_bars(passage.first.bar, passage.last.bar, meter, is_rest: words.size == 3)
-  if part.earlier_beats + part.draft.beat_count > max_beats { fail LineProblem.too_many_beats }
+
+  (first, last) = (passage.first.bar, passage.last.bar)
+  beats = (i128(last) - first + 1) * meter.beats
+  if part.earlier_beats + part.draft.beat_count + beats > max_beats {
+    fail LineProblem.too_many_beats
+  }
+
+  part.draft.add_bars(first, last, meter, is_rest: words.size == 3)
   true
 }
 
@@ -151,12 +169,11 @@ fn current(open: OpenPart?) -> edit OpenPart fails LineProblem {
 }
 
 // Runs `step`, and blames this line for whatever goes wrong.
-fn on_line(line: Int, step: fn() fails LineProblem | PartProblem | TempoProblem) {
+fn on_line(line: Int, step: fn() fails LineProblem | PartProblem) {
   step() catch e {
     message: Text = match e {
       LineProblem(problem) => problem.message()
       PartProblem(problem) => problem.message()
-      TempoProblem(problem) => problem.message
     }
 
     fail Mistake { line, message }

@@ -1,4 +1,4 @@
-import ./helpers { score_of }
+import ./helpers { printed_parts, score_of }
 import ./score { Cue }
 
 test "every kind of line is read" {
@@ -46,7 +46,7 @@ test "a mistake is reported with its line" {
     ("starts 0:02", "the part already has a `starts` line"),
     ("bars 5 4/4 tacet", "expected something like `bars 1-16 4/4` or `bars 17 3/4 rest`"),
     ("bars 5.2 4/4", "expected something like `bars 1-16 4/4` or `bars 17 3/4 rest`"),
-    ("bars 6-9 4/4", "these bars have to follow straight on bar 4"),
+    ("bars 4-9 4/4", "the part already has a bar 4"),
     ("bars 5-3 4/4", "this ends before it begins"),
     ("tempo 5 60", "no `bars` line above has bar 5"),
     ("tempo 1 70", "this overlaps the tempo mark before it, or comes earlier"),
@@ -61,7 +61,9 @@ test "a mistake is reported with its line" {
 }
 
 expect mistake_in("\nbars 1 4/4") == "2: this needs a `part` line above it"
-expect mistake_in("part A\nbars 2 4/4") == "2: the bars have to begin with bar 1"
+
+expect mistake_in("part A\nbars 2 4/4\nbars 1 4/4")
+  == "1: the part needs a tempo at bar 2 first, as in `tempo 2 60`"
 
 expect mistake_in("part A\nbars 1 4/4\ncue 1 go")
   == "1: the part needs a tempo at bar 1 first, as in `tempo 1 60`"
@@ -69,6 +71,36 @@ expect mistake_in("part A\nbars 1 4/4\ncue 1 go")
 test "a mistake at a `part` line is reported before one further down" {
   expect mistake_in("part A\npart A\ncoda") == "2: another part already has this name"
   expect mistake_in("part A\nbars 1 4/4\npart B\ncoda").starts_with("1: the part needs a tempo")
+}
+
+test "a mistake names bars by their printed numbers, and goes by playing order" {
+  (line, wrong, mistake) = each(
+    ("tempo 57 120", "accel 57-68 to 100", "13: this ends before it begins"),
+    ("cue 18 fff", "cue 9 fff", "7: no `bars` line above has bar 9"),
+    ("accel 4-17", "accel 4-16", "6: no `bars` line above has bar 16"),
+    ("cue 58.3", "cue 58.5", "14: bar 58 has no beat 5"),
+    ("tempo 0 60", "tempo 1 60", "5: the part needs a tempo at bar 0 first, as in `tempo 0 60`"),
+    ("tempo 65", "rit 65 to", "12: the part needs a tempo at bar 65 first, as in `tempo 65 60`"),
+    (
+      "cue 58.3 pizz.",
+      "tempo 66 90",
+      "14: this overlaps the tempo mark before it, or comes earlier",
+    ),
+    ("bars 57-60", "bars 57-70", "11: the part already has a bar 65"),
+  )
+
+  expect mistake_in(printed_parts.replace(line, wrong)) == mistake
+}
+
+test "a few bars whose numbers are too large aren't called too many" {
+  bars = each(
+    "9223372036854775808",
+    "9223372036854775807-9223372036854775808",
+    "40000000000000000000-40000000000000000001",
+  )
+
+  expect mistake_in("part A\nbars {bars} 4/4")
+    == "2: a bar's number can't be above 9,223,372,036,854,775,807"
 }
 
 const too_many = "this takes the score past its limit of 20,000,000 beats"
@@ -79,6 +111,8 @@ test "a line with too many beats is refused" {
     "1-4000000000 4/4",
     "1 1000000000000/4",
     "1-9223372036854775807 9223372036854775807/4",
+    "0-9223372036854775807 9223372036854775807/4",
+    "0-20000000 1/4",
     "1-40000000000000000000 4/4",
     "1 10000000000000000000/4 rest",
   )

@@ -134,11 +134,16 @@ pub fn Stretch.per_minute_after(self, seconds: F64) -> F64 {
   @tempo.per_minute * (1.0 + @acceleration() * seconds / @tempo.speed())
 }
 
-pub table TempoProblem | message: Str {
-  no_opening_tempo     | "the part needs a tempo at bar 1 first, as in `tempo 1 60`"
-  out_of_order         | "this overlaps the tempo mark before it, or comes earlier"
-  not_faster           | "an accel has to end faster than it begins"
-  not_slower           | "a rit has to end slower than it begins"
+pub type TempoProblem = no_opening_tempo | out_of_order | not_faster | not_slower
+
+pub fn TempoProblem.message(self, first_bar: Int) -> Text {
+  match self {
+    :no_opening_tempo =>
+      "the part needs a tempo at bar {first_bar} first, as in `tempo {first_bar} 60`"
+    :out_of_order => "this overlaps the tempo mark before it, or comes earlier"
+    :not_faster => "an accel has to end faster than it begins"
+    :not_slower => "a rit has to end slower than it begins"
+  }
 }
 
 pub type TempoMap {

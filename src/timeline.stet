@@ -8,7 +8,8 @@ pub type Count = Int where it >= 1
 // A time signature. A bar of 7/8 has seven beats, whose unit is an eighth of a whole note.
 pub data Meter { beats: Count, unit: Count }
 
-// A beat as the players name it. Both numbers count from 1.
+// A beat of one of the bars. Both count from 1 in playing order, whatever number is printed on the
+// bar, so it goes through the part's Numbering before a player sees it.
 pub data Position { bar: Int, beat: Int }
 
 pub data Bar {

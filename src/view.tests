@@ -1,7 +1,7 @@
 import colors
 import screen_io { ScreenIo }
 import tasks
-import ./helpers { example, score_of }
+import ./helpers { example, printed_parts, score_of }
 import ./score { Score }
 import ./timeline { Position }
 
@@ -148,11 +148,12 @@ test "a jump to a beat or a time stops the playback there" {
 
 test "a jump to nowhere says why, and moves nothing" {
   (typed, complaint) = each(
-    ("51", "Flute has 50 bars."),
+    ("51", "Flute has no bar 51."),
     ("21.8", "That bar has 7 beats."),
     ("9:00", "The piece ends at 2:00."),
     ("q", "Type a bar"),
-    ("0", "Type a bar"),
+    ("0", "Flute has no bar 0."),
+    ("-1", "Type a bar"),
   )
 
   var viewer = Viewer(example())
@@ -500,7 +501,7 @@ test "a final barline is no bar to go to, and the table doesn't name it" {
   expect row_of(viewer.press("g0:04\r"), "C") == "C 1 4 of 4 +97% ♩=60"
   expect stopped_time(viewer.press(".")) == "0:04.000"
   expect row_of(viewer.press("g0:04.03\r"), "C") == "C finished"
-  expect viewer.press("g2\r").contains("C has 1 bar.")
+  expect viewer.press("g2\r").contains("C has no bar 2.")
 }
 
 test "n and p step through the restart points of the chosen tolerance" {
@@ -1259,4 +1260,36 @@ test "any rehearsal goes as the model does" (players: [(Steady, u8); 3], steps: 
     expect viewer.wait(20ms * step.fiftieths).contains(model.heading())
     expect (viewer.counted(), viewer.lit()) == model.counts()
   }
+}
+
+test "skipped numbers take no time, and steps go in playing order" {
+  var viewer = Viewer(score_of(printed_parts))
+  expect viewer.app.restart_points[..] == [1s, 5s, 9s, 13s, 19s]
+  expect stopped_time(viewer.press("g4\r")) == "0:13.000"
+  expect stopped_time(viewer.press(".")) == "0:16.369"
+  expect stopped_time(viewer.press("g{each("0", "0.1")}\r")) == "0:00.000"
+  expect stopped_time(viewer.press("{down}g57\r")) == "0:17.000"
+  expect stopped_time(viewer.press(",")) == "0:13.000"
+}
+
+test "a number that the part doesn't have moves nothing" {
+  (typed, complaint) = each(
+    ("9", "Flute has no bar 9."),
+    ("9.2", "Flute has no bar 9."),
+    ("21", "Flute has no bar 21."),
+    ("0.2", "That bar has 1 beat."),
+    ("17.5", "That bar has 4 beats."),
+    ("{down}1", "Cello has no bar 1."),
+    ("{up}1", "Tape has no bar 1."),
+  )
+
+  var viewer = Viewer(score_of("{printed_parts}\npart Tape"))
+  screen = viewer.press("{right}g{typed}\r")
+  expect screen.contains(complaint) and stopped_time(screen) == "0:01.000"
+}
+
+test "an accel may end at a lower number than it begins" {
+  var viewer = Viewer(score_of(printed_parts.replace("tempo 57 120", "accel 68-57 to 100")))
+  screen = viewer.press("{down}g57\r")
+  expect screen.contains(" 8 restart points") and stopped_time(screen) == "0:16.369"
 }
