@@ -70,3 +70,5 @@ pub fn Numbering.number_of(self, index: Int) -> BarNumber {
 
   @runs[@run_at(index)].number_of(index)
 }
+
+pub fn Numbering.highest(self) -> BarNumber? { @runs.max_by(run => run.last)?.last }

@@ -5,6 +5,7 @@ import ./app { App }
 import ./chart
 import ./counting
 import ./notation { tempo_text, time_text }
+import ./numbering { Run }
 import ./playback { Pass, Playback, Speed, full_speed }
 import ./score { Part }
 import ./tempo { NoteValue, Stretch, Trend }
@@ -22,7 +23,7 @@ data Whereabouts {
 // A player who is being counted in is told their entry, in place of where they are.
 fn row_cells(part: Part, pass: Pass, speed: Speed, columns: Size) -> Whereabouts {
   claim if counting.countdown(part.timeline, pass) is some(due) {
-    result.bar == "{due.entry.position.bar}.{due.entry.position.beat}"
+    result.bar == "{part.numbering.number_of(due.entry.position.bar - 1)}.{due.entry.position.beat}"
       and result.beat == "count {due.beats_left}"
   } else {
     result == whereabouts(part, pass.playhead(), speed, columns)
@@ -30,16 +31,17 @@ fn row_cells(part: Part, pass: Pass, speed: Speed, columns: Size) -> Whereabouts
 
   usual = whereabouts(part, pass.playhead(), speed, columns)
   count = counting.countdown(part.timeline, pass) else return usual
+  entry = count.entry.position
   Whereabouts {
     ..usual,
-    bar: entry_text(count.entry.position),
+    bar: entry_text(part.numbering.number_of(entry.bar - 1), entry.beat),
     beat: count_text(count.beats_left),
     is_beat_lit: count.is_lit,
     tempo: pace_text(part, count.entry.time, speed),
   }
 }
 
-fn entry_text(position: Position) -> Text { "{position.bar}.{position.beat}" }
+fn entry_text(number: Int, beat: Int) -> Text { "{number}.{beat}" }
 
 fn count_text(beats_left: Int) -> Text { "count {beats_left}" }
 
@@ -50,9 +52,10 @@ fn whereabouts(part: Part, time: Duration, speed: Speed, columns: Size) -> Where
         and part.timeline.end_of(position) is some(ends)
         and begins <= time < ends {
       written = part.timeline.bars[position.bar - 1]
+      number = part.numbering.number_of(position.bar - 1)
       count = "{position.beat} of {written.meter.beats}"
       percent = (time.micros() - begins.micros()) * 100 / (ends.micros() - begins.micros())
-      result.bar == (if written.is_rest { "{position.bar} rest" } else { "{position.bar}" })
+      result.bar == (if written.is_rest { "{number} rest" } else { "{number}" })
         and result.beat == (if time == begins { count } else { "{count} +{percent}%" })
     }
   }
@@ -67,12 +70,12 @@ fn whereabouts(part: Part, time: Duration, speed: Speed, columns: Size) -> Where
   }
 
   timeline = part.timeline
-  (next_bar, next_cue) = (next_bar_text(timeline, time), next_cue_text(part, time, columns))
+  (next_bar, next_cue) = (next_bar_text(part, time), next_cue_text(part, time, columns))
   position = timeline.position_at(time)
     else return Whereabouts { bar: absence_text(timeline, time), next_bar, next_cue }
 
   Whereabouts {
-    bar: bar_text(timeline, position.bar),
+    bar: bar_text(part, position.bar - 1),
     beat: beat_text(timeline, position, time),
     tempo: pace_text(part, time, speed),
     next_bar,
@@ -90,8 +93,9 @@ fn absence_text(timeline: Timeline, time: Duration) -> Text {
   }
 }
 
-fn bar_text(timeline: Timeline, bar: Int) -> Text {
-  if timeline.bars[bar - 1].is_rest { "{bar} rest" } else { "{bar}" }
+fn bar_text(part: Part, index: Int) -> Text {
+  number = part.numbering.number_of(index)
+  if part.timeline.bars[index].is_rest { "{number} rest" } else { "{number}" }
 }
 
 // Which beat it is, and how much of it has gone by, unless it's just beginning.
@@ -132,9 +136,9 @@ fn wait_text(wait: Duration, digits: u8) -> Text {
   if wait == 0s { "now" } else { "in {wait.float_seconds().to_fixed(digits)}s" }
 }
 
-fn next_bar_text(timeline: Timeline, time: Duration) -> Text {
-  index = timeline.next_bar(time) else return ""
-  downbeat_text(index + 1, wait_for(timeline.downbeat(index), time))
+fn next_bar_text(part: Part, time: Duration) -> Text {
+  index = part.timeline.next_bar(time) else return ""
+  downbeat_text(part.numbering.number_of(index), wait_for(part.timeline.downbeat(index), time))
 }
 
 fn downbeat_text(bar: Int, wait: Duration) -> Text { "{bar} {wait_text(wait, 3)}" }
@@ -193,7 +197,8 @@ pub fn Widths.fit_count_in(edit self, parts: [Part], playback: Playback, now: Mo
   for part in parts {
     timeline = part.timeline
     beat = most_beats(timeline) else continue
-    widen(edit @entry, entry_text(Position { bar: timeline.bars.size, beat }))
+    highest = part.numbering.highest() else panic("the part has bars")
+    widen(edit @entry, entry_text(highest, beat))
 
     // The latest entry is counted through the wait, and for as long again.
     longest = (length * 2).micros()
@@ -225,21 +230,26 @@ fn Widths.make_room_for(edit self, part: Part) {
   timeline = part.timeline
   beats = most_beats(timeline) else return
   widen(edit @beat, "{beats} of {beats} +99%")
-
-  widen(edit @bar, bar_text(timeline, timeline.bars.size))
   widen(edit @bar, absence_text(timeline, timeline.end()))
-  if timeline.bars.find_last_where(bar => bar.is_rest) is some(index) {
-    widen(edit @bar, bar_text(timeline, index + 1))
-  }
+  for run in part.numbering.runs { @make_room_for_run(part, run) }
+}
 
-  // Only the longest wait counts among bars 1 to 9, among bars 10 to 99, and so on.
-  var first = 1
-  while first <= timeline.bars.size {
-    widen(
-      edit @next_bar,
-      downbeat_text(first, longest_wait(timeline, first, min(first * 10 - 1, timeline.bars.size))),
-    )
-    first *= 10
+// Only the last bar, the last rest and the longest wait count among bars 0 to 9, among bars 10 to
+// 99, and so on.
+fn Widths.make_room_for_run(edit self, part: Part, run: Run) {
+  var end = run.end()
+  while end > run.start {
+    highest = run.number_of(end - 1)
+    lowest = if highest < 10 { 0 } else { 10.pow("{highest}".size - 1) }
+    first = run.start + max(lowest - run.first, 0)
+
+    widen(edit @bar, bar_text(part, end - 1))
+    if part.timeline.bars[first..end].find_last_where(bar => bar.is_rest) is some(offset) {
+      widen(edit @bar, bar_text(part, first + offset))
+    }
+
+    widen(edit @next_bar, downbeat_text(highest, longest_wait(part.timeline, first, end)))
+    end = first
   }
 }
 
@@ -254,10 +264,10 @@ fn widest_reading(stretch: Stretch, speed: Speed) -> Reading {
   Reading { ..fastest, per_minute: (tenths / 10.0).ceil() - 0.1 }
 }
 
-// The longest that a player waits for one of these bars, from the bar before or from 0:00.
-fn longest_wait(timeline: Timeline, first_bar: Int, last_bar: Int) -> Duration {
+// The longest that a player waits for one of `bars[first..end]`, from the bar before or from 0:00.
+fn longest_wait(timeline: Timeline, first: Int, end: Int) -> Duration {
   var longest = 0s
-  for index in first_bar - 1..last_bar {
+  for index in first..end {
     since = if index == 0 { 0s } else { timeline.downbeat(index - 1) }
     longest = max(longest, timeline.downbeat(index) - since)
   }

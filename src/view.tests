@@ -646,7 +646,15 @@ test "a short cue is whole in a crowded table" {
 
 // These parts differ in all that can make a cell wider.
 type BarCount = Int where 2 <= it <= 11
-data Varied { start: u8, bars: BarCount, meters: [u8; 2], tempo: u8, ends_with_rest: Bool }
+
+data Varied {
+  start: u8,
+  bars: BarCount,
+  meters: [u8; 2],
+  tempo: u8,
+  ends_with_rest: Bool,
+  numbers: [u8; 2],
+}
 
 const varied_tempos: List<Text> = [
   "tempo 1 9",
@@ -658,13 +666,17 @@ const varied_tempos: List<Text> = [
   "tempo 1 130\nrit 1 to 50",
 ]
 
-fn Varied.lines(self) -> Text {
+fn Varied.lines(self, is_renumbered: Bool) -> Text {
+  first = if is_renumbered { [1, 9, 95, 999_999_995][@numbers[0] % 4] } else { 1 }
+  last = if is_renumbered { [0, 57, 1000, Int.max_value()][@numbers[1] % 4] } else { @bars }
+  second = if @bars > 2 { first + 1 } else { last }
+  tempos = varied_tempos[@tempo % varied_tempos.size]
   meters = @meters.map(meter => ["2/4", "9/8", "12/4"][meter % 3])
   """
     starts {["0:00", "0:10", "2:00"][@start % 3]}
-    bars 1-{@bars - 1} {meters[0]}
-    bars {@bars} {meters[1]} {if @ends_with_rest { "rest" } else { "" }}
-    {varied_tempos[@tempo % varied_tempos.size]}
+    bars {first}-{first + @bars - 2} {meters[0]}
+    bars {last} {meters[1]} {if @ends_with_rest { "rest" } else { "" }}
+    {tempos.replace(" 1 ", " {first} ").replace(" 2 ", " {second} ")}
     """
 }
 
@@ -692,8 +704,11 @@ test "the columns before the cues stay put, and are just as wide as the score ne
   parts: [Varied; 2],
   slower: u8,
 ) {
-  score = score_of("part A\n{parts[0].lines()}\npart B\n{parts[1].lines()}")
-  var viewer = Viewer(score, 80, 8)
+  is_renumbered = each(false, true)
+  score =
+    score_of("part A\n{parts[0].lines(is_renumbered)}\npart B\n{parts[1].lines(is_renumbered)}")
+  columns: Size = if is_renumbered { 120 } else { 80 }  // Two cells may have 19 digits.
+  var viewer = Viewer(score, columns, 8)
   headings = table_on(viewer.press(each("", any_speed(slower)))).headings
   edges = ["bar", "beat", "tempo", "downbeat", "cue"].map(word => headings.cut_text(word).0.size)
 
@@ -704,7 +719,7 @@ test "the columns before the cues stay put, and are just as wide as the score ne
     expect shown.headings == headings
     for row in shown.rows + [headings] {
       expect not row.contains("…")
-      symbols = row.pad_end(80).char_list()
+      symbols = row.pad_end(columns).char_list()
       for column in 0..4 {
         if symbols[edges[column + 1] - 2] != ' ' { is_filled[column] = true }
       }
@@ -1262,14 +1277,48 @@ test "any rehearsal goes as the model does" (players: [(Steady, u8); 3], steps: 
   }
 }
 
-test "skipped numbers take no time, and steps go in playing order" {
+test "a part opens on its first bar, whatever its number" {
   var viewer = Viewer(score_of(printed_parts))
+  screen = viewer.press("")
+  expect squeezed(screen).contains("5 restart points within 50ms stopped 0:00.000 of 0:26.2")
   expect viewer.app.restart_points[..] == [1s, 5s, 9s, 13s, 19s]
+  expect row_of(screen, "Flute") == "Flute 0 1 of 1 ♩=60 0 now in 19.0s: fff"
+  expect row_of(screen, "Cello") == "Cello waiting 65 in 1.000s in 20.0s: pizz."
+}
+
+test "skipped numbers take no time" {
+  var viewer = Viewer(score_of(printed_parts))
   expect stopped_time(viewer.press("g4\r")) == "0:13.000"
-  expect stopped_time(viewer.press(".")) == "0:16.369"
+  screen = viewer.press(".")
+  expect stopped_time(screen) == "0:16.369"
+  expect row_of(screen, "Flute").starts_with("Flute 17 1 of 4 ♩=82.5 accel. 17 now ")
+  expect row_of(screen, "Cello").starts_with("Cello 68 4 of 4 +36% ♩=60 57 in 0.631s ")
   expect stopped_time(viewer.press("g{each("0", "0.1")}\r")) == "0:00.000"
-  expect stopped_time(viewer.press("{down}g57\r")) == "0:17.000"
-  expect stopped_time(viewer.press(",")) == "0:13.000"
+}
+
+test "steps go in playing order" {
+  var viewer = Viewer(score_of(printed_parts))
+  screen = viewer.press("{down}g57\r")
+  expect stopped_time(screen) == "0:17.000"
+  expect row_of(screen, "Cello").starts_with("Cello 57 1 of 4 ♩=120 ")
+  expect row_of(screen, "Flute").starts_with("Flute 17 1 of 4 +89% ")
+  back = viewer.press(",")
+  expect stopped_time(back) == "0:13.000" and row_of(back, "Cello").starts_with("Cello 68 1 of 4 ♩")
+}
+
+test "a count names its entry by the printed number" {
+  var viewer = Viewer(score_of(printed_parts))
+  _ = (viewer.press("c "), viewer.wait(0.1s))
+  expect viewer.counted() == "Flute 0.1 count 2, Cello 65.1 count 3"
+  _ = (viewer.press("{down}g57\r "), viewer.wait(0.1s))
+  expect viewer.counted() == "Flute 17.2 count 3, Cello 57.1 count 4"
+}
+
+test "the highest number is whole in the table and in a count, even if it isn't the last" {
+  top = Int.max_value()
+  var viewer = Viewer(score_of("part A\nbars {top - 1}-{top} 4/4\nbars 0 4/4\ntempo {top - 1} 60"))
+  expect row_of(viewer.press("g{top}\r"), "A") == "A {top} 1 of 4 ♩=60 {top} now"
+  expect row_of(viewer.press("g{top}.4\rc "), "A") == "A {top}.4 count 2 ♩=60 0 in 1.000s"
 }
 
 test "a number that the part doesn't have moves nothing" {
