@@ -1,7 +1,7 @@
 // Draws one part along the axis: its tempo marks, bar numbers, beats and cues.
 //
 // Each row asks what's in each column, by a binary search. So a frame costs about the same however
-// long the piece is, and however much of it is in view.
+// long the piece is, and however much of it is in view. Only the jumps in its numbering are walked.
 import extra/tui { Color, Frame, Style }
 import ./axis { Axis }
 import ./notation { meter_text, tempo_text }
@@ -17,7 +17,7 @@ const cue_row = 3
 
 pub fn draw(edit frame: Frame, top: Int, part: Part, axis: Axis, color: Color) {
   draw_tempo_marks(edit frame, top + tempo_row, part, axis)
-  draw_bar_numbers(edit frame, top + number_row, 0, part.timeline, axis, color)
+  draw_bar_numbers(edit frame, top + number_row, 0, part, axis, color)
   draw_beats(edit frame, top + beat_row, part.timeline, axis, color)
   draw_cues(edit frame, top + cue_row, part, axis)
 }
@@ -25,7 +25,7 @@ pub fn draw(edit frame: Frame, top: Int, part: Part, axis: Axis, color: Color) {
 // The lane in one row, with each bar's number just after its barline.
 pub fn draw_folded(edit frame: Frame, row: Int, part: Part, axis: Axis, color: Color) {
   draw_beats(edit frame, row, part.timeline, axis, color)
-  draw_bar_numbers(edit frame, row, 1, part.timeline, axis, color)
+  draw_bar_numbers(edit frame, row, 1, part, axis, color)
   if part.timeline.bars.is_empty() { draw_cues(edit frame, row, part, axis) }
 }
 
@@ -69,35 +69,46 @@ fn numbering_step(bar_length: Duration, room_needed: Duration) -> Int {
   }
 }
 
+// 0 is a multiple of every step, so a pickup this short would take the place of the next bar's
+// number, and in a folded lane of its barline.
+fn is_narrow_pickup(part: Part, index: Int, axis: Axis) -> Bool {
+  length = part.timeline.bar_end(index) - part.timeline.downbeat(index)
+  part.numbering.number_of(index) == 0 and length < axis.per_column * 2
+}
+
 // The label for the bars that begin in this column, if one of them gets a number.
-fn bar_label(timeline: Timeline, axis: Axis, column: Int, indent: Int) -> Text? {
-  first = timeline.first_bar_from(axis.time_at(column))
+fn bar_label(part: Part, axis: Axis, column: Int, indent: Int) -> Text? {
+  timeline = part.timeline
+  var first = timeline.first_bar_from(axis.time_at(column))
   end = timeline.first_bar_from(axis.time_at(column + 1))
+  if first < end and is_narrow_pickup(part, first, axis) { first += 1 }
   if first == end { return none }
 
   length = timeline.bar_end(first) - timeline.downbeat(first)
   meter = timeline.bars[first].meter
   if timeline.bars.get(first - 1)?.meter != meter {
-    label = "{first + 1} {meter_text(meter)}"
+    label = "{part.numbering.number_of(first)} {meter_text(meter)}"
     if length > axis.per_column * (indent + label.size) { return label }
   }
 
-  number = (first + 1).round_up(numbering_step(length, axis.per_column * ("{end}".size + 2)))
-  if number <= end { "{number}" } else { none }
+  digits = "{part.numbering.number_of(end - 1)}".size
+  step = numbering_step(length, axis.per_column * (digits + 2))
+  number = try part.numbering.first_multiple(step, first, end)
+  "{number}"
 }
 
 fn draw_bar_numbers(
   edit frame: Frame,
   row: Int,
   indent: Int,
-  timeline: Timeline,
+  part: Part,
   axis: Axis,
   color: Color,
 ) {
   var first_free = 0
   for column in 0..frame.columns {
     if column < first_free { continue }
-    label = bar_label(timeline, axis, column, indent) else continue
+    label = bar_label(part, axis, column, indent) else continue
 
     // Half of a number would be read as another bar's.
     if column + indent + label.size > frame.columns { return }

@@ -75,3 +75,47 @@ test "folding a lane hides none of its barlines" (meters: [Beats; 4], per_minute
   draw_folded(edit folded, 0, part, axis, :usual)
   expect barlines(folded.text().lines()[0]) == barlines(open.text().lines()[beat_row])
 }
+
+fn numbers_of(file: Str, zoom: Zoom) -> Text {
+  var frame = Frame.new((48, height))
+  draw(edit frame, 0, score_of(file).parts[0], Axis.around(0s, zoom, 48), :usual)
+  frame.text().lines()[number_row].words().list().join(" ")
+}
+
+test "from far away, it's the printed numbers that are round" {
+  file = "part A\nbars 57-83 4/4\nbars 3-31 4/4\ntempo 57 60"
+  expect numbers_of(file, :one_minute) == "60 70 80 5 10 20"  // One digit needs less room.
+}
+
+test "a pickup gives way to bar 1 if it has no room for its number" {
+  file = "part A\nbars 0 1/8\nbars 1-2 4/4\ntempo 0 120"
+  expect numbers_of(file, :one_second) == "0 1 4/4 2"
+  expect numbers_of(file, :two_seconds) == "1 4/4 2"
+}
+
+type Bars = Int where 1 <= it <= 30
+
+test "every number stands over the barline of the bar that has it" (lengths: [Bars; 4]) {
+  firsts = [57, Int.max_value() - lengths[1] + 1, 0, 995]
+  var file = "part A\n", printed = List<Int>()
+  for index, first in firsts {
+    last = first + (lengths[index] - 1)
+    file.add("bars {first}-{last} 1/4\n")
+    for number in first..=last { printed.push(number) }
+  }
+
+  // Each bar lasts a second.
+  axis = Axis.around(1s * lengths[0], each(Zoom.all), 200)
+  var frame = Frame.new((200, height))
+  draw(edit frame, 0, score_of("{file}tempo 57 60").parts[0], axis, :usual)
+
+  var column = 0
+  for word in frame.text().lines()[number_row].split(' ') {
+    if word is not "" | "1/4" {
+      index = printed.find_where(number => "{number}" == word) else panic("there's no bar {word}")
+      expect axis.column_of(1s * index) == column
+    }
+
+    column += word.size + 1
+  }
+}

@@ -72,3 +72,19 @@ pub fn Numbering.number_of(self, index: Int) -> BarNumber {
 }
 
 pub fn Numbering.highest(self) -> BarNumber? { @runs.max_by(run => run.last)?.last }
+
+// The first number to be played that's a multiple of `step`, among the bars from index `first` up
+// to `end`.
+pub fn Numbering.first_multiple(self, step: Int, first: Int, end: Int) -> BarNumber? {
+  require step > 0, 0 <= first < end <= @bar_count()
+
+  for run in @runs[@run_at(first)..=@run_at(end - 1)] {
+    from = max(first, run.start)
+
+    // Rounding the number up could overflow.
+    to_next = (-run.number_of(from)).floor_mod(step)
+    if to_next < min(end, run.end()) - from { return run.number_of(from + to_next) }
+  }
+
+  none
+}

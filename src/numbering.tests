@@ -17,6 +17,13 @@ test "it agrees with a plain list of every bar's number" (lines: List<(Offset, E
 
   expect List.filled_by(numbering.bar_count(), index => numbering.number_of(index)) == printed
   for number in lowest..=lowest + 24 { expect numbering.index_of(number) == printed.find(number) }
+  expect numbering.highest() == printed.max()
+  for first in 0..printed.size {
+    for end in first + 1..=printed.size {
+      multiples = printed[first..end].filter(number => number % 5 == 0)
+      expect numbering.first_multiple(5, first, end) == multiples.first()
+    }
+  }
 }
 
 test "lines that count straight on make one run" {

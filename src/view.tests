@@ -1284,6 +1284,9 @@ test "a part opens on its first bar, whatever its number" {
   expect viewer.app.restart_points[..] == [1s, 5s, 9s, 13s, 19s]
   expect row_of(screen, "Flute") == "Flute 0 1 of 1 ♩=60 0 now in 19.0s: fff"
   expect row_of(screen, "Cello") == "Cello waiting 65 in 1.000s in 20.0s: pizz."
+
+  numbers = [5, 10].map(row => squeezed(screen.lines()[row].replace("│", " ").replace("┊", " ")))
+  expect numbers == ["0 1 4/4 2 3", "65 4/4 66 67"]
 }
 
 test "skipped numbers take no time" {
