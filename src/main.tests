@@ -2,6 +2,7 @@
 import sockets { FakeSignals }
 import system { FakeDisk, FakeEnv, FakeLog, FakeStdin, FakeStdout }
 import unix { FakeTerminal }
+import ./helpers { printed_parts }
 
 fn disk_with_parts() -> FakeDisk {
   var disk = FakeDisk.new()
@@ -49,6 +50,12 @@ test "a mistake is reported with its file and line, and the screen is left alone
   Fs.files["harp"] = copy "part Harp\nbars 9-2 3/4".bytes
   expect main() == 1 and Stdout.out.is_empty()
   expect Log.lines == ["tempos: harp:2: this ends before it begins"]
+}
+
+test "a cue in a cut is a mistake, and so is a pickup with no tempo" {
+  (line, wrong, number) = each(("cue 18", "cue 9", 7), ("tempo 0", "tempo 1", 5))
+  Fs.files["harp"] = printed_parts.replace(line, wrong).into_bytes()
+  expect main() == 1 and Log.lines is [message] and message.starts_with("tempos: harp:{number}: ")
 }
 
 test "a score with too many beats is a mistake like any other" {

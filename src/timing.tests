@@ -2,7 +2,8 @@
 // score file to the finished part. The model plays a part through, a beat at a time, and shares no
 // code with the program.
 import ./helpers { score_of }
-import ./timeline { Position }
+import ./notation { BarOrBeat }
+import ./restarts
 
 type Few = Int where 1 <= it <= 4
 type Several = Int where 1 <= it <= 12
@@ -13,11 +14,29 @@ data WrittenBars { count: Few, beats: Several, unit: Several, is_rest: Bool }
 // A tempo of `eighths`/8=`per_minute`, which is taken up at once or reached over all these beats.
 data WrittenPassage { beats: Several, is_gradual: Bool, eighths: Few, per_minute: Metronome }
 
-data ModelBeat { position: Position, whole_notes: F64 }
+data ModelBeat { written: BarOrBeat, whole_notes: F64 }
 
-fn write_bars(edit file: Text, lines: [WrittenBars]) -> List<ModelBeat> {
-  var beats = List<ModelBeat>(), first = 1
-  for line in lines {
+// The lines are numbered in order of `rank`, each after skipping so many numbers.
+data Printing { rank: Few, skipped: u16 }
+
+// The number that each line begins with.
+fn first_numbers(lines: [WrittenBars], printings: [Printing]) -> List<Int> {
+  var firsts = List.filled(lines.size, 0), next = 0
+  for line in List.filled_by(lines.size, it => it).sorted_by(it => printings[it].rank) {
+    firsts[line] = next + printings[line].skipped
+    next = firsts[line] + lines[line].count
+  }
+
+  firsts
+}
+
+const from_one: List<Printing> =
+  [1, 0, 0, 0].map(skipped => Printing { rank: 1, skipped: u16(skipped) })
+
+fn write_bars(edit file: Text, lines: [WrittenBars], printings: [Printing]) -> List<ModelBeat> {
+  var beats = List<ModelBeat>()
+  for index, first in first_numbers(lines, printings) {
+    line = lines[index]
     last = first + line.count - 1
     file.add(
       "bars {first}-{last} {line.beats}/{line.unit} {if line.is_rest { "rest" } else { "" }}\n"
@@ -25,19 +44,17 @@ fn write_bars(edit file: Text, lines: [WrittenBars]) -> List<ModelBeat> {
     for bar in first..=last {
       for beat in 1..=line.beats {
         beats.push(ModelBeat {
-          position: Position { bar, beat },
+          written: BarOrBeat { bar, beat },
           whole_notes: 1.0 / F64(line.unit),
         })
       }
     }
-
-    first = last + 1
   }
 
   beats
 }
 
-fn ModelBeat.text(self) -> Text { "{@position.bar}.{@position.beat}" }
+fn ModelBeat.text(self) -> Text { "{@written.bar}.{@written.beat else 1}" }
 
 // Searches for the second by which this much has been played, where speeds are in whole notes a
 // second, and go evenly from `first` to `last` in `seconds`.
@@ -94,21 +111,44 @@ test "every beat and its cue stand where playing the part through puts them" (
   bars: [WrittenBars; 4],
   passages: [WrittenPassage; 8],
   start_second: Several,
+  printings: [Printing; 4],
 ) {
   var file = "part A\nstarts 0:{start_second}\n"
-  beats = write_bars(edit file, bars)
+  beats = write_bars(edit file, bars, if each(true, false) { from_one[..] } else { printings[..] })
   seconds = write_tempos(edit file, beats, passages)
   for beat in beats { file.add("cue {beat.text()} go\n") }
 
   part = score_of(file).parts[0]
   start = 1s * start_second
   for index, beat in beats {
-    time = part.timeline.time_of(beat.position) else panic("the beat is written")
+    position = beat.written.first(part.numbering) else panic("the bar is written")
+    time = part.timeline.time_of(position) else panic("the beat is written")
     expect is_nearest_microsecond(time - start, seconds[index])
     expect part.cues[index].time == time
   }
 
   expect is_nearest_microsecond(part.timeline.end() - start, seconds[beats.size])
+}
+
+test "changing only the numbers moves no beat, cue or restart point" (
+  players: [([WrittenBars; 4], [WrittenPassage; 8], [Printing; 4]); 2],
+) {
+  var files: List<Text> = ["", ""]
+  for version, edit file in files {
+    for index, (bars, passages, printings) in players {
+      file.add("part P{index}\n")
+      beats = write_bars(edit file, bars, if version == 0 { from_one[..] } else { printings[..] })
+      _ = write_tempos(edit file, beats, passages)
+      for beat in beats { file.add("cue {beat.text()} go\n") }
+    }
+  }
+
+  (plain, printed) = (score_of(files[0]).parts, score_of(files[1]).parts)
+  for index, part in printed {
+    expect part.timeline == plain[index].timeline and part.cues == plain[index].cues
+  }
+
+  expect restarts.find(printed, 1s) == restarts.find(plain, 1s)
 }
 
 test "a part that starts late keeps its beats and cues to the microsecond" {

@@ -157,6 +157,17 @@ fn stay_together_through_many_marks() {
   viewer.quit()
 }
 
+// Every line skips a number, and has a lower one than all the lines above it.
+fn play_many_pages_backwards() {
+  var score = "part Harp\n"
+  for page in reverse 0..700_000 { score.add("bars {2 * page} 4/4\ntempo {2 * page} 60\n") }
+
+  var viewer = Viewer.open(score)
+  viewer.press("g2.4\r", until: "Harp 2 4 of 4 ♩=60 0 in 1.000s")
+  viewer.press(".", until: "stopped 46666:36.000")
+  viewer.quit()
+}
+
 fn load_the_most_beats_and_no_more() {
   largest = "part A\nbars 1-5000000 4/4\ntempo 1 60"
   var viewer = Viewer.open(largest)
@@ -175,5 +186,6 @@ fn main() {
   rehearse_a_passage()
   reach_the_end_of_a_marathon()
   stay_together_through_many_marks()
+  play_many_pages_backwards()
   load_the_most_beats_and_no_more()
 }
