@@ -89,9 +89,17 @@ pub fn Draft.new(name: Str) -> Draft { Draft { name } }
 
 // Adds the bars with these numbers, straight after those that it has.
 pub fn Draft.add_bars(edit self, first: BarNumber, last: BarNumber, meter: Meter, is_rest: Bool) {
-  claim succeeds
-    == (first <= last
-      and every number in first..=last { (old @numbering).index_of(number) is none })
+  spec count = (old @numbering).bar_count()
+  claim fails
+    == (last < first
+      or any index in 0..count { first <= (old @numbering).number_of(index) <= last })
+  claim if succeeds {
+    every index in 0..@numbering.bar_count() {
+      @numbering.number_of(index)
+        == if index < count { (old @numbering).number_of(index) } else { first + index - count }
+    }
+  }
+
   claim if succeeds {
     @sections.last() is some(added)
       and identical(added, Section { ..added, meter, is_rest })
@@ -292,6 +300,7 @@ pub fn Draft.lay_out(self) -> Part {
   claim if succeeds { result.timeline.beat_count() == @beat_count }
   claim if succeeds { @has_laid_out_all(result.timeline, @sections.size) }
   claim if succeeds { @has_timed(result.marks) }
+  claim if succeeds { identical(result.numbering, @numbering) }
 
   // Every cue that's written is in the part, at its time, and no other is.
   claim if succeeds { result.cues.size == @cues.size }

@@ -20,6 +20,28 @@ pub type Numbering {
   // Where each is in `runs`, by its last number.
   by_last: SortedMap<Int, Size>,
 }
+  // The runs share out the bars in order, and no two have a number in common.
+  claim every at, run in @runs {
+    run.first <= run.last and 0 <= run.start == bars_before(@runs, at)
+  }
+  claim every j in 0..@runs.size {
+    every i in 0..j {
+      bars_before(@runs, i + 1) <= @runs[j].start
+        and (@runs[i].last < @runs[j].first or @runs[j].last < @runs[i].first)
+    }
+  }
+  claim bars_before(@runs, @runs.size) <= Int.max_value()
+  claim @by_last.is_valid()
+  claim every at, run in @runs { @by_last.get(run.last) == at }
+  claim every entry in @by_last.entries() { @runs.get(entry.value)?.last == entry.key }
+
+spec fn bars_before(runs: [Run], at: Int) -> Int {
+  if 0 < at <= runs.size {
+    runs[at - 1].start + runs[at - 1].last - runs[at - 1].first + 1
+  } else {
+    0
+  }
+}
 
 pub data NumberTaken { number: BarNumber }
 
@@ -29,6 +51,11 @@ pub fn Numbering.bar_count(self) -> Int { @runs.last()?.end() else 0 }
 
 // The run that has this number, or else the one with the next higher.
 fn Numbering.run_from(self, number: Int) -> Run? {
+  claim if result is some(found) { @runs.has(found) and found.last >= number }
+  claim every run in @runs {
+    if run.last >= number { result is some(found) and found.last <= run.last }
+  }
+
   var higher = @by_last.iter().at_least(number)
   @runs[(try higher.next()).value]
 }
@@ -36,10 +63,23 @@ fn Numbering.run_from(self, number: Int) -> Run? {
 // Numbers the next bars to be played. A number can name only one bar, so it fails with the lowest
 // of them that the part already has, if any.
 pub fn Numbering.add(edit self, first: BarNumber, last: BarNumber) {
-  require first <= last
+  require first <= last, last - first < Int.max_value() - @bar_count()
+
+  spec count = (old self).bar_count()
+  claim fails == any index in 0..count { first <= (old self).number_of(index) <= last }
+  claim if succeeds {
+    @bar_count() == count + last - first + 1 and every index in 0..@bar_count() {
+      @number_of(index)
+        == if index < count { (old self).number_of(index) } else { first + index - count }
+    }
+  } else {
+    identical(self, old self)
+  }
 
   if @run_from(first) is some(other) and other.first <= last {
-    fail NumberTaken { number: max(first, other.first) }
+    number = max(first, other.first)
+    prove @number_of(other.start + number - other.first) == number
+    fail NumberTaken { number }
   }
 
   if @runs.last()?.last == first - 1 {
@@ -54,6 +94,13 @@ pub fn Numbering.add(edit self, first: BarNumber, last: BarNumber) {
 
 // The index of the bar with this number, if the part has one.
 pub fn Numbering.index_of(self, number: Int) -> Int? {
+  claim if result is some(index) { 0 <= index < @bar_count() and @number_of(index) == number }
+
+  // No bar is missed, or mistaken for another.
+  claim every index in 0..@bar_count() {
+    if @number_of(index) == number { result == index }
+  }
+
   run = try @run_from(number)
   if run.first <= number { run.start + (number - run.first) } else { none }
 }
@@ -61,6 +108,8 @@ pub fn Numbering.index_of(self, number: Int) -> Int? {
 // Which of `runs` has the bar at this index.
 fn Numbering.run_at(self, index: Int) -> Size {
   require 0 <= index < @bar_count()
+
+  claim result < @runs.size and @runs[result].start <= index < @runs[result].end()
 
   @runs.partition_point(run => run.start <= index) - 1
 }

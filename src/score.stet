@@ -1,7 +1,8 @@
 // A loaded piece, in which everything has its place on one axis of time.
+import ./notation { BarOrBeat }
 import ./numbering { Numbering }
 import ./tempo { Stretch }
-import ./timeline { Timeline }
+import ./timeline { Position, Timeline }
 
 pub data Cue { time: Duration, text: Text }
 
@@ -36,11 +37,23 @@ pub fn Part.new(
   proved require marks_fit(marks, timeline), numbering.bar_count() == timeline.bars.size
 
   claim identical(result.timeline, timeline) and identical(result.marks, marks)
+  claim identical(result.numbering, numbering)
 
   // No cue is lost, and those that share a moment keep their order.
   claim keeps_ties(result.cues, cues, (a, b) => a.time < b.time)
 
   Part { name, timeline, numbering, marks, cues: cues.sorted_by(cue => cue.time) }
+}
+
+// A beat that's named by its printed number has a time, at which the player is told that name.
+pub proof fn printed_beat_survives_round_trip(part: Part, position: Position, written: BarOrBeat) {
+  require part.timeline.is_written(position)
+  require written.bar == part.numbering.number_of(position.bar - 1),
+    (written.beat else 1) == position.beat
+
+  claim written.first(part.numbering) == position
+  claim part.timeline.time_of(position) is some(time)
+    and part.timeline.position_at(time) == position
 }
 
 pub data Score { title: Text = "", parts: List<Part> = [] }
