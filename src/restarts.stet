@@ -247,6 +247,7 @@ pub proof fn closing_rest_changes_nothing(
       are_alike(parts[index].timeline, padded[index].timeline, time, wait)
     }
   } by {
+    // Each part is either unchanged, or has gained only the rest.
     rest_leaves_alike(parts[index].timeline, padded[index].timeline, time, wait)
   }
 
