@@ -151,6 +151,14 @@ test "changing only the numbers moves no beat, cue or restart point" (
   expect restarts.find(printed, 1s) == restarts.find(plain, 1s)
 }
 
+test "a cut that splits a line in two moves no beat" {
+  (meter, last) = (each("4/4", "5/6", "1/3", "4/7"), each(1..20))
+  whole = score_of("part A\nbars 1-20 {meter}\ntempo 1 70\naccel 1-20 to 133")
+  bars = "bars 1-{last} {meter}\nbars {last + 101}-120 {meter}"
+  cut = score_of("part A\n{bars}\ntempo 1 70\naccel 1-120 to 133")
+  expect cut.parts[0].timeline == whole.parts[0].timeline
+}
+
 test "a part that starts late keeps its beats and cues to the microsecond" {
   bars = "bars 1-2 4/4\ntempo 1 70\n"
   part = score_of("part A\nstarts 19000000000:00.002\n{bars}cue 19000000000:01.000001 go").parts[0]
