@@ -112,17 +112,42 @@ part Electronics
 ```
 
 - `12` is a bar, and `12.3` is its third beat. A range includes both its ends, so the accel above reaches 120 as bar 12 ends.
-- Bars are numbered from 1, with no gaps, and come before the lines that name them. Tempo marks go in order, and the first is at bar 1.
+- Bars come before the lines that name them. Tempo marks go in playing order, and the first is at the part's first bar.
 - A plain tempo counts quarter notes, and `3/8=72` counts dotted quarters.
 - Tempos are kept to about 16 digits. So once a part has played for some decades, a beat can be a microsecond or more from its exact time, and several after a thousand years. How many marks it has, and how late it starts, make no difference.
-- A time such as `1:10` counts from the start of the piece. `starts` is when bar 1 begins, and is 0:00 if it's left out.
+- A time such as `1:10` counts from the start of the piece. `starts` is when the part's first bar begins, and is 0:00 if it's left out.
 - A score may have 20,000,000 beats, counting rests, over all its parts and files. The line that takes it past that is reported as a mistake. That many take about 360 MB in 4/4, and about 1 GB in bars of one beat.
+
+### Bar numbers
+
+Give the bars the numbers that are printed in the part. Here the flute opens with a pickup, and has cut bars 5 to 16. The cello plays two pages in the other order.
+
+```text
+part Flute
+  bars 0      1/4
+  bars 1-4    4/4
+  bars 17-20  4/4
+  tempo 0     60
+  accel 4-17  to 100
+
+part Cello
+  starts 0:01
+  bars 65-68  4/4
+  bars 57-60  4/4
+  tempo 65    60
+  tempo 57    120
+```
+
+- A part's bars are played in the order of its lines, each straight after the last. Within a line the numbers go up by one, and those that are skipped between lines take no time.
+- An accel or a rit takes in all that's played from its first bar or beat to its last, so the one above lasts two bars. `,` and `.` go in playing order too.
+- A number may be from 0 to 9,223,372,036,854,775,807. A part can use each only once, so bars that are played again need numbers of their own.
 
 ## What's proved, and what's tested
 
 Proved, for every score that loads:
 - No file takes it past 20,000,000 beats.
-- Every written beat has a time, which converts back to the same bar and beat. At any other moment of a part, the beat that's found for it has begun and isn't over.
+- A part's bars have the numbers that they're given, in that order, and no two have the same. Looking up a number finds its bar, or nothing if there's none.
+- Every written beat has a time, which converts back to the same printed bar and beat. At any other moment of a part, the beat that's found for it has begun and isn't over.
 - The restart points on offer are exactly those described above, for the tolerance that's chosen now. They're kept in order, each once. Nobody who plays between a point and the end of its tolerance lacks a downbeat or a final barline there.
 - The spread that's worked out for a mark is exactly how long the last of its players waits for a downbeat: the first that they play, or the barline at which they stop.
 - Adding a bar of rest to the end of a part changes no restart point, and no mark's spread. That it moves none of the part's other bars is only tested.
@@ -150,11 +175,12 @@ Checked as each score is loaded: every beat ends later than it begins.
 
 Only tested:
 - That the steps from tempos to seconds together put each beat on its nearest microsecond. Generated parts, with changing meters and tempos, are compared with a model that plays them through, and a part with 700,000 tempo marks has to keep exactly in step with one that has a single mark.
+- That changing only the bars' numbers moves no beat, cue or restart point. Generated scores are compared with the same ones numbered from 1.
 - Reading files and typed positions, that a part is given its cues in their written order, and that a score isn't refused without cause.
 - That too many beats are refused at the right line, before they're laid out.
 - That the time in the heading, typed back in, is read as that same millisecond.
 - How far a pan goes, and which player, tolerance, speed or count a step chooses.
 - A count's numbers above 1, when it flashes, and what a mark does to the loop's other end. Generated rehearsals are compared with a model that plays them through a millisecond at a time.
 - Which key calls which command, and that the heading, the playhead and the table are all given the playback's time.
-- Everything that's drawn. That includes the marks' labels, the table's tempo and downbeat columns, what it calls "now", and how it joins its cues and cuts them short. It also includes the line above the table, the loop's ends on the ruler, how names are shortened, and the columns' widths.
+- Everything that's drawn. That includes the lanes' bar numbers, the marks' labels, the table's tempo and downbeat columns, what it calls "now", and how it joins its cues and cuts them short. It also includes the line above the table, the loop's ends on the ruler, how names are shortened, and the columns' widths.
 - That each frame reads the clock afresh, and is seen no more than four frames late on a terminal that takes up to five seconds over each, whatever keys are pressed. The second needs a terminal that answers status requests, as nearly all do. One that stalls is still sent a frame every few seconds, and catches up once it has drawn those.
