@@ -45,3 +45,42 @@ All of it was with the built program, on a pseudo-terminal.
 - Playing through a freeze, a stalled terminal, Ctrl-Z and `fg`, the help, the prompt, bursts of keys, and sizes from 1 by 1 to 500 by 200. Also a loop with a count at half speed, and a hang-up.
 - Odd and pasted text at the prompt. Files with a byte-order mark, CR LF, tabs, escape codes, wide letters, Latin-1, or keywords in a cue. A file that's empty, named twice, or reached through a link or a pipe. One oddity: a file whose lines end in CR alone is read as one line, so it opens as an empty part.
 - The largest bar number, and times near the latest. 20,000,000 one-beat bars in four parts open in 6 s, and `]` then takes 4.5 s. 100 parts of 2,000 bars open in 0.1 s. 3,000 parts that enter a second apart take 16 s, and as long again for `]`, but no ensemble is that large.
+
+## 2027-01-08, a second look, at 4d93b17
+
+One new bug. The code is the same as above, so those two still stand.
+
+### Bug
+
+**3. Once one of the terminal's replies has gone missing, the screen freezes in every later count-in, until well after the entry.**
+- Input: from bash, open `part A`, `bars 1-40 4/4`, `tempo 1 120` on a pseudo-terminal that answers each `ESC [ 5 n`. Lose one reply in any of these ways, and answer all the later ones promptly:
+  - Stall the terminal, so that it neither draws nor answers. Press `.` and Ctrl-Z, let the terminal go on 12 s later, and type `fg`.
+  - With replies that take 30 ms, as over ssh, send the program SIGSTOP or SIGTSTP while it plays, and type `fg`. Here and above, the shell gets the reply.
+  - Leave one request unanswered while it plays.
+
+  Wait 5 s or more. Then type `g3` and Enter, and press `c` twice and space.
+- Right: `count 8` down to `count 1`, half a second each, and then `playing 0:04.000` after 4 s, as it does with no reply lost. The terminal is keeping up, and rules 4 and 13 have the score on the clock and my count running out at my entry. README.md also says that a stalled terminal catches up.
+- Seen, after Ctrl-Z: the screen stood at `counting 0:04.000` and `count 8` for 10 s. The next frame was `playing 0:10.042`, in bar 6, so I had no count and missed three bars.
+- It doesn't wear off. Starting 20 s after SIGSTOP and `fg`, three counts in a row first showed `playing` 2.4 s, 4.6 s and 6.0 s late. Quitting also took 10 s.
+- It didn't happen with Ctrl-Z on a terminal that kept answering, or that stalled for only 5 s.
+
+### For the owner to decide
+
+I tried each of these. None is ruled out by SPEC.md, README.md or NOTES.md.
+- **Should Option-← change the loop?** Mac terminals commonly send it as `ESC b`, which acts as `b`. Sent while Crossing played round `0:16.000-0:29.254`, it stopped the playback and left the loop as `0:16.000-0:16.998`, with no way to undo that.
+- **Should the table show a cue that's about to come round again?** With `cue 2 pizz`, `cue 3 arco` and bar 2 looped with no count, it counts down to `arco`, which is never reached. `pizz` was in 2 of 581 frames, over ten turns.
+- **Should a cue stay in the table long enough to be read?** It's `now` for a millisecond, and frames are 33 ms apart. With `cue 0:03 bell` and `cue 0:03.002 gong`, ten passes never showed `gong` in the table, nor `now: bell`.
+- **Should the cue column always have room for a word?** At 80 columns, take Bass Clarinet 1 in 12/8 with an accel from `3/8=90` to `3/8=120`, and a cello whose bar 101 starts at 2:00. The cues read `in 5.3s: …` and `in 124.0s…`, much as in the ticket about the crowded table.
+- **Should every narrow bar give up its number, as bar 0 does?** With `bars 60 1/8`, `bars 61-69 4/4` and `tempo 60 160`, the unfolded lane draws one barline for 60 and 61, and reads `60 62 63`. So bar 61 looks like a full bar 60, followed by a cut. The table rightly says 61.
+- **Should a change of meter always be shown?** From 4/4 to 3/8 at 120, at the opening zoom, the lane gives neither the new meter nor its beats.
+- **Should `starts` be refused in a part with no bars?** With `starts 0:10` and `cue 0:03 bell`, the bell is at 0:03, with no warning. Someone who meant to delay the tape would get every cue 10 s early.
+- **Should a no-break space count as a space?** One after `part`, as pasted text may have, gives `a line begins with one of: title, part, …` for a line that looks right.
+
+### What I tried, and found right
+
+All of it was with the built program, on a pseudo-terminal. I didn't check the beats' times again, or what README.md calls proved.
+- Three runs of 20 minutes: straight through, with a terminal that never answers, and 200 turns of a loop with a count and uneven replies. The screen was within 50 ms of the clock at the end of each, and memory stayed under 4 MB.
+- 200 generated scores with tempos from 0.001 to 20,000, meters such as 999/128, wide and Arabic names, and numbers, times and tolerances near the largest. Each got 120 random keys, with resizes and late replies. None panicked, and each last screen matched a fresh drawing.
+- While playing, with replies that take up to 100 ms: 25 rounds of Ctrl-Z and `fg`, `bg`, 250 presses of Esc, and 300 resizes. The next count-in was whole each time.
+- Other terminals' codes for Home, End, F1 and modified arrows, focus reports, a paste outside the prompt, and changing player within it.
+- Odd values of `--tolerance`, a decimal comma, an en dash, and input or output that isn't a terminal. Each works or is refused, though redirected input gets only `the path or the operation is invalid` as its reason.
