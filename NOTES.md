@@ -1,7 +1,7 @@
 # Notes
 
 ## Open questions
-- May a part use a bar number twice, as for a repeat or a second movement? Nothing says so, and rules 1 and 5 need a number to name one bar. So the line that repeats one is refused, as in `the part already has a bar 3`, with the lowest that it repeats.
+None.
 
 ## Rules that must always hold
 1. Any written beat, turned into a time and back, is the same bar and beat.
@@ -22,6 +22,7 @@
 
 ## Other rules
 - A beat is the lower number of the meter, so 6/8 has six, whatever note the tempo counts. That number needn't be a power of two.
+- A line that repeats one of the part's bar numbers is refused, as in `the part already has a bar 3`, with the lowest that it repeats.
 - Digits that are past the limit of a bar's number aren't read as a bar. A `bars` line is told the limit, unless it plainly has too many beats as well. Any other line, and the prompt, say what they expected.
 - An accel or a rit changes the tempo by the same amount each second, so going from 60 to 120 takes as long as a steady 90.
 - An electronic part that's written in bars is a player, so a restart point needs its downbeat too. Written as cues in seconds, with no bars, it never stands in the way of one.
