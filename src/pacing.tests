@@ -2,8 +2,9 @@
 import colors
 import extra/tui
 import ./app { App }
-import ./helpers { example }
+import ./helpers { example, score_of }
 import ./notation
+import ./score { Score }
 import ./view
 
 const ctrl_z = "\x1a"
@@ -15,6 +16,12 @@ data Report {
   worst_lag: Duration = 0s,
   unread_inputs: Int = 0,
   last_screen: Text = "",
+  screens: List<(Duration, Text)> = [],  // when each had been drawn, and what it showed
+  time_to_quit: Duration = 0s,
+}
+
+fn Report.screen_at(self, time: Duration) -> Text {
+  @screens.last_where(((drawn, _)) => drawn <= time)?.1 else ""
 }
 
 // Space is pressed at once, and the viewer is quit after `length`. All times count from the start.
@@ -63,6 +70,7 @@ fn Backlog.draw(edit self, sent: Duration, output: Str) {
   if not (@plan.judged_from <= sent < @plan.length) { return }
 
   @seen.last_screen = @screen.frame(0).text()
+  @seen.screens.push((@busy_until, @seen.last_screen))
   clock = @seen.last_screen.cut_text("playing ").1?.words().first() else return
   shown = notation.parse_time(clock) else panic("{clock} isn't a time")
   @seen.frames += 1
@@ -79,8 +87,9 @@ fn Backlog.leave_to_shell(edit self) {
   @input.retain(((_, text)) => text != status_reply)
 }
 
-fn Backlog.report(self) -> Report {
-  Report { ..@seen, unread_inputs: @seen.unread_inputs + @input.size }
+fn Backlog.report(self, now: MonotonicTime) -> Report {
+  unread_inputs = @seen.unread_inputs + @input.size
+  Report { ..@seen, unread_inputs, time_to_quit: now - @start - @plan.length }
 }
 
 type BufferedTerminal {}
@@ -115,11 +124,13 @@ BufferedTerminal is ScreenIo {
   }
 }
 
-fn rehearse(plan: Rehearsal) -> Report {
+fn rehearse(plan: Rehearsal) -> Report { rehearse_score(example(), plan) }
+
+fn rehearse_score(take score: Score, plan: Rehearsal) -> Report {
   run_as_written()  // If a key were lost, nothing would play.
   with Line = Backlog.new(plan) {
-    with ScreenIo = BufferedTerminal {} { expect view.run(App.new(example())) is :quit }
-    Line.report()
+    with ScreenIo = BufferedTerminal {} { expect view.run(App.new(score)) is :quit }
+    Line.report(Clock.monotonic())
   }
 }
 
@@ -148,6 +159,28 @@ test "the score gets back to full speed after some replies are lost" {
   lost_replies = List.filled_by(each(1..=3), index => 5 + index)
   report = rehearse(Rehearsal { length: 16s, time_per_frame: 1ms, lost_replies, judged_from: 15s })
   expect report.frames >= 25
+}
+
+fn march() -> Score { score_of("part A\nbars 1-40 4/4\ntempo 1 120") }
+
+// The march is counted in for four seconds from `start`, and each beat is seen within 0.1 s.
+fn expect_whole_count(report: Report, start: Duration) {
+  for beat in 0..8 {
+    for into_beat in [100ms, 490ms] {
+      expect report.screen_at(start + 500ms * beat + into_beat).contains(" count {8 - beat} ")
+    }
+  }
+
+  expect report.screen_at(start + 4.1s).contains("playing")
+}
+
+test "every count is whole, and quitting is quick, fifteen seconds after replies are lost" {
+  lost_replies = List.filled_by(each(1, 3), index => 16 + index)  // from half a second in
+  keys: List<(Duration, Text)> = [(15.5s, "g3\rcc "), (20s, "g3\r "), (24.5s, "g3\r ")]
+  plan = Rehearsal { length: 29s, time_per_frame: 1ms, keys, lost_replies }
+  report = rehearse_score(march(), plan)
+  for (start, _) in keys { expect_whole_count(report, start) }
+  expect report.time_to_quit < 1s
 }
 
 test "a reply counts once, wherever it's split between two reads" {
