@@ -31,6 +31,8 @@ data Rehearsal {
   keys: List<(Duration, Text)> = [],
   replies: Int = Int.max_value(),
   lost_replies: List<Int> = [],
+  outage: (Duration, Duration) = (0s, 0s),  // Requests that are sent between these get no reply.
+  latency: Duration = 0s,  // how long a reply is on its way
   stall: (Duration, Duration) = (0s, 0s),  // The terminal draws nothing between these.
   judged_from: Duration = 0s,  // The report leaves out frames that were sent before this.
 }
@@ -58,9 +60,10 @@ fn Backlog.send(edit self, now: MonotonicTime, output: Str) {
   if output != status_request { @draw(now - @start, output) }
   if output.ends_with(status_request) {
     @requests += 1
-    if @requests <= @plan.replies and not @plan.lost_replies.has(@requests) {
-      @input.push((@busy_until, status_reply))
-    }
+    is_lost = @requests > @plan.replies
+      or @plan.lost_replies.has(@requests)
+      or @plan.outage.0 <= now - @start < @plan.outage.1
+    if not is_lost { @input.push((@busy_until + @plan.latency, status_reply)) }
   }
 }
 
@@ -276,4 +279,43 @@ test "whatever the keys and the terminal's speed, the score keeps up, and ends o
   all_at_once = keys.filter(((_, key)) => key != ctrl_z).map(((_, key)) => (0s, key))
   fast = rehearse(Rehearsal { length: 1s, time_per_frame: 0s, keys: all_at_once })
   expect report.last_screen == fast.last_screen
+}
+
+fn pick<T: Copy>(choices: [T], choice: u8) -> T { choices[choice % choices.size] }
+
+// It may take in the very first request, and come while it plays or stands, or after a stall.
+data Outage { start: u8, length: u8, is_playing: Bool, follows_stall: Bool, latency: u8 }
+
+type Sequel = quitting | playing | counting
+
+test "fifteen seconds after any loss of replies, all is as though there had been none" (
+  outage: Outage,
+  tenths_to_keys: [u8; 2],
+  sequel: Sequel,
+) {
+  start = if outage.follows_stall { 9s } else { pick([0s, 1s], outage.start) }
+  end = start + pick([1ms, 40ms, 2.5s, 11s], outage.length)
+  healed = end + 15s
+
+  // The playhead moves as the outage begins, so that there's a frame whose reply can be lost.
+  var keys: List<(Duration, Text)> = [(0s, " "), (600ms, "."), (start, ".")]
+  if outage.is_playing { keys.push((max(start, 600ms), " ")) }
+  for tenths in tenths_to_keys { keys.push((end + 100ms * (tenths % 140), "]")) }
+  if sequel is :playing { keys.push((healed, "g3\r ")) }
+  if sequel is :counting { keys.push((healed, "g3\rc ")) }
+
+  sound = Rehearsal {
+    length: if sequel is :quitting { healed } else { healed + 1s },
+    time_per_frame: 1ms,
+    keys,
+    latency: pick([0s, 30ms, 100ms], outage.latency),
+    stall: (500ms, if outage.follows_stall { 8s } else { 500ms }),
+    judged_from: healed,
+  }
+
+  report = rehearse_score(march(), Rehearsal { ..sound, outage: (start, end) })
+  expect report.time_to_quit <= sound.latency + 10ms and report.unread_inputs == 0
+
+  // The two runs may be at different points between frames, at each end of the second.
+  expect (report.screens.size - rehearse_score(march(), sound).screens.size).abs() <= 2
 }
