@@ -47,5 +47,5 @@ None.
 - In a name that's too wide, a tab counts as one space.
 - Where a lane has no room to number every bar, it numbers those whose printed numbers are round. A pickup's 0 gives way to the next bar if it's less than two columns long.
 - Beats that are less than two columns long aren't drawn. If the lanes don't all fit, all but the selected one fold to a single row, and then they scroll.
-- On a terminal that doesn't answer status requests, the screen may stand still for the first two seconds after it's opened, though the keys work and the clock runs.
-- Keys act at once, even while a slow terminal is behind. Quitting and Ctrl-Z wait for it to catch up, unless it goes ten seconds without answering, and what's typed meanwhile is dropped.
+- On a terminal that doesn't answer status requests, the screen may stand still for the first two seconds after it's opened, though the keys work and the clock runs. Until it has answered once, it's only asked after frames, and what it owes is taken as lost after seven seconds without one.
+- Keys act at once, even while a slow terminal is behind. Quitting and Ctrl-Z wait for it to catch up, unless it goes ten seconds without answering or its replies are taken as lost, and what's typed meanwhile is dropped.

@@ -87,6 +87,14 @@ With a **count-in**, the playhead waits that long whenever playback starts, and 
 
 The **loop** is shown on the ruler as `[` and `]`. Both `a` and `b` stop the playback. An end that you haven't set is the piece's own, and a mark on or beyond the other end puts that one back to the piece's own. `a` at the piece's end and `b` at 0:00 leave the loop as it was. Jumps go anywhere and keep the loop. Space plays on from the playhead if that's in the loop, and otherwise from its start. After `x`, playback and any count carry on, with the same players counted.
 
+## On a slow or unreliable connection
+
+So that frames don't pile up on their way, the viewer asks the terminal for a status reply after each. The keys and the clock never wait for those.
+
+A **lost reply** can't always be told from a late one. A terminal that owes replies is asked again every few seconds, and once it has owed some for five seconds on end, the score waits for it to catch up. If it answers and then stays silent for two seconds with nothing more asked of it, whatever it still owes is taken as lost. One that has been slow is given twice its longest silence instead, up to seven seconds. The screen can stand still meanwhile. If later requests are answered promptly, all is back to normal within fifteen seconds of the last loss.
+
+The limit is that a reply which is merely later than that is taken as lost too. A slow terminal can then be that many more frames behind until playback stops, and if you quit first, the reply is typed into your shell.
+
 ## Score files
 
 Name one file, or several, such as one for each player.
@@ -188,4 +196,5 @@ Only tested:
 - A count's numbers above 1, when it flashes, and what marking one end of the loop does to the other. Generated rehearsals are compared with a model that plays them through a millisecond at a time.
 - Which key calls which command, and that the heading, the playhead and the table are all given the playback's time.
 - Everything that's drawn. That includes the lanes' bar numbers, the restart points' labels, the table's tempo and downbeat columns, what it calls "now", and how it joins its cues and cuts them short. It also includes the line above the table, the loop's ends on the ruler, how names are shortened, and the columns' widths.
-- That each frame reads the clock afresh, and is seen no more than four frames late on a terminal that takes up to five seconds over each, whatever keys are pressed. The second needs a terminal that answers status requests, as nearly all do. One that stalls is still sent a frame every few seconds, and catches up once it has drawn those.
+- That each frame reads the clock afresh, and is seen no more than four frames late on a terminal that takes up to five seconds over each, whatever keys are pressed. The second needs a terminal that answers status requests, as nearly all do. One that stalls is still sent a frame every few seconds, and catches up once it has drawn those. Both are within the limit above for late replies.
+- That a loss of replies leaves no trace after fifteen seconds. Generated losses are compared with the same rehearsal without them.

@@ -4,6 +4,10 @@
 // date when they're seen. So a status request follows each frame, and the terminal's reply shows
 // that it has got that far. While it's behind, the score asks for no frames, and those that keys
 // cause are skipped. Waiting to draw them would hold up the keys, and so start the clock late.
+//
+// Replies all look alike, so one that's lost looks like a terminal that's always a frame behind. It
+// only shows when the requests stop: a terminal that answers and then falls silent has lost the
+// rest.
 import screen_io { ScreenIo }
 import tasks
 import extra/term_ui as ui
@@ -16,23 +20,28 @@ const frame_interval = 33ms
 // The score sends a frame while the terminal draws the one before.
 const max_frames = 2
 
-// After this long without a reply, a frame is sent anyway, in case the replies were lost. A
-// terminal that has been slow to reply is given longer.
+// How long a terminal that owes a reply may be silent. One that has been slow to reply is given
+// longer. Getting over a loss can take that long twice: to ask again, and to hear no more.
 const patience = 2s
-const max_patience = 10s
+const max_patience = 7s
 
-// Replies are `overdue` once the patience has run out, and `resumed` if any has come since. They're
-// only taken to be lost if they then stop again, since a terminal that has stalled sends them all.
-type Replies = on_time | overdue | resumed
+// Once the terminal has owed replies for this long on end, the score lets it catch up.
+const max_time_behind = 5s
+
+// How long quitting or Ctrl-Z waits for a terminal that has stalled.
+const parting_wait = 10s
 
 type Pacer {
   redraw: tasks.Notify,
-  waiting_since: MonotonicTime,
+  behind_since: MonotonicTime,   // when the terminal last owed nothing
+  waiting_since: MonotonicTime,  // for the next reply
+  last_asked: MonotonicTime,
   deadline: MonotonicTime,
   time_to_reply: Duration = patience,
   unanswered: Int = 0,
-  replies: Replies = :on_time,
-  answered: Int = 0,  // A terminal that never replies is only waited for at first.
+  answered: Int = 0,          // A terminal that never replies is only waited for at first.
+  has_replied: Bool = false,  // since the last request
+  is_on_time: Bool = true,
   is_skipping: Bool = false,
   last_input: List<u8> = [],  // A reply may be split between two reads.
 }
@@ -45,44 +54,73 @@ shared port Pace = Pacer {
   stop_skipping,
   time_to_next_frame,
   time_to_wait,
+  time_to_ask_again,
+  write_off,
+}
+
+fn Pacer.new(redraw: tasks.Notify, now: MonotonicTime) -> Pacer {
+  Pacer { redraw, behind_since: now, waiting_since: now, last_asked: now, deadline: now + patience }
 }
 
 // How long to wait for the next reply, if one is expected.
 fn Pacer.time_to_wait(self, limit: Duration, now: MonotonicTime) -> Duration? {
   if @unanswered == 0 { return none }
-  if @answered > 0 { return limit }
+  if @answered > 0 and not @has_replied { return limit }
   if now < @deadline { @deadline - now } else { none }
 }
 
-fn Pacer.is_behind_by(self, frames: Int, now: MonotonicTime) -> Bool {
+// Whether the terminal owes replies to this many frames, or has owed some for this long.
+fn Pacer.is_behind_by(self, frames: Int, time: Duration, now: MonotonicTime) -> Bool {
+  if @unanswered == 0 or now >= @deadline { return false }
   first_request = if @answered == 0 { 1 } else { 0 }  // It has no frame.
-  @unanswered - first_request >= frames and now < @deadline
+  @unanswered - first_request >= frames or now - @behind_since >= time
+}
+
+fn Pacer.is_behind(self, now: MonotonicTime) -> Bool {
+  @is_behind_by(max_frames, max_time_behind, now)
 }
 
 // Whether a frame may be sent. Each has only what changed since the one before, so once one is
 // skipped, all are until the screen is repainted.
 fn Pacer.admit(edit self, now: MonotonicTime) -> Bool {
   // A repaint can flicker, so a key may add a frame if the terminal has been drawing them on time.
-  spare = if @answered > 1 and @replies is :on_time { 1 } else { 0 }
-  if @is_behind_by(max_frames + spare, now) { @is_skipping = true }
+  spare = if @answered > 1 and @is_on_time { 1 } else { 0 }
+  if @is_behind_by(max_frames + spare, max_time_behind + 1s * spare, now) { @is_skipping = true }
   not @is_skipping
 }
 
 // Returns true if the screen has to be repainted now.
 fn Pacer.stop_skipping(edit self, now: MonotonicTime) -> Bool {
-  not @is_behind_by(max_frames, now) and replace(edit @is_skipping, false)
+  not @is_behind(now) and replace(edit @is_skipping, false)
+}
+
+// A terminal that has been silent since the last request may only have stalled, and will then send
+// every reply. One that has never replied isn't asked again, so its silence has to do.
+fn Pacer.has_lost_replies(self, now: MonotonicTime) -> Bool {
+  if @answered == 0 { now >= @last_asked + max_patience } else { @has_replied and now >= @deadline }
+}
+
+fn Pacer.write_off(edit self) {
+  if @unanswered > 0 { (@unanswered, @time_to_reply) = (0, patience) }
 }
 
 // Counts a request.
 fn Pacer.ask(edit self, now: MonotonicTime) {
-  if @unanswered > 0 and now >= @deadline {
-    if @replies is :resumed { (@unanswered, @time_to_reply) = (0, patience) }
-    @replies = :overdue
+  if @has_lost_replies(now) { @write_off() }
+  if now >= @deadline { @is_on_time = false }
+  if @unanswered == 0 {
+    (@behind_since, @waiting_since, @is_on_time) = (now, now, true)
   }
 
-  if @unanswered == 0 { (@waiting_since, @replies) = (now, :on_time) }
   if @answered > 0 { @deadline = now + @time_to_reply }
+  (@last_asked, @has_replied) = (now, false)
   @unanswered += 1
+}
+
+// When to send a request by itself, so that a loss comes to light even while the screen is still. A
+// frame that's waiting for the deadline gets to go first.
+fn Pacer.time_to_ask_again(self, now: MonotonicTime) -> Duration? {
+  if @unanswered > 0 and @answered > 0 { max(@deadline + 100ms - now, 0s) } else { none }
 }
 
 // Forgets a request that couldn't be sent.
@@ -102,17 +140,17 @@ fn Pacer.count_reply(edit self, now: MonotonicTime) {
   @time_to_reply = ((now - @waiting_since) * 2).clamp(@time_to_reply, max_patience)
   (@waiting_since, @deadline) = (now, now + @time_to_reply)
 
-  if @unanswered < max_frames {
-    @replies = :on_time
+  // The first request has no frame, so a prompt reply to it says nothing of how long one takes.
+  @has_replied = @answered > 1 or not @is_on_time
+  if not @is_behind(now) {
+    @is_on_time = true
     @redraw.wake_all()
-  } else if @replies is :overdue {
-    @replies = :resumed
   }
 }
 
 // When to follow the frame that's being made, unless a reply wakes the view sooner.
 fn Pacer.time_to_next_frame(self, is_playing: Bool, now: MonotonicTime) -> Duration? {
-  if @is_behind_by(max_frames, now) { return @deadline - now }
+  if @is_behind(now) { return @deadline - now }
   if is_playing { @time_to_wait(@time_to_reply, now) else frame_interval } else { none }
 }
 
@@ -137,18 +175,29 @@ PacedScreen is ScreenIo {
   // The view would draw a frame for each reply that it was given, and so bring on another.
   fn read(self, max_bytes: Size) -> ScreenIo.read {
     loop {
-      answer = ScreenIo.read(max_bytes)
-      :bytes(input) = answer else return answer
-      Pace.hear(input, Clock.monotonic())
-      keys = input.replace(status_reply, "")
-      if not keys.is_empty() { return :bytes(keys) }
+      match read_within(Pace.time_to_ask_again(Clock.monotonic()), max_bytes) {
+        :bytes(input) => {
+          Pace.hear(input, Clock.monotonic())
+          keys = input.replace(status_reply, "")
+          if not keys.is_empty() { return :bytes(keys) }
+        }
+        :timed_out | :canceled if not tasks.is_canceled() => _ = draw_and_ask("")
+        other => return other
+      }
     }
   }
 
   fn suspend(self) -> ScreenIo.suspend {
     take_replies()
+    Pace.write_off()  // The shell gets any others.
     ScreenIo.suspend()
   }
+}
+
+// Even if there's no time left, this takes any input that has already come.
+fn read_within(limit: Duration?, max_bytes: Size) -> ScreenIo.read {
+  wait = limit else return ScreenIo.read(max_bytes)
+  tasks.limit_waits(max(wait, 1ms), () => ScreenIo.read(max_bytes))
 }
 
 fn draw_and_ask(text: Str) -> ScreenIo.draw {
@@ -160,7 +209,7 @@ fn draw_and_ask(text: Str) -> ScreenIo.draw {
 
 // Takes the replies that are still on their way, which would otherwise be typed into the shell.
 fn take_replies() {
-  while Pace.time_to_wait(max_patience, Clock.monotonic()) is some(wait)
+  while Pace.time_to_wait(parting_wait, Clock.monotonic()) is some(wait)
       and tasks.limit_waits(wait, () => ScreenIo.read(64)) is :bytes(input) {
     Pace.hear(input, Clock.monotonic())
   }
@@ -172,9 +221,9 @@ pub fn run<S: Copy + Owned>(
   options: ui.Options,
   view: concurrent fn(edit S, edit ui.ViewProvider, MonotonicTime) -> Bool,
 ) -> ui.Ending {
-  (redraw, opened) = (tasks.Notify.new(), Clock.monotonic())
+  redraw = tasks.Notify.new()
   paced = ui.Options { ..options, frame_interval, redraw_on: redraw }
-  with Pace = Pacer { redraw, waiting_since: opened, deadline: opened + patience } {
+  with Pace = Pacer.new(redraw, Clock.monotonic()) {
     _ = draw_and_ask("")  // Even a slow terminal replies to this at once.
     ending = with ScreenIo = PacedScreen {} {
       ui.run(edit state, paced, (edit draft, edit provider) => {

@@ -1,5 +1,6 @@
 // These run the whole viewer on a terminal that takes all output at once, and draws it later.
 import colors
+import sim
 import extra/tui
 import ./app { App }
 import ./helpers { example, score_of }
@@ -186,9 +187,35 @@ test "every count is whole, and quitting is quick, fifteen seconds after replies
   expect report.time_to_quit < 1s
 }
 
+test "replies that went to the shell during a stall aren't waited for" {
+  keys: List<(Duration, Text)> = [(2s, ".{ctrl_z}"), (15s, "g3\rcc ")]
+  plan = Rehearsal { length: 20s, time_per_frame: 1ms, keys, stall: (1s, 14s) }
+  report = rehearse_score(march(), plan)
+  expect_whole_count(report, 15s)
+  expect report.time_to_quit < 1s
+}
+
+test "quitting is quick fifteen seconds after the very first replies are lost" {
+  keys: List<(Duration, Text)> = [(0s, " "), (3.6s, "]"), (3.7s, "]")]
+  report = rehearse(Rehearsal { length: 15s, time_per_frame: 1ms, keys, outage: (0s, 2.5s) })
+  expect report.time_to_quit < 100ms
+}
+
+test "a lost reply stops the screen once, for two seconds" {
+  report = rehearse(Rehearsal { length: 15s, time_per_frame: 1ms, lost_replies: [16] })
+  drawn = report.screens.map(((time, _)) => time)
+  gaps = List.filled_by(drawn.size - 1, index => drawn[index + 1] - drawn[index])
+  expect gaps.filter(gap => gap > 100ms) is [pause] and pause < 2.1s
+}
+
+test "a distant terminal always owes a reply, and none of them is taken as lost" {
+  report = rehearse(Rehearsal { length: 20s, time_per_frame: 1ms, latency: 200ms })
+  expect 180 <= report.frames <= 200 and report.unread_inputs == 0
+}
+
 test "a reply counts once, wherever it's split between two reads" {
   now = Clock.monotonic()
-  var pacer = Pacer { redraw: tasks.Notify.new(), waiting_since: now, deadline: now, unanswered: 2 }
+  var pacer = Pacer { ..Pacer.new(tasks.Notify.new(), now), unanswered: 2 }
   input = "\x1b{status_reply}n"
   cut = each(0..input.size)
   pacer.hear(input.bytes[..cut], now)
@@ -293,6 +320,7 @@ test "fifteen seconds after any loss of replies, all is as though there had been
   tenths_to_keys: [u8; 2],
   sequel: Sequel,
 ) {
+  sim.set_max_delay(0ms)  // The outage and quitting are timed to the millisecond.
   start = if outage.follows_stall { 9s } else { pick([0s, 1s], outage.start) }
   end = start + pick([1ms, 40ms, 2.5s, 11s], outage.length)
   healed = end + 15s
