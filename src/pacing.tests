@@ -10,7 +10,7 @@ import ./view
 
 const ctrl_z = "\x1a"
 
-shared port Line = Backlog { send, receive, leave_to_shell, report }
+shared port Line = Backlog { send, receive, time_to_input, leave_to_shell, report }
 
 data Report {
   frames: Int = 0,
@@ -25,6 +25,9 @@ fn Report.screen_at(self, time: Duration) -> Text {
   @screens.last_where(((drawn, _)) => drawn <= time)?.1 else ""
 }
 
+// The reply to the first request from this time on has these gaps between its four bytes.
+data Split { from: Duration, gaps: [Duration; 3] }
+
 // Space is pressed at once, and the viewer is quit after `length`. All times count from the start.
 data Rehearsal {
   length: Duration,
@@ -33,7 +36,8 @@ data Rehearsal {
   replies: Int = Int.max_value(),
   lost_replies: List<Int> = [],
   outage: (Duration, Duration) = (0s, 0s),  // Requests that are sent between these get no reply.
-  latency: Duration = 0s,  // how long a reply is on its way
+  latency: Duration = 0s,                   // how long a reply is on its way
+  split: Split? = none,
   stall: (Duration, Duration) = (0s, 0s),  // The terminal draws nothing between these.
   judged_from: Duration = 0s,  // The report leaves out frames that were sent before this.
 }
@@ -42,6 +46,7 @@ type Backlog {
   plan: Rehearsal,
   start: MonotonicTime,
   busy_until: Duration = 0s,
+  last_reply: Duration = 0s,  // when its last byte arrives
   requests: Int = 0,
   input: List<(Duration, Text)>,
   screen: tui.Pane = tui.Pane.new(80, 24, 0),
@@ -64,8 +69,24 @@ fn Backlog.send(edit self, now: MonotonicTime, output: Str) {
     is_lost = @requests > @plan.replies
       or @plan.lost_replies.has(@requests)
       or @plan.outage.0 <= now - @start < @plan.outage.1
-    if not is_lost { @input.push((@busy_until + @plan.latency, status_reply)) }
+    if not is_lost { @reply(asked: now - @start) }
   }
+}
+
+fn Backlog.reply(edit self, asked: Duration) {
+  @last_reply = max(@last_reply, @busy_until + @plan.latency)
+  var sent = 0
+  if @plan.split is some(split) and asked >= split.from {
+    for index, gap in split.gaps {
+      if gap == 0s { continue }
+      @input.push((@last_reply, status_reply[sent..index + 1]))
+      (sent, @last_reply) = (index + 1, @last_reply + gap)
+    }
+
+    @plan.split = none
+  }
+
+  @input.push((@last_reply, status_reply[sent..]))
 }
 
 fn Backlog.draw(edit self, sent: Duration, output: Str) {
@@ -83,6 +104,10 @@ fn Backlog.draw(edit self, sent: Duration, output: Str) {
 
 fn Backlog.receive(edit self, now: MonotonicTime) -> Text? {
   @input.remove(try @input.find_where(((due, _)) => @start + due <= now)).1
+}
+
+fn Backlog.time_to_input(self, now: MonotonicTime) -> Duration? {
+  @input.map(((due, _)) => @start + due - now).min()
 }
 
 // The replies that are still on their way go to the shell.
@@ -107,7 +132,8 @@ BufferedTerminal is ScreenIo {
   fn read(self, _max_bytes: Size) -> ScreenIo.read {
     loop {
       if Line.receive(Clock.monotonic()) is some(text) { return :bytes(copy text.bytes) }
-      if tasks.sleep(5ms) is not :woke { return :timed_out }
+      wait = Line.time_to_input(Clock.monotonic()) else 1h
+      if tasks.sleep(wait) is not :woke { return :timed_out }
     }
   }
 
@@ -221,6 +247,15 @@ test "a reply counts once, wherever it's split between two reads" {
   pacer.hear(input.bytes[..cut], now)
   pacer.hear(input.bytes[cut..], now)
   expect pacer.unanswered == 1
+}
+
+test "a reply in two pieces doesn't stop the playback, though the n key still does" {
+  var gaps = [0s; 3]
+  gaps[each(0..3)] = each(60ms, 1s)
+  split = Split { from: 1s, gaps }
+  report = rehearse(Rehearsal { length: 4s, time_per_frame: 1ms, keys: [(3.5s, "n")], split })
+  expect report.screen_at(3s).contains("14 restart points within 50ms  playing 0:02.9")
+  expect report.last_screen.contains("stopped 0:04.000")
 }
 
 test "no key is lost while frames are skipped" {
