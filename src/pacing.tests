@@ -1,4 +1,5 @@
 // These run the whole viewer on a terminal that takes all output at once, and draws it later.
+import arrays
 import colors
 import sim
 import extra/tui
@@ -381,4 +382,31 @@ test "fifteen seconds after any loss of replies, all is as though there had been
 
   // The two runs may be at different points between frames, at each end of the second.
   expect (report.screens.size - rehearse_score(march(), sound).screens.size).abs() <= 2
+}
+
+// They leave it playing, counting, stopped, in the help, or in the prompt with something typed.
+const openings: List<Text> = ["f", "c. ", ".", "?", "g1"]
+
+// What these do depends on whether the help or the prompt is still open.
+const closings: List<Text> = ["2\r", "?a", "\x1ba"]
+
+test "however a reply is broken up, only the keys have any effect" (
+  gaps: [u8; 3],
+  opening: u8,
+  closing: u8,
+  latency: u8,
+) {
+  sim.set_max_delay(0ms)  // Both runs have to stop on the same millisecond.
+  whole = Rehearsal {
+    length: 6s,
+    time_per_frame: 1ms,
+    keys: [(200ms, pick(openings, opening)), (4s, pick(closings, closing)), (4.5s, "\x1ba")],
+    latency: pick([0s, 30ms, 100ms], latency),
+    judged_from: 4s,
+  }
+
+  split = Split { from: 200ms, gaps: arrays.map(gaps, gap => pick([0s, 1ms, 60ms, 1s], gap)) }
+  report = rehearse(Rehearsal { ..whole, split })
+  expect report.last_screen == rehearse(whole).last_screen and report.unread_inputs == 0
+  expect report.last_screen.contains("stopped")
 }
