@@ -19,6 +19,7 @@ None.
 13. My count runs out exactly as the playhead reaches the written beat that it names, at any speed.
 14. However many times we go round or change speed, and however slow the drawing, the playhead is within a millisecond of where the clock and my keys put it.
 15. Changing only the numbers of a part's bars, and the lines that name them, moves no beat, cue or restart point.
+16. Only my keys and the clock move the playhead. README.md gives the limit, for a reply from the terminal that comes in pieces.
 
 ## Other rules
 - A beat is the lower number of the meter, so 6/8 has six, whatever note the tempo counts. That number needn't be a power of two.
@@ -47,5 +48,5 @@ None.
 - In a name that's too wide, a tab counts as one space.
 - Where a lane has no room to number every bar, it numbers those whose printed numbers are round. A pickup's 0 gives way to the next bar if it's less than two columns long.
 - Beats that are less than two columns long aren't drawn. If the lanes don't all fit, all but the selected one fold to a single row, and then they scroll.
-- On a terminal that doesn't answer status requests, the screen may stand still for the first two seconds after it's opened, though the keys work and the clock runs. Until it has answered once, it's only asked after frames, and what it owes is taken as lost after seven seconds without one.
+- On a terminal that doesn't answer status requests, the screen may stand still for the first two seconds after it's opened, though the keys work and the clock runs. Until it has answered once, it's only asked after frames, and what it owes is taken as lost after seven seconds without one. Esc only waits for its replies in those first two seconds.
 - Keys act at once, even while a slow terminal is behind. Quitting and Ctrl-Z wait for it to catch up, unless it goes ten seconds without answering or its replies are taken as lost, and what's typed meanwhile is dropped.

@@ -95,6 +95,8 @@ A **lost reply** can't always be told from a late one. A terminal that owes repl
 
 The limit is that a reply which is merely later than that is taken as lost too. A slow terminal can then be that many more frames behind until playback stops, and if you quit first, the reply is typed into your shell.
 
+A **reply in pieces** is never read as keys, if they're up to a second apart. Esc can't be told from a reply's first byte, so while a reply is owed, Esc acts when anything else follows it, or after 1.25 s. At other times it acts at once. The limit is that pieces which are further apart than that are read as keys, and so is a lone first byte of a reply that was no longer expected. And if you type Esc, `[`, `0` and `n` yourself, they can be taken for a reply.
+
 ## Score files
 
 Name one file, or several, such as one for each player.
@@ -198,3 +200,4 @@ Only tested:
 - Everything that's drawn. That includes the lanes' bar numbers, the restart points' labels, the table's tempo and downbeat columns, what it calls "now", and how it joins its cues and cuts them short. It also includes the line above the table, the loop's ends on the ruler, how names are shortened, and the columns' widths.
 - That each frame reads the clock afresh, and is seen no more than four frames late on a terminal that takes up to five seconds over each, whatever keys are pressed. The second needs a terminal that answers status requests, as nearly all do. One that stalls is still sent a frame every few seconds, and catches up once it has drawn those. Both are within the limit above for late replies.
 - That a loss of replies leaves no trace after fifteen seconds. Generated losses are compared with the same rehearsal without them.
+- That a reply in pieces has no effect, and that Esc still does. Generated splits are compared with the same rehearsal in which the reply is whole.

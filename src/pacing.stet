@@ -11,9 +11,9 @@
 import screen_io { ScreenIo }
 import tasks
 import extra/term_ui as ui
+import ./replies { Sieve }
 
 pub const status_request = "\x1b[5n"
-pub const status_reply = "\x1b[0n"
 
 const frame_interval = 33ms
 
@@ -43,7 +43,7 @@ type Pacer {
   has_replied: Bool = false,  // since the last request
   is_on_time: Bool = true,
   is_skipping: Bool = false,
-  last_input: List<u8> = [],  // A reply may be split between two reads.
+  sieve: Sieve,
 }
 
 shared port Pace = Pacer {
@@ -54,12 +54,21 @@ shared port Pace = Pacer {
   stop_skipping,
   time_to_next_frame,
   time_to_wait,
-  time_to_ask_again,
-  write_off,
+  time_to_listen,
+  should_ask_again,
+  overdue_keys,
+  leave_to_shell,
 }
 
 fn Pacer.new(redraw: tasks.Notify, now: MonotonicTime) -> Pacer {
-  Pacer { redraw, behind_since: now, waiting_since: now, last_asked: now, deadline: now + patience }
+  Pacer {
+    redraw,
+    behind_since: now,
+    waiting_since: now,
+    last_asked: now,
+    deadline: now + patience,
+    sieve: Sieve.new(now),
+  }
 }
 
 // How long to wait for the next reply, if one is expected.
@@ -104,6 +113,12 @@ fn Pacer.write_off(edit self) {
   if @unanswered > 0 { (@unanswered, @time_to_reply) = (0, patience) }
 }
 
+// The shell gets any replies that are still to come, and the rest of one that has begun.
+fn Pacer.leave_to_shell(edit self) {
+  @write_off()
+  _ = @sieve.release()
+}
+
 // Counts a request.
 fn Pacer.ask(edit self, now: MonotonicTime) {
   if @has_lost_replies(now) { @write_off() }
@@ -119,19 +134,33 @@ fn Pacer.ask(edit self, now: MonotonicTime) {
 
 // When to send a request by itself, so that a loss comes to light even while the screen is still. A
 // frame that's waiting for the deadline gets to go first.
-fn Pacer.time_to_ask_again(self, now: MonotonicTime) -> Duration? {
-  if @unanswered > 0 and @answered > 0 { max(@deadline + 100ms - now, 0s) } else { none }
+fn Pacer.next_request(self) -> MonotonicTime? {
+  if @unanswered > 0 and @answered > 0 { @deadline + 100ms } else { none }
+}
+
+fn Pacer.should_ask_again(self, now: MonotonicTime) -> Bool {
+  @next_request() is some(due) and now >= due
+}
+
+// What was held back as the start of a reply, once it's too late for the rest.
+fn Pacer.overdue_keys(edit self, now: MonotonicTime) -> List<u8> {
+  if @sieve.deadline() is some(due) and now >= due { @sieve.release() } else { [] }
+}
+
+// How long it is until there's something to do, if no input comes.
+fn Pacer.time_to_listen(self, now: MonotonicTime) -> Duration? {
+  [@next_request(), @sieve.deadline()].filter_map(due => (try due) - now).min()
 }
 
 // Forgets a request that couldn't be sent.
 fn Pacer.take_back(edit self) { @unanswered = max(@unanswered - 1, 0) }
 
-// Counts the replies in this input.
-fn Pacer.hear(edit self, input: [u8], now: MonotonicTime) {
-  for byte in input {
-    @last_input = @last_input.last_items(status_reply.size - 1) + [byte]
-    if @last_input == status_reply.bytes and @unanswered > 0 { @count_reply(now) }
-  }
+// Counts the replies in this input, and returns the keys.
+fn Pacer.hear(edit self, input: [u8], now: MonotonicTime) -> List<u8> {
+  expected = if @answered > 0 or now < @deadline { @unanswered } else { 0 }
+  sifted = @sieve.sift(input, expected, now)
+  for _ in 0..min(sifted.replies, @unanswered) { @count_reply(now) }
+  sifted.keys
 }
 
 fn Pacer.count_reply(edit self, now: MonotonicTime) {
@@ -175,21 +204,20 @@ PacedScreen is ScreenIo {
   // The view would draw a frame for each reply that it was given, and so bring on another.
   fn read(self, max_bytes: Size) -> ScreenIo.read {
     loop {
-      match read_within(Pace.time_to_ask_again(Clock.monotonic()), max_bytes) {
-        :bytes(input) => {
-          Pace.hear(input, Clock.monotonic())
-          keys = input.replace(status_reply, "")
-          if not keys.is_empty() { return :bytes(keys) }
-        }
-        :timed_out | :canceled if not tasks.is_canceled() => _ = draw_and_ask("")
+      keys = match read_within(Pace.time_to_listen(Clock.monotonic()), max_bytes) {
+        :bytes(input) => Pace.hear(input, Clock.monotonic())
+        :timed_out | :canceled if not tasks.is_canceled() => Pace.overdue_keys(Clock.monotonic())
         other => return other
       }
+
+      if not keys.is_empty() { return :bytes(keys) }
+      if Pace.should_ask_again(Clock.monotonic()) { _ = draw_and_ask("") }
     }
   }
 
   fn suspend(self) -> ScreenIo.suspend {
     take_replies()
-    Pace.write_off()  // The shell gets any others.
+    Pace.leave_to_shell()
     ScreenIo.suspend()
   }
 }
@@ -211,7 +239,7 @@ fn draw_and_ask(text: Str) -> ScreenIo.draw {
 fn take_replies() {
   while Pace.time_to_wait(parting_wait, Clock.monotonic()) is some(wait)
       and tasks.limit_waits(wait, () => ScreenIo.read(64)) is :bytes(input) {
-    Pace.hear(input, Clock.monotonic())
+    _ = Pace.hear(input, Clock.monotonic())
   }
 }
 

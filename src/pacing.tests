@@ -6,6 +6,7 @@ import extra/tui
 import ./app { App }
 import ./helpers { example, score_of }
 import ./notation
+import ./replies { status_reply }
 import ./score { Score }
 import ./view
 
@@ -245,9 +246,8 @@ test "a reply counts once, wherever it's split between two reads" {
   var pacer = Pacer { ..Pacer.new(tasks.Notify.new(), now), unanswered: 2 }
   input = "\x1b{status_reply}n"
   cut = each(0..input.size)
-  pacer.hear(input.bytes[..cut], now)
-  pacer.hear(input.bytes[cut..], now)
-  expect pacer.unanswered == 1
+  keys = pacer.hear(input.bytes[..cut], now) + pacer.hear(input.bytes[cut..], now)
+  expect pacer.unanswered == 1 and keys == "\x1bn".bytes
 }
 
 test "a reply in two pieces doesn't stop the playback, though the n key still does" {
@@ -257,6 +257,47 @@ test "a reply in two pieces doesn't stop the playback, though the n key still do
   report = rehearse(Rehearsal { length: 4s, time_per_frame: 1ms, keys: [(3.5s, "n")], split })
   expect report.screen_at(3s).contains("14 restart points within 50ms  playing 0:02.9")
   expect report.last_screen.contains("stopped 0:04.000")
+}
+
+test "Esc closes the prompt and the help at once, even if the terminal never replies" {
+  (key, title) = each(("g", "Go to"), ("?", "Keys and symbols"))
+  keys: List<(Duration, Text)> = [(2.5s, "{each("", " ")}{key}"), (3s, "\x1b")]
+  report = rehearse(Rehearsal { length: 3.2s, time_per_frame: 1ms, keys, replies: each(0, 1000) })
+  expect report.screen_at(3s).contains(title) and not report.screen_at(3.1s).contains(title)
+}
+
+test "while a reply is owed, Esc acts once it's too late for the rest of one" {
+  keys: List<(Duration, Text)> = [(0s, " "), (1s, "g"), (1.1s, "\x1b")]
+  report = rehearse(Rehearsal { length: 3s, time_per_frame: 1ms, keys, outage: (1s, 1.1s) })
+  expect report.screen_at(2.3s).contains("Go to") and not report.screen_at(2.5s).contains("Go to")
+}
+
+test "an Esc that was held back doesn't swallow the next key" {
+  next = each("[", "]", "n", "O", "\x1b", "\x1b[C")
+  keys: List<(Duration, Text)> = [(0s, "."), (1s, "?"), (1.1s, "\x1b"), (1.3s, next)]
+  prompt = Rehearsal { length: 4s, time_per_frame: 1ms, keys }
+  expect rehearse(Rehearsal { ..prompt, stall: (1s, 3s) }).last_screen
+    == rehearse(prompt).last_screen
+}
+
+test "a reply that's no longer expected can be in two pieces too" {
+  var gaps = [0s; 3]
+  gaps[each(0..3)] = 1s
+  split = Split { from: 0s, gaps }
+  report = rehearse(Rehearsal { length: 5s, time_per_frame: 1ms, stall: (0s, 3s), split })
+  expect report.last_screen.contains("within 50ms  playing 0:04.9")
+}
+
+test "an arrow or a paste can be in two pieces while a reply is owed" {
+  (first, second, shown) = each(
+    ("\x1b", "[C", "stopped 0:05.000"),
+    ("\x1b[", "C", "stopped 0:05.000"),
+    ("g\x1b[200~3\x1b", "[201~\r", "stopped 0:08.000"),
+  )
+
+  keys: List<(Duration, Text)> = [(0s, "."), (1.1s, first), (1.3s, second)]
+  report = rehearse(Rehearsal { length: 3s, time_per_frame: 1ms, keys, stall: (0s, 1.5s) })
+  expect report.last_screen.contains("within 50ms  {shown}")
 }
 
 test "no key is lost while frames are skipped" {
