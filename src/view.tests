@@ -1345,3 +1345,31 @@ test "an accel may end at a lower number than it begins" {
   screen = viewer.press("{down}g57\r")
   expect screen.contains(" 8 restart points") and stopped_time(screen) == "0:16.369"
 }
+
+test "during a count-in, every wait includes what's left of it, at any speed" {
+  (slower, stretch) = each((0, 1), (10, 2))
+  var viewer = Viewer(score_of("part A\nbars 1-9 4/4\ntempo 1 60\ncue 3 go\npart E\ncue 0:10 bell"))
+  tempo = "♩={60 / stretch}"
+  stopped = viewer.press("g3\rccc" + "<".repeat(slower))
+  expect row_of(stopped, "A") == "A 3 1 of 4 {tempo} 3 now now: go"
+  expect row_of(stopped, "E") == "E in 2.0s: bell"
+
+  _ = viewer.press(" ")
+  counting = viewer.wait(1.5s * stretch)
+  expect row_of(counting, "A") == "A 3.1 count 7 {tempo} 3 in 6.500s in 6.5s: go"
+  expect row_of(counting, "E") == "E in 8.5s: bell"
+
+  playing = viewer.wait(7s * stretch)
+  expect playing.contains("playing 0:08.500") and row_of(playing, "A").ends_with(" 4 in 3.500s")
+  expect row_of(playing, "E") == "E in 1.5s: bell"
+}
+
+test "a count-in takes all that's in the heading's millisecond to be at the playhead" {
+  var viewer = Viewer(gong_and_bell())
+  screen = viewer.press("g{each("2", "0:03.4283", "0:03.4289")}\rc ")
+  expect row_of(screen, "A").ends_with(" 2 in 2.000s")
+    and row_of(screen, "B").ends_with(" 1 in 2.000s")
+  expect row_of(screen, "E") == "E in 2.0s: bell, gong"
+  expect row_of(viewer.wait(2s - 1us), "E") == "E in 0.0s: bell, gong"
+  expect row_of(viewer.wait(1us), "E") == "E now: bell, gong"
+}
