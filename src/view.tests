@@ -1153,8 +1153,12 @@ test "the beat column widens for a count of very short beats" {
 // its times are in milliseconds.
 data PlayedBeat { label: Text, begins: Int, length: Int }
 
+// One player's. A cue's text is its time.
+data Landmarks { downbeats: List<Int> = [], cues: List<Int> = [] }
+
 type Rehearsal {
   players: List<List<PlayedBeat>>,
+  landmarks: List<Landmarks> = [],
   end: Int,
   playhead: Int = 0,
   is_playing: Bool = false,
@@ -1225,8 +1229,52 @@ fn Rehearsal.counts(self) -> (Text, Text) {
   (counted.join(", "), lit.join(", "))
 }
 
-// Each bit of a player's number says whether they rest in one bar.
-fn rehearse(players: [(Steady, u8)]) -> (Score, Rehearsal) {
+// How long it takes to play each tenth of a second, if it's played before the piece or the loop's
+// next turn is over.
+fn Rehearsal.arrivals(take self) -> Map<Int, Int> {
+  var arrivals = Map<Int, Int>()
+  for waited in 0..=@wait + @count + ((@loop_end else @end) - (@loop_start else 0)) * 2 {
+    if @wait == 0 and @playhead % 100 == 0 { _ = arrivals.get_or_insert(@playhead, waited) }
+    if not @is_playing { break }
+    @tick()
+  }
+
+  arrivals
+}
+
+// Which of these times is played first, and the wait for it.
+fn first_of(times: [Int], arrivals: Map<Int, Int>, digits: u8) -> (Int, Text)? {
+  index = try times.find_min_by(time => arrivals.get(time) else Int.max_value())
+  wait = try arrivals.get(times[index])
+  (index, if wait == 0 { "now" } else { "in {(F64(wait) / 1000.0).to_fixed(digits)}s" })
+}
+
+// The same as `Table.waits` should give.
+fn Rehearsal.waits(self) -> List<Text> {
+  straight_on = Rehearsal { ..self, is_playing: true, loop_start: none, loop_end: none }.arrivals()
+  @landmarks.map(mine => {
+    var cells = List<Text>()
+    if first_of(mine.downbeats, straight_on, 3) is some((bar, wait)) {
+      cells.push("{bar + 1} {wait}")
+    }
+
+    if first_of(mine.cues, straight_on, 1) is some((cue, wait)) {
+      cells.push("{wait}: {mine.cues[cue]}")
+    }
+
+    cells.join(" ")
+  })
+}
+
+// The downbeat and the cue of each row.
+fn Table.waits(self) -> List<Text> {
+  edge = @headings.cut_text("downbeat").0.size
+  @rows.map(row => squeezed(row.pad_end(edge).char_list()[edge..].map(it => "{it}").join("")))
+}
+
+// Each bit of a player's number says whether they rest in one bar. The cues are dealt out among
+// them, and one more part that has no bars.
+fn rehearse(players: [(Steady, u8)], cue_tenths: [u8]) -> (Score, Rehearsal) {
   var file = "", model = Rehearsal { players: [], end: 0 }
   for index, (player, rests) in players {
     file.add("part P{index}\nstarts 0:00.{player.starts}\n")
@@ -1246,7 +1294,20 @@ fn rehearse(players: [(Steady, u8)]) -> (Score, Rehearsal) {
 
     file.add("tempo 1 1/{4 * player.tenths_a_beat}=600\n")
     model.players.push(beats)
+    downbeats =
+      List.filled_by(player.bars, bar => player.starts * 100 + bar * player.beats * length)
+    model.landmarks.push(Landmarks { downbeats })
     model.end = max(model.end, begins)
+  }
+
+  file.add("part P{players.size}\n")
+  model.landmarks.push(Landmarks {})
+  for index, tenths in cue_tenths {
+    (player, time) = (index % model.landmarks.size, Int(tenths) * 100 % (model.end + 100))
+    if model.landmarks[player].cues.has(time) { continue }
+    model.landmarks[player].cues.push(time)
+    heading = "part P{player}\n"
+    file = file.replace(heading, "{heading}cue {time_text(time * 1ms, :tenths)} {time}\n")
   }
 
   (score_of(file), model)
@@ -1257,10 +1318,15 @@ const rehearsal_keys: List<Text> = ["", " ", " ", "<<<<<", ">>>", "c", "c ", "a"
 // One step in four begins with a jump.
 data Step { jump: u8, keys: u8, fiftieths: u8 }
 
-test "any rehearsal goes as the model does" (players: [(Steady, u8); 3], steps: [Step; 24]) {
-  (score, fresh) = rehearse(players)
-  var viewer = Viewer(score, 80, 10), model = fresh
+test "any rehearsal goes as the model does" (
+  players: [(Steady, u8); 3],
+  cue_tenths: [u8; 10],
+  steps: [Step; 24],
+) {
+  (score, fresh) = rehearse(players, cue_tenths)
+  var viewer = Viewer(score, 80, 12), model = fresh
   for step in steps {
+    headings = table_on(viewer.press("")).headings
     if step.jump % 4 == 3 {
       model.stop()
       model.playhead = Int(step.jump / 4) * 300 % (model.end + 100)
@@ -1274,6 +1340,10 @@ test "any rehearsal goes as the model does" (players: [(Steady, u8); 3], steps: 
     for _ in 0..Int(step.fiftieths) * 20 * model.speed / 100 { model.tick() }
     expect viewer.wait(20ms * step.fiftieths).contains(model.heading())
     expect (viewer.counted(), viewer.lit()) == model.counts()
+
+    shown = table_on(viewer.press(""))
+    expect shown.waits() == model.waits()
+    if not keys.bytes.any(key => key is 'c' | '<' | '>') { expect shown.headings == headings }
   }
 }
 
