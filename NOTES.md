@@ -38,8 +38,9 @@ None.
 - Every jump stops the playback, so that everyone can read their place. Steps to a bar or a restart point count from the playhead, even if the view has been panned away.
 - Whether a typed time is a whole number of milliseconds goes by its digits, so `0:03.4280` is and `0:03.4280001` isn't. One that isn't is taken to the nearest microsecond.
 - The clock runs on while the help or the prompt is open, and while the program is suspended.
-- The table's columns before the cues are as wide as their widest cell at any moment of the piece, for any player, even a hidden one. They never give up room that they need. That goes by the speed and the count that are chosen now, and a count that's under way keeps its room. For a count they allow for the highest bar number, the longest meter and the shortest beat, even if those never come together.
-- While I'm counted in, my tempo is the one at which my entry begins, as played, with its `accel.` or `rit.`. My downbeat and cue columns still go by the playhead, so their waits leave out what's left of its wait.
+- The table's columns before the cues are as wide as their widest cell at any moment of the piece, for any player, even a hidden one. They never give up room that they need. That goes by the speed and the count that are chosen now, and a count that's under way keeps its room. For a count they allow for the highest bar number, the longest meter, the shortest beat, and the whole count before the longest wait, even if those never come together.
+- While I'm counted in, my tempo is the one at which my entry begins, as played, with its `accel.` or `rit.`.
+- A wait is rounded to the nearest digit that's shown, so the last moment of a count can read `in 0.0s`.
 - A count's beats are as long as the entry beat is between its two rounded times. If that rounding alone could leave a sliver of one more beat at the start, it isn't counted: four seconds at ♩=90 always open with `count 6`.
 - `a` at 0:00, or `b` at the piece's end, sets a loop even if that's the whole piece. A mark that leaves the loop as it was still stops the playback.
 - If both ends of the loop are in one column, the ruler shows `[`.

@@ -52,9 +52,9 @@ The **table** takes up to half the screen, and scrolls with the chosen player if
 
 A **name**, in the lanes and the table, may take a sixth of the screen's width, or 14 columns if that's more. A longer one loses its middle, and keeps as much of its end as fits in five columns, as in `Bass Cla…net 2`. Names that differ only in the middle may still look alike.
 
-A cue or a downbeat is **now** if it's anywhere in the millisecond that the heading shows, on either side of the playhead. Of several downbeats of one player there, the last is named.
+A cue or a downbeat is **now** if it's anywhere in the millisecond that the heading shows, on either side of the playhead. Of several downbeats of one player there, the last is named. While the heading says `counting`, nothing is `now` yet: those count as being at the playhead, and every wait includes what's left of the playhead's own, whether or not you're counted in.
 
-The table's **cue** column gives all of a player's cues that are now, or else all those at the next moment that has any. They're in order of time, and then as written, and are cut short if they don't fit. The column has all the room that the others don't need for this score. Those stay put while it plays or jumps.
+The table's **cue** column gives all of a player's cues that are now, or else all those at the next moment that has any. They're in order of time, and then as written, and are cut short if they don't fit. The column has all the room that the others don't need for this score. Those stay put while it plays, counts or jumps.
 
 A **typed time** that's a whole number of milliseconds stands for every moment that the heading shows that way. If anyone's beat begins at one of them, even a beat of rest, the playhead stops exactly on it, or on the last if there are several. Otherwise, and for a finer time such as `0:03.4283`, it stops at the time typed. So you can note the time of a beat, and type it in later to come back.
 
@@ -74,9 +74,9 @@ To work on the cello's bars 15 and 16 in Crossing:
 ```text
 ──────────────────────────────────── speed 75%  count 4s  loop 0:29.403-0:34.745
         bar      beat        tempo          downbeat     cue
-Flute   9.2      count 7     ♩=64.6 accel.  10 in 2.596s in 18.6s: fff
-Cello   15.1     count 7     ♩=71.2 rit.    15 now       in 26.6s: col legno
-Tape    16.1     count 7     ♩=67.5         16 in 0.596s in 2.1s: sine sweep
+Flute   9.2      count 7     ♩=64.6 accel.  10 in 6.596s in 22.6s: fff
+Cello   15.1     count 7     ♩=71.2 rit.    15 in 4.000s in 30.6s: col legno
+Tape    16.1     count 7     ♩=67.5         16 in 4.596s in 6.1s: sine sweep
 ```
 
 The line above the table shows whichever of the three you've changed.

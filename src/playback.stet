@@ -35,6 +35,13 @@ pub fn Pass.playhead(self) -> Duration { max(@from, @reached) }
 
 pub fn Pass.is_waiting(self) -> Bool { @reached < @from }
 
+// How long it takes to get to this moment, with what's left of the playhead's wait. All that's in
+// the millisecond that the heading shows counts as being at the playhead, even if it has gone by.
+pub fn Pass.wait_for(self, moment: Duration) -> Duration {
+  is_here = moment.round_down(1ms) == @playhead().round_down(1ms)
+  (if is_here { @playhead() } else { moment }) - @reached
+}
+
 pub type Playback {
   pub readonly end: Duration,
   pub readonly speed: Speed = full_speed,

@@ -26,10 +26,10 @@ fn row_cells(part: Part, pass: Pass, speed: Speed, columns: Size) -> Whereabouts
     result.bar == "{part.numbering.number_of(due.entry.position.bar - 1)}.{due.entry.position.beat}"
       and result.beat == "count {due.beats_left}"
   } else {
-    result == whereabouts(part, pass.playhead(), speed, columns)
+    result == whereabouts(part, pass, speed, columns)
   }
 
-  usual = whereabouts(part, pass.playhead(), speed, columns)
+  usual = whereabouts(part, pass, speed, columns)
   count = counting.countdown(part.timeline, pass) else return usual
   entry = count.entry.position
   Whereabouts {
@@ -45,32 +45,35 @@ fn entry_text(number: Int, beat: Int) -> Text { "{number}.{beat}" }
 
 fn count_text(beats_left: Int) -> Text { "count {beats_left}" }
 
-fn whereabouts(part: Part, time: Duration, speed: Speed, columns: Size) -> Whereabouts {
+fn whereabouts(part: Part, pass: Pass, speed: Speed, columns: Size) -> Whereabouts {
+  spec here = pass.playhead()
+
   // The player is told whichever of their beats has begun and isn't over.
   claim every position: Position {
     if part.timeline.time_of(position) is some(begins)
         and part.timeline.end_of(position) is some(ends)
-        and begins <= time < ends {
+        and begins <= here < ends {
       written = part.timeline.bars[position.bar - 1]
       number = part.numbering.number_of(position.bar - 1)
       count = "{position.beat} of {written.meter.beats}"
-      percent = (time.micros() - begins.micros()) * 100 / (ends.micros() - begins.micros())
+      percent = (here.micros() - begins.micros()) * 100 / (ends.micros() - begins.micros())
       result.bar == (if written.is_rest { "{number} rest" } else { "{number}" })
-        and result.beat == (if time == begins { count } else { "{count} +{percent}%" })
+        and result.beat == (if here == begins { count } else { "{count} +{percent}%" })
     }
   }
 
   // Nobody is told a bar or a beat before they start, or once they've ended.
   claim if part.timeline.bars.is_empty() {
     result.bar == "" and result.beat == ""
-  } else if time < part.timeline.start() {
+  } else if here < part.timeline.start() {
     result.bar == "waiting" and result.beat == ""
-  } else if time >= part.timeline.end() {
+  } else if here >= part.timeline.end() {
     result.bar == "finished" and result.beat == ""
   }
 
   timeline = part.timeline
-  (next_bar, next_cue) = (next_bar_text(part, time), next_cue_text(part, time, columns))
+  time = pass.playhead()
+  (next_bar, next_cue) = (next_bar_text(part, pass), next_cue_text(part, pass, columns))
   position = timeline.position_at(time)
     else return Whereabouts { bar: absence_text(timeline, time), next_bar, next_cue }
 
@@ -127,28 +130,23 @@ fn pace_text(part: Part, time: Duration, speed: Speed) -> Text {
   Reading(mark.stretch, written, speed).text()
 }
 
-// There's no wait for anything in the millisecond that the heading shows, even if it has gone by.
-fn wait_for(moment: Duration, time: Duration) -> Duration {
-  if moment.round_down(1ms) == time.round_down(1ms) { 0s } else { moment - time }
-}
-
 fn wait_text(wait: Duration, digits: u8) -> Text {
   if wait == 0s { "now" } else { "in {wait.float_seconds().to_fixed(digits)}s" }
 }
 
-fn next_bar_text(part: Part, time: Duration) -> Text {
-  index = part.timeline.next_bar(time) else return ""
-  downbeat_text(part.numbering.number_of(index), wait_for(part.timeline.downbeat(index), time))
+fn next_bar_text(part: Part, pass: Pass) -> Text {
+  index = part.timeline.next_bar(pass.playhead()) else return ""
+  downbeat_text(part.numbering.number_of(index), pass.wait_for(part.timeline.downbeat(index)))
 }
 
 fn downbeat_text(bar: Int, wait: Duration) -> Text { "{bar} {wait_text(wait, 3)}" }
 
 // More cues than the screen has columns can't fit, so a frame spends no time joining the rest.
-fn next_cue_text(part: Part, time: Duration, columns: Size) -> Text {
-  cues = part.next_cues(time)
+fn next_cue_text(part: Part, pass: Pass, columns: Size) -> Text {
+  cues = part.next_cues(pass.playhead())
   first = cues.first() else return ""
   text = cues.first_items(columns).map(cue => cue.text).join(", ")
-  "{wait_text(wait_for(first.time, time), 1)}: {text}"
+  "{wait_text(pass.wait_for(first.time), 1)}: {text}"
 }
 
 const headings = Whereabouts {
@@ -164,10 +162,13 @@ pub type Widths {
   bar: Size,
   beat: Size,
   tempo: Size,
-  next_bar: Size,
+  next_bar: Size = 0,
   // What a count-in needs of the bar column and the beat column.
   entry: Size = 0,
   count: Size = 0,
+  // The longest wait for a downbeat with no count, by the lowest bar number that has as many
+  // digits.
+  longest_waits: Map<Int, Duration> = Map(),
 }
 
 // This reads every bar, so it's too slow to do for each frame.
@@ -176,11 +177,11 @@ pub fn Widths.new(parts: [Part]) -> Widths {
     bar: headings.bar.size,
     beat: headings.beat.size,
     tempo: tempo_width(parts, full_speed),
-    next_bar: headings.next_bar.size,
   }
 
   for part in parts { widths.make_room_for(part) }
 
+  widths.fit_waits(count: 0s)
   widths
 }
 
@@ -192,6 +193,7 @@ pub fn Widths.fit_speed(edit self, parts: [Part], speed: Speed) {
 pub fn Widths.fit_count_in(edit self, parts: [Part], playback: Playback, now: MonotonicTime) {
   (@entry, @count) = (0, 0)
   length = max(playback.count_in.length, playback.pass_at(now).count_in.length)
+  @fit_waits(length)
   if length == 0s { return }
 
   for part in parts {
@@ -204,6 +206,11 @@ pub fn Widths.fit_count_in(edit self, parts: [Part], playback: Playback, now: Mo
     longest = (length * 2).micros()
     widen(edit @count, count_text(longest.ceil_div(timeline.shortest_beat().micros())))
   }
+}
+
+fn Widths.fit_waits(edit self, count: Duration) {
+  @next_bar = headings.next_bar.size
+  for bar, wait in @longest_waits { widen(edit @next_bar, downbeat_text(bar, count + wait)) }
 }
 
 fn most_beats(timeline: Timeline) -> Int? {
@@ -248,7 +255,8 @@ fn Widths.make_room_for_run(edit self, part: Part, run: Run) {
       widen(edit @bar, bar_text(part, first + offset))
     }
 
-    widen(edit @next_bar, downbeat_text(highest, longest_wait(part.timeline, first, end)))
+    edit wait = @longest_waits.get_or_insert(lowest, 0s)
+    wait = max(wait, longest_wait(part.timeline, first, end))
     end = first
   }
 }

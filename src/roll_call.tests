@@ -10,8 +10,12 @@ const viola = """
   cue 2 arco
   """
 
+fn standing_at(part: Part, time: Duration) -> Whereabouts {
+  whereabouts(part, Pass { from: time, count_in: :off, reached: time }, full_speed, columns: 80)
+}
+
 fn viola_at(time: Duration) -> Text {
-  cells = whereabouts(score_of(viola).parts[0], time, full_speed, columns: 80)
+  cells = standing_at(score_of(viola).parts[0], time)
   [cells.bar, cells.beat, cells.tempo, cells.next_bar, cells.next_cue].join("|")
 }
 
@@ -26,7 +30,7 @@ expect viola_at(18s) == "3|2 of 4|♩=90 accel.|4 in 1.856s|"
 // This is an accel from ♩=60 to ♩=120 too.
 test "the tempo is read in the note value that a ramp begins with" {
   part = score_of(viola.replace("to 120", "to 3/8=80")).parts[0]
-  expect whereabouts(part, 18s, full_speed, columns: 80).tempo == "♩=90 accel."
+  expect standing_at(part, 18s).tempo == "♩=90 accel."
 }
 
 test "a long wait for bar 1 and a high bar number don't add up in the downbeat column" {

@@ -1061,7 +1061,7 @@ test "each player is counted in at their own tempo, up to their own entry" {
   expect screen.contains("counting 0:08.000")
   expect viewer.counted() == "A 3.1 count 4, B 5.1 count 6, C 3.1 count 8"
   expect viewer.lit() == "4, 6, 8"
-  expect row_of(screen, "C") == "C 3.1 count 8 ♩=120 3 in 0.030s"
+  expect row_of(screen, "C") == "C 3.1 count 8 ♩=120 3 in 3.930s"
   expect row_of(screen, "D").starts_with("D 3 rest ")
   expect row_of(screen, "E").starts_with("E waiting ")
 
@@ -1115,8 +1115,8 @@ test "any stop or jump ends every count" {
 test "a change of speed acts on a count at once" {
   var viewer = Viewer(quintet())
   _ = (viewer.press("g0:08\rcc "), viewer.wait(1s))
-  expect row_of(viewer.press("<".repeat(10)), "A") == "A 3.1 count 3 ♩=30 3 now"
-  expect row_of(viewer.wait(6s - 1us), "A") == "A 3.1 count 1 ♩=30 3 now"
+  expect row_of(viewer.press("<".repeat(10)), "A") == "A 3.1 count 3 ♩=30 3 in 3.000s"
+  expect row_of(viewer.wait(6s - 1us), "A") == "A 3.1 count 1 ♩=30 3 in 0.000s"
   expect row_of(viewer.wait(1us), "A") == "A 3 1 of 4 ♩=30 3 now"
 }
 
@@ -1391,7 +1391,7 @@ test "the highest number is whole in the table and in a count, even if it isn't 
   top = Int.max_value()
   var viewer = Viewer(score_of("part A\nbars {top - 1}-{top} 4/4\nbars 0 4/4\ntempo {top - 1} 60"))
   expect row_of(viewer.press("g{top}\r"), "A") == "A {top} 1 of 4 ♩=60 {top} now"
-  expect row_of(viewer.press("g{top}.4\rc "), "A") == "A {top}.4 count 2 ♩=60 0 in 1.000s"
+  expect row_of(viewer.press("g{top}.4\rc "), "A") == "A {top}.4 count 2 ♩=60 0 in 3.000s"
 }
 
 test "a number that the part doesn't have moves nothing" {
@@ -1442,4 +1442,11 @@ test "a count-in takes all that's in the heading's millisecond to be at the play
   expect row_of(screen, "E") == "E in 2.0s: bell, gong"
   expect row_of(viewer.wait(2s - 1us), "E") == "E in 0.0s: bell, gong"
   expect row_of(viewer.wait(1us), "E") == "E now: bell, gong"
+}
+
+test "the downbeat column has room for the count, even if that's turned off under way" {
+  var viewer = Viewer(score_of(part_b))
+  headings = table_on(viewer.press("ccc")).headings
+  screen = viewer.press("g1.2\r {each("", "c")}")
+  expect row_of(screen, "B").ends_with(" 2 in 11.000s") and table_on(screen).headings == headings
 }
