@@ -1450,3 +1450,46 @@ test "the downbeat column has room for the count, even if that's turned off unde
   screen = viewer.press("g1.2\r {each("", "c")}")
   expect row_of(screen, "B").ends_with(" 2 in 11.000s") and table_on(screen).headings == headings
 }
+
+// The loop is A's bar 2, and the playhead is at its end.
+fn looped_trio() -> Viewer {
+  a = "part A\nbars 1-9 4/4\ntempo 1 120\ncue 2 pizz\ncue 3 arco\n"
+  var viewer = Viewer(score_of("{a}part E\ncue 0:03 bell\npart F\ncue 0:10 gong"))
+  expect settings_on(viewer.press("g2\rag3\rb")) == "loop 0:02.000-0:04.000"
+  viewer
+}
+
+fn waits_on(screen: Str) -> Text { table_on(screen).waits().join(" | ") }
+
+test "while it plays in a loop, the table gives the cues that will come" {
+  var viewer = looped_trio()
+  _ = viewer.press(" ")
+  expect waits_on(viewer.wait(0.5s)) == "3 in 1.500s in 1.5s: pizz | in 0.5s: bell | "
+  expect waits_on(viewer.wait(1s)) == "3 in 0.500s in 0.5s: pizz | in 1.5s: bell | "
+
+  stopped = viewer.press(" ")
+  expect stopped_time(stopped) == "0:03.500"
+  expect waits_on(stopped) == "3 in 0.500s in 0.5s: arco |  | in 6.5s: gong"
+}
+
+test "the wait for a cue in the next turn includes the count that's chosen now" {
+  var viewer = looped_trio()
+  _ = viewer.press("c ")
+  counting = viewer.wait(0.5s)
+  expect counting.contains("counting 0:02.000")
+  expect waits_on(counting) == "2 in 1.500s in 1.5s: pizz | in 2.5s: bell | "
+
+  playing = viewer.wait(3s)
+  expect playing.contains("playing 0:03.500")
+  expect waits_on(playing) == "3 in 0.500s in 2.5s: pizz | in 3.5s: bell | "
+  expect waits_on(viewer.press("c")) == "3 in 0.500s in 4.5s: pizz | in 5.5s: bell | "
+  expect waits_on(viewer.press("x")) == "3 in 0.500s in 0.5s: arco |  | in 6.5s: gong"
+}
+
+test "a cue just outside the loop is given only if it shares a millisecond with the playhead" {
+  var viewer = Viewer(score_of("part E\ncue 0:01.0001 early\npart F\ncue 0:02.0009 late"))
+  opening = viewer.press("g0:01.0005\rag0:02.0005\rb ")
+  expect waits_on(opening) == "now: early | "
+  expect waits_on(viewer.wait(0.5s)) == "in 0.5s: early | "
+  expect waits_on(viewer.wait(499.6ms)) == "in 0.0s: early | now: late"
+}
