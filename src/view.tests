@@ -1252,13 +1252,14 @@ fn first_of(times: [Int], arrivals: Map<Int, Int>, digits: u8) -> (Int, Text)? {
 // The same as `Table.waits` should give.
 fn Rehearsal.waits(self) -> List<Text> {
   straight_on = Rehearsal { ..self, is_playing: true, loop_start: none, loop_end: none }.arrivals()
+  as_played = if @is_playing { @arrivals() } else { straight_on }
   @landmarks.map(mine => {
     var cells = List<Text>()
     if first_of(mine.downbeats, straight_on, 3) is some((bar, wait)) {
       cells.push("{bar + 1} {wait}")
     }
 
-    if first_of(mine.cues, straight_on, 1) is some((cue, wait)) {
+    if first_of(mine.cues, as_played, 1) is some((cue, wait)) {
       cells.push("{wait}: {mine.cues[cue]}")
     }
 
