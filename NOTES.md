@@ -12,7 +12,7 @@ None.
 6. Every beat stands at the second that its written tempos give it. README.md gives the limit, for parts that play for decades.
 7. If I go to any beat of mine, and later type in the time that the heading showed, I'm told the same bar and beat, whoever is selected. README.md gives the limit, for beats shorter than a millisecond.
 8. After I type a time, the heading shows that time, to the millisecond.
-9. The table leaves out no cue of mine in the millisecond that the heading shows, unless it has run out of room. If I have none there, the same goes for those at the next moment that has any.
+9. The table leaves out no cue of mine in the millisecond that the heading shows, unless it has run out of room. If I have none there, the same goes for those at the next moment that has any, which is the next that's played while it goes round a loop.
 10. Every player is either in the table or counted as hidden.
 11. Adding a bar of rest to the end of a part changes no restart point and no mark.
 12. No score of more than 20,000,000 beats is laid out. Refusing a line takes no more time or memory for a larger number on it.
@@ -20,6 +20,7 @@ None.
 14. However many times we go round or change speed, and however slow the drawing, the playhead is within a millisecond of where the clock and my keys put it.
 15. Changing only the numbers of a part's bars, and the lines that name them, moves no beat, cue or restart point.
 16. Only my keys and the clock move the playhead. README.md gives the limit, for a reply from the terminal that comes in pieces.
+17. While it plays or counts, a cue's wait is how long, in the score's seconds, until playback reaches it, if I press nothing.
 
 ## Other rules
 - A beat is the lower number of the meter, so 6/8 has six, whatever note the tempo counts. That number needn't be a power of two.
@@ -43,6 +44,7 @@ None.
 - A wait is rounded to the nearest digit that's shown, so the last moment of a count can read `in 0.0s`.
 - A count's beats are as long as the entry beat is between its two rounded times. If that rounding alone could leave a sliver of one more beat at the start, it isn't counted: four seconds at ♩=90 always open with `count 6`.
 - `a` at 0:00, or `b` at the piece's end, sets a loop even if that's the whole piece. A mark that leaves the loop as it was still stops the playback.
+- A cue in the millisecond in which the loop starts counts as being at its start, even if it's just before that.
 - If both ends of the loop are in one column, the ruler shows `[`.
 - A view that has been panned away stays there as the loop goes round, and at `<`, `>`, `c` and `x`.
 - If the speed, the count and the loop don't fit on the line above the table, they're cut short at the right.

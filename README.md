@@ -87,6 +87,8 @@ With a **count-in**, the playhead waits that long whenever playback starts, and 
 
 The **loop** is shown on the ruler as `[` and `]`. Both `a` and `b` stop the playback. An end that you haven't set is the piece's own, and a mark on or beyond the other end puts that one back to the piece's own. `a` at the piece's end and `b` at 0:00 leave the loop as it was. Jumps go anywhere and keep the loop. Space plays on from the playhead if that's in the loop, and otherwise from its start. After `x`, playback and any count carry on, with the same players counted.
 
+While it plays or counts in a loop, the cue column leaves out cues at or after the loop's end, unless they're in the heading's millisecond. If you have none left before the end, it gives those that you'd be given at the loop's start. Their wait includes the rest of this turn, and the next count at the length that's chosen now. If you have none in the loop, it's empty. When stopped it ignores the loop, as the downbeat column always does.
+
 ## On a slow or unreliable connection
 
 So that frames don't pile up on their way, the viewer asks the terminal for a status reply after each. The keys and the clock never wait for those.

@@ -35,11 +35,14 @@ pub fn Pass.playhead(self) -> Duration { max(@from, @reached) }
 
 pub fn Pass.is_waiting(self) -> Bool { @reached < @from }
 
-// How long it takes to get to this moment, with what's left of the playhead's wait. All that's in
-// the millisecond that the heading shows counts as being at the playhead, even if it has gone by.
+// All that's in the millisecond that the heading shows is at the playhead, even if it has gone by.
+pub fn Pass.is_at(self, moment: Duration) -> Bool {
+  moment.round_down(1ms) == @playhead().round_down(1ms)
+}
+
+// How long it takes to get to this moment, with what's left of the playhead's wait.
 pub fn Pass.wait_for(self, moment: Duration) -> Duration {
-  is_here = moment.round_down(1ms) == @playhead().round_down(1ms)
-  (if is_here { @playhead() } else { moment }) - @reached
+  (if @is_at(moment) { @playhead() } else { moment }) - @reached
 }
 
 pub type Playback {
@@ -68,7 +71,7 @@ fn Playback.progress(self, now: MonotonicTime) -> i128 {
 }
 
 // A pass with the settings that are chosen now, as its count begins.
-fn Playback.new_pass(self, from: Duration) -> Pass {
+pub fn Playback.new_pass(self, from: Duration) -> Pass {
   Pass { from, count_in: @count_in, loop_end: @looped?.end, reached: from - @count_in.length }
 }
 

@@ -4,6 +4,7 @@ import extra/tui { Style }
 import ./app { App }
 import ./chart
 import ./counting
+import ./cueing { Coming }
 import ./notation { tempo_text, time_text }
 import ./numbering { Run }
 import ./playback { Pass, Playback, Speed, full_speed }
@@ -17,19 +18,18 @@ data Whereabouts {
   is_beat_lit: Bool = false,
   tempo: Text = "",
   next_bar: Text,
-  next_cue: Text,
 }
 
 // A player who is being counted in is told their entry, in place of where they are.
-fn row_cells(part: Part, pass: Pass, speed: Speed, columns: Size) -> Whereabouts {
+fn row_cells(part: Part, pass: Pass, speed: Speed) -> Whereabouts {
   claim if counting.countdown(part.timeline, pass) is some(due) {
     result.bar == "{part.numbering.number_of(due.entry.position.bar - 1)}.{due.entry.position.beat}"
       and result.beat == "count {due.beats_left}"
   } else {
-    result == whereabouts(part, pass, speed, columns)
+    result == whereabouts(part, pass, speed)
   }
 
-  usual = whereabouts(part, pass, speed, columns)
+  usual = whereabouts(part, pass, speed)
   count = counting.countdown(part.timeline, pass) else return usual
   entry = count.entry.position
   Whereabouts {
@@ -45,7 +45,7 @@ fn entry_text(number: Int, beat: Int) -> Text { "{number}.{beat}" }
 
 fn count_text(beats_left: Int) -> Text { "count {beats_left}" }
 
-fn whereabouts(part: Part, pass: Pass, speed: Speed, columns: Size) -> Whereabouts {
+fn whereabouts(part: Part, pass: Pass, speed: Speed) -> Whereabouts {
   spec here = pass.playhead()
 
   // The player is told whichever of their beats has begun and isn't over.
@@ -73,16 +73,15 @@ fn whereabouts(part: Part, pass: Pass, speed: Speed, columns: Size) -> Whereabou
 
   timeline = part.timeline
   time = pass.playhead()
-  (next_bar, next_cue) = (next_bar_text(part, pass), next_cue_text(part, pass, columns))
+  next_bar = next_bar_text(part, pass)
   position = timeline.position_at(time)
-    else return Whereabouts { bar: absence_text(timeline, time), next_bar, next_cue }
+    else return Whereabouts { bar: absence_text(timeline, time), next_bar }
 
   Whereabouts {
     bar: bar_text(part, position.bar - 1),
     beat: beat_text(timeline, position, time),
     tempo: pace_text(part, time, speed),
     next_bar,
-    next_cue,
   }
 }
 
@@ -142,20 +141,13 @@ fn next_bar_text(part: Part, pass: Pass) -> Text {
 fn downbeat_text(bar: Int, wait: Duration) -> Text { "{bar} {wait_text(wait, 3)}" }
 
 // More cues than the screen has columns can't fit, so a frame spends no time joining the rest.
-fn next_cue_text(part: Part, pass: Pass, columns: Size) -> Text {
-  cues = part.next_cues(pass.playhead())
-  first = cues.first() else return ""
-  text = cues.first_items(columns).map(cue => cue.text).join(", ")
-  "{wait_text(pass.wait_for(first.time), 1)}: {text}"
+fn cue_text(coming: Coming?, columns: Size) -> Text {
+  due = coming else return ""
+  text = due.cues.first_items(columns).map(cue => cue.text).join(", ")
+  "{wait_text(due.wait, 1)}: {text}"
 }
 
-const headings = Whereabouts {
-  bar: "bar",
-  beat: "beat",
-  tempo: "tempo",
-  next_bar: "downbeat",
-  next_cue: "cue",
-}
+const headings = Whereabouts { bar: "bar", beat: "beat", tempo: "tempo", next_bar: "downbeat" }
 
 // How wide the columns before the cues have to be, at any moment of the piece.
 pub type Widths {
@@ -293,15 +285,16 @@ pub fn show(app: App, widths: Widths, now: MonotonicTime, columns: Size, max_row
   name_width = chart.name_width(app, columns)
   ui.row(gap: 1, () => {
     ui.label("", width: :fixed(name_width))
-    show_cells(headings, widths, Style { dim: true })
+    show_cells(headings, "cue", widths, Style { dim: true })
   })
 
   for index in first..end {
     part = app.score.parts[index]
     name = chart.fit_name(part.name, name_width)
+    cue = cue_text(cueing.coming(part, app.playback, now), columns)
     ui.row(gap: 1, () => {
       ui.label(name, style: chart.name_style(app, index), width: :fixed(name_width))
-      show_cells(row_cells(part, pass, app.playback.speed, columns), widths, Style {})
+      show_cells(row_cells(part, pass, app.playback.speed), cue, widths, Style {})
     })
   }
 }
@@ -333,11 +326,11 @@ fn show_line_above(playback: Playback, hidden_above: Int, hidden_below: Int) {
   })
 }
 
-fn show_cells(cells: Whereabouts, widths: Widths, style: Style) {
+fn show_cells(cells: Whereabouts, cue: Str, widths: Widths, style: Style) {
   beat_style = Style { ..style, reverse: cells.is_beat_lit }
   ui.label(cells.bar, style, width: :fixed(max(widths.bar, widths.entry)))
   ui.label(cells.beat, beat_style, width: :fixed(max(widths.beat, widths.count)))
   ui.label(cells.tempo, style, width: :fixed(widths.tempo))
   ui.label(cells.next_bar, style, width: :fixed(widths.next_bar))
-  ui.label(cells.next_cue, style, width: :fill)
+  ui.label(cue, style, width: :fill)
 }

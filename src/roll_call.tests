@@ -11,12 +11,14 @@ const viola = """
   """
 
 fn standing_at(part: Part, time: Duration) -> Whereabouts {
-  whereabouts(part, Pass { from: time, count_in: :off, reached: time }, full_speed, columns: 80)
+  whereabouts(part, Pass { from: time, count_in: :off, reached: time }, full_speed)
 }
 
 fn viola_at(time: Duration) -> Text {
-  cells = standing_at(score_of(viola).parts[0], time)
-  [cells.bar, cells.beat, cells.tempo, cells.next_bar, cells.next_cue].join("|")
+  part = score_of(viola).parts[0]
+  cells = standing_at(part, time)
+  cue = cue_text(cueing.coming(part, Playback.new(1m).stopped_at(time), Clock.monotonic()), 80)
+  [cells.bar, cells.beat, cells.tempo, cells.next_bar, cue].join("|")
 }
 
 expect viola_at(7.5s) == "waiting|||1 in 2.500s|in 6.5s: arco"
