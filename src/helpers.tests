@@ -28,3 +28,5 @@ pub const printed_parts = """
     tempo 57 120
     cue 58.3 pizz.
   """
+
+pub fn barlines(row: Str) -> List<Bool> { row.char_list().map(symbol => symbol is '┃' | '║') }

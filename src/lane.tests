@@ -1,5 +1,5 @@
 import ./axis { Zoom }
-import ./helpers { score_of }
+import ./helpers { barlines, score_of }
 
 const flute = """
   part Flute
@@ -57,8 +57,6 @@ test "a folded lane leaves out a meter that would cover the next barline" {
   draw_folded(edit frame, 0, part, Axis.around(0s, :two_seconds, 24), :usual)
   expect frame.text().trim() == "┃1•──┃2─•─┃3─•──║"
 }
-
-fn barlines(row: Str) -> List<Bool> { row.char_list().map(symbol => symbol is '┃' | '║') }
 
 // A bar is from 2 to 20 columns wide, which is room enough for its barline and one digit.
 type Beats = Int where 1 <= it <= 4

@@ -1,7 +1,7 @@
 import colors
 import screen_io { ScreenIo }
 import tasks
-import ./helpers { example, printed_parts, score_of }
+import ./helpers { barlines, example, printed_parts, score_of }
 import ./score { Score }
 import ./timeline { Position }
 
@@ -1493,4 +1493,31 @@ test "a cue just outside the loop is given only if it shares a millisecond with 
   expect waits_on(opening) == "now: early | "
   expect waits_on(viewer.wait(0.5s)) == "in 0.5s: early | "
   expect waits_on(viewer.wait(499.6ms)) == "in 0.0s: early | now: late"
+}
+
+// The row of beats in A's lane, and then the folded lanes of three more parts with the same music.
+fn four_lanes(music: Str, keys: Str) -> List<Text> {
+  names = ["A", "B", "C", "D"]
+  var viewer = Viewer(score_of(names.map(name => "part {name}\n{music}\n").join("")))
+  lines = viewer.press(keys).lines().map(line => "{line}")
+  names.map(name => {
+    line = lines.first_where(it => it.starts_with("{name} ")) else panic("no lane for {name}")
+    "{line[1..].trim()}"
+  })
+}
+
+test "the number of a short bar doesn't hide the next barline in a folded lane" {
+  lanes = four_lanes("bars 112 1/4\nbars 113-120 4/4\ntempo 112 100", "")
+  folded = lanes[each(1..4)]
+  expect folded.starts_with("┃──┃") and barlines(folded) == barlines(lanes[0])
+  expect not folded.contains("112") and ["114", "115", "116"].all(it => folded.contains(it))
+}
+
+test "a folded lane's numbers cover barlines only once bars are less than two columns long" {
+  music = "bars 101-400 4/4\ntempo 101 144"
+  lanes = four_lanes(music, "-")
+  player = each(1..4)
+  expect barlines(lanes[player]) == barlines(lanes[0])
+  expect ["102", "104", "106", "112"].filter(it => lanes[player].contains(it)) == ["106", "112"]
+  expect ["105", "110", "115", "120"].all(it => four_lanes(music, "--")[player].contains(it))
 }
