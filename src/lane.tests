@@ -74,6 +74,56 @@ test "folding a lane hides none of its barlines" (meters: [Beats; 4], per_minute
   expect barlines(folded.text().lines()[0]) == barlines(open.text().lines()[beat_row])
 }
 
+// A few bars of one meter, whose numbers have from 1 to 7 digits.
+data Section { bars: Beats, beats: Beats, unit: u8, digits: u8, is_rest: Bool }
+
+test "a folded lane hides a barline only under the number of a narrow bar among others" (
+  sections: [Section; 4],
+  per_minute: Metronome,
+  focus_tenths: u8,
+) {
+  var file = "part A\n", printed = List<Int>()
+  for index, section in sections {
+    first = [0, 20, 95, 1_000_000][section.digits % 4] + 4 * index
+    meter =
+      "{section.beats}/{[4, 16, 1][section.unit % 3]} {if section.is_rest { "rest" } else { "" }}"
+    file.add("bars {first}-{first + section.bars - 1} {meter}\n")
+    for number in first..first + section.bars { printed.push(number) }
+  }
+
+  part = score_of("{file}tempo {printed[0]} {per_minute}").parts[0]
+  for zoom in Zoom.all {
+    axis = Axis.around(100ms * focus_tenths, zoom, 90)
+    var open = Frame.new((90, height)), folded = Frame.new((90, 1))
+    draw(edit open, 0, part, axis, :usual)
+    draw_folded(edit folded, 0, part, axis, :usual)
+
+    row = folded.text().lines()[0].pad_end(90).char_list()
+    for column, is_barline in barlines(open.text().lines()[beat_row]) {
+      if is_barline and row[column] is not '┃' | '║' { expect may_hide(part, axis, row, column) }
+    }
+  }
+}
+
+// Whether there's a number in this column whose own bar is narrow, as are all that begin under it.
+fn may_hide(part: Part, axis: Axis, row: [Char], column: Int) -> Bool {
+  if not row[column].is_digit() { return false }
+  barline = row[..column].find_last_where(it => not it.is_digit()) else return false
+  end = column + (row[column..].find_where(it => not it.is_digit()) else (row.size - column))
+  number = row[barline + 1..end].map(it => "{it}").join("")
+
+  var is_a_number = false
+  for bar in 0..part.timeline.bars.size {
+    (begins, ends) = (part.timeline.downbeat(bar), part.timeline.bar_end(bar))
+    is_own = axis.column_of(begins) == barline and "{part.numbering.number_of(bar)}" == number
+    is_under = barline < axis.column_of(begins) < end
+    if (is_own or is_under) and ends - begins >= axis.per_column * 2 { return false }
+    if is_own { is_a_number = true }
+  }
+
+  is_a_number
+}
+
 fn numbers_of(file: Str, zoom: Zoom) -> Text {
   var frame = Frame.new((48, height))
   draw(edit frame, 0, score_of(file).parts[0], Axis.around(0s, zoom, 48), :usual)
