@@ -21,6 +21,7 @@ None.
 15. Changing only the numbers of a part's bars, and the lines that name them, moves no beat, cue or restart point.
 16. Only my keys and the clock move the playhead. README.md gives the limit, for a reply from the terminal that comes in pieces.
 17. While it plays or counts, a cue's wait is how long, in the score's seconds, until playback reaches it, if I press nothing.
+18. A folded lane shows every barline that it would show unfolded, even the final one, and leaves out a number or a meter that would cover one. The exception is a number whose own bar, and each bar that begins under it, is less than two columns long.
 
 ## Other rules
 - A beat is the lower number of the meter, so 6/8 has six, whatever note the tempo counts. That number needn't be a power of two.

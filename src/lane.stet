@@ -17,7 +17,7 @@ const cue_row = 3
 
 pub fn draw(edit frame: Frame, top: Int, part: Part, axis: Axis, color: Color) {
   draw_tempo_marks(edit frame, top + tempo_row, part, axis)
-  draw_bar_numbers(edit frame, top + number_row, 0, part, axis, color)
+  draw_bar_numbers(edit frame, top + number_row, part, axis, color, is_folded: false)
   draw_beats(edit frame, top + beat_row, part.timeline, axis, color)
   draw_cues(edit frame, top + cue_row, part, axis)
 }
@@ -25,7 +25,7 @@ pub fn draw(edit frame: Frame, top: Int, part: Part, axis: Axis, color: Color) {
 // The lane in one row, with each bar's number just after its barline.
 pub fn draw_folded(edit frame: Frame, row: Int, part: Part, axis: Axis, color: Color) {
   draw_beats(edit frame, row, part.timeline, axis, color)
-  draw_bar_numbers(edit frame, row, 1, part, axis, color)
+  draw_bar_numbers(edit frame, row, part, axis, color, is_folded: true)
   if part.timeline.bars.is_empty() { draw_cues(edit frame, row, part, axis) }
 }
 
@@ -69,15 +69,21 @@ fn numbering_step(bar_length: Duration, room_needed: Duration) -> Int {
   }
 }
 
-// 0 is a multiple of every step, so a pickup this short would take the place of the next bar's
-// number, and in a folded lane of its barline.
-fn is_narrow_pickup(part: Part, index: Int, axis: Axis) -> Bool {
-  length = part.timeline.bar_end(index) - part.timeline.downbeat(index)
-  part.numbering.number_of(index) == 0 and length < axis.per_column * 2
+fn is_narrow(timeline: Timeline, index: Int, axis: Axis) -> Bool {
+  timeline.bar_end(index) - timeline.downbeat(index) < axis.per_column * 2
 }
 
+// 0 is a multiple of every step, so a pickup this short would take the place of the next bar's
+// number.
+fn is_narrow_pickup(part: Part, index: Int, axis: Axis) -> Bool {
+  part.numbering.number_of(index) == 0 and is_narrow(part.timeline, index, axis)
+}
+
+// The number of `bars[index]`, and perhaps its meter.
+data Label { index: Int, text: Text }
+
 // The label for the bars that begin in this column, if one of them gets a number.
-fn bar_label(part: Part, axis: Axis, column: Int, indent: Int) -> Text? {
+fn bar_label(part: Part, axis: Axis, column: Int, indent: Int) -> Label? {
   timeline = part.timeline
   var first = timeline.first_bar_from(axis.time_at(column))
   end = timeline.first_bar_from(axis.time_at(column + 1))
@@ -87,33 +93,53 @@ fn bar_label(part: Part, axis: Axis, column: Int, indent: Int) -> Text? {
   length = timeline.bar_end(first) - timeline.downbeat(first)
   meter = timeline.bars[first].meter
   if timeline.bars.get(first - 1)?.meter != meter {
-    label = "{part.numbering.number_of(first)} {meter_text(meter)}"
-    if length > axis.per_column * (indent + label.size) { return label }
+    text = "{part.numbering.number_of(first)} {meter_text(meter)}"
+    if length > axis.per_column * (indent + text.size) { return Label { index: first, text } }
   }
 
   digits = "{part.numbering.number_of(end - 1)}".size
   step = numbering_step(length, axis.per_column * (digits + 2))
   number = try part.numbering.first_multiple(step, first, end)
-  "{number}"
+  index = part.numbering.index_of(number) else panic("the number is one of the part's")
+  Label { index, text: "{number}" }
+}
+
+// Whether a label may stand among the beats from this column on. It may cover barlines only if its
+// own bar is narrow, and so are all that begin under it.
+fn fits_among_beats(label: Label, start: Int, timeline: Timeline, axis: Axis) -> Bool {
+  is_own_bar_narrow = is_narrow(timeline, label.index, axis)
+  for column in start..start + label.text.size {
+    (from, to) = (axis.time_at(column), axis.time_at(column + 1))
+    if from <= timeline.end() < to and not is_own_bar_narrow { return false }
+
+    // Of the bars that begin in one column, only the last can be wide.
+    last = timeline.first_bar_from(to) - 1
+    if timeline.downbeat(last) < from { continue }
+    if not (is_own_bar_narrow and is_narrow(timeline, last, axis)) { return false }
+  }
+
+  true
 }
 
 fn draw_bar_numbers(
   edit frame: Frame,
   row: Int,
-  indent: Int,
   part: Part,
   axis: Axis,
   color: Color,
+  is_folded: Bool,
 ) {
+  indent = if is_folded { 1 } else { 0 }
   var first_free = 0
   for column in 0..frame.columns {
     if column < first_free { continue }
     label = bar_label(part, axis, column, indent) else continue
+    if is_folded and not fits_among_beats(label, column + indent, part.timeline, axis) { continue }
 
     // Half of a number would be read as another bar's.
-    if column + indent + label.size > frame.columns { return }
-    frame.put(column + indent, row, label, Style { color, bold: true })
-    first_free = column + label.size + 1
+    if column + indent + label.text.size > frame.columns { return }
+    frame.put(column + indent, row, label.text, Style { color, bold: true })
+    first_free = column + label.text.size + 1
   }
 }
 

@@ -98,8 +98,9 @@ test "a folded lane hides a barline only under the number of a narrow bar among 
     draw(edit open, 0, part, axis, :usual)
     draw_folded(edit folded, 0, part, axis, :usual)
 
-    row = folded.text().lines()[0].pad_end(90).char_list()
-    for column, is_barline in barlines(open.text().lines()[beat_row]) {
+    // A lane that has scrolled out of view has no lines.
+    row = (folded.text().lines().get(0) else "").pad_end(90).char_list()
+    for column, is_barline in barlines(open.text().lines().get(beat_row) else "") {
       if is_barline and row[column] is not '┃' | '║' { expect may_hide(part, axis, row, column) }
     }
   }
