@@ -174,7 +174,8 @@ Proved, for every score that loads:
 - Unless a player is being counted in, their row of the table is given the bar and beat that they're in, and how much of that beat has gone by. Outside their bars, the row says "waiting" or "finished".
 - A jump to a whole millisecond stops within it, either at its start or exactly on someone's beat. Every player whose beat begins in that millisecond, and lasts to its end, is then in that beat, whoever is selected.
 - The piece ends just as its last beat does, or on its last cue if that comes later.
-- A part keeps every cue that it's given, in order of time, and the playhead can reach them all. The cues that are picked for the table are all those in the playhead's millisecond, or else all those of the next moment that has any, and no others. They're in order of time, and then as they were given.
+- A part keeps every cue that it's given, in order of time, and the playhead can reach them all. Unless it's playing or counting in a loop, the cues that are picked for the table are all those in the playhead's millisecond, or else all those of the next moment that has any, and no others. They're in order of time, and then as they were given.
+- While it plays or counts, the wait that's worked out for a player's cues is true: if no key is pressed, then once that much of the score's time has gone by, the playhead is in their millisecond and isn't waiting. That holds round a loop and through its next count, for any wait of up to 20,000 years on the clock. Whoever has a cue in the loop has one picked.
 - The downbeat that's picked for the table is the player's last in the playhead's millisecond, or else their next, if they have one.
 
 Proved of the way from tempos to seconds:
@@ -198,8 +199,9 @@ Only tested:
 - That the time in the heading, typed back in, is read as that same millisecond.
 - How far a pan goes, and which player, tolerance, speed or count a step chooses.
 - A count's numbers above 1, when it flashes, and what marking one end of the loop does to the other. Generated rehearsals are compared with a model that plays them through a millisecond at a time.
+- That in a loop, the cues that are picked are the first to be played, and that their wait is for the first time they are. The same model checks that, and the waits for downbeats.
 - Which key calls which command, and that the heading, the playhead and the table are all given the playback's time.
-- Everything that's drawn. That includes the lanes' bar numbers, the restart points' labels, the table's tempo and downbeat columns, what it calls "now", and how it joins its cues and cuts them short. It also includes the line above the table, the loop's ends on the ruler, how names are shortened, and the columns' widths.
+- Everything that's drawn. That includes the lanes' bar numbers, the barlines that a folded lane keeps, the restart points' labels, the table's tempo and downbeat columns, what it calls "now", and how it joins its cues and cuts them short. It also includes the line above the table, the loop's ends on the ruler, how names are shortened, and the columns' widths.
 - That each frame reads the clock afresh, and is seen no more than four frames late on a terminal that takes up to five seconds over each, whatever keys are pressed. The second needs a terminal that answers status requests, as nearly all do. One that stalls is still sent a frame every few seconds, and catches up once it has drawn those. Both are within the limit above for late replies.
 - That a loss of replies leaves no trace after fifteen seconds. Generated losses are compared with the same rehearsal without them.
 - That a reply in pieces has no effect, and that Esc still does. Generated splits are compared with the same rehearsal in which the reply is whole.

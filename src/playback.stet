@@ -57,6 +57,9 @@ pub type Playback {
 }
   claim @pass.from <= @end and @pass.reached <= @end and 0 <= @hundredths < 100
   claim if @looped is some(looped) { looped.end <= @end }
+  claim if @looped is some(looped) and @since is not none {
+    looped.start <= @pass.from < looped.end
+  }
 
 pub fn Playback.new(end: Duration) -> Playback {
   require end >= 0s
