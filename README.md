@@ -91,13 +91,13 @@ While it plays or counts in a loop, the cue column leaves out cues at or after t
 
 ## On a slow or unreliable connection
 
-So that frames don't pile up on their way, the viewer asks the terminal for a status reply after each. The keys and the clock never wait for those.
+So that frames don't pile up on their way, the viewer asks the terminal for a status reply after each.
 
 A **lost reply** can't always be told from a late one. A terminal that owes replies is asked again every few seconds, and once it has owed some for five seconds on end, the score waits for it to catch up. If it answers and then stays silent for two seconds with nothing more asked of it, whatever it still owes is taken as lost. One that has been slow is given twice its longest silence instead, up to seven seconds. The screen can stand still meanwhile. If later requests are answered promptly, all is back to normal within fifteen seconds of the last loss.
 
 The limit is that a reply which is merely later than that is taken as lost too. A slow terminal can then be that many more frames behind until playback stops, and if you quit first, the reply is typed into your shell.
 
-A **reply in pieces** is never read as keys, if they're up to a second apart. Esc can't be told from a reply's first byte, so while a reply is owed, Esc acts when anything else follows it, or after 1.25 s. At other times it acts at once. The limit is that pieces which are further apart than that are read as keys, and so is a lone first byte of a reply that was no longer expected. And if you type Esc, `[`, `0` and `n` yourself, they can be taken for a reply.
+A **reply in pieces** is never read as keys, if they're up to a second apart. Esc can't be told from a reply's first byte, so while a reply is owed, Esc acts when anything else follows it, or after 1.25 s. At other times it acts at once. The limit is that pieces which are further apart than that are read as keys, and so is a piece of just one byte if the reply was no longer expected. And if you type Esc, `[`, `0` and `n` yourself, they can be taken for a reply.
 
 ## Score files
 

@@ -93,6 +93,7 @@ fn Pacer.is_behind(self, now: MonotonicTime) -> Bool {
 // skipped, all are until the screen is repainted.
 fn Pacer.admit(edit self, now: MonotonicTime) -> Bool {
   // A repaint can flicker, so a key may add a frame if the terminal has been drawing them on time.
+  // It has a spare second to catch up too, but no more, or a held key would keep a loss hidden.
   spare = if @answered > 1 and @is_on_time { 1 } else { 0 }
   if @is_behind_by(max_frames + spare, max_time_behind + 1s * spare, now) { @is_skipping = true }
   not @is_skipping
