@@ -168,6 +168,17 @@ fn play_many_pages_backwards() {
   viewer.quit()
 }
 
+// The lanes are folded and zoomed right out, and every cue but the first is outside the loop.
+fn loop_among_many_cues() {
+  var score = "{marathon}\npart Lights\n"
+  for minute in 0..700_000 { score.add("cue {minute}:01 c{minute}\n") }
+
+  var viewer = Viewer.open(score)
+  viewer.press("g1:00\rbg0:10\r-------", until: "Lights in 51.0s: c1")
+  viewer.press("ccc ", until: "s: c0")
+  viewer.quit()
+}
+
 fn load_the_most_beats_and_no_more() {
   largest = "part A\nbars 1-5000000 4/4\ntempo 1 60"
   var viewer = Viewer.open(largest)
@@ -187,5 +198,6 @@ fn main() {
   reach_the_end_of_a_marathon()
   stay_together_through_many_marks()
   play_many_pages_backwards()
+  loop_among_many_cues()
   load_the_most_beats_and_no_more()
 }
