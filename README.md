@@ -74,8 +74,8 @@ To work on the cello's bars 15 and 16 in Crossing:
 ```text
 ──────────────────────────────────── speed 75%  count 4s  loop 0:29.403-0:34.745
         bar      beat        tempo          downbeat     cue
-Flute   9.2      count 7     ♩=64.6 accel.  10 in 6.596s in 22.6s: fff
-Cello   15.1     count 7     ♩=71.2 rit.    15 in 4.000s in 30.6s: col legno
+Flute   9.2      count 7     ♩=64.6 accel.  10 in 6.596s
+Cello   15.1     count 7     ♩=71.2 rit.    15 in 4.000s
 Tape    16.1     count 7     ♩=67.5         16 in 4.596s in 6.1s: sine sweep
 ```
 
