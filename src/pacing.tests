@@ -1,5 +1,4 @@
 // These run the whole viewer on a terminal that takes all output at once, and draws it later.
-import arrays
 import colors
 import sim
 import extra/tui
@@ -446,7 +445,8 @@ test "however a reply is broken up, only the keys have any effect" (
     judged_from: 4s,
   }
 
-  split = Split { from: 200ms, gaps: arrays.map(gaps, gap => pick([0s, 1ms, 60ms, 1s], gap)) }
+  var split = Split { from: 200ms, gaps: [0s; 3] }
+  for index, gap in gaps { split.gaps[index] = pick([0s, 1ms, 60ms, 1s], gap) }
   report = rehearse(Rehearsal { ..whole, split })
   expect report.last_screen == rehearse(whole).last_screen and report.unread_inputs == 0
   expect report.last_screen.contains("stopped")
