@@ -43,32 +43,25 @@ type Pacer {
   has_replied: Bool = false,  // since the last request
   is_on_time: Bool = true,
   is_skipping: Bool = false,
-  sieve: Sieve,
 }
 
 shared port Pace = Pacer {
   admit,
   ask,
   take_back,
-  hear,
+  replies_expected,
+  count_replies,
   stop_skipping,
   time_to_next_frame,
   time_to_wait,
-  time_to_listen,
-  should_ask_again,
-  overdue_keys,
-  leave_to_shell,
+  next_request,
+  write_off,
 }
 
+shared port Input = Sieve { sift, deadline, overdue_keys, release }
+
 fn Pacer.new(redraw: tasks.Notify, now: MonotonicTime) -> Pacer {
-  Pacer {
-    redraw,
-    behind_since: now,
-    waiting_since: now,
-    last_asked: now,
-    deadline: now + patience,
-    sieve: Sieve.new(now),
-  }
+  Pacer { redraw, behind_since: now, waiting_since: now, last_asked: now, deadline: now + patience }
 }
 
 // How long to wait for the next reply, if one is expected.
@@ -114,12 +107,6 @@ fn Pacer.write_off(edit self) {
   if @unanswered > 0 { (@unanswered, @time_to_reply) = (0, patience) }
 }
 
-// The shell gets any replies that are still to come, and the rest of one that has begun.
-fn Pacer.leave_to_shell(edit self) {
-  @write_off()
-  _ = @sieve.release()
-}
-
 // Counts a request.
 fn Pacer.ask(edit self, now: MonotonicTime) {
   if @has_lost_replies(now) { @write_off() }
@@ -139,29 +126,15 @@ fn Pacer.next_request(self) -> MonotonicTime? {
   if @unanswered > 0 and @answered > 0 { @deadline + 100ms } else { none }
 }
 
-fn Pacer.should_ask_again(self, now: MonotonicTime) -> Bool {
-  @next_request() is some(due) and now >= due
-}
-
-// What was held back as the start of a reply, once it's too late for the rest.
-fn Pacer.overdue_keys(edit self, now: MonotonicTime) -> List<u8> {
-  if @sieve.deadline() is some(due) and now >= due { @sieve.release() } else { [] }
-}
-
-// How long it is until there's something to do, if no input comes.
-fn Pacer.time_to_listen(self, now: MonotonicTime) -> Duration? {
-  [@next_request(), @sieve.deadline()].filter_map(due => (try due) - now).min()
-}
-
 // Forgets a request that couldn't be sent.
 fn Pacer.take_back(edit self) { @unanswered = max(@unanswered - 1, 0) }
 
-// Counts the replies in this input, and returns the keys.
-fn Pacer.hear(edit self, input: [u8], now: MonotonicTime) -> List<u8> {
-  expected = if @answered > 0 or now < @deadline { @unanswered } else { 0 }
-  sifted = @sieve.sift(input, expected, now)
-  for _ in 0..min(sifted.replies, @unanswered) { @count_reply(now) }
-  sifted.keys
+fn Pacer.replies_expected(self, now: MonotonicTime) -> Int {
+  if @answered > 0 or now < @deadline { @unanswered } else { 0 }
+}
+
+fn Pacer.count_replies(edit self, replies: Int, now: MonotonicTime) {
+  for _ in 0..min(replies, @unanswered) { @count_reply(now) }
 }
 
 fn Pacer.count_reply(edit self, now: MonotonicTime) {
@@ -205,28 +178,41 @@ PacedScreen is ScreenIo {
   // The view would draw a frame for each reply that it was given, and so bring on another.
   fn read(self, max_bytes: Size) -> ScreenIo.read {
     loop {
-      keys = match read_within(Pace.time_to_listen(Clock.monotonic()), max_bytes) {
-        :bytes(input) => Pace.hear(input, Clock.monotonic())
-        :timed_out | :canceled if not tasks.is_canceled() => Pace.overdue_keys(Clock.monotonic())
+      keys = match listen(max_bytes) {
+        :bytes(input) => hear(input, Clock.monotonic())
+        :timed_out | :canceled if not tasks.is_canceled() => Input.overdue_keys(Clock.monotonic())
         other => return other
       }
 
       if not keys.is_empty() { return :bytes(keys) }
-      if Pace.should_ask_again(Clock.monotonic()) { _ = draw_and_ask("") }
+      if Pace.next_request() is some(due) and Clock.monotonic() >= due { _ = draw_and_ask("") }
     }
   }
 
   fn suspend(self) -> ScreenIo.suspend {
     take_replies()
-    Pace.leave_to_shell()
+
+    // The shell gets any replies that are still to come, and the rest of one that has begun.
+    Pace.write_off()
+    _ = Input.release()
     ScreenIo.suspend()
   }
 }
 
-// Even if there's no time left, this takes any input that has already come.
-fn read_within(limit: Duration?, max_bytes: Size) -> ScreenIo.read {
-  wait = limit else return ScreenIo.read(max_bytes)
+// Reads until it's time to ask again, or to give up on the rest of a reply. Even if there's no time
+// left, this takes any input that has already come.
+fn listen(max_bytes: Size) -> ScreenIo.read {
+  now = Clock.monotonic()
+  wait = [Pace.next_request(), Input.deadline()].filter_map(due => (try due) - now).min()
+    else return ScreenIo.read(max_bytes)
   tasks.limit_waits(max(wait, 1ms), () => ScreenIo.read(max_bytes))
+}
+
+// Counts the replies in this input, and returns the keys.
+fn hear(input: [u8], now: MonotonicTime) -> List<u8> {
+  sifted = Input.sift(input, Pace.replies_expected(now), now)
+  Pace.count_replies(sifted.replies, now)
+  sifted.keys
 }
 
 fn draw_and_ask(text: Str) -> ScreenIo.draw {
@@ -240,7 +226,7 @@ fn draw_and_ask(text: Str) -> ScreenIo.draw {
 fn take_replies() {
   while Pace.time_to_wait(parting_wait, Clock.monotonic()) is some(wait)
       and tasks.limit_waits(wait, () => ScreenIo.read(64)) is :bytes(input) {
-    _ = Pace.hear(input, Clock.monotonic())
+    _ = hear(input, Clock.monotonic())
   }
 }
 
@@ -252,7 +238,8 @@ pub fn run<S: Copy + Owned>(
 ) -> ui.Ending {
   redraw = tasks.Notify.new()
   paced = ui.Options { ..options, frame_interval, redraw_on: redraw }
-  with Pace = Pacer.new(redraw, Clock.monotonic()) {
+  start = Clock.monotonic()
+  with Pace = Pacer.new(redraw, start), Input = Sieve.new(start) {
     _ = draw_and_ask("")  // Even a slow terminal replies to this at once.
     ending = with ScreenIo = PacedScreen {} {
       ui.run(edit state, paced, (edit draft, edit provider) => {

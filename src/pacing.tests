@@ -242,11 +242,13 @@ test "a distant terminal always owes a reply, and none of them is taken as lost"
 
 test "a reply counts once, wherever it's split between two reads" {
   now = Clock.monotonic()
-  var pacer = Pacer { ..Pacer.new(tasks.Notify.new(), now), unanswered: 2 }
   input = "\x1b{status_reply}n"
   cut = each(0..input.size)
-  keys = pacer.hear(input.bytes[..cut], now) + pacer.hear(input.bytes[cut..], now)
-  expect pacer.unanswered == 1 and keys == "\x1bn".bytes
+  with Pace = Pacer.new(tasks.Notify.new(), now), Input = Sieve.new(now) {
+    for _ in 0..2 { Pace.ask(now) }
+    keys = hear(input.bytes[..cut], now) + hear(input.bytes[cut..], now)
+    expect Pace.replies_expected(now) == 1 and keys == "\x1bn".bytes
+  }
 }
 
 test "a reply in two pieces doesn't stop the playback, though the n key still does" {

@@ -60,6 +60,11 @@ pub fn Sieve.deadline(self) -> MonotonicTime? {
   if @held.is_empty() { none } else { @last_input + max_gap }
 }
 
+// What was held back as the start of a reply, once it's too late for the rest.
+pub fn Sieve.overdue_keys(edit self, now: MonotonicTime) -> List<u8> {
+  if @deadline() is some(due) and now >= due { @release() } else { [] }
+}
+
 // Gives up what's held, as keys.
 pub fn Sieve.release(edit self) -> List<u8> {
   @matched = 0
