@@ -4,13 +4,10 @@
 // date when they're seen. So a status request follows each frame, and the terminal's reply shows
 // that it has got that far. While it's behind, the score asks for no frames, and those that keys
 // cause are skipped. Waiting to draw them would hold up the keys, and so start the clock late.
-//
-// Replies all look alike, so one that's lost looks like a terminal that's always a frame behind. It
-// only shows when the requests stop: a terminal that answers and then falls silent has lost the
-// rest.
 import screen_io { ScreenIo }
 import tasks
 import extra/term_ui as ui
+import ./ledger { Ledger }
 import ./replies { Sieve }
 
 pub const status_request = "\x1b[5n"
@@ -20,75 +17,47 @@ const frame_interval = 33ms
 // The score sends a frame while the terminal draws the one before.
 const max_frames = 2
 
-// How long a terminal that owes a reply may be silent. One that has been slow to reply is given
-// longer. Getting over a loss can take that long twice: to ask again, and to hear no more.
-const patience = 2s
-const max_patience = 7s
-
-// Once the terminal has owed replies for this long on end, the score lets it catch up.
-const max_time_behind = 5s
+// A repaint can flicker, so a key may add a frame if the terminal has been drawing them on time. It
+// has a little longer to catch up too, but no more, or a held key would keep a loss hidden.
+const leeway_for_keys = Leeway { frames: 1, time: 1s }
 
 // How long quitting or Ctrl-Z waits for a terminal that has stalled.
 const parting_wait = 10s
 
+data Leeway { frames: Int = 0, time: Duration = 0s }
+
+// Decides when to draw, by what the terminal owes.
 type Pacer {
+  ledger: Ledger,
   redraw: tasks.Notify,
-  behind_since: MonotonicTime,   // when the terminal last owed nothing
-  waiting_since: MonotonicTime,  // for the next reply
-  last_asked: MonotonicTime,
-  deadline: MonotonicTime,
-  time_to_reply: Duration = patience,
-  unanswered: Int = 0,
-  answered: Int = 0,          // A terminal that never replies is only waited for at first.
-  has_replied: Bool = false,  // since the last request
-  is_on_time: Bool = true,
+  has_answered_frame: Bool = false,
+  is_on_time: Bool = true,  // It hasn't been found overdue since it last kept up.
   is_skipping: Bool = false,
 }
 
 shared port Pace = Pacer {
   admit,
-  ask,
-  take_back,
-  replies_expected,
-  count_replies,
   stop_skipping,
   time_to_next_frame,
-  time_to_wait,
-  next_request,
+  count_request,
+  count_replies,
+  take_back,
   write_off,
+  read_ledger,
 }
 
 shared port Input = Sieve { sift, deadline, overdue_keys, release }
 
-fn Pacer.new(redraw: tasks.Notify, now: MonotonicTime) -> Pacer {
-  Pacer { redraw, behind_since: now, waiting_since: now, last_asked: now, deadline: now + patience }
-}
-
-// How long to wait for the next reply, if one is expected.
-fn Pacer.time_to_wait(self, limit: Duration, now: MonotonicTime) -> Duration? {
-  if @unanswered == 0 { return none }
-  if @answered > 0 and not @has_replied { return limit }
-  if now < @deadline { @deadline - now } else { none }
-}
-
-// Whether the terminal owes replies to this many frames, or has owed some for this long.
-fn Pacer.is_behind_by(self, frames: Int, time: Duration, now: MonotonicTime) -> Bool {
-  if @unanswered == 0 or now >= @deadline { return false }
-  first_request = if @answered == 0 { 1 } else { 0 }  // It has no frame.
-  @unanswered - first_request >= frames or now - @behind_since >= time
-}
-
-fn Pacer.is_behind(self, now: MonotonicTime) -> Bool {
-  @is_behind_by(max_frames, max_time_behind, now)
+fn Pacer.is_behind(self, now: MonotonicTime, leeway: Leeway = Leeway {}) -> Bool {
+  if @ledger.is_overdue(now) { return false }  // The replies may never come.
+  @ledger.frames_owed() >= max_frames + leeway.frames or @ledger.has_owed_too_long(leeway.time, now)
 }
 
 // Whether a frame may be sent. Each has only what changed since the one before, so once one is
 // skipped, all are until the screen is repainted.
 fn Pacer.admit(edit self, now: MonotonicTime) -> Bool {
-  // A repaint can flicker, so a key may add a frame if the terminal has been drawing them on time.
-  // It has a spare second to catch up too, but no more, or a held key would keep a loss hidden.
-  spare = if @answered > 1 and @is_on_time { 1 } else { 0 }
-  if @is_behind_by(max_frames + spare, max_time_behind + 1s * spare, now) { @is_skipping = true }
+  leeway = if @has_answered_frame and @is_on_time { leeway_for_keys } else { Leeway {} }
+  if @is_behind(now, leeway) { @is_skipping = true }
   not @is_skipping
 }
 
@@ -97,65 +66,35 @@ fn Pacer.stop_skipping(edit self, now: MonotonicTime) -> Bool {
   not @is_behind(now) and replace(edit @is_skipping, false)
 }
 
-// A terminal that has been silent since the last request may only have stalled, and will then send
-// every reply. One that has never replied isn't asked again, so its silence has to do.
-fn Pacer.has_lost_replies(self, now: MonotonicTime) -> Bool {
-  if @answered == 0 { now >= @last_asked + max_patience } else { @has_replied and now >= @deadline }
+// When to follow the frame that's being made, unless a reply wakes the view sooner.
+fn Pacer.time_to_next_frame(self, is_playing: Bool, now: MonotonicTime) -> Duration? {
+  if @is_behind(now) { return @ledger.deadline - now }
+  if not is_playing { return none }
+  @ledger.time_to_wait(if_stalled: @ledger.time_to_reply, now) else frame_interval
 }
 
-fn Pacer.write_off(edit self) {
-  if @unanswered > 0 { (@unanswered, @time_to_reply) = (0, patience) }
-}
-
-// Counts a request.
-fn Pacer.ask(edit self, now: MonotonicTime) {
-  if @has_lost_replies(now) { @write_off() }
-  if now >= @deadline { @is_on_time = false }
-  if @unanswered == 0 {
-    (@behind_since, @waiting_since, @is_on_time) = (now, now, true)
-  }
-
-  if @answered > 0 { @deadline = now + @time_to_reply }
-  (@last_asked, @has_replied) = (now, false)
-  @unanswered += 1
-}
-
-// When to send a request by itself, so that a loss comes to light even while the screen is still. A
-// frame that's waiting for the deadline gets to go first.
-fn Pacer.next_request(self) -> MonotonicTime? {
-  if @unanswered > 0 and @answered > 0 { @deadline + 100ms } else { none }
-}
-
-// Forgets a request that couldn't be sent.
-fn Pacer.take_back(edit self) { @unanswered = max(@unanswered - 1, 0) }
-
-fn Pacer.replies_expected(self, now: MonotonicTime) -> Int {
-  if @answered > 0 or now < @deadline { @unanswered } else { 0 }
+fn Pacer.count_request(edit self, now: MonotonicTime) {
+  if @ledger.is_overdue(now) { @is_on_time = false }
+  @ledger.count_request(now)
+  if @ledger.owed == 1 { @is_on_time = true }  // Nothing earlier is still owed.
 }
 
 fn Pacer.count_replies(edit self, replies: Int, now: MonotonicTime) {
-  for _ in 0..min(replies, @unanswered) { @count_reply(now) }
-}
-
-fn Pacer.count_reply(edit self, now: MonotonicTime) {
-  @unanswered -= 1
-  @answered += 1
-  @time_to_reply = ((now - @waiting_since) * 2).clamp(@time_to_reply, max_patience)
-  (@waiting_since, @deadline) = (now, now + @time_to_reply)
-
-  // The first request has no frame, so a prompt reply to it says nothing of how long one takes.
-  @has_replied = @answered > 1 or not @is_on_time
-  if not @is_behind(now) {
-    @is_on_time = true
-    @redraw.wake_all()
+  for _ in 0..min(replies, @ledger.owed) {
+    @has_answered_frame = @ledger.has_ever_replied()  // The first request has no frame.
+    @ledger.count_reply(now)
+    if not @is_behind(now) {
+      @is_on_time = true
+      @redraw.wake_all()
+    }
   }
 }
 
-// When to follow the frame that's being made, unless a reply wakes the view sooner.
-fn Pacer.time_to_next_frame(self, is_playing: Bool, now: MonotonicTime) -> Duration? {
-  if @is_behind(now) { return @deadline - now }
-  if is_playing { @time_to_wait(@time_to_reply, now) else frame_interval } else { none }
-}
+fn Pacer.take_back(edit self) { @ledger.take_back() }
+
+fn Pacer.write_off(edit self) { @ledger.write_off() }
+
+fn Pacer.read_ledger(self) -> Ledger { @ledger }
 
 // The timer starts afresh at each frame. It only asks for the next, and has no say in what that
 // shows.
@@ -185,7 +124,9 @@ PacedScreen is ScreenIo {
       }
 
       if not keys.is_empty() { return :bytes(keys) }
-      if Pace.next_request() is some(due) and Clock.monotonic() >= due { _ = draw_and_ask("") }
+      if Pace.read_ledger().next_request() is some(due) and Clock.monotonic() >= due {
+        _ = draw_and_ask("")
+      }
     }
   }
 
@@ -203,20 +144,22 @@ PacedScreen is ScreenIo {
 // left, this takes any input that has already come.
 fn listen(max_bytes: Size) -> ScreenIo.read {
   now = Clock.monotonic()
-  wait = [Pace.next_request(), Input.deadline()].filter_map(due => (try due) - now).min()
+  wait = [Pace.read_ledger().next_request(), Input.deadline()]
+      .filter_map(due => (try due) - now)
+      .min()
     else return ScreenIo.read(max_bytes)
   tasks.limit_waits(max(wait, 1ms), () => ScreenIo.read(max_bytes))
 }
 
 // Counts the replies in this input, and returns the keys.
 fn hear(input: [u8], now: MonotonicTime) -> List<u8> {
-  sifted = Input.sift(input, Pace.replies_expected(now), now)
+  sifted = Input.sift(input, Pace.read_ledger().replies_expected(now), now)
   Pace.count_replies(sifted.replies, now)
   sifted.keys
 }
 
 fn draw_and_ask(text: Str) -> ScreenIo.draw {
-  Pace.ask(Clock.monotonic())
+  Pace.count_request(Clock.monotonic())
   outcome = ScreenIo.draw(text + status_request)
   if outcome is not :done { Pace.take_back() }
   outcome
@@ -224,7 +167,7 @@ fn draw_and_ask(text: Str) -> ScreenIo.draw {
 
 // Takes the replies that are still on their way, which would otherwise be typed into the shell.
 fn take_replies() {
-  while Pace.time_to_wait(parting_wait, Clock.monotonic()) is some(wait)
+  while Pace.read_ledger().time_to_wait(if_stalled: parting_wait, Clock.monotonic()) is some(wait)
       and tasks.limit_waits(wait, () => ScreenIo.read(64)) is :bytes(input) {
     _ = hear(input, Clock.monotonic())
   }
@@ -239,7 +182,7 @@ pub fn run<S: Copy + Owned>(
   redraw = tasks.Notify.new()
   paced = ui.Options { ..options, frame_interval, redraw_on: redraw }
   start = Clock.monotonic()
-  with Pace = Pacer.new(redraw, start), Input = Sieve.new(start) {
+  with Pace = Pacer { ledger: Ledger.new(start), redraw }, Input = Sieve.new(start) {
     _ = draw_and_ask("")  // Even a slow terminal replies to this at once.
     ending = with ScreenIo = PacedScreen {} {
       ui.run(edit state, paced, (edit draft, edit provider) => {

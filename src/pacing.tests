@@ -4,6 +4,7 @@ import sim
 import extra/tui
 import ./app { App }
 import ./helpers { example, score_of }
+import ./ledger { patience }
 import ./notation
 import ./replies { status_reply }
 import ./score { Score }
@@ -244,10 +245,11 @@ test "a reply counts once, wherever it's split between two reads" {
   now = Clock.monotonic()
   input = "\x1b{status_reply}n"
   cut = each(0..input.size)
-  with Pace = Pacer.new(tasks.Notify.new(), now), Input = Sieve.new(now) {
-    for _ in 0..2 { Pace.ask(now) }
+  pacer = Pacer { ledger: Ledger.new(now), redraw: tasks.Notify.new() }
+  with Pace = take pacer, Input = Sieve.new(now) {
+    for _ in 0..2 { Pace.count_request(now) }
     keys = hear(input.bytes[..cut], now) + hear(input.bytes[cut..], now)
-    expect Pace.replies_expected(now) == 1 and keys == "\x1bn".bytes
+    expect Pace.read_ledger().owed == 1 and keys == "\x1bn".bytes
   }
 }
 
