@@ -30,3 +30,6 @@ pub const printed_parts = """
   """
 
 pub fn barlines(row: Str) -> List<Bool> { row.char_list().map(symbol => symbol is '┃' | '║') }
+
+// Lets any generated byte stand for one of the choices.
+pub fn pick<T: Copy>(choices: [T], choice: u8) -> T { choices[choice % choices.size] }

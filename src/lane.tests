@@ -1,5 +1,5 @@
 import ./axis { Zoom }
-import ./helpers { barlines, score_of }
+import ./helpers { barlines, pick, score_of }
 
 const flute = """
   part Flute
@@ -84,9 +84,9 @@ test "a folded lane hides a barline only under the number of a narrow bar among 
 ) {
   var file = "part A\n", printed = List<Int>()
   for index, section in sections {
-    first = [0, 20, 95, 1_000_000][section.digits % 4] + 4 * index
+    first = pick([0, 20, 95, 1_000_000], section.digits) + 4 * index
     meter =
-      "{section.beats}/{[4, 16, 1][section.unit % 3]} {if section.is_rest { "rest" } else { "" }}"
+      "{section.beats}/{pick([4, 16, 1], section.unit)} {if section.is_rest { "rest" } else { "" }}"
     file.add("bars {first}-{first + section.bars - 1} {meter}\n")
     for number in first..first + section.bars { printed.push(number) }
   }

@@ -3,14 +3,13 @@ import colors
 import sim
 import extra/tui
 import ./app { App }
-import ./helpers { example, score_of }
+import ./helpers { example, pick, score_of }
+import ./keys { ctrl_l, ctrl_z, down, escape, right }
 import ./ledger { patience }
 import ./notation
 import ./replies { status_reply }
 import ./score { Score }
 import ./view
-
-const ctrl_z = "\x1a"
 
 shared port Line = Backlog { send, receive, time_to_input, leave_to_shell, report }
 
@@ -243,13 +242,13 @@ test "a distant terminal always owes a reply, and none of them is taken as lost"
 
 test "a reply counts once, wherever it's split between two reads" {
   now = Clock.monotonic()
-  input = "\x1b{status_reply}n"
+  input = "{escape}{status_reply}n"
   cut = each(0..input.size)
   pacer = Pacer { ledger: Ledger.new(now), redraw: tasks.Notify.new() }
   with Pace = take pacer, Input = Sieve.new(now) {
     for _ in 0..2 { Pace.count_request(now) }
     keys = hear(input.bytes[..cut], now) + hear(input.bytes[cut..], now)
-    expect Pace.read_ledger().owed == 1 and keys == "\x1bn".bytes
+    expect Pace.read_ledger().owed == 1 and keys == "{escape}n".bytes
   }
 }
 
@@ -264,20 +263,20 @@ test "a reply in two pieces doesn't stop the playback, though the n key still do
 
 test "Esc closes the prompt and the help at once, even if the terminal never replies" {
   (key, title) = each(("g", "Go to"), ("?", "Keys and symbols"))
-  keys: List<(Duration, Text)> = [(2.5s, "{each("", " ")}{key}"), (3s, "\x1b")]
+  keys: List<(Duration, Text)> = [(2.5s, "{each("", " ")}{key}"), (3s, escape)]
   report = rehearse(Rehearsal { length: 3.2s, time_per_frame: 1ms, keys, replies: each(0, 1000) })
   expect report.screen_at(3s).contains(title) and not report.screen_at(3.1s).contains(title)
 }
 
 test "while a reply is owed, Esc acts once it's too late for the rest of one" {
-  keys: List<(Duration, Text)> = [(0s, " "), (1s, "g"), (1.1s, "\x1b")]
+  keys: List<(Duration, Text)> = [(0s, " "), (1s, "g"), (1.1s, escape)]
   report = rehearse(Rehearsal { length: 3s, time_per_frame: 1ms, keys, outage: (1s, 1.1s) })
   expect report.screen_at(2.3s).contains("Go to") and not report.screen_at(2.5s).contains("Go to")
 }
 
 test "an Esc that was held back doesn't swallow the next key" {
-  next = each("[", "]", "n", "O", "\x1b", "\x1b[C")
-  keys: List<(Duration, Text)> = [(0s, "."), (1s, "?"), (1.1s, "\x1b"), (1.3s, next)]
+  next = each("[", "]", "n", "O", escape, right)
+  keys: List<(Duration, Text)> = [(0s, "."), (1s, "?"), (1.1s, escape), (1.3s, next)]
   prompt = Rehearsal { length: 4s, time_per_frame: 1ms, keys }
   expect rehearse(Rehearsal { ..prompt, stall: (1s, 3s) }).last_screen
     == rehearse(prompt).last_screen
@@ -316,7 +315,7 @@ test "what changed in a frame that was skipped still reaches the screen" {
 }
 
 test "a key that's held down doesn't leave the score behind" {
-  keys = List.filled_by(90, repeat => (1s + 33ms * repeat, Text("\x1b[C")))
+  keys = List.filled_by(90, repeat => (1s + 33ms * repeat, Text(right)))
   report = rehearse(Rehearsal { length: 8s, time_per_frame: 150ms, keys })
   expect report.worst_lag <= 150ms * 4 and report.frames >= 7s / 150ms
 }
@@ -349,7 +348,7 @@ test "no reply is left for the shell at Ctrl-Z, and the score moves on as soon a
 }
 
 // None of these moves the playhead, or leaves the help or the prompt open.
-const harmless_keys: List<Text> = ["\x1b[C", "\x1b[B", "f", "+", "-", "]", "??", "\x0c", ctrl_z]
+const harmless_keys: List<Text> = [right, down, "f", "+", "-", "]", "??", ctrl_l, ctrl_z]
 
 type FrameMs = Int where 100 <= it <= 5000
 type Presses = Int where 1 <= it <= 12
@@ -362,7 +361,7 @@ fn timed_keys(bursts: [Burst], time_to_suspend: Duration) -> List<(Duration, Tex
   for burst in bursts {
     for _ in 0..burst.presses {
       time += 1ms * burst.ms_apart
-      key = harmless_keys[burst.key % harmless_keys.size]
+      key = pick(harmless_keys, burst.key)
       keys.push((time, key))
       if key == ctrl_z { time += time_to_suspend }
     }
@@ -387,8 +386,6 @@ test "whatever the keys and the terminal's speed, the score keeps up, and ends o
   fast = rehearse(Rehearsal { length: 1s, time_per_frame: 0s, keys: all_at_once })
   expect report.last_screen == fast.last_screen
 }
-
-fn pick<T: Copy>(choices: [T], choice: u8) -> T { choices[choice % choices.size] }
 
 // It may take in the very first request, and come while it plays or stands, or after a stall.
 data Outage { start: u8, length: u8, is_playing: Bool, follows_stall: Bool, latency: u8 }
@@ -432,7 +429,7 @@ test "fifteen seconds after any loss of replies, all is as though there had been
 const openings: List<Text> = ["f", "c. ", ".", "?", "g1"]
 
 // What these do depends on whether the help or the prompt is still open.
-const closings: List<Text> = ["2\r", "?a", "\x1ba"]
+const closings: List<Text> = ["2\r", "?a", "{escape}a"]
 
 test "however a reply is broken up, only the keys have any effect" (
   gaps: [u8; 3],
@@ -444,7 +441,7 @@ test "however a reply is broken up, only the keys have any effect" (
   whole = Rehearsal {
     length: 6s,
     time_per_frame: 1ms,
-    keys: [(200ms, pick(openings, opening)), (4s, pick(closings, closing)), (4.5s, "\x1ba")],
+    keys: [(200ms, pick(openings, opening)), (4s, pick(closings, closing)), (4.5s, "{escape}a")],
     latency: pick([0s, 30ms, 100ms], latency),
     judged_from: 4s,
   }

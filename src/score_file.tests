@@ -1,4 +1,4 @@
-import ./helpers { printed_parts, score_of }
+import ./helpers { pick, printed_parts, score_of }
 import ./score { Cue }
 
 test "every kind of line is read" {
@@ -149,9 +149,7 @@ test "the beat that takes a score past the limit is refused, wherever the others
 
 const sample_lines: List<Text> = ["part A", "part B", "bars 1 4/4", "tempo 1 999999999", "coda"]
 
-fn file_of(lines: [u8]) -> Text {
-  lines.map(line => "{sample_lines[line % sample_lines.size]}\n").join("")
-}
+fn file_of(lines: [u8]) -> Text { lines.map(line => "{pick(sample_lines, line)}\n").join("") }
 
 test "no later part changes which mistake is reported" (earlier: [u8; 3], later: [u8; 3]) {
   opening = "part A\n{file_of(earlier[..each(1..=3)])}"
@@ -181,7 +179,7 @@ const values: List<Text> = [
 test "any mix of lines is either read in order, or refused" (lines: List<(Keyword, u8, u8)>) {
   var contents = "part A\nbars 1-4 4/4\ntempo 1 60\n"
   for (keyword, passage, value) in lines {
-    line = "{keyword.name} {passages[passage % passages.size]} {values[value % values.size]}\n"
+    line = "{keyword.name} {pick(passages, passage)} {pick(values, value)}\n"
     score = score_of(contents + line) catch _ { continue }
     contents += line
     expect score.parts.all(part => part.marks.map(mark => mark.time).is_sorted())

@@ -1,16 +1,10 @@
 import colors
 import screen_io { ScreenIo }
 import tasks
-import ./helpers { barlines, example, printed_parts, score_of }
+import ./helpers { barlines, example, pick, printed_parts, score_of }
+import ./keys { down, end_key, escape, home_key, left, page_down, page_up, right, up }
 import ./score { Score }
 import ./timeline { Position }
-
-const up = "\x1b[A"
-const down = "\x1b[B"
-const right = "\x1b[C"
-const left = "\x1b[D"
-const home_key = "\x1b[H"
-const end_key = "\x1b[F"
 
 // The view with no terminal, and with a clock that only moves when a test says so.
 type Viewer { app: App, widths: Widths, session: ui.Session, now: MonotonicTime }
@@ -65,7 +59,7 @@ test "no key but space or a jump disturbs the clock" {
   _ = viewer.press(" ")
   _ = viewer.wait(3s)
   _ = viewer.press(
-    each(up, down, left, right, "\x1b[5~", "\x1b[6~", "f", "+", "-", "[", "]", "g99\r")
+    each(up, down, left, right, page_up, page_down, "f", "+", "-", "[", "]", "g99\r")
   )
   expect viewer.wait(2s).contains("playing 0:05.000")
 }
@@ -73,7 +67,7 @@ test "no key but space or a jump disturbs the clock" {
 test "End and Home go to the ends of the piece" {
   var viewer = Viewer(example())
   expect viewer.press(end_key).contains("stopped 2:00.")
-  expect viewer.press("\x1b[H").contains("stopped 0:00.000")
+  expect viewer.press(home_key).contains("stopped 0:00.000")
 }
 
 test "a part with no bars doesn't lengthen the piece by starting late" {
@@ -125,7 +119,7 @@ test "the playhead is drawn at the clock's time, wherever the view has been pann
 
 test "the page keys pan by ten seconds, each its own way" {
   var viewer = Viewer(example())
-  expect stopped_time(viewer.press("\x1b[6~\x1b[6~\x1b[6~\x1b[5~")) == "0:20.000"
+  expect stopped_time(viewer.press(page_down.repeat(3) + page_up)) == "0:20.000"
 }
 
 test "jumping to one player's bar tells everyone else where they'll be" {
@@ -159,7 +153,7 @@ test "a jump to nowhere says why, and moves nothing" {
   var viewer = Viewer(example())
   screen = viewer.press("{right}g{typed}\r")
   expect screen.contains(complaint) and screen.contains("stopped 0:01.000")
-  expect not viewer.press("\x1b").contains("Go to") and not viewer.session.has_quit()
+  expect not viewer.press(escape).contains("Go to") and not viewer.session.has_quit()
 }
 
 // A player's row of the table, with single spaces between its words.
@@ -254,7 +248,7 @@ fn ensemble(players: [Player], minute: StartMinute) -> Score {
   for index, player in players {
     file.add("part P{index}\nstarts {minute}:00.{player.micros_late.zero_pad(6)}\n")
     file.add("bars 1 3/4 {if player.opens_with_rest { "rest" } else { "" }}\nbars 2-3 3/4\n")
-    file.add("tempo 1 {[60, 70, 140, 45_000][player.pace % 4]}\n")
+    file.add("tempo 1 {pick([60, 70, 140, 45_000], player.pace)}\n")
   }
 
   score_of(file)
@@ -299,7 +293,7 @@ test "a jump to anyone's beat tells every player their bar and beat" (
     file.add("tempo 1 1/{4 * player.tenths_a_beat}=600\n")
   }
 
-  mine = players[selected % 3]
+  mine = pick(players, selected)
   played = Int(beats_in) % (mine.bars * mine.beats)
   var viewer = Viewer(score_of(file))
   destination = "{played / mine.beats + 1}.{played % mine.beats + 1}"
@@ -312,7 +306,7 @@ test "a jump to anyone's beat tells every player their bar and beat" (
 
 test "while the view is panned away, the table and the steps still go by the playhead" {
   var viewer = Viewer(drifting_duo())
-  _ = viewer.press(" \x1b[6~\x1b[6~")
+  _ = viewer.press(" {page_down}{page_down}")
   expect row_of(viewer.wait(5s), "A").starts_with("A 2 2 of 4 ♩")
   (key, time) = each((".", "0:08.000"), (",", "0:04.000"), ("n", "0:08.000"), ("p", "0:04.000"))
   expect stopped_time(viewer.press(key)) == time
@@ -380,14 +374,14 @@ test "cues and downbeats of another millisecond aren't now" {
 // The edges and the middles of three milliseconds, in microseconds.
 const close_times = [0, 400, 999, 1000, 1400, 1999, 2000, 2999]
 
-fn close_time(choice: u8) -> Int { close_times[choice % close_times.size] }
+fn close_time(choice: u8) -> Int { pick(close_times, choice) }
 
 test "all that's in the heading's millisecond is now, and nothing else is" (
   cues: [u8; 4],
   start: u8,
   pace: u8,
 ) {
-  bar_length = [250, 600, 1500][pace % 3]
+  bar_length = pick([250, 600, 1500], pace)
   var file = "part B\nstarts 0:00.{close_time(start).zero_pad(6)}\nbars 1-20 1/4\n"
   file.add("tempo 1 {60_000_000 / bar_length}\n")
   for index, cue in cues {
@@ -667,13 +661,13 @@ const varied_tempos: List<Text> = [
 ]
 
 fn Varied.lines(self, is_renumbered: Bool) -> Text {
-  first = if is_renumbered { [1, 9, 95, 999_999_995][@numbers[0] % 4] } else { 1 }
-  last = if is_renumbered { [0, 57, 1000, Int.max_value()][@numbers[1] % 4] } else { @bars }
+  first = if is_renumbered { pick([1, 9, 95, 999_999_995], @numbers[0]) } else { 1 }
+  last = if is_renumbered { pick([0, 57, 1000, Int.max_value()], @numbers[1]) } else { @bars }
   second = if @bars > 2 { first + 1 } else { last }
-  tempos = varied_tempos[@tempo % varied_tempos.size]
-  meters = @meters.map(meter => ["2/4", "9/8", "12/4"][meter % 3])
+  tempos = pick(varied_tempos, @tempo)
+  meters = @meters.map(meter => pick(["2/4", "9/8", "12/4"], meter))
   """
-    starts {["0:00", "0:10", "2:00"][@start % 3]}
+    starts {pick(["0:00", "0:10", "2:00"], @start)}
     bars {first}-{first + @bars - 2} {meters[0]}
     bars {last} {meters[1]} {if @ends_with_rest { "rest" } else { "" }}
     {tempos.replace(" 1 ", " {first} ").replace(" 2 ", " {second} ")}
@@ -739,7 +733,7 @@ test "the piece plays on behind the help" {
   var viewer = Viewer(example())
   expect viewer.press(" ?").contains("tighter or looser tolerance")
   expect viewer.wait(3s).contains("playing 0:03.000")
-  expect not viewer.press(each("\x1b", "?", "q")).contains("tolerance")
+  expect not viewer.press(each(escape, "?", "q")).contains("tolerance")
   expect not viewer.session.has_quit()
 }
 
@@ -757,9 +751,9 @@ const typeable: List<Text> = [
   down,
   left,
   right,
-  "\x1b[5~",
-  "\x1b[6~",
-  "\x1b[H",
+  page_up,
+  page_down,
+  home_key,
   end_key,
   "+++",
   "---",
@@ -780,13 +774,13 @@ const typeable: List<Text> = [
   "x",
   "c",
   "?",
-  "\x1b",
+  escape,
 ]
 
 test "no keys can upset the viewer, even on an odd score" (score: u8, steps: [(u8, u8); 12]) {
-  var viewer = Viewer(score_of(odd_scores[score % odd_scores.size]), 60, 14)
+  var viewer = Viewer(score_of(pick(odd_scores, score)), 60, 14)
   for (key, wait) in steps {
-    _ = viewer.press(typeable[key % typeable.size])
+    _ = viewer.press(pick(typeable, key))
     expect not viewer.wait(10ms * wait).contains("\x1b")
   }
 }
@@ -974,7 +968,7 @@ test "a jump may leave the loop, and space then plays from its start" {
 test "a mark stops the playback, and goes by the playhead even if the view is panned away" {
   (key, shown) = each(("a", "loop 0:03.000-0:32.000"), ("b", "loop 0:00.000-0:03.000"))
   var viewer = Viewer(quintet())
-  _ = viewer.press(" \x1b[6~")
+  _ = viewer.press(" {page_down}")
   _ = viewer.wait(3s)
   expect settings_on(viewer.press(key)) == shown
   expect stopped_time(viewer.wait(1s)) == "0:03.000"
@@ -1334,7 +1328,7 @@ test "any rehearsal goes as the model does" (
       _ = viewer.press("g{time_text(model.playhead * 1ms, :tenths)}\r")
     }
 
-    keys = rehearsal_keys[step.keys % rehearsal_keys.size]
+    keys = pick(rehearsal_keys, step.keys)
     for key in keys.chars { model.press(key) }
     expect viewer.press(keys).contains(model.heading())
 
