@@ -1,174 +1,17 @@
-// These run the whole viewer on a terminal that takes all output at once, and draws it later.
-import colors
+// These run the whole viewer on a terminal whose speed and faults each test chooses.
 import sim
-import extra/tui
-import ./app { App }
-import ./helpers { example, pick, score_of }
+import ./helpers { pick, score_of }
 import ./keys { ctrl_l, ctrl_z, down, escape, right }
 import ./ledger { patience }
-import ./notation
+import ./notation { time_text }
 import ./replies { status_reply }
 import ./score { Score }
-import ./view
-
-shared port Line = Backlog { send, receive, time_to_input, leave_to_shell, report }
-
-data Report {
-  frames: Int = 0,
-  worst_lag: Duration = 0s,
-  unread_inputs: Int = 0,
-  last_screen: Text = "",
-  screens: List<(Duration, Text)> = [],  // when each had been drawn, and what it showed
-  time_to_quit: Duration = 0s,
-}
-
-fn Report.screen_at(self, time: Duration) -> Text {
-  @screens.last_where(((drawn, _)) => drawn <= time)?.1 else ""
-}
-
-// The reply to the first request from this time on has these gaps between its four bytes.
-data Split { from: Duration, gaps: [Duration; 3] }
-
-// Space is pressed at once, and the viewer is quit after `length`. All times count from the start.
-data Rehearsal {
-  length: Duration,
-  time_per_frame: Duration,
-  keys: List<(Duration, Text)> = [],
-  replies: Int = Int.max_value(),
-  lost_replies: List<Int> = [],
-  outage: (Duration, Duration) = (0s, 0s),  // Requests that are sent between these get no reply.
-  latency: Duration = 0s,                   // how long a reply is on its way
-  split: Split? = none,
-  stall: (Duration, Duration) = (0s, 0s),  // The terminal draws nothing between these.
-  judged_from: Duration = 0s,  // The report leaves out frames that were sent before this.
-}
-
-type Backlog {
-  plan: Rehearsal,
-  start: MonotonicTime,
-  busy_until: Duration = 0s,
-  last_reply: Duration = 0s,  // when its last byte arrives
-  requests: Int = 0,
-  input: List<(Duration, Text)>,
-  screen: tui.Pane = tui.Pane.new(80, 24, 0),
-  seen: Report = Report {},
-}
-
-fn Backlog.new(plan: Rehearsal) -> Backlog {
-  var input: List<(Duration, Text)> = [(0s, " ")]
-  input.extend(plan.keys)
-  input.push((plan.length, "q"))
-  Backlog { plan, start: Clock.monotonic(), input }
-}
-
-fn Backlog.send(edit self, now: MonotonicTime, output: Str) {
-  @busy_until = max(@busy_until, now - @start)
-  if @plan.stall.0 <= @busy_until < @plan.stall.1 { @busy_until = @plan.stall.1 }
-  if output != status_request { @draw(now - @start, output) }
-  if output.ends_with(status_request) {
-    @requests += 1
-    is_lost = @requests > @plan.replies
-      or @plan.lost_replies.has(@requests)
-      or @plan.outage.0 <= now - @start < @plan.outage.1
-    if not is_lost { @reply(asked: now - @start) }
-  }
-}
-
-fn Backlog.reply(edit self, asked: Duration) {
-  @last_reply = max(@last_reply, @busy_until + @plan.latency)
-  var sent = 0
-  if @plan.split is some(split) and asked >= split.from {
-    for index, gap in split.gaps {
-      if gap == 0s { continue }
-      @input.push((@last_reply, status_reply[sent..index + 1]))
-      (sent, @last_reply) = (index + 1, @last_reply + gap)
-    }
-
-    @plan.split = none
-  }
-
-  @input.push((@last_reply, status_reply[sent..]))
-}
-
-fn Backlog.draw(edit self, sent: Duration, output: Str) {
-  @busy_until += @plan.time_per_frame
-  _ = @screen.push(output)
-  if not (@plan.judged_from <= sent < @plan.length) { return }
-
-  @seen.last_screen = @screen.frame(0).text()
-  @seen.screens.push((@busy_until, @seen.last_screen))
-  clock = @seen.last_screen.cut_text("playing ").1?.words().first() else return
-  shown = notation.parse_time(clock) else panic("{clock} isn't a time")
-  @seen.frames += 1
-  @seen.worst_lag = max(@seen.worst_lag, @busy_until - shown)
-}
-
-fn Backlog.receive(edit self, now: MonotonicTime) -> Text? {
-  @input.remove(try @input.find_where(((due, _)) => @start + due <= now)).1
-}
-
-fn Backlog.time_to_input(self, now: MonotonicTime) -> Duration? {
-  @input.map(((due, _)) => @start + due - now).min()
-}
-
-// The replies that are still on their way go to the shell.
-fn Backlog.leave_to_shell(edit self) {
-  @seen.unread_inputs += @input.count(((_, text)) => text == status_reply)
-  @input.retain(((_, text)) => text != status_reply)
-}
-
-fn Backlog.report(self, now: MonotonicTime) -> Report {
-  unread_inputs = @seen.unread_inputs + @input.size
-  Report { ..@seen, unread_inputs, time_to_quit: now - @start - @plan.length }
-}
-
-type BufferedTerminal {}
-
-BufferedTerminal is ScreenIo {
-  fn draw(self, text: Str) -> ScreenIo.draw {
-    Line.send(Clock.monotonic(), text)
-    :done
-  }
-
-  fn read(self, _max_bytes: Size) -> ScreenIo.read {
-    loop {
-      if Line.receive(Clock.monotonic()) is some(text) { return :bytes(copy text.bytes) }
-      wait = Line.time_to_input(Clock.monotonic()) else 1h
-      if tasks.sleep(wait) is not :woke { return :timed_out }
-    }
-  }
-
-  fn wait_for_resize(self) -> ScreenIo.wait_for_resize {
-    if tasks.sleep(1h) is :woke { :resized } else { :canceled }
-  }
-
-  fn size(self) -> (Int, Int) { (80, 24) }
-  fn palette(self) -> colors.ColorSupport { :true_color }
-  fn is_full_screen(self) -> Bool { true }
-  fn hold(self) {}
-  fn release(self) {}
-  fn write(self, _text: Str) {}
-
-  fn suspend(self) -> ScreenIo.suspend {
-    Line.leave_to_shell()
-    :resumed
-  }
-}
-
-fn rehearse(plan: Rehearsal) -> Report { rehearse_score(example(), plan) }
-
-fn rehearse_score(take score: Score, plan: Rehearsal) -> Report {
-  run_as_written()  // If a key were lost, nothing would play.
-  with Line = Backlog.new(plan) {
-    with ScreenIo = BufferedTerminal {} { expect view.run(App.new(score)) is :quit }
-    Line.report(Clock.monotonic())
-  }
-}
+import ./simulated_terminal { Plan, Report, Split, run_example, run_score }
 
 // The help and the prompt are opened along the way.
 fn play(length: Duration, time_per_frame: Duration, replies: Int) -> Report {
   keys: List<(Duration, Text)> = [(length / 3, "?"), (length * 2 / 3, "?g"), (length, "1\r")]
-  rehearse(Rehearsal { length, time_per_frame, keys, replies })
+  run_example(Plan { length, time_per_frame, keys, replies })
 }
 
 test "frames don't pile up on their way to a slow terminal, and no reply is left for the shell" {
@@ -180,6 +23,16 @@ test "frames don't pile up on their way to a slow terminal, and no reply is left
   expect report.frames >= 19s / time_per_frame and report.unread_inputs == 0
 }
 
+test "a slow terminal gets fewer frames, and each is up to date" {
+  time_per_frame = each(700ms, 9s)
+  plan = Plan { length: 140s, time_per_frame, output: :blocking, replies: 0 }
+  frames = run_example(plan).screens.filter(((_, text)) => text.contains("playing"))
+  expect frames.size >= 5
+  for (drawn, text) in frames {
+    expect text.contains("playing {time_text(drawn - frames[0].0, :milliseconds)}")
+  }
+}
+
 test "a terminal that never replies gets every frame, once that's clear" {
   expect play(patience + 2s, 1ms, replies: 0).frames >= 60
 }
@@ -188,7 +41,7 @@ test "the score still moves if replies get lost" { expect play(21s, 1ms, replies
 
 test "the score gets back to full speed after some replies are lost" {
   lost_replies = List.filled_by(each(1..=3), index => 5 + index)
-  report = rehearse(Rehearsal { length: 16s, time_per_frame: 1ms, lost_replies, judged_from: 15s })
+  report = run_example(Plan { length: 16s, time_per_frame: 1ms, lost_replies, judged_from: 15s })
   expect report.frames >= 25
 }
 
@@ -208,35 +61,35 @@ fn expect_whole_count(report: Report, start: Duration) {
 test "every count is whole, and quitting is quick, fifteen seconds after replies are lost" {
   lost_replies = List.filled_by(each(1, 3), index => 16 + index)  // from half a second in
   keys: List<(Duration, Text)> = [(15.5s, "g3\rcc "), (20s, "g3\r "), (24.5s, "g3\r ")]
-  plan = Rehearsal { length: 29s, time_per_frame: 1ms, keys, lost_replies }
-  report = rehearse_score(march(), plan)
+  plan = Plan { length: 29s, time_per_frame: 1ms, keys, lost_replies }
+  report = run_score(march(), plan)
   for (start, _) in keys { expect_whole_count(report, start) }
   expect report.time_to_quit < 1s
 }
 
 test "replies that went to the shell during a stall aren't waited for" {
   keys: List<(Duration, Text)> = [(2s, ".{ctrl_z}"), (15s, "g3\rcc ")]
-  plan = Rehearsal { length: 20s, time_per_frame: 1ms, keys, stall: (1s, 14s) }
-  report = rehearse_score(march(), plan)
+  plan = Plan { length: 20s, time_per_frame: 1ms, keys, stall: (1s, 14s) }
+  report = run_score(march(), plan)
   expect_whole_count(report, 15s)
   expect report.time_to_quit < 1s
 }
 
 test "quitting is quick fifteen seconds after the very first replies are lost" {
   keys: List<(Duration, Text)> = [(0s, " "), (3.6s, "]"), (3.7s, "]")]
-  report = rehearse(Rehearsal { length: 15s, time_per_frame: 1ms, keys, outage: (0s, 2.5s) })
+  report = run_example(Plan { length: 15s, time_per_frame: 1ms, keys, outage: (0s, 2.5s) })
   expect report.time_to_quit < 100ms
 }
 
 test "a lost reply stops the screen once, for two seconds" {
-  report = rehearse(Rehearsal { length: 15s, time_per_frame: 1ms, lost_replies: [16] })
+  report = run_example(Plan { length: 15s, time_per_frame: 1ms, lost_replies: [16] })
   drawn = report.screens.map(((time, _)) => time)
   gaps = List.filled_by(drawn.size - 1, index => drawn[index + 1] - drawn[index])
   expect gaps.filter(gap => gap > 100ms) is [pause] and pause < 2.1s
 }
 
 test "a distant terminal always owes a reply, and none of them is taken as lost" {
-  report = rehearse(Rehearsal { length: 20s, time_per_frame: 1ms, latency: 200ms })
+  report = run_example(Plan { length: 20s, time_per_frame: 1ms, latency: 200ms })
   expect 180 <= report.frames <= 200 and report.unread_inputs == 0
 }
 
@@ -256,7 +109,7 @@ test "a reply in two pieces doesn't stop the playback, though the n key still do
   var gaps = [0s; 3]
   gaps[each(0..3)] = each(60ms, 1s)
   split = Split { from: 1s, gaps }
-  report = rehearse(Rehearsal { length: 4s, time_per_frame: 1ms, keys: [(3.5s, "n")], split })
+  report = run_example(Plan { length: 4s, time_per_frame: 1ms, keys: [(3.5s, "n")], split })
   expect report.screen_at(3s).contains("14 restart points within 50ms  playing 0:02.9")
   expect report.last_screen.contains("stopped 0:04.000")
 }
@@ -264,29 +117,29 @@ test "a reply in two pieces doesn't stop the playback, though the n key still do
 test "Esc closes the prompt and the help at once, even if the terminal never replies" {
   (key, title) = each(("g", "Go to"), ("?", "Keys and symbols"))
   keys: List<(Duration, Text)> = [(2.5s, "{each("", " ")}{key}"), (3s, escape)]
-  report = rehearse(Rehearsal { length: 3.2s, time_per_frame: 1ms, keys, replies: each(0, 1000) })
+  report = run_example(Plan { length: 3.2s, time_per_frame: 1ms, keys, replies: each(0, 1000) })
   expect report.screen_at(3s).contains(title) and not report.screen_at(3.1s).contains(title)
 }
 
 test "while a reply is owed, Esc acts once it's too late for the rest of one" {
   keys: List<(Duration, Text)> = [(0s, " "), (1s, "g"), (1.1s, escape)]
-  report = rehearse(Rehearsal { length: 3s, time_per_frame: 1ms, keys, outage: (1s, 1.1s) })
+  report = run_example(Plan { length: 3s, time_per_frame: 1ms, keys, outage: (1s, 1.1s) })
   expect report.screen_at(2.3s).contains("Go to") and not report.screen_at(2.5s).contains("Go to")
 }
 
 test "an Esc that was held back doesn't swallow the next key" {
   next = each("[", "]", "n", "O", escape, right)
   keys: List<(Duration, Text)> = [(0s, "."), (1s, "?"), (1.1s, escape), (1.3s, next)]
-  prompt = Rehearsal { length: 4s, time_per_frame: 1ms, keys }
-  expect rehearse(Rehearsal { ..prompt, stall: (1s, 3s) }).last_screen
-    == rehearse(prompt).last_screen
+  prompt = Plan { length: 4s, time_per_frame: 1ms, keys }
+  expect run_example(Plan { ..prompt, stall: (1s, 3s) }).last_screen
+    == run_example(prompt).last_screen
 }
 
 test "a reply that's no longer expected can be in two pieces too" {
   var gaps = [0s; 3]
   gaps[each(0..3)] = 1s
   split = Split { from: 0s, gaps }
-  report = rehearse(Rehearsal { length: 5s, time_per_frame: 1ms, stall: (0s, 3s), split })
+  report = run_example(Plan { length: 5s, time_per_frame: 1ms, stall: (0s, 3s), split })
   expect report.last_screen.contains("within 50ms  playing 0:04.9")
 }
 
@@ -298,52 +151,48 @@ test "an arrow or a paste can be in two pieces while a reply is owed" {
   )
 
   keys: List<(Duration, Text)> = [(0s, "."), (1.1s, first), (1.3s, second)]
-  report = rehearse(Rehearsal { length: 3s, time_per_frame: 1ms, keys, stall: (0s, 1.5s) })
+  report = run_example(Plan { length: 3s, time_per_frame: 1ms, keys, stall: (0s, 1.5s) })
   expect report.last_screen.contains("within 50ms  {shown}")
 }
 
 test "no key is lost while frames are skipped" {
   keys = List.filled_by(40, repeat => (1s + 33ms * repeat, Text(".")))
-  report = rehearse(Rehearsal { length: 4s, time_per_frame: 150ms, keys })
+  report = run_example(Plan { length: 4s, time_per_frame: 150ms, keys })
   expect report.last_screen.contains(" 41 now ")
 }
 
 test "what changed in a frame that was skipped still reaches the screen" {
   keys = List.filled_by(6, press => (1s + 10ms * press, Text(if press < 5 { "." } else { "]" })))
-  report = rehearse(Rehearsal { length: 3s, time_per_frame: 400ms, keys })
+  report = run_example(Plan { length: 3s, time_per_frame: 400ms, keys })
   expect report.last_screen.contains("within 75ms  stopped 0:19.777")
 }
 
 test "a key that's held down doesn't leave the score behind" {
   keys = List.filled_by(90, repeat => (1s + 33ms * repeat, Text(right)))
-  report = rehearse(Rehearsal { length: 8s, time_per_frame: 150ms, keys })
+  report = run_example(Plan { length: 8s, time_per_frame: 150ms, keys })
   expect report.worst_lag <= 150ms * 4 and report.frames >= 7s / 150ms
 }
 
 test "frames don't pile up on a terminal that takes seconds over each" {
   time_per_frame = each(1.5s, 3s, 5s)
-  report = rehearse(Rehearsal { length: 1m, time_per_frame })
+  report = run_example(Plan { length: 1m, time_per_frame })
   expect report.worst_lag <= time_per_frame * 4 and report.frames >= 50s / time_per_frame
 }
 
 test "the score catches up after the terminal has stalled" {
-  report = rehearse(Rehearsal {
-    length: 40s,
-    time_per_frame: 150ms,
-    stall: (2s, 22s),
-    judged_from: 22.15s,
-  })
+  report =
+    run_example(Plan { length: 40s, time_per_frame: 150ms, stall: (2s, 22s), judged_from: 22.15s })
 
   expect report.worst_lag <= 150ms * 4 and report.frames >= 15s / 150ms
 }
 
 test "no reply is left for the shell after a stall" {
-  report = rehearse(Rehearsal { length: 12s, time_per_frame: 150ms, stall: (2s, 12s) })
+  report = run_example(Plan { length: 12s, time_per_frame: 150ms, stall: (2s, 12s) })
   expect report.unread_inputs == 0
 }
 
 test "no reply is left for the shell at Ctrl-Z, and the score moves on as soon as it's resumed" {
-  report = rehearse(Rehearsal { length: 5s, time_per_frame: 150ms, keys: [(2s, ctrl_z)] })
+  report = run_example(Plan { length: 5s, time_per_frame: 150ms, keys: [(2s, ctrl_z)] })
   expect report.unread_inputs == 0 and report.frames >= 4s / 150ms
 }
 
@@ -378,12 +227,12 @@ test "whatever the keys and the terminal's speed, the score keeps up, and ends o
   var keys = timed_keys(bursts, time_to_suspend: time_per_frame * 4)
   stop = keys[keys.size - 1].0 + time_per_frame * 8
   keys.push((stop, "g9\r"))
-  report = rehearse(Rehearsal { length: stop + time_per_frame * 4, time_per_frame, keys })
+  report = run_example(Plan { length: stop + time_per_frame * 4, time_per_frame, keys })
   expect report.worst_lag <= time_per_frame * 4
   expect report.frames >= 4 and report.unread_inputs == 0
 
   all_at_once = keys.filter(((_, key)) => key != ctrl_z).map(((_, key)) => (0s, key))
-  fast = rehearse(Rehearsal { length: 1s, time_per_frame: 0s, keys: all_at_once })
+  fast = run_example(Plan { length: 1s, time_per_frame: 0s, keys: all_at_once })
   expect report.last_screen == fast.last_screen
 }
 
@@ -409,7 +258,7 @@ test "fifteen seconds after any loss of replies, all is as though there had been
   if sequel is :playing { keys.push((healed, "g3\r ")) }
   if sequel is :counting { keys.push((healed, "g3\rc ")) }
 
-  sound = Rehearsal {
+  sound = Plan {
     length: if sequel is :quitting { healed } else { healed + 1s },
     time_per_frame: 1ms,
     keys,
@@ -418,11 +267,11 @@ test "fifteen seconds after any loss of replies, all is as though there had been
     judged_from: healed,
   }
 
-  report = rehearse_score(march(), Rehearsal { ..sound, outage: (start, end) })
+  report = run_score(march(), Plan { ..sound, outage: (start, end) })
   expect report.time_to_quit <= sound.latency + 10ms and report.unread_inputs == 0
 
   // The two runs may be at different points between frames, at each end of the second.
-  expect (report.screens.size - rehearse_score(march(), sound).screens.size).abs() <= 2
+  expect (report.screens.size - run_score(march(), sound).screens.size).abs() <= 2
 }
 
 // They leave it playing, counting, stopped, in the help, or in the prompt with something typed.
@@ -438,7 +287,7 @@ test "however a reply is broken up, only the keys have any effect" (
   latency: u8,
 ) {
   sim.set_max_delay(0ms)  // Both runs have to stop on the same millisecond.
-  whole = Rehearsal {
+  whole = Plan {
     length: 6s,
     time_per_frame: 1ms,
     keys: [(200ms, pick(openings, opening)), (4s, pick(closings, closing)), (4.5s, "{escape}a")],
@@ -448,7 +297,7 @@ test "however a reply is broken up, only the keys have any effect" (
 
   var split = Split { from: 200ms, gaps: [0s; 3] }
   for index, gap in gaps { split.gaps[index] = pick([0s, 1ms, 60ms, 1s], gap) }
-  report = rehearse(Rehearsal { ..whole, split })
-  expect report.last_screen == rehearse(whole).last_screen and report.unread_inputs == 0
+  report = run_example(Plan { ..whole, split })
+  expect report.last_screen == run_example(whole).last_screen and report.unread_inputs == 0
   expect report.last_screen.contains("stopped")
 }

@@ -1,6 +1,3 @@
-import colors
-import screen_io { ScreenIo }
-import tasks
 import ./helpers { barlines, example, pick, printed_parts, score_of }
 import ./keys { down, end_key, escape, home_key, left, page_down, page_up, right, up }
 import ./score { Score }
@@ -790,68 +787,6 @@ test "the screen is the same however few frames led up to it" (gaps: [u16; 4]) {
   _ = (smooth.press(" "), stalled.press(" "))
   for gap in gaps { _ = smooth.wait(Duration.from_ms(gap)) }
   expect stalled.wait(Duration.from_ms(gaps.sum(gap => Int(gap)))) == smooth.press("")
-}
-
-shared port Wire = Traffic { record, count_key, frames_with }
-
-type Traffic {
-  screen: tui.Pane = tui.Pane.new(80, 24, 0),
-  keys_read: Int = 0,
-  frames: List<(MonotonicTime, Text)> = [],  // when each was sent, and what it showed
-}
-
-fn Traffic.record(edit self, now: MonotonicTime, output: Str) {
-  _ = @screen.push(output)
-  @frames.push((now, @screen.frame(0).text()))
-}
-
-fn Traffic.count_key(edit self) -> Int {
-  @keys_read += 1
-  @keys_read
-}
-
-fn Traffic.frames_with(self, word: Str) -> List<(MonotonicTime, Text)> {
-  @frames.filter(((_, text)) => text.contains(word))
-}
-
-// A terminal that takes `delay` over each frame. Space is pressed at once, and q after a minute.
-type SlowTerminal { delay: Duration }
-
-SlowTerminal is ScreenIo {
-  fn draw(self, text: Str) -> ScreenIo.draw {
-    if text != pacing.status_request { Wire.record(Clock.monotonic(), text) }
-    _ = tasks.sleep(@delay)
-    :done
-  }
-
-  fn read(self, _max_bytes: Size) -> ScreenIo.read {
-    if Wire.count_key() == 1 { return :bytes([' ']) }
-    if tasks.sleep(1m) is :woke { :bytes(['q']) } else { :closed }
-  }
-
-  fn wait_for_resize(self) -> ScreenIo.wait_for_resize {
-    if tasks.sleep(1h) is :woke { :resized } else { :canceled }
-  }
-
-  fn size(self) -> (Int, Int) { (80, 24) }
-  fn palette(self) -> colors.ColorSupport { :true_color }
-  fn is_full_screen(self) -> Bool { true }
-  fn hold(self) {}
-  fn release(self) {}
-  fn write(self, _text: Str) {}
-  fn suspend(self) -> ScreenIo.suspend { :unavailable }
-}
-
-test "a slow terminal gets fewer frames, and each is up to date" with Wire = Traffic {} {
-  run_as_written()  // If a key were lost, nothing would play.
-  app = App.new(example())
-  with ScreenIo = SlowTerminal { delay: each(700ms, 9s) } { expect run(app) is :quit }
-
-  frames = Wire.frames_with("playing")
-  expect frames.size >= 5
-  for (sent, text) in frames {
-    expect text.contains("playing {time_text(sent - frames[0].0, :milliseconds)}")
-  }
 }
 
 // It ends at 0:32.
