@@ -26,7 +26,7 @@ pub fn run(take app: App) -> ui.Ending {
 }
 
 // This runs several times for each key or timer, so it changes the state only inside a handler.
-fn show(edit app: App, edit widths: Widths, now: MonotonicTime) {
+pub fn show(edit app: App, edit widths: Widths, now: MonotonicTime) {
   show_heading(app, now)
   ui.with_size((columns, rows) => {
     ui.canvas((edit frame) => chart.draw(edit frame, app, now))

@@ -1,37 +1,11 @@
-import ./helpers { barlines, example, pick, printed_parts, score_of }
+import ./helpers {
+  Steady, barlines, drifting_duo, example, gong_and_bell, part_a, part_b, pick, printed_parts,
+  quintet, score_of, twelve_players,
+}
 import ./keys { down, end_key, escape, home_key, left, page_down, page_up, right, up }
 import ./score { Score }
 import ./timeline { Position }
-
-// The view with no terminal, and with a clock that only moves when a test says so.
-type Viewer { app: App, widths: Widths, session: ui.Session, now: MonotonicTime }
-
-fn Viewer.new(take score: Score, columns: Size = 80, rows: Size = 24) -> Viewer {
-  Viewer {
-    widths: Widths(score.parts),
-    app: App.new(score),
-    session: ui.Session.new((columns, rows)),
-    now: Clock.monotonic(),
-  }
-}
-
-fn Viewer.render(edit self) -> tui.Frame {
-  @session.render((edit provider) => with ui.View = edit provider {
-    show(edit @app, edit @widths, @now)
-  })
-}
-
-// Each of these returns the text on the screen afterwards.
-fn Viewer.press(edit self, keys: Str) -> Text {
-  @session.send_keys(keys)
-  @render().text()
-}
-
-fn Viewer.wait(edit self, time: Duration) -> Text {
-  @now += time
-  @session.advance(time)
-  @press("")
-}
+import ./viewer { Table, Viewer, row_of, settings_on, squeezed, stopped_time, table_on }
 
 test "space plays and stops" {
   var viewer = Viewer(example())
@@ -78,9 +52,6 @@ test "the score scrolls as it plays" {
   screen = viewer.wait(14s)
   expect screen.contains("▲arco, sul pont.") and not screen.contains("▲pizz.")
 }
-
-// The screen with single spaces between its words.
-fn squeezed(screen: Str) -> Text { screen.words().list().join(" ") }
 
 test "the table follows the playhead" {
   var viewer = Viewer(example())
@@ -152,22 +123,6 @@ test "a jump to nowhere says why, and moves nothing" {
   expect screen.contains(complaint) and screen.contains("stopped 0:01.000")
   expect not viewer.press(escape).contains("Go to") and not viewer.session.has_quit()
 }
-
-// A player's row of the table, with single spaces between its words.
-fn row_of(screen: Str, name: Str) -> Text {
-  row = screen.lines().last_where(line => line.starts_with("{name} "))
-    else panic("no row for {name}")
-  squeezed(row)
-}
-
-// The time in the heading.
-fn stopped_time(screen: Str) -> Text {
-  screen.cut_text("stopped ").1?.words().first() else panic("it hasn't stopped")
-}
-
-// A's second bar begins at 3.428571 s, and its last ends at 27.428571 s.
-const part_a = "part A\nbars 1-8 4/4\ntempo 1 70\n"
-const part_b = "part B\nbars 1-8 4/4\ntempo 1 60\n"
 
 test "a bar's time, typed back in, lands on that bar" {
   var viewer = Viewer(score_of(part_a))
@@ -265,10 +220,6 @@ test "any beat comes back from the time in the heading, whoever is selected" (
   expect row_of(screen, "P0").replace(" rest", "").starts_with("P0 {bar} {beat} of 3 ")
 }
 
-// These players keep a steady beat, of so many tenths of a second, so the model only has to divide.
-type Small = Int where 1 <= it <= 7
-data Steady { starts: Small, tenths_a_beat: Small, beats: Small, bars: Small }
-
 fn Steady.row_at(self, tenths: Int) -> Text {
   if tenths < @starts { return "waiting " }
   played = (tenths - @starts) / @tenths_a_beat
@@ -341,12 +292,6 @@ test "the table has just the cues of the next moment, wherever the playhead is" 
     row = row_of(viewer.press("g{time_text(500ms * half_seconds, :tenths)}\r"), "B")
     expect (row.cut_text(": ").1 else "") == expected.join(", ")
   }
-}
-
-// A's bar 2, B's bar 1, the bell and the gong are all in one millisecond.
-fn gong_and_bell() -> Score {
-  b = "part B\nstarts 0:03.428\nbars 1-4 4/4\ntempo 1 60\n"
-  score_of(part_a + b + "part E\ncue 0:03.4289 gong\ncue 0:03.428 bell\ncue 0:20 drone")
 }
 
 test "cues and downbeats on either side of the playhead, in its millisecond, are now" {
@@ -430,11 +375,6 @@ test "a step past the first or the last bar moves nothing" {
   expect stopped_time(viewer.press(".,")) == "0:10.000"
   expect stopped_time(viewer.press("g8.2\r.")) == "0:39.000"
   expect stopped_time(viewer.press("{end_key},")) == "0:38.000"
-}
-
-// B falls 20 ms further behind in each bar.
-fn drifting_duo() -> Score {
-  score_of("part A\nbars 1-9 4/4\ntempo 1 60\npart B\nbars 1-9 201/200\ntempo 1 60")
 }
 
 test "restart points are marked above their downbeats" {
@@ -524,30 +464,6 @@ test "lanes that don't fit are folded, and scroll to the selected one" {
   expect first.contains("▲go1.") and first.contains("P2.") and not first.contains("▲go2.")
   last = viewer.press(up + up)
   expect last.contains("▲go39.") and not last.contains("P2.")
-}
-
-const twelve_names: List<Text> = [
-  "Flute", "Oboe", "Bass Clarinet 1", "Bass Clarinet 2", "Horn", "Trumpet", "Trombone", "Piano",
-  "Violin 1", "Violin 2", "Viola", "Cello",
-]
-
-fn twelve_players() -> Score {
-  var file = ""
-  for index, name in twelve_names {
-    file.add("part {name}\nbars 1-40 4/4\ntempo 1 {60 + 6 * index}\ncue 3 solo\n")
-  }
-
-  score_of(file)
-}
-
-data Table { line_above: Text, headings: Text, rows: List<Text> }
-
-// The table runs from its headings to the line above the hint.
-fn table_on(screen: Str) -> Table {
-  lines = screen.lines().map(line => "{line.trim_end()}")
-  top = lines.find_last_where(line => squeezed(line).starts_with("bar beat"))
-    else panic("there's no table")
-  Table { line_above: lines[top - 1], headings: lines[top], rows: lines[top + 1..lines.size - 1] }
 }
 
 fn Table.counts(self) -> Text { squeezed(@line_above.replace("─", "")) }
@@ -789,34 +705,6 @@ test "the screen is the same however few frames led up to it" (gaps: [u16; 4]) {
   expect stalled.wait(Duration.from_ms(gaps.sum(gap => Int(gap)))) == smooth.press("")
 }
 
-// It ends at 0:32.
-fn quintet() -> Score {
-  score_of("""
-    part A
-      bars 1-8 4/4
-      tempo 1 60
-    part B
-      bars 1-16 3/4
-      tempo 1 90
-    part C
-      starts 0:00.03
-      bars 1-10 4/4
-      tempo 1 60
-      tempo 3 120
-    part D
-      bars 1-4 4/4 rest
-      bars 5-8 4/4
-      tempo 1 60
-    part E
-      starts 0:20
-      bars 1-3 4/4
-      tempo 1 60
-    """)
-}
-
-// What's written on the line above the table.
-fn settings_on(screen: Str) -> Text { table_on(screen).line_above.replace("─", "").trim() }
-
 test "a change of speed acts at once, and doesn't move the playhead" {
   var viewer = Viewer(quintet())
   expect table_on(viewer.press("<".repeat(10))).line_above == "─".repeat(70) + " speed 50%"
@@ -915,18 +803,6 @@ test "the ruler shows the loop's ends, except under the playhead" {
   expect viewer.press("g0:08\r").lines()[2].contains("─▼─────────┴─────────]─")
   expect viewer.press("-g0:12\r").lines()[2].contains("─[───┴───▼─")
   expect not viewer.press("x").lines()[2].contains("[")
-}
-
-// The name, the bar and the beat of each row that has a count.
-fn Viewer.counted(edit self) -> Text {
-  rows = table_on(@press("")).rows.filter(row => row.contains(" count "))
-  rows.map(row => row.words().list()[..4].join(" ")).join(", ")
-}
-
-// The counts that are in reverse video.
-fn Viewer.lit(edit self) -> Text {
-  rows = ui.highlighted_text(@render())
-  rows.lines().filter_map(row => row.cut_text("count ").1.map(it => squeezed(it))).join(", ")
 }
 
 test "c steps through the counts, and back to none" {
@@ -1194,12 +1070,6 @@ fn Rehearsal.waits(self) -> List<Text> {
 
     cells.join(" ")
   })
-}
-
-// The downbeat and the cue of each row.
-fn Table.waits(self) -> List<Text> {
-  edge = @headings.cut_text("downbeat").0.size
-  @rows.map(row => squeezed(row.pad_end(edge).char_list()[edge..].map(it => "{it}").join("")))
 }
 
 // Each bit of a player's number says whether they rest in one bar. The cues are dealt out among
