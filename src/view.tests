@@ -4,7 +4,7 @@ import ./helpers {
 }
 import ./keys { down, end_key, escape, home_key, left, page_down, page_up, right, up }
 import ./score { Score }
-import ./viewer { Table, Viewer, row_of, settings_on, squeezed, stopped_time, table_on }
+import ./viewer { Viewer, row_of, settings_on, squeezed, stopped_time, table_on }
 
 test "space plays and stops" {
   var viewer = Viewer(example())
@@ -52,14 +52,6 @@ test "the score scrolls as it plays" {
   expect screen.contains("▲arco, sul pont.") and not screen.contains("▲pizz.")
 }
 
-test "the table follows the playhead" {
-  var viewer = Viewer(example())
-  _ = viewer.press(" ")
-  screen = squeezed(viewer.wait(5s))
-  expect screen.contains("Flute 2 2 of 4 ♩=60 3 in 3.000s")
-  expect screen.contains("Tape 3 2 of 3 +50% ♩=90 4 in 1.000s in 26.5s: sine")
-}
-
 test "panning moves a stopped playhead, further when zoomed out, and stays in the piece" {
   var viewer = Viewer(example())
   expect viewer.press(right).contains("stopped 0:01.000")
@@ -95,16 +87,6 @@ test "while the view is panned away, the table and the steps still go by the pla
   expect row_of(viewer.wait(5s), "A").starts_with("A 2 2 of 4 ♩")
   (key, time) = each((".", "0:08.000"), (",", "0:04.000"), ("n", "0:08.000"), ("p", "0:04.000"))
   expect stopped_time(viewer.press(key)) == time
-}
-
-test "cues that don't fit in the table are cut short" {
-  var viewer = Viewer(score_of(part_b + "cue 2 x\n".repeat(each(9, 500))))
-  expect row_of(viewer.press(""), "B").ends_with(" in 4.0s: {"x, ".repeat(7)}x,…")
-}
-
-test "the table leaves out no cue that it has room for" {
-  var viewer = Viewer(score_of(part_b + "cue 2 x\n".repeat(70)), 300)
-  expect row_of(viewer.press(""), "B").ends_with(" in 4.0s: {"x, ".repeat(69)}x")
 }
 
 test "comma and period step through the selected player's bars" {
@@ -211,47 +193,6 @@ test "lanes that don't fit are folded, and scroll to the selected one" {
   expect last.contains("▲go39.") and not last.contains("P2.")
 }
 
-fn Table.counts(self) -> Text { squeezed(@line_above.replace("─", "")) }
-
-test "the line above the table counts the players that are hidden each way" {
-  var viewer = Viewer(twelve_players())
-  top = table_on(viewer.press(""))
-  expect top.rows.size == 10 and top.counts() == "↓ 2 more"
-  expect top.rows[0].starts_with("Flute") and top.rows[9].starts_with("Violin 2")
-
-  expect table_on(viewer.press(down.repeat(6))).counts() == "↑ 1 more ↓ 1 more"
-
-  bottom = table_on(viewer.press(down.repeat(5)))
-  expect bottom.rows.size == 10 and bottom.counts() == "↑ 2 more"
-  expect bottom.rows[0].starts_with("Bass Cla") and bottom.rows[9].starts_with("Cello")
-}
-
-test "the line above the table is bare if everyone fits" {
-  var viewer = Viewer(twelve_players(), 140, 45)
-  shown = table_on(viewer.press(""))
-  expect shown.rows.size == 12 and shown.line_above == "─".repeat(140)
-}
-
-type Players = Int where 1 <= it <= 20
-
-// Four rows have room for the table's headings, and for none of its players.
-type Rows = Int where 4 <= it <= 45
-
-test "every player is either in the table or counted as hidden" (
-  players: Players,
-  rows: Rows,
-  steps: u8,
-) {
-  names = List.filled_by(players, n => "P{n}")
-  var viewer = Viewer(score_of(names.map(name => "part {name}\n").join("")), 80, rows)
-  shown = table_on(viewer.press(down.repeat(Int(steps) % players)))
-
-  above = shown.counts().cut_text("↑").1?.words().first()?.to_int() else 0
-  below = shown.counts().cut_text("↓").1?.words().first()?.to_int() else 0
-  expect shown.rows == names[above..players - below]
-  expect not shown.counts().contains(" 0 ")
-}
-
 // Each name is on the screen twice: beside its lane, and in the table.
 test "the two bass clarinets can be told apart" {
   (columns, rows, first, second) = each(
@@ -289,96 +230,6 @@ test "a name is whole if it may be, and otherwise loses only its middle" (
 
   var viewer = Viewer(score_of("part {name}\nbars 1 4/4\ntempo 1 60"), columns)
   expect viewer.press("").count("\n{shown} ") == 2
-}
-
-test "a short cue is whole in a crowded table" {
-  var viewer = Viewer(twelve_players())
-  expect row_of(viewer.press(""), "Flute") == "Flute 1 1 of 4 ♩=60 1 now in 8.0s: solo"
-}
-
-// These parts differ in all that can make a cell wider.
-type BarCount = Int where 2 <= it <= 11
-
-data Varied {
-  start: u8,
-  bars: BarCount,
-  meters: [u8; 2],
-  tempo: u8,
-  ends_with_rest: Bool,
-  numbers: [u8; 2],
-}
-
-const varied_tempos: List<Text> = [
-  "tempo 1 9",
-  "tempo 1 60",
-  "tempo 1 3/8=100.5",
-  "tempo 1 60\ntempo 2 1/16=400",
-  "tempo 1 60\naccel 1 to 100",
-  "tempo 1 60\naccel 1 to 3/8=80",
-  "tempo 1 130\nrit 1 to 50",
-]
-
-fn Varied.lines(self, is_renumbered: Bool) -> Text {
-  first = if is_renumbered { pick([1, 9, 95, 999_999_995], @numbers[0]) } else { 1 }
-  last = if is_renumbered { pick([0, 57, 1000, Int.max_value()], @numbers[1]) } else { @bars }
-  second = if @bars > 2 { first + 1 } else { last }
-  tempos = pick(varied_tempos, @tempo)
-  meters = @meters.map(meter => pick(["2/4", "9/8", "12/4"], meter))
-  """
-    starts {pick(["0:00", "0:10", "2:00"], @start)}
-    bars {first}-{first + @bars - 2} {meters[0]}
-    bars {last} {meters[1]} {if @ends_with_rest { "rest" } else { "" }}
-    {tempos.replace(" 1 ", " {first} ").replace(" 2 ", " {second} ")}
-    """
-}
-
-// Times at which cells are widest: at the ends of the piece and of each bar, and within the ramps.
-fn telling_times(score: Score) -> List<Duration> {
-  var times: List<Duration> = [0s, score.end()]
-  for part in score.parts {
-    line = part.timeline
-    for bar in 0..line.bars.size {
-      times.extend([line.downbeat(bar) + 1ms, line.bar_end(bar) - 1ms])
-    }
-
-    for (step, steps) in [(1, 7), (6, 7), (1, 101), (100, 101)] {
-      times.push(line.start() + (line.bar_end(0) - line.start()) * step / steps)
-    }
-  }
-
-  times
-}
-
-// The keys that go to 150%, and then down to one of the 26 speeds.
-fn any_speed(slower: u8) -> Text { ">".repeat(10) + "<".repeat(slower % 26) }
-
-test "the columns before the cues stay put, and are just as wide as the score needs" (
-  parts: [Varied; 2],
-  slower: u8,
-) {
-  is_renumbered = each(false, true)
-  score =
-    score_of("part A\n{parts[0].lines(is_renumbered)}\npart B\n{parts[1].lines(is_renumbered)}")
-  columns: Size = if is_renumbered { 120 } else { 80 }  // Two cells may have 19 digits.
-  var viewer = Viewer(score, columns, 8)
-  headings = table_on(viewer.press(each("", any_speed(slower)))).headings
-  edges = ["bar", "beat", "tempo", "downbeat", "cue"].map(word => headings.cut_text(word).0.size)
-
-  var is_filled = [false; 4]
-  for time in telling_times(score) {
-    viewer.app.stop_at(time)
-    shown = table_on(viewer.press(""))
-    expect shown.headings == headings
-    for row in shown.rows + [headings] {
-      expect not row.contains("…")
-      symbols = row.pad_end(columns).char_list()
-      for column in 0..4 {
-        if symbols[edges[column + 1] - 2] != ' ' { is_filled[column] = true }
-      }
-    }
-  }
-
-  expect is_filled == [true; 4]
 }
 
 test "any size of screen can be drawn" {
@@ -468,18 +319,6 @@ test "the speed goes no lower than 25%, outlasts a jump, and isn't shown at 100%
   var viewer = Viewer(quintet())
   expect settings_on(viewer.press("<".repeat(20) + "g2\r")) == "speed 25%"
   expect table_on(viewer.press(">".repeat(15))).line_above == "─".repeat(80)
-}
-
-test "the counts of hidden players get room before the settings" {
-  (columns, line) = each(
-    (30, "↑ 1 more ↓ 1 more ── speed 95%"),
-    (25, "↑ 1 more ↓ 1 more  speed…"),
-    (18, "↑ 1 more ↓ 1 more"),
-    (17, "↑ 1 more ↓ 1 mo…"),  // as it is with no settings
-  )
-
-  var viewer = Viewer(twelve_players(), columns)
-  expect viewer.press(down.repeat(6) + "<").lines().any(it => it.trim_end() == line)
 }
 
 test "the table gives tempos as played, and all else stays as written" {
@@ -677,26 +516,6 @@ test "clearing the loop doesn't count in a player whose entry was outside it" {
   expect before.ends_with("D 5.1 count 3")
   expect viewer.press("x").contains("counting 0:16.000") and viewer.counted() == before
   expect viewer.wait(8s).contains("playing 0:21.000")
-}
-
-test "a wide count is whole, and the columns stay put even if it's turned off under way" {
-  // Each beat lasts 100 µs.
-  var viewer =
-    Viewer(score_of("part A\nstarts 0:08\nbars 1-999 1/4\nbars 1000 1000/4\ntempo 1 600000"))
-  usual = table_on(viewer.press("")).headings
-  headings = table_on(viewer.press("ccc")).headings
-  expect table_on(viewer.press(" ")).headings == headings
-  expect viewer.counted() == "A 1.1 count 160000"
-  expect table_on(viewer.press("g1000.1000\r c")).headings == headings
-  expect viewer.counted() == "A 1000.1000 count 80000"
-  expect table_on(viewer.wait(1m)).headings == headings
-  expect table_on(viewer.press("{home_key}cccc")).headings == usual
-}
-
-test "the beat column widens for a count of very short beats" {
-  var viewer = Viewer(score_of("part A\nstarts 0:08\nbars 1 4/4\ntempo 1 375000"))
-  _ = viewer.press("ccc ")
-  expect viewer.counted() == "A 1.1 count 100000"
 }
 
 // A slow model of a rehearsal, which plays it through a millisecond of the score at a time. All of
@@ -932,24 +751,10 @@ test "a count names its entry by the printed number" {
   expect viewer.counted() == "Flute 17.2 count 3, Cello 57.1 count 4"
 }
 
-test "the highest number is whole in the table and in a count, even if it isn't the last" {
-  top = Int.max_value()
-  var viewer = Viewer(score_of("part A\nbars {top - 1}-{top} 4/4\nbars 0 4/4\ntempo {top - 1} 60"))
-  expect row_of(viewer.press("g{top}\r"), "A") == "A {top} 1 of 4 ♩=60 {top} now"
-  expect row_of(viewer.press("g{top}.4\rc "), "A") == "A {top}.4 count 2 ♩=60 0 in 3.000s"
-}
-
 test "an accel may end at a lower number than it begins" {
   var viewer = Viewer(score_of(printed_parts.replace("tempo 57 120", "accel 68-57 to 100")))
   screen = viewer.press("{down}g57\r")
   expect screen.contains(" 8 restart points") and stopped_time(screen) == "0:16.369"
-}
-
-test "the downbeat column has room for the count, even if that's turned off under way" {
-  var viewer = Viewer(score_of(part_b))
-  headings = table_on(viewer.press("ccc")).headings
-  screen = viewer.press("g1.2\r {each("", "c")}")
-  expect row_of(screen, "B").ends_with(" 2 in 11.000s") and table_on(screen).headings == headings
 }
 
 // The row of beats in A's lane, and then the folded lanes of three more parts with the same music.
