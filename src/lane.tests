@@ -1,5 +1,6 @@
 import ./axis { Zoom }
 import ./helpers { barlines, pick, score_of }
+import ./viewer { Viewer }
 
 const flute = """
   part Flute
@@ -123,6 +124,33 @@ fn may_hide(part: Part, axis: Axis, row: [Char], column: Int) -> Bool {
   }
 
   is_a_number
+}
+
+// The row of beats in A's lane, and then the folded lanes of three more parts with the same music.
+fn four_lanes(music: Str, keys: Str) -> List<Text> {
+  names = ["A", "B", "C", "D"]
+  var viewer = Viewer(score_of(names.map(name => "part {name}\n{music}\n").join("")))
+  lines = viewer.press(keys).lines().map(line => "{line}")
+  names.map(name => {
+    line = lines.first_where(it => it.starts_with("{name} ")) else panic("no lane for {name}")
+    "{line[1..].trim()}"
+  })
+}
+
+test "the number of a short bar doesn't hide the next barline in a folded lane" {
+  lanes = four_lanes("bars 112 1/4\nbars 113-120 4/4\ntempo 112 100", "")
+  folded = lanes[each(1..4)]
+  expect folded.starts_with("┃──┃") and barlines(folded) == barlines(lanes[0])
+  expect not folded.contains("112") and ["114", "115", "116"].all(it => folded.contains(it))
+}
+
+test "a folded lane's numbers cover barlines only once bars are less than two columns long" {
+  music = "bars 101-400 4/4\ntempo 101 144"
+  lanes = four_lanes(music, "-")
+  player = each(1..4)
+  expect barlines(lanes[player]) == barlines(lanes[0])
+  expect ["102", "104", "106", "112"].filter(it => lanes[player].contains(it)) == ["106", "112"]
+  expect ["105", "110", "115", "120"].all(it => four_lanes(music, "--")[player].contains(it))
 }
 
 fn numbers_of(file: Str, zoom: Zoom) -> Text {

@@ -1,9 +1,12 @@
-import ./helpers { score_of }
+import ./app { App }
+import ./helpers { drifting_duo, score_of }
+import ./keys { end_key }
 import ./mixed
 import ./numbering { Numbering }
 import ./score { TempoMark }
 import ./tempo { Stretch, Tempo }
 import ./timeline { Meter }
+import ./viewer { Viewer, row_of, squeezed, stopped_time }
 
 // A part whose beats last a second each.
 fn player(name: Str, starts: Str, bars: Str) -> Text {
@@ -137,4 +140,48 @@ test "a bar of rest at the end of a part changes no point and no spread" (
   for point in find(plain, window) {
     expect spread(padded, point, window) == spread(plain, point, window)
   }
+}
+
+test "n and p step through the restart points of the chosen tolerance" {
+  var viewer = Viewer(drifting_duo())
+  expect squeezed(viewer.press("nnnn")).contains("3 restart points within 50ms stopped 0:08.000")
+  expect squeezed(viewer.press("]n")).contains("4 restart points within 75ms stopped 0:12.000")
+  expect squeezed(viewer.press("[[p")).contains("2 restart points within 30ms stopped 0:04.000")
+  expect viewer.press("[[[[[[").contains("1 restart point within 0")
+}
+
+// C finishes 30 ms after A's second downbeat, and 10 ms after B's.
+const two_bars = "part A\nbars 1-2 4/4\ntempo 1 60\n"
+const two_bars_late = "part B\nstarts 0:00.02\nbars 1-2 4/4\ntempo 1 60\n"
+const one_bar_late = "part C\nstarts 0:00.03\nbars 1 4/4\ntempo 1 60\n"
+
+test "a player who finishes within the tolerance doesn't spoil a restart point" {
+  var viewer = Viewer(score_of(two_bars + two_bars_late + one_bar_late))
+  screen = viewer.press(each("", "["))  // 50ms and 30ms
+  expect squeezed(screen.lines()[3]) == "restart ◆ 30ms ◆ 30ms"
+  expect stopped_time(viewer.press("nn")) == "0:04.000"
+  expect stopped_time(viewer.press("p")) == "0:00.000"
+}
+
+test "a player who finishes after the tolerance does spoil one" {
+  score = score_of(two_bars + two_bars_late + one_bar_late)
+  var viewer = Viewer(score)
+  viewer.app = App.new(score, 25ms)
+  screen = viewer.press("{end_key}p")
+  expect squeezed(screen).contains("1 restart point within 25ms stopped 0:00.000")
+  expect squeezed(screen.lines()[3]) == "restart ◆ 20ms"
+}
+
+test "a player who finishes isn't one of the two who must play" {
+  var viewer = Viewer(score_of(two_bars + one_bar_late))
+  screen = viewer.press("{end_key}p")
+  expect squeezed(screen).contains("1 restart point within 50ms stopped 0:00.000")
+}
+
+test "a final barline is no bar to go to, and the table doesn't name it" {
+  var viewer = Viewer(score_of(one_bar_late + two_bars + two_bars_late))
+  expect row_of(viewer.press("g0:04\r"), "C") == "C 1 4 of 4 +97% ♩=60"
+  expect stopped_time(viewer.press(".")) == "0:04.000"
+  expect row_of(viewer.press("g0:04.03\r"), "C") == "C finished"
+  expect viewer.press("g2\r").contains("C has no bar 2.")
 }

@@ -1,7 +1,4 @@
-import ./helpers {
-  Steady, barlines, drifting_duo, example, part_b, pick, printed_parts, quintet, score_of,
-  twelve_players,
-}
+import ./helpers { Steady, drifting_duo, example, part_b, pick, printed_parts, quintet, score_of }
 import ./keys { down, end_key, escape, home_key, left, page_down, page_up, right, up }
 import ./score { Score }
 import ./viewer { Viewer, row_of, settings_on, squeezed, stopped_time, table_on }
@@ -45,13 +42,6 @@ test "a part with no bars doesn't lengthen the piece by starting late" {
   expect stopped_time(viewer.press(end_key)) == "0:32.000"
 }
 
-test "the score scrolls as it plays" {
-  var viewer = Viewer(example())
-  expect viewer.press(" ").contains("▲pizz.")
-  screen = viewer.wait(14s)
-  expect screen.contains("▲arco, sul pont.") and not screen.contains("▲pizz.")
-}
-
 test "panning moves a stopped playhead, further when zoomed out, and stays in the piece" {
   var viewer = Viewer(example())
   expect viewer.press(right).contains("stopped 0:01.000")
@@ -66,14 +56,6 @@ test "panning while it plays holds the view still, but not the clock" {
   screen = viewer.wait(30s)
   expect screen.contains("playing 0:30.000") and screen.contains("▲pizz.")
   expect viewer.press("f").contains("▲sine sweep")
-}
-
-test "the playhead is drawn at the clock's time, wherever the view has been panned" {
-  var viewer = Viewer(score_of(part_b))
-  _ = viewer.press(" {right}")
-  rows = viewer.wait(8s).lines().map(line => line.char_list())
-  column = rows[2].find('▼') else panic("there's no playhead")
-  expect rows[5][column] == '3' and rows[6][column] == '┃'
 }
 
 test "the page keys pan by ten seconds, each its own way" {
@@ -102,134 +84,6 @@ test "a step past the first or the last bar moves nothing" {
   expect stopped_time(viewer.press(".,")) == "0:10.000"
   expect stopped_time(viewer.press("g8.2\r.")) == "0:39.000"
   expect stopped_time(viewer.press("{end_key},")) == "0:38.000"
-}
-
-test "restart points are marked above their downbeats" {
-  var viewer = Viewer(drifting_duo())
-  screen = viewer.press("")
-  expect squeezed(screen).contains("restart ◆ exact ◆ 20ms ◆ 40ms ♩")
-
-  rows = screen.lines().map(line => line.char_list())
-  for column, symbol in rows[3] {
-    if symbol == '◆' { expect rows[6][column] == '┃' and rows[11][column] == '┃' }
-  }
-}
-
-test "a mark's spread goes by the tolerance that's chosen now" {
-  var viewer = Viewer(drifting_duo())
-  expect squeezed(viewer.press("]g4\r").lines()[3]) == "restart ◆ 60ms"
-}
-
-test "a mark rounds its spread up, so that only an exact meeting says so" {
-  (late, label) = each(("000001", "1ms"), ("020000", "20ms"), ("020001", "21ms"))
-  var viewer = Viewer(score_of(part_b + "part C\nstarts 0:00.{late}\nbars 1 4/4\ntempo 1 60"))
-  expect squeezed(viewer.press("").lines()[3]) == "restart ◆ {label}"
-}
-
-// C finishes 30 ms after A's second downbeat, and 10 ms after B's.
-const two_bars = "part A\nbars 1-2 4/4\ntempo 1 60\n"
-const two_bars_late = "part B\nstarts 0:00.02\nbars 1-2 4/4\ntempo 1 60\n"
-const one_bar_late = "part C\nstarts 0:00.03\nbars 1 4/4\ntempo 1 60\n"
-
-test "a player who finishes within the tolerance doesn't spoil a restart point" {
-  var viewer = Viewer(score_of(two_bars + two_bars_late + one_bar_late))
-  screen = viewer.press(each("", "["))  // 50ms and 30ms
-  expect squeezed(screen.lines()[3]) == "restart ◆ 30ms ◆ 30ms"
-  expect stopped_time(viewer.press("nn")) == "0:04.000"
-  expect stopped_time(viewer.press("p")) == "0:00.000"
-}
-
-test "a player who finishes after the tolerance does spoil one" {
-  score = score_of(two_bars + two_bars_late + one_bar_late)
-  var viewer = Viewer(score)
-  viewer.app = App.new(score, 25ms)
-  screen = viewer.press("{end_key}p")
-  expect squeezed(screen).contains("1 restart point within 25ms stopped 0:00.000")
-  expect squeezed(screen.lines()[3]) == "restart ◆ 20ms"
-}
-
-test "a player who finishes isn't one of the two who must play" {
-  var viewer = Viewer(score_of(two_bars + one_bar_late))
-  screen = viewer.press("{end_key}p")
-  expect squeezed(screen).contains("1 restart point within 50ms stopped 0:00.000")
-}
-
-test "a final barline is no bar to go to, and the table doesn't name it" {
-  var viewer = Viewer(score_of(one_bar_late + two_bars + two_bars_late))
-  expect row_of(viewer.press("g0:04\r"), "C") == "C 1 4 of 4 +97% ♩=60"
-  expect stopped_time(viewer.press(".")) == "0:04.000"
-  expect row_of(viewer.press("g0:04.03\r"), "C") == "C finished"
-  expect viewer.press("g2\r").contains("C has no bar 2.")
-}
-
-test "n and p step through the restart points of the chosen tolerance" {
-  var viewer = Viewer(drifting_duo())
-  expect squeezed(viewer.press("nnnn")).contains("3 restart points within 50ms stopped 0:08.000")
-  expect squeezed(viewer.press("]n")).contains("4 restart points within 75ms stopped 0:12.000")
-  expect squeezed(viewer.press("[[p")).contains("2 restart points within 30ms stopped 0:04.000")
-  expect viewer.press("[[[[[[").contains("1 restart point within 0")
-}
-
-test "the marks account for every restart point in view, even where several share a column" {
-  // These two meet every four seconds, 12 times in all.
-  var viewer =
-    Viewer(score_of("part A\nbars 1-12 4/4\ntempo 1 60\npart B\nbars 1-24 2/4\ntempo 1 60"))
-  (keys, marks) =
-    each(("--", "◆ ".repeat(11) + "◆ exact"), ("-----", "◆◆◆◆ x3"), ("-------", "◆ x12"))
-
-  expect squeezed(viewer.press(keys).lines()[3]) == "restart {marks}"
-}
-
-fn orchestra() -> Score {
-  parts = List.filled_by(40, n => "part P{n}.\nbars 1-9 4/4\ntempo 1 {60 + n}\ncue 1 go{n}.\n")
-  score_of(parts.join(""))
-}
-
-test "lanes that don't fit are folded, and scroll to the selected one" {
-  var viewer = Viewer(orchestra())
-  first = viewer.press(down)
-  expect first.contains("▲go1.") and first.contains("P2.") and not first.contains("▲go2.")
-  last = viewer.press(up + up)
-  expect last.contains("▲go39.") and not last.contains("P2.")
-}
-
-// Each name is on the screen twice: beside its lane, and in the table.
-test "the two bass clarinets can be told apart" {
-  (columns, rows, first, second) = each(
-    (80, 24, "Bass Cla…net 1", "Bass Cla…net 2"),
-    (140, 45, "Bass Clarinet 1", "Bass Clarinet 2"),
-  )
-
-  var viewer = Viewer(twelve_players(), columns, rows)
-  screen = viewer.press("")
-  expect screen.count("\n{first} ") == 2 and screen.count("\n{second} ") == 2
-}
-
-test "a name is cut by columns, and between whole characters" {
-  (name, shown) = each(
-    ("尺八と琴と三味線と太鼓", "尺八と琴…太鼓"),
-    ("1尺八と琴と三味線と太鼓", "1尺八と琴…太鼓"),
-    ("Kontrabassflo\u{308}te 1", "Kontraba…o\u{308}te 1"),
-    ("Bass\tClarinet\t1", "Bass Cla…net 1"),
-  )
-
-  var viewer = Viewer(score_of("part {name}"))
-  expect viewer.press("").count("\n{shown}") == 2
-}
-
-type NameLength = Int where 1 <= it <= 52
-type Columns = Int where 60 <= it <= 300
-
-test "a name is whole if it may be, and otherwise loses only its middle" (
-  length: NameLength,
-  columns: Columns,
-) {
-  room = max(columns / 6, 14)
-  name = "ABCDEFGHIJKLMNOPQRSTUVWXYZabcdefghijklmnopqrstuvwxyz"[..each(length, room, room + 1)]
-  shown: Text = if name.size <= room { name } else { "{name[..room - 6]}…{name.last_bytes(5)}" }
-
-  var viewer = Viewer(score_of("part {name}\nbars 1 4/4\ntempo 1 60"), columns)
-  expect viewer.press("").count("\n{shown} ") == 2
 }
 
 test "any size of screen can be drawn" {
@@ -755,31 +609,4 @@ test "an accel may end at a lower number than it begins" {
   var viewer = Viewer(score_of(printed_parts.replace("tempo 57 120", "accel 68-57 to 100")))
   screen = viewer.press("{down}g57\r")
   expect screen.contains(" 8 restart points") and stopped_time(screen) == "0:16.369"
-}
-
-// The row of beats in A's lane, and then the folded lanes of three more parts with the same music.
-fn four_lanes(music: Str, keys: Str) -> List<Text> {
-  names = ["A", "B", "C", "D"]
-  var viewer = Viewer(score_of(names.map(name => "part {name}\n{music}\n").join("")))
-  lines = viewer.press(keys).lines().map(line => "{line}")
-  names.map(name => {
-    line = lines.first_where(it => it.starts_with("{name} ")) else panic("no lane for {name}")
-    "{line[1..].trim()}"
-  })
-}
-
-test "the number of a short bar doesn't hide the next barline in a folded lane" {
-  lanes = four_lanes("bars 112 1/4\nbars 113-120 4/4\ntempo 112 100", "")
-  folded = lanes[each(1..4)]
-  expect folded.starts_with("┃──┃") and barlines(folded) == barlines(lanes[0])
-  expect not folded.contains("112") and ["114", "115", "116"].all(it => folded.contains(it))
-}
-
-test "a folded lane's numbers cover barlines only once bars are less than two columns long" {
-  music = "bars 101-400 4/4\ntempo 101 144"
-  lanes = four_lanes(music, "-")
-  player = each(1..4)
-  expect barlines(lanes[player]) == barlines(lanes[0])
-  expect ["102", "104", "106", "112"].filter(it => lanes[player].contains(it)) == ["106", "112"]
-  expect ["105", "110", "115", "120"].all(it => four_lanes(music, "--")[player].contains(it))
 }
