@@ -1,4 +1,4 @@
-import ./helpers { Steady, example, part_a, part_b, pick, printed_parts, score_of }
+import ./helpers { Steady, example, nine_bars, part_a, part_b, pick, printed_parts, score_of }
 import ./keys { down, end_key, escape, right, up }
 import ./notation { time_text }
 import ./score { Score }
@@ -37,6 +37,13 @@ test "a jump to nowhere says why, and moves nothing" {
   screen = viewer.press("{right}g{typed}\r")
   expect screen.contains(complaint) and screen.contains("stopped 0:01.000")
   expect not viewer.press(escape).contains("Go to") and not viewer.session.has_quit()
+}
+
+test "a number that no bar can have isn't read as a bar" {
+  var viewer = Viewer(score_of(nine_bars))
+  screen = viewer.press("{right}g9223372036854775808\r")
+  expect screen.contains("Type a bar (12), a bar and beat (12.3) or a time (1:30).")
+  expect stopped_time(screen) == "0:01.000"
 }
 
 test "a number that the part doesn't have moves nothing" {

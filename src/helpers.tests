@@ -33,6 +33,8 @@ pub const printed_parts = """
 pub const part_a = "part A\nbars 1-8 4/4\ntempo 1 70\n"
 pub const part_b = "part B\nbars 1-8 4/4\ntempo 1 60\n"
 
+pub const nine_bars = "part A\nbars 1-9 4/4\ntempo 1 60\n"
+
 // A's bar 2, B's bar 1, the bell and the gong are all in one millisecond.
 pub fn gong_and_bell() -> Score {
   b = "part B\nstarts 0:03.428\nbars 1-4 4/4\ntempo 1 60\n"

@@ -1,9 +1,12 @@
-// These tests run the real main on a fake terminal. Time is simulated, so waiting takes no time.
 import sockets { FakeSignals }
 import system { FakeDisk, FakeEnv, FakeLog, FakeStdin, FakeStdout }
 import unix { FakeTerminal }
-import ./helpers { printed_parts }
+import extra/tui
+import ./helpers { nine_bars, printed_parts }
 import ./keys { ctrl_c }
+import ./viewer { squeezed }
+
+// These tests run the real main on a fake terminal. Time is simulated, so waiting takes no time.
 
 fn disk_with_parts() -> FakeDisk {
   var disk = FakeDisk.new()
@@ -67,6 +70,13 @@ test "a score with too many beats is a mistake like any other" {
   expect Log.lines == ["tempos: harp:2: this takes the score past its limit of 20,000,000 beats"]
 }
 
+test "a cue at a number that no bar can have is a mistake" {
+  Fs.files["harp"] = "{nine_bars}cue 9223372036854775808 go".into_bytes()
+  expect main() == 1
+  expect Log.lines
+    == ["tempos: harp:4: expected something like `cue 9.3 mute on` or `cue 1:30 lights`"]
+}
+
 test "a missing file is reported" {
   Env.arguments = ["oboe", "tuba"]
   expect main() == 1 and Log.lines == ["tempos: tuba: no such file or folder"]
@@ -86,6 +96,42 @@ test "the tolerance can be chosen, and applies across the files" {
   Env.arguments = ["oboe", "harp", "--tolerance", tolerance]
   Stdin.after(1s, "q")
   expect main() == 0 and Stdout.out.contains("{count} restart points within {tolerance}")
+}
+
+// Runs the program, and gives its top line once these keys have been pressed.
+fn heading_after(keys: Str) -> Text {
+  run_as_written()
+  Stdin.after(3s, keys)
+  Stdin.after(4s, "q")
+  expect main() == 0
+
+  leave_full_screen = "\x1b[?1049l"
+  var screen = tui.Pane.new(80, 24, 0)
+  _ = screen.push(Stdout.out.cut_bytes(leave_full_screen).0)
+  squeezed(screen.frame(0).text().lines()[0])
+}
+
+test "a tolerance from the command line steps to the nearest on either side, if there's one" {
+  (tolerance, keys, shown) = each(
+    ("25ms", "]", "30ms"),
+    ("25ms", "[", "20ms"),
+    ("25ms", "]]]]]]]]]]]]]]]]]]]]", "1s"),
+    ("2s", "]", "2s"),
+    ("2s", "[", "1s"),
+  )
+
+  Fs.files["a"] = copy nine_bars.bytes
+  Env.arguments = ["a", "-t", tolerance]
+  expect heading_after(keys).contains("within {shown} ")
+}
+
+test "the title comes from the last file that has one" {
+  for (name, title) in [("A", "title First"), ("B", "title Second"), ("C", "")] {
+    Fs.files[name] = "{title}\n{nine_bars.replace("A", name)}".into_bytes()
+  }
+
+  Env.arguments = ["A", "B", "C"]
+  expect heading_after("f").starts_with("Second 9 restart points within 50ms ")
 }
 
 test "a negative tolerance is refused" {

@@ -1,6 +1,6 @@
 // Tests the keys for rehearsing: the speed, the loop, the count-in, and then those together.
-import ./helpers { example, quintet }
-import ./keys { down, end_key, home_key, page_down, right }
+import ./helpers { example, nine_bars, quintet, score_of }
+import ./keys { down, end_key, home_key, left, page_down, right }
 import ./viewer { Viewer, row_of, settings_on, squeezed, stopped_time, table_on }
 
 test "a change of speed acts at once, and doesn't move the playhead" {
@@ -91,6 +91,28 @@ test "the ruler shows the loop's ends, except under the playhead" {
   expect not viewer.press("x").lines()[2].contains("[")
 }
 
+test "the ruler shows the loop's start if both its ends are in one column" {
+  var viewer = Viewer(score_of(nine_bars))
+  screen = viewer.press("g0:04\rag0:04.1\rb{home_key}")
+  expect settings_on(screen) == "loop 0:04.000-0:04.100"
+  (times, ruler) = (screen.lines()[1], screen.lines()[2])
+  expect ruler.char_list().find('[') == times.cut_text("0:04").0.size and not ruler.contains("]")
+}
+
+test "a view that's panned away stays there as the loop goes round, and as settings change" {
+  var viewer = Viewer(score_of(nine_bars))
+  times = "{viewer.press("g0:01\rb {page_down}").lines()[1]}"
+  expect settings_on(viewer.wait(2.5s)) == "loop 0:00.000-0:01.000"
+  for key in ["", "<", ">", "c", "x"] {
+    screen = viewer.press(key)
+    expect screen.contains("playing 0:00.500") and screen.lines()[1] == times
+    expect screen.lines()[23].starts_with("The view has left the playhead.")
+  }
+
+  followed = viewer.press("f")
+  expect followed.lines()[1] != times and followed.contains("▼")
+}
+
 test "c steps through the counts, and back to none" {
   var viewer = Viewer(quintet())
   for shown in ["count 2s", "count 4s", "count 8s", ""] {
@@ -165,6 +187,16 @@ test "Crossing is counted in from the cello's bar 15" {
   expect screen.contains("playing 0:29.703")
   expect row_of(screen, "Cello").starts_with("Cello 15 1 of 4 +47% ")
   expect viewer.counted() == "Flute 9.2 count 1, Tape 16.1 count 1"
+}
+
+test "at a restart point, a count from the later downbeat misses the earlier, and p doesn't" {
+  var viewer = Viewer(score_of(nine_bars + nine_bars.replace("A", "B") + "starts 0:00.02"))
+  _ = viewer.press("{down}g2\rc ")
+  expect viewer.wait(0.1s).contains("counting 0:04.020")
+  expect viewer.counted() == "A 2.2 count 3, B 2.1 count 2"
+  _ = viewer.press("p ")
+  expect viewer.wait(0.1s).contains("counting 0:04.000")
+  expect viewer.counted() == "A 2.1 count 2, B 2.1 count 2"
 }
 
 test "any stop or jump ends every count" {

@@ -1,6 +1,6 @@
 import ./helpers { example, part_b, score_of, twelve_players }
 import ./keys { down }
-import ./viewer { Table, Viewer, row_of, squeezed, table_on }
+import ./viewer { Table, Viewer, row_of, squeezed, stopped_time, table_on }
 
 const viola = """
   part Viola
@@ -50,6 +50,13 @@ test "the table follows the playhead" {
   screen = squeezed(viewer.wait(5s))
   expect screen.contains("Flute 2 2 of 4 ♩=60 3 in 3.000s")
   expect screen.contains("Tape 3 2 of 3 +50% ♩=90 4 in 1.000s in 26.5s: sine")
+}
+
+test "a tempo is shown to one decimal place, but played as written" {
+  var viewer = Viewer(score_of("part A\nbars 1-101 4/4\ntempo 1 60.04"))
+  screen = viewer.press("g101\r")
+  expect screen.lines()[4].words().first() == "♩=60"
+  expect row_of(screen, "A") == "A 101 1 of 4 ♩=60 101 now" and stopped_time(screen) == "6:39.733"
 }
 
 test "cues that don't fit in the table are cut short" {

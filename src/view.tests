@@ -1,4 +1,4 @@
-import ./helpers { drifting_duo, example, part_b, pick, quintet, score_of }
+import ./helpers { drifting_duo, example, nine_bars, part_b, pick, quintet, score_of }
 import ./keys { down, end_key, escape, home_key, left, page_down, page_up, right, up }
 import ./viewer { Viewer, row_of, squeezed, stopped_time }
 
@@ -47,6 +47,12 @@ test "panning moves a stopped playhead, further when zoomed out, and stays in th
   expect viewer.press("--{right}").contains("stopped 0:06.000")
   expect viewer.press("+++{left}").contains("stopped 0:05.500")
   expect viewer.press("-".repeat(20) + left).contains("stopped 0:00.000")
+}
+
+test "= zooms in as + does" {
+  var viewer = Viewer(score_of(nine_bars))
+  expect squeezed(viewer.press(each("=", "+")).lines()[1]) == "0:00 0:01 0:02 0:03 0:04 0:05"
+  expect viewer.press(right).contains("stopped 0:00.500")
 }
 
 test "panning while it plays holds the view still, but not the clock" {
