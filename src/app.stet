@@ -279,14 +279,14 @@ pub fn App.step_bar(edit self, direction: Direction, now: MonotonicTime) {
   // If a bar begins that way, it stops exactly on the first beat of one, and doesn't go past any.
   spec mine = (old self).selected_part().timeline
   spec from = (old @playback).time(now)
-  claim if any bar in 0..mine.bars.size { direction.leads(from, mine.downbeat(bar)) } {
+  claim if any index in 0..mine.bars.size { direction.leads(from, mine.downbeat(index)) } {
     to = @playback.time(now)
     @has_stopped_at(to, old self)
       and direction.leads(from, to)
       and mine.position_at(to) is some(position)
       and position.beat == 1
       and mine.time_of(position) == to
-      and every bar in 0..mine.bars.size { not direction.passes(mine.downbeat(bar), from, to) }
+      and every index in 0..mine.bars.size { not direction.passes(mine.downbeat(index), from, to) }
   } else {
     identical(self, old self)
   }

@@ -7,21 +7,21 @@ import ./tempo { Tempo, TempoMap, TempoProblem, Trend }
 import ./timeline { Count, Meter, Position, Timeline }
 
 pub type PartProblem =
-  | number_taken(Int)
-  | no_such_bar(Int)
-  | no_such_beat(bar: Int, beat: Int)
+  | number_taken(BarNumber)
+  | no_such_bar(BarNumber)
+  | no_such_beat(number: BarNumber, beat: Int)
   | backwards
-  | bad_tempo(TempoProblem, first_bar: Int)
+  | bad_tempo(TempoProblem, first_number: BarNumber)
   | too_fast
   | too_long
 
 pub fn PartProblem.message(self) -> Text {
   match self {
-    :number_taken(bar) => "the part already has a bar {bar}"
-    :no_such_bar(bar) => "no `bars` line above has bar {bar}"
-    :no_such_beat(bar, beat) => "bar {bar} has no beat {beat}"
+    :number_taken(number) => "the part already has a bar {number}"
+    :no_such_bar(number) => "no `bars` line above has bar {number}"
+    :no_such_beat(number, beat) => "bar {number} has no beat {beat}"
     :backwards => "this ends before it begins"
-    :bad_tempo(problem, first_bar) => problem.message(first_bar)
+    :bad_tempo(problem, first_number) => problem.message(first_number)
     :too_fast => "the part has a beat that's shorter than a microsecond"
     :too_long => "the part is too long to count in microseconds"
   }
@@ -88,22 +88,34 @@ spec fn bars_before(sections: [Section], index: Int) -> Int {
 pub fn Draft.new(name: Str) -> Draft { Draft { name } }
 
 // Adds the bars with these numbers, straight after those that it has.
-pub fn Draft.add_bars(edit self, first: BarNumber, last: BarNumber, meter: Meter, is_rest: Bool) {
+pub fn Draft.add_bars(
+  edit self,
+  first_number: BarNumber,
+  last_number: BarNumber,
+  meter: Meter,
+  is_rest: Bool,
+) {
   spec count = (old @numbering).bar_count()
   claim fails
-    == (last < first
-      or any index in 0..count { first <= (old @numbering).number_of(index) <= last })
+    == (last_number < first_number or any index in 0..count {
+      first_number <= (old @numbering).number_of(index) <= last_number
+    })
+
   claim if succeeds {
     every index in 0..@numbering.bar_count() {
       @numbering.number_of(index)
-        == if index < count { (old @numbering).number_of(index) } else { first + index - count }
+        == if index < count {
+          (old @numbering).number_of(index)
+        } else {
+          first_number + index - count
+        }
     }
   }
 
   claim if succeeds {
     @sections.last() is some(added)
       and identical(added, Section { ..added, meter, is_rest })
-      and added.last_bar - added.first_bar == last - first
+      and added.last_bar - added.first_bar == last_number - first_number
       and identical(self, Draft {
         ..old self,
         sections: @sections,
@@ -113,9 +125,9 @@ pub fn Draft.add_bars(edit self, first: BarNumber, last: BarNumber, meter: Meter
       and identical(@sections, old @sections + [added])
   }
 
-  if last < first { fail PartProblem.backwards }
+  if last_number < first_number { fail PartProblem.backwards }
   bars_so_far = @numbering.bar_count()
-  @numbering.add(first, last) catch e { fail PartProblem.number_taken(e.number) }
+  @numbering.add(first_number, last_number) catch e { fail PartProblem.number_taken(e.number) }
   last_bar = @numbering.bar_count()
   place = @sections.last().map(section => section.end()) else mixed.zero
   @sections.push(Section { first_bar: bars_so_far + 1, last_bar, meter, is_rest, place })
@@ -142,16 +154,16 @@ fn Draft.extent(self, written: BarOrBeat) -> (Mixed, Mixed) {
       and any section in @sections { section.has(position) })
   claim if succeeds { @begins(written, result.0) and @ends(written, result.1) }
 
-  bar = written.first(@numbering)?.bar else fail PartProblem.no_such_bar(written.bar)
+  bar = written.first(@numbering)?.bar else fail PartProblem.no_such_bar(written.number)
   section = @sections[@sections.partition_point(it => it.last_bar < bar)]
   beats = section.meter.beats
   beat = written.beat else return (section.place_in(bar, 0), section.place_in(bar, beats))
-  if beat > beats { fail PartProblem.no_such_beat(written.bar, beat) }
+  if beat > beats { fail PartProblem.no_such_beat(written.number, beat) }
   (section.place_in(bar, beat - 1), section.place_in(bar, beat))
 }
 
 fn Draft.bad_tempo(self, problem: TempoProblem) -> PartProblem {
-  :bad_tempo(problem, first_bar: @numbering.number_of(0))
+  :bad_tempo(problem, first_number: @numbering.number_of(0))
 }
 
 pub fn Draft.add_tempo(edit self, at: BarOrBeat, tempo: Tempo) {

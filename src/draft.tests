@@ -5,7 +5,7 @@ const four_four = Meter { beats: 4, unit: 4 }
 fn bars_at(count: Count, meter: Meter, per_minute: F64) -> Draft {
   var draft = Draft.new("Flute")
   draft.add_bars(1, count, meter, false)
-  draft.add_tempo(BarOrBeat { bar: 1 }, Tempo { per_minute })
+  draft.add_tempo(BarOrBeat { number: 1 }, Tempo { per_minute })
   draft
 }
 
@@ -20,8 +20,8 @@ test "a tempo carries over a change of meter, from the time that the part starts
 
 test "a ramp lasts through its last bar, or its last beat" {
   var draft = bars_at(8, four_four, 60.0)
-  last = each(BarOrBeat { bar: 4 }, BarOrBeat { bar: 4, beat: 4 })
-  draft.add_ramp(Passage { first: BarOrBeat { bar: 2 }, last }, :faster, Tempo {
+  last = each(BarOrBeat { number: 4 }, BarOrBeat { number: 4, beat: 4 })
+  draft.add_ramp(Passage { first: BarOrBeat { number: 2 }, last }, :faster, Tempo {
     per_minute: 120.0,
   })
 
@@ -33,7 +33,7 @@ test "a ramp lasts through its last bar, or its last beat" {
 test "cues are put in order, whether they're tied to a beat or to a time" {
   var draft = bars_at(4, four_four, 60.0)
   draft.start = 1s
-  draft.add_cue(BarOrBeat { bar: 3, beat: 2 }, "flutter")
+  draft.add_cue(BarOrBeat { number: 3, beat: 2 }, "flutter")
   draft.add_timed_cue(5s, "lights")
   expect draft.lay_out().cues
     == [Cue { time: 5s, text: "lights" }, Cue { time: 10s, text: "flutter" }]

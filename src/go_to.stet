@@ -22,8 +22,8 @@ fn go(edit app: App, destination: Str) {
   if app.jump_to(written) { return }
 
   part = app.selected_part()
-  index = part.numbering.index_of(written.bar)
-    else fail Complaint { message: "{part.name} has no bar {written.bar}." }
+  index = part.numbering.index_of(written.number)
+    else fail Complaint { message: "{part.name} has no bar {written.number}." }
   beats = part.timeline.bars[index].meter.beats
   fail Complaint { message: "That bar has {beats.with_noun("beat", "beats")}." }
 }

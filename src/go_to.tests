@@ -183,9 +183,9 @@ test "any beat comes back from the time in the heading, whoever is selected" (
   selected: u8,
 ) {
   var viewer = Viewer(ensemble(players, each(0, minute)))
-  (bar, beat) = (beats_in / 3 % 3 + 1, beats_in % 3 + 1)
-  time = stopped_time(viewer.press("g{bar}.{beat}\r"))
+  (number, beat) = (beats_in / 3 % 3 + 1, beats_in % 3 + 1)
+  time = stopped_time(viewer.press("g{number}.{beat}\r"))
   screen = viewer.press("{end_key}{down.repeat(selected % 3)}g{time}\r")
   expect stopped_time(screen) == time
-  expect row_of(screen, "P0").replace(" rest", "").starts_with("P0 {bar} {beat} of 3 ")
+  expect row_of(screen, "P0").replace(" rest", "").starts_with("P0 {number} {beat} of 3 ")
 }

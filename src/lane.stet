@@ -31,8 +31,8 @@ pub fn draw_folded(edit frame: Frame, row: Int, part: Part, axis: Axis, color: C
 
 // The symbol for the time from `from` up to `to`, and whether it's in a rest.
 fn symbol_between(timeline: Timeline, from: Duration, to: Duration) -> (Str, Bool)? {
-  bar = timeline.first_bar_from(from)
-  if bar < timeline.first_bar_from(to) { return ("┃", timeline.bars[bar].is_rest) }
+  index = timeline.first_bar_from(from)
+  if index < timeline.first_bar_from(to) { return ("┃", timeline.bars[index].is_rest) }
   if not timeline.bars.is_empty() and from <= timeline.end() < to { return ("║", false) }
 
   position = try timeline.position_at(to - 1us)
@@ -85,21 +85,21 @@ data Label { index: Int, text: Text }
 // The label for the bars that begin in this column, if one of them gets a number.
 fn bar_label(part: Part, axis: Axis, column: Int, indent: Int) -> Label? {
   timeline = part.timeline
-  var first = timeline.first_bar_from(axis.time_at(column))
-  end = timeline.first_bar_from(axis.time_at(column + 1))
-  if first < end and is_narrow_pickup(part, first, axis) { first += 1 }
-  if first == end { return none }
+  var first_index = timeline.first_bar_from(axis.time_at(column))
+  end_index = timeline.first_bar_from(axis.time_at(column + 1))
+  if first_index < end_index and is_narrow_pickup(part, first_index, axis) { first_index += 1 }
+  if first_index == end_index { return none }
 
-  length = timeline.bar_end(first) - timeline.downbeat(first)
-  meter = timeline.bars[first].meter
-  if timeline.bars.get(first - 1)?.meter != meter {
-    text = "{part.numbering.number_of(first)} {meter_text(meter)}"
-    if length > axis.per_column * (indent + text.size) { return Label { index: first, text } }
+  length = timeline.bar_end(first_index) - timeline.downbeat(first_index)
+  meter = timeline.bars[first_index].meter
+  if timeline.bars.get(first_index - 1)?.meter != meter {
+    text = "{part.numbering.number_of(first_index)} {meter_text(meter)}"
+    if length > axis.per_column * (indent + text.size) { return Label { index: first_index, text } }
   }
 
-  digits = "{part.numbering.number_of(end - 1)}".size
+  digits = "{part.numbering.number_of(end_index - 1)}".size
   step = numbering_step(length, axis.per_column * (digits + 2))
-  number = try part.numbering.first_multiple(step, first, end)
+  number = try part.numbering.first_multiple(step, first_index, end_index)
   index = part.numbering.index_of(number) else panic("the number is one of the part's")
   Label { index, text: "{number}" }
 }
@@ -113,9 +113,9 @@ fn fits_among_beats(label: Label, start: Int, timeline: Timeline, axis: Axis) ->
     if from <= timeline.end() < to and not is_own_bar_narrow { return false }
 
     // Of the bars that begin in one column, only the last can be wide.
-    last = timeline.first_bar_from(to) - 1
-    if timeline.downbeat(last) < from { continue }
-    if not (is_own_bar_narrow and is_narrow(timeline, last, axis)) { return false }
+    last_index = timeline.first_bar_from(to) - 1
+    if timeline.downbeat(last_index) < from { continue }
+    if not (is_own_bar_narrow and is_narrow(timeline, last_index, axis)) { return false }
   }
 
   true

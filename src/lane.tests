@@ -115,9 +115,9 @@ fn may_hide(part: Part, axis: Axis, row: [Char], column: Int) -> Bool {
   number = row[barline + 1..end].map(it => "{it}").join("")
 
   var is_a_number = false
-  for bar in 0..part.timeline.bars.size {
-    (begins, ends) = (part.timeline.downbeat(bar), part.timeline.bar_end(bar))
-    is_own = axis.column_of(begins) == barline and "{part.numbering.number_of(bar)}" == number
+  for index in 0..part.timeline.bars.size {
+    (begins, ends) = (part.timeline.downbeat(index), part.timeline.bar_end(index))
+    is_own = axis.column_of(begins) == barline and "{part.numbering.number_of(index)}" == number
     is_under = barline < axis.column_of(begins) < end
     if (is_own or is_under) and ends - begins >= axis.per_column * 2 { return false }
     if is_own { is_a_number = true }

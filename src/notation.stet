@@ -25,19 +25,19 @@ pub fn parse_meter(text: Str) -> Meter? {
 pub fn meter_text(meter: Meter) -> Text { "{meter.beats}/{meter.unit}" }
 
 // A whole bar, as in `12`, or one beat of it, as in `12.3`. It has the bar's printed number.
-pub data BarOrBeat { bar: BarNumber, beat: Count? = none }
+pub data BarOrBeat { number: BarNumber, beat: Count? = none }
 
 // The beat that it begins with, if the part has a bar with that number.
 pub fn BarOrBeat.first(self, numbering: Numbering) -> Position? {
-  index = try numbering.index_of(@bar)
+  index = try numbering.index_of(@number)
   Position { bar: index + 1, beat: @beat else 1 }
 }
 
 pub fn parse_bar_or_beat(text: Str) -> BarOrBeat? {
   (before, after) = text.cut('.')
-  bar = try before.parse_digits(10)
-  beat = after else return BarOrBeat { bar }
-  BarOrBeat { bar, beat: try parse_count(beat) }
+  number = try before.parse_digits(10)
+  beat = after else return BarOrBeat { number }
+  BarOrBeat { number, beat: try parse_count(beat) }
 }
 
 // The music from the start of `first` to the end of `last`.

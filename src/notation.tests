@@ -5,13 +5,14 @@ test "a meter needs two numbers above zero" {
   expect parse_meter(each("", "4", "4/", "0/4", "4/0", "-3/4", "3/4/4", "3.5/4")) is none
 }
 
-expect parse_passage("5") == Passage { first: BarOrBeat { bar: 5 }, last: BarOrBeat { bar: 5 } }
+expect parse_passage("5")
+  == Passage { first: BarOrBeat { number: 5 }, last: BarOrBeat { number: 5 } }
 
 expect parse_passage("5.3-12")
-  == Passage { first: BarOrBeat { bar: 5, beat: 3 }, last: BarOrBeat { bar: 12 } }
+  == Passage { first: BarOrBeat { number: 5, beat: 3 }, last: BarOrBeat { number: 12 } }
 
 test "bars count from 0, and beats from 1" {
-  expect parse_bar_or_beat("0.1") == BarOrBeat { bar: 0, beat: 1 }
+  expect parse_bar_or_beat("0.1") == BarOrBeat { number: 0, beat: 1 }
   expect parse_passage(each("0.0", "1.0", "1.", "1-", "-1", "1-2-3", "99999999999999999999"))
     is none
 }

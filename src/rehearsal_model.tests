@@ -109,8 +109,8 @@ fn Model.waits(self) -> List<Text> {
   as_played = if @is_playing { @arrivals() } else { straight_on }
   @landmarks.map(mine => {
     var cells = List<Text>()
-    if first_of(mine.downbeats, straight_on, 3) is some((bar, wait)) {
-      cells.push("{bar + 1} {wait}")
+    if first_of(mine.downbeats, straight_on, 3) is some((bar_index, wait)) {
+      cells.push("{bar_index + 1} {wait}")
     }
 
     if first_of(mine.cues, as_played, 1) is some((cue, wait)) {
@@ -129,12 +129,12 @@ fn score_and_model(players: [(Steady, u8)], cue_tenths: [u8]) -> (Score, Model) 
     file.add("part P{index}\nstarts 0:00.{player.starts}\n")
     var beats = List<PlayedBeat>(), begins = player.starts * 100
     length = player.tenths_a_beat * 100
-    for bar in 1..=player.bars {
-      is_rest = (Int(rests) >> bar) % 2 == 1
-      file.add("bars {bar} {player.beats}/4 {if is_rest { "rest" } else { "" }}\n")
+    for number in 1..=player.bars {
+      is_rest = (Int(rests) >> number) % 2 == 1
+      file.add("bars {number} {player.beats}/4 {if is_rest { "rest" } else { "" }}\n")
       for beat in 1..=player.beats {
         if not is_rest {
-          beats.push(PlayedBeat { label: "P{index} {bar}.{beat}", begins, length })
+          beats.push(PlayedBeat { label: "P{index} {number}.{beat}", begins, length })
         }
 
         begins += length
@@ -143,8 +143,10 @@ fn score_and_model(players: [(Steady, u8)], cue_tenths: [u8]) -> (Score, Model) 
 
     file.add("tempo 1 1/{4 * player.tenths_a_beat}=600\n")
     model.players.push(beats)
-    downbeats =
-      List.filled_by(player.bars, bar => player.starts * 100 + bar * player.beats * length)
+    downbeats = List.filled_by(
+      player.bars,
+      bar_index => player.starts * 100 + bar_index * player.beats * length,
+    )
     model.landmarks.push(Landmarks { downbeats })
     model.end = max(model.end, begins)
   }

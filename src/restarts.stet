@@ -13,20 +13,22 @@ spec fn is_in_window(moment: Duration, time: Duration, tolerance: Duration) -> B
 
 // A final barline counts as the downbeat of a bar of rest.
 spec fn has_downbeat_in_window(timeline: Timeline, time: Duration, tolerance: Duration) -> Bool {
-  is_in_window(timeline.end(), time, tolerance)
-    or any bar in 0..timeline.bars.size { is_in_window(timeline.downbeat(bar), time, tolerance) }
+  is_in_window(timeline.end(), time, tolerance) or any bar_index in 0..timeline.bars.size {
+    is_in_window(timeline.downbeat(bar_index), time, tolerance)
+  }
 }
 
 spec fn plays_downbeat_at(timeline: Timeline, time: Duration) -> Bool {
-  any bar in 0..timeline.bars.size {
-    timeline.downbeat(bar) == time and not timeline.bars[bar].is_rest
+  any bar_index in 0..timeline.bars.size {
+    timeline.downbeat(bar_index) == time and not timeline.bars[bar_index].is_rest
   }
 }
 
 // The player plays a bar that begins in the window.
 spec fn joins_in(timeline: Timeline, time: Duration, tolerance: Duration) -> Bool {
-  any bar in 0..timeline.bars.size {
-    not timeline.bars[bar].is_rest and is_in_window(timeline.downbeat(bar), time, tolerance)
+  any bar_index in 0..timeline.bars.size {
+    not timeline.bars[bar_index].is_rest
+      and is_in_window(timeline.downbeat(bar_index), time, tolerance)
   }
 }
 
@@ -46,8 +48,8 @@ spec fn players_meet(parts: [Part], time: Duration, tolerance: Duration) -> Bool
 }
 
 // The player's first played downbeat in the window.
-fn entry(timeline: Timeline, next_bar: Size, time: Duration, tolerance: Tolerance) -> Duration? {
-  proved require next_bar == timeline.first_bar_from(time)
+fn entry(timeline: Timeline, next_index: Size, time: Duration, tolerance: Tolerance) -> Duration? {
+  proved require next_index == timeline.first_bar_from(time)
 
   claim (result is not none) == joins_in(timeline, time, tolerance)
   claim if result is some(first) {
@@ -56,9 +58,9 @@ fn entry(timeline: Timeline, next_bar: Size, time: Duration, tolerance: Toleranc
       and not joins_in(timeline, time, first - time - 1us)
   }
 
-  for bar in next_bar..timeline.bars.size {
-    if timeline.downbeat(bar) - tolerance > time { return none }
-    if not timeline.bars[bar].is_rest { return timeline.downbeat(bar) }
+  for bar_index in next_index..timeline.bars.size {
+    if timeline.downbeat(bar_index) - tolerance > time { return none }
+    if not timeline.bars[bar_index].is_rest { return timeline.downbeat(bar_index) }
   }
 
   none
@@ -73,10 +75,10 @@ fn is_meeting(parts: [Part], time: Duration, tolerance: Tolerance) -> Bool {
 
     // Most of a long score's loading goes on this search, so it answers both questions.
     timeline = part.timeline
-    bar = timeline.first_bar_from(time)
-    if timeline.barline(bar) - tolerance <= time {
-      if entry(timeline, bar, time, tolerance) is not none { joining += 1 }
-    } else if bar > 0 and not timeline.bars[bar - 1].is_rest {
+    bar_index = timeline.first_bar_from(time)
+    if timeline.barline(bar_index) - tolerance <= time {
+      if entry(timeline, bar_index, time, tolerance) is not none { joining += 1 }
+    } else if bar_index > 0 and not timeline.bars[bar_index - 1].is_rest {
       return false
     }
   }
@@ -145,12 +147,12 @@ pub fn spread(parts: [Part], time: Duration, tolerance: Tolerance) -> Duration {
   var latest = time
   for part in parts {
     timeline = part.timeline
-    bar = timeline.first_bar_from(time)
-    if timeline.barline(bar) - tolerance > time { continue }
-    if entry(timeline, bar, time, tolerance) is some(downbeat) {
+    bar_index = timeline.first_bar_from(time)
+    if timeline.barline(bar_index) - tolerance > time { continue }
+    if entry(timeline, bar_index, time, tolerance) is some(downbeat) {
       latest = max(latest, downbeat)
     } else if timeline.is_playing(time) {
-      latest = max(latest, timeline.barline(bar))
+      latest = max(latest, timeline.barline(bar_index))
     }
   }
 
@@ -177,10 +179,10 @@ spec fn adds_rest(timeline: Timeline, longer: Timeline) -> Bool {
   longer.bars.size == count + 1
     and longer.bars[count].is_rest
     and longer.downbeat(count) == timeline.end()
-    and every bar in 0..count {
-      longer.bars[bar].is_rest == timeline.bars[bar].is_rest
-        and longer.downbeat(bar) == timeline.downbeat(bar)
-        and longer.bar_end(bar) == timeline.bar_end(bar)
+    and every bar_index in 0..count {
+      longer.bars[bar_index].is_rest == timeline.bars[bar_index].is_rest
+        and longer.downbeat(bar_index) == timeline.downbeat(bar_index)
+        and longer.bar_end(bar_index) == timeline.bar_end(bar_index)
     }
 }
 

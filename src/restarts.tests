@@ -124,8 +124,8 @@ test "a bar of rest at the end of a part changes no point and no spread" (
   var files = List<Text>()
   for index, (start, bars) in written {
     var lines = List<Text>()
-    for bar, (extra, is_rest) in bars {
-      lines.push("{bar + 1} {extra + 1}/4 {if is_rest { "rest" } else { "" }}")
+    for bar_index, (extra, is_rest) in bars {
+      lines.push("{bar_index + 1} {extra + 1}/4 {if is_rest { "rest" } else { "" }}")
     }
 
     files.push(player("P{index}", "0:0{start}", lines.join(", ")))

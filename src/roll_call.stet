@@ -138,7 +138,7 @@ fn next_bar_text(part: Part, pass: Pass) -> Text {
   downbeat_text(part.numbering.number_of(index), pass.wait_for(part.timeline.downbeat(index)))
 }
 
-fn downbeat_text(bar: Int, wait: Duration) -> Text { "{bar} {wait_text(wait, 3)}" }
+fn downbeat_text(number: Int, wait: Duration) -> Text { "{number} {wait_text(wait, 3)}" }
 
 // More cues than the screen has columns can't fit, so a frame spends no time joining the rest.
 fn cue_text(coming: Coming?, columns: Size) -> Text {
@@ -202,7 +202,7 @@ pub fn Widths.fit_count_in(edit self, parts: [Part], playback: Playback, now: Mo
 
 fn Widths.fit_waits(edit self, count: Duration) {
   @next_bar = headings.next_bar.size
-  for bar, wait in @longest_waits { widen(edit @next_bar, downbeat_text(bar, count + wait)) }
+  for number, wait in @longest_waits { widen(edit @next_bar, downbeat_text(number, count + wait)) }
 }
 
 fn most_beats(timeline: Timeline) -> Int? {
@@ -236,11 +236,11 @@ fn Widths.make_room_for(edit self, part: Part) {
 // Only the last bar, the last rest and the longest wait count among bars 0 to 9, among bars 10 to
 // 99, and so on.
 fn Widths.make_room_for_run(edit self, part: Part, run: Run) {
-  var end = run.end()
-  while end > run.start {
+  var end = run.end_index()
+  while end > run.first_index {
     highest = run.number_of(end - 1)
     lowest = if highest < 10 { 0 } else { 10.pow("{highest}".size - 1) }
-    first = run.start + max(lowest - run.first, 0)
+    first = run.first_index + max(lowest - run.first_number, 0)
 
     widen(edit @bar, bar_text(part, end - 1))
     if part.timeline.bars[first..end].find_last_where(bar => bar.is_rest) is some(offset) {

@@ -82,13 +82,13 @@ fn read_bars(edit part: OpenPart, text: Str) -> Bool {
   meter = notation.parse_meter(words[1]) else return false
   if passage.first.beat is not none or passage.last.beat is not none { return false }
 
-  (first, last) = (passage.first.bar, passage.last.bar)
-  beats = (i128(last) - first + 1) * meter.beats
+  (first_number, last_number) = (passage.first.number, passage.last.number)
+  beats = (i128(last_number) - first_number + 1) * meter.beats
   if part.earlier_beats + part.draft.beat_count + beats > max_beats {
     fail LineProblem.too_many_beats
   }
 
-  part.draft.add_bars(first, last, meter, is_rest: words.size == 3)
+  part.draft.add_bars(first_number, last_number, meter, is_rest: words.size == 3)
   true
 }
 

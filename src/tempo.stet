@@ -136,10 +136,10 @@ pub fn Stretch.per_minute_after(self, seconds: F64) -> F64 {
 
 pub type TempoProblem = no_opening_tempo | out_of_order | not_faster | not_slower
 
-pub fn TempoProblem.message(self, first_bar: Int) -> Text {
+pub fn TempoProblem.message(self, first_number: Int) -> Text {
   match self {
     :no_opening_tempo =>
-      "the part needs a tempo at bar {first_bar} first, as in `tempo {first_bar} 60`"
+      "the part needs a tempo at bar {first_number} first, as in `tempo {first_number} 60`"
     :out_of_order => "this overlaps the tempo mark before it, or comes earlier"
     :not_faster => "an accel has to end faster than it begins"
     :not_slower => "a rit has to end slower than it begins"

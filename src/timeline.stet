@@ -139,12 +139,12 @@ pub fn Timeline.first_bar_from(self, time: Duration) -> Size {
 pub fn Timeline.next_bar(self, time: Duration) -> Size? {
   spec shown = time.round_down(1ms)
   claim (result is none) == every index in 0..@bars.size { @downbeat(index) < shown }
-  claim if result is some(bar) {
-    bar < @bars.size
-      and if @downbeat(bar).round_down(1ms) == shown {
-        every later in bar + 1..@bars.size { @downbeat(later).round_down(1ms) > shown }
+  claim if result is some(index) {
+    index < @bars.size
+      and if @downbeat(index).round_down(1ms) == shown {
+        every later in index + 1..@bars.size { @downbeat(later).round_down(1ms) > shown }
       } else {
-        @downbeat(bar) > time and every earlier in 0..bar { @downbeat(earlier) < shown }
+        @downbeat(index) > time and every earlier in 0..index { @downbeat(earlier) < shown }
       }
   }
 

@@ -41,10 +41,10 @@ fn write_bars(edit file: Text, lines: [WrittenBars], printings: [Printing]) -> L
     file.add(
       "bars {first}-{last} {line.beats}/{line.unit} {if line.is_rest { "rest" } else { "" }}\n"
     )
-    for bar in first..=last {
+    for number in first..=last {
       for beat in 1..=line.beats {
         beats.push(ModelBeat {
-          written: BarOrBeat { bar, beat },
+          written: BarOrBeat { number, beat },
           whole_notes: 1.0 / F64(line.unit),
         })
       }
@@ -54,7 +54,7 @@ fn write_bars(edit file: Text, lines: [WrittenBars], printings: [Printing]) -> L
   beats
 }
 
-fn ModelBeat.text(self) -> Text { "{@written.bar}.{@written.beat else 1}" }
+fn ModelBeat.text(self) -> Text { "{@written.number}.{@written.beat else 1}" }
 
 // Searches for the second by which this much has been played, where speeds are in whole notes a
 // second, and go evenly from `first` to `last` in `seconds`.
@@ -173,19 +173,19 @@ fn lines(count: Size, line: fn(Int) -> Text) -> Text {
 
 // Each of these beats takes weeks, so that a few thousand of them show what a million would.
 test "rounding doesn't add up from one tempo mark to the next" {
-  marks = lines(7000, bar => "tempo {bar} 0.00007")
+  marks = lines(7000, number => "tempo {number} 0.00007")
   part = score_of("part A\nbars 1-7000 1/4\n{marks}").parts[0]
   expect (part.timeline.end() - 6_000_000_000s).abs() <= 2us
 }
 
 test "rounding doesn't add up from one change of meter to the next" {
-  bars = lines(6000, bar => "bars {bar} 1/3")
+  bars = lines(6000, number => "bars {number} 1/3")
   part = score_of("part A\n{bars}tempo 1 0.0001").parts[0]
   expect (part.timeline.end() - 4_800_000_000s).abs() <= 2us
 }
 
 test "rounding doesn't add up when the tempo changes on beats that no float can hold" {
-  marks = lines(6000, bar => "tempo {bar} {if bar % 3 == 2 { "0.0001" } else { "60" }}")
+  marks = lines(6000, number => "tempo {number} {if number % 3 == 2 { "0.0001" } else { "60" }}")
   part = score_of("part A\nbars 1-6000 1/3\n{marks}").parts[0]
   expect part.timeline.end() == 1_600_005_333.333333s
 }
@@ -195,5 +195,5 @@ test "the same music has the same times, however it's written" {
   plain = score_of("part A\nbars 1-400 7/16\ntempo 1 128").parts[0].timeline
   unit = each(1..=12)
   other = score_of("part B\nbars 1-400 7/{4 * unit}\ntempo 1 1/{unit}=128").parts[0].timeline
-  for bar in 0..400 { expect other.downbeat(bar) == plain.downbeat(bar) }
+  for index in 0..400 { expect other.downbeat(index) == plain.downbeat(index) }
 }

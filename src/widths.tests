@@ -50,8 +50,8 @@ fn telling_times(score: Score) -> List<Duration> {
   var times: List<Duration> = [0s, score.end()]
   for part in score.parts {
     line = part.timeline
-    for bar in 0..line.bars.size {
-      times.extend([line.downbeat(bar) + 1ms, line.bar_end(bar) - 1ms])
+    for index in 0..line.bars.size {
+      times.extend([line.downbeat(index) + 1ms, line.bar_end(index) - 1ms])
     }
 
     for (step, steps) in [(1, 7), (6, 7), (1, 101), (100, 101)] {

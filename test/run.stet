@@ -147,7 +147,7 @@ fn reach_the_end_of_a_marathon() {
 // The same music twice, but the harp's part gives the meter and the tempo again at every bar.
 fn stay_together_through_many_marks() {
   var score = "part Oboe\nbars 1-700001 4/3\ntempo 1 70\npart Harp\n"
-  for bar in 1..=700_001 { score.add("bars {bar} 4/3\ntempo {bar} 70\n") }
+  for number in 1..=700_001 { score.add("bars {number} 4/3\ntempo {number} 70\n") }
 
   var viewer = Viewer.open(score)
   viewer.press("g700001\r", until: "stopped 53333:20.000")
