@@ -14,9 +14,11 @@ const horn = """
 
 // The entry and the beats left, with a star if they're lit.
 fn count_text(file: Str, pass: Pass) -> Text {
-  count = countdown(score_of(file).parts[0].timeline, pass) else return ""
+  part = score_of(file).parts[0]
+  count = countdown(part.timeline, pass) else return ""
   position = count.entry.position
-  "{position.bar}.{position.beat} in {count.beats_left}{if count.is_lit { "*" } else { "" }}"
+  number = part.numbering.number_of(position.bar_index)
+  "{number}.{position.beat} in {count.beats_left}{if count.is_lit { "*" } else { "" }}"
 }
 
 fn opening(from: Duration, count_in: CountIn, loop_end: Duration? = none) -> Pass {

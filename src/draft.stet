@@ -4,7 +4,7 @@ import ./notation { BarOrBeat, Passage }
 import ./numbering { BarNumber, Numbering }
 import ./score { Cue, Part, TempoMark }
 import ./tempo { Tempo, TempoMap, TempoProblem, Trend }
-import ./timeline { Count, Meter, Position, Timeline }
+import ./timeline { Meter, Position, Timeline }
 
 pub type PartProblem =
   | number_taken(BarNumber)
@@ -27,19 +27,19 @@ pub fn PartProblem.message(self) -> Text {
   }
 }
 
-// Bars that follow each other in one meter. It begins `place` whole notes into the part. Its bars
-// count from 1 in playing order, as a Position's do.
-data Section { first_bar: Count, last_bar: Count, meter: Meter, is_rest: Bool, place: Mixed }
+// Bars that follow each other in one meter, from `first_index` up to `end_index`. It begins `place`
+// whole notes into the part.
+data Section { first_index: Int, end_index: Int, meter: Meter, is_rest: Bool, place: Mixed }
 
 // Where the music is once this many beats of the bar have been played.
-fn Section.place_in(self, bar: Int, beats_played: Int) -> Mixed {
+fn Section.place_in(self, bar_index: Int, beats_played: Int) -> Mixed {
   // A whole note has as many beats as the meter's lower number, and a bar as many as its upper.
-  spec beats = (bar - @first_bar) * @meter.beats + beats_played
+  spec beats = (bar_index - @first_index) * @meter.beats + beats_played
   spec whole_notes = F64(beats / @meter.unit) + F64(beats % @meter.unit) / F64(@meter.unit)
   spec is_in_range = 0 <= beats <= 1 << 50 and @meter.unit <= 1 << 29 and @place.whole <= 1 << 50
   claim if is_in_range { mixed.is_close(result.minus(@place), whole_notes) }
 
-  distance = Mixed.ratio(i128(bar - @first_bar) * @meter.beats + beats_played, @meter.unit)
+  distance = Mixed.ratio(i128(bar_index - @first_index) * @meter.beats + beats_played, @meter.unit)
   place = @place.plus(distance)
   proof if is_in_range {
     mixed.errors_add_up(whole_notes, distance.minus(mixed.zero), place.minus(@place))
@@ -48,10 +48,10 @@ fn Section.place_in(self, bar: Int, beats_played: Int) -> Mixed {
   place
 }
 
-fn Section.end(self) -> Mixed { @place_in(@last_bar, @meter.beats) }
+fn Section.end(self) -> Mixed { @place_in(@end_index - 1, @meter.beats) }
 
 spec fn Section.has(self, position: Position) -> Bool {
-  @first_bar <= position.bar <= @last_bar and position.beat <= @meter.beats
+  @first_index <= position.bar_index < @end_index and position.beat <= @meter.beats
 }
 
 type Anchor = place(Mixed) | time(Duration)
@@ -65,24 +65,24 @@ pub type Draft {
   tempos: TempoMap = TempoMap.new(),
   cues: List<(Anchor, Text)> = [],
 }
-  // The sections count the bars from 1, and each begins where the one before it ends.
+  // The sections share out the bars in order, and each begins where the one before it ends.
   claim every index, section in @sections {
-    section.first_bar == bars_before(@sections, index) + 1
-      and section.first_bar <= section.last_bar
+    section.first_index == bars_before(@sections, index)
+      and 0 <= section.first_index < section.end_index
       and section.place == if index == 0 { mixed.zero } else { @sections[index - 1].end() }
   }
   claim every j in 0..@sections.size {
-    every i in 0..j { @sections[i].last_bar < @sections[j].first_bar }
+    every i in 0..j { @sections[i].end_index <= @sections[j].first_index }
   }
   claim @beat_count == beats_in(@sections)
   claim @numbering.bar_count() == bars_before(@sections, @sections.size)
 
 spec fn beats_in(sections: [Section]) -> Int {
-  sections.sum(section => (section.last_bar - section.first_bar + 1) * section.meter.beats)
+  sections.sum(section => (section.end_index - section.first_index) * section.meter.beats)
 }
 
 spec fn bars_before(sections: [Section], index: Int) -> Int {
-  if 0 < index <= sections.size { sections[index - 1].last_bar } else { 0 }
+  if 0 < index <= sections.size { sections[index - 1].end_index } else { 0 }
 }
 
 pub fn Draft.new(name: Str) -> Draft { Draft { name } }
@@ -115,7 +115,7 @@ pub fn Draft.add_bars(
   claim if succeeds {
     @sections.last() is some(added)
       and identical(added, Section { ..added, meter, is_rest })
-      and added.last_bar - added.first_bar == last_number - first_number
+      and added.end_index - added.first_index == last_number - first_number + 1
       and identical(self, Draft {
         ..old self,
         sections: @sections,
@@ -126,24 +126,24 @@ pub fn Draft.add_bars(
   }
 
   if last_number < first_number { fail PartProblem.backwards }
-  bars_so_far = @numbering.bar_count()
+  first_index = @numbering.bar_count()
   @numbering.add(first_number, last_number) catch e { fail PartProblem.number_taken(e.number) }
-  last_bar = @numbering.bar_count()
+  end_index = @numbering.bar_count()
   place = @sections.last().map(section => section.end()) else mixed.zero
-  @sections.push(Section { first_bar: bars_so_far + 1, last_bar, meter, is_rest, place })
-  @beat_count += i128(last_bar - bars_so_far) * meter.beats
+  @sections.push(Section { first_index, end_index, meter, is_rest, place })
+  @beat_count += i128(end_index - first_index) * meter.beats
 }
 
 spec fn Draft.begins(self, written: BarOrBeat, place: Mixed) -> Bool {
   written.first(@numbering) is some(position) and any section in @sections {
-    section.has(position) and place == section.place_in(position.bar, position.beat - 1)
+    section.has(position) and place == section.place_in(position.bar_index, position.beat - 1)
   }
 }
 
 spec fn Draft.ends(self, written: BarOrBeat, place: Mixed) -> Bool {
   written.first(@numbering) is some(position) and any section in @sections {
     section.has(position)
-      and place == section.place_in(position.bar, written.beat else section.meter.beats)
+      and place == section.place_in(position.bar_index, written.beat else section.meter.beats)
   }
 }
 
@@ -154,12 +154,13 @@ fn Draft.extent(self, written: BarOrBeat) -> (Mixed, Mixed) {
       and any section in @sections { section.has(position) })
   claim if succeeds { @begins(written, result.0) and @ends(written, result.1) }
 
-  bar = written.first(@numbering)?.bar else fail PartProblem.no_such_bar(written.number)
-  section = @sections[@sections.partition_point(it => it.last_bar < bar)]
+  bar_index = written.first(@numbering)?.bar_index else fail PartProblem.no_such_bar(written.number)
+  section = @sections[@sections.partition_point(it => it.end_index <= bar_index)]
   beats = section.meter.beats
-  beat = written.beat else return (section.place_in(bar, 0), section.place_in(bar, beats))
+  beat =
+    written.beat else return (section.place_in(bar_index, 0), section.place_in(bar_index, beats))
   if beat > beats { fail PartProblem.no_such_beat(written.number, beat) }
-  (section.place_in(bar, beat - 1), section.place_in(bar, beat))
+  (section.place_in(bar_index, beat - 1), section.place_in(bar_index, beat))
 }
 
 fn Draft.bad_tempo(self, problem: TempoProblem) -> PartProblem {
@@ -213,20 +214,22 @@ spec fn Draft.reaches(self, place: Mixed, time: Duration) -> Bool {
 }
 
 // The timeline has this bar as it's written, and each beat ends when the tempos reach its end.
-spec fn Draft.has_laid_out(self, timeline: Timeline, section: Section, bar: Int) -> Bool {
-  1 <= bar <= timeline.bars.size
-    and timeline.bars[bar - 1].meter == section.meter
-    and timeline.bars[bar - 1].is_rest == section.is_rest
+spec fn Draft.has_laid_out(self, timeline: Timeline, section: Section, bar_index: Int) -> Bool {
+  0 <= bar_index < timeline.bars.size
+    and timeline.bars[bar_index].meter == section.meter
+    and timeline.bars[bar_index].is_rest == section.is_rest
     and every beat in 1..=section.meter.beats {
-      timeline.end_of(Position { bar, beat }) is some(time)
-        and @reaches(section.place_in(bar, beat), time)
+      timeline.end_of(Position { bar_index, beat }) is some(time)
+        and @reaches(section.place_in(bar_index, beat), time)
     }
 }
 
 spec fn Draft.has_laid_out_all(self, timeline: Timeline, count: Int) -> Bool {
   timeline.start() == (@start else 0s) and every index, section in @sections {
     if index < count {
-      every bar in section.first_bar..=section.last_bar { @has_laid_out(timeline, section, bar) }
+      every bar_index in section.first_index..section.end_index {
+        @has_laid_out(timeline, section, bar_index)
+      }
     }
   }
 }
@@ -242,14 +245,14 @@ fn Draft.time_after(self, micros: Mixed) -> Duration {
     else fail PartProblem.too_long
 }
 
-fn Draft.beat_ends(self, section: Section, bar: Int) -> List<Duration> {
+fn Draft.beat_ends(self, section: Section, bar_index: Int) -> List<Duration> {
   claim if succeeds {
     result.size == section.meter.beats and every beat in 1..=section.meter.beats {
-      @reaches(section.place_in(bar, beat), result[beat - 1])
+      @reaches(section.place_in(bar_index, beat), result[beat - 1])
     }
   }
 
-  List.filled_by(section.meter.beats, beat => @time_at(section.place_in(bar, beat + 1)))
+  List.filled_by(section.meter.beats, beat => @time_at(section.place_in(bar_index, beat + 1)))
 }
 
 fn Draft.timeline(self) -> Timeline {
@@ -268,19 +271,19 @@ fn Draft.timeline(self) -> Timeline {
 
     // A section that can't fit is refused before memory is filled with its beats.
     length = @time_at(section.end()) - @time_at(section.place)
-    bar_count = section.last_bar - section.first_bar + 1
+    bar_count = section.end_index - section.first_index
     if length / bar_count / section.meter.beats < 1us { fail PartProblem.too_fast }
 
     for done in 0..bar_count {
-      invariant timeline.bars.size == section.first_bar - 1 + done
+      invariant timeline.bars.size == section.first_index + done
       invariant timeline.beat_count() == beats_in(@sections[..index]) + done * section.meter.beats
       invariant @has_laid_out_all(timeline, index)
-      invariant every earlier in section.first_bar..section.first_bar + done {
+      invariant every earlier in section.first_index..section.first_index + done {
         @has_laid_out(timeline, section, earlier)
       }
 
-      bar = section.first_bar + done
-      ends = @beat_ends(section, bar)
+      bar_index = section.first_index + done
+      ends = @beat_ends(section, bar_index)
       timeline.add_bar(section.meter, section.is_rest, ends) catch _ { fail PartProblem.too_fast }
     }
   }

@@ -1,4 +1,4 @@
-import ./timeline { Position }
+import ./timeline { Count, Position }
 
 const four_four = Meter { beats: 4, unit: 4 }
 
@@ -14,7 +14,7 @@ test "a tempo carries over a change of meter, from the time that the part starts
   draft.add_bars(3, 4, Meter { beats: 7, unit: 8 }, false)
   draft.start = 10s
   timeline = draft.lay_out().timeline
-  expect timeline.time_of(Position { bar: 3, beat: 2 }) == 18.5s
+  expect timeline.time_of(Position { bar_index: 2, beat: 2 }) == 18.5s
   expect timeline.end() == 25s
 }
 

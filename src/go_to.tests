@@ -152,7 +152,7 @@ test "every beat of Crossing comes back from the time that's shown for it" {
   part = example().parts[each(0..3)]
   for index, bar in part.timeline.bars {
     for beat in 1..=bar.meter.beats {
-      position = Position { bar: index + 1, beat }
+      position = Position { bar_index: index, beat }
       begins = part.timeline.time_of(position) else panic("the beat is written")
       _ = viewer.press("g{time_text(begins, :milliseconds)}\r")
       expect part.timeline.position_at(viewer.app.playback.time(viewer.now)) == position

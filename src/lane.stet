@@ -37,7 +37,7 @@ fn symbol_between(timeline: Timeline, from: Duration, to: Duration) -> (Str, Boo
 
   position = try timeline.position_at(to - 1us)
   (begins, ends) = (try timeline.time_of(position), try timeline.end_of(position))
-  is_rest = timeline.bars[position.bar - 1].is_rest
+  is_rest = timeline.bars[position.bar_index].is_rest
 
   // Beats with no room between them are left out.
   shows_beat = begins >= from and ends - begins >= (to - from) * 2

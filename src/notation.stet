@@ -29,8 +29,7 @@ pub data BarOrBeat { number: BarNumber, beat: Count? = none }
 
 // The beat that it begins with, if the part has a bar with that number.
 pub fn BarOrBeat.first(self, numbering: Numbering) -> Position? {
-  index = try numbering.index_of(@number)
-  Position { bar: index + 1, beat: @beat else 1 }
+  Position { bar_index: try numbering.index_of(@number), beat: @beat else 1 }
 }
 
 pub fn parse_bar_or_beat(text: Str) -> BarOrBeat? {

@@ -23,7 +23,8 @@ data Whereabouts {
 // A player who is being counted in is told their entry, in place of where they are.
 fn row_cells(part: Part, pass: Pass, speed: Speed) -> Whereabouts {
   claim if counting.countdown(part.timeline, pass) is some(due) {
-    result.bar == "{part.numbering.number_of(due.entry.position.bar - 1)}.{due.entry.position.beat}"
+    result.bar
+        == "{part.numbering.number_of(due.entry.position.bar_index)}.{due.entry.position.beat}"
       and result.beat == "count {due.beats_left}"
   } else {
     result == whereabouts(part, pass, speed)
@@ -34,7 +35,7 @@ fn row_cells(part: Part, pass: Pass, speed: Speed) -> Whereabouts {
   entry = count.entry.position
   Whereabouts {
     ..usual,
-    bar: entry_text(part.numbering.number_of(entry.bar - 1), entry.beat),
+    bar: entry_text(part.numbering.number_of(entry.bar_index), entry.beat),
     beat: count_text(count.beats_left),
     is_beat_lit: count.is_lit,
     tempo: pace_text(part, count.entry.time, speed),
@@ -53,8 +54,8 @@ fn whereabouts(part: Part, pass: Pass, speed: Speed) -> Whereabouts {
     if part.timeline.time_of(position) is some(begins)
         and part.timeline.end_of(position) is some(ends)
         and begins <= here < ends {
-      written = part.timeline.bars[position.bar - 1]
-      number = part.numbering.number_of(position.bar - 1)
+      written = part.timeline.bars[position.bar_index]
+      number = part.numbering.number_of(position.bar_index)
       count = "{position.beat} of {written.meter.beats}"
       percent = (here.micros() - begins.micros()) * 100 / (ends.micros() - begins.micros())
       result.bar == (if written.is_rest { "{number} rest" } else { "{number}" })
@@ -78,7 +79,7 @@ fn whereabouts(part: Part, pass: Pass, speed: Speed) -> Whereabouts {
     else return Whereabouts { bar: absence_text(timeline, time), next_bar }
 
   Whereabouts {
-    bar: bar_text(part, position.bar - 1),
+    bar: bar_text(part, position.bar_index),
     beat: beat_text(timeline, position, time),
     tempo: pace_text(part, time, speed),
     next_bar,
@@ -104,7 +105,7 @@ fn bar_text(part: Part, index: Int) -> Text {
 fn beat_text(timeline: Timeline, position: Position, time: Duration) -> Text {
   begins = timeline.time_of(position) else panic("the beat is written")
   ends = timeline.end_of(position) else panic("the beat is written")
-  count = "{position.beat} of {timeline.bars[position.bar - 1].meter.beats}"
+  count = "{position.beat} of {timeline.bars[position.bar_index].meter.beats}"
   if time == begins { return count }
   percent = i128((time - begins).micros()) * 100 / (ends - begins).micros()
   "{count} +{percent}%"

@@ -48,7 +48,7 @@ pub fn Part.new(
 // A beat that's named by its printed number has a time, at which the player is told that name.
 pub proof fn printed_beat_survives_round_trip(part: Part, position: Position, written: BarOrBeat) {
   require part.timeline.is_written(position)
-  require written.number == part.numbering.number_of(position.bar - 1),
+  require written.number == part.numbering.number_of(position.bar_index),
     (written.beat else 1) == position.beat
 
   claim written.first(part.numbering) == position

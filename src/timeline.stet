@@ -8,9 +8,9 @@ pub type Count = Int where it >= 1
 // A time signature. A bar of 7/8 has seven beats, whose unit is an eighth of a whole note.
 pub data Meter { beats: Count, unit: Count }
 
-// A beat of one of the bars. Both count from 1 in playing order, whatever number is printed on the
-// bar, so it goes through the part's Numbering before a player sees it.
-pub data Position { bar: Int, beat: Int }
+// A beat of `bars[bar_index]`. Beats count from 1, as players count them. The part's Numbering has
+// the number that's printed on the bar.
+pub data Position { bar_index: Int, beat: Int }
 
 pub data Bar {
   meter: Meter,
@@ -65,7 +65,7 @@ pub fn Timeline.add_bar(edit self, meter: Meter, is_rest: Bool, beat_ends: [Dura
 
   claim if succeeds {
     every index, time in beat_ends {
-      @end_of(Position { bar: @bars.size, beat: index + 1 }) == time
+      @end_of(Position { bar_index: @bars.size - 1, beat: index + 1 }) == time
     }
   }
 
@@ -160,23 +160,24 @@ pub fn Timeline.is_playing(self, time: Duration) -> Bool {
     @downbeat(index) <= time < @bar_end(index) and not @bars[index].is_rest
   }
 
-  @position_at(time) is some(position) and not @bars[position.bar - 1].is_rest
+  @position_at(time) is some(position) and not @bars[position.bar_index].is_rest
 }
 
 pub fn Timeline.is_written(self, position: Position) -> Bool {
-  1 <= position.bar <= @bars.size and 1 <= position.beat <= @bars[position.bar - 1].meter.beats
+  0 <= position.bar_index < @bars.size
+    and 1 <= position.beat <= @bars[position.bar_index].meter.beats
 }
 
 // When this beat begins, if the part has it.
 pub fn Timeline.time_of(self, position: Position) -> Duration? {
   if not @is_written(position) { return none }
-  @times[@bars[position.bar - 1].first_beat + position.beat - 1]
+  @times[@bars[position.bar_index].first_beat + position.beat - 1]
 }
 
 // When this beat ends, if the part has it.
 pub fn Timeline.end_of(self, position: Position) -> Duration? {
   if not @is_written(position) { return none }
-  @times[@bars[position.bar - 1].first_beat + position.beat]
+  @times[@bars[position.bar_index].first_beat + position.beat]
 }
 
 // The beat that's being counted at this time, or none before the part starts or once it has ended.
@@ -190,8 +191,8 @@ pub fn Timeline.position_at(self, time: Duration) -> Position? {
 
   if time < @start() or time >= @end() { return none }
   beat = @times.partition_point(begins => begins <= time) - 1
-  bar = @bars.partition_point(it => it.first_beat <= beat)
-  Position { bar, beat: beat - @bars[bar - 1].first_beat + 1 }
+  bar_index = @bars.partition_point(bar => bar.first_beat <= beat) - 1
+  Position { bar_index, beat: beat - @bars[bar_index].first_beat + 1 }
 }
 
 // Whether a beat begins at exactly this time. Beats of rest count, but the part's end doesn't.
@@ -211,7 +212,7 @@ pub fn Timeline.last_beat_by(self, time: Duration) -> Duration? {
 
 // When this beat begins, if the part has it and it isn't one of rest.
 pub spec fn Timeline.played_at(self, position: Position) -> Duration? {
-  if @is_written(position) and not @bars[position.bar - 1].is_rest {
+  if @is_written(position) and not @bars[position.bar_index].is_rest {
     @time_of(position)
   } else {
     none
@@ -228,7 +229,7 @@ pub fn Timeline.first_played_between(self, first: Duration, last: Duration) -> P
   }
 
   // The bar that's under way may have another beat to come.
-  if @position_at(first - 1us) is some(before) and not @bars[before.bar - 1].is_rest {
+  if @position_at(first - 1us) is some(before) and not @bars[before.bar_index].is_rest {
     next = Position { ..before, beat: before.beat + 1 }
     if @time_of(next) is some(time) {
       return if time <= last { next } else { none }
@@ -237,7 +238,7 @@ pub fn Timeline.first_played_between(self, first: Duration, last: Duration) -> P
 
   for index in @first_bar_from(first)..@bars.size {
     if @downbeat(index) > last { return none }
-    if not @bars[index].is_rest { return Position { bar: index + 1, beat: 1 } }
+    if not @bars[index].is_rest { return Position { bar_index: index, beat: 1 } }
   }
 
   none
@@ -253,13 +254,12 @@ pub proof fn beat_survives_round_trip(timeline: Timeline, position: Position) {
 pub proof fn beats_follow_on(timeline: Timeline, position: Position) {
   require timeline.is_written(position)
 
-  spec bar = position.bar
-  spec beat = position.beat
+  spec index = position.bar_index
   claim timeline.time_of(position)
-    == if beat > 1 {
-      timeline.end_of(Position { bar, beat: beat - 1 })
-    } else if bar > 1 {
-      timeline.end_of(Position { bar: bar - 1, beat: timeline.bars[bar - 2].meter.beats })
+    == if position.beat > 1 {
+      timeline.end_of(Position { bar_index: index, beat: position.beat - 1 })
+    } else if index > 0 {
+      timeline.end_of(Position { bar_index: index - 1, beat: timeline.bars[index - 1].meter.beats })
     } else {
       timeline.start()
     }

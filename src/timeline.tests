@@ -7,20 +7,20 @@ fn two_bars() -> Timeline {
 }
 
 test "a written beat has a time" {
-  expect two_bars().time_of(Position { bar: 1, beat: 1 }) == 1s
-  expect two_bars().time_of(Position { bar: 2, beat: 3 }) == 4s
-  expect two_bars().end_of(Position { bar: 2, beat: 3 }) == 4.5s
+  expect two_bars().time_of(Position { bar_index: 0, beat: 1 }) == 1s
+  expect two_bars().time_of(Position { bar_index: 1, beat: 3 }) == 4s
+  expect two_bars().end_of(Position { bar_index: 1, beat: 3 }) == 4.5s
   expect two_bars().downbeat(1) == 3s
 }
 
 test "a beat that isn't written has none" {
-  (bar, beat) = each((0, 1), (1, 0), (1, 3), (2, 4), (3, 1), (-1, -1))
-  expect two_bars().time_of(Position { bar, beat }) is none
+  (bar_index, beat) = each((-1, 1), (0, 0), (0, 3), (1, 4), (2, 1), (-2, -1))
+  expect two_bars().time_of(Position { bar_index, beat }) is none
 }
 
 test "a beat lasts until the next begins" {
-  expect two_bars().position_at(3s - 1us) == Position { bar: 1, beat: 2 }
-  expect two_bars().position_at(3s) == Position { bar: 2, beat: 1 }
+  expect two_bars().position_at(3s - 1us) == Position { bar_index: 0, beat: 2 }
+  expect two_bars().position_at(3s) == Position { bar_index: 1, beat: 1 }
 }
 
 test "there's no beat before the part starts, or once it has ended" {
