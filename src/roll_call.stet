@@ -5,19 +5,20 @@ import ./app { App }
 import ./chart
 import ./counting
 import ./cueing { Coming }
-import ./notation { tempo_text, time_text }
+import ./notation { time_text }
 import ./numbering { Run }
 import ./playback { Pass, Playback, Speed, full_speed }
 import ./score { Part }
-import ./tempo { NoteValue, Stretch, Trend }
+import ./tempo { Stretch }
 import ./timeline { Position, Timeline }
+import ./wording { Column, Reading }
 
 data Whereabouts {
   bar: Text,
   beat: Text = "",
   is_beat_lit: Bool = false,
   tempo: Text = "",
-  next_bar: Text,
+  downbeat: Text,
 }
 
 // A player who is being counted in is told their entry, in place of where they are.
@@ -35,16 +36,12 @@ fn row_cells(part: Part, pass: Pass, speed: Speed) -> Whereabouts {
   entry = count.entry.position
   Whereabouts {
     ..usual,
-    bar: entry_text(part.numbering.number_of(entry.bar_index), entry.beat),
-    beat: count_text(count.beats_left),
+    bar: wording.entry_text(part.numbering.number_of(entry.bar_index), entry.beat),
+    beat: wording.count_text(count.beats_left),
     is_beat_lit: count.is_lit,
     tempo: pace_text(part, count.entry.time, speed),
   }
 }
-
-fn entry_text(number: Int, beat: Int) -> Text { "{number}.{beat}" }
-
-fn count_text(beats_left: Int) -> Text { "count {beats_left}" }
 
 fn whereabouts(part: Part, pass: Pass, speed: Speed) -> Whereabouts {
   spec here = pass.playhead()
@@ -74,15 +71,16 @@ fn whereabouts(part: Part, pass: Pass, speed: Speed) -> Whereabouts {
 
   timeline = part.timeline
   time = pass.playhead()
-  next_bar = next_bar_text(part, pass)
+  downbeat = downbeat_cell(part, pass)
   position = timeline.position_at(time)
-    else return Whereabouts { bar: absence_text(timeline, time), next_bar }
+    else return Whereabouts { bar: absence_text(timeline, time), downbeat }
 
+  bar = timeline.bars[position.bar_index]
   Whereabouts {
-    bar: bar_text(part, position.bar_index),
-    beat: beat_text(timeline, position, time),
+    bar: wording.bar_text(part.numbering.number_of(position.bar_index), bar.is_rest),
+    beat: wording.beat_text(position.beat, bar.meter.beats, percent_gone(timeline, position, time)),
     tempo: pace_text(part, time, speed),
-    next_bar,
+    downbeat,
   }
 }
 
@@ -90,38 +88,18 @@ fn absence_text(timeline: Timeline, time: Duration) -> Text {
   if timeline.bars.is_empty() {
     ""
   } else if time < timeline.start() {
-    "waiting"
+    wording.waiting
   } else {
-    "finished"
+    wording.finished
   }
 }
 
-fn bar_text(part: Part, index: Int) -> Text {
-  number = part.numbering.number_of(index)
-  if part.timeline.bars[index].is_rest { "{number} rest" } else { "{number}" }
-}
-
-// Which beat it is, and how much of it has gone by, unless it's just beginning.
-fn beat_text(timeline: Timeline, position: Position, time: Duration) -> Text {
+// How much of the beat has gone by, unless it's just beginning.
+fn percent_gone(timeline: Timeline, position: Position, time: Duration) -> i128? {
   begins = timeline.time_of(position) else panic("the beat is written")
   ends = timeline.end_of(position) else panic("the beat is written")
-  count = "{position.beat} of {timeline.bars[position.bar_index].meter.beats}"
-  if time == begins { return count }
-  percent = i128((time - begins).micros()) * 100 / (ends - begins).micros()
-  "{count} +{percent}%"
-}
-
-// A metronome's reading, as it's played at the chosen speed.
-data Reading { note: NoteValue, per_minute: F64, trend: Trend? }
-
-fn Reading.new(stretch: Stretch, written: F64, speed: Speed) -> Reading {
-  per_minute = written * (F64(speed) / F64(full_speed))
-  Reading { note: stretch.tempo.note, per_minute, trend: stretch.ramp?.trend }
-}
-
-fn Reading.text(self) -> Text {
-  text = tempo_text(@note, @per_minute)
-  if @trend is some(trend) { "{text} {trend.word}" } else { text }
+  if time == begins { return none }
+  i128((time - begins).micros()) * 100 / (ends - begins).micros()
 }
 
 fn pace_text(part: Part, time: Duration, speed: Speed) -> Text {
@@ -130,32 +108,34 @@ fn pace_text(part: Part, time: Duration, speed: Speed) -> Text {
   Reading(mark.stretch, written, speed).text()
 }
 
-fn wait_text(wait: Duration, digits: u8) -> Text {
-  if wait == 0s { "now" } else { "in {wait.float_seconds().to_fixed(digits)}s" }
-}
-
-fn next_bar_text(part: Part, pass: Pass) -> Text {
+fn downbeat_cell(part: Part, pass: Pass) -> Text {
   index = part.timeline.next_bar(pass.playhead()) else return ""
-  downbeat_text(part.numbering.number_of(index), pass.wait_for(part.timeline.downbeat(index)))
+  wording.downbeat_text(
+    part.numbering.number_of(index),
+    pass.wait_for(part.timeline.downbeat(index)),
+  )
 }
-
-fn downbeat_text(number: Int, wait: Duration) -> Text { "{number} {wait_text(wait, 3)}" }
 
 // More cues than the screen has columns can't fit, so a frame spends no time joining the rest.
 fn cue_text(coming: Coming?, columns: Size) -> Text {
   due = coming else return ""
   text = due.cues.first_items(columns).map(cue => cue.text).join(", ")
-  "{wait_text(due.wait, 1)}: {text}"
+  "{wording.wait_text(due.wait, 1)}: {text}"
 }
 
-const headings = Whereabouts { bar: "bar", beat: "beat", tempo: "tempo", next_bar: "downbeat" }
+const headings = Whereabouts {
+  bar: Column.bar.name,
+  beat: Column.beat.name,
+  tempo: Column.tempo.name,
+  downbeat: Column.downbeat.name,
+}
 
 // How wide the columns before the cues have to be, at any moment of the piece.
 pub type Widths {
   bar: Size,
   beat: Size,
   tempo: Size,
-  next_bar: Size = 0,
+  downbeat: Size = 0,
   // What a count-in needs of the bar column and the beat column.
   entry: Size = 0,
   count: Size = 0,
@@ -193,17 +173,19 @@ pub fn Widths.fit_count_in(edit self, parts: [Part], playback: Playback, now: Mo
     timeline = part.timeline
     beat = most_beats(timeline) else continue
     highest = part.numbering.highest() else panic("the part has bars")
-    widen(edit @entry, entry_text(highest, beat))
+    widen(edit @entry, wording.entry_text(highest, beat))
 
     // The latest entry is counted through the wait, and for as long again.
     longest = (length * 2).micros()
-    widen(edit @count, count_text(longest.ceil_div(timeline.shortest_beat().micros())))
+    widen(edit @count, wording.count_text(longest.ceil_div(timeline.shortest_beat().micros())))
   }
 }
 
 fn Widths.fit_waits(edit self, count: Duration) {
-  @next_bar = headings.next_bar.size
-  for number, wait in @longest_waits { widen(edit @next_bar, downbeat_text(number, count + wait)) }
+  @downbeat = headings.downbeat.size
+  for number, wait in @longest_waits {
+    widen(edit @downbeat, wording.downbeat_text(number, count + wait))
+  }
 }
 
 fn most_beats(timeline: Timeline) -> Int? {
@@ -229,7 +211,7 @@ fn tempo_width(parts: [Part], speed: Speed) -> Size {
 fn Widths.make_room_for(edit self, part: Part) {
   timeline = part.timeline
   beats = most_beats(timeline) else return
-  widen(edit @beat, "{beats} of {beats} +99%")
+  widen(edit @beat, wording.beat_text(beats, beats, percent_gone: 99))
   widen(edit @bar, absence_text(timeline, timeline.end()))
   for run in part.numbering.runs { @make_room_for_run(part, run) }
 }
@@ -243,9 +225,9 @@ fn Widths.make_room_for_run(edit self, part: Part, run: Run) {
     lowest = if highest < 10 { 0 } else { 10.pow("{highest}".size - 1) }
     first = run.first_index + max(lowest - run.first_number, 0)
 
-    widen(edit @bar, bar_text(part, end - 1))
+    widen(edit @bar, wording.bar_text(highest, is_rest: false))
     if part.timeline.bars[first..end].find_last_where(bar => bar.is_rest) is some(offset) {
-      widen(edit @bar, bar_text(part, first + offset))
+      widen(edit @bar, wording.bar_text(run.number_of(first + offset), is_rest: true))
     }
 
     edit wait = @longest_waits.get_or_insert(lowest, 0s)
@@ -332,6 +314,6 @@ fn show_cells(cells: Whereabouts, cue: Str, widths: Widths, style: Style) {
   ui.label(cells.bar, style, width: :fixed(max(widths.bar, widths.entry)))
   ui.label(cells.beat, beat_style, width: :fixed(max(widths.beat, widths.count)))
   ui.label(cells.tempo, style, width: :fixed(widths.tempo))
-  ui.label(cells.next_bar, style, width: :fixed(widths.next_bar))
+  ui.label(cells.downbeat, style, width: :fixed(widths.downbeat))
   ui.label(cue, style, width: :fill)
 }

@@ -20,7 +20,7 @@ fn viola_at(time: Duration) -> Text {
   part = score_of(viola).parts[0]
   cells = standing_at(part, time)
   cue = cue_text(cueing.coming(part, Playback.new(1m).stopped_at(time), Clock.monotonic()), 80)
-  [cells.bar, cells.beat, cells.tempo, cells.next_bar, cue].join("|")
+  [cells.bar, cells.beat, cells.tempo, cells.downbeat, cue].join("|")
 }
 
 expect viola_at(7.5s) == "waiting|||1 in 2.500s|in 6.5s: arco"
@@ -41,7 +41,7 @@ test "a long wait for bar 1 and a high bar number don't add up in the downbeat c
   (start, widest) =
     each(("0:00", "1000 in 4.000s"), ("20:00", "1 in 1200.000s"), ("200:00", "1 in 12000.000s"))
   parts = score_of("part A\nstarts {start}\nbars 1-1000 4/4\ntempo 1 60").parts
-  expect Widths(parts).next_bar == widest.size
+  expect Widths(parts).downbeat == widest.size
 }
 
 test "the table follows the playhead" {
