@@ -6,11 +6,10 @@ import ./chart
 import ./counting
 import ./cueing { Coming }
 import ./notation { time_text }
-import ./numbering { Run }
 import ./playback { Pass, Playback, Speed, full_speed }
 import ./score { Part }
-import ./tempo { Stretch }
 import ./timeline { Position, Timeline }
+import ./widths { Widths }
 import ./wording { Column, Reading }
 
 data Whereabouts {
@@ -130,134 +129,6 @@ const headings = Whereabouts {
   downbeat: Column.downbeat.name,
 }
 
-// How wide the columns before the cues have to be, at any moment of the piece.
-pub type Widths {
-  bar: Size,
-  beat: Size,
-  tempo: Size,
-  downbeat: Size = 0,
-  // What a count-in needs of the bar column and the beat column.
-  entry: Size = 0,
-  count: Size = 0,
-  // The longest wait for a downbeat with no count, by the lowest bar number that has as many
-  // digits.
-  longest_waits: Map<Int, Duration> = Map(),
-}
-
-// This reads every bar, so it's too slow to do for each frame.
-pub fn Widths.new(parts: [Part]) -> Widths {
-  var widths = Widths {
-    bar: headings.bar.size,
-    beat: headings.beat.size,
-    tempo: tempo_width(parts, full_speed),
-  }
-
-  for part in parts { widths.make_room_for(part) }
-
-  widths.fit_waits(count: 0s)
-  widths
-}
-
-pub fn Widths.fit_speed(edit self, parts: [Part], speed: Speed) {
-  @tempo = tempo_width(parts, speed)
-}
-
-// Makes room for the count that's chosen, and for any that's under way.
-pub fn Widths.fit_count_in(edit self, parts: [Part], playback: Playback, now: MonotonicTime) {
-  (@entry, @count) = (0, 0)
-  length = max(playback.count_in.length, playback.pass_at(now).count_in.length)
-  @fit_waits(length)
-  if length == 0s { return }
-
-  for part in parts {
-    timeline = part.timeline
-    beat = most_beats(timeline) else continue
-    highest = part.numbering.highest() else panic("the part has bars")
-    widen(edit @entry, wording.entry_text(highest, beat))
-
-    // The latest entry is counted through the wait, and for as long again.
-    longest = (length * 2).micros()
-    widen(edit @count, wording.count_text(longest.ceil_div(timeline.shortest_beat().micros())))
-  }
-}
-
-fn Widths.fit_waits(edit self, count: Duration) {
-  @downbeat = headings.downbeat.size
-  for number, wait in @longest_waits {
-    widen(edit @downbeat, wording.downbeat_text(number, count + wait))
-  }
-}
-
-fn most_beats(timeline: Timeline) -> Int? {
-  timeline.bars.max_by(bar => bar.meter.beats)?.meter.beats
-}
-
-fn tempo_width(parts: [Part], speed: Speed) -> Size {
-  var width: Size = headings.tempo.size
-
-  // Writing a reading out is the slow part, and a part may repeat its tempo at every bar.
-  var previous: Reading? = none
-  for part in parts {
-    for mark in part.marks {
-      reading = widest_reading(mark.stretch, speed)
-      if previous != reading { widen(edit width, reading.text()) }
-      previous = reading
-    }
-  }
-
-  width
-}
-
-fn Widths.make_room_for(edit self, part: Part) {
-  timeline = part.timeline
-  beats = most_beats(timeline) else return
-  widen(edit @beat, wording.beat_text(beats, beats, percent_gone: 99))
-  widen(edit @bar, absence_text(timeline, timeline.end()))
-  for run in part.numbering.runs { @make_room_for_run(part, run) }
-}
-
-// Only the last bar, the last rest and the longest wait count among bars 0 to 9, among bars 10 to
-// 99, and so on.
-fn Widths.make_room_for_run(edit self, part: Part, run: Run) {
-  var end = run.end_index()
-  while end > run.first_index {
-    highest = run.number_of(end - 1)
-    lowest = if highest < 10 { 0 } else { 10.pow("{highest}".size - 1) }
-    first = run.first_index + max(lowest - run.first_number, 0)
-
-    widen(edit @bar, wording.bar_text(highest, is_rest: false))
-    if part.timeline.bars[first..end].find_last_where(bar => bar.is_rest) is some(offset) {
-      widen(edit @bar, wording.bar_text(run.number_of(first + offset), is_rest: true))
-    }
-
-    edit wait = @longest_waits.get_or_insert(lowest, 0s)
-    wait = max(wait, longest_wait(part.timeline, first, end))
-    end = first
-  }
-}
-
-fn widen(edit width: Size, cell: Str) { width = max(width, tui.display_width(cell)) }
-
-// A ramp passes through tempos with a decimal place, so one to 100 is widest at 99.9.
-fn widest_reading(stretch: Stretch, speed: Speed) -> Reading {
-  opening = stretch.tempo.per_minute
-  ramp = stretch.ramp else return Reading(stretch, opening, speed)
-  fastest = Reading(stretch, max(opening, stretch.per_minute_after(ramp.seconds)), speed)
-  tenths = (fastest.per_minute * 10.0).round()
-  Reading { ..fastest, per_minute: (tenths / 10.0).ceil() - 0.1 }
-}
-
-// The longest that a player waits for one of `bars[first..end]`, from the bar before or from 0:00.
-fn longest_wait(timeline: Timeline, first: Int, end: Int) -> Duration {
-  var longest = 0s
-  for index in first..end {
-    since = if index == 0 { 0s } else { timeline.downbeat(index - 1) }
-    longest = max(longest, timeline.downbeat(index) - since)
-  }
-
-  longest
-}
-
 // Takes a line and at most `max_rows` rows below it, and scrolls with the selected player if that's
 // too few.
 pub fn show(app: App, widths: Widths, now: MonotonicTime, columns: Size, max_rows: Int) {
@@ -311,8 +182,8 @@ fn show_line_above(playback: Playback, hidden_above: Int, hidden_below: Int) {
 
 fn show_cells(cells: Whereabouts, cue: Str, widths: Widths, style: Style) {
   beat_style = Style { ..style, reverse: cells.is_beat_lit }
-  ui.label(cells.bar, style, width: :fixed(max(widths.bar, widths.entry)))
-  ui.label(cells.beat, beat_style, width: :fixed(max(widths.beat, widths.count)))
+  ui.label(cells.bar, style, width: :fixed(widths.bar))
+  ui.label(cells.beat, beat_style, width: :fixed(widths.beat))
   ui.label(cells.tempo, style, width: :fixed(widths.tempo))
   ui.label(cells.downbeat, style, width: :fixed(widths.downbeat))
   ui.label(cue, style, width: :fill)

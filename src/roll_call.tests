@@ -37,13 +37,6 @@ test "the tempo is read in the note value that a ramp begins with" {
   expect standing_at(part, 18s).tempo == "♩=90 accel."
 }
 
-test "a long wait for bar 1 and a high bar number don't add up in the downbeat column" {
-  (start, widest) =
-    each(("0:00", "1000 in 4.000s"), ("20:00", "1 in 1200.000s"), ("200:00", "1 in 12000.000s"))
-  parts = score_of("part A\nstarts {start}\nbars 1-1000 4/4\ntempo 1 60").parts
-  expect Widths(parts).downbeat == widest.size
-}
-
 test "the table follows the playhead" {
   var viewer = Viewer(example())
   _ = viewer.press(" ")

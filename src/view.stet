@@ -7,30 +7,31 @@ import ./go_to
 import ./help
 import ./notation { time_text }
 import ./pacing
-import ./roll_call { Widths }
+import ./roll_call
+import ./widths { Sizer }
 
 // How many columns an arrow and a page key pan by.
 const short_pan = 5
 const long_pan = 50
 
-type State { app: App, widths: Widths }
+type State { app: App, sizer: Sizer }
 
 // Runs the viewer on the screen until it's quit or interrupted.
 pub fn run(take app: App) -> ui.Ending {
   options = ui.Options { uses_mouse: false, uses_alt: false }
-  var state = State { widths: Widths(app.score.parts), app }
+  var state = State { sizer: Sizer(app.score.parts), app }
   pacing.run(edit state, options, (edit draft, edit provider, now) => with ui.View = edit provider {
-    show(edit draft.app, edit draft.widths, now)
+    show(edit draft.app, edit draft.sizer, now)
     draft.app.playback.is_playing(now)
   })
 }
 
-// This runs several times for each key or timer, so it changes the state only inside a handler.
-pub fn show(edit app: App, edit widths: Widths, now: MonotonicTime) {
+// This runs several times for each key or timer, so it changes the app only inside a handler.
+pub fn show(edit app: App, edit sizer: Sizer, now: MonotonicTime) {
   show_heading(app, now)
   ui.with_size((columns, rows) => {
     ui.canvas((edit frame) => chart.draw(edit frame, app, now))
-    roll_call.show(app, widths, now, columns, max_rows: rows / 2)
+    roll_call.show(app, sizer.widths, now, columns, max_rows: rows / 2)
   })
 
   if ui.is_pressed(:up) { app.select(:back) }
@@ -38,16 +39,13 @@ pub fn show(edit app: App, edit widths: Widths, now: MonotonicTime) {
   match app.mode {
     :score => {
       show_hint(app)
-      (speed, count_in) = (app.playback.speed, app.playback.count_in)
       handle_keys(edit app, now)
-      if app.playback.speed != speed { widths.fit_speed(app.score.parts, app.playback.speed) }
-      if app.playback.count_in != count_in {
-        widths.fit_count_in(app.score.parts, app.playback, now)
-      }
     }
     :go_to(prompt) => go_to.show(edit app, prompt)
     :help => if help.show() { app.mode = :score }
   }
+
+  sizer.fit(app.score.parts, app.playback, now)
 }
 
 fn show_hint(app: App) {

@@ -2,16 +2,16 @@
 import extra/term_ui as ui
 import extra/tui
 import ./app { App }
-import ./roll_call { Widths }
 import ./score { Score }
 import ./view
+import ./widths { Sizer }
 
 // The view with no terminal, and with a clock that only moves when a test says so.
-pub type Viewer { pub app: App, widths: Widths, pub session: ui.Session, pub now: MonotonicTime }
+pub type Viewer { pub app: App, sizer: Sizer, pub session: ui.Session, pub now: MonotonicTime }
 
 pub fn Viewer.new(take score: Score, columns: Size = 80, rows: Size = 24) -> Viewer {
   Viewer {
-    widths: Widths(score.parts),
+    sizer: Sizer(score.parts),
     app: App.new(score),
     session: ui.Session.new((columns, rows)),
     now: Clock.monotonic(),
@@ -20,7 +20,7 @@ pub fn Viewer.new(take score: Score, columns: Size = 80, rows: Size = 24) -> Vie
 
 pub fn Viewer.render(edit self) -> tui.Frame {
   @session.render((edit provider) => with ui.View = edit provider {
-    view.show(edit @app, edit @widths, @now)
+    view.show(edit @app, edit @sizer, @now)
   })
 }
 

@@ -1,4 +1,3 @@
-// Tests that the table's columns are as wide as they have to be, and stay put.
 import ./helpers { part_b, pick, score_of, twelve_players }
 import ./keys { home_key }
 import ./score { Score }
@@ -7,6 +6,13 @@ import ./viewer { Viewer, row_of, table_on }
 test "a short cue is whole in a crowded table" {
   var viewer = Viewer(twelve_players())
   expect row_of(viewer.press(""), "Flute") == "Flute 1 1 of 4 ♩=60 1 now in 8.0s: solo"
+}
+
+test "a long wait for bar 1 and a high bar number don't add up in the downbeat column" {
+  (start, widest) =
+    each(("0:00", "1000 in 4.000s"), ("20:00", "1 in 1200.000s"), ("200:00", "1 in 12000.000s"))
+  parts = score_of("part A\nstarts {start}\nbars 1-1000 4/4\ntempo 1 60").parts
+  expect Sizer(parts).widths.downbeat == widest.size
 }
 
 // These parts differ in all that can make a cell wider.
