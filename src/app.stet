@@ -1,6 +1,7 @@
 // The viewer's state, and what each command does to it. It knows nothing of keys or of drawing.
 import ./axis { Zoom }
 import ./looping { Mark }
+import ./millisecond { Millisecond }
 import ./notation { BarOrBeat }
 import ./playback { CountIn, Pass, Playback, Speed }
 import ./restarts { Tolerance }
@@ -245,16 +246,15 @@ pub fn App.jump_to(edit self, written: BarOrBeat) -> Bool {
   true
 }
 
-// Stops in the millisecond that begins at `start`, every moment of which the heading shows alike.
-// It stops on the last of anyone's beats to begin there, so that all of those have begun, or at
-// `start` if there's none.
-pub fn App.jump_to_millisecond(edit self, start: Duration) {
-  require 0s <= start <= @playback.end, start == start.round_down(1ms)
+// Stops on the last of anyone's beats to begin in this millisecond, so that all of those have
+// begun, or at its start if there's none.
+pub fn App.jump_to_millisecond(edit self, typed: Millisecond) {
+  require 0s <= typed.start <= @playback.end
 
-  claim every now: MonotonicTime { @playback.time(now).round_down(1ms) == start }
+  claim every now: MonotonicTime { @playback.time(now).round_down(1ms) == typed.start }
 
   claim every now: MonotonicTime {
-    @playback.time(now) == start or @score.has_beat_at(@playback.time(now))
+    @playback.time(now) == typed.start or @score.has_beat_at(@playback.time(now))
   }
 
   // Whoever has a beat that begins in this millisecond is told that beat, unless it ends there too.
@@ -263,15 +263,15 @@ pub fn App.jump_to_millisecond(edit self, start: Duration) {
       every position: Position {
         if part.timeline.time_of(position) is some(begins)
             and part.timeline.end_of(position) is some(ends)
-            and begins.round_down(1ms) == start
-            and ends.round_down(1ms) != start {
+            and begins.round_down(1ms) == typed.start
+            and ends.round_down(1ms) != typed.start {
           part.timeline.position_at(@playback.time(now)) == position
         }
       }
     }
   }
 
-  @stop_at(@score.last_beat_between(start, start + 999us) else start)
+  @stop_at(@score.last_beat_between(typed.start, typed.last_moment()) else typed.start)
 }
 
 // Stops on the selected player's nearest downbeat that way, if there is one.

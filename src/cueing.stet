@@ -6,7 +6,7 @@ pub data Coming { cues: [Cue], wait: Duration }
 
 // The player's next cues, unless the pass ends before it gets to them.
 fn in_pass(part: Part, pass: Pass, end: Duration? = none) -> Coming? {
-  cues = part.next_cues(pass.playhead())
+  cues = part.cues_now_or_next(pass.playhead())
   time = try cues.first()?.time
   if end is some(last) and time >= last and not pass.is_at(time) { return none }
   Coming { cues, wait: pass.wait_for(time) }
@@ -14,7 +14,7 @@ fn in_pass(part: Part, pass: Pass, end: Duration? = none) -> Coming? {
 
 pub fn coming(part: Part, playback: Playback, now: MonotonicTime) -> Coming? {
   // Without a loop, or when it's stopped, they're just the next from the playhead.
-  spec next = part.next_cues(playback.time(now))
+  spec next = part.cues_now_or_next(playback.time(now))
   claim if playback.looped is none or not playback.is_playing(now) {
     if result is some(due) { due.cues == next } else { next.is_empty() }
   }

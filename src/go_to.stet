@@ -2,6 +2,7 @@
 import extra/term_ui as ui
 import extra/tui { Style }
 import ./app { App, Prompt }
+import ./millisecond { Millisecond }
 import ./notation
 
 data Complaint { message: Text }
@@ -13,7 +14,12 @@ fn go(edit app: App, destination: Str) {
       fail Complaint { message: "The piece ends at {notation.time_text(end, :milliseconds)}." }
     }
 
-    if typed.is_whole_ms { app.jump_to_millisecond(typed.time) } else { app.stop_at(typed.time) }
+    if typed.is_whole_ms {
+      app.jump_to_millisecond(Millisecond { start: typed.time })
+    } else {
+      app.stop_at(typed.time)
+    }
+
     return
   }
 

@@ -4,6 +4,7 @@
 // clock whenever it's asked. Nothing is added up frame by frame, so a late or missing frame can't
 // lose any time.
 import ./looping { Loop, Mark }
+import ./millisecond { Millisecond }
 
 // As a percentage of the written tempos.
 pub type Speed = Int where 25 <= it <= 150
@@ -37,7 +38,7 @@ pub fn Pass.is_waiting(self) -> Bool { @reached < @from }
 
 // All that's in the millisecond that the heading shows is at the playhead, even if it has gone by.
 pub fn Pass.is_at(self, moment: Duration) -> Bool {
-  moment.round_down(1ms) == @playhead().round_down(1ms)
+  Millisecond.containing(@playhead()).has(moment)
 }
 
 // How long it takes to get to this moment, with what's left of the playhead's wait.

@@ -108,7 +108,7 @@ fn pace_text(part: Part, time: Duration, speed: Speed) -> Text {
 }
 
 fn downbeat_cell(part: Part, pass: Pass) -> Text {
-  index = part.timeline.next_bar(pass.playhead()) else return ""
+  index = part.timeline.bar_now_or_next(pass.playhead()) else return ""
   wording.downbeat_text(
     part.numbering.number_of(index),
     pass.wait_for(part.timeline.downbeat(index)),

@@ -1,4 +1,5 @@
 // A loaded piece, in which everything has its place on one axis of time.
+import ./millisecond { Millisecond }
 import ./notation { BarOrBeat }
 import ./numbering { Numbering }
 import ./tempo { Stretch }
@@ -116,8 +117,9 @@ pub fn Part.first_cue_from(self, time: Duration) -> Size {
   @cues.partition_point(cue => cue.time < time)
 }
 
-// All the cues in this time's millisecond, or else all those of the next moment that has any.
-pub fn Part.next_cues(self, time: Duration) -> [Cue] {
+// All the cues in this time's millisecond, even those that have just passed, or else all those of
+// the next moment that has any.
+pub fn Part.cues_now_or_next(self, time: Duration) -> [Cue] {
   spec due = @cues.filter(cue => cue.time.round_down(1ms) == time.round_down(1ms))
   claim if not due.is_empty() { result == due }
   claim if due.is_empty() {
@@ -130,16 +132,16 @@ pub fn Part.next_cues(self, time: Duration) -> [Cue] {
       and every cue in @cues { not (time <= cue.time < first.time) }
   }
 
-  now = @cues_in_millisecond(time)
+  now = @cues_in(Millisecond.containing(time))
   if not now.is_empty() { return now }
 
   coming = @cues[@first_cue_from(time)..]
   coming[..coming.partition_point(cue => cue.time == coming[0].time)]
 }
 
-fn Part.cues_in_millisecond(self, time: Duration) -> [Cue] {
-  claim result == @cues.filter(cue => cue.time.round_down(1ms) == time.round_down(1ms))
+fn Part.cues_in(self, shown: Millisecond) -> [Cue] {
+  claim result == @cues.filter(cue => cue.time.round_down(1ms) == shown.start)
 
-  coming = @cues[@first_cue_from(time.round_down(1ms))..]
-  coming[..coming.partition_point(cue => cue.time.round_down(1ms) == time.round_down(1ms))]
+  coming = @cues[@first_cue_from(shown.start)..]
+  coming[..coming.partition_point(cue => shown.has(cue.time))]
 }

@@ -2,6 +2,7 @@
 //
 // Each beat's time is rounded to a microsecond once, as the part is loaded, and both conversions
 // look it up in the same table. So no rounding can move a beat on its way there and back.
+import ./millisecond { Millisecond }
 
 pub type Count = Int where it >= 1
 
@@ -135,8 +136,9 @@ pub fn Timeline.first_bar_from(self, time: Duration) -> Size {
   @bars.partition_point(bar => @times[bar.first_beat] < time)
 }
 
-// The index of the last bar that begins in this time's millisecond, or else of the next to begin.
-pub fn Timeline.next_bar(self, time: Duration) -> Size? {
+// The index of the last bar that begins in this time's millisecond, even if it has just begun, or
+// else of the next to begin.
+pub fn Timeline.bar_now_or_next(self, time: Duration) -> Size? {
   spec shown = time.round_down(1ms)
   claim (result is none) == every index in 0..@bars.size { @downbeat(index) < shown }
   claim if result is some(index) {
@@ -148,9 +150,9 @@ pub fn Timeline.next_bar(self, time: Duration) -> Size? {
       }
   }
 
-  start = time.round_down(1ms)
-  next = @bars.partition_point(bar => @times[bar.first_beat].round_down(1ms) <= start)
-  if next > 0 and @downbeat(next - 1) >= start { return next - 1 }
+  now = Millisecond.containing(time)
+  next = @bars.partition_point(bar => @times[bar.first_beat] <= now.last_moment())
+  if next > 0 and now.has(@downbeat(next - 1)) { return next - 1 }
   if next < @bars.size { next } else { none }
 }
 
