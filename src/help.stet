@@ -27,8 +27,8 @@ const symbols: List<(Text, Text)> = [
   ("[───]", "the loop, on the ruler"),
 ]
 
-// Returns true when the user closes it. It isn't a `ui.dialog`, because that would swallow the
-// terminal's replies, which pace the score behind it.
+// Returns true when the user closes it. It isn't a `ui.dialog`, because that would take all the
+// keys, and ↑ and ↓ still choose a player behind it.
 pub fn show() -> Bool {
   ui.overlay(:center, () => ui.panel("Keys and symbols (Esc closes this)", padding: (1, 0), () => {
     show_entries(keys)

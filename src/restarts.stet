@@ -48,7 +48,12 @@ spec fn players_meet(parts: [Part], time: Duration, tolerance: Duration) -> Bool
 }
 
 // The player's first played downbeat in the window.
-fn entry(timeline: Timeline, next_index: Size, time: Duration, tolerance: Tolerance) -> Duration? {
+fn joining_downbeat(
+  timeline: Timeline,
+  next_index: Size,
+  time: Duration,
+  tolerance: Tolerance,
+) -> Duration? {
   proved require next_index == timeline.first_bar_from(time)
 
   claim (result is not none) == joins_in(timeline, time, tolerance)
@@ -77,7 +82,7 @@ fn is_meeting(parts: [Part], time: Duration, tolerance: Tolerance) -> Bool {
     timeline = part.timeline
     bar_index = timeline.first_bar_from(time)
     if timeline.barline(bar_index) - tolerance <= time {
-      if entry(timeline, bar_index, time, tolerance) is not none { joining += 1 }
+      if joining_downbeat(timeline, bar_index, time, tolerance) is not none { joining += 1 }
     } else if bar_index > 0 and not timeline.bars[bar_index - 1].is_rest {
       return false
     }
@@ -149,7 +154,7 @@ pub fn spread(parts: [Part], time: Duration, tolerance: Tolerance) -> Duration {
     timeline = part.timeline
     bar_index = timeline.first_bar_from(time)
     if timeline.barline(bar_index) - tolerance > time { continue }
-    if entry(timeline, bar_index, time, tolerance) is some(downbeat) {
+    if joining_downbeat(timeline, bar_index, time, tolerance) is some(downbeat) {
       latest = max(latest, downbeat)
     } else if timeline.is_playing(time) {
       latest = max(latest, timeline.barline(bar_index))

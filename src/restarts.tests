@@ -77,16 +77,16 @@ data ModelBar { begins: Int, ends: Int, is_rest: Bool }
 fn model_points(players: [List<ModelBar>], tolerance: Int) -> List<Duration> {
   var found = List<Duration>()
   for tick in 0..(players.filter_map(bars => bars.last()?.ends).max() else 0) {
-    var entries = List<Int>(), is_anyone_left_out = false
+    var joining = List<Int>(), is_anyone_left_out = false
     for bars in players {
       is_active = bars.any(bar => not bar.is_rest and bar.begins <= tick < bar.ends)
       near = bars.filter(bar => tick <= bar.begins <= tick + tolerance)
       is_finishing = bars.last() is some(last) and last.ends <= tick + tolerance
       if is_active and near.is_empty() and not is_finishing { is_anyone_left_out = true }
-      if near.first_where(it => not it.is_rest) is some(bar) { entries.push(bar.begins) }
+      if near.first_where(it => not it.is_rest) is some(bar) { joining.push(bar.begins) }
     }
 
-    if entries.size >= 2 and entries.has(tick) and not is_anyone_left_out { found.push(tick * 1us) }
+    if joining.size >= 2 and joining.has(tick) and not is_anyone_left_out { found.push(tick * 1us) }
   }
 
   found

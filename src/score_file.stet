@@ -56,10 +56,12 @@ fn is_huge(text: Str) -> Bool {
 fn refuse_huge_bars(range: Str) {
   (first, last) = range.cut('-')
   if not is_huge(first) and not is_huge(last else first) { return }
-  if first.parse_digits(10) is some(number) and number <= Int.max_value() - max_beats {
-    fail LineProblem.too_many_beats
-  }
 
+  // If only the last number is huge, the range has every number from its first to beyond the
+  // largest Int. Each of those bars has at least one beat.
+  has_too_many_bars =
+    first.parse_digits(10) is some(number) and Int.max_value() - number >= max_beats
+  if has_too_many_bars { fail LineProblem.too_many_beats }
   fail LineProblem.number_too_large
 }
 

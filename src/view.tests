@@ -99,6 +99,11 @@ test "the piece plays on behind the help" {
   expect not viewer.session.has_quit()
 }
 
+test "a player can be chosen behind the help" {
+  var viewer = Viewer(example())
+  expect viewer.press("?{down}?g").contains("Go to Cello's bar")
+}
+
 test "the help lists the keys for rehearsing, and fits 80 by 24" {
   var viewer = Viewer(quintet())
   screen = squeezed(viewer.press("?"))
