@@ -59,26 +59,13 @@ test "a folded lane leaves out a meter that would cover the next barline" {
   expect frame.text().trim() == "┃1•──┃2─•─┃3─•──║"
 }
 
-// A bar is from 2 to 20 columns wide, which is room enough for its barline and one digit.
 type Beats = Int where 1 <= it <= 4
 type Metronome = Int where 60 <= it <= 150
-
-test "folding a lane hides none of its barlines" (meters: [Beats; 4], per_minute: Metronome) {
-  var file = "part A\n"
-  for index, beats in meters { file.add("bars {index + 1} {beats}/4\n") }
-  part = score_of("{file}tempo 1 {per_minute}").parts[0]
-
-  axis = Axis.around(4s, :two_seconds, 90)
-  var open = Frame.new((90, height)), folded = Frame.new((90, 1))
-  draw(edit open, 0, part, axis, :usual)
-  draw_folded(edit folded, 0, part, axis, :usual)
-  expect barlines(folded.text().lines()[0]) == barlines(open.text().lines()[beat_row])
-}
 
 // A few bars of one meter, whose numbers have from 1 to 7 digits.
 data Section { bars: Beats, beats: Beats, unit: u8, digits: u8, is_rest: Bool }
 
-test "a folded lane hides a barline only under the number of a narrow bar among others" (
+test "folding adds no barline, and hides one only under the number of a narrow bar among others" (
   sections: [Section; 4],
   per_minute: Metronome,
   focus_tenths: u8,
@@ -102,7 +89,11 @@ test "a folded lane hides a barline only under the number of a narrow bar among 
     // A lane that has scrolled out of view has no lines.
     row = (folded.text().lines().get(0) else "").pad_end(90).char_list()
     for column, is_barline in barlines(open.text().lines().get(beat_row) else "") {
-      if is_barline and row[column] is not '┃' | '║' { expect may_hide(part, axis, row, column) }
+      if row[column] is '┃' | '║' {
+        expect is_barline
+      } else if is_barline {
+        expect may_hide(part, axis, row, column)
+      }
     }
   }
 }

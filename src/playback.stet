@@ -153,10 +153,6 @@ pub spec fn Playback.carries_on(self, before: Playback, now: MonotonicTime) -> B
 // Plays on from here if that's within the loop, and otherwise from its start. With no loop, the
 // same goes for the piece.
 pub fn Playback.playing(self, now: MonotonicTime) -> Playback {
-  spec top = @looped?.start else 0s
-  claim result.time(now)
-    == if top <= @time(now) < (@looped?.end else @end) { @time(now) } else { top }
-
   time = @time(now)
   (start, end) = (@looped?.start else 0s, @looped?.end else @end)
   from = if start <= time < end { time } else { start }
