@@ -15,5 +15,5 @@ pub fn Millisecond.last_moment(self) -> Duration { @start + (1ms - 1us) }
 pub fn Millisecond.has(self, time: Duration) -> Bool {
   claim result == (time.round_down(1ms) == @start)
 
-  @start <= time <= @last_moment()
+  Millisecond.containing(time) == self
 }
