@@ -23,7 +23,6 @@ None.
 - A line that repeats one of the part's bar numbers is refused, as in `the part already has a bar 3`, with the lowest that it repeats.
 - Digits that are past the limit of a bar's number aren't read as a bar. A `bars` line is told the limit, unless it plainly has too many beats as well. Any other line, and the prompt, say what they expected.
 - An accel or a rit changes the tempo by the same amount each second, so going from 60 to 120 takes as long as a steady 90.
-- An electronic part that's written in bars is a player, so a restart point needs its downbeat too. Written as cues in seconds, with no bars, it never stands in the way of one.
 - A restart point's mark rounds its spread up to a millisecond.
 - A tempo carries over a change of meter with note lengths unchanged, and after an accel or a rit it stays where that left it.
 - Tempos are shown to one decimal place, so 60.04 reads as 60, though it's played as written.

@@ -2,9 +2,16 @@
 
 A scrolling score, in the terminal, for players who each follow their own changing tempo. It lays every part out in real seconds, tells everyone where they are, and marks the places where their downbeats nearly coincide, which are good places to restart a rehearsal.
 
+Its main rules are proved, such as that a beat's time leads back to the same beat, and that a restart point is offered only where every active player has a downbeat. Reading files, drawing the screen and coping with a slow terminal are only tested. [The last section](#whats-proved-and-whats-tested) has the details.
+
+## A first run
+
+In Crossing, a flute speeds up while a cello slows down, against a fixed tape. Build the program, and open that piece:
+
     stet build -o tmp/tempos
     tmp/tempos examples/crossing.score
-    tmp/tempos examples/crossing.score --tolerance 25ms
+
+It opens at 0:00, with the flute chosen. To see where everyone is at the cello's bar 15, press ↓ to choose the cello, type `g15` and press Enter. A terminal of 80 by 24 then shows this:
 
 ```text
 Crossing               14 restart points within 50ms  stopped 0:29.403 of 2:00.2
@@ -23,6 +30,8 @@ Cello   ──•──┃──•──•──•───┃──•──
          14        15     │  16        17        18        19        20
 Tape    ─┃──•──•───┃──•──•───┃──•──•───┃──•──•───┃──•──•───┃──•──•───┃──•──•───┃
                           │         ▲sine sweep
+                          │            ┊
+                          │            ┊
 ────────────────────────────────────────────────────────────────────────────────
         bar      beat        tempo          downbeat     cue
 Flute   9        1 of 4 +21% ♩=85.1 accel.  10 in 2.596s in 18.6s: fff
@@ -31,7 +40,15 @@ Tape    15       3 of 3 +10% ♩=90           16 in 0.596s in 2.1s: sine sweep
 space play  ←→ pan  +- zoom  ↑↓ player  g go to  n p restart  ? help  q quit
 ```
 
-| Key | |
+Each player has a **lane**, with their downbeats (┃), beats (•) and cues (▲) under a ruler of seconds. The **table** below says where they are at the **playhead** (▼), and what comes next. Here the flute is 21% of the way through the first beat of its bar 9, so this is an awkward place to start.
+
+Press `n` to go to the next **restart point** (◆), at 0:32, where all three have a downbeat. Press space to play from there, and `q` to quit.
+
+Downbeats count as meeting if they're within the **tolerance**, which starts at 50 ms. You can change it with `[` and `]`, or as you open the piece:
+
+    tmp/tempos examples/crossing.score --tolerance 25ms
+
+| Key | What it does |
 |-|-|
 | space | play or stop |
 | ← → PgUp PgDn | pan. While it plays, this leaves the clock running, and `f` follows the playhead again |
@@ -41,67 +58,16 @@ space play  ←→ pan  +- zoom  ↑↓ player  g go to  n p restart  ? help  q 
 | g | go to that player's bar (`12`) or beat (`12.3`), or to a time (`1:30`) |
 | , . | that player's previous or next bar |
 | p n | previous or next restart point |
-| [ ] | tighter or looser tolerance, which starts at 50 ms |
+| [ ] | tighter or looser tolerance |
 | < > | slower or faster, by five points, from 25% to 150% |
 | c | count in for 2, 4 or 8 seconds, or not at all |
 | a b | start or end the loop at the playhead |
 | x | clear the loop |
 | ? q | help, quit |
 
-The **table** takes up to half the screen, and scrolls with the chosen player if that's too little. The line above it then says how many players are hidden each way, as `↑ 2 more` and `↓ 2 more`.
+## Writing a score
 
-A **name**, in the lanes and the table, may take a sixth of the screen's width, or 14 columns if that's more. A longer one loses its middle, and keeps as much of its end as fits in five columns, as in `Bass Cla…net 2`. Names that differ only in the middle may still look alike.
-
-A cue or a downbeat is **now** if it's anywhere in the millisecond that the heading shows, on either side of the playhead. Of several downbeats of one player there, the last is named. While the heading says `counting`, nothing is `now` yet: those count as being at the playhead, and every wait includes what's left of the playhead's own, whether or not you're counted in.
-
-The table's **cue** column gives all of a player's cues that are now, or else all those at the next moment that has any. They're in order of time, and then as written, and are cut short if they don't fit. The column has all the room that the others don't need for this score. Those stay put while it plays, counts or jumps.
-
-A **typed time** that's a whole number of milliseconds stands for every moment that the heading shows that way. If anyone's beat begins at one of them, even a beat of rest, the playhead stops exactly on it, or on the last if there are several. Otherwise, and for a finer time such as `0:03.4283`, it stops at the time typed. So you can note the time of a beat, and type it in later to come back.
-
-The limit is that two beats of one player that begin in the same millisecond can't be told apart by their time: it leads to the later one. Likewise, if a player's last beat is over within the millisecond that it begins in, someone else's beat can carry the playhead past it. Go to such a beat by its bar and beat.
-
-A **restart point** (◆) is a downbeat that someone plays, at which every active player has a downbeat too, or has one no more than the tolerance later. At least two players have to play those bars. A player isn't active before their first bar, after their last, or in a bar of rest. The mark says how far apart the downbeats are. A final barline counts here as the downbeat of a bar of rest, so a player who is just finishing doesn't spoil a point, and does count in its mark.
-
-## Rehearsing a passage
-
-To work on the cello's bars 15 and 16 in Crossing:
-
-1. Choose Cello with ↓. Type `g15` and Enter, and press `a` to start the loop there.
-2. Type `g17` and Enter, and press `b` to end it.
-3. Press `<` five times for 75%, and `c` twice for a count of four seconds.
-4. Press space. Everyone is counted in, and the passage goes round, with the count each time, until you press space again. Press `>` as it gets easier, and `x` to play on past its end.
-
-```text
-──────────────────────────────────── speed 75%  count 4s  loop 0:29.403-0:34.745
-        bar      beat        tempo          downbeat     cue
-Flute   9.2      count 7     ♩=64.6 accel.  10 in 6.596s
-Cello   15.1     count 7     ♩=71.2 rit.    15 in 4.000s
-Tape    16.1     count 7     ♩=67.5         16 in 4.596s in 6.1s: sine sweep
-```
-
-The line above the table shows whichever of the three you've changed.
-
-At a **speed** of 50%, a second of the score takes two on the clock. A change acts at once, even while it plays or counts. The table gives tempos as played, and the lanes as written. All times, waits and tolerances stay in the score's seconds, and so does the count's length.
-
-With a **count-in**, the playhead waits that long whenever playback starts, and the heading says `counting`. Your *entry* is your first played beat that begins at that place or after it. You're counted in if it's no more than the count's length later, and before the end of any loop. Until then your row gives the entry, its tempo and the beats that are left, and flashes for the first third of each. They're as long as your entry beat, and laid back from it, so a later entry is still being counted after the playhead has set off. Any stop or jump ends every count, and a change of length applies from the next.
-
-The **loop** is shown on the ruler as `[` and `]`. Both `a` and `b` stop the playback. An end that you haven't set is the piece's own, and a mark on or beyond the other end puts that one back to the piece's own. `a` at the piece's end and `b` at 0:00 leave the loop as it was. Jumps go anywhere and keep the loop. Space plays on from the playhead if that's in the loop, and otherwise from its start. After `x`, playback and any count carry on, with the same players counted.
-
-While it plays or counts in a loop, the cue column leaves out cues at or after the loop's end, unless they're in the heading's millisecond. If you have none left before the end, it gives those that you'd be given at the loop's start. Their wait includes the rest of this turn, and the next count at the length that's chosen now. If you have none in the loop, it's empty. When stopped it ignores the loop, as the downbeat column always does.
-
-## On a slow or unreliable connection
-
-So that frames don't pile up on their way, the viewer asks the terminal for a status reply after each.
-
-A **lost reply** can't always be told from a late one. A terminal that owes replies is asked again every few seconds, and once it has owed some for five seconds on end, the score waits for it to catch up. If it answers and then stays silent for two seconds with nothing more asked of it, whatever it still owes is taken as lost. One that has been slow is given twice its longest silence instead, up to seven seconds. The screen can stand still meanwhile. If later requests are answered promptly, all is back to normal within fifteen seconds of the last loss.
-
-The limit is that a reply which is merely later than that is taken as lost too. A slow terminal can then be that many more frames behind until playback stops, and if you quit first, the reply is typed into your shell.
-
-A **reply in pieces** is never read as keys, if they're up to a second apart. Esc can't be told from a reply's first byte, so while a reply is owed, Esc acts when anything else follows it, or after 1.25 s. At other times it acts at once. The limit is that pieces which are further apart than that are read as keys, and so is a piece of just one byte if the reply was no longer expected. And if you type Esc, `[`, `0` and `n` yourself, they can be taken for a reply.
-
-## Score files
-
-Name one file, or several, such as one for each player.
+A score is a text file that gives each part's bars, tempos and cues. Save this one as bridges.score, and open it with `tmp/tempos bridges.score`. You can also name several files, such as one for each player.
 
 ```text
 # A line that begins with # is a comment.
@@ -126,9 +92,8 @@ part Electronics
 - `12` is a bar, and `12.3` is its third beat. A range includes both its ends, so the accel above reaches 120 as bar 12 ends.
 - Bars come before the lines that name them. Tempo marks go in playing order, and the first is at the part's first bar.
 - A plain tempo counts quarter notes, and `3/8=72` counts dotted quarters.
-- Tempos are kept to about 16 digits. So once a part has played for some decades, a beat can be a microsecond or more from its exact time, and several after a thousand years. How many marks it has, and how late it starts, make no difference.
 - A time such as `1:10` counts from the start of the piece. `starts` is when the part's first bar begins, and is 0:00 if it's left out.
-- A score may have 20,000,000 beats, counting rests, over all its parts and files. The line that takes it past that is reported as a mistake. That many take about 360 MB in 4/4, and about 1 GB in bars of one beat.
+- A part may have only cues, as Electronics does. It then never stands in the way of a restart point. An electronic part that's written in bars is a player like any other.
 
 ### Bar numbers
 
@@ -153,6 +118,72 @@ part Cello
 - A part's bars are played in the order of its lines, each straight after the last. Within a line the numbers go up by one, and those that are skipped between lines take no time.
 - An accel or a rit takes in all that's played from its first bar or beat to its last, so the one above lasts two bars. `,` and `.` go in playing order too.
 - A number may be from 0 to 9,223,372,036,854,775,807. A part can use each only once, so bars that are played again need numbers of their own.
+
+## Rehearsing a passage
+
+To work on the cello's bars 15 and 16, open Crossing again and follow these steps:
+
+1. Choose Cello with ↓. Type `g15` and Enter, and press `a` to start the loop there.
+2. Type `g17` and Enter, and press `b` to end it.
+3. Press `<` five times for 75%, and `c` twice for a count of four seconds.
+4. Press space. Everyone is counted in, and the passage goes round, with the count each time, until you press space again. Press `>` as it gets easier, and `x` to play on past its end.
+
+As the count begins, the table reads:
+
+```text
+──────────────────────────────────── speed 75%  count 4s  loop 0:29.403-0:34.745
+        bar      beat        tempo          downbeat     cue
+Flute   9.2      count 7     ♩=64.6 accel.  10 in 6.596s
+Cello   15.1     count 7     ♩=71.2 rit.    15 in 4.000s
+Tape    16.1     count 7     ♩=67.5         16 in 4.596s in 6.1s: sine sweep
+```
+
+The line above the table shows the speed, the count and the loop, if you've changed them.
+
+At a **speed** of 50%, a second of the score takes two on the clock. A change acts at once, even while it plays or counts. The table gives tempos as played, and the lanes as written. All times, waits and tolerances stay in the score's seconds, and so does the count's length.
+
+With a **count-in**, the playhead waits that long whenever playback starts, and the heading says `counting`. Your *entry* is your first played beat that begins at that place or after it. You're counted in if it's no more than the count's length later, and before the end of any loop. Until then your row gives the entry, its tempo and the beats that are left, and flashes for the first third of each. They're as long as your entry beat, and laid back from it, so a later entry is still being counted after the playhead has set off. Any stop or jump ends every count, and a change of length applies from the next.
+
+The **loop** is shown on the ruler as `[` and `]`. Both `a` and `b` stop the playback. An end that you haven't set is the piece's own, and a mark on or beyond the other end puts that one back to the piece's own. `a` at the piece's end and `b` at 0:00 leave the loop as it was. Jumps go anywhere and keep the loop. Space plays on from the playhead if that's in the loop, and otherwise from its start. After `x`, playback and any count carry on, with the same players counted.
+
+## The fine points
+
+### Restart points
+
+A restart point (◆) is a downbeat that someone plays, at which every active player has a downbeat too, or has one no more than the tolerance later. At least two players have to play those bars. A player isn't active before their first bar, after their last, or in a bar of rest. The mark says how far apart the downbeats are. A final barline counts here as the downbeat of a bar of rest, so a player who is just finishing doesn't spoil a point, and does count in its mark.
+
+### The table and the lanes
+
+The **table** takes up to half the screen, and scrolls with the chosen player if that's too little. The line above it then says how many players are hidden each way, as `↑ 2 more` and `↓ 2 more`.
+
+A **name**, in the lanes and the table, may take a sixth of the screen's width, or 14 columns if that's more. A longer one loses its middle, and keeps as much of its end as fits in five columns, as in `Bass Cla…net 2`. Names that differ only in the middle may still look alike.
+
+A cue or a downbeat is **now** if it's anywhere in the millisecond that the heading shows, on either side of the playhead. Of several downbeats of one player there, the last is named. While the heading says `counting`, nothing is `now` yet: those count as being at the playhead, and every wait includes what's left of the playhead's own, whether or not you're counted in.
+
+The table's **cue** column gives all of a player's cues that are now, or else all those at the next moment that has any. They're in order of time, and then as written, and are cut short if they don't fit. The column has all the room that the others don't need for this score. Those stay put while it plays, counts or jumps.
+
+While it plays or counts in a loop, the cue column leaves out cues at or after the loop's end, unless they're in the heading's millisecond. If you have none left before the end, it gives those that you'd be given at the loop's start. Their wait includes the rest of this turn, and the next count at the length that's chosen now. If you have none in the loop, it's empty. When stopped it ignores the loop, as the downbeat column always does.
+
+### Going to a time
+
+A typed time that's a whole number of milliseconds stands for every moment that the heading shows that way. If anyone's beat begins at one of them, even a beat of rest, the playhead stops exactly on it, or on the last if there are several. Otherwise, and for a finer time such as `0:03.4283`, it stops at the time typed. So you can note the time of a beat, and type it in later to come back.
+
+The limit is that two beats of one player that begin in the same millisecond can't be told apart by their time: it leads to the later one. Likewise, if a player's last beat is over within the millisecond that it begins in, someone else's beat can carry the playhead past it. Go to such a beat by its bar and beat.
+
+### Limits of a score file
+
+- Tempos are kept to about 16 digits. So once a part has played for some decades, a beat can be a microsecond or more from its exact time, and several after a thousand years. How many marks it has, and how late it starts, make no difference.
+- A score may have 20,000,000 beats, counting rests, over all its parts and files. The line that takes it past that is reported as a mistake. That many take about 360 MB in 4/4, and about 1 GB in bars of one beat.
+
+### On a slow or unreliable connection
+
+So that frames don't pile up on their way, the viewer asks the terminal for a status reply after each.
+
+A **lost reply** can't always be told from a late one. A terminal that owes replies is asked again every few seconds, and once it has owed some for five seconds on end, the score waits for it to catch up. If it answers and then stays silent for two seconds with nothing more asked of it, whatever it still owes is taken as lost. One that has been slow is given twice its longest silence instead, up to seven seconds. The screen can stand still meanwhile. If later requests are answered promptly, all is back to normal within fifteen seconds of the last loss.
+
+The limit is that a reply which is merely later than that is taken as lost too. A slow terminal can then be that many more frames behind until playback stops, and if you quit first, the reply is typed into your shell.
+
+A **reply in pieces** is never read as keys, if they're up to a second apart. Esc can't be told from a reply's first byte, so while a reply is owed, Esc acts when anything else follows it, or after 1.25 s. At other times it acts at once. The limit is that pieces which are further apart than that are read as keys, and so is a piece of just one byte if the reply was no longer expected. And if you type Esc, `[`, `0` and `n` yourself, they can be taken for a reply.
 
 ## What's proved, and what's tested
 
