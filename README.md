@@ -152,6 +152,8 @@ The **loop** is shown on the ruler as `[` and `]`. Both `a` and `b` stop the pla
 
 A restart point (◆) is a downbeat that someone plays, at which every active player has a downbeat too, or has one no more than the tolerance later. At least two players have to play those bars. A player isn't active before their first bar, after their last, or in a bar of rest. The mark says how far apart the downbeats are. A final barline counts here as the downbeat of a bar of rest, so a player who is just finishing doesn't spoil a point, and does count in its mark.
 
+If a point's downbeats aren't exactly together, a count from the later player's bar brings the earlier player in on their next beat, since their downbeat has just gone. `n` and `p` go to the point itself, so use those to count everyone in on a downbeat.
+
 ### The table and the lanes
 
 The **table** takes up to half the screen, and scrolls with the chosen player if that's too little. The line above it then says how many players are hidden each way, as `↑ 2 more` and `↓ 2 more`.
@@ -164,6 +166,10 @@ The table's **cue** column gives all of a player's cues that are now, or else al
 
 While it plays or counts in a loop, the cue column leaves out cues at or after the loop's end, unless they're in the heading's millisecond. If you have none left before the end, it gives those that you'd be given at the loop's start. Their wait includes the rest of this turn, and the next count at the length that's chosen now. If you have none in the loop, it's empty. When stopped it ignores the loop, as the downbeat column always does.
 
+A cue is `now` for only a millisecond, so you'll seldom see that while it plays. In a lane, a cue that scrolls off the left doesn't show that it's cut, so `non vib.` can read as `vib.`.
+
+A short bar, the first bar after a cut, or a new meter can go unlabelled in its lane until you zoom in.
+
 ### Going to a time
 
 A typed time that's a whole number of milliseconds stands for every moment that the heading shows that way. If anyone's beat begins at one of them, even a beat of rest, the playhead stops exactly on it, or on the last if there are several. Otherwise, and for a finer time such as `0:03.4283`, it stops at the time typed. So you can note the time of a beat, and type it in later to come back.
@@ -174,6 +180,12 @@ The limit is that two beats of one player that begin in the same millisecond can
 
 - Tempos are kept to about 16 digits. So once a part has played for some decades, a beat can be a microsecond or more from its exact time, and several after a thousand years. How many marks it has, and how late it starts, make no difference.
 - A score may have 20,000,000 beats, counting rests, over all its parts and files. The line that takes it past that is reported as a mistake. That many take about 360 MB in 4/4, and about 1 GB in bars of one beat.
+- `starts` does nothing in a part with no bars, so it doesn't delay that part's cues.
+- A no-break space, which pasted text may have, isn't read as a space. A line ends with LF or CR LF, and CR alone doesn't end one.
+
+### Option-Left
+
+Some terminals, as on a Mac, send Option-Left as Esc and then `b`. It can then act as `b`, which stops the playback and ends the loop at the playhead.
 
 ### On a slow or unreliable connection
 
