@@ -199,52 +199,88 @@ A **reply in pieces** is never read as keys, if they're up to a second apart. Es
 
 ## What's proved, and what's tested
 
-Proved, for every score that loads:
-- No file takes it past 20,000,000 beats.
-- A part's bars have the numbers that they're given, in that order, and no two have the same. Each number leads to its own bar.
-- Every written beat has a time, which converts back to the same printed bar and beat. At any other moment of a part, the beat that's found for it has begun and isn't over.
-- The restart points on offer are exactly those described above, for the tolerance that's chosen now. They're kept in order, each once. Nobody who plays between a point and the end of its tolerance lacks a downbeat or a final barline there.
-- A restart point's spread, the time beside its ◆, is worked out as exactly how long the last of its players waits for a downbeat: the first that they play, or the barline at which they stop.
-- Adding a bar of rest to the end of a part changes no restart point, and no spread. That it moves none of the part's other bars is only tested.
-- A step to the next or the previous restart point stops on the nearest one that way, and moves nothing if there's none.
-- Space stops exactly where the playhead is, and plays on from exactly there. From outside the loop it plays from the loop's start, and with no loop, from 0:00 if the piece is over.
-- Between two readings of the clock, playback moves on by exactly the time that has passed, at the chosen speed. It first waits out the count, and then goes round the loop, with the count each time, or else stops where the piece ends. Panning while it plays or counts doesn't disturb it, and nor does choosing a player or a tolerance.
-- Changing the speed or the count's length, or clearing the loop, moves neither the playhead nor a count that's under way, by even a fraction of a microsecond. So no number of keys or turns of the loop adds up to a drift.
-- Marking an end of the loop stops the playback, and puts that end exactly at the playhead, unless that would leave nothing to play.
-- Stopping with space, or jumping to a bar, a beat or a restart point, ends the count, and keeps the speed, the count's length and the loop.
-- The players who are counted in are exactly those described above, each for their entry. A player's row names that beat, with a count of at least 1, until the wait is over and the playhead has reached it, and no longer. The count is 1 for just the last beat.
-- A jump to a bar or a beat that the part has stops exactly on it. A step to the next or the previous bar stops exactly on the selected player's nearest downbeat that way, and moves nothing if there's none.
-- Unless a player is being counted in, their row of the table is given the bar and beat that they're in, and how much of that beat has gone by. Outside their bars, the row says "waiting" or "finished".
-- A jump to a whole millisecond stops within it, either at its start or exactly on someone's beat. Every player whose beat begins in that millisecond, and lasts to its end, is then in that beat, whoever is selected.
-- The piece ends just as its last beat does, or on its last cue if that comes later.
-- A part keeps every cue that it's given, in order of time, and the playhead can reach them all. Unless it's playing or counting in a loop, the cues that are picked for the table are all those in the playhead's millisecond, or else all those of the next moment that has any, and no others. They're in order of time, and then as they were given.
-- While it plays or counts, the wait that's worked out for a player's cues is true: if no key is pressed, then once that much of the score's time has gone by, the playhead is in their millisecond and isn't waiting. That holds round a loop and through its next count, for any wait of up to 20,000 years on the clock. Whoever has a cue in the loop has one picked.
-- The downbeat that's picked for the table is the player's last in the playhead's millisecond, or else their next, if they have one.
+What's proved holds for every score that loads. What's only tested has been tried on examples, many of them generated. Each heading below is a rule that a player relies on, and under it is how much of that rule is proved.
 
-Proved of the way from tempos to seconds:
+### My bars and beats keep their names
+
+These are proved:
+- Every written beat has a time, which converts back to the same printed bar and beat. At any other moment of a part, the beat that's found for it has begun and isn't over.
+- A part's bars have the numbers that they're given, in that order, and no two have the same. Each number leads to its own bar.
+
+It's only tested that changing just the bars' numbers moves no beat, cue or restart point. Generated scores are compared with the same ones numbered from 1. It's also only tested that a bar number which the part doesn't have is refused in a file, and moves nothing at the prompt.
+
+### Every beat stands at the second that its tempos give it
+
+These are proved:
 - A tempo, an accel, a rit or a cue that names one of the part's bars or beats is placed there. Each change of meter or tempo takes over just where the one before has got to.
 - Every bar has its written meter, and every beat ends at the time that's worked out from the tempo mark in force, counting from the part's start. The next beat begins there. Cues are timed in the same way.
 - The tempo marks are in order of time, and whoever is in a beat has one in force.
 - Each step of that working is right to about 14 digits: how far into the music a beat is, the speed that a metronome mark means, how long an accel or a rit lasts, and when a steady or evenly changing tempo gets to a place. Adding those up is as exact late in a piece as at its start, and the total is rounded to within 0.502 µs.
+- The piece ends just as its last beat does, or on its last cue if that comes later.
 
-Those bounds cover tempos from ♩=0.24 to ♩=240,000, in a stretch of up to 3,000 years, and a meter's lower number up to 500 million. They're proved a step at a time. No claim adds them up into one bound for a whole part.
+The bounds on that working cover tempos from ♩=0.24 to ♩=240,000, in a stretch of up to 3,000 years, and a meter's lower number up to 500 million. They're proved a step at a time. No claim adds them up into one bound for a whole part.
 
-Checked as each score is loaded: every beat ends later than it begins.
+That every beat ends later than it begins is checked as each score is loaded.
 
-Only tested:
-- That the steps from tempos to seconds together put each beat on its nearest microsecond. Generated parts, with changing meters and tempos, are compared with a model that plays them through, and a part with 700,000 tempo marks has to keep exactly in step with one that has a single mark.
-- That changing only the bars' numbers moves no beat, cue or restart point. Generated scores are compared with the same ones numbered from 1.
-- Reading files and typed positions, and that a score isn't refused without cause.
-- That a bar number which the part doesn't have is refused in a file, and moves nothing at the prompt.
-- That a part is given all its cues in their written order, and that a cue such as `cue 1:10` is given that time.
-- That going to a typed time keeps the speed, the count's length and the loop.
-- That too many beats are refused at the right line, before they're laid out.
-- That the time in the heading, typed back in, is read as that same millisecond.
-- How far a pan goes, and which player, tolerance, speed or count a step chooses.
-- A count's numbers above 1, when it flashes, and what marking one end of the loop does to the other. Generated rehearsals are compared with a model that plays them through a millisecond at a time.
-- That in a loop, the cues that are picked are the first to be played, and that their wait is for the first time they are. The same model checks that, and the waits for downbeats.
-- Which key calls which command, and that the heading, the playhead and the table are all given the playback's time.
-- Everything that's drawn. That includes the lanes' bar numbers, the barlines that a folded lane keeps, the restart points' labels, the table's tempo and downbeat columns, what it calls "now", and how it joins its cues and cuts them short. It also includes the line above the table, the loop's ends on the ruler, how names are shortened, and the columns' widths.
-- That each frame reads the clock afresh, and is seen no more than four frames late on a terminal that takes up to five seconds over each, whatever keys are pressed. The second needs a terminal that answers status requests, as nearly all do. One that stalls is still sent a frame every few seconds, and catches up once it has drawn those. Both are within the limit above for late replies.
-- That a loss of replies leaves no trace after fifteen seconds. Generated losses are compared with the same rehearsal without them.
-- That a reply in pieces has no effect, and that Esc still does. Generated splits are compared with the same rehearsal in which the reply is whole.
+It's only tested that the steps from tempos to seconds together put each beat on its nearest microsecond. Generated parts, with changing meters and tempos, are compared with a model that plays them through, and a part with 700,000 tempo marks has to keep exactly in step with one that has a single mark.
+
+### A jump lands on my beat, and tells everyone where they are
+
+These are proved:
+- A jump to a bar or a beat that the part has stops exactly on it. A step to the next or the previous bar stops exactly on the selected player's nearest downbeat that way, and moves nothing if there's none.
+- Unless a player is being counted in, their row of the table is given the bar and beat that they're in, and how much of that beat has gone by. Outside their bars, the row says "waiting" or "finished".
+- A jump to a whole millisecond stops within it, either at its start or exactly on someone's beat. Every player whose beat begins in that millisecond, and lasts to its end, is then in that beat, whoever is selected.
+
+Reading what's typed at the prompt is only tested, and so is that the time in the heading, typed back in, is read as that same millisecond.
+
+### At a restart point, every active player has a downbeat
+
+These are proved:
+- The restart points on offer are exactly those described above, for the tolerance that's chosen now. They're kept in order, each once. Nobody who plays between a point and the end of its tolerance lacks a downbeat or a final barline there.
+- A restart point's spread, the time beside its ◆, is worked out as exactly how long the last of its players waits for a downbeat: the first that they play, or the barline at which they stop.
+- Adding a bar of rest to the end of a part changes no restart point, and no spread.
+- A step to the next or the previous restart point stops on the nearest one that way, and moves nothing if there's none.
+
+It's only tested that adding a bar of rest moves none of the part's other bars.
+
+### Only my keys and the clock move the playhead
+
+These are proved:
+- Between two readings of the clock, playback moves on by exactly the time that has passed, at the chosen speed. It first waits out the count, and then goes round the loop, with the count each time, or else stops where the piece ends. Panning while it plays or counts doesn't disturb it, and nor does choosing a player or a tolerance.
+- Space stops exactly where the playhead is, and plays on from exactly there. From outside the loop it plays from the loop's start, and with no loop, from 0:00 if the piece is over.
+- Changing the speed or the count's length, or clearing the loop, moves neither the playhead nor a count that's under way, by even a fraction of a microsecond. So no number of keys or turns of the loop adds up to a drift.
+- Marking an end of the loop stops the playback, and puts that end exactly at the playhead, unless that would leave nothing to play.
+
+What marking one end of the loop does to the other is only tested. So is all that has to do with the terminal:
+- Each frame reads the clock afresh, and is seen no more than four frames late on a terminal that takes up to five seconds over each, whatever keys are pressed. The second needs a terminal that answers status requests, as nearly all do. One that stalls is still sent a frame every few seconds, and catches up once it has drawn those. Both are within the limit above for late replies.
+- A loss of replies leaves no trace after fifteen seconds. Generated losses are compared with the same rehearsal without them.
+- A reply in pieces has no effect, and Esc still does. Generated splits are compared with the same rehearsal in which the reply is whole.
+
+### My count runs out at my entry
+
+These are proved:
+- The players who are counted in are exactly those described above, each for their entry. A player's row names that beat, with a count of at least 1, until the wait is over and the playhead has reached it, and no longer. The count is 1 for just the last beat.
+- Stopping with space, or jumping to a bar, a beat or a restart point, ends the count, and keeps the speed, the count's length and the loop.
+
+A count's numbers above 1, and when it flashes, are only tested. Generated rehearsals are compared with a model that plays them through a millisecond at a time. It's also only tested that going to a typed time keeps the speed, the count's length and the loop.
+
+### I'm told my next cues and downbeat, and how long I have
+
+These are proved:
+- A part keeps every cue that it's given, in order of time, and the playhead can reach them all. Unless it's playing or counting in a loop, the cues that are picked for the table are all those in the playhead's millisecond, or else all those of the next moment that has any, and no others. They're in order of time, and then as they were given.
+- While it plays or counts, the wait that's worked out for a player's cues is true: if no key is pressed, then once that much of the score's time has gone by, the playhead is in their millisecond and isn't waiting. That holds round a loop and through its next count, for any wait of up to 20,000 years on the clock. Whoever has a cue in the loop has one picked.
+- The downbeat that's picked for the table is the player's last in the playhead's millisecond, or else their next, if they have one.
+
+It's only tested that a part is given all its cues in their written order, and that a cue such as `cue 1:10` is given that time. It's also only tested that in a loop, the cues that are picked are the first to be played, and that their wait is for the first time they are. The model of a rehearsal checks that, and the waits for downbeats.
+
+### A score loads, or I'm told why not
+
+It's proved that no file takes a score past 20,000,000 beats.
+
+Reading files is only tested. That includes that a score isn't refused without cause, and that too many beats are refused at the right line, before they're laid out.
+
+### The keys and the screen do as described
+
+This is only tested. For the keys, that means which key calls which command, how far a pan goes, and which player, tolerance, speed or count a step chooses.
+
+For the screen, it means everything that's drawn, and that the heading, the playhead and the table are all given the playback's time. That includes the lanes' bar numbers, the barlines that a folded lane keeps, the restart points' labels, the table's tempo and downbeat columns, what it calls "now", and how it joins its cues and cuts them short. It also includes the line above the table, the loop's ends on the ruler, how names are shortened, and the columns' widths.
