@@ -144,10 +144,8 @@ PacedScreen is ScreenIo {
 // left, this takes any input that has already come.
 fn listen(max_bytes: Size) -> ScreenIo.read {
   now = Clock.monotonic()
-  wait = [Pace.read_ledger().next_request(), Input.deadline()]
-      .filter_map(due => (try due) - now)
-      .min()
-    else return ScreenIo.read(max_bytes)
+  deadlines = [Pace.read_ledger().next_request(), Input.deadline()]
+  wait = deadlines.filter_map(due => (try due) - now).min() else return ScreenIo.read(max_bytes)
   tasks.limit_waits(max(wait, 1ms), () => ScreenIo.read(max_bytes))
 }
 

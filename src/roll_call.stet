@@ -109,10 +109,8 @@ fn pace_text(part: Part, time: Duration, speed: Speed) -> Text {
 
 fn downbeat_cell(part: Part, pass: Pass) -> Text {
   index = part.timeline.bar_now_or_next(pass.playhead()) else return ""
-  wording.downbeat_text(
-    part.numbering.number_of(index),
-    pass.wait_for(part.timeline.downbeat(index)),
-  )
+  number = part.numbering.number_of(index)
+  wording.downbeat_text(number, pass.wait_for(part.timeline.downbeat(index)))
 }
 
 // More cues than the screen has columns can't fit, so a frame spends no time joining the rest.
