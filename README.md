@@ -2,7 +2,7 @@
 
 A scrolling score, in the terminal, for players who each follow their own changing tempo. It lays every part out in real seconds, tells everyone where they are, and marks the places where their downbeats nearly coincide, which are good places to restart a rehearsal.
 
-Its main rules are proved, such as that a beat's time leads back to the same beat, and that a restart point is offered only where every active player has a downbeat. Reading files, drawing the screen and coping with a slow terminal are only tested. [The last section](#whats-proved-and-whats-tested) has the details.
+Many of its rules are proved. For example, a beat's time leads back to the same beat, and a restart point is offered only where every active player has a downbeat or a final barline within the chosen tolerance. Reading files, drawing the screen and coping with a slow terminal are only tested. [The last section](#whats-proved-and-whats-tested) has the details.
 
 ## A first run
 
